@@ -1,0 +1,27 @@
+# Notes
+
+## Open questions
+SPEC.md is silent on these. Each says what the app does today.
+
+- **Does choosing again keep your place in line?** Yes, since numbers go "in order of signup". So until a batch is sent, a player's new wishes can take a number from a teammate who signed up later. Moving to another team, or canceling and ordering again, goes to the back of the line.
+- **Does an old number follow a player to a new team?** Yes. If two teammates wore the same number and both rank it first, whoever signed up first keeps it, and the other is served with everyone else.
+- **Is an old number saved for a returning player who hasn't ordered?** No. The organizer is shown who they are before sending a batch.
+- **Does a held player have to choose again if one of their wishes comes free?** No. They get it, and are no longer held.
+- **Is 00 a number of its own?** No. Numbers run from 0 to 99.
+
+## Rules that always hold
+### Numbers
+1. No two teammates ever get the same number.
+2. A player only ever gets one of the three numbers that they ranked.
+3. A returning player who ranks their old number first gets it, unless it has been printed, or a teammate who signed up earlier has the same right to it.
+4. Everyone else is served in order of signup, and gets their best wish that's left. Nobody can move up the line.
+5. A player whose three wishes are taken is held out of the batch. Nobody else is held.
+6. Once a jersey is sent to print, it never changes, and nobody's later order can take its number.
+7. A player has one order or one jersey, and never both or two.
+8. A batch has just the jerseys that the organizer was looking at when they sent it.
+
+### Who may see and do what
+- **A visitor** can only sign in, join or reset a password.
+- **A player** can place, change and cancel their own order until it's sent to print. They see the teams and the styles, and each team's players with their numbers and printed names. They don't see anyone else's size, wishes or email address.
+- **An organizer** is a player too. Only an organizer can list teams, styles and players, record last season's numbers, order for someone else, and send a batch. They see every order and email address.
+- **An admin** is an organizer who can also give out roles.
