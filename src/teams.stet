@@ -1,0 +1,54 @@
+// The league's teams, which an organizer lists.
+import calls { Edit, Seen }
+import unicode
+import server/backend { Staff, Tx, User }
+import ../share/kit { Colors }
+import ./access
+import ./state { State, Team, TeamName }
+
+pub data TeamDetails { name: TeamName, colors: Colors }
+pub data ListedTeam { key id: Text, details: TeamDetails }
+
+pub fn ListedTeam.new(id: Str, team: Team) -> ListedTeam {
+  ListedTeam { id, details: TeamDetails { name: team.name, colors: team.colors } }
+}
+
+export query list(_user: User, db: State) -> List<ListedTeam> { by_name(db) }
+
+pub fn by_name(db: State) -> List<ListedTeam> {
+  teams = db.teams.all().map(row => ListedTeam(row.key(), row.value()))
+  teams.sorted_by(team => unicode.name_key(team.details.name))
+}
+
+export mutation add(_: Staff, edit db: State, edit tx: Tx, details: TeamDetails) -> Text {
+  id = tx.new_id()
+  save(edit db, id, details)
+  id
+}
+
+export mutation update(
+  _: Staff,
+  edit db: State,
+  id: Text,
+  change: Edit<TeamDetails>,
+) -> TeamDetails {
+  details = change.over(ListedTeam(id, access.team(db, id)).details)
+  save(edit db, id, details)
+  details
+}
+
+export mutation remove(_: Staff, edit db: State, seen: Seen<ListedTeam>) {
+  id = seen.value.id
+  seen.check_unchanged(ListedTeam(id, access.team(db, id)))
+  db.teams.remove(id)
+}
+
+// Two teams with one name could hand out the same number, and nobody could tell them apart.
+fn save(edit db: State, id: Str, details: TeamDetails) {
+  name_key = unicode.name_key(details.name)
+  if by_name(db).any(other => other.id != id and unicode.name_key(other.details.name) == name_key) {
+    fail calls.invalid("Another team has that name.", field: "name")
+  }
+
+  db.teams.put(id, Team { name: details.name, colors: details.colors })
+}

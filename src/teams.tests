@@ -1,0 +1,55 @@
+import test_tabs { css }
+import server/scenarios { TestClient }
+import ./account { joined, signed_in }
+import ./main { play }
+
+with scenarios
+
+pub fn add_team(organizer: TestClient, name: TeamName) -> Text {
+  organizer.send(Server.teams.add(TeamDetails {
+    name,
+    colors: Colors { body: :red, trim: :white },
+  }))
+}
+
+test "an organizer adds, edits and removes a team" with test_tabs {
+  play(() => {
+    tab = signed_in("admin").open_tab("/setup")
+    tab.click("Add a team")
+    tab.type("Team name", "Tigers")
+    tab.click("Jersey color: Maroon")
+    tab.click("Save")
+    expect tab.is_visible("Maroon with gold trim")
+
+    tab.click("Edit Tigers")
+    tab.type("Team name", "Eagles")
+    tab.click("Trim: White")
+    tab.click("Save")
+    expect tab.is_visible("Maroon with white trim")
+
+    tab.click("Remove Eagles")
+    tab.click("Remove")
+    expect tab.count(css(".teams li")) == 0
+  })
+}
+
+test "two teams can't share a name, however it's typed" with test_tabs {
+  play(() => {
+    organizer = signed_in("admin")
+    _ = add_team(organizer, "Tigers")
+    tab = organizer.open_tab("/setup")
+    tab.click("Add a team")
+    tab.type("Team name", " TIGERS ")
+    tab.click("Save")
+    expect tab.is_visible("Another team has that name.")
+  })
+}
+
+test "a player sees the teams in order of name, and can't add one" {
+  play(() => {
+    (organizer, ana) = (signed_in("admin"), joined("ana"))
+    _ = (add_team(organizer, "Tigers"), add_team(organizer, "eagles"))
+    expect ana.send(Server.teams.list()).map(team => "{team.details.name}") == ["eagles", "Tigers"]
+    expect add_team(ana, "Sharks") fails e and e.kind is :forbidden
+  })
+}
