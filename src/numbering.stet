@@ -1,0 +1,101 @@
+// Settles who wears which number on one team.
+import ../share/numbers { Number, Wishes }
+
+// `old_number` is what a returning player wore last season.
+pub data Request { wishes: Wishes, old_number: Number? = none }
+
+pub fn Request.asks_for_old_number(self) -> Bool {
+  claim result == (@old_number is some(worn) and worn == @wishes[0])
+
+  @old_number == some(@wishes[0])
+}
+
+// Gives the number for each request, or none for a player who is held. `line` is in order of
+// signup, and `printed` has the team's numbers that have been sent to print.
+pub fn settle(printed: [Number], line: [Request]) -> List<Number?> {
+  claim result.size == line.size
+
+  // No two teammates get the same number, and nobody gets one that has been printed.
+  claim every i in 0..line.size {
+    if result[i] is some(number) {
+      not printed.has(number) and every j in 0..i { result[j] != some(number) }
+    }
+  }
+
+  // Nobody gets a number that they didn't ask for.
+  claim every i in 0..line.size {
+    if result[i] is some(number) { line[i].wishes.has(number) }
+  }
+
+  // A returning player who ranks their old number first keeps it, wherever they are in line.
+  claim every i in 0..line.size {
+    if keeps_old_number(printed, line, i) { result[i] == some(line[i].wishes[0]) }
+  }
+
+  // A player only misses a wish if it's printed, kept by a returning player, or given to someone
+  // who signed up earlier. So they're only held if that's true of all three.
+  claim every i in 0..line.size {
+    every rank in 0..3 {
+      if every better in 0..=rank { result[i] != some(line[i].wishes[better]) } {
+        is_gone(printed, line, result[..i], line[i].wishes[rank])
+      }
+    }
+  }
+
+  var given = List<Number?>()
+  for served, request in line {
+    // A reserved number only goes to someone who wore it, so it's still there for the first of
+    // them.
+    invariant given.size == served
+    invariant every i in 0..served {
+      if given[i] is some(number) and is_reserved(line, number) { wants_back(line[i], number) }
+    }
+
+    invariant every i in 0..served {
+      if keeps_old_number(printed, line, i) { given[i] == some(line[i].wishes[0]) }
+    }
+
+    given.push(serve(printed, line, given, request))
+  }
+
+  given
+}
+
+// `given` has the numbers of those who are ahead of `request` in the line.
+fn serve(printed: [Number], line: [Request], given: [Number?], request: Request) -> Number? {
+  favorite = request.wishes[0]
+  if request.asks_for_old_number() and is_left(printed, given, favorite) { return favorite }
+  for wish in request.wishes {
+    if is_left(printed, given, wish) and not is_reserved(line, wish) { return wish }
+  }
+
+  none
+}
+
+fn is_left(printed: [Number], given: [Number?], number: Number) -> Bool {
+  not printed.has(number) and not given.has(some(number))
+}
+
+fn is_reserved(line: [Request], number: Number) -> Bool {
+  line.any(request => request.asks_for_old_number() and request.wishes[0] == number)
+}
+
+// ## What the claims mean
+
+// If two teammates have the same right to a number, the one who signed up first keeps it.
+spec fn keeps_old_number(printed: [Number], line: [Request], i: Int) -> Bool {
+  0 <= i < line.size
+    and wants_back(line[i], line[i].wishes[0])
+    and not printed.has(line[i].wishes[0])
+    and every j in 0..i { not wants_back(line[j], line[i].wishes[0]) }
+}
+
+spec fn wants_back(request: Request, number: Number) -> Bool {
+  request.old_number == some(number) and request.wishes[0] == number
+}
+
+spec fn is_gone(printed: [Number], line: [Request], earlier: [Number?], number: Number) -> Bool {
+  printed.has(number)
+    or earlier.has(some(number))
+    or any request in line { wants_back(request, number) }
+}
