@@ -18,3 +18,27 @@ pub table Color | label: Str   | fabric: Literal | ink: Literal {
 }
 
 pub data Colors { body: Color, trim: Color }
+
+pub table Cut   | label: Str {
+  sleeveless    | "Sleeveless"
+  short_sleeves | "Short sleeves"
+  long_sleeves  | "Long sleeves"
+}
+
+pub table Pattern | label: Str {
+  plain           | "Plain"
+  side_panels     | "Side panels"
+  hem_stripes     | "Hem stripes"
+}
+
+pub type StyleName = Text
+  where not it.is_blank() and it.char_count() <= 30, "Enter a name of up to 30 characters."
+
+pub type Pesos = Int where 0 <= it <= 99_999, "Enter whole pesos, from 0 to 99,999."
+
+// Every team's jerseys come in every style, in that team's colors.
+pub data Style { name: StyleName, cut: Cut, pattern: Pattern, price: Pesos }
+
+pub fn Style.description(self) -> Text { "{@cut.label}, {@pattern.label.lower_ascii()}" }
+
+pub fn pesos(amount: Int) -> Text { "₱{amount.with_commas()}" }

@@ -3,7 +3,7 @@
 import server/members
 import server/saved_state
 import server/store
-import ../share/kit { Colors }
+import ../share/kit { Colors, Style }
 import ./roles { Role }
 
 // A form shows the message that follows each `where`.
@@ -14,11 +14,13 @@ pub type TeamName = Text
   where not it.is_blank() and it.char_count() <= 30, "Enter a name of up to 30 characters."
 
 pub data Team { name: TeamName, colors: Colors }
+pub data SavedStyle { style: Style }
 
 pub type State {
   // By user id. Show these to others, and not email addresses.
   pub names: store.Table<Text, UserName> = store.Table(),
-  pub teams: store.Table<Text, Team> = store.Table(),  // by id
+  pub teams: store.Table<Text, Team> = store.Table(),         // by id
+  pub styles: store.Table<Text, SavedStyle> = store.Table(),  // by id
 }
 
 pub State is store.Tables
@@ -44,7 +46,7 @@ pub State is saved_state.Stored {
   // This runs after every change, whichever mutation, job or sign-up made it. If a rule is broken,
   // nothing is saved.
   fn rules(before: State, after: State, edit tx: saved_state.Tx) {
-    State { names, teams } = after
+    State { names, teams, styles } = after
     is_organizer = tx.role >= Role.organizer.rank()
 
     only_own_name = names.all_changes(before.names, (member_id, _, _) => member_id == tx.user_id)
@@ -53,8 +55,10 @@ pub State is saved_state.Stored {
       only_own_name or tx.role >= Role.organizer.rank(),
     )
 
-    same_teams = teams.all_changes(before.teams, (_, _, _) => false)
-    kept_teams = tx.keeps_rule("only an organizer can change the teams", is_organizer or same_teams)
-    proved require kept_teams
+    same_setup = teams.all_changes(before.teams, (_, _, _) => false)
+      and styles.all_changes(before.styles, (_, _, _) => false)
+    kept_setup =
+      tx.keeps_rule("only an organizer can change the teams and styles", is_organizer or same_setup)
+    proved require kept_setup
   }
 }

@@ -2,6 +2,7 @@
 // one were weakened or removed.
 
 const organizer = Role.organizer.rank()
+const sando = Style { name: "Sando", cut: :sleeveless, pattern: :plain, price: 450 }
 
 fn team_named(name: TeamName) -> Team { Team { name, colors: Colors { body: :red, trim: :white } } }
 
@@ -26,8 +27,13 @@ test "only staff can set someone else's name" {
   expect is_allowed("bo", organizer, current => current.names.put("ann", "Ann"))
 }
 
-test "only an organizer can change the teams" {
+test "only an organizer can change the teams and styles" {
   id = each("tigers", "new")
   expect is_allowed("ann", organizer, current => current.teams.put(id, team_named("Eagles")))
   expect not is_allowed("ann", current => current.teams.put(id, team_named("Eagles")))
+  expect is_allowed("ann", organizer, current => current.styles.put(id, SavedStyle {
+    style: sando,
+  }))
+
+  expect not is_allowed("ann", current => current.styles.put(id, SavedStyle { style: sando }))
 }

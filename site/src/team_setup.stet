@@ -5,6 +5,7 @@ import icons { Icon }
 import widgets/dialog
 import ../../share/kit { Color, Colors }
 import ../../src/teams { ListedTeam, TeamDetails }
+import ./jersey { Jersey }
 import ./layout { Field }
 
 pub view TeamSetup(teams: List<ListedTeam>) {
@@ -32,6 +33,7 @@ view TeamRow(team: ListedTeam) {
   var is_editing = false
 
   <li>
+    <Jersey colors={@colors} pattern={:side_panels} aria-hidden="true"/>
     <div>
       {@name}<small>"{@colors.body.label} with {@colors.trim.label.lower_ascii()} trim"</small>
     </div>
@@ -91,6 +93,9 @@ view TeamEditor(team: ListedTeam, on.close) {
 }
 
 view TeamFields(edit team: Draft<TeamDetails>, on.cancel) {
+  if @team.colors.value() is some(colors) {
+    <Jersey class="sample" colors={colors} pattern={:side_panels} number={23}/>
+  }
   <Field label="Team name" value={edit @team.name} required autofocus/>
   <ColorField label="Jersey color" color={edit @team.colors.body}/>
   <ColorField label="Trim" color={edit @team.colors.trim}/>

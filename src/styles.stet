@@ -1,0 +1,44 @@
+// The styles of jersey that an organizer offers.
+import calls { Edit, Seen }
+import unicode
+import server/backend { Staff, Tx, User }
+import ../share/kit { Style }
+import ./access
+import ./state { SavedStyle, State }
+
+pub data ListedStyle { key id: Text, style: Style }
+
+// The oldest comes first, which is usually the league's main style.
+export query list(_user: User, db: State) -> List<ListedStyle> { all(db) }
+
+fn all(db: State) -> List<ListedStyle> {
+  db.styles.all().map(row => ListedStyle { id: row.key(), style: row.value().style })
+}
+
+export mutation add(_: Staff, edit db: State, edit tx: Tx, style: Style) -> Text {
+  id = tx.new_id()
+  save(edit db, id, style)
+  id
+}
+
+export mutation update(_: Staff, edit db: State, id: Text, change: Edit<Style>) -> Style {
+  style = change.over(access.style(db, id))
+  save(edit db, id, style)
+  style
+}
+
+export mutation remove(_: Staff, edit db: State, seen: Seen<ListedStyle>) {
+  id = seen.value.id
+  seen.check_unchanged(ListedStyle { id, style: access.style(db, id) })
+  db.styles.remove(id)
+}
+
+// The printer's sheet knows a style by its name.
+fn save(edit db: State, id: Str, style: Style) {
+  name_key = unicode.name_key(style.name)
+  if all(db).any(other => other.id != id and unicode.name_key(other.style.name) == name_key) {
+    fail calls.invalid("Another style has that name.", field: "name")
+  }
+
+  db.styles.put(id, SavedStyle { style })
+}
