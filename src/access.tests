@@ -34,8 +34,8 @@ test "only staff can tell what a member's email address is" with scenarios {
 }
 
 const only_for_organizers: List<Text> = [
-  "/_calls/people/*", "/_calls/styles/add", "/_calls/styles/update", "/_calls/styles/remove",
-  "/_calls/teams/add", "/_calls/teams/update", "/_calls/teams/remove",
+  "/_calls/people/*", "/_calls/players/*", "/_calls/styles/add", "/_calls/styles/update",
+  "/_calls/styles/remove", "/_calls/teams/add", "/_calls/teams/update", "/_calls/teams/remove",
 ]
 
 // List what a lower role may use after `except`, so that a route that's added later is refused too.

@@ -3,12 +3,16 @@ import calls
 import server/backend { Password, Session, User }
 import ../share/joining { anyone_may_join }
 import ./account_mail
+import ./enrolling
 import ./roles { Role }
 import ./state { database, State }
 
-pub type UserName = state.UserName
+pub type UserName = state.PlayerName
 
-pub fn name_of(db: State, user_id: Str) -> Text { db.names.get(user_id) else "" }
+pub fn name_of(db: State, user_id: Str) -> Text {
+  player_id = db.player_with_account(user_id) else return ""
+  db.players.get(player_id)?.name else ""
+}
 
 export query my_name(user: User, db: State) -> Text { name_of(db, user.id) }
 
@@ -17,8 +21,7 @@ export query is_admin(user: User) -> Bool { user.role >= Role.admin.rank() }
 
 // The page calls this twice: the first call mails a code, and the second brings it. Without that, a
 // stranger could take someone's address, and be given their records by staff who go by it. The
-// function that's passed last runs in the transaction that adds the user. It can refuse them or
-// save rows.
+// function that's passed last runs in the transaction that adds the user.
 export mutation join(
   edit session: Session,
   name: UserName,
@@ -31,7 +34,7 @@ export mutation join(
   if not anyone_may_join { fail calls.forbidden("You need an invitation to join.") }
   account_mail.check_can_send()
   backend.sign_up_with_code(edit session, email, password, code, database, (draft, user) => {
-    draft.state.names.insert(user.id, name)
+    enrolling.enroll(edit draft.state, edit draft.tx, user.id, name, email)
   })
 }
 

@@ -4,6 +4,7 @@ import server/http
 import ./account
 import ./account_mail
 import ./people
+import ./players
 import ./reset
 import ./state { database }
 import ./styles
@@ -19,6 +20,7 @@ pub fn config() -> http.Config {
 pub fn add(edit router: backend.Router) {
   account.add_routes(edit router)
   people.add_routes(edit router)
+  players.add_routes(edit router)
   reset.add_routes(edit router)
   styles.add_routes(edit router)
   teams.add_routes(edit router)

@@ -1,13 +1,17 @@
-// What the server saves, and the rules that it follows. Rows are held in memory, and each change is
-// synced to a log on disk before the reply is sent.
+// What the server saves. rules.stet has the rules that every change has to follow.
+part rules
+
+import sha256
 import server/members
+import server/private_rows { Private }
 import server/saved_state
 import server/store
 import ../share/kit { Colors, Style }
+import ../share/numbers { Number }
 import ./roles { Role }
 
 // A form shows the message that follows each `where`.
-pub type UserName = Text
+pub type PlayerName = Text
   where not it.is_blank() and it.char_count() <= 100, "Enter a name of up to 100 characters."
 
 pub type TeamName = Text
@@ -16,11 +20,35 @@ pub type TeamName = Text
 pub data Team { name: TeamName, colors: Colors }
 pub data SavedStyle { style: Style }
 
+// Every account has a player. An organizer can also list someone who hasn't joined.
+pub data Player { name: PlayerName, old_number: Number? = none, account_id: Text? = none }
+
+pub data PlayerIndexes { account: store.Index<Text> }
+
+pub PlayerIndexes is store.Indexes<Text, Player> {
+  fn add_keys(edit self, _id: Text, player: Player) {
+    if player.account_id is some(account_id) { @account.add_unique(account_id) }
+  }
+}
+
+pub data EmailIndexes { address: store.Index<[u8; 32]> }
+
+pub EmailIndexes is store.Indexes<Text, Private<Text>> {
+  fn add_keys(edit self, _player_id: Text, email: Private<Text>) {
+    @address.add_unique(email_key(email.read_for_index(@address)))
+  }
+}
+
+// Any code can read an index's keys, so they're hashes.
+fn email_key(address: Str) -> [u8; 32] { sha256.sha256(address.lower_ascii()) }
+
 pub type State {
-  // By user id. Show these to others, and not email addresses.
-  pub names: store.Table<Text, UserName> = store.Table(),
-  pub teams: store.Table<Text, Team> = store.Table(),         // by id
-  pub styles: store.Table<Text, SavedStyle> = store.Table(),  // by id
+  pub teams: store.Table<Text, Team> = store.Table(),                                     // by id
+  pub styles: store.Table<Text, SavedStyle> = store.Table(),                              // by id
+  pub players: store.Table<Text, Player, store.InMemory, PlayerIndexes> = store.Table(),  // by id
+
+  // By player id. Whoever joins with one of these addresses becomes that player.
+  pub emails: store.Table<Text, Private<Text>, store.InMemory, EmailIndexes> = store.Table(),
 }
 
 pub State is store.Tables
@@ -32,33 +60,16 @@ pub const store_options: saved_state.Options = saved_state.Options {
   members: members.Options {
     token_transport: :cookie,
     names: :confirmed_emails,
-    // So that an admin who leaves can be removed by another. Any admin can then demote or disable
-    // the rest, so say that in your README.
+    // So that an admin who leaves can be removed by another.
     top_role: Role.admin.rank(),
   },
 }
 
-pub State is saved_state.Stored {
-  keeps_members = true
-  keeps_jobs = true
-  staff_role = Role.organizer.rank()  // The lowest rank for an export that takes `Staff`.
+// These two give a player's id.
+pub fn State.player_with_account(self, account_id: Str) -> Text? {
+  @players.find(it => it.account, account_id)?.0
+}
 
-  // This runs after every change, whichever mutation, job or sign-up made it. If a rule is broken,
-  // nothing is saved.
-  fn rules(before: State, after: State, edit tx: saved_state.Tx) {
-    State { names, teams, styles } = after
-    is_organizer = tx.role >= Role.organizer.rank()
-
-    only_own_name = names.all_changes(before.names, (member_id, _, _) => member_id == tx.user_id)
-    tx.guard_rule(
-      "only staff can set someone else's name",
-      only_own_name or tx.role >= Role.organizer.rank(),
-    )
-
-    same_setup = teams.all_changes(before.teams, (_, _, _) => false)
-      and styles.all_changes(before.styles, (_, _, _) => false)
-    kept_setup =
-      tx.keeps_rule("only an organizer can change the teams and styles", is_organizer or same_setup)
-    proved require kept_setup
-  }
+pub fn State.player_with_email(self, address: Str) -> Text? {
+  @emails.find(it => it.address, email_key(address))?.0
 }

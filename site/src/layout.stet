@@ -40,6 +40,7 @@ pub view Shell(children: view()) in Layout {
       <nav>
         <NavLink section=""><Icon name={icons.shirt}/>"My jersey"</NavLink>
         if @is_organizer {
+          <NavLink section="players"><Icon name={icons.clipboard_list}/>"Players"</NavLink>
           <NavLink section="setup"><Icon name={icons.settings}/>"Setup"</NavLink>
         }
       </nav>

@@ -1,0 +1,78 @@
+// The organizer's list of players, with the number that each wore last season.
+import calls { Edit, Seen }
+import email { Email }
+import server/backend { Staff, Tx }
+import server/private_rows { Private }
+import ../share/numbers { Number }
+import ./access
+import ./state { Player, PlayerName, State }
+
+pub data PlayerDetails { name: PlayerName, old_number: Number? = none, email: Email? = none }
+pub data ListedPlayer { key id: Text, details: PlayerDetails, has_account: Bool }
+
+export query list(staff: Staff, db: State) -> List<ListedPlayer> {
+  db.players.all().keys().map(id => listed(db, staff, id))
+}
+
+fn listed(db: State, staff: Staff, id: Str) -> ListedPlayer {
+  player = access.any_player(db, staff, id)
+  details = PlayerDetails {
+    name: player.name,
+    old_number: player.old_number,
+    email: access.email_for_organizer(db, staff, id),
+  }
+
+  ListedPlayer { id, details, has_account: player.account_id is not none }
+}
+
+export mutation add(_: Staff, edit db: State, edit tx: Tx, details: PlayerDetails) -> Text {
+  id = tx.new_id()
+  db.players.insert(id, Player { name: details.name, old_number: details.old_number })
+  set_email(edit db, id, details.email)
+  id
+}
+
+export mutation update(
+  staff: Staff,
+  edit db: State,
+  id: Text,
+  change: Edit<PlayerDetails>,
+) -> PlayerDetails {
+  saved = listed(db, staff, id)
+  details = change.over(saved.details)
+  if details.email != saved.details.email {
+    if saved.has_account {
+      fail calls.invalid("They sign in with their address, so it can't be changed.", field: "email")
+    }
+
+    set_email(edit db, id, details.email)
+  }
+
+  _ = db.players.update(id, player => {
+    player.name = details.name
+    player.old_number = details.old_number
+  })
+
+  details
+}
+
+export mutation remove(staff: Staff, edit db: State, seen: Seen<ListedPlayer>) {
+  saved = listed(db, staff, seen.value.id)
+  seen.check_unchanged(saved)
+  if saved.has_account {
+    fail calls.invalid("{saved.details.name} has an account, which you can disable under People.")
+  }
+
+  db.players.remove(saved.id)
+  db.emails.remove(saved.id)
+}
+
+fn set_email(edit db: State, id: Str, email: Email?) {
+  db.emails.remove(id)
+  address: Text = "{email else return}"
+  if db.player_with_email(address) is some(other_id) and db.players.get(other_id) is some(other) {
+    fail calls.invalid("{other.name} is already listed with that address.", field: "email")
+  }
+
+  db.emails.insert(id, Private(id, address))
+}

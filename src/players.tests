@@ -1,0 +1,115 @@
+import test_tabs { css }
+import server/scenarios { TestClient }
+import ./account { joined, signed_in }
+import ./main { play }
+import ./people { invited }
+
+with scenarios
+
+pub fn player_named(organizer: TestClient, name: Str) -> ListedPlayer {
+  everyone = organizer.send(Server.players.list())
+  copy (everyone.first_where(player => player.details.name == name) else panic("not listed"))
+}
+
+pub fn add_player(
+  organizer: TestClient,
+  name: PlayerName,
+  old_number: Number? = none,
+  email: Str = "",
+) -> Text {
+  organizer.send(Server.players.add(PlayerDetails { name, old_number, email: Email.read(email) }))
+}
+
+pub fn set_old_number(organizer: TestClient, name: Str, old_number: Number?) {
+  player = player_named(organizer, name)
+  change = Edit.of(player.details, PlayerDetails { ..player.details, old_number })
+  _ = organizer.send(Server.players.update(player.id, change))
+}
+
+test "an organizer lists players one after another, and edits and removes one" with test_tabs {
+  play(() => {
+    organizer = signed_in("admin")
+    tab = organizer.open_tab("/players")
+    tab.click("Add players")
+    tab.type("Full name", "Jun Reyes")
+    tab.type("Last season's number", "100")
+    tab.click("Add")
+    expect tab.is_visible("Choose a number from 0 to 99.")
+    tab.type("Last season's number", "0")
+    tab.type("Email, if they have one", "jun@example.com")
+    tab.click("Add")
+    tab.type("Full name", "Boyet Cruz")
+    tab.click("Add")
+    tab.click("Done")
+    expect tab.texts(css(".who small"))
+      == ["admin@example.com", "No account", "jun@example.com (hasn't joined)"]
+    expect player_named(organizer, "Jun Reyes").details.old_number == 0
+
+    tab.click("Actions for Boyet Cruz")
+    tab.click("Edit player")
+    tab.type("Last season's number", "14")
+    tab.click("Save")
+    expect tab.is_visible(css("td", text: "14"))
+
+    tab.click("Actions for Boyet Cruz")
+    tab.click("Remove player")
+    tab.click("Remove")
+    expect tab.count(css(".who")) == 2
+  })
+}
+
+test "someone who joins or is invited with a listed address becomes that player" {
+  play(() => {
+    organizer = signed_in("admin")
+    _ = add_player(organizer, "Jun Reyes", 23, "Jun@Example.com")
+    jun = if each(true, false) { joined("jun") } else { invited("jun").0 }
+    expect jun.send(Server.account.my_name()) == "Jun Reyes"
+    expect player_named(organizer, "Jun Reyes").details.old_number == 23
+    expect organizer.send(Server.players.list()).size == 2
+  })
+}
+
+test "someone who only has a listed player's name doesn't get their number" {
+  play(() => {
+    organizer = signed_in("admin")
+    _ = (add_player(organizer, "jun", 23, "real@example.com"), joined("jun"))
+    everyone = organizer.send(Server.players.list())
+    expect everyone.map(it => (it.details.old_number, it.has_account))
+      == [(none, true), (23, false), (none, true)]
+  })
+}
+
+test "a player whose invitation is withdrawn stays listed, and can still join" {
+  play(() => {
+    organizer = signed_in("admin")
+    organizer.send(Server.people.invite("Jun Reyes", "jun@example.com", :player))
+    invitee = organizer.send(Server.people.list()).first_where(it => it.is_invited) else never
+    organizer.send(Server.people.withdraw(invitee.id))
+    expect not player_named(organizer, "Jun Reyes").has_account
+    expect joined("jun").send(Server.account.my_name()) == "Jun Reyes"
+  })
+}
+
+test "an address belongs to one player, and an account keeps its address and its player" {
+  play(() => {
+    (organizer, _) = (signed_in("admin"), joined("ana"))
+    expect add_player(organizer, "Anna", 5, "ANA@example.com") fails e
+      and e.message == "ana is already listed with that address."
+
+    ana = player_named(organizer, "ana")
+    change = Edit.of(ana.details, PlayerDetails { ..ana.details, email: none })
+    expect organizer.send(Server.players.update(ana.id, change)) fails e
+      and e.message.contains("can't be changed")
+    expect organizer.send(Server.players.remove(Seen.of(ana))) fails e
+      and e.message.contains("has an account")
+  })
+}
+
+test "a player can't give themselves an old number" {
+  play(() => {
+    (organizer, ana) = (signed_in("admin"), joined("ana"))
+    entry = player_named(organizer, "ana")
+    change = Edit.of(entry.details, PlayerDetails { ..entry.details, old_number: 23 })
+    expect ana.send(Server.players.update(entry.id, change)) fails e and e.kind is :forbidden
+  })
+}

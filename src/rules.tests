@@ -1,0 +1,58 @@
+// These tests break each rule on purpose. The mutations never do, so nothing else would notice if
+// one were weakened or removed.
+
+const organizer = Role.organizer.rank()
+const sando = Style { name: "Sando", cut: :sleeveless, pattern: :plain, price: 450 }
+
+fn team_named(name: TeamName) -> Team { Team { name, colors: Colors { body: :red, trim: :white } } }
+
+fn sample_state() -> State {
+  var sample = State {}
+  sample.teams.insert("tigers", team_named("Tigers"))
+  sample.players.insert("ann", Player { name: "Ann", account_id: "ann" })
+  sample
+}
+
+// Returns the first rule that's broken if `user_id` makes this edit to the sample.
+fn broken_rule(user_id: Str, role: Int = 0, make_edit: fn(edit State)) -> Text? {
+  before = sample_state()
+  var after = copy before, tx = saved_state.fake_tx(user_id, Moment.epoch(), role)
+  make_edit(edit after)
+  saved_state.run_rules(before, after, edit tx)
+  tx.broken_rule.map(rule => "{rule.text()}")
+}
+
+fn is_allowed(user_id: Str, role: Int = 0, make_edit: fn(edit State)) -> Bool {
+  broken_rule(user_id, role, make_edit) is none
+}
+
+test "only an organizer can change the teams and styles" {
+  id = each("tigers", "new")
+  expect is_allowed("ann", organizer, current => current.teams.put(id, team_named("Eagles")))
+  expect not is_allowed("ann", current => current.teams.put(id, team_named("Eagles")))
+  expect is_allowed("ann", organizer, current => current.styles.put(id, SavedStyle {
+    style: sando,
+  }))
+
+  expect not is_allowed("ann", current => current.styles.put(id, SavedStyle { style: sando }))
+}
+
+test "only an organizer can record last season's numbers" {
+  returning = Player { name: "Ann", old_number: 23, account_id: "ann" }
+  expect is_allowed("bo", organizer, current => current.players.put("ann", returning))
+  expect broken_rule("ann", current => current.players.put("ann", returning))
+    == "only an organizer can record last season's numbers"
+}
+
+test "someone who joins only becomes the player who has their address" {
+  expect not is_allowed("mal", current => current.players.put("ann", Player {
+    name: "Ann",
+    account_id: "mal",
+  }))
+
+  expect not is_allowed("mal", current => current.players.remove("ann"))
+  expect not is_allowed(
+    "mal",
+    current => current.emails.put("ann", Private("ann", Text("mal@example.com"))),
+  )
+}
