@@ -1,4 +1,5 @@
 // What a jersey can look like.
+import unicode
 
 // The printer's fabrics. `ink` is the lettering that can be read on each.
 pub table Color | label: Str   | fabric: Literal | ink: Literal {
@@ -42,3 +43,36 @@ pub data Style { name: StyleName, cut: Cut, pattern: Pattern, price: Pesos }
 pub fn Style.description(self) -> Text { "{@cut.label}, {@pattern.label.lower_ascii()}" }
 
 pub fn pesos(amount: Int) -> Text { "₱{amount.with_commas()}" }
+
+// Many leagues have a kids' division, which the Y sizes are for.
+pub table ShirtSize  | label: Str {
+  youth_small        | "YS"
+  youth_medium       | "YM"
+  youth_large        | "YL"
+  extra_small        | "XS"
+  small              | "S"
+  medium             | "M"
+  large              | "L"
+  extra_large        | "XL"
+  double_extra_large | "2XL"
+  triple_extra_large | "3XL"
+}
+
+pub type PrintedName = Text
+  where it.char_count() <= 16 and is_printable(it), "Use up to 16 letters, such as DELA CRUZ JR."
+
+pub fn is_printable(name: Str) -> Bool {
+  var has_letter = false
+  for c in name.chars {
+    if unicode.is_letter(c) or c.is_digit() {
+      has_letter = true
+    } else if c is not ' ' | '.' | ',' | '-' | '\'' | '’' {
+      return false
+    }
+  }
+
+  has_letter
+}
+
+// A name as it goes on the cloth.
+pub fn lettering(name: Str) -> Text { unicode.upper(name.trim()) }

@@ -2,10 +2,11 @@
 // rest get their rows from these functions, and don't test the user themselves.
 import calls
 import email { Email }
-import server/backend { Staff }
+import server/backend { Staff, User }
 import server/private_rows
 import ../share/kit { Style }
-import ./state { Player, State, Team }
+import ./roles { Role }
+import ./state { Order, Player, State, Team }
 
 // Everyone who is signed in may see the teams.
 pub fn team(db: State, id: Str) -> Team {
@@ -15,6 +16,30 @@ pub fn team(db: State, id: Str) -> Team {
 pub fn style(db: State, id: Str) -> Style {
   db.styles.get(id)?.style else fail calls.not_found("That style isn't offered any more.")
 }
+
+pub fn own_player_id(db: State, user: User) -> Text {
+  db.player_with_account(user.id) else panic("every account is enrolled")
+}
+
+// Returns a player whose order `user` may see and change. Anyone else can't tell that they exist.
+pub fn player(db: State, user: User, id: Str) -> Player {
+  claim succeeds
+    == (db.players.row(id) is some(wanted)
+      and (wanted.account_id == user.id or user.role >= Role.organizer.rank()))
+
+  if db.players.get(id) is some(found) and (found.account_id == user.id or is_organizer(user)) {
+    return found
+  }
+
+  fail calls.not_found("There's no such player.")
+}
+
+pub fn waiting_order(db: State, user: User, player_id: Str) -> Order {
+  _ = player(db, user, player_id)
+  db.orders.get(player_id) else fail calls.invalid("That order has been canceled.")
+}
+
+pub fn is_organizer(user: User) -> Bool { user.role >= Role.organizer.rank() }
 
 pub fn any_player(db: State, _: Staff, id: Str) -> Player {
   db.players.get(id) else fail calls.not_found("That player isn't listed any more.")

@@ -1,9 +1,13 @@
 import server/access_test { Customer }
-import server/scenarios { anonymous }
+import server/scenarios { TestClient, anonymous }
 import server/two_worlds
 import ./account { joined, signed_in }
+import ./helpers { League, cancel_order, change_order, new_league, place_order, player_id }
 import ./main { play }
 import ./people { invited }
+import ./styles { add_style }
+import ./teams { add_team }
+import ./orders
 
 // This fails if a user can see or change what's another's, or use what's only for staff. It finds
 // each export by itself, so only what's meant to be shared is listed.
@@ -12,25 +16,51 @@ test "each route keeps users apart" with scenarios {
   access_test.run(play, set_up_users, [
     :shared("/_calls/account/join"),
     :shared("/_calls/reset/*"),
+    :shared_input("/_calls/orders/*", "team_id"),
+    :shared_input("/_calls/orders/*", "style_id"),
     :shared_reply("/_calls/styles/list"),
     :shared_reply("/_calls/teams/list"),
   ])
 }
 
-// The test above lets a `:shared` route send anything. This one plays a scene twice, changing only
-// a secret, and fails if any route then sends an outsider something different. Copy it for each
-// thing that your app hides, such as a private title or a bid.
-test "only staff can tell what a member's email address is" with scenarios {
+// The test above lets a shared route send anything. These play a scene twice, changing only a
+// secret, and fail if any route then sends an outsider something different.
+test "only an organizer can tell what a player's email address is" with scenarios {
   set_time_limit(5m)
   two_worlds.run(play, worlds => {
-    (admin, (bo, _)) = (signed_in("admin"), invited("bo"))
+    (league, (bo, _)) = (new_league(), invited("bo"))
+    admin = league.organizer
     _ = worlds.secretly_either(
       owner: admin,
       outsiders: [bo, anonymous()],
       () => admin.post_call(Server.people.invite("Ann", "ann@example.com", :player)),
       () => admin.post_call(Server.people.invite("Ann", "amy@example.com", :player)),
     )
+    try_ordering(league, bo)
   })
+}
+
+test "a teammate can't tell a player's size, or the wishes that they didn't need" with scenarios {
+  set_time_limit(5m)
+  two_worlds.run(play, worlds => {
+    (league, ann, bo) = (new_league(), joined("ann"), joined("bo"))
+    id = player_id(ann)
+    _ = worlds.secretly_either(
+      owner: ann,
+      outsiders: [bo, anonymous()],
+      () => ann.post_call(Server.orders.place(id, league.order("Ann", [1, 2, 3], size: :small))),
+      () => ann.post_call(Server.orders.place(id, league.order("Ann", [1, 8, 9], size: :large))),
+    )
+    try_ordering(league, bo)
+  })
+}
+
+// The tests can't make up three valid wishes, so the scenes send these calls themselves.
+fn try_ordering(league: League, player: TestClient) {
+  place_order(player, league.order("Cruz", [1, 2, 3]))
+  cancel_order(player)
+  place_order(player, league.order("Cruz", [4, 5, 6]))
+  change_order(player, order => { order.wishes = [1, 8, 2] })
 }
 
 const only_for_organizers: List<Text> = [
@@ -51,6 +81,15 @@ fn set_up_users(name: Str) -> Customer {
   expect signed_out.post("/_calls/sign_out", "").status() == 204
   ((clerk, _), (leaver, leaver_id)) =
     (invited("clerk-{name}", :organizer), invited("left-{name}", :organizer))
+  team = add_team(admin, "Team {name}")
+  league = League {
+    organizer: copy admin,
+    tigers: copy team,
+    eagles: team,
+    sando: add_style(admin, "Style {name}"),
+  }
+
+  try_ordering(league, user)
   Customer {
     people: [user],
     staff: [copy admin, copy clerk],  // They may see every user's data.

@@ -63,6 +63,10 @@ export mutation remove(staff: Staff, edit db: State, seen: Seen<ListedPlayer>) {
     fail calls.invalid("{saved.details.name} has an account, which you can disable under People.")
   }
 
+  if db.has_ordered(saved.id) {
+    fail calls.invalid("{saved.details.name} has ordered a jersey, and so can't be removed.")
+  }
+
   db.players.remove(saved.id)
   db.emails.remove(saved.id)
 }

@@ -3,8 +3,10 @@ import server/backend
 import server/http
 import ./account
 import ./account_mail
+import ./orders
 import ./people
 import ./players
+import ./progress
 import ./reset
 import ./state { database }
 import ./styles
@@ -19,8 +21,10 @@ pub fn config() -> http.Config {
 // A file's add_routes serves its queries and mutations.
 pub fn add(edit router: backend.Router) {
   account.add_routes(edit router)
+  orders.add_routes(edit router)
   people.add_routes(edit router)
   players.add_routes(edit router)
+  progress.add_routes(edit router)
   reset.add_routes(edit router)
   styles.add_routes(edit router)
   teams.add_routes(edit router)

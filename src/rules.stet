@@ -8,7 +8,7 @@ pub State is saved_state.Stored {
   staff_role = Role.organizer.rank()  // The lowest rank for an export that takes `Staff`.
 
   fn rules(before: State, after: State, edit tx: saved_state.Tx) {
-    State { teams, styles, players, emails } = after
+    State { teams, styles, players, emails, orders, last_place } = after
     is_organizer = tx.role >= Role.organizer.rank()
 
     same_setup = teams.all_changes(before.teams, (_, _, _) => false)
@@ -35,6 +35,49 @@ pub State is saved_state.Stored {
       "someone who joins only becomes the player who has their address",
       is_organizer or is_joining,
     )
+
+    only_own_order = orders.all_changes(before.orders, (player_id, _, _) => {
+      before.players.get(player_id)?.account_id == tx.user_id
+    })
+
+    kept_own_order = tx.keeps_rule(
+      "only its player or an organizer can touch an order",
+      is_organizer or only_own_order,
+    )
+    proved require kept_own_order
+
+    // An order either stays where it is in its team's line, or goes behind all the others.
+    in_turn = last_place >= before.last_place
+      and orders.all_changes(before.orders, (_, old_order, new_order) => {
+        order = new_order else return true
+        (old_order?.team_id == order.team_id and old_order?.place == order.place)
+          or before.last_place < order.place <= last_place
+      })
+
+    kept_in_turn = tx.keeps_rule("nobody can move up the line", in_turn)
+    proved require kept_in_turn
+  }
+
+  fn invariants(before: State, after: State, edit checks: saved_state.Checks) {
+    State { teams, styles, players, orders, .. } = after
+
+    refers_to_rows = orders.all_changes(before.orders, (player_id, _, new_order) => {
+      order = new_order else return true
+      players.has(player_id) and teams.has(order.team_id) and styles.has(order.style_id)
+    })
+
+    checks.guard_rule("an order's player, team and style exist", refers_to_rows)
+
+    leaves_no_orders = players.all_changes(
+      before.players,
+      (id, _, _) => players.has(id) or not after.has_ordered(id),
+    )
+      and teams.all_changes(before.teams, (id, _, _) => teams.has(id) or not after.has_members(id))
+      and styles.all_changes(
+        before.styles,
+        (id, _, _) => styles.has(id) or not after.is_on_order(id),
+      )
+    checks.guard_rule("a player, a team or a style that's in use isn't removed", leaves_no_orders)
   }
 }
 

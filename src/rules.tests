@@ -9,8 +9,27 @@ fn team_named(name: TeamName) -> Team { Team { name, colors: Colors { body: :red
 fn sample_state() -> State {
   var sample = State {}
   sample.teams.insert("tigers", team_named("Tigers"))
+  sample.teams.insert("sharks", team_named("Sharks"))
   sample.players.insert("ann", Player { name: "Ann", account_id: "ann" })
+  sample.styles.insert("sando", SavedStyle { style: sando })
+  sample.players.insert("bo", Player { name: "Bo", account_id: "bo" })
+  for id in ["ann", "bo"] {
+    place = sample.next_place()
+    sample.orders.insert(id, order_at(place))
+  }
+
   sample
+}
+
+fn order_at(place: Int) -> Order {
+  Order {
+    team_id: "tigers",
+    style_id: "sando",
+    size: :medium,
+    printed_name: "Cruz",
+    wishes: [7, 8, 9],
+    place,
+  }
 }
 
 // Returns the first rule that's broken if `user_id` makes this edit to the sample.
@@ -55,4 +74,44 @@ test "someone who joins only becomes the player who has their address" {
     "mal",
     current => current.emails.put("ann", Private("ann", Text("mal@example.com"))),
   )
+}
+
+test "only its player or an organizer can touch an order" {
+  expect is_allowed("ann", current => current.orders.remove("ann"))
+  expect is_allowed("bo", organizer, current => current.orders.remove("ann"))
+  expect not is_allowed("bo", current => current.orders.remove("ann"))
+  expect not is_allowed("bo", current => current.orders.put("ann", Order {
+    ..order_at(1),
+    size: :small,
+  }))
+}
+
+test "nobody can move up the line" {
+  expect is_allowed("bo", current => current.orders.put("bo", Order {
+    ..order_at(2),
+    size: :small,
+  }))
+
+  expect not is_allowed(
+    "bo",
+    organizer,
+    current => current.orders.put("bo", order_at(each(0, 1, 3))),
+  )
+  expect not is_allowed("bo", current => current.orders.put("bo", Order {
+    ..order_at(2),
+    team_id: "sharks",
+  }))
+
+  expect not is_allowed("bo", current => { current.last_place = 0 })
+}
+
+test "an order's player, team and style exist" {
+  expect is_allowed("bo", organizer, current => current.teams.remove("sharks"))
+  expect not is_allowed("bo", organizer, current => current.teams.remove("tigers"))
+  expect not is_allowed("bo", organizer, current => current.styles.remove("sando"))
+  expect not is_allowed("bo", organizer, current => current.players.remove("ann"))
+  expect not is_allowed("bo", current => current.orders.put("bo", Order {
+    ..order_at(2),
+    style_id: "gone",
+  }))
 }

@@ -6,8 +6,8 @@ import server/members
 import server/private_rows { Private }
 import server/saved_state
 import server/store
-import ../share/kit { Colors, Style }
-import ../share/numbers { Number }
+import ../share/kit { Colors, PrintedName, ShirtSize, Style }
+import ../share/numbers { Number, Wishes }
 import ./roles { Role }
 
 // A form shows the message that follows each `where`.
@@ -42,6 +42,25 @@ pub EmailIndexes is store.Indexes<Text, Private<Text>> {
 // Any code can read an index's keys, so they're hashes.
 fn email_key(address: Str) -> [u8; 32] { sha256.sha256(address.lower_ascii()) }
 
+// An order that's waiting to be sent to print. A lower `place` signed up earlier.
+pub data Order {
+  team_id: Text,
+  style_id: Text,
+  size: ShirtSize,
+  printed_name: PrintedName,
+  wishes: Wishes,
+  place: Int,
+}
+
+pub data OrderIndexes { team: store.Index<Text>, style: store.Index<Text> }
+
+pub OrderIndexes is store.Indexes<Text, Order> {
+  fn add_keys(edit self, _player_id: Text, order: Order) {
+    @team.add(order.team_id)
+    @style.add(order.style_id)
+  }
+}
+
 pub type State {
   pub teams: store.Table<Text, Team> = store.Table(),                                     // by id
   pub styles: store.Table<Text, SavedStyle> = store.Table(),                              // by id
@@ -49,6 +68,10 @@ pub type State {
 
   // By player id. Whoever joins with one of these addresses becomes that player.
   pub emails: store.Table<Text, Private<Text>, store.InMemory, EmailIndexes> = store.Table(),
+
+  // by player id
+  pub orders: store.Table<Text, Order, store.InMemory, OrderIndexes> = store.Table(),
+  last_place: Int = 0,
 }
 
 pub State is store.Tables
@@ -72,4 +95,20 @@ pub fn State.player_with_account(self, account_id: Str) -> Text? {
 
 pub fn State.player_with_email(self, address: Str) -> Text? {
   @emails.find(it => it.address, email_key(address))?.0
+}
+
+// Takes the place at the back of the line.
+pub fn State.next_place(edit self) -> Int {
+  @last_place += 1
+  @last_place
+}
+
+pub fn State.has_ordered(self, player_id: Str) -> Bool { @orders.has(player_id) }
+
+pub fn State.has_members(self, team_id: Str) -> Bool {
+  @orders.count_by(it => it.team, team_id) > 0
+}
+
+pub fn State.is_on_order(self, style_id: Str) -> Bool {
+  @orders.count_by(it => it.style, style_id) > 0
 }

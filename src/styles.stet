@@ -30,6 +30,10 @@ export mutation update(_: Staff, edit db: State, id: Text, change: Edit<Style>) 
 export mutation remove(_: Staff, edit db: State, seen: Seen<ListedStyle>) {
   id = seen.value.id
   seen.check_unchanged(ListedStyle { id, style: access.style(db, id) })
+  if db.is_on_order(id) {
+    fail calls.invalid("Players have ordered this style. Change their orders first.")
+  }
+
   db.styles.remove(id)
 }
 

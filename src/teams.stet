@@ -40,6 +40,10 @@ export mutation update(
 export mutation remove(_: Staff, edit db: State, seen: Seen<ListedTeam>) {
   id = seen.value.id
   seen.check_unchanged(ListedTeam(id, access.team(db, id)))
+  if db.has_members(id) {
+    fail calls.invalid("Players have ordered for this team, so it can't be removed.")
+  }
+
   db.teams.remove(id)
 }
 

@@ -1,0 +1,34 @@
+// A team's waiting orders, with the number that each would get if it were sent to print now. Those
+// numbers aren't saved, so they can't fall out of step with the orders.
+import ../share/numbers { Number }
+import ./numbering { Request }
+import ./state { Order, State }
+
+// `number` is none for a player who is held.
+pub data Entry {
+  player_id: Text,
+  name: Text,
+  order: Order,
+  request: Request,
+  number: Number? = none,
+}
+
+// The first to sign up comes first.
+pub fn of_team(db: State, team_id: Str) -> List<Entry> {
+  var line =
+    db.orders.all_with_key(it => it.team, team_id).map(row => unsettled(db, row.key(), row.value()))
+  line.sort_by(entry => entry.order.place)
+  given = numbering.settle([], line.map(entry => entry.request))
+  for i, number in given { line[i].number = number }
+  line
+}
+
+fn unsettled(db: State, player_id: Str, order: Order) -> Entry {
+  player = db.players.get(player_id) else panic("an order's player is never removed")
+  request = Request { wishes: order.wishes, old_number: player.old_number }
+  Entry { player_id, name: player.name, order, request }
+}
+
+pub fn Entry.keeps_old_number(self) -> Bool {
+  @request.asks_for_old_number() and @number == @request.old_number
+}

@@ -1,0 +1,60 @@
+// Placing, changing and canceling an order. A player does that for themselves, and an organizer
+// can for anyone.
+import calls { Edit, Seen }
+import server/backend { Tx, User }
+import ../share/kit { PrintedName, ShirtSize }
+import ../share/numbers { Wishes }
+import ./access
+import ./state { Order, State }
+
+pub data OrderDetails {
+  team_id: Text,
+  style_id: Text,
+  size: ShirtSize,
+  printed_name: PrintedName,
+  wishes: Wishes,
+}
+
+pub data PlacedOrder { key player_id: Text, details: OrderDetails }
+
+pub fn OrderDetails.new(order: Order) -> OrderDetails {
+  Order { team_id, style_id, size, printed_name, wishes, .. } = order
+  OrderDetails { team_id, style_id, size, printed_name, wishes }
+}
+
+export mutation place(user: User, edit db: State, player_id: Text, details: OrderDetails) {
+  _ = access.player(db, user, player_id)
+  if db.orders.has(player_id) {
+    fail calls.invalid("An order has already been placed. You can change that one instead.")
+  }
+
+  save(edit db, player_id, details, db.next_place())
+}
+
+export mutation change(
+  user: User,
+  edit db: State,
+  player_id: Text,
+  change: Edit<OrderDetails>,
+) -> OrderDetails {
+  saved = access.waiting_order(db, user, player_id)
+  details = change.over(OrderDetails(saved))
+
+  // Someone who moves to another team mustn't push aside those who were already on it.
+  place = if details.team_id == saved.team_id { saved.place } else { db.next_place() }
+  save(edit db, player_id, details, place)
+  details
+}
+
+export mutation cancel(user: User, edit db: State, seen: Seen<PlacedOrder>) {
+  player_id = seen.value.player_id
+  saved = access.waiting_order(db, user, player_id)
+  seen.check_unchanged(PlacedOrder { player_id, details: OrderDetails(saved) })
+  db.orders.remove(player_id)
+}
+
+fn save(edit db: State, player_id: Str, details: OrderDetails, place: Int) {
+  OrderDetails { team_id, style_id, size, printed_name, wishes } = details
+  _ = (access.team(db, team_id), access.style(db, style_id))
+  db.orders.put(player_id, Order { team_id, style_id, size, printed_name, wishes, place })
+}

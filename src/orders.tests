@@ -1,0 +1,126 @@
+import tasks
+import server/scenarios
+import ./account { joined }
+import ./helpers {
+  cancel_order, change_order, new_league, numbers_of, place_order, player_id, waiting_order,
+}
+import ./main { play }
+import ./players { add_player, player_named, set_old_number }
+import ./progress
+import ./teams
+import ./styles
+
+with scenarios
+
+test "a returning player who signs up last keeps their number, and the rest move down" {
+  play(() => {
+    league = new_league()
+    (ana, ben) = (league.sign_up("ana", [23, 7, 8]), league.sign_up("ben", [7, 23, 9]))
+    expect numbers_of([ana, ben]) == [23, 7]
+
+    _ = add_player(league.organizer, "Jun Reyes", 23, "jun@example.com")
+    jun = league.sign_up("jun", [23, 1, 2])
+    expect numbers_of([ana, ben, jun]) == [7, 9, 23]
+  })
+}
+
+test "an old number counts even if it's recorded after the order" {
+  play(() => {
+    league = new_league()
+    (ana, ben) = (league.sign_up("ana", [0, 7, 8]), league.sign_up("ben", [0, 1, 2]))
+    set_old_number(league.organizer, "ben", 0)
+    expect numbers_of([ana, ben]) == [7, 0]
+  })
+}
+
+test "the line goes by who ordered first, and not by who joined first" {
+  play(() => {
+    (league, ana) = (new_league(), joined("ana"))
+    ben = league.sign_up("ben", [7, 8, 9])
+    place_order(ana, league.order("ana", [7, 8, 9]))
+    expect numbers_of([ana, ben]) == [8, 7]
+  })
+}
+
+test "changing an order keeps its place, but changing teams or ordering again loses it" {
+  play(() => {
+    league = new_league()
+    (ana, ben) = (league.sign_up("ana", [1, 2, 3]), league.sign_up("ben", [7, 8, 9]))
+    change_order(ana, order => { order.wishes = [7, 2, 3] })
+    expect numbers_of([ana, ben]) == [7, 8]
+
+    change_order(ana, order => { order.team_id = league.eagles })
+    expect numbers_of([ana, ben]) == [7, 7]
+    change_order(ana, order => { order.team_id = league.tigers })
+    expect numbers_of([ana, ben]) == [2, 7]
+
+    cancel_order(ben)
+    place_order(ben, league.order("ben", [7, 8, 9]))
+    expect numbers_of([ana, ben]) == [7, 8]
+  })
+}
+
+test "of five who order the same three numbers at once, three get one each and two are held" {
+  play(() => {
+    simulate(only: [], () => {
+      league = new_league()
+      players = ["ana", "ben", "cris", "dino", "eli"].map(name => joined(name))
+      _ = tasks.map_index(players.size, i => place_order(players[i], league.order("Cruz", [
+        7, 8, 9,
+      ])))
+      expect numbers_of(players).map(number => number else -1).sorted() == [-1, -1, 7, 8, 9]
+    })
+  })
+}
+
+test "a player has one order, which only they or an organizer can see or change" {
+  play(() => {
+    league = new_league()
+    (ana, mal) = (league.sign_up("ana", [1, 2, 3]), joined("mal"))
+    (placed, other) = (waiting_order(ana).placed, league.order("Loser", [4, 5, 6]))
+    expect place_order(ana, other) fails e and e.message.contains("already been placed")
+
+    change = Server.orders.change(placed.player_id, Edit.of(placed.details, other))
+    expect mal.send(change) fails e and e.kind is :not_found
+    expect mal.send(Server.orders.cancel(Seen.of(placed))) fails e and e.kind is :not_found
+    expect mal.send(Server.progress.of_player(placed.player_id)) fails e and e.kind is :not_found
+    walk_in = add_player(league.organizer, "Boyet")
+    expect mal.send(Server.orders.place(walk_in, other)) fails e and e.kind is :not_found
+
+    _ = league.organizer.send(change)
+    expect numbers_of([ana]) == [4]
+    expect ana.send(Server.orders.cancel(Seen.of(placed))) fails e and e.code == "changed_elsewhere"
+  })
+}
+
+test "the server refuses wishes that the page would never send" {
+  play(() => {
+    (league, ana) = (new_league(), joined("ana"))
+    var call = ana.new_call(Server.orders.place(player_id(ana), league.order("ana", [11, 22, 33])))
+    expect call.body.contains("[11,22,33]")
+    call.body = call.body.replace("[11,22,33]", each("[7,7,8]", "[7,8]", "[7,8,9,10]", "[7,8,100]"))
+    expect call.send().status() == 400
+    expect ana.send(Server.progress.mine()).stage is :not_ordered
+  })
+}
+
+test "an order needs a team and a style that exist, and they stay while it does" {
+  play(() => {
+    (league, ana) = (new_league(), joined("ana"))
+    (organizer, order) = (league.organizer, league.order("ana", [1, 2, 3]))
+    expect place_order(ana, OrderDetails { ..order, team_id: "gone" }) fails e
+      and e.message.contains("That team")
+    expect place_order(ana, OrderDetails { ..order, style_id: "gone" }) fails e
+      and e.message.contains("That style")
+
+    organizer.send(Server.orders.place(add_player(organizer, "Boyet"), order))
+    tigers = copy organizer.send(Server.teams.list())[1]
+    sando = copy organizer.send(Server.styles.list())[0]
+    expect organizer.send(Server.teams.remove(Seen.of(tigers))) fails e
+      and e.message.contains("have ordered")
+    expect organizer.send(Server.styles.remove(Seen.of(sando))) fails e
+      and e.message.contains("have ordered")
+    expect organizer.send(Server.players.remove(Seen.of(player_named(organizer, "Boyet")))) fails e
+      and e.message.contains("has ordered")
+  })
+}

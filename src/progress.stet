@@ -1,0 +1,52 @@
+// How far along a player's jersey is, and what became of each of their wishes.
+import server/backend { User }
+import ../share/kit { Style }
+import ../share/numbers { Number }
+import ./access
+import ./lineup
+import ./orders { OrderDetails, PlacedOrder }
+import ./state { Order, State }
+import ./teams { ListedTeam }
+
+pub data PlayerProgress { player_id: Text, name: Text, old_number: Number?, stage: Stage }
+
+pub type Stage = not_ordered | waiting(WaitingOrder)
+
+// `number` is none if the order is held. `position` counts from 1, among the team's waiting orders.
+pub data WaitingOrder {
+  placed: PlacedOrder,
+  team: ListedTeam,
+  style: Style,
+  number: Number?,
+  position: Int,
+}
+
+export query mine(user: User, db: State) -> PlayerProgress {
+  describe(db, user, access.own_player_id(db, user))
+}
+
+export query of_player(user: User, db: State, player_id: Text) -> PlayerProgress {
+  describe(db, user, player_id)
+}
+
+fn describe(db: State, user: User, player_id: Str) -> PlayerProgress {
+  player = access.player(db, user, player_id)
+  stage: Stage = match db.orders.get(player_id) {
+    some(order) => :waiting(waiting(db, player_id, order))
+    none => :not_ordered
+  }
+
+  PlayerProgress { player_id, name: player.name, old_number: player.old_number, stage }
+}
+
+fn waiting(db: State, player_id: Str, order: Order) -> WaitingOrder {
+  line = lineup.of_team(db, order.team_id)
+  at = line.find_where(entry => entry.player_id == player_id) else panic("it's in its team's line")
+  WaitingOrder {
+    placed: PlacedOrder { player_id, details: OrderDetails(order) },
+    team: ListedTeam(order.team_id, access.team(db, order.team_id)),
+    style: access.style(db, order.style_id),
+    number: line[at].number,
+    position: at + 1,
+  }
+}
