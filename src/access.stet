@@ -34,8 +34,15 @@ pub fn player(db: State, user: User, id: Str) -> Player {
   fail calls.not_found("There's no such player.")
 }
 
-pub fn waiting_order(db: State, user: User, player_id: Str) -> Order {
+pub fn check_may_order(db: State, user: User, player_id: Str) {
   _ = player(db, user, player_id)
+  if db.has_jersey(player_id) {
+    fail calls.invalid("This jersey has been sent to print, so its order can't be changed.")
+  }
+}
+
+pub fn waiting_order(db: State, user: User, player_id: Str) -> Order {
+  check_may_order(db, user, player_id)
   db.orders.get(player_id) else fail calls.invalid("That order has been canceled.")
 }
 

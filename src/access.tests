@@ -1,3 +1,4 @@
+import calls { Seen }
 import server/access_test { Customer }
 import server/scenarios { TestClient, anonymous }
 import server/two_worlds
@@ -8,6 +9,8 @@ import ./people { invited }
 import ./styles { add_style }
 import ./teams { add_team }
 import ./orders
+import ./batches
+import ./reset
 
 // This fails if a user can see or change what's another's, or use what's only for staff. It finds
 // each export by itself, so only what's meant to be shared is listed.
@@ -37,6 +40,8 @@ test "only an organizer can tell what a player's email address is" with scenario
       () => admin.post_call(Server.people.invite("Ann", "amy@example.com", :player)),
     )
     try_ordering(league, bo)
+    expect bo.send(Server.batches.send(Seen.of([]), [league.tigers])) fails e
+      and e.kind is :forbidden
   })
 }
 
@@ -52,6 +57,7 @@ test "a teammate can't tell a player's size, or the wishes that they didn't need
       () => ann.post_call(Server.orders.place(id, league.order("Ann", [1, 8, 9], size: :large))),
     )
     try_ordering(league, bo)
+    expect bo.send(Server.reset.set_password("no-such-code", "a-password")) fails _
   })
 }
 
@@ -64,8 +70,9 @@ fn try_ordering(league: League, player: TestClient) {
 }
 
 const only_for_organizers: List<Text> = [
-  "/_calls/people/*", "/_calls/players/*", "/_calls/styles/add", "/_calls/styles/update",
-  "/_calls/styles/remove", "/_calls/teams/add", "/_calls/teams/update", "/_calls/teams/remove",
+  "/_calls/batches/*", "/_calls/people/*", "/_calls/players/*", "/_calls/styles/add",
+  "/_calls/styles/update", "/_calls/styles/remove", "/_calls/teams/add", "/_calls/teams/update",
+  "/_calls/teams/remove",
 ]
 
 // List what a lower role may use after `except`, so that a route that's added later is refused too.

@@ -4,6 +4,7 @@ import server/scenarios { TestClient }
 import ../share/kit { PrintedName, ShirtSize }
 import ../share/numbers { Number, Wishes }
 import ./account { joined, signed_in }
+import ./batches { BatchSheet }
 import ./orders { OrderDetails, PlacedOrder }
 import ./progress { WaitingOrder }
 import ./styles { add_style }
@@ -42,6 +43,13 @@ pub fn League.sign_up(
   player = joined(name)
   place_order(player, @order(name, wishes, size: size))
   player
+}
+
+// Sends all that's ready.
+pub fn League.send_batch(self) -> BatchSheet {
+  lines = @organizer.send(Server.batches.next()).lines
+  number = @organizer.send(Server.batches.send(Seen.of(lines), lines.map(line => line.team.id)))
+  @organizer.send(Server.batches.sheet(number))
 }
 
 pub fn player_id(player: TestClient) -> Text { player.send(Server.progress.mine()).player_id }

@@ -18,9 +18,13 @@ pub fn of_team(db: State, team_id: Str) -> List<Entry> {
   var line =
     db.orders.all_with_key(it => it.team, team_id).map(row => unsettled(db, row.key(), row.value()))
   line.sort_by(entry => entry.order.place)
-  given = numbering.settle([], line.map(entry => entry.request))
+  given = numbering.settle(printed_numbers(db, team_id), line.map(entry => entry.request))
   for i, number in given { line[i].number = number }
   line
+}
+
+pub fn printed_numbers(db: State, team_id: Str) -> List<Number> {
+  db.jerseys.all().under(team_id).keys().map(key => key.1)
 }
 
 fn unsettled(db: State, player_id: Str, order: Order) -> Entry {

@@ -23,11 +23,12 @@ pub fn OrderDetails.new(order: Order) -> OrderDetails {
 }
 
 export mutation place(user: User, edit db: State, player_id: Text, details: OrderDetails) {
-  _ = access.player(db, user, player_id)
+  access.check_may_order(db, user, player_id)
   if db.orders.has(player_id) {
     fail calls.invalid("An order has already been placed. You can change that one instead.")
   }
 
+  check_wishes(db, details)
   save(edit db, player_id, details, db.next_place())
 }
 
@@ -39,6 +40,9 @@ export mutation change(
 ) -> OrderDetails {
   saved = access.waiting_order(db, user, player_id)
   details = change.over(OrderDetails(saved))
+  if details.wishes != saved.wishes or details.team_id != saved.team_id {
+    check_wishes(db, details)
+  }
 
   // Someone who moves to another team mustn't push aside those who were already on it.
   place = if details.team_id == saved.team_id { saved.place } else { db.next_place() }
@@ -51,6 +55,17 @@ export mutation cancel(user: User, edit db: State, seen: Seen<PlacedOrder>) {
   saved = access.waiting_order(db, user, player_id)
   seen.check_unchanged(PlacedOrder { player_id, details: OrderDetails(saved) })
   db.orders.remove(player_id)
+}
+
+// A printed number never comes free, so wishing for one could only waste the wish.
+fn check_wishes(db: State, details: OrderDetails) {
+  for wish in details.wishes {
+    if db.jerseys.has((details.team_id, wish)) {
+      fail calls.invalid(
+        "Number {wish} has been sent to print. Choose from the numbers that are left."
+      )
+    }
+  }
 }
 
 fn save(edit db: State, player_id: Str, details: OrderDetails, place: Int) {

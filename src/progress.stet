@@ -3,6 +3,7 @@ import server/backend { User }
 import ../share/kit { Style }
 import ../share/numbers { Number }
 import ./access
+import ./batches { Line }
 import ./lineup
 import ./orders { OrderDetails, PlacedOrder }
 import ./state { Order, State }
@@ -10,7 +11,7 @@ import ./teams { ListedTeam }
 
 pub data PlayerProgress { player_id: Text, name: Text, old_number: Number?, stage: Stage }
 
-pub type Stage = not_ordered | waiting(WaitingOrder)
+pub type Stage = not_ordered | waiting(WaitingOrder) | sent(SentJersey)
 
 // `number` is none if the order is held. `position` counts from 1, among the team's waiting orders.
 pub data WaitingOrder {
@@ -20,6 +21,8 @@ pub data WaitingOrder {
   number: Number?,
   position: Int,
 }
+
+pub data SentJersey { line: Line, batch: Int, sent_at: Moment }
 
 export query mine(user: User, db: State) -> PlayerProgress {
   describe(db, user, access.own_player_id(db, user))
@@ -31,12 +34,19 @@ export query of_player(user: User, db: State, player_id: Text) -> PlayerProgress
 
 fn describe(db: State, user: User, player_id: Str) -> PlayerProgress {
   player = access.player(db, user, player_id)
-  stage: Stage = match db.orders.get(player_id) {
-    some(order) => :waiting(waiting(db, player_id, order))
-    none => :not_ordered
-  }
-
+  stage = stage_of(db, player_id)
   PlayerProgress { player_id, name: player.name, old_number: player.old_number, stage }
+}
+
+fn stage_of(db: State, player_id: Str) -> Stage {
+  if db.orders.get(player_id) is some(order) { return :waiting(waiting(db, player_id, order)) }
+  (key, jersey) = db.jerseys.find(it => it.player, player_id) else return :not_ordered
+  batch = db.batches.get(jersey.batch) else panic("a jersey is saved with its batch")
+  :sent(SentJersey {
+    line: batches.sent_line(db, key, jersey),
+    batch: jersey.batch,
+    sent_at: batch.sent_at,
+  })
 }
 
 fn waiting(db: State, player_id: Str, order: Order) -> WaitingOrder {

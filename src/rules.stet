@@ -8,7 +8,7 @@ pub State is saved_state.Stored {
   staff_role = Role.organizer.rank()  // The lowest rank for an export that takes `Staff`.
 
   fn rules(before: State, after: State, edit tx: saved_state.Tx) {
-    State { teams, styles, players, emails, orders, last_place } = after
+    State { teams, styles, players, emails, orders, last_place, jerseys, batches } = after
     is_organizer = tx.role >= Role.organizer.rank()
 
     same_setup = teams.all_changes(before.teams, (_, _, _) => false)
@@ -56,10 +56,26 @@ pub State is saved_state.Stored {
 
     kept_in_turn = tx.keeps_rule("nobody can move up the line", in_turn)
     proved require kept_in_turn
+
+    no_printing = jerseys.all_changes(before.jerseys, (_, _, _) => false)
+      and batches.all_changes(before.batches, (_, _, _) => false)
+    kept_printing = tx.keeps_rule("only an organizer can send a batch", is_organizer or no_printing)
+    proved require kept_printing
+
+    stays_printed = jerseys.all_old_rows(before.jerseys, _ => false)
+    kept_jerseys = tx.keeps_rule("a jersey that's been sent to print never changes", stays_printed)
+    proved require kept_jerseys
+
+    is_settled = jerseys.all_changes(before.jerseys, ((team_id, number), _, jersey) => {
+      lineup.of_team(before, team_id)
+        .any(entry => entry.player_id == jersey?.player_id and entry.number == number)
+    })
+
+    tx.guard_rule("a jersey is printed with the number that its order was given", is_settled)
   }
 
   fn invariants(before: State, after: State, edit checks: saved_state.Checks) {
-    State { teams, styles, players, orders, .. } = after
+    State { teams, styles, players, orders, jerseys, .. } = after
 
     refers_to_rows = orders.all_changes(before.orders, (player_id, _, new_order) => {
       order = new_order else return true
@@ -78,6 +94,17 @@ pub State is saved_state.Stored {
         (id, _, _) => styles.has(id) or not after.is_on_order(id),
       )
     checks.guard_rule("a player, a team or a style that's in use isn't removed", leaves_no_orders)
+
+    one_each = orders.all_changes(
+      before.orders,
+      (id, _, order) => order is none or not after.has_jersey(id),
+    )
+      and jerseys.all_new_values(
+        before.jerseys,
+        jersey => jersey.player_id,
+        id => not orders.has(id),
+      )
+    checks.guard_rule("nobody has both an order and a jersey", one_each)
   }
 }
 

@@ -6,6 +6,7 @@ const sando = Style { name: "Sando", cut: :sleeveless, pattern: :plain, price: 4
 
 fn team_named(name: TeamName) -> Team { Team { name, colors: Colors { body: :red, trim: :white } } }
 
+// Cy's 7 has been printed. Ann and then Bo are waiting, and so will get 8 and 9.
 fn sample_state() -> State {
   var sample = State {}
   sample.teams.insert("tigers", team_named("Tigers"))
@@ -18,7 +19,27 @@ fn sample_state() -> State {
     sample.orders.insert(id, order_at(place))
   }
 
+  sample.players.insert("cy", Player { name: "Cy", account_id: "cy" })
+  sample.jerseys.insert(("tigers", 7), jersey_for("cy"))
   sample
+}
+
+fn jersey_for(player_id: Str) -> Jersey {
+  Team { name, colors } = team_named("Tigers")
+  Jersey {
+    player_id,
+    batch: 1,
+    team_name: name,
+    colors,
+    style: sando,
+    size: :medium,
+    lettering: "CRUZ",
+  }
+}
+
+fn print(edit current: State, player_id: Str, number: Number) {
+  current.orders.remove(player_id)
+  current.jerseys.put(("tigers", number), jersey_for(player_id))
 }
 
 fn order_at(place: Int) -> Order {
@@ -114,4 +135,36 @@ test "an order's player, team and style exist" {
     ..order_at(2),
     style_id: "gone",
   }))
+}
+
+test "only an organizer can send a batch" {
+  expect is_allowed("bo", organizer, current => print(edit current, "ann", 8))
+  expect not is_allowed("ann", current => print(edit current, "ann", 8))
+  expect not is_allowed("ann", current => current.batches.put(2, Batch {
+    sent_at: Moment.epoch(),
+    sent_by: "Ann",
+  }))
+}
+
+test "a jersey that's been sent to print never changes" {
+  rule: Text = "a jersey that's been sent to print never changes"
+  expect broken_rule("bo", organizer, current => print(edit current, "ann", 7)) == rule
+  expect broken_rule("bo", organizer, current => current.jerseys.remove(("tigers", 7))) == rule
+}
+
+test "a jersey is printed with the number that its order was given" {
+  expect is_allowed("bo", organizer, current => print(edit current, "bo", 9))
+  expect not is_allowed("bo", organizer, current => print(edit current, "bo", each(8, 10)))
+}
+
+test "nobody has both an order and a jersey" {
+  expect not is_allowed(
+    "bo",
+    organizer,
+    current => current.jerseys.put(("tigers", 8), jersey_for("ann")),
+  )
+  expect not is_allowed("cy", current => {
+    place = current.next_place()
+    current.orders.put("cy", order_at(place))
+  })
 }

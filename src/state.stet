@@ -8,6 +8,7 @@ import server/saved_state
 import server/store
 import ../share/kit { Colors, PrintedName, ShirtSize, Style }
 import ../share/numbers { Number, Wishes }
+import ./lineup
 import ./roles { Role }
 
 // A form shows the message that follows each `where`.
@@ -61,6 +62,30 @@ pub OrderIndexes is store.Indexes<Text, Order> {
   }
 }
 
+// A jersey that has been sent to print. It has its own copy of all that the printer was told, since
+// the team and the style may be edited later.
+pub data Jersey {
+  player_id: Text,
+  batch: Int,
+  team_name: TeamName,
+  colors: Colors,
+  style: Style,
+  size: ShirtSize,
+  lettering: Text,
+}
+
+pub data JerseyIndexes { player: store.Index<Text>, batch: store.Index<Int> }
+
+pub JerseyIndexes is store.Indexes<(Text, Number), Jersey> {
+  fn add_keys(edit self, _key: (Text, Number), jersey: Jersey) {
+    @player.add_unique(jersey.player_id)
+    @batch.add(jersey.batch)
+  }
+}
+
+// `sent_by` is the organizer's name.
+pub data Batch { sent_at: Moment, sent_by: Text }
+
 pub type State {
   pub teams: store.Table<Text, Team> = store.Table(),                                     // by id
   pub styles: store.Table<Text, SavedStyle> = store.Table(),                              // by id
@@ -72,6 +97,10 @@ pub type State {
   // by player id
   pub orders: store.Table<Text, Order, store.InMemory, OrderIndexes> = store.Table(),
   last_place: Int = 0,
+
+  // By team id and number, so that a team can't have two jerseys with the same number.
+  pub jerseys: store.Table<(Text, Number), Jersey, store.InMemory, JerseyIndexes> = store.Table(),
+  pub batches: store.Table<Int, Batch> = store.Table(),  // by number, from 1
 }
 
 pub State is store.Tables
@@ -103,10 +132,20 @@ pub fn State.next_place(edit self) -> Int {
   @last_place
 }
 
-pub fn State.has_ordered(self, player_id: Str) -> Bool { @orders.has(player_id) }
+pub fn State.name_of_player(self, id: Str) -> Text {
+  @players.get(id)?.name else panic("a player who has ordered is never removed")
+}
+
+pub fn State.has_jersey(self, player_id: Str) -> Bool {
+  @jerseys.count_by(it => it.player, player_id) > 0
+}
+
+pub fn State.has_ordered(self, player_id: Str) -> Bool {
+  @orders.has(player_id) or @has_jersey(player_id)
+}
 
 pub fn State.has_members(self, team_id: Str) -> Bool {
-  @orders.count_by(it => it.team, team_id) > 0
+  @orders.count_by(it => it.team, team_id) > 0 or @jerseys.count_under(team_id) > 0
 }
 
 pub fn State.is_on_order(self, style_id: Str) -> Bool {

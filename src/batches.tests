@@ -1,0 +1,151 @@
+import calls { Edit }
+import tasks
+import server/scenarios { kill, start }
+import ./account { joined }
+import ./helpers { change_order, new_league, numbers_of, place_order, player_id, waiting_order }
+import ./main { play }
+import ./orders { OrderDetails }
+import ./players { add_player, set_old_number }
+import ./styles
+
+with scenarios
+
+fn summary(sheet: BatchSheet) -> List<Text> {
+  sheet.lines.map(line => "{line.team.details.name} {line.number} {line.lettering}")
+}
+
+test "a held player is left out of the batch, and is in the next once they choose again" {
+  play(() => {
+    league = new_league()
+    for name in ["ana", "ben", "cris"] { _ = league.sign_up(name, [9, 7, 8]) }
+    dino = league.sign_up("dino", [7, 8, 9])
+    expect summary(league.send_batch()) == ["Tigers 7 BEN", "Tigers 8 CRIS", "Tigers 9 ANA"]
+    expect numbers_of([dino]) == [none]
+    expect league.send_batch() fails e and e.message == "There are no jerseys to send."
+
+    change_order(dino, order => { order.wishes = [10, 11, 12] })
+    expect summary(league.send_batch()) == ["Tigers 10 DINO"]
+  })
+}
+
+test "a printed number is kept from a latecomer, even one who wore it last season" {
+  play(() => {
+    league = new_league()
+    _ = (league.sign_up("ana", [23, 1, 2]), league.send_batch())
+    _ = add_player(league.organizer, "Jun Reyes", 23, "jun@example.com")
+    kill()
+    start([])
+
+    jun = joined("jun")
+    expect place_order(jun, league.order("Reyes", [23, 24, 8])) fails e
+      and e.message == "Number 23 has been sent to print. Choose from the numbers that are left."
+    place_order(jun, OrderDetails { ..league.order("Reyes", [23, 24, 8]), team_id: league.eagles })
+    expect change_order(jun, order => { order.team_id = league.tigers }) fails e
+      and e.message.contains("Number 23")
+    expect numbers_of([jun]) == [23]
+  })
+}
+
+test "a held player can correct their size, but not take a printed number by a late record" {
+  play(() => {
+    league = new_league()
+    for name in ["ana", "ben", "cris"] { _ = league.sign_up(name, [7, 8, 9]) }
+    (dino, _) = (league.sign_up("dino", [7, 8, 9]), league.send_batch())
+    change_order(dino, order => { order.size = :large })
+    set_old_number(league.organizer, "dino", 7)
+    expect numbers_of([dino]) == [none]
+  })
+}
+
+test "nobody can change, cancel or repeat an order that has been sent to print" {
+  play(() => {
+    league = new_league()
+    ana = league.sign_up("ana", [1, 2, 3])
+    (placed, other) = (waiting_order(ana).placed, league.order("Ana", [4, 5, 6]))
+    _ = league.send_batch()
+    for client in [ana, league.organizer] {
+      change = Server.orders.change(placed.player_id, Edit.of(placed.details, other))
+      expect client.send(change) fails e and e.message.contains("sent to print")
+      expect client.send(Server.orders.cancel(Seen.of(placed))) fails e
+        and e.message.contains("sent to print")
+      expect client.send(Server.orders.place(placed.player_id, other)) fails e
+        and e.message.contains("sent to print")
+    }
+  })
+}
+
+test "a sheet stays as it was sent when its team and style are edited" {
+  play(() => {
+    league = new_league()
+    (organizer, _, sent) = (league.organizer, league.sign_up("ana", [1, 2, 3]), league.send_batch())
+    Line { team, style, .. } = sent.lines[0]
+    _ = organizer.send(Server.teams.update(team.id, Edit.of(team.details, TeamDetails {
+      ..team.details,
+      name: "Lions",
+    })))
+
+    _ = organizer.send(Server.styles.update(league.sando, Edit.of(style, Style {
+      ..style,
+      price: 999,
+    })))
+
+    expect organizer.send(Server.batches.sheet(1)) == sent
+    lions = copy organizer.send(Server.teams.list())[1]
+    expect organizer.send(Server.teams.remove(Seen.of(lions))) fails e
+      and e.message.contains("have ordered")
+  })
+}
+
+test "a batch has only the teams that were chosen" {
+  play(() => {
+    (league, ben) = (new_league(), joined("ben"))
+    ana = league.sign_up("ana", [7, 8, 9])
+    place_order(ben, OrderDetails { ..league.order("ben", [7, 8, 9]), team_id: league.eagles })
+    seen = Seen.of(league.organizer.send(Server.batches.next()).lines)
+    expect ana.send(Server.batches.send(seen, [league.eagles])) fails e and e.kind is :forbidden
+    number = league.organizer.send(Server.batches.send(seen, [league.eagles]))
+    expect summary(league.organizer.send(Server.batches.sheet(number))) == ["Eagles 7 BEN"]
+    expect numbers_of([ana]) == [7]
+  })
+}
+
+test "when a player edits as the batch is sent, one is refused and nothing unseen is printed" {
+  play(() => {
+    simulate(only: [], () => {
+      league = new_league()
+      ana = league.sign_up("ana", [1, 2, 3])
+      (organizer, placed) = (league.organizer, waiting_order(ana).placed)
+      seen = Seen.of(organizer.send(Server.batches.next()).lines)
+      racing = [
+        organizer.new_call(Server.batches.send(seen, [league.tigers])),
+        ana.new_call(
+          Server.orders.change(placed.player_id, Edit.of(placed.details, league.order("ana", [
+            4, 5, 6,
+          ])))
+        ),
+      ]
+
+      worked = tasks.map_index(2, i => racing[i].send().status() == 200)
+      expect worked[0] != worked[1]
+      if worked[0] {
+        expect summary(organizer.send(Server.batches.sheet(1))) == ["Tigers 1 ANA"]
+      } else {
+        expect organizer.send(Server.batches.list()).is_empty() and numbers_of([ana]) == [4]
+      }
+    })
+  })
+}
+
+test "a batch is sent once and whole, even if the server crashes or its disk fails" {
+  play(() => {
+    league = new_league()
+    _ = (league.sign_up("ana", [1, 2, 3]), league.sign_up("ben", [1, 2, 3]))
+    sending = Server.batches.send(Seen.of(league.organizer.send(Server.batches.next()).lines), [
+      league.tigers,
+    ])
+    same_call = league.organizer.with_header("idempotency-key", "first-batch")
+    _ = simulate(() => same_call.post_call(sending))
+    expect same_call.send(sending) == 1
+    expect league.organizer.send(Server.batches.list()).map(batch => batch.jersey_count) == [2]
+  })
+}
