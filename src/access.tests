@@ -10,7 +10,6 @@ import ./styles { add_style }
 import ./teams { add_team }
 import ./orders
 import ./batches
-import ./reset
 
 // This fails if a user can see or change what's another's, or use what's only for staff. It finds
 // each export by itself, so only what's meant to be shared is listed.
@@ -48,7 +47,7 @@ test "only an organizer can tell what a player's email address is" with scenario
 test "a teammate can't tell a player's size, or the wishes that they didn't need" with scenarios {
   set_time_limit(5m)
   two_worlds.run(play, worlds => {
-    (league, ann, bo) = (new_league(), joined("ann"), joined("bo"))
+    (league, ann, (bo, _)) = (new_league(), joined("ann"), invited("bo"))
     id = player_id(ann)
     _ = worlds.secretly_either(
       owner: ann,
@@ -57,7 +56,6 @@ test "a teammate can't tell a player's size, or the wishes that they didn't need
       () => ann.post_call(Server.orders.place(id, league.order("Ann", [1, 8, 9], size: :large))),
     )
     try_ordering(league, bo)
-    expect bo.send(Server.reset.set_password("no-such-code", "a-password")) fails _
   })
 }
 

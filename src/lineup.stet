@@ -15,6 +15,23 @@ pub data Entry {
 
 // The first to sign up comes first.
 pub fn of_team(db: State, team_id: Str) -> List<Entry> {
+  // No two teammates are told the same number, and nobody is told one that's been sent to print.
+  claim every i in 0..result.size {
+    if result[i].number is some(number) {
+      db.jerseys.row((team_id, number)) is none
+        and every j in 0..i { result[j].number != some(number) }
+    }
+  }
+
+  // The line is in order of signup, and has the team's own orders with the players' old numbers.
+  claim every i in 1..result.size { result[i - 1].order.place <= result[i].order.place }
+  claim every entry in result {
+    db.orders.row(entry.player_id) == entry.order
+      and entry.order.team_id == team_id
+      and entry.request.wishes == entry.order.wishes
+      and entry.request.old_number == db.players.row(entry.player_id)?.old_number
+  }
+
   var line =
     db.orders.all_with_key(it => it.team, team_id).map(row => unsettled(db, row.key(), row.value()))
   line.sort_by(entry => entry.order.place)
