@@ -9,6 +9,7 @@ import ./people
 import ./players
 import ./progress
 import ./reset
+import ./rosters
 import ./state { database }
 import ./styles
 import ./teams
@@ -28,6 +29,7 @@ pub fn add(edit router: backend.Router) {
   players.add_routes(edit router)
   progress.add_routes(edit router)
   reset.add_routes(edit router)
+  rosters.add_routes(edit router)
   styles.add_routes(edit router)
   teams.add_routes(edit router)
   backend.add_sign_out(edit router, database)

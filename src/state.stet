@@ -96,7 +96,7 @@ pub type State {
 
   // by player id
   pub orders: store.Table<Text, Order, store.InMemory, OrderIndexes> = store.Table(),
-  last_place: Int = 0,
+  pub last_place: Int = 0,
 
   // By team id and number, so that a team can't have two jerseys with the same number.
   pub jerseys: store.Table<(Text, Number), Jersey, store.InMemory, JerseyIndexes> = store.Table(),

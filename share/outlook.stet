@@ -1,0 +1,41 @@
+// A team's numbers as one player sees them. The page uses this to say what their wishes would get
+// them, while they're still choosing.
+import ./numbers { Number }
+
+// Why someone has a number. `:behind` is a teammate who signed up after this player, and so would
+// have to give it up.
+pub type Hold = printed | returning | ahead | behind
+
+pub data Holder { number: Number, name: Text, hold: Hold }
+
+// `own_number` is the player's old number, if ranking it first would get it back.
+pub data Outlook { holders: List<Holder> = [], own_number: Number? = none }
+
+pub fn Outlook.holder_of(self, number: Int) -> Holder? {
+  @holders.first_where(holder => holder.number == number)
+}
+
+pub fn Outlook.is_taken(self, number: Int) -> Bool {
+  @holder_of(number) is some(holder) and holder.hold is not :behind
+}
+
+// Returns none if none of these wishes can be had.
+pub fn Outlook.number_for(self, wishes: [Number]) -> Number? {
+  favorite = try wishes.first()
+  if @own_number == favorite { return favorite }
+  wishes.first_where(wish => not @is_taken(wish))
+}
+
+// Picks a number, or drops it if it's already picked. With three picked, the new one pushes out
+// one that can't be had, or else the last.
+pub fn Outlook.toggled(self, wishes: [Number], number: Number) -> List<Number> {
+  if wishes.has(number) { return wishes.filter(wish => wish != number) }
+  var picked: List<Number> = copy wishes
+  if picked.size >= numbers.wish_count {
+    hopeless = picked.find_where(wish => @is_taken(wish) and @number_for(wishes) != wish)
+    _ = picked.remove(hopeless else (picked.size - 1))
+  }
+
+  picked.push(number)
+  picked
+}
