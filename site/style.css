@@ -17,6 +17,17 @@ h1 { font-size: 2.1rem; line-height: 1.1; overflow-wrap: anywhere }
 .sample { --jersey-size: 7rem; margin-inline: auto }
 .short-form { max-width: 28rem }
 
+/* A jersey is shown off against the boards of a court. */
+.court {
+  --jersey-size: 15rem;
+  display: flex; justify-content: center; padding: 1.25rem; border-radius: var(--radius);
+  background:
+    radial-gradient(circle at 50% 100%, transparent 7.5rem, #fff8 0 calc(7.5rem + 3px), transparent 0),
+    repeating-linear-gradient(90deg, #0000000a 0 1px, transparent 1px 1.6rem),
+    light-dark(#f1d9b2, #54402a);
+}
+.court .jersey { min-width: 0; flex: 0 1 auto; filter: drop-shadow(0 6px 6px #0003) }
+
 /* Signing in */
 .sign-in { width: 100%; max-width: 24rem; margin-inline: auto }
 .signed-out { visibility: hidden }

@@ -4,6 +4,7 @@ import site
 import ./layout { Layout }
 import ./account_screen
 import ./home_screen
+import ./order_screen
 import ./people_screen
 import ./players_screen
 import ./reset_screens

@@ -1,0 +1,122 @@
+// Scenes of the order form.
+import test_tabs { BrowserTab, css, role }
+import server/scenarios { becomes_true, wait }
+import ./account { joined }
+import ./helpers { new_league, numbers_of, waiting_order }
+import ./main { play }
+import ./players { add_player }
+import ./progress
+
+with scenarios, test_tabs
+
+pub fn pick(tab: BrowserTab, numbers: [Int]) {
+  for number in numbers { tab.click("Number {number}") }
+}
+
+pub fn fill_in(tab: BrowserTab, name: Str, wishes: [Int]) {
+  tab.click("Tigers")
+  tab.click("XL")
+  tab.type("Name on the back", name)
+  pick(tab, wishes)
+}
+
+test "a player orders, and sees their jersey as they fill in the form" {
+  play(() => {
+    (league, ana) = (new_league(), joined("ana"))
+    tab = ana.open_tab("/order")
+    fill_in(tab, "Peña", [0, 8])
+    expect tab.is_visible(role(:img, "Jersey PEÑA 0"))
+    tab.click("Place order")
+    expect tab.is_visible("Choose three different numbers.")
+    pick(tab, [99])
+    tab.click("Place order")
+    expect tab.address() == "/"
+    expect waiting_order(ana).placed.details == league.order("Peña", [0, 8, 99], size: :extra_large)
+  })
+}
+
+test "the board shows a latecomer what's printed, what's taken and what they'd get" {
+  play(() => {
+    league = new_league()
+    _ = (league.sign_up("ana", [7, 1, 2]), league.send_batch(), league.sign_up("ben", [8, 1, 2]))
+    _ = (
+      add_player(league.organizer, "Jun", 23, "jun@example.com"),
+      league.sign_up("jun", [23, 1, 2]),
+    )
+    tab = joined("cris").open_tab("/order")
+    fill_in(tab, "Cris", [23, 8, 9])
+    expect tab.texts(css(".board .printed")) == ["7"] and tab.is_disabled("Number 7")
+    expect tab.texts(css(".board .taken")) == ["8", "23"]
+    expect tab.texts(css(".wish span"))
+      == ["Jun wore it last season", "ben signed up earlier", "Yours"]
+    expect tab.is_visible("As things stand, this gets number 9.")
+
+    _ = league.sign_up("dino", [9, 1, 2])
+    expect becomes_true(15s, () => tab.has_text(css(".preview"), "would be held out of the batch"))
+    tab.click("Eagles")
+    expect tab.count(css(".board .free")) == 100
+  })
+}
+
+test "a returning player is told to rank their number first, and drags it there" {
+  play(() => {
+    league = new_league()
+    ana = league.sign_up("ana", [23, 1, 2])
+    _ = add_player(league.organizer, "Jun", 23, "jun@example.com")
+    jun = joined("jun")
+    tab = jun.open_tab("/order")
+    fill_in(tab, "Reyes", [5, 23, 6])
+    expect tab.is_visible("Rank 23 first to keep last season's number.")
+    tab.press_in(css(".ranking li:nth-child(2) button:first-child"), "space")
+    tab.press("up")
+    tab.press("space")
+    expect tab.texts(css(".wish b")) == ["23", "5", "6"]
+    expect tab.is_visible("Yours, from last season")
+    tab.click("Place order")
+    expect numbers_of([ana, jun]) == [1, 23]
+  })
+}
+
+test "a player is told whose number they'd take, and that a new team means a new place in line" {
+  play(() => {
+    league = new_league()
+    (ana, ben) = (league.sign_up("ana", [1, 2, 3]), league.sign_up("ben", [7, 8, 9]))
+    tab = ana.open_tab("/order")
+    tab.click("Eagles")
+    expect tab.is_visible("Changing teams puts this order at the back of the line.")
+    tab.click("Tigers")
+    pick(tab, [1, 2, 3, 7, 4, 5])
+    expect tab.texts(css(".wish span")) == ["Yours, ahead of ben", "A backup", "A backup"]
+    tab.click("Save changes")
+    expect numbers_of([ana, ben]) == [7, 8]
+  })
+}
+
+test "an order that's overtaken by a batch is refused, and keeps what was typed" {
+  play(() => {
+    league = new_league()
+    _ = league.sign_up("ana", [7, 1, 2])
+    ben = joined("ben")
+    tab = ben.open_tab("/order")
+    fill_in(tab, "Ben", [7, 8, 9])
+    tab.set_network(:late_request(5s))
+    tab.click("Place order")
+    _ = league.send_batch()
+    wait(30s)
+    expect tab.has_text(css("form"), "Number 7 has been sent to print.")
+    expect ben.send(Server.progress.mine()).stage is :not_ordered
+    expect tab.value("Name on the back") == "Ben"
+  })
+}
+
+test "an order is placed once, whatever the network does" {
+  play(() => {
+    (_, ana) = (new_league(), joined("ana"))
+    tab = ana.open_tab("/order")
+    fill_in(tab, "Ana", [7, 8, 9])
+    tab.set_network(each(:lost_request(1), :lost_reply(1), :repeat(5s)))
+    tab.click("Place order")
+    wait(45s)
+    expect tab.address() == "/" and numbers_of([ana]) == [7]
+  })
+}
