@@ -27,6 +27,15 @@ h1 { font-size: 2.1rem; line-height: 1.1; overflow-wrap: anywhere }
     light-dark(#f1d9b2, #54402a);
 }
 .court .jersey { min-width: 0; flex: 0 1 auto; filter: drop-shadow(0 6px 6px #0003) }
+.showcase { display: grid; grid-template-columns: minmax(0, 5fr) minmax(0, 6fr); gap: 1.25rem 3rem; align-items: center }
+.showcase .court { --jersey-size: 25rem; padding-block: 2.5rem }
+.showcase h1 { font-size: 2.8rem }
+
+@media (max-width: 50rem) {
+  .showcase { grid-template-columns: minmax(0, 1fr) }
+  .showcase .court { --jersey-size: 11rem; padding-block: 1rem }
+  .showcase h1 { font-size: 2rem }
+}
 
 /* Signing in */
 .sign-in { width: 100%; max-width: 24rem; margin-inline: auto }

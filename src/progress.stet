@@ -2,10 +2,12 @@
 import server/backend { User }
 import ../share/kit { Style }
 import ../share/numbers { Number }
+import ../share/outlook { Outlook }
 import ./access
 import ./batches { Line }
 import ./lineup
 import ./orders { OrderDetails, PlacedOrder }
+import ./rosters
 import ./state { Order, State }
 import ./teams { ListedTeam }
 
@@ -20,6 +22,7 @@ pub data WaitingOrder {
   style: Style,
   number: Number?,
   position: Int,
+  outlook: Outlook,
 }
 
 pub data SentJersey { line: Line, batch: Int, sent_at: Moment }
@@ -58,5 +61,6 @@ fn waiting(db: State, player_id: Str, order: Order) -> WaitingOrder {
     style: access.style(db, order.style_id),
     number: line[at].number,
     position: at + 1,
+    outlook: rosters.outlook_of(db, order.team_id, player_id, line[at].request.old_number),
   }
 }

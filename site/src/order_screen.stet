@@ -25,7 +25,12 @@ view PlayerOrderScreen(id: Text) at "/players/{id}/order" in Shell {
 
   <title>"Order for {@player.name}"</title>
   <h1>"Order for {@player.name}"</h1>
-  <Ordering player={@player} teams={@teams} styles={@styles} on.done={router.push("/players")}/>
+  <Ordering
+    player={@player}
+    teams={@teams}
+    styles={@styles}
+    on.done={router.push("/players/{id}")}
+  />
 }
 
 view Ordering(player: PlayerProgress, teams: List<ListedTeam>, styles: List<ListedStyle>, on.done) {

@@ -6,14 +6,14 @@ import ../../share/numbers { Number, Wishes, wish_count }
 import ../../share/outlook { Outlook }
 import ./number_board { NumberBoard, why_taken }
 
-pub table ordinal(rank: Int) -> Str {
+table ordinal(rank: Int) -> Str {
   0    => "1st"
   1    => "2nd"
   else => "3rd"
 }
 
 // What becomes of one of a player's wishes.
-pub fn verdict(outlook: Outlook, wishes: [Number], wish: Number) -> Text {
+fn verdict(outlook: Outlook, wishes: [Number], wish: Number) -> Text {
   holder = outlook.holder_of(wish)
   if outlook.number_for(wishes) == wish {
     if wishes[0] == wish and outlook.own_number == wish { return "Yours, from last season" }
@@ -56,12 +56,7 @@ pub view WishPicker(edit wishes: Draft<Wishes>, loaded: Outlook?) {
       on.move={move_wish(value)}
     >
       view row(wish) {
-        <div class="wish" class.granted={@outlook.number_for(@picked) == wish}>
-          <small class="muted">{ordinal(@picked.find(wish) else 0)}</small>
-          <b>"{wish}"</b>
-          <span>
-            if loaded is some(known) { {verdict(known, @picked, wish)} }
-          </span>
+        <WishLine outlook={loaded} wishes={@picked} wish={wish}>
           <button
             type="button"
             class="ghost icon"
@@ -70,11 +65,23 @@ pub view WishPicker(edit wishes: Draft<Wishes>, loaded: Outlook?) {
           >
             <Icon name={icons.x}/>
           </button>
-        </div>
+        </WishLine>
       }
     </Sortable>
     for missing in @picked.size..wish_count {
       <p class="blank-wish muted">"Tap your {ordinal(missing)} choice on the board."</p>
     }
+  </div>
+}
+
+// `outlook` is none while it's loading.
+pub view WishLine(outlook: Outlook?, wishes: List<Number>, wish: Number, children: view()) {
+  <div class="wish" class.granted={outlook?.number_for(wishes) == wish}>
+    <small class="muted">{ordinal(wishes.find(wish) else 0)}</small>
+    <b>"{wish}"</b>
+    <span>
+      if outlook is some(known) { {verdict(known, wishes, wish)} }
+    </span>
+    children()
   </div>
 }
