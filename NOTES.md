@@ -22,6 +22,6 @@ SPEC.md is silent on these. Each says what the app does today.
 
 ### Who may see and do what
 - **A visitor** can only sign in, join or reset a password.
-- **A player** can place, change and cancel their own order until it's sent to print. They see the teams and the styles, and each team's players with their numbers and printed names. They don't see anyone else's size, wishes or email address.
+- **A player** can place, change and cancel their own order until it's sent to print. They see the teams and the styles, and each team's players with their numbers, styles and printed names. They aren't shown anyone else's size, wishes or email address, though a wish can be guessed from the number that someone gets.
 - **An organizer** is a player too. Only an organizer can list teams, styles and players, record last season's numbers, order for someone else, and send a batch. They see every order and email address.
 - **An admin** is an organizer who can also give out roles.

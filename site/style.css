@@ -22,7 +22,7 @@ h1 { font-size: 2.1rem; line-height: 1.1; overflow-wrap: anywhere }
   --jersey-size: 15rem;
   display: flex; justify-content: center; padding: 1.25rem; border-radius: var(--radius);
   background:
-    radial-gradient(circle at 50% 100%, transparent 7.5rem, #fff8 0 calc(7.5rem + 3px), transparent 0),
+    radial-gradient(circle at 50% 100%, transparent calc(var(--jersey-size) * .55), #fff8 0 calc(var(--jersey-size) * .55 + 3px), transparent 0),
     repeating-linear-gradient(90deg, #0000000a 0 1px, transparent 1px 1.6rem),
     light-dark(#f1d9b2, #54402a);
 }

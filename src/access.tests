@@ -20,7 +20,7 @@ test "each route keeps users apart" with scenarios {
     :shared("/_calls/reset/*"),
     :shared_input("/_calls/orders/*", "team_id"),
     :shared_input("/_calls/orders/*", "style_id"),
-    :shared_input("/_calls/rosters/outlook_for", "team_id"),
+    :shared_input("/_calls/rosters/*", "team_id"),
     :shared_reply("/_calls/rosters/*"),
     :shared_reply("/_calls/styles/list"),
     :shared_reply("/_calls/teams/list"),

@@ -1,6 +1,7 @@
 // A team's waiting orders, with the number that each would get if it were sent to print now. Those
 // numbers aren't saved, so they can't fall out of step with the orders.
 import ../share/numbers { Number }
+import ../share/status { Status }
 import ./numbering { Request }
 import ./state { Order, State }
 
@@ -52,4 +53,8 @@ fn unsettled(db: State, player_id: Str, order: Order) -> Entry {
 
 pub fn Entry.keeps_old_number(self) -> Bool {
   @request.asks_for_old_number() and @number == @request.old_number
+}
+
+pub fn Entry.status(self) -> Status {
+  if @number is none { :held } else { :waiting }
 }

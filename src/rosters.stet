@@ -1,12 +1,64 @@
 // Who has which number on a team. Everyone in the league may see this, so it leaves out sizes and
 // wishes.
 import server/backend { User }
-import ../share/numbers { Number }
+import ../share/kit { Colors, Style, lettering }
+import ../share/numbers { Number, highest_number }
 import ../share/outlook { Hold, Holder, Outlook }
+import ../share/status { Status }
 import ./access
 import ./lineup { Entry }
 import ./numbering
 import ./state { State }
+import ./teams { ListedTeam }
+
+// `number` is none for a player who is held.
+pub data Member {
+  name: Text,
+  lettering: Text,
+  number: Number?,
+  status: Status,
+  colors: Colors,
+  style: Style,
+}
+
+// The lowest number comes first, and those who are held come last.
+pub data Roster { team: ListedTeam, members: List<Member> }
+
+export query list(_user: User, db: State) -> List<Roster> {
+  teams.by_name(db).map(team => roster(db, team))
+}
+
+export query of_team(_user: User, db: State, team_id: Text) -> Roster {
+  roster(db, ListedTeam(team_id, access.team(db, team_id)))
+}
+
+fn roster(db: State, team: ListedTeam) -> Roster {
+  printed = db.jerseys.all().under(team.id).map(row => {
+    jersey = row.value()
+    Member {
+      name: db.name_of_player(jersey.player_id),
+      lettering: jersey.lettering,
+      number: row.key().1,
+      status: :printed,
+      colors: jersey.colors,
+      style: jersey.style,
+    }
+  })
+
+  waiting = lineup.of_team(db, team.id).map(entry => Member {
+    name: entry.name,
+    lettering: lettering(entry.order.printed_name),
+    number: entry.number,
+    status: entry.status(),
+    colors: team.details.colors,
+    style: access.style(db, entry.order.style_id),
+  })
+
+  Roster {
+    team,
+    members: (printed + waiting).sorted_by(member => member.number else (highest_number + 1)),
+  }
+}
 
 // What's open to a player on a team, whether or not they've ordered for it yet.
 export query outlook_for(user: User, db: State, player_id: Text, team_id: Text) -> Outlook {

@@ -1,6 +1,29 @@
-import ../share/kit { Colors, Style }
+import test_tabs { css, role }
+import server/scenarios
+import ./account { joined }
+import ./helpers { new_league }
+import ./main { play }
 import ./numbering { Popular, Request, Signup, requests_of }
 import ./state { Jersey, Order, Player }
+
+test "anyone in the league sees who wears what on each team" with scenarios, test_tabs {
+  play(() => {
+    league = new_league()
+    _ = (league.sign_up("ana", [10, 9, 8]), league.send_batch())
+    for name in ["ben", "cris", "dino", "eli"] { _ = league.sign_up(name, [30, 9, 0]) }
+    tab = joined("fay").open_tab("/teams")
+    expect tab.texts(css(".team-card .muted"))
+      == ["No orders yet", "1 sent to print, 3 waiting, 1 held"]
+    expect tab.is_visible("0 · 9 · 10 · 30")
+
+    tab.click("Tigers")
+    expect tab.texts(css(".locker-room b")) == ["dino", "cris", "ana", "ben", "eli"]
+    expect tab.texts(css(".locker-room .badge"))
+      == ["Waiting", "Waiting", "Sent to print", "Waiting", "Held"]
+    expect tab.is_visible(role(:img, "Jersey ANA 10"))
+      and tab.is_visible(role(:img, "Jersey BEN 30"))
+  })
+}
 
 fn save_order(edit db: State, player_id: Str, request: Request, place: Int) {
   db.players.put(player_id, Player { name: "Someone", old_number: request.old_number })

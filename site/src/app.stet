@@ -10,6 +10,7 @@ import ./players_screen
 import ./reset_screens
 import ./setup_screen
 import ./sign_in { SignInForm }
+import ./team_screens
 
 const config = site.Config {}
 

@@ -47,7 +47,13 @@ view PlayerScreen(id: Text) at "/players/{id}" in Shell {
 view Invitation(old_number: Int?, children: view()) {
   <div class="showcase">
     <div class="court">
-      <Jersey colors={league_colors} pattern={:side_panels} lettering="YOU" number={old_number}/>
+      <Jersey
+        colors={league_colors}
+        pattern={:side_panels}
+        lettering="YOU"
+        number={old_number}
+        unknown="?"
+      />
     </div>
     <div class="stack">
       <h1>"Suit up for the season"</h1>

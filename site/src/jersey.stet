@@ -24,23 +24,25 @@ table piping(cut: Cut) -> Literal {
 
 table decoration(pattern: Pattern) -> Literal {
   :plain       => ""
-  :side_panels => "M46 74H52L58 190L46 188ZM154 74H148L142 190L154 188Z"
+  :side_panels => "M46 70H51L57 190L46 188ZM154 70H149L143 190L154 188Z"
   :hem_stripes => "M46 164H154V168H46ZM46 172H154V181H46Z"
 }
 
 // A name with more letters than this is squeezed to fit between the shoulders.
 const letters_that_fit = 8
 
-// `lettering` is a player's name on the back, or a team's on the front.
+// `lettering` is a player's name on the back, or a team's on the front. `unknown` stands in for a
+// number that isn't settled.
 pub view Jersey(
   colors: Colors,
   cut: Cut = :sleeveless,
   pattern: Pattern = :plain,
   lettering: Str = "",
   number: Int? = none,
+  unknown: Str = "",
   ...svg,
 ) {
-  live digits = if number is some(worn) { "{worn}" } else { "" }
+  live digits = if number is some(worn) { "{worn}" } else { "{unknown}" }
   live is_long = lettering.char_count() > letters_that_fit
 
   <svg
@@ -59,7 +61,7 @@ pub view Jersey(
       x="100"
       y="80"
       fill={colors.body.ink}
-      textLength={if @is_long { "88" }}
+      textLength={if @is_long { "84" }}
       lengthAdjust="spacingAndGlyphs"
     >
       {lettering}

@@ -5,6 +5,7 @@ import router
 import widgets/dialog
 import widgets/toasts
 import widgets/tooltips
+import ../../share/status { Status }
 import ../../src/account
 import ./sign_in { SignInAgain }
 
@@ -41,6 +42,7 @@ pub view Shell(children: view()) in Layout {
       <a class="brand" href="/"><Ball/><span class="wide-only">"Liga Jerseys"</span></a>
       <nav>
         <NavLink section=""><Icon name={icons.shirt}/>"My jersey"</NavLink>
+        <NavLink section="teams"><Icon name={icons.users}/>"Teams"</NavLink>
         if @is_organizer {
           <NavLink section="players"><Icon name={icons.clipboard_list}/>"Players"</NavLink>
           <NavLink section="setup"><Icon name={icons.settings}/>"Setup"</NavLink>
@@ -66,6 +68,8 @@ view NavLink(section: Str, children: view()) {
     children()
   </a>
 }
+
+pub view StatusBadge(status: Status) { <span class="badge {status.tone}">{status.label}</span> }
 
 pub view Ball() {
   <svg class="ball" viewBox="0 0 24 24" aria-hidden="true">

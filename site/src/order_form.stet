@@ -102,6 +102,7 @@ pub view OrderFields(
         pattern={@style?.pattern else :plain}
         lettering={lettering(@order.printed_name.text())}
         number={@number}
+        unknown="?"
       />
     </div>
     <div role="status" class="stack">

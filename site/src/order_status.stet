@@ -56,15 +56,15 @@ pub view Waiting(order: WaitingOrder, edit_at: Href) {
           <li><WishLine outlook={order.outlook} wishes={@details.wishes} wish={wish}/></li>
         }
       </ol>
-      <Facts team={order.team} style={order.style} size={@details.size}>
-        <div><dt>"Place in line"</dt><dd>"{order.position}"</dd></div>
-      </Facts>
       <div class="row">
         <a class="button primary" href={edit_at}>
           if order.number is none { "Choose again" } else { "Change order" }
         </a>
         <button class="ghost" on.click={await cancel()}>"Cancel order"</button>
       </div>
+      <Facts team={order.team} style={order.style} size={@details.size}>
+        <div><dt>"Place in line"</dt><dd>"{order.position}"</dd></div>
+      </Facts>
     </div>
   </div>
 }
@@ -93,6 +93,7 @@ view Court(team: ListedTeam, style: Style, name: Str, number: Int?) {
       pattern={style.pattern}
       lettering={name}
       number={number}
+      unknown="?"
     />
   </div>
 }
