@@ -14,6 +14,7 @@ h1 { font-size: 2.1rem; line-height: 1.1; overflow-wrap: anywhere }
 .ball { width: 1.75rem; height: 1.75rem; fill: #f07c1d; stroke: #3a1705; stroke-width: 1.2 }
 .account-link { display: flex; align-items: center; gap: .5rem; color: inherit; text-decoration: none }
 .account-link > span:last-child { max-width: 10rem; overflow: hidden; text-overflow: ellipsis; white-space: nowrap }
+.digits { font: 800 1.25rem / 1 var(--font-jersey) }
 .sample { --jersey-size: 7rem; margin-inline: auto }
 .short-form { max-width: 28rem }
 

@@ -1,13 +1,19 @@
 import test_tabs { css }
 import server/scenarios { TestClient }
 import ./account { joined, signed_in }
+import ./helpers { new_league }
 import ./main { play }
+import ./ordering { fill_in }
 import ./people { invited }
 
 with scenarios
 
+pub fn all_players(organizer: TestClient) -> List<ListedPlayer> {
+  organizer.send(Server.players.list()).map(entry => entry.player)
+}
+
 pub fn player_named(organizer: TestClient, name: Str) -> ListedPlayer {
-  everyone = organizer.send(Server.players.list())
+  everyone = all_players(organizer)
   copy (everyone.first_where(player => player.details.name == name) else panic("not listed"))
 }
 
@@ -73,7 +79,7 @@ test "someone who only has a listed player's name doesn't get their number" {
   play(() => {
     organizer = signed_in("admin")
     _ = (add_player(organizer, "jun", 23, "real@example.com"), joined("jun"))
-    everyone = organizer.send(Server.players.list())
+    everyone = all_players(organizer)
     expect everyone.map(it => (it.details.old_number, it.has_account))
       == [(none, true), (23, false), (none, true)]
   })
@@ -111,5 +117,38 @@ test "a player can't give themselves an old number" {
     entry = player_named(organizer, "ana")
     change = Edit.of(entry.details, PlayerDetails { ..entry.details, old_number: 23 })
     expect ana.send(Server.players.update(entry.id, change)) fails e and e.kind is :forbidden
+  })
+}
+
+test "the table shows where each player stands" with test_tabs {
+  play(() => {
+    league = new_league()
+    _ = (
+      add_player(league.organizer, "Ana", 5, "ana@example.com"),
+      league.sign_up("ana", [7, 8, 9]),
+      league.send_batch(),
+    )
+    for name in ["ben", "cris", "dino", "eli"] { _ = league.sign_up(name, [1, 2, 0]) }
+    tab = league.organizer.open_tab("/players")
+    expect tab.texts(css(".who a")) == ["Admin", "Ana", "ben", "cris", "dino", "eli"]
+    expect tab.texts(css("td .badge"))
+      == ["No order", "Sent to print", "Waiting", "Waiting", "Waiting", "Held"]
+    expect tab.texts(css("td .digits")) == ["7", "1", "2", "0"]
+    expect tab.count(css("td", text: "Tigers")) == 5
+  })
+}
+
+test "an organizer orders for a player who has no account" with test_tabs {
+  play(() => {
+    league = new_league()
+    _ = (league.sign_up("ana", [14, 1, 2]), add_player(league.organizer, "Boyet", 14))
+    tab = league.organizer.open_tab("/players")
+    tab.click("Actions for Boyet")
+    tab.click("Order for them")
+    fill_in(tab, "Cruz", [14, 15, 16])
+    tab.click("Place order")
+    expect tab.is_visible("Number 14, for now") and tab.is_visible("This is what Boyet sees.")
+    tab.click("Players")
+    expect tab.texts(css("td .digits")) == ["1", "14"]
   })
 }

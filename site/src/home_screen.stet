@@ -33,7 +33,7 @@ view PlayerScreen(id: Text) at "/players/{id}" in Shell {
   live player = await Server.progress.of_player(id)
 
   <title>{@player.name}</title>
-  <p class="alert">"This is what " <b>{@player.name}</b> " sees."</p>
+  <p class="alert">"This is what {@player.name} sees."</p>
   match @player.stage {
     :waiting(order) => <Waiting order={order} edit_at="/players/{id}/order"/>
     :sent(jersey) => <Sent jersey={jersey}/>

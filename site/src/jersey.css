@@ -3,4 +3,4 @@
 .piping { fill: none; stroke-width: 5 }
 text { font-family: var(--font-jersey); font-weight: 800; text-anchor: middle }
 .lettering { font-size: 17px; letter-spacing: .5px }
-.digits { font-size: 76px }
+.jersey-number { font-size: 76px }

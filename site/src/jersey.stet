@@ -66,6 +66,6 @@ pub view Jersey(
     >
       {lettering}
     </text>
-    <text class="digits" x="100" y="150" fill={colors.body.ink}>{@digits}</text>
+    <text class="jersey-number" x="100" y="150" fill={colors.body.ink}>{@digits}</text>
   </svg>
 }

@@ -2,36 +2,53 @@
 import calls
 import fields
 import icons { Icon }
-import extra/data_table { DataTable, column }
+import extra/data_table { DataTable, FilterOption, column }
 import widgets/dialog
 import widgets/menus
-import ../../src/players { ListedPlayer }
-import ./layout { Shell }
+import ../../share/status { Status }
+import ../../src/players { ListedPlayer, PlayerEntry }
+import ./layout { Shell, StatusBadge }
 import ./player_forms { NewPlayer, PlayerEditor }
 
-// The table sorts and searches by these fields.
-pub data PlayerRow { id: Text, name: Text, email: Text, old_number: Int? }
+// The table sorts, filters and searches by these fields.
+pub data PlayerRow {
+  id: Text,
+  name: Text,
+  email: Text,
+  team: Text,
+  status: Status,
+  number: Int?,
+  old_number: Int?,
+}
 
 pub PlayerRow is fields.Fields
 
-fn PlayerRow.new(player: ListedPlayer) -> PlayerRow {
+fn PlayerRow.new(entry: PlayerEntry) -> PlayerRow {
+  (details, standing) = (entry.player.details, entry.standing)
   PlayerRow {
-    id: player.id,
-    name: player.details.name,
-    email: if player.details.email is some(address) { "{address}" } else { "" },
-    old_number: player.details.old_number,
+    id: entry.player.id,
+    name: details.name,
+    email: if details.email is some(address) { "{address}" } else { "" },
+    team: standing.team,
+    status: standing.status,
+    number: standing.number,
+    old_number: details.old_number,
   }
 }
 
 view PlayersScreen() at "/players" in Shell {
-  live players = await Server.players.list()
+  live entries = await Server.players.list()
+  live statuses = Status.all.map(status => FilterOption { value: status.name, label: status.label })
   live columns = [
     column("name", "Player", also_shows: ["email"]),
+    column("team", "Team", filter: true),
+    column("status", "Status", options: @statuses),
+    column("number", "Number"),
     column("old_number", "Last season"),
     data_table.actions_column("Actions"),
   ]
   live table = data_table.table(
-    @players.map(player => PlayerRow(player)),
+    @entries.map(entry => PlayerRow(entry)),
     row => row.id,
     @columns,
     default_sort: "name",
@@ -42,7 +59,9 @@ view PlayersScreen() at "/players" in Shell {
   <header>
     <hgroup>
       <h1>"Players"</h1>
-      <p>"Record the number that each returning player wore last season."</p>
+      <p>
+        "Record the number that each returning player wore last season, and order for those who can't."
+      </p>
     </hgroup>
     <button class="primary" on.click={@is_adding = true}>
       <Icon name={icons.user_plus}/>
@@ -51,10 +70,14 @@ view PlayersScreen() at "/players" in Shell {
   </header>
   <DataTable table={@table} label="Players">
     view cell(row, field) {
-      player = @players.first_where(it => it.id == row.id) else return
+      player = @entries.first_where(it => it.player.id == row.id)?.player else return
       match field {
-        "name" => <div class="who">{row.name}<small class="muted">{contact(player)}</small></div>
-        "actions" => <PlayerMenu player={player}/>
+        "name" => <div class="who">
+          <a href="/players/{row.id}">{row.name}</a><small class="muted">{contact(player)}</small>
+        </div>
+        "status" => <StatusBadge status={row.status}/>
+        "number" => if row.number is some(number) { <b class="digits">"{number}"</b> }
+        "actions" => <PlayerMenu player={player} status={row.status}/>
         else => "{@table.cell_text(row, field)}"
       }
     }
@@ -67,7 +90,7 @@ fn contact(player: ListedPlayer) -> Text {
   if player.has_account { "{address}" } else { "{address} (hasn't joined)" }
 }
 
-view PlayerMenu(player: ListedPlayer) {
+view PlayerMenu(player: ListedPlayer, status: Status) {
   live name = player.details.name
   live decision = calls.deciding_on(player)
   var is_editing = false
@@ -81,7 +104,12 @@ view PlayerMenu(player: ListedPlayer) {
   <menus.Menu class="ghost icon" aria-label="Actions for {@name}">
     view label() { <Icon name={icons.ellipsis}/> }
     <menus.MenuItem on.click={@is_editing = true}>"Edit player"</menus.MenuItem>
-    if not player.has_account {
+    if status is not :printed {
+      <menus.MenuLink href="/players/{player.id}/order">
+        if status is :not_ordered { "Order for them" } else { "Change their order" }
+      </menus.MenuLink>
+    }
+    if not player.has_account and status is :not_ordered {
       <menus.MenuItem on.click={await remove()}>"Remove player"</menus.MenuItem>
     }
   </menus.Menu>
