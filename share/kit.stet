@@ -20,6 +20,8 @@ pub table Color | label: Str   | fabric: Literal | ink: Literal {
 
 pub data Colors { body: Color, trim: Color }
 
+pub fn Colors.description(self) -> Text { "{@body.label} with {@trim.label.lower_ascii()} trim" }
+
 pub table Cut   | label: Str {
   sleeveless    | "Sleeveless"
   short_sleeves | "Short sleeves"

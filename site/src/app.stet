@@ -3,10 +3,12 @@ import calls { CallError }
 import site
 import ./layout { Layout }
 import ./account_screen
+import ./batch_screen
 import ./home_screen
 import ./order_screen
 import ./people_screen
 import ./players_screen
+import ./printing_screen
 import ./reset_screens
 import ./setup_screen
 import ./sign_in { SignInForm }

@@ -35,7 +35,7 @@ view TeamRow(team: ListedTeam) {
   <li>
     <Jersey colors={@colors} pattern={:side_panels} aria-hidden="true"/>
     <div>
-      {@name}<small>"{@colors.body.label} with {@colors.trim.label.lower_ascii()} trim"</small>
+      {@name}<small>{@colors.description()}</small>
     </div>
     <button class="ghost icon" aria-label="Edit {@name}" on.click={@is_editing = true}>
       <Icon name={icons.pencil}/>

@@ -1,0 +1,138 @@
+// Where an organizer checks the next batch and sends it.
+import calls
+import icons { Icon }
+import locale
+import router
+import widgets/dialog
+import ../../src/batches { AbsentPlayer, HeldPlayer, ListedBatch, NextBatch }
+import ./layout { Shell }
+import ./team_sheet { TeamSheet, Totals, by_team, jersey_count }
+
+view PrintingScreen() at "/printing" in Shell {
+  live next = await Server.batches.next()
+  live sent = await Server.batches.list()
+  live decision = calls.deciding_on(@next.lines)
+  var left_out: List<Text> = []
+  live chosen = @next.lines.filter(line => not @left_out.has(line.team.id))
+
+  fn include(team_id: Text, is_included: Bool) {
+    @left_out.retain(id => id != team_id)
+    if not is_included { @left_out.push(team_id) }
+  }
+
+  fn send() {
+    question = "Send {jersey_count(@chosen.size)} to print?"
+    if await dialog.confirm(question, warning(@next), accept: "Send") {
+      number =
+        await Server.batches.send(@decision.seen, by_team(@chosen).map(group => group.team.id))
+      router.push("/printing/{number}")
+    }
+  }
+
+  <title>"Printing"</title>
+  <header>
+    <hgroup>
+      <h1>"Batch {@sent.size + 1}"</h1>
+      <p>"Sending makes these numbers final, and gives you the sheet for the printer."</p>
+    </hgroup>
+    <button class="primary" disabled={@chosen.is_empty()} on.click={await send()}>
+      <Icon name={icons.printer}/>
+      "Send to print"
+    </button>
+  </header>
+  <div class="desk">
+    <div class="stack">
+      if @next.lines.is_empty() {
+        <p class="empty">"No jerseys are waiting. New orders will gather here."</p>
+      } else {
+        <Totals lines={@chosen}/>
+      }
+      for group in by_team(@next.lines) key group.team.id {
+        <TeamSheet group={group}>
+          <label>
+            <input
+              type="checkbox"
+              aria-label="Include {group.team.details.name}"
+              checked={not @left_out.has(group.team.id)}
+              on.change={include(group.team.id, checked)}
+            />
+            "Include"
+          </label>
+        </TeamSheet>
+      }
+    </div>
+    <aside class="stack">
+      if not @next.held.is_empty() { <HeldPlayers players={@next.held}/> }
+      if not @next.absent.is_empty() { <AbsentPlayers players={@next.absent}/> }
+      <SentBatches batches={@sent}/>
+    </aside>
+  </div>
+}
+
+fn warning(next: NextBatch) -> Text {
+  var text = "This can't be undone: nobody can change these jerseys or take their numbers."
+  if not next.held.is_empty() {
+    text.add(" {next.held.size.with_noun("held player is", "held players are")} left out.")
+  }
+
+  if not next.absent.is_empty() {
+    text.add(
+      " {next.absent.size.with_noun("returning player hasn't", "returning players haven't")} ordered yet."
+    )
+  }
+
+  text
+}
+
+view HeldPlayers(players: List<HeldPlayer>) {
+  <section class="held">
+    <h2>"Held out"</h2>
+    <p class="muted">"Their three wishes are taken, so they have to choose again."</p>
+    <ul class="list">
+      for player in players {
+        <li>
+          <div>
+            <a href="/players/{player.id}">{player.name}</a>
+            <small>"{player.team} · wanted {player.wishes.map(wish => "{wish}").join(", ")}"</small>
+          </div>
+        </li>
+      }
+    </ul>
+  </section>
+}
+
+view AbsentPlayers(players: List<AbsentPlayer>) {
+  <section class="absent">
+    <h2>"Returning, with no order"</h2>
+    <p class="muted">
+      "If a teammate's jersey is printed with their old number, they can't get it back."
+    </p>
+    <ul class="list">
+      for player in players {
+        <li>
+          <div><a href="/players/{player.id}">{player.name}</a></div>
+          <b class="digits">"{player.old_number}"</b>
+        </li>
+      }
+    </ul>
+  </section>
+}
+
+view SentBatches(batches: List<ListedBatch>) {
+  <section class="sent">
+    <h2>"Sent so far"</h2>
+    if batches.is_empty() { <p class="muted">"Nothing has been sent to print yet."</p> }
+    <ul class="list">
+      for batch in batches {
+        <li>
+          <div>
+            <a href="/printing/{batch.number}">"Batch {batch.number}"</a>
+            <small>
+              "{jersey_count(batch.jersey_count)} · {locale.moment_date(batch.sent_at)}"
+            </small>
+          </div>
+        </li>
+      }
+    </ul>
+  </section>
+}

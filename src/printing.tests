@@ -1,0 +1,89 @@
+// Scenes of the organizer's screens for batches.
+import test_tabs { css }
+import server/scenarios { becomes_true }
+import ./account { joined }
+import ./batches
+import ./helpers { League, change_order, new_league, place_order }
+import ./main { play }
+import ./orders { OrderDetails }
+import ./players { add_player }
+import ./styles { add_style }
+
+with scenarios, test_tabs
+
+// The Tigers have 7, 10 and 9 waiting, and Dino is held. The Eagles have Eli's 7, in a Warmer.
+fn busy_league() -> League {
+  league = new_league()
+  _ = league.sign_up("ana", [7, 10, 9], size: :large)
+  _ = league.sign_up("ben", [7, 10, 9], size: :small)
+  _ = league.sign_up("cris", [7, 10, 9], size: :large)
+  _ = league.sign_up("dino", [9, 7, 10])
+  warmer = add_style(league.organizer, "Warmer", price: 700)
+  place_order(joined("eli"), OrderDetails {
+    ..league.order("Peña, Jr.", [7, 8, 9]),
+    team_id: league.eagles,
+    style_id: warmer,
+  })
+
+  _ = add_player(league.organizer, "Jun Reyes", 23)
+  league
+}
+
+test "an organizer checks a batch, leaves a team for later, and sends the rest" {
+  play(() => {
+    tab = busy_league().organizer.open_tab("/printing")
+    expect tab.texts(css(".stats dd")) == ["4", "2", "₱2,050"]
+    expect tab.texts(css("td .digits")) == ["7", "7", "9", "10"]
+    expect tab.texts(css(".cutting li"))
+      == ["Warmer (sleeveless, plain): 1 × M", "Sando (sleeveless, plain): 1 × S, 2 × L"]
+    expect tab.texts(css(".held a")) == ["dino"] and tab.is_visible("Tigers · wanted 9, 7, 10")
+    expect tab.texts(css(".absent a")) == ["Jun Reyes"] and tab.texts(css(".absent b")) == ["23"]
+
+    tab.click("Include Eagles")
+    expect tab.texts(css(".stats dd")) == ["3", "1", "₱1,350"]
+    tab.click("Send to print")
+    expect tab.is_visible("Send 3 jerseys to print?")
+    expect tab.has_text(
+      css("dialog"),
+      "1 held player is left out. 1 returning player hasn't ordered yet.",
+    )
+    tab.click("Send")
+    expect tab.address() == "/printing/1"
+    expect tab.texts(css("td")).chunks(5).map(row => row.join(" "))
+      == ["7 ANA L Sando ana", "9 CRIS L Sando cris", "10 BEN S Sando ben"]
+
+    tab.click("Printing")
+    expect tab.texts(css("h1")) == ["Batch 2"] and tab.texts(css(".stats dd")) == ["1", "1", "₱700"]
+    expect tab.texts(css(".sent small")) == ["3 jerseys · Mar 1, 2027"]
+  })
+}
+
+test "a batch isn't sent if an order changes while the organizer is confirming" {
+  play(() => {
+    league = new_league()
+    ana = league.sign_up("ana", [7, 8, 9])
+    tab = league.organizer.open_tab("/printing")
+    tab.click("Send to print")
+    change_order(ana, order => { order.printed_name = "Ana Banana" })
+    expect becomes_true(15s, () => tab.has_text(css("main"), "ANA BANANA"))
+    tab.click("Send")
+    expect tab.has_text(css("body"), "changed since")
+    expect league.organizer.send(Server.batches.list()).is_empty()
+
+    tab.click("Send to print")
+    tab.click("Send")
+    expect tab.address() == "/printing/1"
+  })
+}
+
+test "there's nothing to send in an empty league, and a player can't open these screens" {
+  play(() => {
+    tab = new_league().organizer.open_tab("/printing")
+    expect tab.is_disabled("Send to print")
+    tab.visit("/printing/1")
+    expect tab.is_visible("There's no such batch.")
+    expect joined("ana")
+      .open_tab(each("/printing", "/printing/1", "/players", "/setup"))
+      .is_visible("You don't have permission to do that.")
+  })
+}
