@@ -38,6 +38,10 @@ h1 { font-size: 2.1rem; line-height: 1.1; overflow-wrap: anywhere }
   .showcase h1 { font-size: 2rem }
 }
 
+@media print {
+  .screen-only { display: none }
+}
+
 /* Signing in */
 .sign-in { width: 100%; max-width: 24rem; margin-inline: auto }
 .signed-out { visibility: hidden }

@@ -1,4 +1,5 @@
 // Scenes of the organizer's screens for batches.
+import csv
 import test_tabs { css }
 import server/scenarios { becomes_true }
 import ./account { joined }
@@ -49,8 +50,11 @@ test "an organizer checks a batch, leaves a team for later, and sends the rest" 
     )
     tab.click("Send")
     expect tab.address() == "/printing/1"
-    expect tab.texts(css("td")).chunks(5).map(row => row.join(" "))
-      == ["7 ANA L Sando ana", "9 CRIS L Sando cris", "10 BEN S Sando ben"]
+    expect tab.texts(css("td .digits")) == ["7", "9", "10"]
+    expect tab.texts(css(".named b")) == ["ANA", "CRIS", "BEN"]
+    expect tab.texts(css(".named small")) == ["ana", "cris", "ben"]
+    expect tab.texts(css("td.sheet-size")) == ["L", "L", "S"]
+      and tab.count(css("td", text: "Sando")) == 3
 
     tab.click("Printing")
     expect tab.texts(css("h1")) == ["Batch 2"] and tab.texts(css(".stats dd")) == ["1", "1", "₱700"]
@@ -85,5 +89,55 @@ test "there's nothing to send in an empty league, and a player can't open these 
     expect joined("ana")
       .open_tab(each("/printing", "/printing/1", "/players", "/setup"))
       .is_visible("You don't have permission to do that.")
+  })
+}
+
+data SpreadsheetRow { team: Text, number: Int, name: Text, size: Text, style: Text }
+
+SpreadsheetRow is csv.Csv {
+  team as "Team", number as "Number", name as "Name on back", size as "Size", style as "Style"
+}
+
+test "the printer gets a batch as a message or a spreadsheet" {
+  play(() => {
+    league = busy_league()
+    _ = league.send_batch()
+    tab = league.organizer.open_tab("/printing/1")
+    tab.click("Copy as a message")
+    expect tab.copied() == """
+      Batch 1: 4 jerseys
+
+      Eagles (Red with white trim)
+      #7 PEÑA, JR. / M / Warmer
+      Warmer (sleeveless, plain): 1 × M
+
+      Tigers (Red with white trim)
+      #7 ANA / L / Sando
+      #9 CRIS / L / Sando
+      #10 BEN / S / Sando
+      Sando (sleeveless, plain): 1 × S, 2 × L
+
+      """
+
+    tab.click("Spreadsheet")
+    rows = csv.decode<SpreadsheetRow>(tab.downloads()[0].text(), ',')
+    expect rows.map(row => "{row.team}|{row.number}|{row.name}|{row.size}|{row.style}") == [
+      "Eagles|7|PEÑA, JR.|M|Warmer",
+      "Tigers|7|ANA|L|Sando",
+      "Tigers|9|CRIS|L|Sando",
+      "Tigers|10|BEN|S|Sando",
+    ]
+  })
+}
+
+test "a sheet leaves out no jersey, however large its team" {
+  play(() => {
+    league = new_league()
+    for number in 0..30 {
+      order = league.order("Cruz", [number, 98, 99])
+      league.organizer.send(Server.orders.place(add_player(league.organizer, "Cruz"), order))
+    }
+
+    expect league.organizer.open_tab("/printing").count(css("td .digits")) == 30
   })
 }

@@ -1,18 +1,44 @@
 // A batch that has been sent, as a sheet for the printer.
+import browser { File }
+import icons { Icon }
 import locale
+import widgets/toasts
 import ../../src/batches
 import ./layout { Shell }
+import ./sheet_files
 import ./team_sheet { TeamSheet, Totals, by_team }
 
 view BatchScreen(number: Int) at "/printing/{number}" in Shell {
   live sheet = await Server.batches.sheet(number)
 
+  fn copy_message() {
+    if await Clipboard.write(sheet_files.as_message(@sheet)) {
+      toasts.show("Copied. Paste it into your chat with the printer.", kind: :success)
+    } else {
+      toasts.show("This browser wouldn't copy it. Download the spreadsheet instead.", kind: :error)
+    }
+  }
+
+  fn download() {
+    Files.download(File([sheet_files.as_csv(@sheet)], "jerseys-batch-{number}.csv"))
+  }
+
   <title>"Batch {number}"</title>
   <header>
     <hgroup>
       <h1>"Batch {number}"</h1>
-      <p>"Sent to print by {@sheet.batch.sent_by} on {locale.date_time(@sheet.batch.sent_at)}"</p>
+      <p>
+        "Made final by {@sheet.batch.sent_by} on {locale.date_time(@sheet.batch.sent_at)}. "
+        <span class="screen-only">"Pass this sheet on to your printer."</span>
+      </p>
     </hgroup>
+    <div class="row screen-only">
+      <button class="primary" on.click={await copy_message()}>
+        <Icon name={icons.clipboard_copy}/>"Copy as a message"
+      </button>
+      <button on.click={download()}><Icon name={icons.download}/>"Spreadsheet"</button>
+      <button on.click={Window.print()}><Icon name={icons.printer}/>"Print"</button>
+    </div>
   </header>
   <Totals lines={@sheet.lines}/>
   for group in by_team(@sheet.lines) key group.team.id { <TeamSheet group={group}/> }

@@ -49,7 +49,7 @@ pub view Shell(children: view()) in Layout {
           <NavLink section="setup"><Icon name={icons.settings}/>"Setup"</NavLink>
         }
       </nav>
-      <div class="row">
+      <div class="row screen-only">
         <a class="account-link" href="/account" aria-label="Your account">
           <Avatar name={@name}/>
           <span>{@name}</span>

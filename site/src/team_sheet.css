@@ -3,3 +3,12 @@
 .heading hgroup { flex: 1; min-width: 0; overflow-wrap: anywhere }
 .cutting { margin: 0; padding: 0; list-style: none }
 .cutting li { margin: 0 }
+.named { display: grid }
+.stats { grid-template-columns: 1fr 1fr 2fr }
+.team-sheet :global(.sheet-number) { width: 3rem }
+.team-sheet :global(.sheet-size) { width: 15% }
+.team-sheet :global(.wrap) { width: 40%; min-width: 0 }
+
+@media (max-width: 40rem) {
+  .team-sheet :global(:is(td, th)) { padding-inline: .35rem }
+}

@@ -2,6 +2,7 @@
 import fields
 import extra/data_table { column }
 import ../../share/kit { ShirtSize, pesos }
+import ../../share/numbers { highest_number }
 import ../../src/batches { Line }
 import ../../src/teams { ListedTeam }
 import ./jersey { Jersey }
@@ -63,13 +64,15 @@ pub view TeamSheet(group: TeamLines, children: view()) {
   })
 
   live columns = [
-    column("number", "No.", width: 72),
-    column("lettering", "Name on back"),
-    column("size", "Size", width: 80),
-    column("style", "Style"),
-    column("player", "Player"),
+    column("number", "No.", sortable: false, cell_class: "sheet-number"),
+    column("lettering", "Name on back", sortable: false, cell_class: "wrap"),
+    column("size", "Size", sortable: false, cell_class: "sheet-size"),
+    column("style", "Style", sortable: false, cell_class: "wrap"),
   ]
-  live table = data_table.table(@rows, row => "{row.number}", @columns, is_paged: false)
+
+  // A team has only so many numbers, so one page holds them all.
+  live whole_team = data_table.Query { page_size: highest_number + 1 }
+  live table = data_table.table(@rows, row => "{row.number}", @columns, @whole_team)
 
   <article class="card stack team-sheet">
     <div class="heading">
@@ -84,6 +87,9 @@ pub view TeamSheet(group: TeamLines, children: view()) {
       view cell(row, field) {
         match field {
           "number" => <b class="digits">"{row.number}"</b>
+          "lettering" => <div class="named">
+            <b>{row.lettering}</b><small class="muted">{row.player}</small>
+          </div>
           "size" => "{row.size.label}"
           else => "{@table.cell_text(row, field)}"
         }
