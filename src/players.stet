@@ -4,47 +4,21 @@ import email { Email }
 import server/backend { Staff, Tx }
 import server/private_rows { Private }
 import ../share/numbers { Number }
-import ../share/status { Status }
 import ./access
-import ./lineup
+import ./standings { Standing }
 import ./state { Player, PlayerName, State }
 
 pub data PlayerDetails { name: PlayerName, old_number: Number? = none, email: Email? = none }
 pub data ListedPlayer { key id: Text, details: PlayerDetails, has_account: Bool }
 
-// `team` is "" for a player who hasn't ordered.
-pub data Standing { status: Status = :not_ordered, team: Text = "", number: Number? = none }
 pub data PlayerEntry { player: ListedPlayer, standing: Standing }
 
 export query list(staff: Staff, db: State) -> List<PlayerEntry> {
-  by_player = standings(db)
+  by_player = standings.all(db)
   db.players.all().keys().map(id => PlayerEntry {
     player: listed(db, staff, id),
     standing: by_player.get(id) else Standing {},
   })
-}
-
-fn standings(db: State) -> Map<Text, Standing> {
-  var by_player = Map<Text, Standing>()
-  for team_id, team in db.teams.all().to_map() {
-    for entry in lineup.of_team(db, team_id) {
-      by_player[entry.player_id] = Standing {
-        status: entry.status(),
-        team: team.name,
-        number: entry.number,
-      }
-    }
-
-    for row in db.jerseys.all().under(team_id) {
-      by_player[row.value().player_id] = Standing {
-        status: :printed,
-        team: team.name,
-        number: row.key().1,
-      }
-    }
-  }
-
-  by_player
 }
 
 fn listed(db: State, staff: Staff, id: Str) -> ListedPlayer {

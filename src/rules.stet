@@ -7,6 +7,10 @@ pub State is saved_state.Stored {
   keeps_jobs = true
   staff_role = Role.organizer.rank()  // The lowest rank for an export that takes `Staff`.
 
+  fn add_to_change(before: State, edit after: State, edit tx: saved_state.Tx) {
+    notices.add_for_change(before, after, edit tx)
+  }
+
   fn rules(before: State, after: State, edit tx: saved_state.Tx) {
     State { teams, styles, players, emails, orders, last_place, jerseys, batches } = after
     is_organizer = tx.role >= Role.organizer.rank()

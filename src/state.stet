@@ -9,6 +9,7 @@ import server/store
 import ../share/kit { Colors, PrintedName, ShirtSize, Style }
 import ../share/numbers { Number, Wishes }
 import ./lineup
+import ./notices
 import ./roles { Role }
 
 // A form shows the message that follows each `where`.

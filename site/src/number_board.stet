@@ -33,7 +33,7 @@ fn tip(outlook: Outlook, number: Int) -> Text? {
 pub view NumberBoard(outlook: Outlook, wishes: List<Number>, on.pick: Number, ...div) {
   <div class="board" role="group" aria-label="Numbers" ...>
     for number in 0..=highest_number {
-      rank = wishes.find(number)
+      rank = wishes.find_where(wish => wish == number)
       look = shade(outlook, number)
       <button
         type="button"

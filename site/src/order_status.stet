@@ -53,7 +53,7 @@ pub view Waiting(order: WaitingOrder, edit_at: Href) {
       }
       <ol class="wishes">
         for wish in @details.wishes {
-          <li><WishLine outlook={order.outlook} wishes={@details.wishes} wish={wish}/></li>
+          <li><WishLine outlook={copy order.outlook} wishes={@details.wishes} wish={wish}/></li>
         }
       </ol>
       <div class="row">

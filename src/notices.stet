@@ -1,0 +1,94 @@
+// Emails a player when someone else's doing changes where they stand. Otherwise a player could be
+// held out of a batch and never know.
+import error
+import smtp
+import server/jobs
+import server/mail
+import server/saved_state { Tx }
+import ./mail_settings { Mailer }
+import ./standings { Standing }
+import ./state { State, database }
+
+// A job is a player's id. What to say is worked out as it's sent, so it's never stale.
+data Notices {}
+
+Notices is jobs.Queue { name = "notices" }
+
+// A notice waits this long, so that a flurry of changes makes one email.
+const quiet_time = 2m
+
+// This is called for every change, so a mutation that's added later can't forget to.
+pub fn add_for_change(before: State, after: State, edit tx: Tx) {
+  for player_id in moved_players(before, after) {
+    if after.players.get(player_id)?.account_id is some(account_id) and account_id != tx.user_id {
+      Notices {}.remove_for(edit tx, player_id)
+      Notices {}.add(edit tx, player_id, player_id)
+    }
+  }
+}
+
+fn moved_players(before: State, after: State) -> List<Text> {
+  is_same = after.orders.all_changes(before.orders, (_, _, _) => false)
+    and after.players.all_changes(before.players, (_, _, _) => false)
+  if is_same { return [] }
+
+  // This runs before the invariants, which are about to refuse such a change by name.
+  if after.orders.all().keys().any(player_id => not after.players.has(player_id)) { return [] }
+
+  var moved = List<Text>()
+  earlier = standings.all(before)
+  for player_id, standing in standings.all(after) {
+    if earlier.get(player_id) != standing { moved.push(player_id) }
+  }
+
+  moved
+}
+
+// Runs until the server stops. `account_mail.send_links` logs what's wrong with the settings.
+pub fn send_all() {
+  mailer = mail_settings.mailer() catch _ { return }
+  site_url = mail_settings.site_url() catch _ { return }
+  Notices {}.run_calls(database, :one_peer, job => send(mailer, site_url, job))
+}
+
+fn send(mailer: Mailer, site_url: Href, job: jobs.Job<Text>) {
+  waited = Clock.now() - job.added_at
+  if waited < quiet_time { fail jobs.again_in(quiet_time - waited) }
+
+  db = database.state()
+  account_id = db.players.get(job.value)?.account_id else return
+  member = database.members().get(account_id) else return
+  (subject, text) = wording(standings.all(db).get(job.value) else Standing {}) else return
+  if member.disabled { return }
+
+  address =
+    smtp.Address.parse_international(member.name) else fail jobs.give_up(error.other("bad address"))
+  message = smtp.Mail {
+    sender: smtp.Mailbox { name: "Liga Jerseys", address: mailer.sender },
+    to: [smtp.Mailbox { name: "", address }],
+    subject,
+    text: "{text}\n\n{site_url}\n",
+  }
+
+  with mail.Transport = mailer.relay { jobs.require_sent(mail.try_send("", message)) }
+}
+
+// Gives a subject and a text, or none if the order has been canceled meanwhile.
+fn wording(standing: Standing) -> (Text, Text)? {
+  if standing.status is :held {
+    return (
+      "Choose your numbers again",
+      "Your three numbers are taken, so your jersey is held until you choose again.",
+    )
+  }
+
+  number = try standing.number
+  if standing.status is :printed {
+    ("Number {number} is yours", "Your jersey has been sent to print, with number {number}.")
+  } else {
+    (
+      "Your number is now {number}",
+      "Your number is now {number}. It's final once it's sent to print.",
+    )
+  }
+}

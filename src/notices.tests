@@ -1,0 +1,54 @@
+import server/scenarios { Checkpoint, checkpoint, kill, start, wait }
+import ./helpers { cancel_order, change_order, new_league }
+import ./main { play }
+import ./players { set_old_number }
+
+with scenarios
+
+// The first line of each email that they've been sent.
+fn mail_to(name: Str, since: Checkpoint) -> List<Text> {
+  since.outgoing_calls("MAIL {name}@example.com").map(call => Text(call.body.lines()[0]))
+}
+
+test "players are told when a teammate moves them, and when their jersey is sent to print" {
+  play(() => {
+    league = new_league()
+    for name in ["ana", "ben", "cris"] { _ = league.sign_up(name, [7, 8, 9]) }
+    _ = league.sign_up("jun", [8, 1, 2])
+    bumped = checkpoint()
+    set_old_number(league.organizer, "jun", 8)
+    kill()
+    start([])
+    wait(5m)
+    expect mail_to("ana", bumped) == []
+    expect mail_to("ben", bumped) == ["Your number is now 9. It's final once it's sent to print."]
+    expect mail_to("cris", bumped)
+      == ["Your three numbers are taken, so your jersey is held until you choose again."]
+
+    sent = checkpoint()
+    _ = league.send_batch()
+    wait(5m)
+    expect mail_to("ana", sent) == ["Your jersey has been sent to print, with number 7."]
+    expect mail_to("cris", sent) == []
+  })
+}
+
+test "a flurry of changes makes one email, and nobody is told of their own" {
+  play(() => {
+    league = new_league()
+    (ana, ben) = (league.sign_up("ana", [1, 2, 3]), league.sign_up("ben", [7, 8, 9]))
+    since = checkpoint()
+    for favorite in [7, 1, 7] {
+      change_order(ana, order => { order.wishes = [favorite, 2, 3] })
+    }
+
+    wait(5m)
+    expect mail_to("ben", since) == ["Your number is now 8. It's final once it's sent to print."]
+    expect mail_to("ana", since) == []
+
+    cancel_order(ana)
+    cancel_order(ben)
+    wait(5m)
+    expect mail_to("ben", since).size == 1
+  })
+}
