@@ -78,6 +78,46 @@ export mutation remove(staff: Staff, edit db: State, seen: Seen<ListedPlayer>) {
   db.emails.remove(saved.id)
 }
 
+// Makes one player of someone who was listed with no account, and has since joined by themselves.
+// The entry that has ordered is the one that stays, so its place in line and its jersey do too.
+export mutation link(staff: Staff, edit db: State, seen: Seen<ListedPlayer>, joined_id: Text) {
+  unlinked = listed(db, staff, seen.value.id)
+  seen.check_unchanged(unlinked)
+  joined = access.any_player(db, staff, joined_id)
+  if unlinked.has_account or joined.account_id is none {
+    fail calls.invalid(
+      "Only a player with no account can be linked, and only to one who has joined."
+    )
+  }
+
+  if db.has_ordered(unlinked.id) and db.has_ordered(joined_id) {
+    fail calls.invalid("Both of them have ordered. Cancel one of the orders first.")
+  }
+
+  email = access.email_for_organizer(db, staff, joined_id)
+  old_number = if unlinked.details.old_number is none {
+    joined.old_number
+  } else {
+    unlinked.details.old_number
+  }
+
+  (kept, dropped) = if db.has_ordered(unlinked.id) {
+    (unlinked.id, joined_id)
+  } else {
+    (joined_id, unlinked.id)
+  }
+
+  db.players.remove(dropped)
+  db.emails.remove(dropped)
+  db.players.put(kept, Player {
+    name: unlinked.details.name,
+    old_number,
+    account_id: joined.account_id,
+  })
+
+  set_email(edit db, kept, email)
+}
+
 fn set_email(edit db: State, id: Str, email: Email?) {
   db.emails.remove(id)
   address: Text = "{email else return}"

@@ -1,10 +1,12 @@
-import test_tabs { css }
-import server/scenarios { TestClient }
+import test_tabs { css, role }
+import server/scenarios { TestClient, wait }
 import ./account { joined, signed_in }
-import ./helpers { new_league }
+import ./helpers { cancel_order, new_league, numbers_of, player_id }
 import ./main { play }
 import ./ordering { fill_in }
 import ./people { invited }
+import ./orders
+import ./progress
 
 with scenarios
 
@@ -150,5 +152,54 @@ test "an organizer orders for a player who has no account" with test_tabs {
     expect tab.is_visible("Number 14, for now") and tab.is_visible("This is what Boyet sees.")
     tab.click("Players")
     expect tab.texts(css("td .digits")) == ["1", "14"]
+  })
+}
+
+test "a returning player who joined by themselves gets their number once they're linked"
+    with test_tabs {
+  play(() => {
+    league = new_league()
+    _ = add_player(league.organizer, "Jun Reyes", 23)
+    (ana, jun) = (league.sign_up("ana", [23, 1, 2]), league.sign_up("jun", [23, 4, 5]))
+    tab = league.organizer.open_tab("/players")
+    tab.click("Actions for Jun Reyes")
+    tab.click("Link to an account")
+    tab.type("Their account", "jun")
+    tab.click(role(:option, "jun (jun@example.com)"))
+    tab.click("Link")
+    expect tab.texts(css(".who a")) == ["Admin", "ana", "Jun Reyes"]
+    expect numbers_of([ana, jun]) == [1, 23]
+  })
+}
+
+test "linking gives an account the jersey that was ordered for its owner, but never a second" {
+  play(() => {
+    league = new_league()
+    organizer = league.organizer
+    organizer.send(
+      Server.orders.place(add_player(organizer, "Boyet"), league.order("Cruz", [7, 8, 9]))
+    )
+    (_, boy) = (league.send_batch(), league.sign_up("boy", [1, 2, 3]))
+    boyet = player_named(organizer, "Boyet")
+    linking = Server.players.link(Seen.of(boyet), player_id(boy))
+    expect organizer.send(linking) fails e and e.message.contains("Both of them have ordered")
+    expect organizer.send(Server.players.link(Seen.of(boyet), boyet.id)) fails e
+      and e.message.contains("who has joined")
+
+    cancel_order(boy)
+    expect boy.send(linking) fails e and e.kind is :forbidden
+    organizer.send(linking)
+    expect boy.send(Server.progress.mine()).stage is :sent(jersey) and jersey.line.number == 7
+    expect player_named(organizer, "Boyet").details.email == Email.read("boy@example.com")
+  })
+}
+
+test "someone who is invited twice is still one player" {
+  play(() => {
+    organizer = signed_in("admin")
+    organizer.send(Server.people.invite("Jun Reyes", "jun@example.com", :player))
+    wait(11m)
+    expect invited("jun").0.send(Server.account.my_name()) == "Jun Reyes"
+    expect all_players(organizer).size == 2
   })
 }

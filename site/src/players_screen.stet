@@ -8,6 +8,7 @@ import widgets/menus
 import ../../share/status { Status }
 import ../../src/players { ListedPlayer, PlayerEntry }
 import ./layout { Shell, StatusBadge }
+import ./link_dialog { LinkDialog }
 import ./player_forms { NewPlayer, PlayerEditor }
 
 // The table sorts, filters and searches by these fields.
@@ -53,6 +54,7 @@ view PlayersScreen() at "/players" in Shell {
     @columns,
     default_sort: "name",
   )
+  live joined = @entries.map(entry => entry.player).filter(player => player.has_account)
   var is_adding = false
 
   <title>"Players"</title>
@@ -77,7 +79,7 @@ view PlayersScreen() at "/players" in Shell {
         </div>
         "status" => <StatusBadge status={row.status}/>
         "number" => if row.number is some(number) { <b class="digits">"{number}"</b> }
-        "actions" => <PlayerMenu player={player} status={row.status}/>
+        "actions" => <PlayerMenu player={player} status={row.status} joined={@joined}/>
         else => "{@table.cell_text(row, field)}"
       }
     }
@@ -90,10 +92,11 @@ fn contact(player: ListedPlayer) -> Text {
   if player.has_account { "{address}" } else { "{address} (hasn't joined)" }
 }
 
-view PlayerMenu(player: ListedPlayer, status: Status) {
+view PlayerMenu(player: ListedPlayer, status: Status, joined: List<ListedPlayer>) {
   live name = player.details.name
   live decision = calls.deciding_on(player)
   var is_editing = false
+  var is_linking = false
 
   fn remove() {
     if await dialog.confirm("Remove {@name}?", accept: "Remove", is_destructive: true) {
@@ -109,11 +112,17 @@ view PlayerMenu(player: ListedPlayer, status: Status) {
         if status is :not_ordered { "Order for them" } else { "Change their order" }
       </menus.MenuLink>
     }
+    if not player.has_account {
+      <menus.MenuItem on.click={@is_linking = true}>"Link to an account"</menus.MenuItem>
+    }
     if not player.has_account and status is :not_ordered {
       <menus.MenuItem on.click={await remove()}>"Remove player"</menus.MenuItem>
     }
   </menus.Menu>
   if @is_editing {
     <PlayerEditor player={player} on.close={@is_editing = false}/>
+  }
+  if @is_linking {
+    <LinkDialog player={player} joined={joined} on.close={@is_linking = false}/>
   }
 }
