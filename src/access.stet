@@ -6,7 +6,7 @@ import server/backend { Staff, User }
 import server/private_rows
 import ../share/kit { Style }
 import ./roles { Role }
-import ./state { Order, Player, State, Team }
+import ./state { Batch, Order, Player, State, Team }
 
 // Everyone who is signed in may see the teams.
 pub fn team(db: State, id: Str) -> Team {
@@ -50,6 +50,10 @@ pub fn is_organizer(user: User) -> Bool { user.role >= Role.organizer.rank() }
 
 pub fn any_player(db: State, _: Staff, id: Str) -> Player {
   db.players.get(id) else fail calls.not_found("That player isn't listed any more.")
+}
+
+pub fn batch(db: State, _: Staff, number: Int) -> Batch {
+  db.batches.get(number) else fail calls.not_found("There's no such batch.")
 }
 
 pub fn email_for_organizer(db: State, _: Staff, player_id: Str) -> Email? {

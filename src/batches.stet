@@ -1,5 +1,5 @@
 // The batches that an organizer sends to the printer.
-import calls { Seen }
+import calls { Edit, Seen }
 import unicode
 import server/backend { Staff, Tx }
 import ../share/kit { ShirtSize, Style, lettering }
@@ -7,7 +7,7 @@ import ../share/numbers { Number, Wishes }
 import ./access
 import ./account
 import ./lineup { Entry }
-import ./state { Batch, Jersey, State }
+import ./state { Batch, Jersey, PickupNote, State }
 import ./teams { ListedTeam, TeamDetails }
 
 // One jersey, as the printer is to make it.
@@ -27,7 +27,15 @@ pub data HeldPlayer { key id: Text, name: Text, team: Text, wishes: Wishes }
 pub data AbsentPlayer { key id: Text, name: Text, old_number: Number }
 
 pub data NextBatch { lines: List<Line>, held: List<HeldPlayer>, absent: List<AbsentPlayer> }
-pub data ListedBatch { key number: Int, sent_at: Moment, sent_by: Text, jersey_count: Int }
+
+pub data ListedBatch {
+  key number: Int,
+  sent_at: Moment,
+  sent_by: Text,
+  jersey_count: Int,
+  pickup_note: PickupNote,
+}
+
 pub data BatchSheet { batch: ListedBatch, lines: List<Line> }
 
 export query next(_: Staff, db: State) -> NextBatch {
@@ -39,8 +47,8 @@ export query list(_: Staff, db: State) -> List<ListedBatch> {
   db.batches.all().reversed().map(row => listed(db, row.key(), row.value()))
 }
 
-export query sheet(_: Staff, db: State, number: Int) -> BatchSheet {
-  batch = db.batches.get(number) else fail calls.not_found("There's no such batch.")
+export query sheet(staff: Staff, db: State, number: Int) -> BatchSheet {
+  batch = access.batch(db, staff, number)
   lines = db.jerseys
     .all_with_key(it => it.batch, number)
     .map(row => sent_line(db, row.key(), row.value()))
@@ -74,9 +82,27 @@ export mutation send(
   number
 }
 
+export mutation set_pickup_note(
+  staff: Staff,
+  edit db: State,
+  number: Int,
+  change: Edit<PickupNote>,
+) -> PickupNote {
+  var batch = access.batch(db, staff, number)
+  batch.pickup_note = change.over(batch.pickup_note)
+  db.batches.put(number, batch)
+  batch.pickup_note
+}
+
 fn listed(db: State, number: Int, batch: Batch) -> ListedBatch {
   jersey_count = db.jerseys.count_by(it => it.batch, number)
-  ListedBatch { number, sent_at: batch.sent_at, sent_by: batch.sent_by, jersey_count }
+  ListedBatch {
+    number,
+    sent_at: batch.sent_at,
+    sent_by: batch.sent_by,
+    jersey_count,
+    pickup_note: batch.pickup_note,
+  }
 }
 
 fn ready_lines(db: State) -> List<Line> {

@@ -30,6 +30,7 @@ pub fn add_for_change(before: State, after: State, edit tx: Tx) {
 fn moved_players(before: State, after: State) -> List<Text> {
   is_same = after.orders.all_changes(before.orders, (_, _, _) => false)
     and after.players.all_changes(before.players, (_, _, _) => false)
+    and after.batches.all_changes(before.batches, (_, _, _) => false)
   if is_same { return [] }
 
   // This runs before the invariants, which are about to refuse such a change by name.
@@ -83,7 +84,9 @@ fn wording(standing: Standing) -> (Text, Text)? {
   }
 
   number = try standing.number
-  if standing.status is :printed {
+  if not standing.pickup_note.is_blank() {
+    ("Your jersey is ready", "Your number {number} jersey is ready. {standing.pickup_note}")
+  } else if standing.status is :printed {
     ("Number {number} is yours", "Your jersey has been sent to print, with number {number}.")
   } else {
     (

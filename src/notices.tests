@@ -1,3 +1,4 @@
+import test_tabs
 import server/scenarios { Checkpoint, checkpoint, kill, start, wait }
 import ./helpers { cancel_order, change_order, new_league }
 import ./main { play }
@@ -50,5 +51,21 @@ test "a flurry of changes makes one email, and nobody is told of their own" {
     cancel_order(ben)
     wait(5m)
     expect mail_to("ben", since).size == 1
+  })
+}
+
+test "only a batch's own players are told where to pick it up" with test_tabs {
+  play(() => {
+    league = new_league()
+    (ana, _) = (league.sign_up("ana", [1, 2, 3]), league.send_batch())
+    (ben, _) = (league.sign_up("ben", [7, 8, 9]), league.send_batch())
+    wait(5m)
+    (tab, since) = (league.organizer.open_tab("/printing/1"), checkpoint())
+    tab.type("When the jerseys are back, say where to pick them up", "Covered court, Saturday.")
+    tab.click("Tell the players")
+    wait(5m)
+    expect mail_to("ana", since) == ["Your number 1 jersey is ready. Covered court, Saturday."]
+    expect ana.open_tab("/").is_visible("Ready for pickup: Covered court, Saturday.")
+    expect mail_to("ben", since) == [] and not ben.open_tab("/").screen().contains("pickup")
   })
 }

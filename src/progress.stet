@@ -25,7 +25,7 @@ pub data WaitingOrder {
   outlook: Outlook,
 }
 
-pub data SentJersey { line: Line, batch: Int, sent_at: Moment }
+pub data SentJersey { line: Line, batch: Int, sent_at: Moment, pickup_note: Text }
 
 export query mine(user: User, db: State) -> PlayerProgress {
   describe(db, user, access.own_player_id(db, user))
@@ -44,11 +44,12 @@ fn describe(db: State, user: User, player_id: Str) -> PlayerProgress {
 fn stage_of(db: State, player_id: Str) -> Stage {
   if db.orders.get(player_id) is some(order) { return :waiting(waiting(db, player_id, order)) }
   (key, jersey) = db.jerseys.find(it => it.player, player_id) else return :not_ordered
-  batch = db.batches.get(jersey.batch) else panic("a jersey is saved with its batch")
+  batch = db.batch_of(jersey)
   :sent(SentJersey {
     line: batches.sent_line(db, key, jersey),
     batch: jersey.batch,
     sent_at: batch.sent_at,
+    pickup_note: batch.pickup_note,
   })
 }
 

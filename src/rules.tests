@@ -20,6 +20,7 @@ fn sample_state() -> State {
   }
 
   sample.players.insert("cy", Player { name: "Cy", account_id: "cy" })
+  sample.batches.insert(1, Batch { sent_at: Moment.epoch(), sent_by: "Bo" })
   sample.jerseys.insert(("tigers", 7), jersey_for("cy"))
   sample
 }

@@ -5,7 +5,12 @@ import ./lineup
 import ./state { State }
 
 // `team` is "" for a player who hasn't ordered.
-pub data Standing { status: Status = :not_ordered, team: Text = "", number: Number? = none }
+pub data Standing {
+  status: Status = :not_ordered,
+  team: Text = "",
+  number: Number? = none,
+  pickup_note: Text = "",
+}
 
 // By player id. It leaves out those who haven't ordered.
 pub fn all(db: State) -> Map<Text, Standing> {
@@ -24,6 +29,7 @@ pub fn all(db: State) -> Map<Text, Standing> {
         status: :printed,
         team: team.name,
         number: row.key().1,
+        pickup_note: db.batch_of(row.value()).pickup_note,
       }
     }
   }

@@ -84,8 +84,10 @@ pub JerseyIndexes is store.Indexes<(Text, Number), Jersey> {
   }
 }
 
-// `sent_by` is the organizer's name.
-pub data Batch { sent_at: Moment, sent_by: Text }
+pub type PickupNote = Text where it.char_count() <= 200, "Keep the note to 200 characters."
+
+// `sent_by` is the organizer's name. `pickup_note` is blank until the jerseys are back.
+pub data Batch { sent_at: Moment, sent_by: Text, pickup_note: PickupNote = "" }
 
 pub type State {
   pub teams: store.Table<Text, Team> = store.Table(),                                     // by id
@@ -151,4 +153,8 @@ pub fn State.has_members(self, team_id: Str) -> Bool {
 
 pub fn State.is_on_order(self, style_id: Str) -> Bool {
   @orders.count_by(it => it.style, style_id) > 0
+}
+
+pub fn State.batch_of(self, jersey: Jersey) -> Batch {
+  @batches.get(jersey.batch) else panic("a jersey is saved with its batch")
 }

@@ -1,9 +1,10 @@
 // A batch that has been sent, as a sheet for the printer.
 import browser { File }
+import editing { Draft }
 import icons { Icon }
 import locale
 import widgets/toasts
-import ../../src/batches
+import ../../src/batches { ListedBatch }
 import ./layout { Shell }
 import ./sheet_files
 import ./team_sheet { TeamSheet, Totals, by_team }
@@ -41,5 +42,28 @@ view BatchScreen(number: Int) at "/printing/{number}" in Shell {
     </div>
   </header>
   <Totals lines={@sheet.lines}/>
+  <PickupForm batch={@sheet.batch}/>
   for group in by_team(@sheet.lines) key group.team.id { <TeamSheet group={group}/> }
+}
+
+view PickupForm(batch: ListedBatch) {
+  var draft = Draft.of(batch.pickup_note)
+
+  <form
+    class="row pickup screen-only"
+    edits={edit @draft}
+    key={batch.number}
+    on.submit={
+      await Server.batches.set_pickup_note(batch.number, form)
+      toasts.show("Saved. This batch's players will see it, and get an email.", kind: :success)
+    }
+  >
+    <div>
+      <label>
+        "When the jerseys are back, say where to pick them up"
+        <input value={edit @draft} placeholder="Covered court, Saturday from 4 pm"/>
+      </label>
+    </div>
+    <button>"Tell the players"</button>
+  </form>
 }

@@ -80,6 +80,9 @@ pub view Sent(jersey: SentJersey) {
       <p class="muted">
         "It went to the printer in batch {jersey.batch}, on {locale.moment_date(jersey.sent_at)}. Nobody else on your team can take it."
       </p>
+      if not jersey.pickup_note.is_blank() {
+        <p class="alert success">"Ready for pickup: {jersey.pickup_note}"</p>
+      }
       <Facts team={@line.team} style={@line.style} size={@line.size}/>
     </div>
   </div>
