@@ -11,11 +11,13 @@
 h1, .brand { font-family: var(--font-jersey); font-weight: 800; text-transform: uppercase; letter-spacing: .02em }
 h1 { font-size: 2.1rem; line-height: 1.1; overflow-wrap: anywhere }
 .brand { font-size: 1.3rem }
-.ball { width: 1.75rem; height: 1.75rem; fill: #f07c1d; stroke: #3a1705; stroke-width: 1.2 }
 .account-link { display: flex; align-items: center; gap: .5rem; color: inherit; text-decoration: none }
 .account-link > span:last-child { max-width: 10rem; overflow: hidden; text-overflow: ellipsis; white-space: nowrap }
 .digits { font: 800 1.25rem / 1 var(--font-jersey) }
 .sample { --jersey-size: 7rem; margin-inline: auto }
+/* A dialog that a table's cell opens would otherwise inherit that cell's layout. */
+dialog { text-align: start; white-space: normal }
+dialog [role=combobox] { width: 100% }
 .short-form { max-width: 28rem }
 
 /* A jersey is shown off against the boards of a court. */
@@ -44,6 +46,7 @@ h1 { font-size: 2.1rem; line-height: 1.1; overflow-wrap: anywhere }
 
 /* Signing in */
 .sign-in { width: 100%; max-width: 24rem; margin-inline: auto }
+.sign-in button { width: 100% }
 .signed-out { visibility: hidden }
 .sign-in-again { width: 26rem; border: 0; background: none; box-shadow: none }
 .sign-in-again[open] { display: grid; gap: 1rem }

@@ -24,6 +24,8 @@ test "a player orders, and sees their jersey as they fill in the form" {
   play(() => {
     (league, ana) = (new_league(), joined("ana"))
     tab = ana.open_tab("/order")
+    tab.click("Place order")
+    expect tab.is_visible("Choose a team.")
     fill_in(tab, "Peña", [0, 8])
     expect tab.is_visible(role(:img, "Jersey PEÑA 0"))
     tab.click("Place order")

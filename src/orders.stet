@@ -7,8 +7,10 @@ import ../share/numbers { Wishes }
 import ./access
 import ./state { Order, State }
 
+pub type ChosenTeam = Text where not it.is_empty(), "Choose a team."
+
 pub data OrderDetails {
-  team_id: Text,
+  team_id: ChosenTeam,
   style_id: Text,
   size: ShirtSize,
   printed_name: PrintedName,

@@ -11,8 +11,8 @@ import ./players_screen
 import ./printing_screen
 import ./reset_screens
 import ./setup_screen
-import ./sign_in { SignInForm }
 import ./team_screens
+import ./welcome { Welcome }
 
 const config = site.Config {}
 
@@ -21,7 +21,7 @@ const config = site.Config {}
 view ErrorPage(error: CallError) at else in Layout {
   // If a session has just ended, the layout is already offering a sign-in.
   if error.kind is :signed_out and not Server.session_ended {
-    <main class="flow narrow"><SignInForm/></main>
+    <Welcome/>
   } else {
     <main class="flow narrow">
       <h1>{error.message}</h1>

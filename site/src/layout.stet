@@ -39,7 +39,9 @@ pub view Shell(children: view()) in Layout {
 
   <div class="shell">
     <header>
-      <a class="brand" href="/"><Ball/><span class="wide-only">"Liga Jerseys"</span></a>
+      <a class="brand" href="/" aria-label="Liga Jerseys">
+        <Ball/><span class="wide-only">"Liga Jerseys"</span>
+      </a>
       <nav>
         <NavLink section=""><Icon name={icons.shirt}/>"My jersey"</NavLink>
         <NavLink section="teams"><Icon name={icons.users}/>"Teams"</NavLink>
@@ -72,12 +74,7 @@ view NavLink(section: Str, children: view()) {
 
 pub view StatusBadge(status: Status) { <span class="badge {status.tone}">{status.label}</span> }
 
-pub view Ball() {
-  <svg class="ball" viewBox="0 0 24 24" aria-hidden="true">
-    <circle cx="12" cy="12" r="11"/>
-    <path d="M12 1v22M1 12h22M4.4 4.1c4.2 4.4 4.2 11.4 0 15.8M19.6 4.1c-4.2 4.4-4.2 11.4 0 15.8"/>
-  </svg>
-}
+pub view Ball() { <img src="/ball.svg" alt="" width="28" height="28"/> }
 
 // An input and its label. If what's typed is refused, Stet puts the reason after the label, inside
 // the div.

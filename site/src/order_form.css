@@ -8,6 +8,7 @@ legend small { margin-inline-start: .35rem; font-weight: 400 }
   position: relative; display: flex; align-items: center; gap: .4rem; min-height: 2.5rem; padding: .45rem;
   border: 1px solid var(--border); border-radius: var(--radius); background: var(--card); font-weight: 600; cursor: pointer;
 }
+fieldset > :global(:not(.choice)) { grid-column: 1 / -1 }
 .sizes .choice { justify-content: center }
 .choice span { display: grid; line-height: 1.25; overflow-wrap: anywhere }
 .choice input { position: absolute; inset: 0; width: 100%; height: 100%; margin: 0; opacity: 0; cursor: pointer }

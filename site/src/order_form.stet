@@ -88,7 +88,7 @@ pub view OrderFields(
     <fieldset class="numbers">
       <legend>"Three numbers, favorite first"</legend>
       if @team is none {
-        <p class="empty">"Choose a team to see which of its numbers are free."</p>
+        <p class="muted">"Choose a team to see which of its numbers are free."</p>
       } else {
         <WishPicker wishes={edit @order.wishes} loaded={@outlook}/>
       }

@@ -65,6 +65,7 @@ view PlayersScreen() at "/players" in Shell {
         "Record the number that each returning player wore last season, and order for those who can't."
       </p>
     </hgroup>
+    <a class="button ghost" href="/people">"People and roles"</a>
     <button class="primary" on.click={@is_adding = true}>
       <Icon name={icons.user_plus}/>
       "Add players"

@@ -45,6 +45,7 @@ pub view WishPicker(edit wishes: Draft<Wishes>, loaded: Outlook?) {
   <NumberBoard
     outlook={@outlook}
     wishes={@picked}
+    aria-busy={loaded is none}
     on.pick={rank(@outlook.toggled(@picked, value))}
   />
   <div class="ranking" tabindex="-1" form-part={edit @wishes}>
