@@ -64,7 +64,8 @@ fn check_wishes(db: State, details: OrderDetails) {
   for wish in details.wishes {
     if db.jerseys.has((details.team_id, wish)) {
       fail calls.invalid(
-        "Number {wish} has been sent to print. Choose from the numbers that are left."
+        "Number {wish} has been sent to print. Choose from the numbers that are left.",
+        field: "wishes",
       )
     }
   }
