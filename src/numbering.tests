@@ -41,7 +41,7 @@ pub fn requests_of(signups: [Signup]) -> List<Request> {
 }
 
 // This follows the brief's own words, in two rounds, as an organizer would on paper.
-fn settle_on_paper(printed: [Number], line: [Request]) -> List<Number?> {
+pub fn settle_on_paper(printed: [Number], line: [Request]) -> List<Number?> {
   var taken = Set.of(printed), given: List<Number?> = List.filled(line.size, none)
   for i, request in line {
     if request.old_number is some(worn) and worn == request.wishes[0] and not taken.has(worn) {
@@ -66,4 +66,13 @@ test "it agrees with settling the numbers on paper" (sent: Popular?, signups: Li
   printed: List<Number> = if sent is some(number) { [number] } else { [] }
   line = requests_of(signups)
   expect settle(printed, line) == settle_on_paper(printed, line)
+}
+
+test "a newcomer at the back of the line costs nobody their number" (
+  signups: List<Signup>,
+  last: Signup,
+) {
+  line = requests_of(signups)
+  latecomer = newcomer(requests_of([last])[0].wishes)
+  expect settle([], line + [latecomer])[..line.size] == settle([], line)
 }
