@@ -33,6 +33,16 @@ pub fn of_team(db: State, team_id: Str) -> List<Entry> {
       and entry.request.old_number == db.players.row(entry.player_id)?.old_number
   }
 
+  // Nobody's order is left out, and the numbers are the ones that `settle` gives.
+  claim every id: Text {
+    if db.orders.row(id) is some(order) and order.team_id == team_id {
+      any entry in result { entry.player_id == id }
+    }
+  }
+
+  claim result.map(entry => entry.number)
+    == numbering.settle(printed_numbers(db, team_id), result.map(entry => entry.request))
+
   var line =
     db.orders.all_with_key(it => it.team, team_id).map(row => unsettled(db, row.key(), row.value()))
   line.sort_by(entry => entry.order.place)
@@ -42,6 +52,10 @@ pub fn of_team(db: State, team_id: Str) -> List<Entry> {
 }
 
 pub fn printed_numbers(db: State, team_id: Str) -> List<Number> {
+  claim every number: Number {
+    result.has(number) == (db.jerseys.row((team_id, number)) is not none)
+  }
+
   db.jerseys.all().under(team_id).keys().map(key => key.1)
 }
 
