@@ -25,3 +25,17 @@ SPEC.md is silent on these. Each says what the app does today.
 - **A player** can place, change and cancel their own order until it's sent to print. They see the teams and the styles, and each team's players with their numbers, styles and printed names. They aren't shown anyone else's size, wishes or email address, though a wish can be guessed from the number that someone gets.
 - **An organizer** is a player too. Only an organizer can list teams, styles and players, record last season's numbers, order for someone else, and send a batch. They see every order and email address.
 - **An admin** is an organizer who can also give out roles.
+
+## Other rules
+- A number is provisional until it's sent to print. A player sees it at once, and it can change whenever a teammate's order or old number does.
+- A player can wish for a number that a teammate has for now, but not for a printed one. A held player can still correct the rest of their order.
+- Any player can order for any team. An organizer can change or cancel an order that doesn't belong.
+- A batch has every jersey that's ready on the teams that the organizer ticks. It can't be undone, and the app doesn't contact the printer itself.
+- A name is printed in capitals. It has up to 16 letters, digits, spaces and the marks . , - and '.
+- Editing a team or a style, price included, changes the orders that are waiting, but not the jerseys that have been sent. The app shows prices, and doesn't take or track payments.
+- Two teams can't share a name, and nor can two styles. A team or a player with an order or a jersey can't be removed, and nor can a style that a waiting order uses.
+- An account is one player. Whoever joins with a listed player's email address becomes that player, and a matching name isn't enough. For a child, a second jersey or someone with no email, an organizer lists another player and orders for them.
+- An organizer can link a listed player to an account, unless both have ordered. The listed name and old number are kept.
+- Disabling an account doesn't cancel its order.
+- Only players with an account get emails. One is sent two minutes after the last change to their number, their team or their pickup note, unless they made that change themselves.
+- The data is for one season. A new season starts from an empty data folder.
