@@ -26,12 +26,7 @@ pub fn of_team(db: State, team_id: Str) -> List<Entry> {
 
   // The line is in order of signup, and has the team's own orders with the players' old numbers.
   claim every i in 1..result.size { result[i - 1].order.place <= result[i].order.place }
-  claim every entry in result {
-    db.orders.row(entry.player_id) == entry.order
-      and entry.order.team_id == team_id
-      and entry.request.wishes == entry.order.wishes
-      and entry.request.old_number == db.players.row(entry.player_id)?.old_number
-  }
+  claim every entry in result { is_as_saved(db, team_id, entry) }
 
   // Nobody's order is left out, and the numbers are the ones that `settle` gives.
   claim every id: Text {
@@ -45,10 +40,23 @@ pub fn of_team(db: State, team_id: Str) -> List<Entry> {
 
   var line =
     db.orders.all_with_key(it => it.team, team_id).map(row => unsettled(db, row.key(), row.value()))
+  prove every entry in line { is_as_saved(db, team_id, entry) }
   line.sort_by(entry => entry.order.place)
   given = numbering.settle(printed_numbers(db, team_id), line.map(entry => entry.request))
-  for i, number in given { line[i].number = number }
+  for i, number in given {
+    invariant every entry in line { is_as_saved(db, team_id, entry) }
+
+    line[i].number = number
+  }
+
   line
+}
+
+spec fn is_as_saved(db: State, team_id: Str, entry: Entry) -> Bool {
+  db.orders.row(entry.player_id) == entry.order
+    and entry.order.team_id == team_id
+    and entry.request.wishes == entry.order.wishes
+    and entry.request.old_number == db.players.row(entry.player_id)?.old_number
 }
 
 pub fn printed_numbers(db: State, team_id: Str) -> List<Number> {
