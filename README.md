@@ -8,7 +8,7 @@ A neighborhood basketball league's uniform order. Players choose a team, a style
 
     ADMIN_EMAIL=you@example.com ADMIN_PASSWORD=a-long-password stet run --watch
 
-Open http://127.0.0.1:8081 and sign in with those. List the teams and styles under **Setup**, and last season's numbers under **Players**. Anyone can then join, with a code that's mailed to them. Until mail is set up, the server prints it instead. Under **Printing**, send a batch and pass its sheet to the printer as a chat message, a spreadsheet or a printout.
+Open http://127.0.0.1:8081 and sign in with those. List the teams and styles under **Setup**, and last season's numbers under **Players**. Anyone can then join, with a code that's mailed to them. `stet run` prints the mail instead of sending it. Under **Printing**, send a batch and pass its sheet to the printer as a chat message, a spreadsheet or a printout.
 
 Admins make other people organizers, and can demote or disable each other. `stet prove` and `stet test` check the app, and need Node 22.15 or later, and Chromium.
 

@@ -1,7 +1,8 @@
 import test_tabs
 import server/scenarios { Checkpoint, checkpoint, kill, start, wait }
-import ./helpers { cancel_order, change_order, new_league }
+import ./helpers { cancel_order, change_order, new_league, place_order }
 import ./main { play }
+import ./people { invited }
 import ./players { set_old_number }
 
 with scenarios
@@ -67,5 +68,17 @@ test "only a batch's own players are told where to pick it up" with test_tabs {
     expect mail_to("ana", since) == ["Your number 1 jersey is ready. Covered court, Saturday."]
     expect ana.open_tab("/").is_visible("Ready for pickup: Covered court, Saturday.")
     expect mail_to("ben", since) == [] and not ben.open_tab("/").screen().contains("pickup")
+  })
+}
+
+test "someone whose account is disabled gets no email" {
+  play(() => {
+    league = new_league()
+    (ana, account_id) = invited("ana")
+    place_order(ana, league.order("ana", [1, 2, 3]))
+    league.organizer.send(Server.people.set_disabled(account_id, true))
+    (since, _) = (checkpoint(), league.send_batch())
+    wait(5m)
+    expect mail_to("ana", since) == []
   })
 }

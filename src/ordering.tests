@@ -1,6 +1,7 @@
 // Scenes of the order form.
 import test_tabs { BrowserTab, css, role }
 import server/scenarios { becomes_true, wait }
+import ../share/kit { Color }
 import ./account { joined }
 import ./helpers { new_league, numbers_of, waiting_order }
 import ./main { play }
@@ -28,6 +29,7 @@ test "a player orders, and sees their jersey as they fill in the form" {
     expect tab.is_visible("Choose a team.")
     fill_in(tab, "Peña", [0, 8])
     expect tab.is_visible(role(:img, "Jersey PEÑA 0"))
+    expect tab.attribute(css(".preview .cloth:nth-child(2)"), "fill") == Color.red.fabric
     tab.click("Place order")
     expect tab.is_visible("Choose three different numbers.")
     pick(tab, [99])
@@ -69,6 +71,7 @@ test "a returning player is told to rank their number first, and drags it there"
     tab = jun.open_tab("/order")
     fill_in(tab, "Reyes", [5, 23, 6])
     expect tab.is_visible("Rank 23 first to keep last season's number.")
+    expect tab.texts(css(".board .own")) == ["23"]
     tab.press_in(css(".ranking li:nth-child(2) button:first-child"), "space")
     tab.press("up")
     tab.press("space")
@@ -87,6 +90,7 @@ test "a player is told whose number they'd take, and that a new team means a new
     tab.click("Eagles")
     expect tab.is_visible("Changing teams puts this order at the back of the line.")
     tab.click("Tigers")
+    expect tab.texts(css(".board .shared")) == ["7"]
     pick(tab, [1, 2, 3, 7, 4, 5])
     expect tab.texts(css(".wish span")) == ["Yours, ahead of ben", "A backup", "A backup"]
     tab.click("Save changes")

@@ -141,3 +141,17 @@ test "a sheet leaves out no jersey, however large its team" {
     expect league.organizer.open_tab("/printing").count(css("td .digits")) == 30
   })
 }
+
+test "a team's styles are counted apart, and a returning player who has ordered isn't chased" {
+  play(() => {
+    league = new_league()
+    warmer = add_style(league.organizer, "Warmer")
+    _ = add_player(league.organizer, "Ana", 7, "ana@example.com")
+    _ = league.sign_up("ana", [7, 8, 9], size: :large)
+    place_order(joined("ben"), OrderDetails { ..league.order("ben", [7, 8, 9]), style_id: warmer })
+    tab = league.organizer.open_tab("/printing")
+    expect tab.texts(css(".cutting li"))
+      == ["Sando (sleeveless, plain): 1 × L", "Warmer (sleeveless, plain): 1 × M"]
+    expect tab.count(css(".absent")) == 0
+  })
+}

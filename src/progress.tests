@@ -30,6 +30,7 @@ test "a player's screen follows their number from the line to the printer" {
       league.sign_up("jun", [23, 1, 2]),
     )
     expect becomes_true(15s, () => tab.is_visible("Number 9, for now"))
+    expect tab.texts(css(".facts dd")).last() == "2"
     expect tab.texts(css(".wish span"))
       == ["ana signed up earlier", "Jun wore it last season", "Yours"]
 
@@ -39,6 +40,7 @@ test "a player's screen follows their number from the line to the printer" {
     expect becomes_true(15s, () => tab.is_visible("Number 9 is yours"))
     expect tab.is_visible(role(:img, "Jersey BEN 9"))
       and tab.has_text(css("main"), "batch 1, on Mar 1, 2027")
+    expect tab.texts(css(".facts dd")) == ["Tigers", "Sando", "L", "₱450"]
     expect not tab.has_text(css("main"), "Change order")
   })
 }
