@@ -76,6 +76,12 @@ pub State is saved_state.Stored {
     })
 
     tx.guard_rule("a jersey is printed with the number that its order was given", is_settled)
+
+    as_ordered = jerseys.all_changes(before.jerseys, ((team_id, _), _, new_jersey) => {
+      new_jersey is some(jersey) and is_as_ordered(before, team_id, jersey)
+    })
+
+    tx.guard_rule("a jersey is printed just as it was ordered", as_ordered)
   }
 
   fn invariants(before: State, after: State, edit checks: saved_state.Checks) {
@@ -114,4 +120,16 @@ pub State is saved_state.Stored {
 
 fn has_own_address(db: State, tx: saved_state.Tx, player_id: Str) -> Bool {
   tx.members.get(tx.user_id) is some(member) and db.player_with_email(member.name) == player_id
+}
+
+// This doesn't share the code that fills in a jersey, or a slip there would change the rule too.
+fn is_as_ordered(db: State, team_id: Str, jersey: Jersey) -> Bool {
+  // A new field won't compile until it's listed here.
+  Jersey { player_id, batch: _, team_name, colors, style, size, lettering } = jersey
+  order = db.orders.get(player_id) else return false
+  order.team_id == team_id
+    and db.teams.get(team_id) == Team { name: team_name, colors }
+    and db.styles.get(order.style_id)?.style == style
+    and order.size == size
+    and kit.lettering(order.printed_name) == lettering
 }

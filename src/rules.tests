@@ -158,6 +158,26 @@ test "a jersey is printed with the number that its order was given" {
   expect not is_allowed("bo", organizer, current => print(edit current, "bo", each(8, 10)))
 }
 
+test "a jersey is printed just as it was ordered" {
+  ordered = jersey_for("ann")
+  misprint = each(
+    Jersey { ..ordered, size: :youth_small },
+    Jersey { ..ordered, lettering: "WRONG" },
+    Jersey { ..ordered, lettering: "Cruz" },
+    Jersey { ..ordered, team_name: "Sharks" },
+    Jersey { ..ordered, colors: Colors { body: :white, trim: :red } },
+    Jersey { ..ordered, style: Style { ..sando, cut: :long_sleeves } },
+    Jersey { ..ordered, style: Style { ..sando, price: 1 } },
+  )
+
+  broken = broken_rule("bo", organizer, current => {
+    print(edit current, "ann", 8)
+    current.jerseys.put(("tigers", 8), misprint)
+  })
+
+  expect broken == "a jersey is printed just as it was ordered"
+}
+
 test "nobody has both an order and a jersey" {
   expect not is_allowed(
     "bo",
