@@ -33,8 +33,8 @@ fn moved_players(before: State, after: State) -> List<Text> {
     and after.batches.all_changes(before.batches, (_, _, _) => false)
   if is_same { return [] }
 
-  // This runs before the invariants, which are about to refuse such a change by name.
-  if after.orders.all().keys().any(player_id => not after.players.has(player_id)) { return [] }
+  // This runs before the rules, which are about to refuse such a change by name.
+  if lacks_a_row(after) { return [] }
 
   var moved = List<Text>()
   earlier = standings.all(before)
@@ -43,6 +43,11 @@ fn moved_players(before: State, after: State) -> List<Text> {
   }
 
   moved
+}
+
+fn lacks_a_row(db: State) -> Bool {
+  db.orders.all().keys().any(player_id => not db.players.has(player_id))
+    or db.jerseys.all().values().any(jersey => not db.batches.has(jersey.batch))
 }
 
 // Runs until the server stops. `account_mail.send_links` logs what's wrong with the settings.

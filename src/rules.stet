@@ -61,8 +61,8 @@ pub State is saved_state.Stored {
     kept_in_turn = tx.keeps_rule("nobody can move up the line", in_turn)
     proved require kept_in_turn
 
-    no_printing = jerseys.all_changes(before.jerseys, (_, _, _) => false)
-      and batches.all_changes(before.batches, (_, _, _) => false)
+    same_jerseys = jerseys.all_changes(before.jerseys, (_, _, _) => false)
+    no_printing = same_jerseys and batches.all_changes(before.batches, (_, _, _) => false)
     kept_printing = tx.keeps_rule("only an organizer can send a batch", is_organizer or no_printing)
     proved require kept_printing
 
@@ -82,10 +82,46 @@ pub State is saved_state.Stored {
     })
 
     tx.guard_rule("a jersey is printed just as it was ordered", as_ordered)
+
+    whole_teams = jerseys.all_changes(before.jerseys, ((team_id, _), _, _) => {
+      lineup.of_team(before, team_id).all(entry => {
+        number = entry.number else return true
+        jerseys.get((team_id, number))?.player_id == entry.player_id
+      })
+    })
+
+    tx.guard_rule("a team's ready orders are all printed together", whole_teams)
+
+    spares_the_rest = same_jerseys or orders.all_changes(before.orders, (player_id, _, order) => {
+      order is none and after.has_jersey(player_id)
+    })
+
+    tx.guard_rule("a batch leaves alone the orders that it doesn't print", spares_the_rest)
+
+    in_new_batch = jerseys.all_new_values(
+      before.jerseys,
+      jersey => jersey.batch,
+      id => not before.batches.has(id),
+    )
+    tx.guard_rule("no jersey is added to a batch that's been sent", in_new_batch)
+
+    keeps_record = batches.all_changes(before.batches, (_, old_batch, new_batch) => {
+      sent = old_batch else return true
+      new_batch is some(batch) and batch == Batch { ..sent, pickup_note: batch.pickup_note }
+    })
+
+    tx.guard_rule("only its pickup note changes once a batch is sent", keeps_record)
+
+    is_signed = batches.all_changes(before.batches, (_, old_batch, new_batch) => {
+      if old_batch is not none { return true }
+      new_batch?.sent_at == tx.now and new_batch?.sent_by == account.name_of(before, tx.user_id)
+    })
+
+    tx.guard_rule("a batch records who sent it, and when", is_signed)
   }
 
   fn invariants(before: State, after: State, edit checks: saved_state.Checks) {
-    State { teams, styles, players, orders, jerseys, .. } = after
+    State { teams, styles, players, orders, jerseys, batches, .. } = after
 
     refers_to_rows = orders.all_changes(before.orders, (player_id, _, new_order) => {
       order = new_order else return true
@@ -93,6 +129,10 @@ pub State is saved_state.Stored {
     })
 
     checks.guard_rule("an order's player, team and style exist", refers_to_rows)
+
+    in_a_batch =
+      jerseys.all_new_values(before.jerseys, jersey => jersey.batch, id => batches.has(id))
+    checks.guard_rule("a jersey's batch exists", in_a_batch)
 
     leaves_no_orders = players.all_changes(
       before.players,

@@ -6,7 +6,7 @@ const sando = Style { name: "Sando", cut: :sleeveless, pattern: :plain, price: 4
 
 fn team_named(name: TeamName) -> Team { Team { name, colors: Colors { body: :red, trim: :white } } }
 
-// Cy's 7 has been printed. Ann and then Bo are waiting, and so will get 8 and 9.
+// Cy's 7 has been printed. Ann and then Bo are waiting, and so will get 8 and 9, and Di is held.
 fn sample_state() -> State {
   var sample = State {}
   sample.teams.insert("tigers", team_named("Tigers"))
@@ -14,22 +14,25 @@ fn sample_state() -> State {
   sample.players.insert("ann", Player { name: "Ann", account_id: "ann" })
   sample.styles.insert("sando", SavedStyle { style: sando })
   sample.players.insert("bo", Player { name: "Bo", account_id: "bo" })
-  for id in ["ann", "bo"] {
+  sample.players.insert("di", Player { name: "Di" })
+  for id in ["ann", "bo", "di"] {
     place = sample.next_place()
     sample.orders.insert(id, order_at(place))
   }
 
   sample.players.insert("cy", Player { name: "Cy", account_id: "cy" })
-  sample.batches.insert(1, Batch { sent_at: Moment.epoch(), sent_by: "Bo" })
-  sample.jerseys.insert(("tigers", 7), jersey_for("cy"))
+  sample.batches.insert(1, sent_by("Bo"))
+  sample.jerseys.insert(("tigers", 7), Jersey { ..jersey_for("cy"), batch: 1 })
   sample
 }
+
+fn sent_by(name: Text) -> Batch { Batch { sent_at: Moment.epoch(), sent_by: name } }
 
 fn jersey_for(player_id: Str) -> Jersey {
   Team { name, colors } = team_named("Tigers")
   Jersey {
     player_id,
-    batch: 1,
+    batch: 2,
     team_name: name,
     colors,
     style: sando,
@@ -41,6 +44,13 @@ fn jersey_for(player_id: Str) -> Jersey {
 fn print(edit current: State, player_id: Str, number: Number) {
   current.orders.remove(player_id)
   current.jerseys.put(("tigers", number), jersey_for(player_id))
+}
+
+// Sends the second batch, as Bo should.
+fn send(edit current: State) {
+  current.batches.put(2, sent_by("Bo"))
+  print(edit current, "ann", 8)
+  print(edit current, "bo", 9)
 }
 
 fn order_at(place: Int) -> Order {
@@ -61,6 +71,14 @@ fn broken_rule(user_id: Str, role: Int = 0, make_edit: fn(edit State)) -> Text? 
   make_edit(edit after)
   saved_state.run_rules(before, after, edit tx)
   tx.broken_rule.map(rule => "{rule.text()}")
+}
+
+// Returns the first rule that's broken if Bo, as an organizer, makes this slip in sending a batch.
+fn broken_by_slip(slip: fn(edit State)) -> Text? {
+  broken_rule("bo", organizer, current => {
+    send(edit current)
+    slip(edit current)
+  })
 }
 
 fn is_allowed(user_id: Str, role: Int = 0, make_edit: fn(edit State)) -> Bool {
@@ -117,7 +135,7 @@ test "nobody can move up the line" {
   expect not is_allowed(
     "bo",
     organizer,
-    current => current.orders.put("bo", order_at(each(0, 1, 3))),
+    current => current.orders.put("bo", order_at(each(0, 1, 3, 4))),
   )
   expect not is_allowed("bo", current => current.orders.put("bo", Order {
     ..order_at(2),
@@ -139,12 +157,10 @@ test "an order's player, team and style exist" {
 }
 
 test "only an organizer can send a batch" {
-  expect is_allowed("bo", organizer, current => print(edit current, "ann", 8))
-  expect not is_allowed("ann", current => print(edit current, "ann", 8))
-  expect not is_allowed("ann", current => current.batches.put(2, Batch {
-    sent_at: Moment.epoch(),
-    sent_by: "Ann",
-  }))
+  rule: Text = "only an organizer can send a batch"
+  expect is_allowed("bo", organizer, current => send(edit current))
+  expect broken_rule("ann", current => print(edit current, "ann", 8)) == rule
+  expect broken_rule("ann", current => current.batches.put(2, sent_by("Ann"))) == rule
 }
 
 test "a jersey that's been sent to print never changes" {
@@ -154,8 +170,9 @@ test "a jersey that's been sent to print never changes" {
 }
 
 test "a jersey is printed with the number that its order was given" {
-  expect is_allowed("bo", organizer, current => print(edit current, "bo", 9))
-  expect not is_allowed("bo", organizer, current => print(edit current, "bo", each(8, 10)))
+  rule: Text = "a jersey is printed with the number that its order was given"
+  expect broken_rule("bo", organizer, current => print(edit current, "bo", each(8, 10))) == rule
+  expect broken_by_slip(current => print(edit current, "di", 10)) == rule
 }
 
 test "a jersey is printed just as it was ordered" {
@@ -170,22 +187,60 @@ test "a jersey is printed just as it was ordered" {
     Jersey { ..ordered, style: Style { ..sando, price: 1 } },
   )
 
+  expect broken_by_slip(current => current.jerseys.put(("tigers", 8), misprint))
+    == "a jersey is printed just as it was ordered"
+}
+
+test "a team's ready orders are all printed together" {
+  (player_id, number) = each((Text("ann"), Number(8)), (Text("bo"), Number(9)))
   broken = broken_rule("bo", organizer, current => {
-    print(edit current, "ann", 8)
-    current.jerseys.put(("tigers", 8), misprint)
+    current.batches.put(2, sent_by("Bo"))
+    print(edit current, player_id, number)
   })
 
-  expect broken == "a jersey is printed just as it was ordered"
+  expect broken == "a team's ready orders are all printed together"
+}
+
+test "a batch leaves alone the orders that it doesn't print" {
+  rule: Text = "a batch leaves alone the orders that it doesn't print"
+  expect broken_by_slip(current => current.orders.remove("di")) == rule
+  expect broken_by_slip(current => current.orders.put("di", Order { ..order_at(3), size: :small }))
+    == rule
+}
+
+test "no jersey is added to a batch that's been sent" {
+  late = Jersey { ..jersey_for("ann"), batch: 1 }
+  expect broken_by_slip(current => current.jerseys.put(("tigers", 8), late))
+    == "no jersey is added to a batch that's been sent"
+}
+
+test "only its pickup note changes once a batch is sent" {
+  rule: Text = "only its pickup note changes once a batch is sent"
+  noted = Batch { ..sent_by("Bo"), pickup_note: "Saturday" }
+  expect is_allowed("ann", organizer, current => current.batches.put(1, noted))
+
+  rewritten = each(sent_by("Ann"), Batch { ..noted, sent_at: Moment.epoch() + 1h })
+  expect broken_rule("ann", organizer, current => current.batches.put(1, rewritten)) == rule
+  expect broken_rule("ann", organizer, current => current.batches.remove(1)) == rule
+}
+
+test "a batch records who sent it, and when" {
+  forged = each(sent_by("Ann"), Batch { ..sent_by("Bo"), sent_at: Moment.epoch() + 1h })
+  expect broken_by_slip(current => current.batches.put(2, forged))
+    == "a batch records who sent it, and when"
+}
+
+test "a jersey's batch exists" {
+  expect broken_by_slip(current => current.batches.remove(2)) == "a jersey's batch exists"
 }
 
 test "nobody has both an order and a jersey" {
-  expect not is_allowed(
-    "bo",
-    organizer,
-    current => current.jerseys.put(("tigers", 8), jersey_for("ann")),
-  )
-  expect not is_allowed("cy", current => {
+  rule: Text = "nobody has both an order and a jersey"
+  expect broken_by_slip(current => current.orders.put("ann", order_at(1))) == rule
+  ordering_again = broken_rule("cy", current => {
     place = current.next_place()
     current.orders.put("cy", order_at(place))
   })
+
+  expect ordering_again == rule
 }

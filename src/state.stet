@@ -8,6 +8,7 @@ import server/saved_state
 import server/store
 import ../share/kit { Colors, PrintedName, ShirtSize, Style }
 import ../share/numbers { Number, Wishes }
+import ./account
 import ./lineup
 import ./notices
 import ./roles { Role }
