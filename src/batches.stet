@@ -48,10 +48,12 @@ export query list(_: Staff, db: State) -> List<ListedBatch> {
 }
 
 export query sheet(staff: Staff, db: State, number: Int) -> BatchSheet {
+  // Each batch has a sheet, with each of its jerseys once, as it was saved, and nothing else.
+  claim succeeds == (db.batches.row(number) is not none)
+  claim if succeeds { is_whole_batch(db, number, result.lines) }
+
   batch = access.batch(db, staff, number)
-  lines = db.jerseys
-    .all_with_key(it => it.batch, number)
-    .map(row => sent_line(db, row.key(), row.value()))
+  lines = sent_lines(db, number)
   BatchSheet { batch: listed(db, number, batch), lines: in_printing_order(lines) }
 }
 
@@ -64,6 +66,29 @@ export mutation send(
   seen: Seen<List<Line>>,
   team_ids: List<Text>,
 ) -> Int {
+  // It's only refused if the organizer saw something else, or chose nothing that's ready.
+  claim if ready_lines(old db) returns lines {
+    succeeds == (seen.value == lines and lines.any(line => team_ids.has(line.team.id)))
+  }
+
+  // The batch has each line that the organizer saw on those teams, just as they saw it, and no
+  // other jersey is printed.
+  claim if succeeds {
+    has_printed(old db, db, seen.value.filter(line => team_ids.has(line.team.id)), result)
+  }
+
+  // What they saw is what the players ordered.
+  claim if succeeds {
+    every line in seen.value { is_ready(old db, line) }
+  }
+
+  // On each team that it prints for, only the held orders are left out.
+  claim if succeeds {
+    every line in seen.value {
+      if team_ids.has(line.team.id) { state.prints_whole_team(old db, db, line.team.id) }
+    }
+  }
+
   ready = ready_lines(db)
   seen.check_unchanged(
     ready,
@@ -74,12 +99,25 @@ export mutation send(
 
   number = db.batches.size() + 1
   db.batches.insert(number, Batch { sent_at: tx.now, sent_by: account.name_of(db, tx.user_id) })
-  for line in chosen {
-    db.orders.remove(line.player_id)
-    db.jerseys.insert((line.team.id, line.number), as_jersey(line, number))
+  prove every line in ready {
+    if team_ids.has(line.team.id) { has_whole_team(old db, line.team.id, chosen) }
   }
 
+  print(edit db, chosen, number)
   number
+}
+
+// Replaces each line's order with its jersey.
+fn print(edit db: State, lines: [Line], batch: Int) {
+  claim identical(db, State { ..old db, orders: db.orders, jerseys: db.jerseys })
+  claim has_printed(old db, db, lines, batch)
+
+  for done, line in lines {
+    invariant has_printed(old db, db, lines[..done], batch)
+
+    db.orders.remove(line.player_id)
+    db.jerseys.insert((line.team.id, line.number), as_jersey(line, batch))
+  }
 }
 
 export mutation set_pickup_note(
@@ -106,26 +144,56 @@ fn listed(db: State, number: Int, batch: Batch) -> ListedBatch {
 }
 
 fn ready_lines(db: State) -> List<Line> {
-  var lines = List<Line>()
-  for team in teams.by_name(db) {
-    for entry in lineup.of_team(db, team.id) {
-      number = entry.number else continue
-      lines.push(Line {
-        player_id: entry.player_id,
-        player: entry.name,
-        team,
-        style: access.style(db, entry.order.style_id),
-        size: entry.order.size,
-        lettering: lettering(entry.order.printed_name),
-        number,
-      })
+  claim if succeeds {
+    every line in result { is_ready(db, line) }
+  }
+
+  claim if succeeds {
+    every team_id: Text {
+      if db.teams.row(team_id) is not none { has_whole_team(db, team_id, result) }
     }
+  }
+
+  var lines = List<Line>()
+  listed_teams = teams.by_name(db)
+  for done, team in listed_teams {
+    invariant every line in lines { is_ready(db, line) }
+    invariant every earlier in listed_teams[..done] { has_whole_team(db, earlier.id, lines) }
+
+    lines.append(ready_lines_of(db, team))
   }
 
   in_printing_order(lines)
 }
 
+fn ready_lines_of(db: State, team: ListedTeam) -> List<Line> {
+  proved require teams.is_as_saved(db, team)
+  claim if succeeds {
+    every line in result { is_ready(db, line) }
+  }
+
+  claim if succeeds { has_whole_team(db, team.id, result) }
+
+  var lines = List<Line>()
+  for entry in lineup.of_team(db, team.id) {
+    number = entry.number else continue
+    lines.push(Line {
+      player_id: entry.player_id,
+      player: entry.name,
+      team,
+      style: access.style(db, entry.order.style_id),
+      size: entry.order.size,
+      lettering: lettering(entry.order.printed_name),
+      number,
+    })
+  }
+
+  lines
+}
+
 fn in_printing_order(lines: [Line]) -> List<Line> {
+  claim is_permutation(result, lines)
+
   lines.sorted_by(line => (unicode.name_key(line.team.details.name), line.number))
 }
 
@@ -166,7 +234,17 @@ fn as_jersey(line: Line, batch: Int) -> Jersey {
   }
 }
 
+fn sent_lines(db: State, batch: Int) -> List<Line> {
+  claim is_whole_batch(db, batch, result)
+
+  rows = db.jerseys.all_with_key(it => it.batch, batch).to_list()
+  prove rows.all_distinct(row => row.0)
+  rows.map(((key, jersey)) => sent_line(db, key, jersey))
+}
+
 pub fn sent_line(db: State, key: (Text, Number), jersey: Jersey) -> Line {
+  claim key == (result.team.id, result.number) and says_the_same(result, jersey)
+
   (team_id, number) = key
   Line {
     player_id: jersey.player_id,
@@ -180,4 +258,72 @@ pub fn sent_line(db: State, key: (Text, Number), jersey: Jersey) -> Line {
     lettering: jersey.lettering,
     number,
   }
+}
+
+// ## What the claims mean
+
+// The line says just what its player ordered, with the number that they've been given.
+spec fn is_ready(db: State, line: Line) -> Bool {
+  db.orders.row(line.player_id) is some(order)
+    and order.team_id == line.team.id
+    and teams.is_as_saved(db, line.team)
+    and db.styles.row(order.style_id)?.style == line.style
+    and order.size == line.size
+    and lettering(order.printed_name) == line.lettering
+    and any entry in lineup.of_team(db, line.team.id) {
+      entry.player_id == line.player_id and entry.number == line.number
+    }
+}
+
+// Only its held players are left out.
+spec fn has_whole_team(db: State, team_id: Str, lines: [Line]) -> Bool {
+  every entry in lineup.of_team(db, team_id) {
+    if entry.number is some(number) {
+      any line in lines {
+        line.team.id == team_id and line.player_id == entry.player_id and line.number == number
+      }
+    }
+  }
+}
+
+// Each line's order has become its jersey, and no other order or jersey has changed.
+spec fn has_printed(before: State, after: State, lines: [Line], batch: Int) -> Bool {
+  (every line in lines {
+    after.jerseys.row((line.team.id, line.number)) is some(jersey)
+      and jersey.batch == batch
+      and says_the_same(line, jersey)
+      and before.jerseys.row((line.team.id, line.number)) is none
+      and after.orders.row(line.player_id) is none
+  })
+    and (every key: (Text, Number) {
+      identical(after.jerseys.row(key), before.jerseys.row(key))
+        or any line in lines { key == (line.team.id, line.number) }
+    })
+    and (every id: Text {
+      identical(after.orders.row(id), before.orders.row(id))
+        or any line in lines { line.player_id == id }
+    })
+}
+
+spec fn is_whole_batch(db: State, batch: Int, lines: [Line]) -> Bool {
+  lines.all_distinct(line => (line.team.id, line.number))
+    and (every line in lines {
+      db.jerseys.row((line.team.id, line.number)) is some(jersey)
+        and jersey.batch == batch
+        and says_the_same(line, jersey)
+    })
+    and (every key: (Text, Number) {
+      if db.jerseys.row(key)?.batch == batch {
+        any line in lines { key == (line.team.id, line.number) }
+      }
+    })
+}
+
+spec fn says_the_same(line: Line, jersey: Jersey) -> Bool {
+  jersey.player_id == line.player_id
+    and jersey.team_name == line.team.details.name
+    and jersey.colors == line.team.details.colors
+    and jersey.style == line.style
+    and jersey.size == line.size
+    and jersey.lettering == line.lettering
 }

@@ -75,49 +75,56 @@ pub State is saved_state.Stored {
         .any(entry => entry.player_id == jersey?.player_id and entry.number == number)
     })
 
-    tx.guard_rule("a jersey is printed with the number that its order was given", is_settled)
+    kept_numbers =
+      tx.keeps_rule("a jersey is printed with the number that its order was given", is_settled)
+    proved require kept_numbers
 
     as_ordered = jerseys.all_changes(before.jerseys, ((team_id, _), _, new_jersey) => {
       new_jersey is some(jersey) and is_as_ordered(before, team_id, jersey)
     })
 
-    tx.guard_rule("a jersey is printed just as it was ordered", as_ordered)
+    kept_as_ordered = tx.keeps_rule("a jersey is printed just as it was ordered", as_ordered)
+    proved require kept_as_ordered
 
     whole_teams = jerseys.all_changes(before.jerseys, ((team_id, _), _, _) => {
-      lineup.of_team(before, team_id).all(entry => {
-        number = entry.number else return true
-        jerseys.get((team_id, number))?.player_id == entry.player_id
-      })
+      prints_whole_team(before, after, team_id)
     })
 
-    tx.guard_rule("a team's ready orders are all printed together", whole_teams)
+    kept_whole_teams = tx.keeps_rule("a team's ready orders are all printed together", whole_teams)
+    proved require kept_whole_teams
 
     spares_the_rest = same_jerseys or orders.all_changes(before.orders, (player_id, _, order) => {
       order is none and after.has_jersey(player_id)
     })
 
-    tx.guard_rule("a batch leaves alone the orders that it doesn't print", spares_the_rest)
+    kept_the_rest =
+      tx.keeps_rule("a batch leaves alone the orders that it doesn't print", spares_the_rest)
+    proved require kept_the_rest
 
     in_new_batch = jerseys.all_new_values(
       before.jerseys,
       jersey => jersey.batch,
       id => not before.batches.has(id),
     )
-    tx.guard_rule("no jersey is added to a batch that's been sent", in_new_batch)
+    kept_in_new_batch =
+      tx.keeps_rule("no jersey is added to a batch that's been sent", in_new_batch)
+    proved require kept_in_new_batch
 
     keeps_record = batches.all_changes(before.batches, (_, old_batch, new_batch) => {
       sent = old_batch else return true
       new_batch is some(batch) and batch == Batch { ..sent, pickup_note: batch.pickup_note }
     })
 
-    tx.guard_rule("only its pickup note changes once a batch is sent", keeps_record)
+    kept_record = tx.keeps_rule("only its pickup note changes once a batch is sent", keeps_record)
+    proved require kept_record
 
     is_signed = batches.all_changes(before.batches, (_, old_batch, new_batch) => {
       if old_batch is not none { return true }
       new_batch?.sent_at == tx.now and new_batch?.sent_by == account.name_of(before, tx.user_id)
     })
 
-    tx.guard_rule("a batch records who sent it, and when", is_signed)
+    kept_signed = tx.keeps_rule("a batch records who sent it, and when", is_signed)
+    proved require kept_signed
   }
 
   fn invariants(before: State, after: State, edit checks: saved_state.Checks) {
@@ -128,11 +135,13 @@ pub State is saved_state.Stored {
       players.has(player_id) and teams.has(order.team_id) and styles.has(order.style_id)
     })
 
-    checks.guard_rule("an order's player, team and style exist", refers_to_rows)
+    kept_references = checks.keeps_rule("an order's player, team and style exist", refers_to_rows)
+    proved require kept_references
 
     in_a_batch =
       jerseys.all_new_values(before.jerseys, jersey => jersey.batch, id => batches.has(id))
-    checks.guard_rule("a jersey's batch exists", in_a_batch)
+    kept_in_a_batch = checks.keeps_rule("a jersey's batch exists", in_a_batch)
+    proved require kept_in_a_batch
 
     leaves_no_orders = players.all_changes(
       before.players,
@@ -143,7 +152,9 @@ pub State is saved_state.Stored {
         before.styles,
         (id, _, _) => styles.has(id) or not after.is_on_order(id),
       )
-    checks.guard_rule("a player, a team or a style that's in use isn't removed", leaves_no_orders)
+    kept_in_use =
+      checks.keeps_rule("a player, a team or a style that's in use isn't removed", leaves_no_orders)
+    proved require kept_in_use
 
     one_each = orders.all_changes(
       before.orders,
@@ -154,7 +165,8 @@ pub State is saved_state.Stored {
         jersey => jersey.player_id,
         id => not orders.has(id),
       )
-    checks.guard_rule("nobody has both an order and a jersey", one_each)
+    kept_one_each = checks.keeps_rule("nobody has both an order and a jersey", one_each)
+    proved require kept_one_each
   }
 }
 
@@ -172,4 +184,17 @@ fn is_as_ordered(db: State, team_id: Str, jersey: Jersey) -> Bool {
     and db.styles.get(order.style_id)?.style == style
     and order.size == size
     and kit.lettering(order.printed_name) == lettering
+}
+
+pub fn prints_whole_team(before: State, after: State, team_id: Str) -> Bool {
+  claim result == every entry in lineup.of_team(before, team_id) {
+    if entry.number is some(number) {
+      after.jerseys.row((team_id, number))?.player_id == entry.player_id
+    }
+  }
+
+  lineup.of_team(before, team_id).all(entry => {
+    number = entry.number else return true
+    after.jerseys.get((team_id, number))?.player_id == entry.player_id
+  })
 }

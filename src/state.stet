@@ -141,6 +141,8 @@ pub fn State.name_of_player(self, id: Str) -> Text {
 }
 
 pub fn State.has_jersey(self, player_id: Str) -> Bool {
+  claim result == any key: (Text, Number) { @jerseys.row(key)?.player_id == player_id }
+
   @jerseys.count_by(it => it.player, player_id) > 0
 }
 

@@ -16,8 +16,21 @@ pub fn ListedTeam.new(id: Str, team: Team) -> ListedTeam {
 export query list(_user: User, db: State) -> List<ListedTeam> { by_name(db) }
 
 pub fn by_name(db: State) -> List<ListedTeam> {
+  claim every team in result { is_as_saved(db, team) }
+  claim every id: Text {
+    if db.teams.row(id) is not none {
+      any team in result { team.id == id }
+    }
+  }
+
   teams = db.teams.all().map(row => ListedTeam(row.key(), row.value()))
   teams.sorted_by(team => unicode.name_key(team.details.name))
+}
+
+pub spec fn is_as_saved(db: State, listed: ListedTeam) -> Bool {
+  db.teams.row(listed.id) is some(team)
+    and team.name == listed.details.name
+    and team.colors == listed.details.colors
 }
 
 export mutation add(_: Staff, edit db: State, edit tx: Tx, details: TeamDetails) -> Text {
