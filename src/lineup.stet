@@ -24,32 +24,84 @@ pub fn of_team(db: State, team_id: Str) -> List<Entry> {
     }
   }
 
-  // The line is in order of signup, and has the team's own orders with the players' old numbers.
-  claim every i in 1..result.size { result[i - 1].order.place <= result[i].order.place }
-  claim every entry in result { is_as_saved(db, team_id, entry) }
+  claim is_whole_line(db, team_id, result)
 
-  // Nobody's order is left out, and the numbers are the ones that `settle` gives.
-  claim every id: Text {
-    if db.orders.row(id) is some(order) and order.team_id == team_id {
-      any entry in result { entry.player_id == id }
+  // There's never a tie for who is served first.
+  claim if db.has_one_line() {
+    every i in 0..result.size {
+      every j in 0..i { result[j].order.place < result[i].order.place }
     }
   }
 
+  // Nobody loses a number to a later signup, except to one who wore it and ranked it first.
+  claim every earlier in result {
+    every later in result {
+      if earlier.order.place < later.order.place
+          and later.number is some(number)
+          and would_rather_have(earlier, number) {
+        later.order.wishes[0] == number and db.players.row(later.player_id)?.old_number == number
+      }
+    }
+  }
+
+  // The numbers are the ones that `settle` gives.
   claim result.map(entry => entry.number)
     == numbering.settle(printed_numbers(db, team_id), result.map(entry => entry.request))
 
-  var line =
-    db.orders.all_with_key(it => it.team, team_id).map(row => unsettled(db, row.key(), row.value()))
-  prove every entry in line { is_as_saved(db, team_id, entry) }
-  line.sort_by(entry => entry.order.place)
+  var line = in_order_of_signup(db, team_id)
+  spec unnumbered = line
   given = numbering.settle(printed_numbers(db, team_id), line.map(entry => entry.request))
   for i, number in given {
-    invariant every entry in line { is_as_saved(db, team_id, entry) }
+    invariant line.size == unnumbered.size
+    invariant every j in 0..line.size {
+      identical(line[j], Entry { ..unnumbered[j], number: line[j].number })
+    }
 
     line[i].number = number
   }
 
   line
+}
+
+fn in_order_of_signup(db: State, team_id: Str) -> List<Entry> {
+  claim is_whole_line(db, team_id, result)
+
+  rows = db.orders.all_with_key(it => it.team, team_id).to_list()
+  prove rows.all_distinct(row => row.0)
+  var line = rows.map(((player_id, order)) => unsettled(db, player_id, order))
+  prove every entry in line { is_as_saved(db, team_id, entry) }
+  prove line.all_distinct(entry => entry.player_id)
+  prove every id: Text {
+    if db.orders.row(id)?.team_id == team_id {
+      any entry in line { entry.player_id == id }
+    }
+  }
+
+  line.sort_by(entry => entry.order.place)
+  line
+}
+
+// It has each of the team's orders once, with its player's old number, and the earliest first.
+spec fn is_whole_line(db: State, team_id: Str, line: [Entry]) -> Bool {
+  (every entry in line { is_as_saved(db, team_id, entry) })
+    and (every id: Text {
+      if db.orders.row(id)?.team_id == team_id {
+        any entry in line { entry.player_id == id }
+      }
+    })
+    and every i in 0..line.size {
+      every j in 0..i {
+        line[j].player_id != line[i].player_id and line[j].order.place <= line[i].order.place
+      }
+    }
+}
+
+// They ranked `number` above the one that they got, or else they ranked it and are held.
+spec fn would_rather_have(entry: Entry, number: Number) -> Bool {
+  any rank in 0..3 {
+    entry.order.wishes[rank] == number
+      and every better in 0..=rank { entry.number != entry.order.wishes[better] }
+  }
 }
 
 spec fn is_as_saved(db: State, team_id: Str, entry: Entry) -> Bool {

@@ -42,6 +42,13 @@ pub fn settle(printed: [Number], line: [Request]) -> List<Number?> {
     }
   }
 
+  // A number that a returning player has ranked first never goes to someone who didn't wear it.
+  claim every i in 0..line.size {
+    every request in line {
+      if result[i] is some(number) and wants_back(request, number) { wants_back(line[i], number) }
+    }
+  }
+
   var given = List<Number?>()
   for served, request in line {
     // A reserved number only goes to someone who wore it, so it's still there for the first of

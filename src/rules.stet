@@ -61,6 +61,12 @@ pub State is saved_state.Stored {
     kept_in_turn = tx.keeps_rule("nobody can move up the line", in_turn)
     proved require kept_in_turn
 
+    // No two orders share a place. An invariant guards that, and here it's proved that no route
+    // ever runs into that guard.
+    if not tx.skips_proof {
+      proved require if before.has_one_line() { after.has_one_line() }
+    }
+
     same_jerseys = jerseys.all_changes(before.jerseys, (_, _, _) => false)
     no_printing = same_jerseys and batches.all_changes(before.batches, (_, _, _) => false)
     kept_printing = tx.keeps_rule("only an organizer can send a batch", is_organizer or no_printing)
@@ -167,6 +173,10 @@ pub State is saved_state.Stored {
       )
     kept_one_each = checks.keeps_rule("nobody has both an order and a jersey", one_each)
     proved require kept_one_each
+
+    same_line = after.last_place == before.last_place
+      and orders.all_changes(before.orders, (_, _, _) => false)
+    checks.guard_rule("no two orders share a place in line", same_line or after.has_own_places())
   }
 }
 
@@ -197,4 +207,30 @@ pub fn prints_whole_team(before: State, after: State, team_id: Str) -> Bool {
     number = entry.number else return true
     after.jerseys.get((team_id, number))?.player_id == entry.player_id
   })
+}
+
+fn State.has_own_places(self) -> Bool {
+  claim result == @has_one_line()
+
+  var owners = Map<Int, Text>()
+  rows = @orders.all().to_list()
+  prove rows.all_distinct(row => row.0)
+  for done, (player_id, order) in rows {
+    invariant every row in rows[..done] {
+      row.1.place <= @last_place and owners.get(row.1.place) == row.0
+    }
+
+    invariant every place, id in owners { @orders.row(id)?.place == place }
+
+    prove @orders.row(player_id) == order
+    if order.place > @last_place { return false }
+    if owners.get(order.place) is some(other) and other != player_id {
+      prove @orders.row(other)?.place == order.place
+      return false
+    }
+
+    owners[order.place] = player_id
+  }
+
+  true
 }

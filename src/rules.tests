@@ -145,6 +145,23 @@ test "nobody can move up the line" {
   expect not is_allowed("bo", current => { current.last_place = 0 })
 }
 
+test "no two orders share a place in line" {
+  team_id: Text = each("tigers", "sharks")
+  tied = broken_rule("bo", organizer, current => {
+    place = current.next_place()
+    current.orders.put("ann", order_at(place))
+    current.orders.put("bo", Order { ..order_at(place), team_id })
+  })
+
+  expect tied == "no two orders share a place in line"
+  expect is_allowed("bo", organizer, current => {
+    for id in ["ann", "bo"] {
+      place = current.next_place()
+      current.orders.put(id, order_at(place))
+    }
+  })
+}
+
 test "an order's player, team and style exist" {
   expect is_allowed("bo", organizer, current => current.teams.remove("sharks"))
   expect not is_allowed("bo", organizer, current => current.teams.remove("tigers"))

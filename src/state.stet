@@ -136,6 +136,19 @@ pub fn State.next_place(edit self) -> Int {
   @last_place
 }
 
+// No two orders share a place, and the next place is behind them all.
+pub spec fn State.has_one_line(self) -> Bool {
+  every id: Text {
+    if @orders.row(id) is some(order) {
+      order.place <= @last_place and every other: Text {
+        if @orders.row(other)?.place == order.place { other == id }
+      }
+    }
+  }
+}
+
+pub proof fn new_league_has_one_line() { claim State {}.has_one_line() }
+
 pub fn State.name_of_player(self, id: Str) -> Text {
   @players.get(id)?.name else panic("a player who has ordered is never removed")
 }
