@@ -1,91 +1,130 @@
-// Plays a generated season against the real server, beside a list that's kept on paper.
+// Plays seasons against the real server, beside the list that paper.tests keeps. After each step,
+// the rosters, the printer's sheets and each player's own screen have to agree with the paper.
 import calls { Edit, Seen }
-import server/scenarios { kill, start }
+import server/scenarios { TestClient, kill, start }
+import ../share/kit { ShirtSize, Style }
 import ../share/numbers { Number }
-import ./helpers { League, new_league }
+import ./account { joined, signed_in }
+import ./batches { Line }
 import ./main { play }
-import ./numbering { Popular, Request, Signup, requests_of, settle_on_paper }
+import ./numbering { Popular, Signup, requests_of }
 import ./orders { OrderDetails, PlacedOrder }
-import ./players { add_player, set_old_number }
+import ./paper { Back, Design, Paper, Person, Row, Side, Slip }
+import ./people { invited }
+import ./players { PlayerDetails, add_player, player_named }
+import ./progress
 import ./rosters
+import ./styles { add_style }
+import ./teams { TeamDetails, add_team }
 
-// A player is known by a number from 0 to 5.
-type Step = order(Popular, Signup) | cancel(Popular) | record(Popular, Popular?) | send | restart
+with scenarios
 
-data Slip { player: Int, details: OrderDetails }
+// Olga is an organizer, and Ana and Ben are players. The last three are listed with no account.
+const accounts: List<Text> = ["olga", "ana", "ben"]
+const listed: List<Text> = ["Cris", "Dino", "Eli"]
 
-// `line` is in order of signup, and `printed` has each player's number.
-data Paper {
-  line: List<Slip> = [],
-  old_numbers: Map<Int, Number> = Map(),
-  printed: Map<Int, Number> = Map(),
+// Whom a step is about, as a position among the people on the paper.
+type Who = Int where 0 <= it <= 5
+
+// `owner` is the player's own account, or the admin's if they have none.
+type Caller = owner | admin | olga | ana
+
+data Choice {
+  side: Side,
+  wishes: (Popular, Popular, Popular),
+  design: Design,
+  size: ShirtSize,
+  back: Back,
 }
 
-fn Paper.numbers(self) -> Map<Int, Number> {
-  requests = @line.map(slip => Request {
-    wishes: slip.details.wishes,
-    old_number: @old_numbers.get(slip.player),
-  })
+type Step =
+  | order(Who, Choice, Caller)
+  | move(Who)
+  | cancel(Who, Caller)
+  | record(Who, Popular?, Caller)
+  | link(listed: Who, joined: Who, Caller)
+  | send(Ticked, Caller)
+  | rename(Side)
+  | reprice(Design)
+  | restart
 
-  var numbers = copy @printed
-  for i, given in settle_on_paper(@printed.values(), requests) {
-    if given is some(number) { numbers[@line[i].player] = number }
-  }
+type Ticked = both | only(Side)
 
-  numbers
+// The ids are in the order of Side and of Design.
+data Season {
+  clients: Map<Text, TestClient>,
+  team_ids: List<Text>,
+  style_ids: List<Text>,
+  paper: Paper,
 }
 
-fn order(edit paper: Paper, league: League, id: Text, player: Int, details: OrderDetails) {
-  at = paper.line.find_where(slip => slip.player == player)
-  is_new_choice = at.map(i => paper.line[i].details.wishes != details.wishes) else true
-  is_allowed = not paper.printed.has(player)
-    and not (is_new_choice and details.wishes.any(wish => paper.printed.values().has(wish)))
-  reply = match at {
-    some(i) =>
-      league.organizer.post_call(Server.orders.change(id, Edit.of(paper.line[i].details, details)))
-    none => league.organizer.post_call(Server.orders.place(id, details))
+fn new_season() -> Season {
+  admin = signed_in("admin")
+  var clients = Map<Text, TestClient>()
+  clients["olga"] = invited("olga", :organizer).0
+  for name in accounts[1..] { clients[name] = joined(name) }
+  for name in listed { _ = add_player(admin, name) }
+  paper = Paper {
+    people: accounts.map(name => Person { name, account: name })
+      + listed.map(name => Person { name }),
   }
 
-  expect reply.status() == if is_allowed { 200 } else { 400 }
-  if not is_allowed { return }
-  if at is some(i) {
-    paper.line[i].details = details
-  } else {
-    paper.line.push(Slip { player, details })
+  team_ids = paper.team_names.map(name => add_team(admin, name))
+  style_ids =
+    Design.all.map(design => add_style(admin, design.name, price: paper.prices[Int(design)]))
+  clients["admin"] = admin
+  Season { clients, team_ids, style_ids, paper }
+}
+
+fn Season.client(self, account: Str) -> TestClient { copy (@clients.get(account) else never) }
+
+// Linking makes one person of two, so there may be fewer than six.
+fn Season.person(self, who: Who) -> Person { copy @paper.people[who % @paper.people.size] }
+
+fn Season.id_of(self, person: Person) -> Text { player_named(@client("admin"), person.name).id }
+
+fn account_of(caller: Caller, person: Person) -> Text {
+  if caller is :owner { person.account else "admin" } else { caller.name }
+}
+
+fn is_organizer(account: Str) -> Bool { account == "admin" or account == "olga" }
+
+fn status_of(is_accepted: Bool) -> Int {
+  if is_accepted { 200 } else { 400 }
+}
+
+fn Season.details(self, slip: Slip) -> OrderDetails {
+  OrderDetails {
+    team_id: @team_ids[Int(slip.side)],
+    style_id: @style_ids[Int(slip.design)],
+    size: slip.size,
+    printed_name: slip.back.typed,
+    wishes: slip.wishes,
   }
 }
 
-fn take_step(edit paper: Paper, league: League, ids: [Text], step: Step) {
+fn slip_for(person: Person, choice: Choice) -> Slip {
+  Choice { side, wishes, design, size, back } = choice
+  ranked = copy requests_of([Signup { wishes, old_number: none }])[0].wishes
+  Slip { player: person.name, side, design, size, back, wishes: ranked }
+}
+
+// ## The steps
+
+fn Season.take_step(edit self, step: Step) {
   match step {
-    :order(player, signup) => order(
-      edit paper,
-      league,
-      ids[player],
-      player,
-      league.order("Cruz", requests_of([signup])[0].wishes),
-    )
-    :cancel(player) => {
-      slip = paper.line.remove(paper.line.find_where(it => it.player == player) else return)
-      league.organizer.send(Server.orders.cancel(Seen.of(PlacedOrder {
-        player_id: ids[player],
-        details: slip.details,
-      })))
+    :order(who, choice, caller) => @order(@person(who), slip_for(@person(who), choice), caller)
+    :move(who) => if @paper.slip_of(@person(who).name) is some(slip) {
+      side: Side = if slip.side is :tigers { :eagles } else { :tigers }
+      @order(@person(who), Slip { ..slip, side }, :owner)
     }
-    :record(player, worn) => {
-      set_old_number(league.organizer, "{player}", worn)
-      if worn is some(number) {
-        paper.old_numbers[player] = number
-      } else {
-        _ = paper.old_numbers.swap_remove(player)
-      }
-    }
-    :send => {
-      numbers = paper.numbers()
-      if numbers.size == paper.printed.size { return }
-      expect league.send_batch().lines.size == numbers.size - paper.printed.size
-      paper.line.retain(slip => not numbers.has(slip.player))
-      paper.printed = numbers
-    }
+    :cancel(who, caller) => @cancel(@person(who), caller)
+    :record(who, worn, caller) => @record(@person(who), worn, caller)
+    :link(one, other, caller) => @link(@person(one), @person(other), caller)
+    :send(:both, caller) => @send(Side.all, caller)
+    :send(:only(side), caller) => @send([side], caller)
+    :rename(side) => @rename(side)
+    :reprice(design) => @reprice(design)
     :restart => {
       kill()
       start([])
@@ -93,23 +132,208 @@ fn take_step(edit paper: Paper, league: League, ids: [Text], step: Step) {
   }
 }
 
-test "through any season, everyone has the number that the paper says" (steps: List<Step>)
-    with scenarios {
-  set_time_limit(5m)
-  play(() => {
-    league = new_league()
-    ids = List.filled_by(6, player => add_player(league.organizer, "{player}"))
-    var paper = Paper {}
-    for step in steps {
-      take_step(edit paper, league, ids, step)
-      members = league.organizer.send(Server.rosters.of_team(league.tigers)).members
-      expect members.size == paper.line.size + paper.printed.size
-      expected = paper.numbers()
-      for member in members {
-        player = member.name.to_int() else never
-        expect member.number == expected.get(player)
-        expect (member.status is :printed) == paper.printed.has(player)
-      }
+fn Season.order(edit self, person: Person, slip: Slip, caller: Caller) {
+  (account, id) = (account_of(caller, person), @id_of(person))
+  reply = match @paper.slip_of(person.name) {
+    some(was) =>
+      @client(account).post_call(Server.orders.change(id, Edit.of(@details(was), @details(slip))))
+    none => @client(account).post_call(Server.orders.place(id, @details(slip)))
+  }
+
+  is_allowed = is_organizer(account) or person.account == account
+  expect reply.status() == if is_allowed { status_of(@paper.order(slip)) } else { 404 }
+}
+
+fn Season.cancel(edit self, person: Person, caller: Caller) {
+  account = account_of(caller, person)
+  slip = @paper.slip_of(person.name) else return
+  seen = Seen.of(PlacedOrder { player_id: @id_of(person), details: @details(slip) })
+  status = @client(account).post_call(Server.orders.cancel(seen)).status()
+  is_allowed = is_organizer(account) or person.account == account
+  expect status == if is_allowed { status_of(@paper.cancel(person.name)) } else { 404 }
+}
+
+fn Season.record(edit self, person: Person, old_number: Number?, caller: Caller) {
+  account = account_of(caller, person)
+  entry = player_named(@client("admin"), person.name)
+  change = Edit.of(entry.details, PlayerDetails { ..entry.details, old_number })
+  status = @client(account).post_call(Server.players.update(entry.id, change)).status()
+  expect status == if is_organizer(account) { 200 } else { 403 }
+  for edit other in @paper.people {
+    if other == person and is_organizer(account) { other.old_number = old_number }
+  }
+}
+
+fn Season.link(edit self, one: Person, other: Person, caller: Caller) {
+  account = account_of(caller, one)
+  seen = Seen.of(player_named(@client("admin"), one.name))
+  status = @client(account).post_call(Server.players.link(seen, @id_of(other))).status()
+  expect status == if is_organizer(account) { status_of(@paper.link(one, other)) } else { 403 }
+}
+
+fn Season.send(edit self, sides: [Side], caller: Caller) {
+  account: Text = if caller is :owner { "admin" } else { caller.name }
+  sender = @paper.people.first_where(person => person.account == account)?.name else "Admin"
+  seen = Seen.of(@client("admin").send(Server.batches.next()).lines)
+  ticked = sides.map(side => copy @team_ids[Int(side)])
+  status = @client(account).post_call(Server.batches.send(seen, ticked)).status()
+  expect status
+    == if is_organizer(account) { status_of(@paper.send(sides, Text(sender))) } else { 403 }
+}
+
+fn Season.rename(edit self, side: Side) {
+  (admin, id) = (@client("admin"), copy @team_ids[Int(side)])
+  team = admin.send(Server.rosters.of_team(id)).team.details
+  name: Text = if team.name.ends_with(" II") {
+    team.name.replace(" II", "")
+  } else {
+    "{team.name} II"
+  }
+
+  _ = admin.send(Server.teams.update(id, Edit.of(team, TeamDetails { ..team, name })))
+  @paper.team_names[Int(side)] = name
+}
+
+fn Season.reprice(edit self, design: Design) {
+  admin = @client("admin")
+  saved = copy admin.send(Server.styles.list())[Int(design)]
+  dearer = Style { ..saved.style, price: saved.style.price + 1 }
+  _ = admin.send(Server.styles.update(saved.id, Edit.of(saved.style, dearer)))
+  @paper.prices[Int(design)] += 1
+}
+
+// ## What has to agree
+
+fn row_of(line: Line) -> Row {
+  Row {
+    player: line.player,
+    team: line.team.details.name,
+    number: line.number,
+    lettering: line.lettering,
+    size: line.size,
+    style: line.style.name,
+    price: line.style.price,
+  }
+}
+
+fn by_team_and_number(rows: [Row]) -> List<Row> {
+  rows.sorted_by(row => (row.team[..], row.number))
+}
+
+fn Season.check_sheets(self) {
+  (admin, paper) = (@client("admin"), @paper)
+  next = admin.send(Server.batches.next())
+  expect next.lines.map(row_of)
+    == by_team_and_number(Side.all.flat_map(side => paper.ready_rows(side)))
+  held = Side.all.flat_map(side => paper.settled(side)).filter(entry => entry.1 is none)
+  expect next.held.map(player => copy player.name).sorted()
+    == held.map(entry => copy entry.0.player).sorted()
+
+  sent = admin.send(Server.batches.list()).reversed()
+  expect sent.map(batch => copy batch.sent_by) == paper.senders
+  for batch in sent {
+    rows =
+      paper.printed.filter(jersey => jersey.batch == batch.number).map(jersey => copy jersey.row)
+    expect admin.send(Server.batches.sheet(batch.number)).lines.map(row_of)
+      == by_team_and_number(rows)
+  }
+}
+
+fn Season.check_rosters(self) {
+  for roster in @client("ben").send(Server.rosters.list()) {
+    side = Side.all[@team_ids.find(roster.team.id) else never]
+    shown =
+      roster.members.map(it => (copy it.name, it.number, copy it.lettering, it.status is :printed))
+    printed = @paper.printed
+      .filter(it => it.side == side)
+      .map(it => (copy it.row.player, some(it.row.number), copy it.row.lettering, true))
+    waiting = @paper.settled(side)
+      .map(((slip, number)) => (copy slip.player, number, Text(slip.back.printed), false))
+    expect shown == (printed + waiting).sorted_by(member => member.1 else 100)
+  }
+}
+
+fn Season.check_own_screens(self) {
+  for person in @paper.people {
+    mine = @client(person.account else continue).send(Server.progress.mine())
+    expect (mine.name, mine.old_number) == (person.name, person.old_number)
+    if @paper.jersey_of(person.name) is some(jersey) {
+      expect mine.stage is :sent(sent)
+        and row_of(sent.line) == jersey.row
+        and sent.batch == jersey.batch
+    } else if @paper.slip_of(person.name) is some(slip) {
+      expect mine.stage is :waiting(order)
+        and order.placed.details == @details(slip)
+        and @paper.settled(slip.side)[order.position - 1] == (slip, order.number)
+    } else {
+      expect mine.stage is :not_ordered
     }
+  }
+}
+
+fn play_season(steps: [Step]) -> Paper {
+  var season = new_season()
+  for step in steps {
+    season.take_step(step)
+    season.check_sheets()
+    season.check_rosters()
+    season.check_own_screens()
+  }
+
+  season.paper
+}
+
+// ## The seasons
+
+// Everyone may order at the start, so that the later steps have clashes to work on.
+test "through any season, the server agrees with the paper" (
+  opening: [Choice?; 6],
+  steps: List<Step>,
+) {
+  set_time_limit(5m)
+  var orders = List<Step>()
+  for who, choice in opening {
+    if choice is some(chosen) { orders.push(:order(who, chosen, :owner)) }
+  }
+
+  play(() => { _ = play_season(orders + steps) })
+}
+
+fn tigers(wishes: (Popular, Popular, Popular), size: ShirtSize, back: Back = :cruz) -> Choice {
+  Choice { side: :tigers, wishes, design: :sando, size, back }
+}
+
+test "a season with a move, a link and a batch for one team agrees with the paper" {
+  (olga, ana, ben, cris, dino) = (0, 1, 2, 3, 4)
+  play(() => {
+    paper = play_season([
+      :order(ana, tigers((0, 1, 2), :small, back: :pena), :owner),
+      :order(ben, Choice { ..tigers((0, 1, 2), :large), side: :eagles, design: :warmer }, :owner),
+      :order(cris, tigers((0, 1, 2), :youth_small, back: :oneal), :olga),
+      :order(dino, tigers((0, 1, 2), :medium), :admin),
+      :order(olga, Choice { ..tigers((0, 3, 4), :medium), side: :eagles }, :owner),
+      :move(ben),               // Ben is held, behind three Tigers.
+      :cancel(ben, :ana),       // That's refused.
+      :record(dino, 0, :olga),  // Dino takes 0 from Ana.
+      :send(:only(:tigers), :olga),
+      :rename(:tigers),
+      :reprice(:sando),
+      :link(cris, ben, :admin),  // That's refused, since both have ordered.
+      :restart,
+      :move(ben),
+      :link(5, ben, :admin),  // Ben is the Eli who was listed.
+      :send(:both, :admin),
+    ])
+
+    expect paper.printed.map(
+      it => "{it.batch} {it.row.team} {it.row.number} {it.row.player} {it.row.price}"
+    )
+      == [
+        "1 Tigers 1 ana 450",
+        "1 Tigers 2 Cris 450",
+        "1 Tigers 0 Dino 450",
+        "2 Eagles 0 olga 451",
+        "2 Eagles 1 Eli 700",
+      ]
   })
 }

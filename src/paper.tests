@@ -1,0 +1,137 @@
+// A season as an organizer would keep it on paper, written from NOTES.md. It shares no logic with
+// the server. Each player is known by their name.
+import ../share/kit { PrintedName, ShirtSize }
+import ../share/numbers { Number, Wishes }
+import ./numbering { Request, settle_on_paper }
+
+pub type Side = tigers | eagles
+pub type Design = sando | warmer
+
+pub table Back | typed: Str   | printed: Str {
+  cruz         | "Cruz"       | "CRUZ"
+  pena         | " peña jr. " | "PEÑA JR."
+  oneal        | "O'Neal"     | "O'NEAL"
+}
+
+// `account` is the name that they joined with.
+pub data Person { name: Text, account: Text? = none, old_number: Number? = none }
+
+pub data Slip { player: Text, side: Side, design: Design, size: ShirtSize, back: Back, wishes: Wishes }
+
+// All that the printer is told about a jersey, and whose it is.
+pub data Row {
+  player: Text,
+  team: Text,
+  number: Number,
+  lettering: Text,
+  size: ShirtSize,
+  style: Text,
+  price: Int,
+}
+
+pub data Printed { side: Side, batch: Int, row: Row }
+
+// `line` is in order of signup, and `senders` has a name for each batch.
+pub data Paper {
+  people: List<Person>,
+  team_names: List<Text> = ["Tigers", "Eagles"],
+  prices: List<Int> = [450, 700],
+  line: List<Slip> = [],
+  printed: List<Printed> = [],
+  senders: List<Text> = [],
+}
+
+pub fn Paper.slip_of(self, player: Str) -> Slip? {
+  copy @line.first_where(slip => slip.player == player)
+}
+
+pub fn Paper.jersey_of(self, player: Str) -> Printed? {
+  copy @printed.first_where(jersey => jersey.row.player == player)
+}
+
+fn Paper.printed_numbers(self, side: Side) -> List<Number> {
+  @printed.filter(jersey => jersey.side == side).map(jersey => jersey.row.number)
+}
+
+// A team's line, with the number that each slip gets.
+pub fn Paper.settled(self, side: Side) -> List<(Slip, Number?)> {
+  slips = @line.filter(slip => slip.side == side)
+  requests = slips.map(slip => Request {
+    wishes: slip.wishes,
+    old_number: @people.first_where(person => person.name == slip.player)?.old_number,
+  })
+
+  given = settle_on_paper(@printed_numbers(side), requests)
+  List.filled_by(slips.size, i => (copy slips[i], given[i]))
+}
+
+pub fn Paper.ready_rows(self, side: Side) -> List<Row> {
+  @settled(side).filter_map(((slip, number)) => Row {
+    player: slip.player,
+    team: @team_names[Int(side)],
+    number: try number,
+    lettering: slip.back.printed,
+    size: slip.size,
+    style: slip.design.name,
+    price: @prices[Int(slip.design)],
+  })
+}
+
+// Each of these four returns false if it has to be refused.
+
+pub fn Paper.order(edit self, slip: Slip) -> Bool {
+  was = @slip_of(slip.player)
+  is_same_team = was?.side == slip.side
+  is_new_choice = not is_same_team or was?.wishes != slip.wishes
+  wants_printed = slip.wishes.any(wish => @printed_numbers(slip.side).has(wish))
+  if @jersey_of(slip.player) is not none or (is_new_choice and wants_printed) { return false }
+
+  if is_same_team {
+    for edit other in @line {
+      if other.player == slip.player { other = slip }
+    }
+  } else {
+    _ = @cancel(slip.player)
+    @line.push(slip)
+  }
+
+  true
+}
+
+pub fn Paper.cancel(edit self, player: Str) -> Bool {
+  had_slip = @slip_of(player) is not none
+  @line.retain(slip => slip.player != player)
+  had_slip
+}
+
+pub fn Paper.send(edit self, sides: [Side], sender: Text) -> Bool {
+  batch = @senders.size + 1
+  jerseys = sides.flat_map(side => @ready_rows(side).map(row => Printed { side, batch, row }))
+  if jerseys.is_empty() { return false }
+  for jersey in jerseys { _ = @cancel(jersey.row.player) }
+  @printed.extend(jerseys)
+  @senders.push(sender)
+  true
+}
+
+pub fn Paper.link(edit self, listed: Person, joined: Person) -> Bool {
+  if listed.account is not none or joined.account is none { return false }
+  if @has_ordered(listed.name) and @has_ordered(joined.name) { return false }
+
+  @people.retain(person => person.name != listed.name and person.name != joined.name)
+  old_number = if listed.old_number is none { joined.old_number } else { listed.old_number }
+  @people.push(Person { name: listed.name, account: joined.account, old_number })
+  for edit slip in @line {
+    if slip.player == joined.name { slip.player = listed.name }
+  }
+
+  for edit jersey in @printed {
+    if jersey.row.player == joined.name { jersey.row.player = listed.name }
+  }
+
+  true
+}
+
+fn Paper.has_ordered(self, player: Str) -> Bool {
+  @slip_of(player) is not none or @jersey_of(player) is not none
+}
