@@ -4,6 +4,7 @@
 SPEC.md is silent on these. Each says what the app does today.
 
 - **Does choosing again keep your place in line?** Yes, since numbers go "in order of signup". So until a batch is sent, a player's new wishes can take a number from a teammate who signed up later. Moving to another team, or canceling and ordering again, goes to the back of the line.
+- **May the order form use a teammate's wishes to forecast a number?** No. So it makes no forecast for a player who is giving up their old number for one that's taken, since that depends on who would move. They see their number once they save, and can change back.
 - **Does an old number follow a player to a new team?** Yes. If two teammates wore the same number and both rank it first, whoever signed up first keeps it, and the other is served with everyone else.
 - **Is an old number saved for a returning player who hasn't ordered?** No. The organizer is shown who they are before sending a batch.
 - **Does a held player have to choose again if one of their wishes comes free?** No. They get it, and are no longer held.

@@ -9,7 +9,12 @@ pub type Hold = printed | returning | ahead | behind
 pub data Holder { number: Number, name: Text, hold: Hold }
 
 // `own_number` is the player's old number, if ranking it first would get it back.
-pub data Outlook { holders: List<Holder> = [], own_number: Number? = none }
+// `has_own_number` is true if their saved order is doing that.
+pub data Outlook {
+  holders: List<Holder> = [],
+  own_number: Number? = none,
+  has_own_number: Bool = false,
+}
 
 pub fn Outlook.holder_of(self, number: Int) -> Holder? {
   @holders.first_where(holder => holder.number == number)
@@ -19,10 +24,18 @@ pub fn Outlook.is_taken(self, number: Int) -> Bool {
   @holder_of(number) is some(holder) and holder.hold is not :behind
 }
 
-// Returns none if none of these wishes can be had.
+// A player who gives up their old number may move the teammates ahead of them. Whether that frees
+// a number depends on those teammates' wishes, which the page isn't told.
+pub fn Outlook.is_unsure(self, wishes: [Number]) -> Bool {
+  favorite = wishes.first() else return false
+  @has_own_number and @own_number != favorite and @is_taken(favorite)
+}
+
+// Returns none if none of these wishes can be had, or if it `is_unsure`.
 pub fn Outlook.number_for(self, wishes: [Number]) -> Number? {
   favorite = try wishes.first()
   if @own_number == favorite { return favorite }
+  if @is_unsure(wishes) { return none }
   wishes.first_where(wish => not @is_taken(wish))
 }
 

@@ -2,10 +2,14 @@ import calls { Seen }
 import server/access_test { Customer }
 import server/scenarios { TestClient, anonymous }
 import server/two_worlds
+import ../share/numbers { Number }
 import ./account { joined, signed_in }
-import ./helpers { League, cancel_order, change_order, new_league, place_order, player_id }
+import ./helpers {
+  League, cancel_order, change_order, new_league, numbers_of, place_order, player_id,
+}
 import ./main { play }
 import ./people { invited }
+import ./players { add_player, set_old_number }
 import ./styles { add_style }
 import ./teams { add_team }
 import ./orders
@@ -59,6 +63,75 @@ test "a teammate can't tell a player's size, or the wishes that they didn't need
     )
     try_ordering(league, bo)
   })
+}
+
+test "a teammate can't tell the size of a jersey that's been sent to print" with scenarios {
+  set_time_limit(5m)
+  two_worlds.run(play, worlds => {
+    (league, ann, (bo, _)) = (new_league(), joined("ann"), invited("bo"))
+    id = player_id(ann)
+    _ = worlds.secretly_either(
+      owner: ann,
+      outsiders: [bo, anonymous()],
+      () => ann.post_call(Server.orders.place(id, league.order("Ann", [7, 2, 3], size: :small))),
+      () => ann.post_call(Server.orders.place(id, league.order("Ann", [7, 8, 9], size: :large))),
+    )
+    expect league.send_batch().lines.size == 1
+    expect place_order(bo, league.order("Cruz", [7, 2, 3])) fails e
+      and e.message.contains("Number 7")
+    try_ordering(league, bo)
+  })
+}
+
+test "a teammate can't tell a held player's size or wishes" with scenarios {
+  set_time_limit(5m)
+  is_after_batch = each(false, true)
+  two_worlds.run(play, worlds => {
+    (league, ann, (bo, _)) = (new_league(), joined("ann"), invited("bo"))
+    id = player_id(ann)
+    take_numbers(league, [11, 12, 13, 14])
+    _ = worlds.secretly_either(
+      owner: ann,
+      outsiders: [bo, anonymous()],
+      () => ann.post_call(Server.orders.place(id, league.order("Ann", [11, 12, 13], size: :small))),
+      () => ann.post_call(Server.orders.place(id, league.order("Ann", [14, 13, 12], size: :large))),
+    )
+    if is_after_batch { expect league.send_batch().lines.size == 4 }
+    try_ordering(league, bo)
+    expect numbers_of([ann]) == [none]
+  })
+}
+
+// Bo signs up after Ann, but wore 11 and so keeps it. If he cancels, she does get it, which shows.
+test "a returning player can't tell that a held teammate wants their number" with scenarios {
+  set_time_limit(5m)
+  two_worlds.run(
+    play,
+    worlds => {
+      (league, ann, (bo, _)) = (new_league(), joined("ann"), invited("bo"))
+      id = player_id(ann)
+      take_numbers(league, [12, 13, 14])
+      _ = worlds.secretly_either(
+        owner: ann,
+        outsiders: [bo, anonymous()],
+        () => ann.post_call(Server.orders.place(id, league.order("Ann", [11, 12, 13]))),
+        () => ann.post_call(Server.orders.place(id, league.order("Ann", [14, 13, 12]))),
+      )
+      set_old_number(league.organizer, "bo", 11)
+      place_order(bo, league.order("Cruz", [11, 2, 3]))
+      change_order(bo, order => { order.wishes = [11, 4, 5] })
+      expect numbers_of([ann]) == [none]
+    },
+    except: ["POST /_calls/orders/cancel"],
+  )
+}
+
+// Has a listed player order each of these numbers.
+fn take_numbers(league: League, numbers: [Number]) {
+  for number in numbers {
+    id = add_player(league.organizer, "Player {number}")
+    league.organizer.send(Server.orders.place(id, league.order("Cruz", [number, 98, 99])))
+  }
 }
 
 // The tests can't make up three valid wishes, so the scenes send these calls themselves.

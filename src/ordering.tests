@@ -82,6 +82,26 @@ test "a returning player is told to rank their number first, and drags it there"
   })
 }
 
+test "a player who gives up their old number isn't shown who wants it, or told a guess" {
+  play(() => {
+    league = new_league()
+    (ana, ben) = (league.sign_up("ana", [23, 1, 2]), league.sign_up("ben", [1, 5, 6]))
+    _ = add_player(league.organizer, "Jun", 23, "jun@example.com")
+    jun = league.sign_up("jun", [23, 8, 9])
+    tab = jun.open_tab("/order")
+    expect tab.texts(css(".board .taken")) == ["1", "5"]
+    expect tab.attribute("Number 1", "data-tip") == "ana signed up earlier"
+    pick(tab, [23])
+    expect tab.is_visible("As things stand, this gets number 8.")
+
+    pick(tab, [8, 9, 5, 8, 9])
+    expect tab.has_text(css(".preview"), "You'll see what you get once you save.")
+    expect tab.texts(css(".wish span")) == ["ben signed up earlier", "A backup", "A backup"]
+    tab.click("Save changes")
+    expect numbers_of([ana, ben, jun]) == [23, 1, 5]
+  })
+}
+
 test "a player is told whose number they'd take, and that a new team means a new place in line" {
   play(() => {
     league = new_league()

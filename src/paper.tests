@@ -16,7 +16,14 @@ pub table Back | typed: Str   | printed: Str {
 // `account` is the name that they joined with.
 pub data Person { name: Text, account: Text? = none, old_number: Number? = none }
 
-pub data Slip { player: Text, side: Side, design: Design, size: ShirtSize, back: Back, wishes: Wishes }
+pub data Slip {
+  player: Text,
+  side: Side,
+  design: Design,
+  size: ShirtSize,
+  back: Back,
+  wishes: Wishes,
+}
 
 // All that the printer is told about a jersey, and whose it is.
 pub data Row {

@@ -6,8 +6,7 @@ import ../share/numbers { Number, highest_number }
 import ../share/outlook { Hold, Holder, Outlook }
 import ../share/status { Status }
 import ./access
-import ./lineup { Entry }
-import ./numbering
+import ./lineup
 import ./state { State }
 import ./teams { ListedTeam }
 
@@ -66,30 +65,38 @@ export query outlook_for(user: User, db: State, player_id: Text, team_id: Text) 
   outlook_of(db, team_id, player_id, player.old_number)
 }
 
+// This goes only by the numbers that teammates have now. What they would get if this player chose
+// differently would give away their wishes.
 pub fn outlook_of(db: State, team_id: Str, player_id: Str, old_number: Number?) -> Outlook {
+  // Nobody is named beside a number that they don't have.
+  claim every holder in result.holders { has_number(db, team_id, holder) }
+
   line = lineup.of_team(db, team_id)
   position = line.find_where(entry => entry.player_id == player_id) else line.size
-  printed = printed_holders(db, team_id)
-  var holders = copy printed
+  var holders = printed_holders(db, team_id)
+  for i, entry in line {
+    invariant every holder in holders { has_number(db, team_id, holder) }
 
-  // The player's present wishes are about to be replaced, so they mustn't keep anyone off a number.
-  for i, entry in without(db, team_id, line, player_id) {
-    if entry.keeps_old_number() or i < position { add_holder(edit holders, entry, :ahead) }
+    if i != position and entry.number is some(number) {
+      hold: Hold = if entry.keeps_old_number() {
+        :returning
+      } else if i < position {
+        :ahead
+      } else {
+        :behind
+      }
+
+      holders.push(Holder { number, name: entry.name, hold })
+    }
   }
 
-  for entry in line[min(position + 1, line.size)..] { add_holder(edit holders, entry, :behind) }
-
-  is_lost = printed.any(holder => holder.number == old_number)
+  is_lost = holders.any(holder => holder.number == old_number and holder.hold is :printed)
     or line[..position].any(entry => entry.keeps_old_number() and entry.number == old_number)
-  Outlook { holders, own_number: if is_lost { none } else { old_number } }
-}
-
-// The line as it would be settled if this player hadn't ordered.
-fn without(db: State, team_id: Str, line: [Entry], player_id: Str) -> List<Entry> {
-  var others = line.filter(entry => entry.player_id != player_id)
-  given = numbering.settle(lineup.printed_numbers(db, team_id), others.map(entry => entry.request))
-  for i, number in given { others[i].number = number }
-  others
+  Outlook {
+    holders,
+    own_number: if is_lost { none } else { old_number },
+    has_own_number: position < line.size and line[position].keeps_old_number(),
+  }
 }
 
 fn printed_holders(db: State, team_id: Str) -> List<Holder> {
@@ -100,12 +107,13 @@ fn printed_holders(db: State, team_id: Str) -> List<Holder> {
   })
 }
 
-fn add_holder(edit holders: List<Holder>, entry: Entry, hold: Hold) {
-  number = entry.number else return
-  if holders.any(holder => holder.number == number) { return }
-  holders.push(Holder {
-    number,
-    name: entry.name,
-    hold: if entry.keeps_old_number() { :returning } else { hold },
-  })
+spec fn has_number(db: State, team_id: Str, holder: Holder) -> Bool {
+  if holder.hold is :printed {
+    db.jerseys.row((team_id, holder.number)) is some(jersey)
+      and db.players.row(jersey.player_id)?.name == holder.name
+  } else {
+    any entry in lineup.of_team(db, team_id) {
+      entry.name == holder.name and entry.number == holder.number
+    }
+  }
 }

@@ -1,10 +1,11 @@
 import test_tabs { css, role }
 import server/scenarios
+import ../share/numbers { Wishes }
 import ./account { joined }
 import ./helpers { new_league }
 import ./main { play }
 import ./numbering { Popular, Request, Signup, requests_of }
-import ./state { Jersey, Order, Player }
+import ./state { Jersey, Order, Player, SavedStyle, Team }
 
 test "anyone in the league sees who wears what on each team" with scenarios, test_tabs {
   play(() => {
@@ -25,8 +26,10 @@ test "anyone in the league sees who wears what on each team" with scenarios, tes
   })
 }
 
+const sando = Style { name: "Sando", cut: :sleeveless, pattern: :plain, price: 450 }
+
 fn save_order(edit db: State, player_id: Str, request: Request, place: Int) {
-  db.players.put(player_id, Player { name: "Someone", old_number: request.old_number })
+  db.players.put(player_id, Player { name: "Player {player_id}", old_number: request.old_number })
   db.orders.put(player_id, Order {
     team_id: "tigers",
     style_id: "sando",
@@ -44,7 +47,7 @@ fn save_jersey(edit db: State, number: Number) {
     batch: 1,
     team_name: "Tigers",
     colors: Colors { body: :red, trim: :white },
-    style: Style { name: "Sando", cut: :sleeveless, pattern: :plain, price: 450 },
+    style: sando,
     size: :medium,
     lettering: "CRUZ",
   })
@@ -63,9 +66,62 @@ test "the number that a player is told to expect is the one that saving gives th
   id: Text = "{position}"
   typed = copy requests_of([choosing])[0]
   old_number = if db.players.get(id) is some(player) { player.old_number } else { typed.old_number }
-  expected = outlook_of(db, "tigers", id, old_number).number_for(typed.wishes)
+  outlook = outlook_of(db, "tigers", id, old_number)
+  is_giving_up = typed.wishes[0] != old_number
+    and lineup.of_team(db, "tigers")
+      .any(entry => entry.player_id == id and entry.keeps_old_number())
 
   save_order(edit db, id, Request { wishes: typed.wishes, old_number }, position)
   saved = lineup.of_team(db, "tigers").first_where(entry => entry.player_id == id) else never
-  expect saved.number == expected
+  if is_giving_up and outlook.is_taken(typed.wishes[0]) {
+    expect outlook.is_unsure(typed.wishes) and outlook.number_for(typed.wishes) is none
+  } else {
+    expect not outlook.is_unsure(typed.wishes) and outlook.number_for(typed.wishes) == saved.number
+  }
+}
+
+// Whether each player has a number, which it is, and whether they've kept it from last season.
+fn outcome(db: State) -> List<(Number?, Bool)> {
+  lineup.of_team(db, "tigers").map(entry => (entry.number, entry.keeps_old_number()))
+}
+
+// What "0" to "3" are shown, apart from `owner`, along with someone who hasn't ordered.
+fn shown_to_others(db: State, owner: Int) -> (Roster, List<Outlook>) {
+  others = [0, 1, 2, 3, 4].filter(player => player != owner)
+  team = ListedTeam("tigers", Team { name: "Tigers", colors: Colors { body: :red, trim: :white } })
+  (
+    roster(db, team),
+    others.map(
+      player => outlook_of(db, "tigers", "{player}", db.players.get("{player}")?.old_number)
+    ),
+  )
+}
+
+// This tries every other ranking of the popular numbers, for each of four players.
+test "a size or a wish that moves nobody's number makes no difference to a teammate's board" (
+  printed: Popular?,
+  signups: [Signup; 4],
+  are_returning: [Bool; 4],
+) {
+  var db = State {}
+  db.styles.put("sando", SavedStyle { style: sando })
+  if printed is some(number) { save_jersey(edit db, number) }
+  for i, request in requests_of(signups) {
+    old_number = if are_returning[i] { some(request.wishes[0]) } else { request.old_number }
+    save_order(edit db, "{i}", Request { ..request, old_number }, i)
+  }
+
+  for owner in 0..4 {
+    (numbers, shown) = (outcome(db), shown_to_others(db, owner))
+    for code in 0..6 * 6 * 6 {
+      wishes = Wishes.of([code / 36, code / 6 % 6, code % 6]) else continue
+      var other = copy db
+      _ = other.orders.update("{owner}", order => {
+        order.wishes = wishes
+        order.size = :large
+      })
+
+      if outcome(other) == numbers { expect shown_to_others(other, owner) == shown }
+    }
+  }
 }

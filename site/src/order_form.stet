@@ -120,6 +120,10 @@ view Forecast(outlook: Outlook, picked: List<Number>) {
   }
   if outlook.number_for(picked) is some(number) {
     <p class="forecast">"As things stand, this gets " <b>"number {number}"</b> "."</p>
+  } else if outlook.is_unsure(picked) {
+    <p class="alert warning">
+      "Your first wish is taken, and giving up your old number may move your teammates. You'll see what you get once you save."
+    </p>
   } else if picked.size == wish_count {
     <p class="alert warning">
       "All three are taken, so this order would be held out of the batch."
