@@ -77,6 +77,8 @@ export mutation send(
     has_printed(old db, db, seen.value.filter(line => team_ids.has(line.team.id)), result)
   }
 
+  claim if succeeds { result == (old db).batches.size() + 1 }
+
   // What they saw is what the players ordered.
   claim if succeeds {
     every line in seen.value { is_ready(old db, line) }

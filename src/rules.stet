@@ -131,6 +131,13 @@ pub State is saved_state.Stored {
 
     kept_signed = tx.keeps_rule("a batch records who sent it, and when", is_signed)
     proved require kept_signed
+
+    is_next = batches.all_changes(before.batches, (number, old_batch, _) => {
+      old_batch is not none or (number == before.batches.size() + 1 and after.has_jersey_in(number))
+    })
+
+    kept_next = tx.keeps_rule("a new batch has the next number, and isn't empty", is_next)
+    proved require kept_next
   }
 
   fn invariants(before: State, after: State, edit checks: saved_state.Checks) {
@@ -194,6 +201,12 @@ fn is_as_ordered(db: State, team_id: Str, jersey: Jersey) -> Bool {
     and db.styles.get(order.style_id)?.style == style
     and order.size == size
     and kit.lettering(order.printed_name) == lettering
+}
+
+fn State.has_jersey_in(self, batch: Int) -> Bool {
+  claim result == any key: (Text, Number) { @jerseys.row(key)?.batch == batch }
+
+  @jerseys.count_by(it => it.batch, batch) > 0
 }
 
 pub fn prints_whole_team(before: State, after: State, team_id: Str) -> Bool {

@@ -7,6 +7,7 @@ const sando = Style { name: "Sando", cut: :sleeveless, pattern: :plain, price: 4
 fn team_named(name: TeamName) -> Team { Team { name, colors: Colors { body: :red, trim: :white } } }
 
 // Cy's 7 has been printed. Ann and then Bo are waiting, and so will get 8 and 9, and Di is held.
+// The Owls have only Ed's jersey, and the Sharks have nobody.
 fn sample_state() -> State {
   var sample = State {}
   sample.teams.insert("tigers", team_named("Tigers"))
@@ -23,6 +24,9 @@ fn sample_state() -> State {
   sample.players.insert("cy", Player { name: "Cy", account_id: "cy" })
   sample.batches.insert(1, sent_by("Bo"))
   sample.jerseys.insert(("tigers", 7), Jersey { ..jersey_for("cy"), batch: 1 })
+  sample.teams.insert("owls", team_named("Owls"))
+  sample.players.insert("ed", Player { name: "Ed" })
+  sample.jerseys.insert(("owls", 7), Jersey { ..jersey_for("ed"), batch: 1, team_name: "Owls" })
   sample
 }
 
@@ -163,14 +167,28 @@ test "no two orders share a place in line" {
 }
 
 test "an order's player, team and style exist" {
+  order = order_at(4)
+  (player_id, stray) = each(
+    (Text("gone"), order),
+    (Text("bo"), Order { ..order, team_id: "gone" }),
+    (Text("bo"), Order { ..order, style_id: "gone" }),
+  )
+
+  broken = broken_rule("bo", organizer, current => {
+    _ = current.next_place()
+    current.orders.put(player_id, stray)
+  })
+
+  expect broken == "an order's player, team and style exist"
+}
+
+test "a player, a team or a style that's in use isn't removed" {
+  rule: Text = "a player, a team or a style that's in use isn't removed"
   expect is_allowed("bo", organizer, current => current.teams.remove("sharks"))
-  expect not is_allowed("bo", organizer, current => current.teams.remove("tigers"))
-  expect not is_allowed("bo", organizer, current => current.styles.remove("sando"))
-  expect not is_allowed("bo", organizer, current => current.players.remove("ann"))
-  expect not is_allowed("bo", current => current.orders.put("bo", Order {
-    ..order_at(2),
-    style_id: "gone",
-  }))
+  expect broken_rule("bo", organizer, current => current.teams.remove(each("tigers", "owls")))
+    == rule
+  expect broken_rule("bo", organizer, current => current.styles.remove("sando")) == rule
+  expect broken_rule("bo", organizer, current => current.players.remove(each("ann", "ed"))) == rule
 }
 
 test "only an organizer can send a batch" {
@@ -245,6 +263,17 @@ test "a batch records who sent it, and when" {
   forged = each(sent_by("Ann"), Batch { ..sent_by("Bo"), sent_at: Moment.epoch() + 1h })
   expect broken_by_slip(current => current.batches.put(2, forged))
     == "a batch records who sent it, and when"
+}
+
+test "a new batch has the next number, and isn't empty" {
+  rule: Text = "a new batch has the next number, and isn't empty"
+  expect broken_rule("bo", organizer, current => current.batches.put(2, sent_by("Bo"))) == rule
+  skipping = broken_by_slip(current => {
+    current.batches.put(3, sent_by("Bo"))
+    current.jerseys.put(("tigers", 8), Jersey { ..jersey_for("ann"), batch: 3 })
+  })
+
+  expect skipping == rule
 }
 
 test "a jersey's batch exists" {
