@@ -5,6 +5,7 @@ import ./account { joined }
 import ./helpers { change_order, new_league, numbers_of, place_order, player_id, waiting_order }
 import ./main { play }
 import ./orders { OrderDetails }
+import ./people { invited }
 import ./players { add_player, set_old_number }
 import ./styles
 
@@ -133,6 +134,31 @@ test "when a player edits as the batch is sent, one is refused and nothing unsee
         expect organizer.send(Server.batches.list()).is_empty() and numbers_of([ana]) == [4]
       }
     })
+  })
+}
+
+test "when a returning player orders as two organizers send, the number is printed once" {
+  play(() => {
+    (league, (olga, _)) = (new_league(), invited("olga", :organizer))
+    (admin, ana) = (league.organizer, league.sign_up("ana", [23, 1, 2]))
+    jun = add_player(admin, "Jun", 23)
+    sending = Server.batches.send(Seen.of(admin.send(Server.batches.next()).lines), [league.tigers])
+    racing = [
+      admin.new_call(sending),
+      olga.new_call(sending),
+      admin.new_call(Server.orders.place(jun, league.order("Jun", [23, 4, 5]))),
+    ]
+
+    // Whichever comes first, the other two are refused.
+    worked = simulate(only: [], () => tasks.map_index(3, i => racing[i].send().status() == 200))
+    expect worked.count(it => it) == 1
+    if worked[2] {
+      expect admin.send(Server.batches.list()).is_empty() and numbers_of([ana]) == [1]
+    } else {
+      sender: Text = if worked[0] { "Admin" } else { "olga" }
+      expect admin.send(Server.batches.list()).map(batch => copy batch.sent_by) == [sender]
+      expect summary(admin.send(Server.batches.sheet(1))) == ["Tigers 23 ANA"]
+    }
   })
 }
 
