@@ -114,9 +114,7 @@ fn print(edit db: State, lines: [Line], batch: Int) {
   claim identical(db, State { ..old db, orders: db.orders, jerseys: db.jerseys })
   claim has_printed(old db, db, lines, batch)
 
-  for done, line in lines {
-    invariant has_printed(old db, db, lines[..done], batch)
-
+  for line in lines {
     db.orders.remove(line.player_id)
     db.jerseys.insert((line.team.id, line.number), as_jersey(line, batch))
   }

@@ -52,7 +52,6 @@ pub fn of_team(db: State, team_id: Str) -> List<Entry> {
   spec unnumbered = line
   given = numbering.settle(printed_numbers(db, team_id), line.map(entry => entry.request))
   for i, number in given {
-    invariant line.size == unnumbered.size
     invariant every j in 0..line.size {
       identical(line[j], Entry { ..unnumbered[j], number: line[j].number })
     }
@@ -67,9 +66,7 @@ fn in_order_of_signup(db: State, team_id: Str) -> List<Entry> {
   claim is_whole_line(db, team_id, result)
 
   rows = db.orders.all_with_key(it => it.team, team_id).to_list()
-  prove rows.all_distinct(row => row.0)
   var line = rows.map(((player_id, order)) => unsettled(db, player_id, order))
-  prove every entry in line { is_as_saved(db, team_id, entry) }
   prove line.all_distinct(entry => entry.player_id)
   prove every id: Text {
     if db.orders.row(id)?.team_id == team_id {

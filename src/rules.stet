@@ -227,7 +227,6 @@ fn State.has_own_places(self) -> Bool {
 
   var owners = Map<Int, Text>()
   rows = @orders.all().to_list()
-  prove rows.all_distinct(row => row.0)
   for done, (player_id, order) in rows {
     invariant every row in rows[..done] {
       row.1.place <= @last_place and owners.get(row.1.place) == row.0
@@ -237,10 +236,7 @@ fn State.has_own_places(self) -> Bool {
 
     prove @orders.row(player_id) == order
     if order.place > @last_place { return false }
-    if owners.get(order.place) is some(other) and other != player_id {
-      prove @orders.row(other)?.place == order.place
-      return false
-    }
+    if owners.get(order.place) is some(other) and other != player_id { return false }
 
     owners[order.place] = player_id
   }
