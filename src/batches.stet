@@ -77,6 +77,7 @@ export mutation send(
     has_printed(old db, db, seen.value.filter(line => team_ids.has(line.team.id)), result)
   }
 
+  // Batches are numbered in the order that they're sent.
   claim if succeeds { result == (old db).batches.size() + 1 }
 
   // What they saw is what the players ordered.
@@ -144,6 +145,7 @@ fn listed(db: State, number: Int, batch: Batch) -> ListedBatch {
 }
 
 fn ready_lines(db: State) -> List<Line> {
+  claim if has_ordered_styles(db) { succeeds }
   claim if succeeds {
     every line in result { is_ready(db, line) }
   }
@@ -168,6 +170,7 @@ fn ready_lines(db: State) -> List<Line> {
 
 fn ready_lines_of(db: State, team: ListedTeam) -> List<Line> {
   proved require teams.is_as_saved(db, team)
+  claim if has_ordered_styles(db) { succeeds }
   claim if succeeds {
     every line in result { is_ready(db, line) }
   }
@@ -261,6 +264,13 @@ pub fn sent_line(db: State, key: (Text, Number), jersey: Jersey) -> Line {
 }
 
 // ## What the claims mean
+
+// The invariants in rules.stet keep this true.
+spec fn has_ordered_styles(db: State) -> Bool {
+  every id: Text {
+    if db.orders.row(id) is some(order) { db.styles.row(order.style_id) is not none }
+  }
+}
 
 // The line says just what its player ordered, with the number that they've been given.
 spec fn is_ready(db: State, line: Line) -> Bool {
