@@ -15,11 +15,13 @@ SPEC.md is silent on these. Each says what the app does today.
 1. No two teammates ever get the same number.
 2. A player only ever gets one of the three numbers that they ranked.
 3. A returning player who ranks their old number first gets it, unless it has been printed, or a teammate who signed up earlier has the same right to it.
-4. Everyone else is served in order of signup, and gets their best wish that's left. Nobody can move up the line.
+4. Everyone else is served in order of signup, and gets their best wish that's left. Nobody can move up the line, and no two orders share a place in it.
 5. A player whose three wishes are taken is held out of the batch. Nobody else is held.
 6. Once a jersey is sent to print, it never changes, and nobody's later order can take its number.
 7. A player has one order or one jersey, and never both or two.
-8. A batch has just the jerseys that the organizer was looking at when they sent it.
+8. A batch has just the jerseys that the organizer was looking at when they sent it. It has all of a team's ready orders, or none of them.
+9. A jersey is printed with the team, style, size and name that were ordered, and the number that the order was given.
+10. Once a batch is sent, no jersey is added to it, and only its pickup note can change.
 
 ### Who may see and do what
 - **A visitor** can only sign in, join or reset a password.

@@ -14,21 +14,40 @@ Admins make other people organizers, and can demote or disable each other. `stet
 
 ## What's proved
 For any orders at all (src/numbering.stet and src/lineup.stet):
+- A team's line has each of its orders once, earliest first.
 - No two teammates are given the same number, and nobody is given one that's been sent to print, or that they didn't rank.
 - A returning player who ranks their old number first is given it, unless it's printed or an earlier teammate has the same right.
-- A player only misses a wish, or is held, for numbers that are printed, kept by a returning player or given to someone who signed up earlier.
+- A player only misses a wish, or is held, for numbers that are printed, kept by a returning player or given to someone who signed up earlier. Nobody loses a number to a later signup, unless that player wore it and ranked it first.
 
 For every change that the server can make (src/rules.stet):
-- A jersey that's been sent to print is never changed or removed.
-- An order keeps its place in its team's line, or goes to the back.
+- A jersey is printed with the number that its order was given, and with that order's team, style, size and name. Putting the name in capitals is only tested.
+- A team's ready orders are printed all together, and its held ones are left as they were.
+- A jersey that's been sent to print is never changed or removed. Nobody gets both an order and a jersey.
+- A jersey goes in a new batch, which has the next number and records when it was sent and by whom. Looking up the sender's name is only tested. After that, only the batch's pickup note can change.
+- An order keeps its place in its team's line, or goes to the back. No two orders get the same place, so there's never a tie for who is served first.
+- An order's player, team and style exist, and aren't removed while it's waiting. Nor are a jersey's player, team and batch.
 - Only its player or an organizer can touch an order. Only an organizer can change teams, styles and last season's numbers, or send a batch.
 
-The proofs take Stet's store and sign-in on trust.
+For particular calls (src/orders.stet, src/batches.stet, src/rosters.stet and src/privacy.stet):
+- Placing, changing or canceling an order is accepted exactly when it's allowed. It saves what was asked for, and touches nobody else's order.
+- A batch is sent exactly when the list that comes with the request is up to date, and has a jersey on a chosen team. It prints that list's jerseys for those teams, and no others. That the page sends the list which it showed is only tested.
+- The server's sheet for a batch has each of its jerseys once, as it was saved, and no others.
+- The board of numbers never names anyone beside a number that they don't have.
+- No reply to a player's queries, nor any refusal, depends on the addresses in the list of players. That covers the queries that src/privacy.stet lists, which today is all that read the tables, but not mutations or mail.
+
+The proofs take Stet's store and sign-in on trust, and say nothing of a call that panics, which saves nothing. Those about changes don't cover rows that an older release saved. A new release checks those before it starts, for a missing row, a shared place, or a player with both an order and a jersey.
 
 ## What's checked or tested
-These are checked on every change, which isn't saved if it breaks one: a jersey is printed with the number that its order was given, so a held player's isn't printed; nobody has both an order and a jersey, or two jerseys; and someone who joins only becomes the player who has their address.
+The rules in src/rules.stet are also checked on every change, which isn't saved if it breaks one. These are only checked in that way, and not proved:
+- Nobody has two jerseys, no account has two players, and no two players have one address.
+- Someone who isn't an organizer can only change the list of players by joining, and then becomes the player who has their address.
 
-The rest is only tested: all that the screens, the printer's sheet and the emails show; the order form's forecast; that a batch is what the organizer saw; and that a player can't see another's size, unused wishes or address. The tests include people acting at once, lost replies, crashes, and generated seasons that are compared with a plain model.
+The rest is only tested:
+- **What people are shown:** the screens, the rosters, the sheet as a message, a spreadsheet or a printout, the emails, and the order form's forecast.
+- **What organizers keep up:** what linking two players keeps, and that teams and styles have different names.
+- **That a player can't tell another's size or unused wishes.** Scenes are played twice, with a different secret, for an order that's waiting, held or printed, and every reply to a teammate is compared.
+
+The tests include people acting at once, lost replies and crashes. They also play generated seasons beside a list on paper (src/season.tests), in which players and organizers order, change teams, link accounts and send some or all of the teams. After each step, every roster, sheet and player's own order is compared with the paper.
 
 ## Reading it
 Start with src/numbering.stet, and then src/state.stet, src/rules.stet and src/access.stet. The other files in src/ export what the screens in site/src/ call, and share/ has what both sides use.
