@@ -32,15 +32,15 @@ For particular calls (src/orders.stet, src/batches.stet, src/rosters.stet and sr
 - Placing, changing or canceling an order is accepted exactly when it's allowed. It saves what was asked for, and touches nobody else's order.
 - A batch is sent exactly when the list that comes with the request is up to date, and has a jersey on a chosen team. It prints that list's jerseys for those teams, and no others. That the page sends the list which it showed is only tested.
 - The server's sheet for a batch has each of its jerseys once, as it was saved, and no others.
-- The board of numbers never names anyone beside a number that they don't have.
+- What the server sends for the board of numbers never names anyone beside a number that they don't have.
 - No reply to a player's queries, nor any refusal, depends on the addresses in the list of players. That covers the queries that src/privacy.stet lists, which today is all that read the tables, but not mutations or mail.
 
-The proofs take Stet's store and sign-in on trust, and say nothing of a call that panics, which saves nothing. Those about changes don't cover rows that an older release saved. A new release checks those before it starts, for a missing row, a shared place, or a player with both an order and a jersey.
+The proofs take Stet's store and sign-in on trust, and say nothing of a call that panics, which saves nothing. Those about changes don't cover rows that an older release saved. A new release checks those before it starts, for a shared place, a player with both an order and a jersey, an order whose player, team or style is missing, or a jersey whose batch is.
 
 ## What's checked or tested
 The rules in src/rules.stet are also checked on every change, which isn't saved if it breaks one. These are only checked in that way, and not proved:
 - Nobody has two jerseys, no account has two players, and no two players have one address.
-- Someone who isn't an organizer can only change the list of players by joining, and then becomes the player who has their address.
+- Someone who joins only becomes the player who has their address, and only an organizer can change any other player.
 
 The rest is only tested:
 - **What people are shown:** the screens, the rosters, the sheet as a message, a spreadsheet or a printout, the emails, and the order form's forecast.

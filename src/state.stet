@@ -153,6 +153,7 @@ pub fn State.name_of_player(self, id: Str) -> Text {
   @players.get(id)?.name else panic("a player who has ordered is never removed")
 }
 
+// The rules and the routes both call these four, so only their claims would notice a slip in one.
 pub fn State.has_jersey(self, player_id: Str) -> Bool {
   claim result == any key: (Text, Number) { @jerseys.row(key)?.player_id == player_id }
 
@@ -160,14 +161,22 @@ pub fn State.has_jersey(self, player_id: Str) -> Bool {
 }
 
 pub fn State.has_ordered(self, player_id: Str) -> Bool {
+  claim result == (@orders.row(player_id) is not none or @has_jersey(player_id))
+
   @orders.has(player_id) or @has_jersey(player_id)
 }
 
 pub fn State.has_members(self, team_id: Str) -> Bool {
+  claim result
+    == ((any id: Text { @orders.row(id)?.team_id == team_id })
+      or any number: Number { @jerseys.row((team_id, number)) is not none })
+
   @orders.count_by(it => it.team, team_id) > 0 or @jerseys.count_under(team_id) > 0
 }
 
 pub fn State.is_on_order(self, style_id: Str) -> Bool {
+  claim result == any id: Text { @orders.row(id)?.style_id == style_id }
+
   @orders.count_by(it => it.style, style_id) > 0
 }
 
