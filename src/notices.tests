@@ -1,9 +1,12 @@
+import calls { Seen }
 import test_tabs
 import server/scenarios { Checkpoint, checkpoint, kill, start, wait }
-import ./helpers { cancel_order, change_order, new_league, place_order }
+import ./account { joined }
+import ./helpers { cancel_order, change_order, new_league, place_order, player_id, waiting_order }
 import ./main { play }
 import ./people { invited }
-import ./players { set_old_number }
+import ./orders
+import ./players { add_player, player_named, set_old_number }
 
 with scenarios
 
@@ -52,6 +55,36 @@ test "a flurry of changes makes one email, and nobody is told of their own" {
     cancel_order(ben)
     wait(5m)
     expect mail_to("ben", since).size == 1
+  })
+}
+
+test "a player is told when an organizer cancels their order" {
+  play(() => {
+    league = new_league()
+    (ana, since) = (league.sign_up("ana", [1, 2, 3]), checkpoint())
+    league.organizer.send(Server.orders.cancel(Seen.of(waiting_order(ana).placed)))
+    wait(5m)
+    expect mail_to("ana", since) == [
+      "Your order has been canceled, so no jersey will be printed for you. You can order again.",
+    ]
+  })
+}
+
+test "a player is told when linking gives them an order that's held" {
+  play(() => {
+    league = new_league()
+    organizer = league.organizer
+    for name in ["Ana", "Ben", "Cris", "Boyet"] {
+      organizer.send(
+        Server.orders.place(add_player(organizer, name), league.order("Cruz", [7, 8, 9]))
+      )
+    }
+
+    (boy, since) = (joined("boy"), checkpoint())
+    organizer.send(Server.players.link(Seen.of(player_named(organizer, "Boyet")), player_id(boy)))
+    wait(5m)
+    expect mail_to("boy", since)
+      == ["Your three numbers are taken, so your jersey is held until you choose again."]
   })
 }
 
