@@ -11,7 +11,7 @@ import ./players { add_player, player_named, set_old_number }
 with scenarios
 
 // The first line of each email that they've been sent.
-fn mail_to(name: Str, since: Checkpoint) -> List<Text> {
+pub fn mail_to(name: Str, since: Checkpoint) -> List<Text> {
   since.outgoing_calls("MAIL {name}@example.com").map(call => Text(call.body.lines()[0]))
 }
 

@@ -72,6 +72,17 @@ pub fn Paper.settled(self, side: Side) -> List<(Slip, Number?)> {
   List.filled_by(slips.size, i => (copy slips[i], given[i]))
 }
 
+pub type Spot = nowhere | held(Side) | waiting(Side, Number) | printed(Side, Number)
+
+// Where an account's player stands.
+pub fn Paper.spot_of(self, account: Str) -> Spot {
+  person = @people.first_where(it => it.account == account) else panic("an account keeps a player")
+  if @jersey_of(person.name) is some(jersey) { return :printed(jersey.side, jersey.row.number) }
+  slip = @slip_of(person.name) else return :nowhere
+  number = @settled(slip.side).first_where(it => it.0 == slip)?.1 else return :held(slip.side)
+  :waiting(slip.side, number)
+}
+
 pub fn Paper.ready_rows(self, side: Side) -> List<Row> {
   @settled(side).filter_map(((slip, number)) => Row {
     player: slip.player,

@@ -1,12 +1,14 @@
 // Plays seasons against the real server, beside the list that paper.tests keeps. After each step,
-// the rosters, the printer's sheets and each player's own screen have to agree with the paper.
+// the rosters, the printer's sheets, and each player's own screen and mail have to agree with the
+// paper.
 import calls { Edit, Seen }
-import server/scenarios { TestClient, kill, start }
+import server/scenarios { Checkpoint, TestClient, checkpoint, kill, start, wait }
 import ../share/kit { ShirtSize, Style }
 import ../share/numbers { Number }
 import ./account { joined, signed_in }
 import ./batches { Line }
 import ./main { play }
+import ./notices { mail_to }
 import ./numbering { Popular, Signup, requests_of }
 import ./orders { OrderDetails, PlacedOrder }
 import ./paper { Back, Design, Paper, Person, Row, Side, Slip }
@@ -85,6 +87,23 @@ fn Season.id_of(self, person: Person) -> Text { player_named(@client("admin"), p
 
 fn account_of(caller: Caller, person: Person) -> Text {
   if caller is :owner { person.account else "admin" } else { caller.name }
+}
+
+fn sender_of(caller: Caller) -> Text {
+  if caller is :owner { "admin" } else { caller.name }
+}
+
+// The account that takes a step.
+fn Season.actor(self, step: Step) -> Text {
+  match step {
+    :order(who, _, caller)
+      | :cancel(who, caller)
+      | :record(who, _, caller)
+      | :link(who, _, caller) => account_of(caller, @person(who))
+    :move(who) => account_of(:owner, @person(who))
+    :send(_, caller) => sender_of(caller)
+    :rename(_) | :reprice(_) | :restart => "admin"
+  }
 }
 
 fn is_organizer(account: Str) -> Bool { account == "admin" or account == "olga" }
@@ -172,7 +191,7 @@ fn Season.link(edit self, one: Person, other: Person, caller: Caller) {
 }
 
 fn Season.send(edit self, sides: [Side], caller: Caller) {
-  account: Text = if caller is :owner { "admin" } else { caller.name }
+  account = sender_of(caller)
   sender = @paper.people.first_where(person => person.account == account)?.name else "Admin"
   seen = Seen.of(@client("admin").send(Server.batches.next()).lines)
   ticked = sides.map(side => copy @team_ids[Int(side)])
@@ -271,13 +290,37 @@ fn Season.check_own_screens(self) {
   }
 }
 
+// Whoever now stands somewhere else by another's doing gets one email that says where, and nobody
+// else gets any.
+fn Season.check_mail(self, before: Paper, actor: Str, since: Checkpoint) {
+  wait(3m)
+  for account in accounts {
+    (mail, spot) = (mail_to(account, since), @paper.spot_of(account))
+    if account == actor or spot == before.spot_of(account) {
+      expect mail == []
+      continue
+    }
+
+    news: Text = match spot {
+      :nowhere => "canceled"
+      :held(_) => "held"
+      :waiting(_, number) => "is now {number}."
+      :printed(_, number) => "sent to print, with number {number}."
+    }
+
+    expect mail.size == 1 and mail[0].contains(news)
+  }
+}
+
 fn play_season(steps: [Step]) -> Paper {
   var season = new_season()
   for step in steps {
+    (before, actor, since) = (copy season.paper, season.actor(step), checkpoint())
     season.take_step(step)
     season.check_sheets()
     season.check_rosters()
     season.check_own_screens()
+    season.check_mail(before, actor, since)
   }
 
   season.paper
