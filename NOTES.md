@@ -40,5 +40,5 @@ SPEC.md is silent on these. Each says what the app does today.
 - An account is one player. Whoever joins with a listed player's email address becomes that player, and a matching name isn't enough. For a child, a second jersey or someone with no email, an organizer lists another player and orders for them.
 - An organizer can link a listed player to an account, unless both have ordered. The listed name and old number are kept.
 - Disabling an account doesn't cancel its order.
-- Only players with an account get emails. One is sent two minutes after the last change to their number, their team or their pickup note, unless they made that change themselves.
+- Only players with an account get emails. One is sent two minutes after the last change to their number, their team or their pickup note, unless they made that change themselves. That includes an order that's canceled for them, or that a link gives them.
 - The data is for one season. A new season starts from an empty data folder.

@@ -1,6 +1,6 @@
 # Liga Jerseys
 
-A neighborhood basketball league's uniform order. Players choose a team, a style, a size and a name, and rank three numbers on a board that shows what's taken. Returning players keep their old number if they rank it first, and everyone else is served in order of signup. The organizer sends a batch to the printer, and latecomers choose from what remains. Players get an email when they're moved, held or sent to print.
+A neighborhood basketball league's uniform order. Players choose a team, a style, a size and a name, and rank three numbers on a board that shows what's taken. Returning players keep their old number if they rank it first, and everyone else is served in order of signup. The organizer sends a batch to the printer, and latecomers choose from what remains. Players get an email when they're moved, held, canceled or sent to print.
 
 [SPEC.md](SPEC.md) is the brief. [NOTES.md](NOTES.md) has the rules, and what was decided where the brief is silent.
 
@@ -47,7 +47,7 @@ The rest is only tested:
 - **What organizers keep up:** what linking two players keeps, and that teams and styles have different names.
 - **That a player can't tell another's size or unused wishes.** Scenes are played twice, with a different secret, for an order that's waiting, held or printed, and every reply to a teammate is compared.
 
-The tests include people acting at once, lost replies and crashes. They also play generated seasons beside a list on paper (src/season.tests), in which players and organizers order, change teams, link accounts and send some or all of the teams. After each step, every roster, sheet and player's own order is compared with the paper.
+The tests include people acting at once, lost replies and crashes. They also play generated seasons beside a list on paper (src/season.tests), in which players and organizers order, change teams, link accounts and send some or all of the teams. After each step, every roster and sheet, and each player's own order and mail, is compared with the paper.
 
 ## Reading it
 Start with src/numbering.stet, and then src/state.stet, src/rules.stet and src/access.stet. The other files in src/ export what the screens in site/src/ call, and share/ has what both sides use.

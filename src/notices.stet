@@ -19,15 +19,16 @@ const quiet_time = 2m
 
 // This is called for every change, so a mutation that's added later can't forget to.
 pub fn add_for_change(before: State, after: State, edit tx: Tx) {
-  for player_id in moved_players(before, after) {
-    if after.players.get(player_id)?.account_id is some(account_id) and account_id != tx.user_id {
-      Notices {}.remove_for(edit tx, player_id)
-      Notices {}.add(edit tx, player_id, player_id)
-    }
+  for (account_id, player_id) in moved_accounts(before, after) {
+    // Someone who made the change has seen where it leaves them, so earlier news is dropped too.
+    Notices {}.remove_for(edit tx, player_id)
+    if account_id != tx.user_id { Notices {}.add(edit tx, player_id, player_id) }
   }
 }
 
-fn moved_players(before: State, after: State) -> List<Text> {
+// Gives each account's id and its player's. This goes by account, since a link can give one another
+// player, along with that player's order.
+fn moved_accounts(before: State, after: State) -> List<(Text, Text)> {
   is_same = after.orders.all_changes(before.orders, (_, _, _) => false)
     and after.players.all_changes(before.players, (_, _, _) => false)
     and after.batches.all_changes(before.batches, (_, _, _) => false)
@@ -36,10 +37,12 @@ fn moved_players(before: State, after: State) -> List<Text> {
   // This runs before the rules, which are about to refuse such a change by name.
   if lacks_a_row(after) { return [] }
 
-  var moved = List<Text>()
-  earlier = standings.all(before)
-  for player_id, standing in standings.all(after) {
-    if earlier.get(player_id) != standing { moved.push(player_id) }
+  var moved = List<(Text, Text)>()
+  (earlier, later) = (standings.all(before), standings.all(after))
+  for row in after.players.all() {
+    account_id = row.value().account_id else continue
+    earlier_id = before.player_with_account(account_id) else continue
+    if earlier.get(earlier_id) != later.get(row.key()) { moved.push((account_id, row.key())) }
   }
 
   moved
@@ -64,7 +67,7 @@ fn send(mailer: Mailer, site_url: Href, job: jobs.Job<Text>) {
   db = database.state()
   account_id = db.players.get(job.value)?.account_id else return
   member = database.members().get(account_id) else return
-  (subject, text) = wording(standings.all(db).get(job.value) else Standing {}) else return
+  (subject, text) = wording(standings.all(db).get(job.value) else Standing {})
   if member.disabled { return }
 
   address =
@@ -79,16 +82,21 @@ fn send(mailer: Mailer, site_url: Href, job: jobs.Job<Text>) {
   with mail.Transport = mailer.relay { jobs.require_sent(mail.try_send("", message)) }
 }
 
-// Gives a subject and a text, or none if the order has been canceled meanwhile.
-fn wording(standing: Standing) -> (Text, Text)? {
-  if standing.status is :held {
+// Gives a subject and a text.
+fn wording(standing: Standing) -> (Text, Text) {
+  if standing.status is :not_ordered {
     return (
-      "Choose your numbers again",
-      "Your three numbers are taken, so your jersey is held until you choose again.",
+      "Your order has been canceled",
+      "Your order has been canceled, so no jersey will be printed for you. You can order again.",
     )
   }
 
-  number = try standing.number
+  number = standing.number
+    else return (
+      "Choose your numbers again",
+      "Your three numbers are taken, so your jersey is held until you choose again.",
+    )
+
   if not standing.pickup_note.is_blank() {
     ("Your jersey is ready", "Your number {number} jersey is ready. {standing.pickup_note}")
   } else if standing.status is :printed {
