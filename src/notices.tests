@@ -1,11 +1,11 @@
-import calls { Seen }
+import calls { Edit, Seen }
 import test_tabs
 import server/scenarios { Checkpoint, checkpoint, kill, start, wait }
 import ./account { joined }
 import ./helpers { cancel_order, change_order, new_league, place_order, player_id, waiting_order }
 import ./main { play }
 import ./people { invited }
-import ./orders
+import ./orders { OrderDetails }
 import ./players { add_player, player_named, set_old_number }
 
 with scenarios
@@ -67,6 +67,18 @@ test "a player is told when an organizer cancels their order" {
     expect mail_to("ana", since) == [
       "Your order has been canceled, so no jersey will be printed for you. You can order again.",
     ]
+  })
+}
+
+test "a player whom an organizer moves to another team is told which" {
+  play(() => {
+    league = new_league()
+    (placed, since) = (waiting_order(league.sign_up("ana", [1, 2, 3])).placed, checkpoint())
+    move = Edit.of(placed.details, OrderDetails { ..placed.details, team_id: league.eagles })
+    _ = league.organizer.send(Server.orders.change(placed.player_id, move))
+    wait(5m)
+    expect mail_to("ana", since)
+      == ["Your number for Eagles is now 1. It's final once it's sent to print."]
   })
 }
 
