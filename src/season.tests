@@ -301,14 +301,15 @@ fn Season.check_mail(self, before: Paper, actor: Str, since: Checkpoint) {
       continue
     }
 
-    news: Text = match spot {
-      :nowhere => "canceled"
-      :held(_) => "held"
-      :waiting(_, number) => "is now {number}."
-      :printed(_, number) => "sent to print, with number {number}."
+    teams = @paper.team_names
+    facts: List<Text> = match spot {
+      :nowhere => ["canceled"]
+      :held(side) => [teams[Int(side)], "held"]
+      :waiting(side, number) => [teams[Int(side)], "is now {number}."]
+      :printed(side, number) => [teams[Int(side)], "sent to print, with number {number}."]
     }
 
-    expect mail.size == 1 and mail[0].contains(news)
+    expect mail.size == 1 and facts.all(fact => mail[0].contains(fact))
   }
 }
 
