@@ -82,7 +82,7 @@ fn send(mailer: Mailer, site_url: Href, job: jobs.Job<Text>) {
   with mail.Transport = mailer.relay { jobs.require_sent(mail.try_send("", message)) }
 }
 
-// Gives a subject and a text.
+// Gives a subject and a text. The text names the team, since an organizer may have changed it.
 fn wording(standing: Standing) -> (Text, Text) {
   if standing.status is :not_ordered {
     return (
@@ -91,20 +91,27 @@ fn wording(standing: Standing) -> (Text, Text) {
     )
   }
 
+  team = standing.team
   number = standing.number
     else return (
       "Choose your numbers again",
-      "Your three numbers are taken, so your jersey is held until you choose again.",
+      "Your three numbers for {team} are taken, so your jersey is held until you choose again.",
     )
 
   if not standing.pickup_note.is_blank() {
-    ("Your jersey is ready", "Your number {number} jersey is ready. {standing.pickup_note}")
+    (
+      "Your jersey is ready",
+      "Your number {number} jersey for {team} is ready. {standing.pickup_note}",
+    )
   } else if standing.status is :printed {
-    ("Number {number} is yours", "Your jersey has been sent to print, with number {number}.")
+    (
+      "Number {number} is yours",
+      "Your jersey for {team} has been sent to print, with number {number}.",
+    )
   } else {
     (
       "Your number is now {number}",
-      "Your number is now {number}. It's final once it's sent to print.",
+      "Your number for {team} is now {number}. It's final once it's sent to print.",
     )
   }
 }

@@ -26,14 +26,15 @@ test "players are told when a teammate moves them, and when their jersey is sent
     start([])
     wait(5m)
     expect mail_to("ana", bumped) == []
-    expect mail_to("ben", bumped) == ["Your number is now 9. It's final once it's sent to print."]
+    expect mail_to("ben", bumped)
+      == ["Your number for Tigers is now 9. It's final once it's sent to print."]
     expect mail_to("cris", bumped)
-      == ["Your three numbers are taken, so your jersey is held until you choose again."]
+      == ["Your three numbers for Tigers are taken, so your jersey is held until you choose again."]
 
     sent = checkpoint()
     _ = league.send_batch()
     wait(5m)
-    expect mail_to("ana", sent) == ["Your jersey has been sent to print, with number 7."]
+    expect mail_to("ana", sent) == ["Your jersey for Tigers has been sent to print, with number 7."]
     expect mail_to("cris", sent) == []
   })
 }
@@ -48,7 +49,8 @@ test "a flurry of changes makes one email, and nobody is told of their own" {
     }
 
     wait(5m)
-    expect mail_to("ben", since) == ["Your number is now 8. It's final once it's sent to print."]
+    expect mail_to("ben", since)
+      == ["Your number for Tigers is now 8. It's final once it's sent to print."]
     expect mail_to("ana", since) == []
 
     cancel_order(ana)
@@ -96,7 +98,7 @@ test "a player is told when linking gives them an order that's held" {
     organizer.send(Server.players.link(Seen.of(player_named(organizer, "Boyet")), player_id(boy)))
     wait(5m)
     expect mail_to("boy", since)
-      == ["Your three numbers are taken, so your jersey is held until you choose again."]
+      == ["Your three numbers for Tigers are taken, so your jersey is held until you choose again."]
   })
 }
 
@@ -110,7 +112,8 @@ test "only a batch's own players are told where to pick it up" with test_tabs {
     tab.type("When the jerseys are back, say where to pick them up", "Covered court, Saturday.")
     tab.click("Tell the players")
     wait(5m)
-    expect mail_to("ana", since) == ["Your number 1 jersey is ready. Covered court, Saturday."]
+    expect mail_to("ana", since)
+      == ["Your number 1 jersey for Tigers is ready. Covered court, Saturday."]
     expect ana.open_tab("/").is_visible("Ready for pickup: Covered court, Saturday.")
     expect mail_to("ben", since) == [] and not ben.open_tab("/").screen().contains("pickup")
   })
