@@ -45,6 +45,15 @@ test "two teams can't share a name, however it's typed" with test_tabs {
   })
 }
 
+test "two teams can't have names that only differ by a space that doesn't show" {
+  play(() => {
+    organizer = signed_in("admin")
+    _ = add_team(organizer, "Red Lions")
+    expect add_team(organizer, each("Red  Lions", "Red\u{a0}Lions", "Red Lions\u{200b}")) fails e
+      and e.message == "Another team has that name."
+  })
+}
+
 test "a player sees the teams in order of name, and can't add one" {
   play(() => {
     (organizer, ana) = (signed_in("admin"), joined("ana"))
