@@ -2,6 +2,7 @@ import test_tabs { css }
 import server/scenarios { TestClient }
 import ./account { joined, signed_in }
 import ./main { play }
+import ./styles { add_style }
 
 with scenarios
 
@@ -60,5 +61,45 @@ test "a player sees the teams in order of name, and can't add one" {
     _ = (add_team(organizer, "Tigers"), add_team(organizer, "eagles"))
     expect ana.send(Server.teams.list()).map(team => "{team.details.name}") == ["eagles", "Tigers"]
     expect add_team(ana, "Sharks") fails e and e.kind is :forbidden
+  })
+}
+
+// What may be typed or pasted around a word, and whether a reader sees a space there.
+table Gap     | typed: Str   | shows: Bool {
+  nothing     | ""           | false
+  zero_width  | "\u{200b}"   | false
+  soft_hyphen | "\u{ad}"     | false
+  direction   | "\u{200e}"   | false
+  space       | " "          | true
+  two_spaces  | "  "         | true
+  no_break    | "\u{a0}"     | true
+  tab         | "\t"         | true
+  mixed       | " \u{200b} " | true
+}
+
+table Spelling | typed: Str    | has_tilde: Bool {
+  plain        | "Nino"        | false
+  tilde        | "Niño"        | true
+  capitals     | "NIÑO"        | true
+  two_parts    | "Nin\u{303}o" | true
+}
+
+data TypedName { start: Gap, middle: Gap, word: Spelling, end: Gap }
+
+fn TypedName.text(self) -> Text {
+  "{@start.typed}Santo{@middle.typed}{@word.typed}{@end.typed}"
+}
+
+test "a team's or a style's name is refused just when it reads the same as another's" (
+  first: TypedName,
+  second: TypedName,
+) {
+  reads_the_same =
+    first.middle.shows == second.middle.shows and first.word.has_tilde == second.word.has_tilde
+  play(() => {
+    organizer = signed_in("admin")
+    _ = (add_team(organizer, first.text()), add_style(organizer, first.text()))
+    expect (add_team(organizer, second.text()) fails _) == reads_the_same
+    expect (add_style(organizer, second.text()) fails _) == reads_the_same
   })
 }
