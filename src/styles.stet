@@ -1,9 +1,9 @@
 // The styles of jersey that an organizer offers.
 import calls { Edit, Seen }
-import unicode
 import server/backend { Staff, Tx, User }
 import ../share/kit { Style }
 import ./access
+import ./names
 import ./state { SavedStyle, State }
 
 pub data ListedStyle { key id: Text, style: Style }
@@ -39,8 +39,7 @@ export mutation remove(_: Staff, edit db: State, seen: Seen<ListedStyle>) {
 
 // The printer's sheet knows a style by its name.
 fn save(edit db: State, id: Str, style: Style) {
-  name_key = unicode.name_key(style.name)
-  if all(db).any(other => other.id != id and unicode.name_key(other.style.name) == name_key) {
+  if all(db).any(other => other.id != id and names.read_alike(other.style.name, style.name)) {
     fail calls.invalid("Another style has that name.", field: "name")
   }
 

@@ -4,6 +4,7 @@ import unicode
 import server/backend { Staff, Tx, User }
 import ../share/kit { Colors }
 import ./access
+import ./names
 import ./state { State, Team, TeamName }
 
 pub data TeamDetails { name: TeamName, colors: Colors }
@@ -62,8 +63,8 @@ export mutation remove(_: Staff, edit db: State, seen: Seen<ListedTeam>) {
 
 // Two teams with one name could hand out the same number, and nobody could tell them apart.
 fn save(edit db: State, id: Str, details: TeamDetails) {
-  name_key = unicode.name_key(details.name)
-  if by_name(db).any(other => other.id != id and unicode.name_key(other.details.name) == name_key) {
+  if by_name(db)
+      .any(other => other.id != id and names.read_alike(other.details.name, details.name)) {
     fail calls.invalid("Another team has that name.", field: "name")
   }
 
