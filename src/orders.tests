@@ -1,5 +1,6 @@
 import tasks
 import server/scenarios
+import ../share/kit { PrintedName }
 import ./account { joined }
 import ./helpers {
   cancel_order, change_order, new_league, numbers_of, place_order, player_id, waiting_order,
@@ -101,6 +102,20 @@ test "the server refuses wishes that the page would never send" {
     call.body = call.body.replace("[11,22,33]", each("[7,7,8]", "[7,8]", "[7,8,9,10]", "[7,8,100]"))
     expect call.send().status() == 400
     expect ana.send(Server.progress.mine()).stage is :not_ordered
+  })
+}
+
+// U+3164 is a letter that shows nothing, and the capital of ß is SS.
+test "a name is refused if it would be printed blank, or with more than 16 letters" {
+  play(() => {
+    (league, ana) = (new_league(), joined("ana"))
+    name = PrintedName.of(each("\u{3164}", "Cruz\u{3164}", "Strauß-Weißmüler")) else never
+    expect place_order(ana, league.order(name, [1, 2, 3])) fails e and e.field == "printed_name"
+
+    place_order(ana, league.order("Strauß-Weißman", [1, 2, 3]))
+    expect change_order(ana, order => { order.printed_name = name }) fails e
+      and e.field == "printed_name"
+    expect league.send_batch().lines[0].lettering == "STRAUSS-WEISSMAN"
   })
 }
 
