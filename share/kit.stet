@@ -78,3 +78,14 @@ pub fn is_printable(name: Str) -> Bool {
 
 // A name as it goes on the cloth.
 pub fn lettering(name: Str) -> Text { unicode.upper(name.trim()) }
+
+// A capital may be several letters, as ß is SS, and a few letters show nothing. PrintedName can't
+// refuse those, since orders that are already saved may have them.
+pub fn fits_on_jersey(name: Str) -> Bool {
+  printed = lettering(name)
+  for c in printed.chars {
+    if unicode.is_default_ignorable(c) { return false }
+  }
+
+  printed.char_count() <= 16
+}

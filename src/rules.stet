@@ -50,6 +50,14 @@ pub State is saved_state.Stored {
     )
     proved require kept_own_order
 
+    names_fit = orders.all_new_values(
+      before.orders,
+      order => order.printed_name,
+      name => kit.fits_on_jersey(name),
+    )
+    kept_names_fit = tx.keeps_rule("an order's name fits on a jersey", names_fit)
+    proved require kept_names_fit
+
     // An order either stays where it is in its team's line, or goes behind all the others.
     in_turn = last_place >= before.last_place
       and orders.all_changes(before.orders, (_, old_order, new_order) => {

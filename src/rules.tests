@@ -130,6 +130,12 @@ test "only its player or an organizer can touch an order" {
   }))
 }
 
+test "an order's name fits on a jersey" {
+  too_long = Order { ..order_at(2), printed_name: "Strauß-Weißmüler" }
+  expect broken_rule("bo", current => current.orders.put("bo", too_long))
+    == "an order's name fits on a jersey"
+}
+
 test "nobody can move up the line" {
   expect is_allowed("bo", current => current.orders.put("bo", Order {
     ..order_at(2),
