@@ -2,7 +2,7 @@
 // can for anyone.
 import calls { Edit, Seen }
 import server/backend { Tx, User }
-import ../share/kit { PrintedName, ShirtSize }
+import ../share/kit { PrintedName, ShirtSize, fits_on_jersey }
 import ../share/numbers { Wishes }
 import ./access
 import ./roles { Role }
@@ -32,6 +32,7 @@ export mutation place(user: User, edit db: State, player_id: Text, details: Orde
     == (may_order(old db, user, player_id)
       and (old db).orders.row(player_id) is none
       and is_offered(old db, details)
+      and fits_on_jersey(details.printed_name)
       and wishes_are_open(old db, details))
 
   // What's saved is what they asked for, at the back of the line.
@@ -73,6 +74,7 @@ export mutation change(
     succeeds
       == (may_order(old db, user, player_id)
         and is_offered(old db, wanted)
+        and fits_on_jersey(wanted.printed_name)
         and (wishes_are_open(old db, wanted)
           or (wanted.wishes == was.wishes and wanted.team_id == was.team_id)))
   }
@@ -121,6 +123,13 @@ fn check_wishes(db: State, details: OrderDetails) {
 fn save(edit db: State, player_id: Str, details: OrderDetails, place: Int) {
   OrderDetails { team_id, style_id, size, printed_name, wishes } = details
   _ = (access.team(db, team_id), access.style(db, style_id))
+  if not fits_on_jersey(printed_name) {
+    fail calls.invalid(
+      "In capitals, this name has over 16 letters, or one that doesn't show.",
+      field: "printed_name",
+    )
+  }
+
   db.orders.put(player_id, Order { team_id, style_id, size, printed_name, wishes, place })
 }
 
