@@ -80,6 +80,29 @@ test "a batch isn't sent if an order changes while the organizer is confirming" 
   })
 }
 
+test "a batch isn't sent if there's a new warning while the organizer is confirming" {
+  play(() => {
+    league = new_league()
+    for name in ["ana", "ben", "cris"] { _ = league.sign_up(name, [7, 8, 9]) }
+    tab = league.organizer.open_tab("/printing")
+    tab.click("Send to print")
+    if each(true, false) {
+      _ = add_player(league.organizer, "Jun Reyes", 7)
+    } else {
+      _ = league.sign_up("dino", [7, 8, 9])
+    }
+
+    expect becomes_true(15s, () => tab.count(css(".absent, .held")) == 1)
+    tab.click("Send")
+    expect league.organizer.send(Server.batches.list()).is_empty()
+    expect tab.has_text(css("body"), "changed since")
+
+    tab.click("Send to print")
+    tab.click("Send")
+    expect tab.address() == "/printing/1"
+  })
+}
+
 test "there's nothing to send in an empty league, and a player can't open these screens" {
   play(() => {
     tab = new_league().organizer.open_tab("/printing")
