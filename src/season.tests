@@ -6,7 +6,7 @@ import server/scenarios { Checkpoint, TestClient, checkpoint, kill, start, wait 
 import ../share/kit { ShirtSize, Style }
 import ../share/numbers { Number }
 import ./account { joined, signed_in }
-import ./batches { Line }
+import ./batches { Line, NextBatch }
 import ./main { play }
 import ./notices { mail_to }
 import ./numbering { Popular, Signup, requests_of }
@@ -290,6 +290,14 @@ fn Season.check_own_screens(self) {
   }
 }
 
+// An organizer who was still looking at `shown` can't send, if any of it is out of date.
+fn Season.check_late_batch(self, shown: NextBatch) {
+  admin = @client("admin")
+  if admin.send(Server.batches.next()) == shown { return }
+  expect admin.send(Server.batches.send(Seen.of(shown.lines), @team_ids)) fails e
+    and e.code == "changed_elsewhere"
+}
+
 // Whoever now stands somewhere else by another's doing gets one email that says where, and nobody
 // else gets any.
 fn Season.check_mail(self, before: Paper, actor: Str, since: Checkpoint) {
@@ -317,7 +325,9 @@ fn play_season(steps: [Step]) -> Paper {
   var season = new_season()
   for step in steps {
     (before, actor, since) = (copy season.paper, season.actor(step), checkpoint())
+    shown = season.client("admin").send(Server.batches.next())
     season.take_step(step)
+    season.check_late_batch(shown)
     season.check_sheets()
     season.check_rosters()
     season.check_own_screens()
