@@ -19,7 +19,7 @@ SPEC.md is silent on these. Each says what the app does today.
 5. A player whose three wishes are taken is held out of the batch. Nobody else is held.
 6. Once a jersey is sent to print, it never changes, and nobody's later order can take its number.
 7. A player has one order or one jersey, and never both or two.
-8. A batch has just the jerseys that the organizer was looking at when they sent it. It has all of a team's ready orders, or none of them.
+8. A batch has just the jerseys that the organizer was looking at when they sent it, and they had been shown who is held and which returning players haven't ordered. It has all of a team's ready orders, or none of them.
 9. A jersey is printed with the team, style, size and name that were ordered, and the number that the order was given.
 10. Once a batch is sent, no jersey is added to it, and only its pickup note can change.
 

@@ -31,7 +31,7 @@ For every change that the server can make (src/rules.stet):
 
 For particular calls (src/orders.stet, src/batches.stet, src/rosters.stet and src/privacy.stet):
 - Placing, changing or canceling an order is accepted exactly when it's allowed. It saves what was asked for, and touches nobody else's order.
-- A batch is sent exactly when the list that comes with the request is up to date, and has a jersey on a chosen team. It prints that list's jerseys for those teams, and no others. That the page sends the list which it showed is only tested.
+- A batch is sent exactly when the list that comes with the request is up to date, and has a jersey on a chosen team. It prints that list's jerseys for those teams, and no others. The list includes the warnings about held and returning players. That those name the right people, and that the page sends the list which it showed, is only tested.
 - The server's sheet for a batch has each of its jerseys once, as it was saved, and no others.
 - What the server sends for the board of numbers never names anyone beside a number that they don't have.
 - No reply to a player's queries, nor any refusal, depends on the addresses in the list of players. That covers the queries that src/privacy.stet lists, which today is all that read the tables, but not mutations or mail.

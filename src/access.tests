@@ -13,7 +13,7 @@ import ./players { add_player, set_old_number }
 import ./styles { add_style }
 import ./teams { add_team }
 import ./orders
-import ./batches
+import ./batches { NextBatch }
 
 // This fails if a user can see or change what's another's, or use what's only for staff. It finds
 // each export by itself, so only what's meant to be shared is listed.
@@ -45,8 +45,8 @@ test "only an organizer can tell what a player's email address is" with scenario
       () => admin.post_call(Server.people.invite("Ann", "amy@example.com", :player)),
     )
     try_ordering(league, bo)
-    expect bo.send(Server.batches.send(Seen.of([]), [league.tigers])) fails e
-      and e.kind is :forbidden
+    nothing = Seen.of(NextBatch { lines: [], held: [], absent: [] })
+    expect bo.send(Server.batches.send(nothing, [league.tigers])) fails e and e.kind is :forbidden
   })
 }
 

@@ -38,7 +38,12 @@ pub data ListedBatch {
 
 pub data BatchSheet { batch: ListedBatch, lines: List<Line> }
 
-export query next(_: Staff, db: State) -> NextBatch {
+export query next(_: Staff, db: State) -> NextBatch { next_batch(db) }
+
+fn next_batch(db: State) -> NextBatch {
+  claim if has_ordered_styles(db) { succeeds }
+  claim if succeeds { ready_lines(db) returns lines and identical(result.lines, lines) }
+
   NextBatch { lines: ready_lines(db), held: held_players(db), absent: absent_players(db) }
 }
 
@@ -58,23 +63,23 @@ export query sheet(staff: Staff, db: State, number: Int) -> BatchSheet {
 }
 
 // Sends the chosen teams' jerseys, and returns the batch's number. Printing can't be undone, so
-// this refuses if any line isn't as the organizer saw it.
+// this refuses if any line isn't as the organizer saw it, or any warning about who is left out.
 export mutation send(
   _: Staff,
   edit db: State,
   edit tx: Tx,
-  seen: Seen<List<Line>>,
+  seen: Seen<NextBatch>,
   team_ids: List<Text>,
 ) -> Int {
   // It's only refused if the organizer saw something else, or chose nothing that's ready.
-  claim if ready_lines(old db) returns lines {
-    succeeds == (seen.value == lines and lines.any(line => team_ids.has(line.team.id)))
+  claim if next_batch(old db) returns current {
+    succeeds == (seen.value == current and current.lines.any(line => team_ids.has(line.team.id)))
   }
 
   // The batch has each line that the organizer saw on those teams, just as they saw it, and no
   // other jersey is printed.
   claim if succeeds {
-    has_printed(old db, db, seen.value.filter(line => team_ids.has(line.team.id)), result)
+    has_printed(old db, db, seen.value.lines.filter(line => team_ids.has(line.team.id)), result)
   }
 
   // Batches are numbered in the order that they're sent.
@@ -82,21 +87,22 @@ export mutation send(
 
   // What they saw is what the players ordered.
   claim if succeeds {
-    every line in seen.value { is_ready(old db, line) }
+    every line in seen.value.lines { is_ready(old db, line) }
   }
 
   // On each team that it prints for, only the held orders are left out.
   claim if succeeds {
-    every line in seen.value {
+    every line in seen.value.lines {
       if team_ids.has(line.team.id) { state.prints_whole_team(old db, db, line.team.id) }
     }
   }
 
-  ready = ready_lines(db)
+  upcoming = next_batch(db)
   seen.check_unchanged(
-    ready,
-    message: "The orders have changed since you looked. Check them, and send again.",
+    upcoming,
+    message: "The orders or the players have changed since you looked. Check them, and send again.",
   )
+  ready = upcoming.lines
   chosen = ready.filter(line => team_ids.has(line.team.id))
   if chosen.is_empty() { fail calls.invalid("There are no jerseys to send.") }
 

@@ -102,7 +102,7 @@ test "a batch has only the teams that were chosen" {
     (league, ben) = (new_league(), joined("ben"))
     ana = league.sign_up("ana", [7, 8, 9])
     place_order(ben, OrderDetails { ..league.order("ben", [7, 8, 9]), team_id: league.eagles })
-    seen = Seen.of(league.organizer.send(Server.batches.next()).lines)
+    seen = Seen.of(league.organizer.send(Server.batches.next()))
     expect ana.send(Server.batches.send(seen, [league.eagles])) fails e and e.kind is :forbidden
     number = league.organizer.send(Server.batches.send(seen, [league.eagles]))
     expect summary(league.organizer.send(Server.batches.sheet(number))) == ["Eagles 7 BEN"]
@@ -116,7 +116,7 @@ test "when a player edits as the batch is sent, one is refused and nothing unsee
       league = new_league()
       ana = league.sign_up("ana", [1, 2, 3])
       (organizer, placed) = (league.organizer, waiting_order(ana).placed)
-      seen = Seen.of(organizer.send(Server.batches.next()).lines)
+      seen = Seen.of(organizer.send(Server.batches.next()))
       racing = [
         organizer.new_call(Server.batches.send(seen, [league.tigers])),
         ana.new_call(
@@ -142,7 +142,7 @@ test "when a returning player orders as two organizers send, the number is print
     (league, (olga, _)) = (new_league(), invited("olga", :organizer))
     (admin, ana) = (league.organizer, league.sign_up("ana", [23, 1, 2]))
     jun = add_player(admin, "Jun", 23)
-    sending = Server.batches.send(Seen.of(admin.send(Server.batches.next()).lines), [league.tigers])
+    sending = Server.batches.send(Seen.of(admin.send(Server.batches.next())), [league.tigers])
     racing = [
       admin.new_call(sending),
       olga.new_call(sending),
@@ -166,9 +166,8 @@ test "a batch is sent once and whole, even if the server crashes or its disk fai
   play(() => {
     league = new_league()
     _ = (league.sign_up("ana", [1, 2, 3]), league.sign_up("ben", [1, 2, 3]))
-    sending = Server.batches.send(Seen.of(league.organizer.send(Server.batches.next()).lines), [
-      league.tigers,
-    ])
+    sending =
+      Server.batches.send(Seen.of(league.organizer.send(Server.batches.next())), [league.tigers])
     same_call = league.organizer.with_header("idempotency-key", "first-batch")
     _ = simulate(() => same_call.post_call(sending))
     expect same_call.send(sending) == 1

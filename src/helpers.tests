@@ -47,8 +47,8 @@ pub fn League.sign_up(
 
 // Sends all that's ready.
 pub fn League.send_batch(self) -> BatchSheet {
-  lines = @organizer.send(Server.batches.next()).lines
-  number = @organizer.send(Server.batches.send(Seen.of(lines), lines.map(line => line.team.id)))
+  next = @organizer.send(Server.batches.next())
+  number = @organizer.send(Server.batches.send(Seen.of(next), next.lines.map(line => line.team.id)))
   @organizer.send(Server.batches.sheet(number))
 }
 

@@ -193,7 +193,7 @@ fn Season.link(edit self, one: Person, other: Person, caller: Caller) {
 fn Season.send(edit self, sides: [Side], caller: Caller) {
   account = sender_of(caller)
   sender = @paper.people.first_where(person => person.account == account)?.name else "Admin"
-  seen = Seen.of(@client("admin").send(Server.batches.next()).lines)
+  seen = Seen.of(@client("admin").send(Server.batches.next()))
   ticked = sides.map(side => copy @team_ids[Int(side)])
   status = @client(account).post_call(Server.batches.send(seen, ticked)).status()
   expect status
@@ -294,7 +294,7 @@ fn Season.check_own_screens(self) {
 fn Season.check_late_batch(self, shown: NextBatch) {
   admin = @client("admin")
   if admin.send(Server.batches.next()) == shown { return }
-  expect admin.send(Server.batches.send(Seen.of(shown.lines), @team_ids)) fails e
+  expect admin.send(Server.batches.send(Seen.of(shown), @team_ids)) fails e
     and e.code == "changed_elsewhere"
 }
 

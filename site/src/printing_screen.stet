@@ -11,7 +11,7 @@ import ./team_sheet { TeamSheet, Totals, by_team, jersey_count }
 view PrintingScreen() at "/printing" in Shell {
   live next = await Server.batches.next()
   live sent = await Server.batches.list()
-  live decision = calls.deciding_on(@next.lines)
+  live decision = calls.deciding_on(@next)
   var left_out: List<Text> = []
   live chosen = @next.lines.filter(line => not @left_out.has(line.team.id))
 
