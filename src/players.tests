@@ -1,5 +1,5 @@
 import test_tabs { css, role }
-import server/scenarios { TestClient, wait }
+import server/scenarios { TestClient, becomes_true, wait }
 import ./account { joined, signed_in }
 import ./helpers { cancel_order, new_league, numbers_of, player_id }
 import ./main { play }
@@ -169,6 +169,25 @@ test "a returning player who joined by themselves gets their number once they're
     tab.click("Link")
     expect tab.texts(css(".who a")) == ["Admin", "ana", "Jun Reyes"]
     expect numbers_of([ana, jun]) == [1, 23]
+  })
+}
+
+test "a link isn't made if another organizer has just linked that account" with test_tabs {
+  play(() => {
+    organizer = signed_in("admin")
+    _ = (add_player(organizer, "Jun Reyes", 23), add_player(organizer, "Jun Cruz", 7))
+    (jun, tab) = (joined("jun"), organizer.open_tab("/players"))
+    tab.click("Actions for Jun Cruz")
+    tab.click("Link to an account")
+    tab.type("Their account", "jun")
+    tab.click(role(:option, "jun (jun@example.com)"))
+    organizer.send(
+      Server.players.link(Seen.of(player_named(organizer, "Jun Reyes")), player_id(jun))
+    )
+    expect becomes_true(15s, () => tab.count(css(".who")) == 3)
+    wait(1s)
+    tab.click("Link")
+    expect all_players(organizer).map(it => it.details.old_number) == [none, 7, 23]
   })
 }
 
