@@ -13,7 +13,7 @@ import ./numbering { Popular, Signup, requests_of }
 import ./orders { OrderDetails, PlacedOrder }
 import ./paper { Back, Design, Paper, Person, Row, Side, Slip }
 import ./people { invited }
-import ./players { PlayerDetails, add_player, player_named }
+import ./players { ListedPlayer, PlayerDetails, add_player, all_players, player_named }
 import ./progress
 import ./rosters
 import ./styles { add_style }
@@ -298,6 +298,18 @@ fn Season.check_late_batch(self, shown: NextBatch) {
     and e.code == "changed_elsewhere"
 }
 
+// Nor can they link two players, if either is out of date.
+fn Season.check_late_links(self, shown: [ListedPlayer]) {
+  admin = @client("admin")
+  current = all_players(admin)
+  for one in shown.filter(player => not player.has_account) {
+    for other in shown.filter(player => player.has_account) {
+      if current.has(one) and current.has(other) { continue }
+      expect admin.send(Server.players.link(Seen.of(one), other.id)) fails _
+    }
+  }
+}
+
 // Whoever now stands somewhere else by another's doing gets one email that says where, and nobody
 // else gets any.
 fn Season.check_mail(self, before: Paper, actor: Str, since: Checkpoint) {
@@ -325,9 +337,11 @@ fn play_season(steps: [Step]) -> Paper {
   var season = new_season()
   for step in steps {
     (before, actor, since) = (copy season.paper, season.actor(step), checkpoint())
-    shown = season.client("admin").send(Server.batches.next())
+    admin = season.client("admin")
+    (shown_batch, shown_players) = (admin.send(Server.batches.next()), all_players(admin))
     season.take_step(step)
-    season.check_late_batch(shown)
+    season.check_late_batch(shown_batch)
+    season.check_late_links(shown_players)
     season.check_sheets()
     season.check_rosters()
     season.check_own_screens()
