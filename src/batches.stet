@@ -42,7 +42,9 @@ export query next(_: Staff, db: State) -> NextBatch { next_batch(db) }
 
 fn next_batch(db: State) -> NextBatch {
   claim if has_ordered_styles(db) { succeeds }
-  claim if succeeds { ready_lines(db) returns lines and identical(result.lines, lines) }
+  claim if succeeds {
+    ready_lines(db) returns lines and identical(result.lines, lines)
+  }
 
   NextBatch { lines: ready_lines(db), held: held_players(db), absent: absent_players(db) }
 }

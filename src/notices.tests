@@ -2,11 +2,11 @@ import calls { Edit, Seen }
 import test_tabs
 import server/scenarios { Checkpoint, checkpoint, kill, start, wait }
 import ./account { joined }
-import ./helpers { cancel_order, change_order, new_league, place_order, player_id, waiting_order }
+import ./helpers { cancel_order, change_order, new_league, place_order, waiting_order }
 import ./main { play }
 import ./people { invited }
 import ./orders { OrderDetails }
-import ./players { add_player, player_named, set_old_number }
+import ./players { add_player, seen_linking, set_old_number }
 
 with scenarios
 
@@ -94,8 +94,8 @@ test "a player is told when linking gives them an order that's held" {
       )
     }
 
-    (boy, since) = (joined("boy"), checkpoint())
-    organizer.send(Server.players.link(Seen.of(player_named(organizer, "Boyet")), player_id(boy)))
+    (_, since) = (joined("boy"), checkpoint())
+    organizer.send(Server.players.link(seen_linking(organizer, "Boyet", "boy")))
     wait(5m)
     expect mail_to("boy", since)
       == ["Your three numbers for Tigers are taken, so your jersey is held until you choose again."]

@@ -78,11 +78,15 @@ export mutation remove(staff: Staff, edit db: State, seen: Seen<ListedPlayer>) {
   db.emails.remove(saved.id)
 }
 
+// One person's two entries. `unlinked` is the one that has no account.
+pub data Linking { unlinked: ListedPlayer, joined: ListedPlayer }
+
 // Makes one player of someone who was listed with no account, and has since joined by themselves.
 // The entry that has ordered is the one that stays, so its place in line and its jersey do too.
-export mutation link(staff: Staff, edit db: State, seen: Seen<ListedPlayer>, joined_id: Text) {
-  unlinked = listed(db, staff, seen.value.id)
-  seen.check_unchanged(unlinked)
+export mutation link(staff: Staff, edit db: State, seen: Seen<Linking>) {
+  joined_id = seen.value.joined.id
+  unlinked = listed(db, staff, seen.value.unlinked.id)
+  seen.check_unchanged(Linking { unlinked, joined: listed(db, staff, joined_id) })
   joined = access.any_player(db, staff, joined_id)
   if unlinked.has_account or joined.account_id is none {
     fail calls.invalid(

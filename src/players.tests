@@ -1,7 +1,7 @@
 import test_tabs { css, role }
 import server/scenarios { TestClient, becomes_true, wait }
 import ./account { joined, signed_in }
-import ./helpers { cancel_order, new_league, numbers_of, player_id }
+import ./helpers { cancel_order, new_league, numbers_of }
 import ./main { play }
 import ./ordering { fill_in }
 import ./people { invited }
@@ -26,6 +26,13 @@ pub fn add_player(
   email: Str = "",
 ) -> Text {
   organizer.send(Server.players.add(PlayerDetails { name, old_number, email: Email.read(email) }))
+}
+
+pub fn seen_linking(organizer: TestClient, unlinked: Str, with_account: Str) -> Seen<Linking> {
+  Seen.of(Linking {
+    unlinked: player_named(organizer, unlinked),
+    joined: player_named(organizer, with_account),
+  })
 }
 
 pub fn set_old_number(organizer: TestClient, name: Str, old_number: Number?) {
@@ -166,6 +173,7 @@ test "a returning player who joined by themselves gets their number once they're
     tab.click("Link to an account")
     tab.type("Their account", "jun")
     tab.click(role(:option, "jun (jun@example.com)"))
+    tab.click("Next")
     tab.click("Link")
     expect tab.texts(css(".who a")) == ["Admin", "ana", "Jun Reyes"]
     expect numbers_of([ana, jun]) == [1, 23]
@@ -176,18 +184,20 @@ test "a link isn't made if another organizer has just linked that account" with 
   play(() => {
     organizer = signed_in("admin")
     _ = (add_player(organizer, "Jun Reyes", 23), add_player(organizer, "Jun Cruz", 7))
-    (jun, tab) = (joined("jun"), organizer.open_tab("/players"))
+    (_, tab) = (joined("jun"), organizer.open_tab("/players"))
     tab.click("Actions for Jun Cruz")
     tab.click("Link to an account")
     tab.type("Their account", "jun")
     tab.click(role(:option, "jun (jun@example.com)"))
-    organizer.send(
-      Server.players.link(Seen.of(player_named(organizer, "Jun Reyes")), player_id(jun))
-    )
+    tab.click("Next")
+    organizer.send(Server.players.link(seen_linking(organizer, "Jun Reyes", "jun")))
     expect becomes_true(15s, () => tab.count(css(".who")) == 3)
     wait(1s)
     tab.click("Link")
     expect all_players(organizer).map(it => it.details.old_number) == [none, 7, 23]
+    expect tab.has_text(css("body"), "changed")
+    expect tab.has_text(css("dialog"), "Their name changes from Jun Reyes to Jun Cruz.")
+    expect tab.has_text(css("dialog"), "Last season's number changes from 23 to 7.")
   })
 }
 
@@ -199,10 +209,9 @@ test "linking gives an account the jersey that was ordered for its owner, but ne
       Server.orders.place(add_player(organizer, "Boyet"), league.order("Cruz", [7, 8, 9]))
     )
     (_, boy) = (league.send_batch(), league.sign_up("boy", [1, 2, 3]))
-    boyet = player_named(organizer, "Boyet")
-    linking = Server.players.link(Seen.of(boyet), player_id(boy))
+    linking = Server.players.link(seen_linking(organizer, "Boyet", "boy"))
     expect organizer.send(linking) fails e and e.message.contains("Both of them have ordered")
-    expect organizer.send(Server.players.link(Seen.of(boyet), boyet.id)) fails e
+    expect organizer.send(Server.players.link(seen_linking(organizer, "Boyet", "Boyet"))) fails e
       and e.message.contains("who has joined")
 
     cancel_order(boy)

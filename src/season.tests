@@ -13,7 +13,9 @@ import ./numbering { Popular, Signup, requests_of }
 import ./orders { OrderDetails, PlacedOrder }
 import ./paper { Back, Design, Paper, Person, Row, Side, Slip }
 import ./people { invited }
-import ./players { ListedPlayer, PlayerDetails, add_player, all_players, player_named }
+import ./players {
+  Linking, ListedPlayer, PlayerDetails, add_player, all_players, player_named, seen_linking,
+}
 import ./progress
 import ./rosters
 import ./styles { add_style }
@@ -185,8 +187,8 @@ fn Season.record(edit self, person: Person, old_number: Number?, caller: Caller)
 
 fn Season.link(edit self, one: Person, other: Person, caller: Caller) {
   account = account_of(caller, one)
-  seen = Seen.of(player_named(@client("admin"), one.name))
-  status = @client(account).post_call(Server.players.link(seen, @id_of(other))).status()
+  seen = seen_linking(@client("admin"), one.name, other.name)
+  status = @client(account).post_call(Server.players.link(seen)).status()
   expect status == if is_organizer(account) { status_of(@paper.link(one, other)) } else { 403 }
 }
 
@@ -305,7 +307,10 @@ fn Season.check_late_links(self, shown: [ListedPlayer]) {
   for one in shown.filter(player => not player.has_account) {
     for other in shown.filter(player => player.has_account) {
       if current.has(one) and current.has(other) { continue }
-      expect admin.send(Server.players.link(Seen.of(one), other.id)) fails _
+      expect admin.send(Server.players.link(Seen.of(Linking {
+        unlinked: one,
+        joined: other,
+      }))) fails _
     }
   }
 }
