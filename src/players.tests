@@ -231,3 +231,16 @@ test "someone who is invited twice is still one player" {
     expect all_players(organizer).size == 2
   })
 }
+
+test "an organizer sees an address that isn't ASCII, and a link keeps it" with test_tabs {
+  play(() => {
+    (organizer, _) = (signed_in("admin"), joined("peña"))
+    expect organizer.open_tab("/players").texts(css(".who small"))
+      == ["admin@example.com", "peña@example.com"]
+
+    _ = add_player(organizer, "Jun Peña", 23)
+    organizer.send(Server.players.link(seen_linking(organizer, "Jun Peña", "peña")))
+    expect organizer.open_tab("/players").texts(css(".who small"))
+      == ["admin@example.com", "peña@example.com"]
+  })
+}
