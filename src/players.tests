@@ -244,3 +244,29 @@ test "an organizer sees an address that isn't ASCII, and a link keeps it" with t
       == ["admin@example.com", "peña@example.com"]
   })
 }
+
+// The first is plain, and the others are allowed in an account's address though they're unusual.
+table Piece | text: Str {
+  letter    | "n"
+  accent    | "ñ"
+  baybayin  | "ᜊ"
+  plus      | "+a"
+  quote     | "'a"
+  two_dots  | "..a"
+}
+
+test "whatever address an account has, its player has it too, even after a link" (
+  pieces: [Piece; 3],
+  is_invited: Bool,
+) {
+  name: Text = "a{pieces.map(piece => piece.text).join("")}"
+  play(() => {
+    organizer = signed_in("admin")
+    _ = if is_invited { invited(name).0 } else { joined(name) }
+    expect organizer.post_call(Server.players.list()).contains("{name}@example.com")
+
+    _ = add_player(organizer, "Jun")
+    organizer.send(Server.players.link(seen_linking(organizer, "Jun", name)))
+    expect organizer.post_call(Server.players.list()).contains("{name}@example.com")
+  })
+}
