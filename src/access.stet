@@ -1,7 +1,6 @@
 // Who may see and do what. An export that's only for organizers says so by taking a `Staff`. The
 // rest get their rows from these functions, and don't test the user themselves.
 import calls
-import email { Email }
 import server/backend { Staff, User }
 import server/private_rows
 import ../share/kit { Style }
@@ -56,7 +55,7 @@ pub fn batch(db: State, _: Staff, number: Int) -> Batch {
   db.batches.get(number) else fail calls.not_found("There's no such batch.")
 }
 
-pub fn email_for_organizer(db: State, _: Staff, player_id: Str) -> Email? {
+pub fn email_for_organizer(db: State, _: Staff, player_id: Str) -> Text? {
   stored = try db.emails.get(player_id)
-  Email.read(try stored.read(private_rows.read_as(player_id)))
+  copy stored.read(private_rows.read_as(player_id))
 }

@@ -9,7 +9,12 @@ import ./standings { Standing }
 import ./state { Player, PlayerName, State }
 
 pub data PlayerDetails { name: PlayerName, old_number: Number? = none, email: Email? = none }
-pub data ListedPlayer { key id: Text, details: PlayerDetails, has_account: Bool }
+
+// `address` is the one to show. An account may have one that an organizer couldn't enter, such as
+// peña@example.com, and `details.email` is then none.
+pub data ListedPlayer { key id: Text, details: PlayerDetails, address: Text?, has_account: Bool }
+
+fn PlayerDetails.address(self) -> Text? { @email.map(email => Text("{email}")) }
 
 pub data PlayerEntry { player: ListedPlayer, standing: Standing }
 
@@ -23,19 +28,20 @@ export query list(staff: Staff, db: State) -> List<PlayerEntry> {
 
 fn listed(db: State, staff: Staff, id: Str) -> ListedPlayer {
   player = access.any_player(db, staff, id)
+  address = access.email_for_organizer(db, staff, id)
   details = PlayerDetails {
     name: player.name,
     old_number: player.old_number,
-    email: access.email_for_organizer(db, staff, id),
+    email: if address is some(text) { Email.read(text) } else { none },
   }
 
-  ListedPlayer { id, details, has_account: player.account_id is not none }
+  ListedPlayer { id, details, address, has_account: player.account_id is not none }
 }
 
 export mutation add(_: Staff, edit db: State, edit tx: Tx, details: PlayerDetails) -> Text {
   id = tx.new_id()
   db.players.insert(id, Player { name: details.name, old_number: details.old_number })
-  set_email(edit db, id, details.email)
+  set_address(edit db, id, details.address())
   id
 }
 
@@ -52,7 +58,7 @@ export mutation update(
       fail calls.invalid("They sign in with their address, so it can't be changed.", field: "email")
     }
 
-    set_email(edit db, id, details.email)
+    set_address(edit db, id, details.address())
   }
 
   _ = db.players.update(id, player => {
@@ -98,7 +104,7 @@ export mutation link(staff: Staff, edit db: State, seen: Seen<Linking>) {
     fail calls.invalid("Both of them have ordered. Cancel one of the orders first.")
   }
 
-  email = access.email_for_organizer(db, staff, joined_id)
+  address = access.email_for_organizer(db, staff, joined_id)
   old_number = if unlinked.details.old_number is none {
     joined.old_number
   } else {
@@ -119,12 +125,12 @@ export mutation link(staff: Staff, edit db: State, seen: Seen<Linking>) {
     account_id: joined.account_id,
   })
 
-  set_email(edit db, kept, email)
+  set_address(edit db, kept, address)
 }
 
-fn set_email(edit db: State, id: Str, email: Email?) {
+fn set_address(edit db: State, id: Str, new_address: Text?) {
   db.emails.remove(id)
-  address: Text = "{email else return}"
+  address = new_address else return
   if db.player_with_email(address) is some(other_id) and db.players.get(other_id) is some(other) {
     fail calls.invalid("{other.name} is already listed with that address.", field: "email")
   }

@@ -71,6 +71,6 @@ view ConfirmLink(linking: Linking, on.close) {
 }
 
 fn label_for(player: ListedPlayer) -> Text {
-  address = player.details.email else return player.details.name
+  address = player.address else return player.details.name
   "{player.details.name} ({address})"
 }

@@ -29,7 +29,7 @@ fn PlayerRow.new(entry: PlayerEntry) -> PlayerRow {
   PlayerRow {
     id: entry.player.id,
     name: details.name,
-    email: if details.email is some(address) { "{address}" } else { "" },
+    email: entry.player.address else "",
     team: standing.team,
     status: standing.status,
     number: standing.number,
@@ -89,7 +89,7 @@ view PlayersScreen() at "/players" in Shell {
 }
 
 fn contact(player: ListedPlayer) -> Text {
-  address = player.details.email else return "No account"
+  address = player.address else return "No account"
   if player.has_account { "{address}" } else { "{address} (hasn't joined)" }
 }
 
