@@ -270,3 +270,19 @@ test "whatever address an account has, its player has it too, even after a link"
     expect organizer.post_call(Server.players.list()).contains("{name}@example.com")
   })
 }
+
+test "an edit isn't lost when someone's joining pushes that player off the page" with test_tabs {
+  play(() => {
+    organizer = signed_in("admin")
+    for number in 10..34 { _ = add_player(organizer, "Player {number}") }
+    tab = organizer.open_tab("/players")
+    tab.click("Actions for Player 33")
+    tab.click("Edit player")
+    tab.type("Last season's number", "14")
+    _ = joined("ana")
+    expect becomes_true(15s, () => not tab.texts(css(".who a")).has("Player 33"))
+    expect tab.is_visible("Last season's number")
+    tab.click("Save")
+    expect player_named(organizer, "Player 33").details.old_number == 14
+  })
+}
