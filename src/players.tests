@@ -5,7 +5,7 @@ import ./helpers { cancel_order, new_league, numbers_of }
 import ./main { play }
 import ./ordering { fill_in }
 import ./people { invited }
-import ./orders
+import ./orders { PlacedOrder }
 import ./progress
 
 with scenarios
@@ -284,5 +284,32 @@ test "an edit isn't lost when someone's joining pushes that player off the page"
     expect tab.is_visible("Last season's number")
     tab.click("Save")
     expect player_named(organizer, "Player 33").details.old_number == 14
+  })
+}
+
+test "each of a player's dialogs keeps its typing, however their row leaves the table"
+    with test_tabs {
+  (action, field) = each(("Edit player", "Full name"), ("Link to an account", "Their account"))
+  is_searching = each(false, true)
+  play(() => {
+    league = new_league()
+    organizer = league.organizer
+    for number in 10..33 { _ = add_player(organizer, "Player {number}") }
+    (zed, order) = (add_player(organizer, "Zed"), league.order("Zed", [1, 2, 3]))
+    organizer.send(Server.orders.place(zed, order))
+    tab = organizer.open_tab("/players")
+    if is_searching { tab.type(css("input[type=search]"), "Tigers") }
+    wait(1s)
+    tab.click("Actions for Zed")
+    tab.click(action)
+    tab.type(field, "Adm")
+    if is_searching {
+      organizer.send(Server.orders.cancel(Seen.of(PlacedOrder { player_id: zed, details: order })))
+    } else {
+      _ = joined("ana")
+    }
+
+    expect becomes_true(15s, () => not tab.texts(css(".who a")).has("Zed"))
+    expect tab.is_visible(field) and tab.value(field) == "Adm"
   })
 }
