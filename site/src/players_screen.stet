@@ -57,6 +57,10 @@ view PlayersScreen() at "/players" in Shell {
   live joined = @entries.map(entry => entry.player).filter(player => player.has_account)
   var is_adding = false
 
+  // A row's dialogs are drawn here, since someone else's change can take the row off the page.
+  var editing_id: Text? = none
+  var linking_id: Text? = none
+
   <title>"Players"</title>
   <header>
     <hgroup>
@@ -73,19 +77,34 @@ view PlayersScreen() at "/players" in Shell {
   </header>
   <DataTable table={@table} label="Players">
     view cell(row, field) {
-      player = @entries.first_where(it => it.player.id == row.id)?.player else return
+      player = player_with_id(@entries, row.id) else return
       match field {
         "name" => <div class="who">
           <a href="/players/{row.id}">{row.name}</a><small class="muted">{contact(player)}</small>
         </div>
         "status" => <StatusBadge status={row.status}/>
         "number" => if row.number is some(number) { <b class="digits">"{number}"</b> }
-        "actions" => <PlayerMenu player={player} status={row.status} joined={@joined}/>
+        "actions" => <PlayerMenu
+          player={player}
+          status={row.status}
+          on.edit_player={@editing_id = row.id}
+          on.link={@linking_id = row.id}
+        />
         else => "{@table.cell_text(row, field)}"
       }
     }
   </DataTable>
   if @is_adding { <NewPlayer on.close={@is_adding = false}/> }
+  if player_with_id(@entries, @editing_id) is some(player) {
+    <PlayerEditor player={player} on.close={@editing_id = none}/>
+  }
+  if player_with_id(@entries, @linking_id) is some(player) {
+    <LinkDialog player={player} joined={@joined} on.close={@linking_id = none}/>
+  }
+}
+
+fn player_with_id(entries: [PlayerEntry], id: Text?) -> ListedPlayer? {
+  entries.first_where(entry => entry.player.id == id)?.player
 }
 
 fn contact(player: ListedPlayer) -> Text {
@@ -93,11 +112,9 @@ fn contact(player: ListedPlayer) -> Text {
   if player.has_account { "{address}" } else { "{address} (hasn't joined)" }
 }
 
-view PlayerMenu(player: ListedPlayer, status: Status, joined: List<ListedPlayer>) {
+view PlayerMenu(player: ListedPlayer, status: Status, on.edit_player, on.link) {
   live name = player.details.name
   live decision = calls.deciding_on(player)
-  var is_editing = false
-  var is_linking = false
 
   fn remove() {
     if await dialog.confirm("Remove {@name}?", accept: "Remove", is_destructive: true) {
@@ -107,23 +124,17 @@ view PlayerMenu(player: ListedPlayer, status: Status, joined: List<ListedPlayer>
 
   <menus.Menu class="ghost icon" aria-label="Actions for {@name}">
     view label() { <Icon name={icons.ellipsis}/> }
-    <menus.MenuItem on.click={@is_editing = true}>"Edit player"</menus.MenuItem>
+    <menus.MenuItem on.click={on.edit_player()}>"Edit player"</menus.MenuItem>
     if status is not :printed {
       <menus.MenuLink href="/players/{player.id}/order">
         if status is :not_ordered { "Order for them" } else { "Change their order" }
       </menus.MenuLink>
     }
     if not player.has_account {
-      <menus.MenuItem on.click={@is_linking = true}>"Link to an account"</menus.MenuItem>
+      <menus.MenuItem on.click={on.link()}>"Link to an account"</menus.MenuItem>
     }
     if not player.has_account and status is :not_ordered {
       <menus.MenuItem on.click={await remove()}>"Remove player"</menus.MenuItem>
     }
   </menus.Menu>
-  if @is_editing {
-    <PlayerEditor player={player} on.close={@is_editing = false}/>
-  }
-  if @is_linking {
-    <LinkDialog player={player} joined={joined} on.close={@is_linking = false}/>
-  }
 }
