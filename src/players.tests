@@ -180,6 +180,25 @@ test "a returning player who joined by themselves gets their number once they're
   })
 }
 
+test "the dialog closes once a link is made, whichever of the two entries stays" with test_tabs {
+  play(() => {
+    league = new_league()
+    (listed_id, _) = (add_player(league.organizer, "Jun Reyes"), joined("jun"))
+    if each(true, false) {
+      league.organizer.send(Server.orders.place(listed_id, league.order("Reyes", [1, 2, 3])))
+    }
+
+    tab = league.organizer.open_tab("/players")
+    tab.click("Actions for Jun Reyes")
+    tab.click("Link to an account")
+    tab.type("Their account", "jun")
+    tab.click(role(:option, "jun (jun@example.com)"))
+    tab.click("Next")
+    tab.click("Link")
+    expect tab.texts(css(".who a")) == ["Admin", "Jun Reyes"] and tab.count(css("dialog")) == 0
+  })
+}
+
 test "a link isn't made if another organizer has just linked that account" with test_tabs {
   play(() => {
     organizer = signed_in("admin")
