@@ -153,6 +153,20 @@ test "the printer gets a batch as a message or a spreadsheet" {
   })
 }
 
+test "the organizer is warned if the spreadsheet adds a mark to a name" {
+  play(() => {
+    league = new_league()
+    _ = (league.sign_up("ana", [1, 2, 3]), league.send_batch())
+    place_order(joined("jun"), league.order("-Jun-", [4, 5, 6]))
+    _ = league.send_batch()
+    tab = league.organizer.open_tab("/printing/2")
+    tab.click("Spreadsheet")
+    expect csv.decode<SpreadsheetRow>(tab.downloads()[0].text(), ',')[0].name == "'-JUN-"
+    expect tab.texts(css(".marked b")) == ["-JUN-"]
+    expect league.organizer.open_tab("/printing/1").count(css(".marked")) == 0
+  })
+}
+
 test "a sheet leaves out no jersey, however large its team" {
   play(() => {
     league = new_league()
