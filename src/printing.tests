@@ -2,6 +2,7 @@
 import csv
 import test_tabs { css }
 import server/scenarios { becomes_true }
+import ../share/kit { PrintedName }
 import ./account { joined }
 import ./batches
 import ./helpers { League, change_order, new_league, place_order }
@@ -164,6 +165,26 @@ test "the organizer is warned if the spreadsheet adds a mark to a name" {
     expect csv.decode<SpreadsheetRow>(tab.downloads()[0].text(), ',')[0].name == "'-JUN-"
     expect tab.texts(css(".marked b")) == ["-JUN-"]
     expect league.organizer.open_tab("/printing/1").count(css(".marked")) == 0
+  })
+}
+
+test "each name is in the spreadsheet just as it's to be printed, or else in the warning" {
+  pieces: List<Text> = ["", "A", "TRUE", "E5", "0", "7", "-", ",-", "'", "."]
+  names = pieces.flat_map(start => pieces.filter_map(end => PrintedName.of("{start}{end}")))
+  play(() => {
+    league = new_league()
+    for number, name in names {
+      order = league.order(name, [number, 98, 99])
+      league.organizer.send(Server.orders.place(add_player(league.organizer, "Cruz"), order))
+    }
+
+    _ = league.send_batch()
+    tab = league.organizer.open_tab("/printing/1")
+    tab.click("Spreadsheet")
+    rows = csv.decode<SpreadsheetRow>(tab.downloads()[0].text(), ',')
+    expect rows.size == names.size
+    changed = rows.filter(row => row.name != names[row.number])
+    expect tab.texts(css(".marked b")) == changed.map(row => Text(names[row.number]))
   })
 }
 
