@@ -35,6 +35,7 @@ SPEC.md is silent on these. Each says what the app does today.
 - Any player can order for any team. An organizer can change or cancel an order that doesn't belong.
 - A batch has every jersey that's ready on the teams that the organizer ticks. It can't be undone, and the app doesn't contact the printer itself.
 - A name is printed in capitals. As printed, it has up to 16 letters, digits, spaces and the marks . , - and '. Invisible letters are refused.
+- The spreadsheet adds a ' to a name that could be taken for a number or a formula, such as 007 or -JUN-. The batch's screen warns of each, and the message and the printout have them exactly.
 - Editing a team or a style, price included, changes the orders that are waiting, but not the jerseys that have been sent. The app shows prices, and doesn't take or track payments.
 - Two teams can't share a name, and nor can two styles. Capitals, extra spaces and invisible characters make no difference. A team or a player with an order or a jersey can't be removed, and nor can a style that a waiting order uses.
 - An account is one player. Whoever joins with a listed player's email address becomes that player, and a matching name isn't enough. For a child, a second jersey or someone with no email, an organizer lists another player and orders for them.

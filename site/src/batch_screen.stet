@@ -11,6 +11,7 @@ import ./team_sheet { TeamSheet, Totals, by_team }
 
 view BatchScreen(number: Int) at "/printing/{number}" in Shell {
   live sheet = await Server.batches.sheet(number)
+  live marked = sheet_files.marked_names(@sheet)
 
   fn copy_message() {
     if await Clipboard.write(sheet_files.as_message(@sheet)) {
@@ -41,6 +42,18 @@ view BatchScreen(number: Int) at "/printing/{number}" in Shell {
       <button on.click={Window.print()}><Icon name={icons.printer}/>"Print"</button>
     </div>
   </header>
+  if not @marked.is_empty() {
+    <div class="alert warning marked screen-only">
+      <div>
+        <p>
+          "The spreadsheet adds a ' to these names, which mustn't be printed. Tell your printer, or give them the message or a printout instead."
+        </p>
+        <ul>
+          for i, name in @marked key i { <li><b>{name}</b></li> }
+        </ul>
+      </div>
+    </div>
+  }
   <Totals lines={@sheet.lines}/>
   <PickupForm batch={@sheet.batch}/>
   for group in by_team(@sheet.lines) key group.team.id { <TeamSheet group={group}/> }

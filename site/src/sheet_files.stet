@@ -25,6 +25,18 @@ pub fn as_csv(sheet: BatchSheet) -> Text {
   "\u{feff}{writer.take_text()}"
 }
 
+// The names to which `as_csv` adds a ', so that a spreadsheet won't take them for a number or a
+// formula. Excel shows that mark, and the printer can't tell it from one that's part of a name.
+pub fn marked_names(sheet: BatchSheet) -> List<Text> {
+  sheet.lines.map(line => copy line.lettering).filter(name => {
+    var writer = csv.Writer.for_people(',', [:words])
+    writer.write_row([name])
+    count_marks(writer.take_text()) > count_marks(name)
+  })
+}
+
+fn count_marks(text: Str) -> Int { text.bytes.count(byte => byte == '\'') }
+
 pub fn as_message(sheet: BatchSheet) -> Text {
   var message = "Batch {sheet.batch.number}: {jersey_count(sheet.lines.size)}\n"
   for group in by_team(sheet.lines) {
