@@ -27,13 +27,13 @@ For every change that the server can make (src/rules.stet):
 - An order keeps its place in its team's line, or goes to the back. No two orders get the same place, so there's never a tie for who is served first.
 - A name that's put on an order passes the check that it fits on a jersey. That this means at most 16 capitals, none of them invisible, is only tested.
 - An order's player, team and style exist, and aren't removed while it's waiting. Nor are a jersey's player, team and batch.
-- Only its player or an organizer can touch an order. Only an organizer can change teams, styles and last season's numbers, or send a batch.
+- Only its player or an organizer can touch an order, and a player ranks below an organizer. Only an organizer can change teams, styles and last season's numbers, or send a batch.
 
 For particular calls (src/orders.stet, src/batches.stet, src/rosters.stet and src/privacy.stet):
 - Placing, changing or canceling an order is accepted exactly when it's allowed. It saves what was asked for, and touches nobody else's order.
 - A batch is sent exactly when the list that comes with the request is up to date, and has a jersey on a chosen team. It prints that list's jerseys for those teams, and no others. The list includes the warnings about held and returning players. That those name the right people, and that the page sends the list which it showed, is only tested.
 - The server's sheet for a batch has each of its jerseys once, as it was saved, and no others.
-- What the server sends for the board of numbers never names anyone beside a number that they don't have.
+- What the server sends for the board of numbers has every number that's printed or that a teammate has, and never names anyone beside a number that they don't have.
 - No reply to a player's queries, nor any refusal, depends on the addresses in the list of players. That covers the queries that src/privacy.stet lists, which today is all that read the tables, but not mutations or mail.
 
 The proofs take Stet's store and sign-in on trust, and say nothing of a call that panics, which saves nothing. Those about changes don't cover rows that an older release saved. A new release checks those before it starts, for a shared place, a player with both an order and a jersey, an order whose player, team or style is missing, or a jersey whose batch is.

@@ -11,6 +11,10 @@ pub table Role.rank(self) -> Int {
   :admin     => 5
 }
 
+// The rules and their claims all go by these ranks. Whoever joins starts at 0, and mustn't pass for
+// an organizer.
+claim 0 == Role.player.rank() < Role.organizer.rank() < Role.admin.rank()
+
 pub fn with_rank(rank: Int) -> Role {
   Role.all.filter(role => role.rank() <= rank).max_by(role => role.rank()) else :player
 }

@@ -71,6 +71,17 @@ pub fn outlook_of(db: State, team_id: Str, player_id: Str, old_number: Number?) 
   // Nobody is named beside a number that they don't have.
   claim every holder in result.holders { has_number(db, team_id, holder) }
 
+  // No number is shown as free if it's printed, or if a teammate has it.
+  claim every number: Number {
+    if db.jerseys.row((team_id, number)) is not none { is_shown(result.holders, number) }
+  }
+
+  claim every entry in lineup.of_team(db, team_id) {
+    if entry.player_id != player_id and entry.number is some(number) {
+      is_shown(result.holders, number)
+    }
+  }
+
   line = lineup.of_team(db, team_id)
   position = line.find_where(entry => entry.player_id == player_id) else line.size
   var holders = printed_holders(db, team_id)
@@ -100,11 +111,20 @@ pub fn outlook_of(db: State, team_id: Str, player_id: Str, old_number: Number?) 
 }
 
 fn printed_holders(db: State, team_id: Str) -> List<Holder> {
-  db.jerseys.all().under(team_id).map(row => Holder {
-    number: row.key().1,
-    name: db.name_of_player(row.value().player_id),
+  claim every holder in result { has_number(db, team_id, holder) }
+  claim every number: Number {
+    if db.jerseys.row((team_id, number)) is not none { is_shown(result, number) }
+  }
+
+  db.jerseys.all().under(team_id).to_list().map(((key, jersey)) => Holder {
+    number: key.1,
+    name: db.name_of_player(jersey.player_id),
     hold: :printed,
   })
+}
+
+spec fn is_shown(holders: [Holder], number: Number) -> Bool {
+  any holder in holders { holder.number == number }
 }
 
 spec fn has_number(db: State, team_id: Str, holder: Holder) -> Bool {
