@@ -1,13 +1,16 @@
 # Notes
 
 ## Open questions
-SPEC.md is silent on these. Each says what the app does today.
+SPEC.md doesn't settle these. Each says what the app does today. The first five can hurt a player, so please decide them before the app goes online.
 
-- **Does choosing again keep your place in line?** Yes, since numbers go "in order of signup". So until a batch is sent, a player's new wishes can take a number from a teammate who signed up later. Moving to another team, or canceling and ordering again, goes to the back of the line.
+- **Does choosing again keep your place in line?** Yes, since numbers go "in order of signup". Moving to another team, or canceling and ordering again, goes to the back of the line. So until a batch is sent, an early signup can take a later teammate's number, and even get them held. By changing back and forth, they can also learn that teammate's next wish, have them emailed every two minutes, or keep their email from being sent. The alternative is that new wishes go to the back of the line, which would cost a held player their place.
+- **Does a held player have to choose again if one of their wishes comes free?** No. They get it, and can be printed with it, although SPEC.md and their screen say that they're held "until they choose again". So someone who took being held for dropping out can still get a jersey. The alternative is to hold them until they act.
+- **May a stranger join?** Yes. Anyone with an email address can see every team's names, including children's, and take a number on any team. Disabling them leaves their order in the next batch, until an organizer cancels it. The alternative is invitations only, which is one line in share/joining.stet.
+- **Should a change on a team that isn't ticked stop a batch?** It does. The organizer has to look and send again after any change on the printing screen, so a player who keeps editing can hold up every team until they're disabled. The alternative is to compare only the ticked teams.
+- **Is an old number saved for a returning player who hasn't ordered?** No, so a batch can print it for a teammate. The organizer is shown who they are before sending one. The alternative is to record each returning player's team, and keep their number until a deadline.
 - **May the order form use a teammate's wishes to forecast a number?** No. So it makes no forecast for a player who is giving up their old number for one that's taken, since that depends on who would move. They see their number once they save, and can change back.
 - **Does an old number follow a player to a new team?** Yes. If two teammates wore the same number and both rank it first, whoever signed up first keeps it, and the other is served with everyone else.
-- **Is an old number saved for a returning player who hasn't ordered?** No. The organizer is shown who they are before sending a batch.
-- **Does a held player have to choose again if one of their wishes comes free?** No. They get it, and are no longer held.
+- **Can a latecomer order when only one or two of a team's numbers are left?** No, since they have to rank three that aren't printed. That takes a team of 98.
 - **Is 00 a number of its own?** No. Numbers run from 0 to 99.
 
 ## Rules that always hold
@@ -39,7 +42,7 @@ SPEC.md is silent on these. Each says what the app does today.
 - Editing a team or a style, price included, changes the orders that are waiting, but not the jerseys that have been sent. The app shows prices, and doesn't take or track payments.
 - Two teams can't share a name, and nor can two styles. Capitals, extra spaces and invisible characters make no difference. A team or a player with an order or a jersey can't be removed, and nor can a style that a waiting order uses.
 - An account is one player. Whoever joins with a listed player's email address becomes that player, and a matching name isn't enough. For a child, a second jersey or someone with no email, an organizer lists another player and orders for them.
-- An organizer can link a listed player to an account, unless both have ordered. The listed name and old number are kept.
+- An organizer can link a listed player to an account, unless both have ordered. The listed name and old number are kept, and the organizer is first shown what the account will lose.
 - Disabling an account doesn't cancel its order.
 - Only players with an account get emails. One is sent two minutes after the last change to their number, their team or their pickup note, unless they made that change themselves. That includes an order that's canceled for them, or that a link gives them.
 - The data is for one season. A new season starts from an empty data folder.
