@@ -1,17 +1,7 @@
 # Notes
 
 ## Open questions
-SPEC.md doesn't settle these. Each says what the app does today. The first five can hurt a player, so please decide them before the app goes online.
-
-- **Does choosing again keep your place in line?** Yes, since numbers go "in order of signup". Moving to another team, or canceling and ordering again, goes to the back of the line. So until a batch is sent, an early signup can take a later teammate's number, and even get them held. By changing back and forth, they can also learn that teammate's next wish, have them emailed every two minutes, or keep their email from being sent. The alternative is that new wishes go to the back of the line, which would cost a held player their place.
-- **Does a held player have to choose again if one of their wishes comes free?** No. They get it, and can be printed with it, although SPEC.md and their screen say that they're held "until they choose again". So someone who took being held for dropping out can still get a jersey. The alternative is to hold them until they act.
-- **May a stranger join?** Yes. Anyone with an email address can see every team's names, including children's, and take a number on any team. Disabling them leaves their order in the next batch, until an organizer cancels it. The alternative is invitations only, which is one line in share/joining.stet.
-- **Should a change on a team that isn't ticked stop a batch?** It does. The organizer has to look and send again after any change on the printing screen, so a player who keeps editing can hold up every team until they're disabled. The alternative is to compare only the ticked teams.
-- **Is an old number saved for a returning player who hasn't ordered?** No, so a batch can print it for a teammate. The organizer is shown who they are before sending one. The alternative is to record each returning player's team, and keep their number until a deadline.
-- **May the order form use a teammate's wishes to forecast a number?** No. So it makes no forecast for a player who is giving up their old number for one that's taken, since that depends on who would move. They see their number once they save, and can change back.
-- **Does an old number follow a player to a new team?** Yes. If two teammates wore the same number and both rank it first, whoever signed up first keeps it, and the other is served with everyone else.
-- **Can a latecomer order when only one or two of a team's numbers are left?** No, since they have to rank three that aren't printed. That takes a team of 98.
-- **Is 00 a number of its own?** No. Numbers run from 0 to 99.
+There are none.
 
 ## Rules that always hold
 ### Numbers
@@ -25,6 +15,7 @@ SPEC.md doesn't settle these. Each says what the app does today. The first five 
 8. A batch has just the jerseys that the organizer was looking at when they sent it, and they had been shown who is held and which returning players haven't ordered. It has all of a team's ready orders, or none of them.
 9. A jersey is printed with the team, style, size and name that were ordered, and the number that the order was given.
 10. Once a batch is sent, no jersey is added to it, and only its pickup note can change.
+11. The order form's forecast is what saving would give at that moment. It never uses a teammate's wishes, and so gives none away.
 
 ### Who may see and do what
 - **A visitor** can only sign in, join or reset a password.
@@ -34,8 +25,11 @@ SPEC.md doesn't settle these. Each says what the app does today. The first five 
 
 ## Other rules
 - A number is provisional until it's sent to print. A player sees it at once, and it can change whenever a teammate's order or old number does.
-- A player can wish for a number that a teammate has for now, but not for a printed one. A held player can still correct the rest of their order.
-- Any player can order for any team. An organizer can change or cancel an order that doesn't belong.
+- Choosing again keeps your place in line, so an early signup can take a later teammate's number until it's printed. Moving to another team, or canceling and ordering again, goes to the back.
+- An old number follows its player to any team. It isn't saved for them until they order, so a batch can print it for a teammate.
+- Numbers run from 0 to 99, with no 00. Everyone ranks three that aren't printed, so nobody can order for a team that has 98 printed.
+- A player can wish for a number that a teammate has for now. A held player can still correct the rest of their order.
+- Anyone with an email address may join, and any player can order for any team. An organizer can change or cancel an order that doesn't belong.
 - A batch has every jersey that's ready on the teams that the organizer ticks. It can't be undone, and the app doesn't contact the printer itself.
 - A name is printed in capitals. As printed, it has up to 16 letters, digits, spaces and the marks . , - and '. Invisible letters are refused.
 - The spreadsheet adds a ' to a name that could be taken for a number or a formula, such as 007 or -JUN-. The batch's screen warns of each, and the message and the printout have them exactly.
