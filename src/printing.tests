@@ -1,7 +1,7 @@
 // Scenes of the organizer's screens for batches.
 import csv
 import test_tabs { css }
-import server/scenarios { becomes_true }
+import server/scenarios { TestClient, becomes_true, wait }
 import ../share/kit { PrintedName }
 import ./account { joined }
 import ./batches
@@ -101,6 +101,57 @@ test "a batch isn't sent if there's a new warning while the organizer is confirm
     tab.click("Send to print")
     tab.click("Send")
     expect tab.address() == "/printing/1"
+  })
+}
+
+// Ana is waiting on the Tigers and Ben on the Eagles, and Rey has an old number and no order.
+fn two_teams() -> (League, TestClient, TestClient) {
+  (league, ben) = (new_league(), joined("ben"))
+  ana = league.sign_up("ana", [7, 8, 9])
+  place_order(ben, OrderDetails { ..league.order("ben", [7, 8, 9]), team_id: league.eagles })
+  _ = add_player(league.organizer, "Rey", 23, "rey@example.com")
+  (league, ana, ben)
+}
+
+// Has three more players order for a team, of whom the last is held.
+fn crowd(league: League, team_id: Text) {
+  for name in ["Cris", "Dino", "Eli"] {
+    order = OrderDetails { ..league.order("Cruz", [7, 8, 9]), team_id }
+    league.organizer.send(Server.orders.place(add_player(league.organizer, name), order))
+  }
+}
+
+test "a batch is sent whatever happens on a team that isn't ticked" {
+  has_page_heard = each(true, false)
+  play(() => {
+    (league, _, ben) = two_teams()
+    tab = league.organizer.open_tab("/printing")
+    tab.click("Include Eagles")
+    tab.click("Send to print")
+    if not has_page_heard { tab.set_network(:offline) }
+    change_order(ben, order => { order.size = :large })
+    crowd(league, league.eagles)
+    rey = joined("rey")
+    place_order(rey, OrderDetails { ..league.order("Rey", [23, 1, 2]), team_id: league.eagles })
+    wait(15s)
+    expect tab.count(css(".held")) == if has_page_heard { 1 } else { 0 }
+
+    tab.set_network(:ok)
+    tab.click("Send")
+    expect tab.address() == "/printing/1" and tab.texts(css(".named b")) == ["ANA"]
+  })
+}
+
+test "a team that first orders while the organizer is confirming isn't printed" {
+  play(() => {
+    league = new_league()
+    _ = league.sign_up("ana", [7, 8, 9])
+    tab = league.organizer.open_tab("/printing")
+    tab.click("Send to print")
+    crowd(league, league.eagles)
+    expect becomes_true(15s, () => tab.count(css(".team-sheet")) == 2)
+    tab.click("Send")
+    expect tab.address() == "/printing/1" and tab.texts(css(".named b")) == ["ANA"]
   })
 }
 
