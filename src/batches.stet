@@ -21,7 +21,7 @@ pub data Line {
   number: Number,
 }
 
-pub data HeldPlayer { key id: Text, name: Text, team: Text, wishes: Wishes }
+pub data HeldPlayer { key id: Text, name: Text, team_id: Text, team: Text, wishes: Wishes }
 
 // A returning player who hasn't ordered, and whose old number could go to someone else.
 pub data AbsentPlayer { key id: Text, name: Text, old_number: Number }
@@ -73,9 +73,10 @@ export mutation send(
   seen: Seen<NextBatch>,
   team_ids: List<Text>,
 ) -> Int {
-  // It's only refused if the organizer saw something else, or chose nothing that's ready.
+  // It's only refused if the organizer missed something that they had to know, or chose nothing
+  // that's ready.
   claim if next_batch(old db) returns current {
-    succeeds == (seen.value == current and current.lines.any(line => team_ids.has(line.team.id)))
+    succeeds == (knew_enough(seen.value, current, team_ids) and current.lines.any(line => team_ids.has(line.team.id)))
   }
 
   // The batch has each line that the organizer saw on those teams, just as they saw it, and no
@@ -87,10 +88,19 @@ export mutation send(
   // Batches are numbered in the order that they're sent.
   claim if succeeds { result == (old db).batches.size() + 1 }
 
-  // What they saw is what the players ordered.
+  // What they saw on those teams is what the players ordered.
   claim if succeeds {
-    every line in seen.value.lines { is_ready(old db, line) }
+    every line in seen.value.lines {
+      if team_ids.has(line.team.id) { is_ready(old db, line) }
+    }
   }
+
+  // They were shown everyone who is held on those teams, and each returning player with no order.
+  claim if succeeds {
+    every team_id in team_ids { has_all_held(old db, team_id, seen.value.held) }
+  }
+
+  claim if succeeds { has_all_absent(old db, seen.value.absent) }
 
   // On each team that it prints for, only the held orders are left out.
   claim if succeeds {
@@ -214,6 +224,7 @@ fn held_players(db: State) -> List<HeldPlayer> {
     held.map(entry => HeldPlayer {
       id: entry.player_id,
       name: entry.name,
+      team_id: team.id,
       team: team.details.name,
       wishes: entry.order.wishes,
     })
@@ -277,6 +288,31 @@ pub fn sent_line(db: State, key: (Text, Number), jersey: Jersey) -> Line {
 spec fn has_ordered_styles(db: State) -> Bool {
   every id: Text {
     if db.orders.row(id) is some(order) { db.styles.row(order.style_id) is not none }
+  }
+}
+
+// The chosen teams' jerseys and held players are as they were seen, and nobody is newly absent.
+spec fn knew_enough(seen: NextBatch, current: NextBatch, team_ids: [Text]) -> Bool {
+  seen.lines.filter(line => team_ids.has(line.team.id))
+    == current.lines.filter(line => team_ids.has(line.team.id))
+    and seen.held.filter(player => team_ids.has(player.team_id))
+      == current.held.filter(player => team_ids.has(player.team_id))
+    and every player in current.absent { seen.absent.has(player) }
+}
+
+spec fn has_all_held(db: State, team_id: Str, held: [HeldPlayer]) -> Bool {
+  db.teams.row(team_id) is none or every entry in lineup.of_team(db, team_id) {
+    if entry.number is none {
+      any player in held { player.id == entry.player_id and player.team_id == team_id }
+    }
+  }
+}
+
+spec fn has_all_absent(db: State, absent: [AbsentPlayer]) -> Bool {
+  every id: Text {
+    if db.players.row(id)?.old_number is some(worn) and not db.has_ordered(id) {
+      any player in absent { player.id == id and player.old_number == worn }
+    }
   }
 }
 

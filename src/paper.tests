@@ -95,6 +95,22 @@ pub fn Paper.ready_rows(self, side: Side) -> List<Row> {
   })
 }
 
+fn Paper.held_on(self, side: Side) -> List<(Text, Text, Wishes)> {
+  held = @settled(side).filter(entry => entry.1 is none)
+  held.map(((slip, _)) => (copy slip.player, copy @team_names[Int(side)], copy slip.wishes))
+}
+
+pub fn Paper.absent(self) -> List<Person> {
+  @people.filter(person => person.old_number is not none and not @has_ordered(person.name))
+}
+
+// Whether an organizer who last looked at `earlier` knows enough to send these sides.
+pub fn Paper.is_known_from(self, earlier: Paper, sides: [Side]) -> Bool {
+  sides.all(side => @ready_rows(side) == earlier.ready_rows(side))
+    and sides.all(side => @held_on(side) == earlier.held_on(side))
+    and @absent().all(person => earlier.absent().has(person))
+}
+
 // Each of these four returns false if it has to be refused.
 
 pub fn Paper.order(edit self, slip: Slip) -> Bool {

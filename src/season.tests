@@ -48,11 +48,19 @@ type Step =
   | record(Who, Popular?, Caller)
   | link(listed: Who, joined: Who, Caller)
   | send(Ticked, Caller)
+  | send_late(Ticked)
   | rename(Side)
   | reprice(Design)
   | restart
 
 type Ticked = both | only(Side)
+
+fn Ticked.sides(self) -> List<Side> {
+  if self is :only(side) { [side] } else { [:tigers, :eagles] }
+}
+
+// The printing screen at some moment, and the paper as it was then.
+data Look { screen: NextBatch, paper: Paper }
 
 // The ids are in the order of Side and of Design.
 data Season {
@@ -104,7 +112,7 @@ fn Season.actor(self, step: Step) -> Text {
       | :link(who, _, caller) => account_of(caller, @person(who))
     :move(who) => account_of(:owner, @person(who))
     :send(_, caller) => sender_of(caller)
-    :rename(_) | :reprice(_) | :restart => "admin"
+    :send_late(_) | :rename(_) | :reprice(_) | :restart => "admin"
   }
 }
 
@@ -132,7 +140,8 @@ fn slip_for(person: Person, choice: Choice) -> Slip {
 
 // ## The steps
 
-fn Season.take_step(edit self, step: Step) {
+// `earlier` is from before the last step.
+fn Season.take_step(edit self, step: Step, earlier: Look) {
   match step {
     :order(who, choice, caller) => @order(@person(who), slip_for(@person(who), choice), caller)
     :move(who) => if @paper.slip_of(@person(who).name) is some(slip) {
@@ -142,8 +151,8 @@ fn Season.take_step(edit self, step: Step) {
     :cancel(who, caller) => @cancel(@person(who), caller)
     :record(who, worn, caller) => @record(@person(who), worn, caller)
     :link(one, other, caller) => @link(@person(one), @person(other), caller)
-    :send(:both, caller) => @send(Side.all, caller)
-    :send(:only(side), caller) => @send([side], caller)
+    :send(ticked, caller) => @send(ticked.sides(), caller, @look())
+    :send_late(ticked) => @send(ticked.sides(), :admin, earlier)
     :rename(side) => @rename(side)
     :reprice(design) => @reprice(design)
     :restart => {
@@ -192,14 +201,23 @@ fn Season.link(edit self, one: Person, other: Person, caller: Caller) {
   expect status == if is_organizer(account) { status_of(@paper.link(one, other)) } else { 403 }
 }
 
-fn Season.send(edit self, sides: [Side], caller: Caller) {
+fn Season.look(self) -> Look {
+  Look { screen: @client("admin").send(Server.batches.next()), paper: @paper }
+}
+
+fn Season.send(edit self, sides: [Side], caller: Caller, look: Look) {
   account = sender_of(caller)
   sender = @paper.people.first_where(person => person.account == account)?.name else "Admin"
-  seen = Seen.of(@client("admin").send(Server.batches.next()))
   ticked = sides.map(side => copy @team_ids[Int(side)])
-  status = @client(account).post_call(Server.batches.send(seen, ticked)).status()
-  expect status
-    == if is_organizer(account) { status_of(@paper.send(sides, Text(sender))) } else { 403 }
+  sending = Server.batches.send(Seen.of(look.screen), ticked)
+  if not is_organizer(account) {
+    expect @client(account).post_call(sending).status() == 403
+  } else if @paper.is_known_from(look.paper, sides) {
+    expect @client(account).post_call(sending).status()
+      == status_of(@paper.send(sides, Text(sender)))
+  } else {
+    expect @client(account).send(sending) fails e and e.code == "changed_elsewhere"
+  }
 }
 
 fn Season.rename(edit self, side: Side) {
@@ -249,6 +267,8 @@ fn Season.check_sheets(self) {
   held = Side.all.flat_map(side => paper.settled(side)).filter(entry => entry.1 is none)
   expect next.held.map(player => copy player.name).sorted()
     == held.map(entry => copy entry.0.player).sorted()
+  expect next.absent.map(player => "{player.name} {player.old_number}").sorted()
+    == paper.absent().map(person => "{person.name} {person.old_number else never}").sorted()
 
   sent = admin.send(Server.batches.list()).reversed()
   expect sent.map(batch => copy batch.sent_by) == paper.senders
@@ -292,12 +312,11 @@ fn Season.check_own_screens(self) {
   }
 }
 
-// An organizer who was still looking at `shown` can't send, if any of it is out of date.
-fn Season.check_late_batch(self, shown: NextBatch) {
-  admin = @client("admin")
-  if admin.send(Server.batches.next()) == shown { return }
-  expect admin.send(Server.batches.send(Seen.of(shown), @team_ids)) fails e
-    and e.code == "changed_elsewhere"
+// An organizer who was still at `look` can't send teams for which it's out of date.
+fn Season.check_late_batch(edit self, look: Look) {
+  for ticked in [Ticked.both, :only(:tigers), :only(:eagles)] {
+    if not @paper.is_known_from(look.paper, ticked.sides()) { @send(ticked.sides(), :admin, look) }
+  }
 }
 
 // Nor can they link two players, if either is out of date.
@@ -340,17 +359,18 @@ fn Season.check_mail(self, before: Paper, actor: Str, since: Checkpoint) {
 
 fn play_season(steps: [Step]) -> Paper {
   var season = new_season()
+  var earlier = season.look()
   for step in steps {
-    (before, actor, since) = (copy season.paper, season.actor(step), checkpoint())
-    admin = season.client("admin")
-    (shown_batch, shown_players) = (admin.send(Server.batches.next()), all_players(admin))
-    season.take_step(step)
-    season.check_late_batch(shown_batch)
+    (look, actor, since) = (season.look(), season.actor(step), checkpoint())
+    shown_players = all_players(season.client("admin"))
+    season.take_step(step, earlier)
+    season.check_late_batch(look)
     season.check_late_links(shown_players)
     season.check_sheets()
     season.check_rosters()
     season.check_own_screens()
-    season.check_mail(before, actor, since)
+    season.check_mail(look.paper, actor, since)
+    earlier = look
   }
 
   season.paper
@@ -408,5 +428,36 @@ test "a season with a move, a link and a batch for one team agrees with the pape
         "2 Eagles 0 olga 451",
         "2 Eagles 1 Eli 700",
       ]
+  })
+}
+
+test "a late batch is refused only for what the organizer had to know" {
+  (olga, ana, ben, cris, dino) = (0, 1, 2, 3, 4)
+  eagles = Choice { ..tigers((0, 1, 2), :large), side: :eagles }
+  (meanwhile, is_sent) = each(
+    (Step.order(ben, Choice { ..eagles, size: :small }, :owner), true),
+    (Step.order(dino, eagles, :admin), true),
+    (Step.record(dino, none, :admin), true),
+    (Step.rename(:eagles), true),
+    (Step.send(:only(:eagles), :olga), true),
+    (Step.order(ana, tigers((0, 1, 2), :large), :owner), false),
+    (Step.order(dino, tigers((0, 1, 2), :large), :admin), false),  // He's held.
+    (Step.record(dino, 4, :admin), false),
+    (Step.record(5, 4, :admin), false),
+    (Step.move(ben), false),
+  )
+
+  play(() => {
+    paper = play_season([
+      :order(ana, tigers((0, 1, 2), :small), :owner),
+      :order(olga, tigers((0, 1, 2), :small), :owner),
+      :order(cris, tigers((0, 1, 2), :small), :admin),
+      :order(ben, eagles, :owner),
+      :record(dino, 5, :admin),
+      meanwhile,
+      :send_late(:only(:tigers)),
+    ])
+
+    expect paper.printed.count(it => it.side is :tigers) == if is_sent { 3 } else { 0 }
   })
 }
