@@ -12,7 +12,7 @@ There are none.
 5. A player whose three wishes are taken is held out of the batch. Nobody else is held.
 6. Once a jersey is sent to print, it never changes, and nobody's later order can take its number.
 7. A player has one order or one jersey, and never both or two.
-8. A batch has just the jerseys that the organizer was looking at when they sent it, and they had been shown who is held and which returning players haven't ordered. It has all of a team's ready orders, or none of them.
+8. A batch has just the jerseys that the organizer saw on the teams that they ticked. They had been shown who on those teams is held, and every returning player with no order. It has all of a team's ready orders, or none of them.
 9. A jersey is printed with the team, style, size and name that were ordered, and the number that the order was given.
 10. Once a batch is sent, no jersey is added to it, and only its pickup note can change.
 11. The order form's forecast is what saving would give at that moment. It never uses a teammate's wishes, and so gives none away.
@@ -31,6 +31,8 @@ There are none.
 - A player can wish for a number that a teammate has for now. A held player can still correct the rest of their order.
 - Anyone with an email address may join, and any player can order for any team. An organizer can change or cancel an order that doesn't belong.
 - A batch has every jersey that's ready on the teams that the organizer ticks. It can't be undone, and the app doesn't contact the printer itself.
+- The teams that are ready when the printing screen opens start ticked. One that appears later doesn't.
+- A batch is refused only if a ticked team's jerseys or held players have changed since the organizer opened the screen or last changed a tick, or if a returning player with no order wasn't listed when they pressed Send. They can then look and send again.
 - A name is printed in capitals. As printed, it has up to 16 letters, digits, spaces and the marks . , - and '. Invisible letters are refused.
 - The spreadsheet adds a ' to a name that could be taken for a number or a formula, such as 007 or -JUN-. The batch's screen warns of each, and the message and the printout have them exactly.
 - Editing a team or a style, price included, changes the orders that are waiting, but not the jerseys that have been sent. The app shows prices, and doesn't take or track payments.

@@ -31,7 +31,7 @@ For every change that the server can make (src/rules.stet):
 
 For particular calls (src/orders.stet, src/batches.stet, src/rosters.stet and src/privacy.stet):
 - Placing, changing or canceling an order is accepted exactly when it's allowed. It saves what was asked for, and touches nobody else's order.
-- A batch is sent exactly when the list that comes with the request is up to date, and has a jersey on a chosen team. It prints that list's jerseys for those teams, and no others. The list includes the warnings about held and returning players. That those name the right people, and that the page sends the list which it showed, is only tested.
+- A batch is sent exactly when the list that comes with the request has a jersey on a chosen team, is up to date on the chosen teams' jerseys and held players, and lacks none of the returning players with no order. It prints that list's jerseys for those teams, and no others. The list then named everyone who is held on those teams, and every returning player with no order. That the warnings name nobody else, and that the page sends the list and the ticks which it showed, is only tested.
 - The server's sheet for a batch has each of its jerseys once, as it was saved, and no others.
 - What the server sends for the board of numbers has every number that's printed or that a teammate has, and never names anyone beside a number that they don't have.
 - No reply to a player's queries, nor any refusal, depends on the addresses in the list of players. That covers the queries that src/privacy.stet lists, which today is all that read the tables, but not mutations or mail.
@@ -48,7 +48,7 @@ The rest is only tested:
 - **What organizers keep up:** what linking two players keeps, that a link is refused if either has changed since it was shown, and that teams and styles have names that read differently.
 - **That a player can't tell another's size or unused wishes.** Scenes are played twice, with a different secret, for an order that's waiting, held or printed, and every reply to a teammate is compared.
 
-The tests include people acting at once, lost replies and crashes. They also play generated seasons beside a list on paper (src/season.tests), in which players and organizers order, change teams, link accounts and send some or all of the teams. After each step, every roster and sheet, and each player's own order and mail, is compared with the paper, and a batch or a link from a screen that's now out of date has to be refused.
+The tests include people acting at once, lost replies and crashes. They also play generated seasons beside a list on paper (src/season.tests), in which players and organizers order, change teams, link accounts and send some or all of the teams. After each step, every roster and sheet, and each player's own order and mail, is compared with the paper, and a link from a screen that's now out of date has to be refused. So does a batch, but only if what the organizer had to know has changed.
 
 ## Reading it
 Start with src/numbering.stet, and then src/state.stet, src/rules.stet and src/access.stet. The other files in src/ export what the screens in site/src/ call, and share/ has what both sides use.

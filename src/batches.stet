@@ -65,7 +65,8 @@ export query sheet(staff: Staff, db: State, number: Int) -> BatchSheet {
 }
 
 // Sends the chosen teams' jerseys, and returns the batch's number. Printing can't be undone, so
-// this refuses if any line isn't as the organizer saw it, or any warning about who is left out.
+// this refuses if those teams' lines or held players aren't as the organizer saw them, or if a
+// returning player who has no order wasn't shown.
 export mutation send(
   _: Staff,
   edit db: State,
@@ -76,7 +77,9 @@ export mutation send(
   // It's only refused if the organizer missed something that they had to know, or chose nothing
   // that's ready.
   claim if next_batch(old db) returns current {
-    succeeds == (knew_enough(seen.value, current, team_ids) and current.lines.any(line => team_ids.has(line.team.id)))
+    succeeds
+      == (knew_enough(seen.value, current, team_ids)
+        and current.lines.any(line => team_ids.has(line.team.id)))
   }
 
   // The batch has each line that the organizer saw on those teams, just as they saw it, and no
@@ -90,8 +93,8 @@ export mutation send(
 
   // What they saw on those teams is what the players ordered.
   claim if succeeds {
-    every line in seen.value.lines {
-      if team_ids.has(line.team.id) { is_ready(old db, line) }
+    every line in seen.value.lines.filter(line => team_ids.has(line.team.id)) {
+      is_ready(old db, line)
     }
   }
 
@@ -110,18 +113,33 @@ export mutation send(
   }
 
   upcoming = next_batch(db)
-  seen.check_unchanged(
-    upcoming,
-    message: "The orders or the players have changed since you looked. Check them, and send again.",
-  )
   ready = upcoming.lines
   chosen = ready.filter(line => team_ids.has(line.team.id))
+  is_as_seen = seen.value.lines.filter(line => team_ids.has(line.team.id)) == chosen
+    and seen.value.held.filter(player => team_ids.has(player.team_id))
+      == upcoming.held.filter(player => team_ids.has(player.team_id))
+    and upcoming.absent.all(player => seen.value.absent.has(player))
+  if not is_as_seen {
+    fail calls.invalid(
+      "The orders or the players have changed since you looked. Check them, and send again."
+    ).with_code("changed_elsewhere")
+  }
+
   if chosen.is_empty() { fail calls.invalid("There are no jerseys to send.") }
 
   number = db.batches.size() + 1
   db.batches.insert(number, Batch { sent_at: tx.now, sent_by: account.name_of(db, tx.user_id) })
   prove every line in ready {
     if team_ids.has(line.team.id) { has_whole_team(old db, line.team.id, chosen) }
+  }
+
+  prove every line in chosen { is_ready(old db, line) }
+  prove every line in seen.value.lines {
+    if team_ids.has(line.team.id) { chosen.has(line) }
+  }
+
+  prove every player in upcoming.held {
+    if team_ids.has(player.team_id) { seen.value.held.has(player) }
   }
 
   print(edit db, chosen, number)
@@ -219,6 +237,8 @@ fn in_printing_order(lines: [Line]) -> List<Line> {
 }
 
 fn held_players(db: State) -> List<HeldPlayer> {
+  claim every team_id: Text { has_all_held(db, team_id, result) }
+
   teams.by_name(db).flat_map(team => {
     held = lineup.of_team(db, team.id).filter(entry => entry.number is none)
     held.map(entry => HeldPlayer {
@@ -232,9 +252,14 @@ fn held_players(db: State) -> List<HeldPlayer> {
 }
 
 fn absent_players(db: State) -> List<AbsentPlayer> {
+  claim has_all_absent(db, result)
+
   var absent = List<AbsentPlayer>()
-  for row in db.players.all() {
-    (id, player) = (row.key(), row.value())
+  rows = db.players.all().to_list()
+  for done, (id, player) in rows {
+    invariant every row in rows[..done] { is_listed_if_absent(db, row.0, absent) }
+
+    prove db.players.row(id) == player
     if player.old_number is some(old_number) and not db.has_ordered(id) {
       absent.push(AbsentPlayer { id, name: player.name, old_number })
     }
@@ -294,7 +319,7 @@ spec fn has_ordered_styles(db: State) -> Bool {
 // The chosen teams' jerseys and held players are as they were seen, and nobody is newly absent.
 spec fn knew_enough(seen: NextBatch, current: NextBatch, team_ids: [Text]) -> Bool {
   seen.lines.filter(line => team_ids.has(line.team.id))
-    == current.lines.filter(line => team_ids.has(line.team.id))
+      == current.lines.filter(line => team_ids.has(line.team.id))
     and seen.held.filter(player => team_ids.has(player.team_id))
       == current.held.filter(player => team_ids.has(player.team_id))
     and every player in current.absent { seen.absent.has(player) }
@@ -309,11 +334,14 @@ spec fn has_all_held(db: State, team_id: Str, held: [HeldPlayer]) -> Bool {
 }
 
 spec fn has_all_absent(db: State, absent: [AbsentPlayer]) -> Bool {
-  every id: Text {
-    if db.players.row(id)?.old_number is some(worn) and not db.has_ordered(id) {
-      any player in absent { player.id == id and player.old_number == worn }
-    }
-  }
+  every id: Text { is_listed_if_absent(db, id, absent) }
+}
+
+spec fn is_listed_if_absent(db: State, id: Text, absent: [AbsentPlayer]) -> Bool {
+  worn = db.players.row(id)?.old_number else return true
+  db.orders.row(id) is not none
+    or (any key: (Text, Number) { db.jerseys.row(key)?.player_id == id })
+    or any player in absent { player.id == id and player.old_number == worn }
 }
 
 // The line says just what its player ordered, with the number that they've been given.

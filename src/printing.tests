@@ -155,6 +155,74 @@ test "a team that first orders while the organizer is confirming isn't printed" 
   })
 }
 
+test "a team that appears on an open screen is only printed if the organizer ticks it" {
+  is_ticked = each(false, true)
+  play(() => {
+    league = new_league()
+    _ = league.sign_up("ana", [7, 8, 9])
+    tab = league.organizer.open_tab("/printing")
+    crowd(league, league.eagles)
+    expect becomes_true(15s, () => tab.count(css(".named")) == 4)
+    if is_ticked { tab.click("Include Eagles") }
+    tab.click("Send to print")
+    tab.click("Send")
+    expect tab.address() == "/printing/1"
+    expect tab.count(css(".named")) == if is_ticked { 4 } else { 1 }
+  })
+}
+
+test "a change before Send is pressed stops the batch once, unless its team is then unticked" {
+  is_on_ticked_team = each(true, false)
+  play(() => {
+    (league, ana, ben) = two_teams()
+    tab = league.organizer.open_tab("/printing")
+    if is_on_ticked_team { tab.click("Include Eagles") }
+    change_order(if is_on_ticked_team { ana } else { ben }, order => { order.size = :large })
+    expect becomes_true(15s, () => tab.texts(css("td.sheet-size")).has("L"))
+    if not is_on_ticked_team { tab.click("Include Eagles") }
+    tab.click("Send to print")
+    tab.click("Send")
+    if is_on_ticked_team {
+      expect tab.has_text(css("body"), "changed since")
+      tab.click("Send to print")
+      tab.click("Send")
+    }
+
+    expect tab.address() == "/printing/1" and tab.texts(css(".named b")) == ["ANA"]
+  })
+}
+
+type Surprise = new_size | held_teammate | new_absentee | move_away
+
+test "a batch for one team is refused for a change on it, or for a newly absent player" {
+  (surprise, has_page_heard) = (each(Surprise.all), each(true, false))
+  play(() => {
+    (league, ana, _) = two_teams()
+    for name in ["cy", "di"] { _ = league.sign_up(name, [7, 8, 9]) }
+    tab = league.organizer.open_tab("/printing")
+    tab.click("Include Eagles")
+    tab.click("Send to print")
+    if not has_page_heard { tab.set_network(:offline) }
+    match surprise {
+      :new_size => change_order(ana, order => { order.size = :large })
+      :held_teammate => { _ = league.sign_up("eli", [7, 8, 9]) }
+      :new_absentee => { _ = add_player(league.organizer, "Lito", 10) }
+      :move_away => change_order(ana, order => { order.team_id = league.eagles })
+    }
+
+    wait(15s)
+    tab.set_network(:ok)
+    tab.click("Send")
+    expect tab.has_text(css("body"), "changed since")
+    expect league.organizer.send(Server.batches.list()).is_empty()
+
+    wait(15s)
+    tab.click("Send to print")
+    tab.click("Send")
+    expect tab.address() == "/printing/1"
+  })
+}
+
 test "there's nothing to send in an empty league, and a player can't open these screens" {
   play(() => {
     tab = new_league().organizer.open_tab("/printing")

@@ -4,29 +4,21 @@ import icons { Icon }
 import locale
 import router
 import widgets/dialog
-import ../../src/batches { AbsentPlayer, HeldPlayer, ListedBatch, NextBatch }
+import ../../src/batches { AbsentPlayer, HeldPlayer, Line, ListedBatch, NextBatch }
 import ./layout { Shell }
 import ./team_sheet { TeamSheet, Totals, by_team, jersey_count }
 
 view PrintingScreen() at "/printing" in Shell {
   live next = await Server.batches.next()
   live sent = await Server.batches.list()
-  live decision = calls.deciding_on(@next)
-  var left_out: List<Text> = []
-  live chosen = @next.lines.filter(line => not @left_out.has(line.team.id))
+
+  // A team that appears later isn't ticked, since the organizer may not have noticed it.
+  var ticked = team_ids(@next.lines)
+  live chosen = @next.lines.filter(line => @ticked.has(line.team.id))
 
   fn include(team_id: Text, is_included: Bool) {
-    @left_out.retain(id => id != team_id)
-    if not is_included { @left_out.push(team_id) }
-  }
-
-  fn send() {
-    question = "Send {jersey_count(@chosen.size)} to print?"
-    if await dialog.confirm(question, warning(@next), accept: "Send") {
-      number =
-        await Server.batches.send(@decision.seen, by_team(@chosen).map(group => group.team.id))
-      router.push("/printing/{number}")
-    }
+    @ticked.retain(id => id != team_id)
+    if is_included { @ticked.push(team_id) }
   }
 
   <title>"Printing"</title>
@@ -35,10 +27,8 @@ view PrintingScreen() at "/printing" in Shell {
       <h1>"Batch {@sent.size + 1}"</h1>
       <p>"Sending makes these numbers final, and gives you the sheet for the printer."</p>
     </hgroup>
-    <button class="primary" disabled={@chosen.is_empty()} on.click={await send()}>
-      <Icon name={icons.printer}/>
-      "Send to print"
-    </button>
+    // With this key, a change on a team is forgotten once that team is unticked.
+    <SendButton key={@ticked.join(" ")} next={@next} chosen={@chosen}/>
   </header>
   <div class="desk">
     <div class="stack">
@@ -53,7 +43,7 @@ view PrintingScreen() at "/printing" in Shell {
             <input
               type="checkbox"
               aria-label="Include {group.team.details.name}"
-              checked={not @left_out.has(group.team.id)}
+              checked={@ticked.has(group.team.id)}
               on.change={include(group.team.id, checked)}
             />
             "Include"
@@ -67,6 +57,35 @@ view PrintingScreen() at "/printing" in Shell {
       <SentBatches batches={@sent}/>
     </aside>
   </div>
+}
+
+fn team_ids(lines: [Line]) -> List<Text> { by_team(lines).map(group => group.team.id) }
+
+view SendButton(next: NextBatch, chosen: List<Line>) {
+  live teams = team_ids(chosen)
+
+  // Someone who leaves the list of absent players mustn't stop the batch, so the decision has that
+  // list as it was when the button was pressed. The server refuses if anyone has been added since.
+  var absent: List<AbsentPlayer> = []
+  live decision = calls.deciding_on(NextBatch {
+    lines: chosen,
+    held: next.held.filter(player => @teams.has(player.team_id)),
+    absent: @absent,
+  })
+
+  fn send() {
+    @absent = next.absent
+    question = "Send {jersey_count(chosen.size)} to print?"
+    if await dialog.confirm(question, warning(next), accept: "Send") {
+      number = await Server.batches.send(@decision.seen, @teams)
+      router.push("/printing/{number}")
+    }
+  }
+
+  <button class="primary" disabled={chosen.is_empty()} on.click={await send()}>
+    <Icon name={icons.printer}/>
+    "Send to print"
+  </button>
 }
 
 fn warning(next: NextBatch) -> Text {
