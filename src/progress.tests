@@ -1,8 +1,9 @@
 import test_tabs { css, role }
-import server/scenarios { becomes_true }
+import server/scenarios { becomes_true, checkpoint, wait }
 import ./account { joined, signed_in }
 import ./helpers { cancel_order, new_league }
 import ./main { play }
+import ./notices { mail_to }
 import ./ordering { pick }
 import ./players { add_player }
 
@@ -70,5 +71,29 @@ test "a player cancels, and their number goes to a teammate who was held" {
     tab.click("Cancel it")
     expect tab.is_visible("Order your jersey")
     expect players[3].open_tab("/").is_visible("Number 9, for now")
+  })
+}
+
+test "a held player is told that they'll get a wish that comes free, and they do" {
+  play(() => {
+    league = new_league()
+    players = [
+      league.sign_up("ana", [1, 8, 9]),
+      league.sign_up("ben", [2, 8, 9]),
+      league.sign_up("dan", [3, 8, 9]),
+    ]
+    tab = league.sign_up("cy", [1, 2, 3]).open_tab("/")
+    expect tab.has_text(css("main"), "If one of them comes free, you'll get it")
+    expect tab.has_text(css("main"), "If you no longer want a jersey, cancel your order.")
+    expect tab.is_visible("Choose again") and tab.is_visible("Cancel order")
+
+    since = checkpoint()
+    cancel_order(players[1])
+    wait(5m)
+    expect tab.is_visible("Number 2, for now")
+    expect mail_to("cy", since)
+      == ["Your number for Tigers is now 2. It's final once it's sent to print."]
+    expect league.send_batch().lines.map(line => "{line.number} {line.lettering}")
+      == ["1 ANA", "2 CY", "3 DAN"]
   })
 }
