@@ -1,7 +1,7 @@
 import test_tabs { css, role }
 import server/scenarios { becomes_true, checkpoint, wait }
 import ./account { joined, signed_in }
-import ./helpers { cancel_order, new_league }
+import ./helpers { cancel_order, new_league, player_id }
 import ./main { play }
 import ./notices { mail_to }
 import ./ordering { pick }
@@ -95,5 +95,33 @@ test "a held player is told that they'll get a wish that comes free, and they do
       == ["Your number for Tigers is now 2. It's final once it's sent to print."]
     expect league.send_batch().lines.map(line => "{line.number} {line.lettering}")
       == ["1 ANA", "2 CY", "3 DAN"]
+  })
+}
+
+test "each screen that explains being held says that a wish can come free, and none denies it" {
+  play(() => {
+    league = new_league()
+    for name in ["ana", "ben", "cris"] { _ = league.sign_up(name, [7, 8, 9]) }
+    dino = league.sign_up("dino", [7, 8, 9])
+    (team, id) = (league.tigers, player_id(dino))
+    screens: List<(Text, Bool)> = [
+      ("/", true),
+      ("/order", true),
+      ("/teams", false),
+      ("/teams/{team}", true),
+      ("/players", false),
+      ("/players/{id}", true),
+      ("/players/{id}/order", true),
+      ("/printing", true),
+    ]
+
+    for (address, explains) in screens {
+      is_for_organizers = address.starts_with("/p")
+      tab = (if is_for_organizers { league.organizer } else { dino }).open_tab(address)
+      expect tab.screen().contains("comes free") == explains
+      for paragraph in tab.texts(css("p")) {
+        if paragraph.contains("choose again") { expect paragraph.contains("comes free") }
+      }
+    }
   })
 }

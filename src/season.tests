@@ -348,7 +348,7 @@ fn Season.check_mail(self, before: Paper, actor: Str, since: Checkpoint) {
     teams = @paper.team_names
     facts: List<Text> = match spot {
       :nowhere => ["canceled"]
-      :held(side) => [teams[Int(side)], "held"]
+      :held(side) => [teams[Int(side)], "held", "comes free", "cancel your order"]
       :waiting(side, number) => [teams[Int(side)], "is now {number}."]
       :printed(side, number) => [teams[Int(side)], "sent to print, with number {number}."]
     }
