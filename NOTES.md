@@ -9,7 +9,7 @@ There are none.
 2. A player only ever gets one of the three numbers that they ranked.
 3. A returning player who ranks their old number first gets it, unless it has been printed, or a teammate who signed up earlier has the same right to it.
 4. Everyone else is served in order of signup, and gets their best wish that's left. Nobody can move up the line, and no two orders share a place in it.
-5. A player whose three wishes are taken is held out of the batch. Nobody else is held.
+5. A player whose three wishes are taken is held out of the batch. Nobody else is held, so one whose wish comes free gets it without choosing again.
 6. Once a jersey is sent to print, it never changes, and nobody's later order can take its number.
 7. A player has one order or one jersey, and never both or two.
 8. A batch has just the jerseys that the organizer saw on the teams that they ticked. They had been shown who on those teams is held, and every returning player with no order. It has all of a team's ready orders, or none of them.
@@ -29,6 +29,7 @@ There are none.
 - An old number follows its player to any team. It isn't saved for them until they order, so a batch can print it for a teammate.
 - Numbers run from 0 to 99, with no 00. Everyone ranks three that aren't printed, so nobody can order for a team that has 98 printed.
 - A player can wish for a number that a teammate has for now. A held player can still correct the rest of their order.
+- A held player's screen and email say that they'll get a wish that comes free, and tell them to cancel if they no longer want a jersey. No screen says otherwise.
 - Anyone with an email address may join, and any player can order for any team. An organizer can change or cancel an order that doesn't belong.
 - A batch has every jersey that's ready on the teams that the organizer ticks. It can't be undone, and the app doesn't contact the printer itself.
 - The teams that are ready when the printing screen opens start ticked. One that appears later doesn't.

@@ -5,6 +5,7 @@ import smtp
 import server/jobs
 import server/mail
 import server/saved_state { Tx }
+import ../share/status { advice_when_held }
 import ./mail_settings { Mailer }
 import ./standings { Standing }
 import ./state { State, database }
@@ -94,8 +95,8 @@ fn wording(standing: Standing) -> (Text, Text) {
   team = standing.team
   number = standing.number
     else return (
-      "Choose your numbers again",
-      "Your three numbers for {team} are taken, so your jersey is held until you choose again.",
+      "Your jersey is held",
+      "Your three numbers for {team} are taken, so your jersey is held. {advice_when_held}",
     )
 
   if not standing.pickup_note.is_blank() {

@@ -15,6 +15,8 @@ pub fn mail_to(name: Str, since: Checkpoint) -> List<Text> {
   since.outgoing_calls("MAIL {name}@example.com").map(call => Text(call.body.lines()[0]))
 }
 
+const held_mail = "Your three numbers for Tigers are taken, so your jersey is held. If one of them comes free, you'll get it and your jersey will be printed, unless a teammate ahead of you takes it. You can also choose again, and keep your place in line. If you no longer want a jersey, cancel your order."
+
 test "players are told when a teammate moves them, and when their jersey is sent to print" {
   play(() => {
     league = new_league()
@@ -28,8 +30,7 @@ test "players are told when a teammate moves them, and when their jersey is sent
     expect mail_to("ana", bumped) == []
     expect mail_to("ben", bumped)
       == ["Your number for Tigers is now 9. It's final once it's sent to print."]
-    expect mail_to("cris", bumped)
-      == ["Your three numbers for Tigers are taken, so your jersey is held until you choose again."]
+    expect mail_to("cris", bumped) == [held_mail]
 
     sent = checkpoint()
     _ = league.send_batch()
@@ -97,8 +98,7 @@ test "a player is told when linking gives them an order that's held" {
     (_, since) = (joined("boy"), checkpoint())
     organizer.send(Server.players.link(seen_linking(organizer, "Boyet", "boy")))
     wait(5m)
-    expect mail_to("boy", since)
-      == ["Your three numbers for Tigers are taken, so your jersey is held until you choose again."]
+    expect mail_to("boy", since) == [held_mail]
   })
 }
 

@@ -126,7 +126,7 @@ view Forecast(outlook: Outlook, picked: List<Number>) {
     </p>
   } else if picked.size == wish_count {
     <p class="alert warning">
-      "All three are taken, so this order would be held out of the batch."
+      "All three are taken, so this order would be held out of the batch, unless one comes free."
     </p>
   }
 }

@@ -3,6 +3,7 @@ import calls
 import locale
 import widgets/dialog
 import ../../share/kit { ShirtSize, Style, lettering, pesos }
+import ../../share/status { advice_when_held }
 import ../../src/orders
 import ../../src/progress { SentJersey, WaitingOrder }
 import ../../src/teams { ListedTeam }
@@ -47,9 +48,7 @@ pub view Waiting(order: WaitingOrder, edit_at: Href) {
       } else {
         <span class="badge danger">"Held out of the batch"</span>
         <h1>"Your three numbers are taken"</h1>
-        <p class="muted">
-          "Your jersey can't be printed until you choose again. You keep your place in line."
-        </p>
+        <p class="muted">{advice_when_held}</p>
       }
       <ol class="wishes">
         for wish in @details.wishes {

@@ -106,7 +106,7 @@ fn warning(next: NextBatch) -> Text {
 view HeldPlayers(players: List<HeldPlayer>) {
   <section class="held">
     <h2>"Held out"</h2>
-    <p class="muted">"Their three wishes are taken, so they have to choose again."</p>
+    <p class="muted">"Their three wishes are taken, so they wait until one comes free or they choose again."</p>
     <ul class="list">
       for player in players {
         <li>

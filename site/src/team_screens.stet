@@ -75,7 +75,7 @@ view TeamScreen(id: Text) at "/teams/{id}" in Shell {
   </ul>
   if @roster.members.any(member => member.status is not :printed) {
     <p class="muted">
-      "A number can still change until it's sent to print. A held player has to choose again, since their three wishes are taken."
+      "A number can still change until it's sent to print. A held player's three wishes are taken, so they wait until one comes free or they choose again."
     </p>
   }
 }
