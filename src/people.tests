@@ -1,6 +1,7 @@
-import test_tabs { open_tab }
-import server/scenarios { TestClient, anonymous, checkpoint }
-import ./account { mailed_code, signed_in }
+import test_tabs { css, open_tab }
+import server/scenarios { TestClient, anonymous, becomes_true, checkpoint }
+import ./account { joined, mailed_code, signed_in }
+import ./helpers { new_league, player_id }
 import ./main { play }
 import ./people
 import ./reset
@@ -56,5 +57,29 @@ test "an admin can disable another, even the first, but not themselves" with sce
     ann.send(Server.people.set_disabled(id_of(ann, "admin"), true))
     expect first.send(Server.people.list()) fails e and e.kind is :signed_out
     expect ann.send(Server.people.set_disabled(ann_id, true)) fails e and e.kind is :forbidden
+  })
+}
+
+test "whoever disables a player is told that their order stands, and its jersey is marked"
+    with scenarios, test_tabs {
+  play(() => {
+    (league, _) = (new_league(), joined("eli"))
+    (dan, _) = (player_id(league.sign_up("dan", [1, 2, 3])), league.sign_up("ana", [7, 8, 9]))
+    (office, printing) =
+      (league.organizer.open_tab("/people"), league.organizer.open_tab("/printing"))
+    office.click("Disable eli@example.com")
+    expect not office.screen().contains("order")
+
+    office.click("Disable dan@example.com")
+    expect office.has_text(css("main"), "Their order still stands")
+    expect becomes_true(15s, () => printing.count(css(".named .badge")) == 1)
+    expect printing.has_text(css("tbody tr:first-child"), "Account disabled")
+    office.click("See dan's order")
+    expect office.address() == "/players/{dan}" and office.is_visible("Cancel order")
+
+    office.back()
+    office.click("Enable dan@example.com")
+    expect not office.screen().contains("order")
+    expect becomes_true(15s, () => not printing.screen().contains("disabled"))
   })
 }
