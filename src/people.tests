@@ -1,11 +1,14 @@
 import test_tabs { css, open_tab }
 import server/scenarios { TestClient, anonymous, becomes_true, checkpoint }
 import ./account { joined, mailed_code, signed_in }
-import ./helpers { new_league, player_id }
+import ./helpers { League, cancel_order, new_league, player_id }
 import ./main { play }
 import ./people
+import ./players { add_player, seen_linking }
 import ./reset
 import ./roles { Role }
+import ./orders
+import ./rosters
 
 // Returns someone whom the admin has invited, and their account's id.
 pub fn invited(name: Str, role: Role = :player) -> (TestClient, Text) {
@@ -81,5 +84,59 @@ test "whoever disables a player is told that their order stands, and its jersey 
     office.click("Enable dan@example.com")
     expect not office.screen().contains("order")
     expect becomes_true(15s, () => not printing.screen().contains("disabled"))
+  })
+}
+
+// Each is also the name of a player whose order is at that stage. `linked` had theirs placed by an
+// organizer before they joined.
+type Stage = printed | canceled | waiting | linked | held | no_order
+
+fn league_at_every_stage() -> League {
+  league = new_league()
+  organizer = league.organizer
+  _ = (league.sign_up("printed", [1, 2, 3]), league.send_batch())
+  cancel_order(league.sign_up("canceled", [7, 8, 9]))
+  _ = league.sign_up("waiting", [7, 8, 9])
+  for name in ["Linked", "Walk-in"] {
+    organizer.send(Server.orders.place(add_player(organizer, name), league.order(name, [7, 8, 9])))
+  }
+
+  _ = (league.sign_up("held", [7, 8, 9]), joined("linked"), joined("no_order"))
+  organizer.send(Server.players.link(seen_linking(organizer, "Linked", "linked")))
+  league
+}
+
+test "organizers are shown just the disabled players who may yet be printed, and nobody else is" (
+  are_disabled: [Bool; 6],
+) with scenarios, test_tabs {
+  disabled = Stage.all.filter(stage => are_disabled[Int(stage)])
+  play(() => {
+    (league, teammate) = (league_at_every_stage(), joined("ana"))
+    organizer = league.organizer
+    rosters = teammate.send(Server.rosters.list())
+    for stage in disabled {
+      organizer.send(Server.people.set_disabled(id_of(organizer, stage.name), true))
+    }
+
+    expect teammate.send(Server.rosters.list()) == rosters
+
+    tab = organizer.open_tab("/people")
+    standing = disabled.filter(stage => stage is :waiting | :linked | :held)
+    expect tab.texts(css(".list a")).map(link => link.lower_ascii()).sorted()
+      == standing.map(stage => "see {stage.name}'s order").sorted()
+
+    tab.visit("/printing")
+    expect tab.texts(css(":is(.named, .held li):has(.badge) :is(b, a)"))
+        .map(name => name.lower_ascii())
+      == standing.map(stage => Text(stage.name))
+
+    tab.click("Send to print")
+    tab.click("Send")
+    tab.click("Copy as a message")
+    tab.click("Spreadsheet")
+    expect tab.texts(css(".named b")) == ["WAITING", "LINKED", "WALK-IN"]
+    for sheet in [tab.screen(), tab.copied() else never, tab.downloads()[0].text()] {
+      expect not sheet.lower_ascii().contains("disabled")
+    }
   })
 }
