@@ -40,6 +40,6 @@ There are none.
 - Two teams can't share a name, and nor can two styles. Capitals, extra spaces and invisible characters make no difference. A team or a player with an order or a jersey can't be removed, and nor can a style that a waiting order uses.
 - An account is one player. Whoever joins with a listed player's email address becomes that player, and a matching name isn't enough. For a child, a second jersey or someone with no email, an organizer lists another player and orders for them.
 - An organizer can link a listed player to an account, unless both have ordered. The listed name and old number are kept, and the organizer is first shown what the account will lose.
-- Disabling an account doesn't cancel its order.
+- Disabling an account doesn't cancel its order. While that's waiting or held, People says so with a link to it, and the printing screen marks it. The printer's sheet has no such mark, players never see it, and it doesn't stop a batch.
 - Only players with an account get emails. One is sent two minutes after the last change to their number, their team or their pickup note, unless they made that change themselves. That includes an order that's canceled for them, or that a link gives them.
 - The data is for one season. A new season starts from an empty data folder.

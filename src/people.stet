@@ -29,6 +29,7 @@ pub fn add_first_admin() {
   )
 }
 
+// `waiting_player_id` is their player's id, if that player has an order that may yet be printed.
 pub data Person {
   key id: Text,
   name: Text,
@@ -37,6 +38,7 @@ pub data Person {
   is_invited: Bool,
   is_disabled: Bool,
   may_change: Bool,
+  waiting_player_id: Text?,
 }
 
 export query list(staff: Staff) -> List<Person> {
@@ -49,7 +51,13 @@ export query list(staff: Staff) -> List<Person> {
     is_disabled: member.disabled,
     may_change: member.role < staff.role
       or (member.role == staff.role and staff.role >= Role.admin.rank() and member.id != staff.id),
+    waiting_player_id: waiting_player_id(database.state(), member.id),
   })
+}
+
+fn waiting_player_id(db: State, account_id: Str) -> Text? {
+  player_id = try db.player_with_account(account_id)
+  if db.orders.has(player_id) { player_id } else { none }
 }
 
 // Adds a member, and mails them a link. Until they've used it, inviting them again sends a new one.

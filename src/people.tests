@@ -84,6 +84,12 @@ test "whoever disables a player is told that their order stands, and its jersey 
     office.click("Enable dan@example.com")
     expect not office.screen().contains("order")
     expect becomes_true(15s, () => not printing.screen().contains("disabled"))
+
+    printing.click("Send to print")
+    office.click("Disable dan@example.com")
+    expect becomes_true(15s, () => printing.count(css(".named .badge")) == 1)
+    printing.click("Send")
+    expect printing.texts(css(".named b")) == ["DAN", "ANA"] and printing.address() == "/printing/1"
   })
 }
 

@@ -12,7 +12,7 @@ view PeopleScreen() at "/people" in Shell {
   <title>"People"</title>
   <hgroup>
     <h1>"People"</h1>
-    <p>"Everyone with an account. Disabling one doesn't cancel its order."</p>
+    <p>"Everyone with an account."</p>
   </hgroup>
   <ul class="list">
     for person in @everyone { <PersonRow person={person} is_admin={@is_admin}/> }
@@ -75,6 +75,16 @@ view PersonRow(person: Person, is_admin: Bool) {
           "Delete"
         </button>
       }
+    }
+    if person.is_disabled and person.waiting_player_id is some(player_id) {
+      <div class="standing-order" role="alert">
+        <p class="alert warning">
+          <span>
+            "Their order still stands, and can be printed unless you cancel it. "
+            <a href="/players/{player_id}">"See {person.name}'s order"</a>
+          </span>
+        </p>
+      </div>
     }
   </li>
 }

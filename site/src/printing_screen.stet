@@ -5,12 +5,15 @@ import locale
 import router
 import widgets/dialog
 import ../../src/batches { AbsentPlayer, HeldPlayer, Line, ListedBatch, NextBatch }
+import ../../src/people
 import ./layout { Shell }
-import ./team_sheet { TeamSheet, Totals, by_team, jersey_count }
+import ./team_sheet { DisabledMark, TeamSheet, Totals, by_team, jersey_count }
 
 view PrintingScreen() at "/printing" in Shell {
   live next = await Server.batches.next()
   live sent = await Server.batches.list()
+  live people = await Server.people.list()
+  live disabled = @people.filter(it => it.is_disabled).filter_map(it => it.waiting_player_id)
 
   // A team that appears later isn't ticked, since the organizer may not have noticed it.
   var ticked = team_ids(@next.lines)
@@ -38,7 +41,7 @@ view PrintingScreen() at "/printing" in Shell {
         <Totals lines={@chosen}/>
       }
       for group in by_team(@next.lines) key group.team.id {
-        <TeamSheet group={group}>
+        <TeamSheet group={group} disabled_ids={@disabled}>
           <label>
             <input
               type="checkbox"
@@ -52,7 +55,7 @@ view PrintingScreen() at "/printing" in Shell {
       }
     </div>
     <aside class="stack">
-      if not @next.held.is_empty() { <HeldPlayers players={@next.held}/> }
+      if not @next.held.is_empty() { <HeldPlayers players={@next.held} disabled_ids={@disabled}/> }
       if not @next.absent.is_empty() { <AbsentPlayers players={@next.absent}/> }
       <SentBatches batches={@sent}/>
     </aside>
@@ -103,7 +106,7 @@ fn warning(next: NextBatch) -> Text {
   text
 }
 
-view HeldPlayers(players: List<HeldPlayer>) {
+view HeldPlayers(players: List<HeldPlayer>, disabled_ids: List<Text>) {
   <section class="held">
     <h2>"Held out"</h2>
     <p class="muted">"Their three wishes are taken, so they wait until one comes free or they choose again."</p>
@@ -113,6 +116,7 @@ view HeldPlayers(players: List<HeldPlayer>) {
           <div>
             <a href="/players/{player.id}">{player.name}</a>
             <small>"{player.team} · wanted {player.wishes.map(wish => "{wish}").join(", ")}"</small>
+            if disabled_ids.has(player.id) { <DisabledMark/> }
           </div>
         </li>
       }

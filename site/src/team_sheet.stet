@@ -48,12 +48,14 @@ pub view Totals(lines: List<Line>) {
   </dl>
 }
 
-pub data SheetRow { number: Int, lettering: Text, size: ShirtSize, style: Text, player: Text }
+pub data SheetRow { number: Int, lettering: Text, size: ShirtSize, style: Text, player: Text, is_disabled: Bool }
 
 pub SheetRow is fields.Fields
 
-// `children` goes at the end of the heading.
-pub view TeamSheet(group: TeamLines, children: view()) {
+pub view DisabledMark() { <span class="badge danger screen-only">"Account disabled"</span> }
+
+// `disabled_ids` has the players to mark, and `children` goes at the end of the heading.
+pub view TeamSheet(group: TeamLines, disabled_ids: List<Text> = [], children: view()) {
   live team = group.team.details
   live rows = group.lines.map(line => SheetRow {
     number: line.number,
@@ -61,6 +63,7 @@ pub view TeamSheet(group: TeamLines, children: view()) {
     size: line.size,
     style: line.style.name,
     player: line.player,
+    is_disabled: disabled_ids.has(line.player_id),
   })
 
   live columns = [
@@ -89,6 +92,7 @@ pub view TeamSheet(group: TeamLines, children: view()) {
           "number" => <b class="digits">"{row.number}"</b>
           "lettering" => <div class="named">
             <b>{row.lettering}</b><small class="muted">{row.player}</small>
+            if row.is_disabled { <DisabledMark/> }
           </div>
           "size" => "{row.size.label}"
           else => "{@table.cell_text(row, field)}"

@@ -1,0 +1,1 @@
+.standing-order { flex-basis: 100% }
