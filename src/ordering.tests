@@ -102,6 +102,32 @@ test "a player who gives up their old number isn't shown who wants it, or told a
   })
 }
 
+test "a player who gives up their old number gets a forecast where the board settles it" {
+  (wishes, forecast, saved) = each(
+    ([7, 8, 9], "As things stand, this gets number 8.", some(8)),
+    ([7, 9, 23], "As things stand, this gets number 9.", some(9)),
+    ([7, 23, 9], "You'll see what you get once you save.", some(23)),
+    ([7, 5, 6], "this order would be held out of the batch", none),
+  )
+
+  play(() => {
+    league = new_league()
+    for (name, worn) in [("jun", 23), ("ana", 7), ("cy", 5), ("di", 6)] {
+      _ = add_player(league.organizer, name, worn, "{name}@example.com")
+    }
+
+    jun = league.sign_up("jun", [23, 1, 2])
+    _ = (league.sign_up("ana", [7, 1, 2]), league.sign_up("cy", [5, 1, 2]))
+    _ = (league.sign_up("di", [6, 1, 2]), league.sign_up("bo", [8, 1, 2]))
+    tab = jun.open_tab("/order")
+    pick(tab, [23, 1, 2])
+    pick(tab, wishes)
+    expect tab.has_text(css(".preview"), forecast)
+    tab.click("Save changes")
+    expect waiting_order(jun).number == saved
+  })
+}
+
 test "a player is told whose number they'd take, and that a new team means a new place in line" {
   play(() => {
     league = new_league()
