@@ -53,30 +53,66 @@ fn save_jersey(edit db: State, number: Number) {
   })
 }
 
+// A team on which those who `are_returning` rank their old number first.
+fn team_of(printed: Popular?, signups: [Signup], are_returning: [Bool]) -> State {
+  var db = State {}
+  db.styles.put("sando", SavedStyle { style: sando })
+  if printed is some(number) { save_jersey(edit db, number) }
+  for i, request in requests_of(signups) {
+    old_number = if are_returning.get(i) == true {
+      some(request.wishes[0])
+    } else {
+      request.old_number
+    }
+
+    save_order(edit db, "{i}", Request { ..request, old_number }, i)
+  }
+
+  db
+}
+
+fn every_ranking() -> List<Wishes> {
+  var rankings = List<Wishes>()
+  for code in 0..6 * 6 * 6 {
+    rankings.push(Wishes.of([code / 36, code / 6 % 6, code % 6]) else continue)
+  }
+
+  rankings
+}
+
+// The rule in NOTES.md, worked out from the line and not from the board.
+fn has_no_forecast(db: State, id: Str, wishes: Wishes) -> Bool {
+  line = lineup.of_team(db, "tigers")
+  own = line.first_where(entry => entry.player_id == id) else return false
+  if not own.keeps_old_number() or own.number == wishes[0] { return false }
+  for wish in wishes {
+    if db.jerseys.has(("tigers", wish)) { continue }
+    holder = line.first_where(entry => entry.number == wish) else return false
+    if holder.player_id == id { return true }
+    if not holder.keeps_old_number() { return holder.order.place < own.order.place }
+  }
+
+  false
+}
+
 // The player is at `position` in the line, or is new if the line is shorter than that.
 test "the number that a player is told to expect is the one that saving gives them" (
   printed: Popular?,
   signups: List<Signup>,
+  are_returning: [Bool; 6],
   position: Popular,
-  choosing: Signup,
+  worn_if_new: Popular?,
 ) {
-  var db = State {}
-  if printed is some(number) { save_jersey(edit db, number) }
-  for i, request in requests_of(signups) { save_order(edit db, "{i}", request, i) }
+  db = team_of(printed, signups, are_returning)
   id: Text = "{position}"
-  typed = copy requests_of([choosing])[0]
-  old_number = if db.players.get(id) is some(player) { player.old_number } else { typed.old_number }
+  old_number = if db.players.get(id) is some(player) { player.old_number } else { worn_if_new }
   outlook = outlook_of(db, "tigers", id, old_number)
-  is_giving_up = typed.wishes[0] != old_number
-    and lineup.of_team(db, "tigers")
-      .any(entry => entry.player_id == id and entry.keeps_old_number())
-
-  save_order(edit db, id, Request { wishes: typed.wishes, old_number }, position)
-  saved = lineup.of_team(db, "tigers").first_where(entry => entry.player_id == id) else never
-  if is_giving_up and outlook.is_taken(typed.wishes[0]) {
-    expect outlook.is_unsure(typed.wishes) and outlook.number_for(typed.wishes) is none
-  } else {
-    expect not outlook.is_unsure(typed.wishes) and outlook.number_for(typed.wishes) == saved.number
+  for wishes in every_ranking() {
+    var after = copy db
+    save_order(edit after, id, Request { wishes, old_number }, position)
+    saved = lineup.of_team(after, "tigers").first_where(entry => entry.player_id == id) else never
+    expect outlook.is_unsure(wishes) == has_no_forecast(db, id, wishes)
+    expect outlook.number_for(wishes) == if outlook.is_unsure(wishes) { none } else { saved.number }
   }
 }
 
@@ -103,18 +139,10 @@ test "a size or a wish that moves nobody's number makes no difference to a teamm
   signups: [Signup; 4],
   are_returning: [Bool; 4],
 ) {
-  var db = State {}
-  db.styles.put("sando", SavedStyle { style: sando })
-  if printed is some(number) { save_jersey(edit db, number) }
-  for i, request in requests_of(signups) {
-    old_number = if are_returning[i] { some(request.wishes[0]) } else { request.old_number }
-    save_order(edit db, "{i}", Request { ..request, old_number }, i)
-  }
-
+  db = team_of(printed, signups, are_returning)
   for owner in 0..4 {
     (numbers, shown) = (outcome(db), shown_to_others(db, owner))
-    for code in 0..6 * 6 * 6 {
-      wishes = Wishes.of([code / 36, code / 6 % 6, code % 6]) else continue
+    for wishes in every_ranking() {
       var other = copy db
       _ = other.orders.update("{owner}", order => {
         order.wishes = wishes
