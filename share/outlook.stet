@@ -24,11 +24,17 @@ pub fn Outlook.is_taken(self, number: Int) -> Bool {
   @holder_of(number) is some(holder) and holder.hold is not :behind
 }
 
-// A player who gives up their old number may move the teammates ahead of them. Whether that frees
-// a number depends on those teammates' wishes, which the page isn't told.
+// A player who gives up their old number may move the teammates ahead of them. Whether those take
+// that number, and so free another, depends on their wishes, which the page isn't told. They can't
+// move to any number that they've already passed over, so one that's free stays free.
 pub fn Outlook.is_unsure(self, wishes: [Number]) -> Bool {
-  favorite = wishes.first() else return false
-  @has_own_number and @own_number != favorite and @is_taken(favorite)
+  if not @has_own_number or @own_number == wishes.first() { return false }
+  next = wishes.first_where(wish => not @is_out_of_reach(wish)) else return false
+  @own_number == next or @is_taken(next)
+}
+
+fn Outlook.is_out_of_reach(self, number: Int) -> Bool {
+  @holder_of(number) is some(holder) and holder.hold is :printed | :returning
 }
 
 // Returns none if none of these wishes can be had, or if it `is_unsure`.
