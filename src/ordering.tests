@@ -39,6 +39,23 @@ test "a player orders, and sees their jersey as they fill in the form" {
   })
 }
 
+test "a pasted ñ in two parts is counted and printed as one letter" {
+  (pasted, printed) =
+    each((Text("Pen\u{303}a"), Text("PE\u{d1}A")), ("n\u{303}".repeat(16), "\u{d1}".repeat(16)))
+  play(() => {
+    league = new_league()
+    tab = joined("ana").open_tab("/order")
+    fill_in(tab, "n\u{303}".repeat(17), [1, 2, 3])
+    tab.click("Place order")
+    expect tab.is_visible("Use up to 16 letters, such as DELA CRUZ JR.")
+
+    tab.type("Name on the back", pasted)
+    expect tab.texts(css(".preview .lettering")) == [printed]
+    tab.click("Place order")
+    expect league.send_batch().lines.map(line => copy line.lettering) == [printed]
+  })
+}
+
 test "the board shows a latecomer what's printed, what's taken and what they'd get" {
   play(() => {
     league = new_league()
