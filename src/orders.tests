@@ -119,6 +119,42 @@ test "a name is refused if it would be printed blank, or with more than 16 lette
   })
 }
 
+table Letter | single: Str | in_parts: Str {
+  plain      | "a"         | "a"
+  tilde      | "\u{f1}"    | "n\u{303}"
+  capital    | "\u{c9}"    | "E\u{301}"
+  two_marks  | "\u{1ec7}"  | "e\u{323}\u{302}"
+  swapped    | "\u{1ec7}"  | "e\u{302}\u{323}"
+  half_made  | "\u{1ec7}"  | "\u{ea}\u{323}"
+  greek      | "\u{3ac}"   | "\u{3b1}\u{301}"
+  kana       | "\u{304c}"  | "\u{304b}\u{3099}"
+}
+
+type NameSize = Int where 1 <= it <= 18
+
+test "however a name's accents are sent, it's counted and saved in single letters" (
+  letters: [Letter; 18],
+  size: NameSize,
+) {
+  single = letters[..size].map(letter => letter.single).join("")
+  in_parts = letters[..size].map(letter => letter.in_parts).join("")
+  play(() => {
+    league = new_league()
+    (ana, ben) = (joined("ana"), league.sign_up("ben", [7, 8, 9]))
+    (order, was) = (league.order("Stand-in", [1, 2, 3]), waiting_order(ben).placed)
+    placing = ana.new_call(Server.orders.place(player_id(ana), order))
+    changing = ben.new_call(Server.orders.change(was.player_id, Edit.of(was.details, order)))
+    for (player, call) in [(ana, placing), (ben, changing)] {
+      var pasted = copy call
+      pasted.body = call.body.replace("Stand-in", in_parts)
+      expect pasted.send().status() == if size <= 16 { 200 } else { 400 }
+      if size <= 16 {
+        expect waiting_order(player).placed.details.printed_name == single
+      }
+    }
+  })
+}
+
 test "an order needs a team and a style that exist, and they stay while it does" {
   play(() => {
     (league, ana) = (new_league(), joined("ana"))
