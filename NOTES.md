@@ -35,7 +35,7 @@ There are none.
 - A batch has every jersey that's ready on the teams that the organizer ticks. It can't be undone, and the app doesn't contact the printer itself.
 - The teams that are ready when the printing screen opens start ticked. One that appears later doesn't.
 - A batch is refused only if a ticked team's jerseys or held players have changed since the organizer opened the screen or last changed a tick, or if a returning player with no order wasn't listed when they pressed Send. They can then look and send again.
-- A name is printed in capitals. As printed, it has up to 16 letters, digits, spaces and the marks . , - and '. Invisible letters are refused.
+- A name is printed in capitals. As printed, it has up to 16 letters, digits, spaces and the marks . , - and '. Invisible letters are refused. A letter and its accent that are pasted as two characters are counted, saved and printed as one, and refused if Unicode doesn't compose them.
 - The spreadsheet adds a ' to a name that could be taken for a number or a formula, such as 007 or -JUN-. The batch's screen warns of each, and the message and the printout have them exactly.
 - Editing a team or a style, price included, changes the orders that are waiting, but not the jerseys that have been sent. The app shows prices, and doesn't take or track payments.
 - Two teams can't share a name, and nor can two styles. Capitals, extra spaces and invisible characters make no difference. A team or a player with an order or a jersey can't be removed, and nor can a style that a waiting order uses.

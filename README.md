@@ -30,7 +30,7 @@ For every change that the server can make (src/rules.stet):
 - Only its player or an organizer can touch an order, and a player ranks below an organizer. Only an organizer can change teams, styles and last season's numbers, or send a batch.
 
 For particular calls (src/orders.stet, src/batches.stet, src/rosters.stet and src/privacy.stet):
-- Placing, changing or canceling an order is accepted exactly when it's allowed. It saves what was asked for, and touches nobody else's order.
+- Placing, changing or canceling an order is accepted exactly when it's allowed. It saves what was asked for, and touches nobody else's order. Joining a printed name's accents to their letters is only tested.
 - A batch is sent exactly when the list that comes with the request has a jersey on a chosen team, is up to date on the chosen teams' jerseys and held players, and lacks none of the returning players with no order. It prints that list's jerseys for those teams, and no others. The list then named everyone who is held on those teams, and every returning player with no order. That the warnings name nobody else, and that the page sends the list and the ticks which it showed, is only tested.
 - The server's sheet for a batch has each of its jerseys once, as it was saved, and no others.
 - What the server sends for the board of numbers has every number that's printed or that a teammate has, and never names anyone beside a number that they don't have.

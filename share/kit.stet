@@ -76,6 +76,17 @@ pub fn is_printable(name: Str) -> Bool {
   has_letter
 }
 
+// A name as it's entered, in which an accent may follow its letter as a character of its own.
+pub type EnteredName = Text
+  where PrintedName.of(in_single_letters(it)) is not none,
+    "Use up to 16 letters, such as DELA CRUZ JR."
+
+// A name with no loose accent is left alone, since NFC would take a few letters apart, such as
+// U+0958.
+pub fn in_single_letters(name: Str) -> Text {
+  if is_printable(name) { name } else { unicode.nfc(name) }
+}
+
 // A name as it goes on the cloth.
 pub fn lettering(name: Str) -> Text { unicode.upper(name.trim()) }
 

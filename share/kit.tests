@@ -10,3 +10,18 @@ test "a name fits if its capitals all show, and there are at most 16" {
   expect fits_on_jersey(each("Ñ", "Delos Santos Jr.", "ß".repeat(8)))
   expect not fits_on_jersey(each("\u{115f}", "A\u{ffa0}B", "{"ß".repeat(8)}a", "ﬃ".repeat(6)))
 }
+
+test "every letter can be entered as it is, and in parts if they make a letter again" {
+  for code in 0..0x30000 {
+    letter: Text = "{Char.of(code) else continue}"
+    if not is_printable(letter) { continue }
+    expect in_single_letters(letter) == letter
+    parts = unicode.nfd(letter)
+    if unicode.nfc(parts) == letter and not is_printable(parts) {
+      expect in_single_letters(parts) == letter and EnteredName.of(parts.repeat(16)) is not none
+      expect EnteredName.of(parts.repeat(17)) is none
+    }
+  }
+}
+
+expect EnteredName.of(each("\u{303}", "q\u{303}", "n\u{303}\u{303}")) is none

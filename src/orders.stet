@@ -2,7 +2,7 @@
 // can for anyone.
 import calls { Edit, Seen }
 import server/backend { Tx, User }
-import ../share/kit { PrintedName, ShirtSize, fits_on_jersey }
+import ../share/kit { EnteredName, ShirtSize, fits_on_jersey, in_single_letters }
 import ../share/numbers { Wishes }
 import ./access
 import ./roles { Role }
@@ -14,7 +14,7 @@ pub data OrderDetails {
   team_id: ChosenTeam,
   style_id: Text,
   size: ShirtSize,
-  printed_name: PrintedName,
+  printed_name: EnteredName,
   wishes: Wishes,
 }
 
@@ -27,17 +27,21 @@ pub fn OrderDetails.new(order: Order) -> OrderDetails {
   OrderDetails { team_id, style_id, size, printed_name, wishes }
 }
 
+fn OrderDetails.tidied(self) -> OrderDetails {
+  OrderDetails { ..self, printed_name: in_single_letters(@printed_name) }
+}
+
 export mutation place(user: User, edit db: State, player_id: Text, details: OrderDetails) {
   claim succeeds
     == (may_order(old db, user, player_id)
       and (old db).orders.row(player_id) is none
       and is_offered(old db, details)
-      and fits_on_jersey(details.printed_name)
+      and fits_on_jersey(details.tidied().printed_name)
       and wishes_are_open(old db, details))
 
   // What's saved is what they asked for, at the back of the line.
   claim if succeeds {
-    has_saved(old db, db, player_id, details, (old db).last_place + 1)
+    has_saved(old db, db, player_id, details.tidied(), (old db).last_place + 1)
   }
 
   access.check_may_order(db, user, player_id)
@@ -46,7 +50,7 @@ export mutation place(user: User, edit db: State, player_id: Text, details: Orde
   }
 
   check_wishes(db, details)
-  save(edit db, player_id, details, db.next_place())
+  save(edit db, player_id, details.tidied(), db.next_place())
 }
 
 export mutation change(
@@ -58,7 +62,7 @@ export mutation change(
   // It keeps its place on the same team, and goes to the back of another's line.
   claim if succeeds {
     (old db).orders.row(player_id) is some(was)
-      and result == change.over(OrderDetails(was))
+      and result == change.over(OrderDetails(was)).tidied()
       and has_saved(
         old db,
         db,
@@ -74,13 +78,13 @@ export mutation change(
     succeeds
       == (may_order(old db, user, player_id)
         and is_offered(old db, wanted)
-        and fits_on_jersey(wanted.printed_name)
+        and fits_on_jersey(wanted.tidied().printed_name)
         and (wishes_are_open(old db, wanted)
           or (wanted.wishes == was.wishes and wanted.team_id == was.team_id)))
   }
 
   saved = access.waiting_order(db, user, player_id)
-  details = change.over(OrderDetails(saved))
+  details = change.over(OrderDetails(saved)).tidied()
   if details.wishes != saved.wishes or details.team_id != saved.team_id {
     check_wishes(db, details)
   }

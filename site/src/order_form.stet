@@ -1,6 +1,6 @@
 // The form for a new order or a change to one, beside a picture of the jersey.
 import editing { Draft }
-import ../../share/kit { ShirtSize, lettering, pesos }
+import ../../share/kit { ShirtSize, in_single_letters, lettering, pesos }
 import ../../share/numbers { Number, wish_count }
 import ../../share/outlook { Outlook }
 import ../../src/orders { OrderDetails }
@@ -80,7 +80,6 @@ pub view OrderFields(
     <Field
       label="Name on the back"
       class="printed-name"
-      maxlength="16"
       autocomplete="off"
       value={edit @order.printed_name}
       required
@@ -100,7 +99,7 @@ pub view OrderFields(
         colors={@colors}
         cut={@style?.cut else :sleeveless}
         pattern={@style?.pattern else :plain}
-        lettering={lettering(@order.printed_name.text())}
+        lettering={lettering(in_single_letters(@order.printed_name.text()))}
         number={@number}
         unknown="?"
       />
