@@ -1,13 +1,16 @@
 import calls { Edit }
 import server/scenarios { anonymous }
+import ../share/kit { Colors, Style }
 import ./account { signed_in }
 import ./main { play }
 import ./players { PlayerDetails, add_player, player_named }
+import ./styles
+import ./teams { TeamDetails }
 import ./people
 
 with scenarios
 
-type Entrance = joining | inviting | listing | editing
+type Entrance = joining | inviting | listing | editing | new_team | new_style
 
 // Returns the server's status. The name is put straight in the request, since a page might not
 // send it.
@@ -18,6 +21,16 @@ fn enter(entrance: Entrance, name: Str) -> Int {
       anonymous().new_call(Server.account.join(stand_in, "jun@example.com", "a-password", none))
     :inviting => organizer.new_call(Server.people.invite(stand_in, "jun@example.com", :player))
     :listing => organizer.new_call(Server.players.add(PlayerDetails { name: stand_in }))
+    :new_team => organizer.new_call(Server.teams.add(TeamDetails {
+      name: stand_in,
+      colors: Colors { body: :red, trim: :white },
+    }))
+    :new_style => organizer.new_call(Server.styles.add(Style {
+      name: stand_in,
+      cut: :sleeveless,
+      pattern: :plain,
+      price: 450,
+    }))
     :editing => {
       id = add_player(organizer, "Jun")
       organizer.new_call(
@@ -33,8 +46,34 @@ fn enter(entrance: Entrance, name: Str) -> Int {
   call.send().status()
 }
 
-test "a player's name is refused if it shows nothing" {
+test "a name is refused if it shows nothing" {
   entrance = each(Entrance.all)
   (name, status) = each(("\u{3164}", 400), ("\u{200b}\u{3164}", 400), ("José", 200), ("李明", 200))
   play(() => { expect enter(entrance, name) == status })
+}
+
+// `sent` is how the character is written in JSON.
+table Piece   | sent: Str   | shows: Bool {
+  space       | " "         | false
+  no_break    | "\u{a0}"    | false
+  wide_space  | "\u{3000}"  | false
+  control     | `\u0001`    | false
+  soft_hyphen | "\u{ad}"    | false
+  zero_width  | "\u{200b}"  | false
+  filler      | "\u{115f}"  | false
+  selector    | "\u{fe0f}"  | false
+  tag         | "\u{e0041}" | false
+  braille     | "\u{2800}"  | false
+  baybayin    | "ᜊ"         | true
+  emoji       | "🏀"        | true
+}
+
+test "wherever a name is entered, it's accepted just when some of it shows" (
+  entrance: Entrance,
+  pieces: [Piece; 3],
+) {
+  name = pieces.map(piece => piece.sent).join("")
+  play(() => {
+    expect enter(entrance, name) == if pieces.any(piece => piece.shows) { 200 } else { 400 }
+  })
 }

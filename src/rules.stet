@@ -58,6 +58,21 @@ pub State is saved_state.Stored {
     kept_names_fit = tx.keeps_rule("an order's name fits on a jersey", names_fit)
     proved require kept_names_fit
 
+    // The types can't say this, since names that are already saved may show nothing.
+    names_show = players.all_new_values(
+      before.players,
+      player => player.name,
+      name => names.shows_something(name),
+    )
+      and teams.all_new_values(before.teams, team => team.name, name => names.shows_something(name))
+      and styles.all_new_values(
+        before.styles,
+        saved => saved.style.name,
+        name => names.shows_something(name),
+      )
+    kept_names_show = tx.keeps_rule("a new name shows something", names_show)
+    proved require kept_names_show
+
     // An order either stays where it is in its team's line, or goes behind all the others.
     in_turn = last_place >= before.last_place
       and orders.all_changes(before.orders, (_, old_order, new_order) => {

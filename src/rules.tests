@@ -136,6 +136,17 @@ test "an order's name fits on a jersey" {
     == "an order's name fits on a jersey"
 }
 
+test "a new name shows something" {
+  (rule, blank) = (Text("a new name shows something"), Text("\u{3164}"))
+  player = Player { name: blank }
+  expect broken_rule("bo", organizer, current => current.players.put(each("di", "new"), player))
+    == rule
+  expect broken_rule("bo", organizer, current => current.teams.put("sharks", team_named(blank)))
+    == rule
+  style = SavedStyle { style: Style { ..sando, name: blank } }
+  expect broken_rule("bo", organizer, current => current.styles.put("sando", style)) == rule
+}
+
 test "nobody can move up the line" {
   expect is_allowed("bo", current => current.orders.put("bo", Order {
     ..order_at(2),

@@ -7,6 +7,7 @@ import server/private_rows { Private }
 import server/saved_state
 import server/store
 import ../share/kit { Colors, PrintedName, ShirtSize, Style }
+import ../share/names
 import ../share/numbers { Number, Wishes }
 import ./account
 import ./lineup

@@ -2,8 +2,8 @@
 import calls { Edit, Seen }
 import server/backend { Staff, Tx, User }
 import ../share/kit { Style }
+import ../share/names
 import ./access
-import ./names
 import ./state { SavedStyle, State }
 
 pub data ListedStyle { key id: Text, style: Style }

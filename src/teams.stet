@@ -3,8 +3,8 @@ import calls { Edit, Seen }
 import unicode
 import server/backend { Staff, Tx, User }
 import ../share/kit { Colors }
+import ../share/names
 import ./access
-import ./names
 import ./state { State, Team, TeamName }
 
 pub data TeamDetails { name: TeamName, colors: Colors }

@@ -1,0 +1,29 @@
+// Tells what people would see of a name.
+import unicode
+
+pub fn shows_something(name: Str) -> Bool {
+  for c in name.chars {
+    if leaves_a_mark(c) { return true }
+  }
+
+  false
+}
+
+fn leaves_a_mark(c: Char) -> Bool {
+  // Unicode counts these as visible, but they're drawn as blanks: an empty Braille cell, an
+  // object's placeholder, two hieroglyphic blanks, a Khitan filler and a null notehead.
+  is_drawn_blank = c is '\u{2800}' | '\u{fffc}' | '\u{13441}' | '\u{13442}' | '\u{16fe4}' | '\u{1d159}'
+  unicode.is_printable(c) and c != ' ' and not unicode.is_default_ignorable(c) and not is_drawn_blank
+}
+
+pub fn read_alike(one: Str, other: Str) -> Bool { as_read(one) == as_read(other) }
+
+// A page shows any run of spaces as one, and some characters not at all.
+fn as_read(name: Str) -> Text {
+  var visible = ""
+  for c in name.chars {
+    if not unicode.is_default_ignorable(c) { visible.push_char(c) }
+  }
+
+  unicode.name_key(unicode.words(visible).join(" "))
+}
