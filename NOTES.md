@@ -38,6 +38,7 @@ There are none.
 - A name is printed in capitals. As printed, it has up to 16 letters, digits, spaces and the marks . , - and '. Invisible letters are refused. A letter and its accent that are pasted as two characters are counted, saved and printed as one, and refused if Unicode doesn't compose them.
 - The spreadsheet adds a ' to a name that could be taken for a number or a formula, such as 007 or -JUN-. The batch's screen warns of each, and the message and the printout have them exactly.
 - Editing a team or a style, price included, changes the orders that are waiting, but not the jerseys that have been sent. The app shows prices, and doesn't take or track payments.
+- A player's, a team's or a style's name has to show something. A blank one that's already saved still loads, and has to be corrected when that entry is next edited, or before that listed player is linked.
 - Two teams can't share a name, and nor can two styles. Capitals, extra spaces and invisible characters make no difference. A team or a player with an order or a jersey can't be removed, and nor can a style that a waiting order uses.
 - An account is one player. Whoever joins with a listed player's email address becomes that player, and a matching name isn't enough. For a child, a second jersey or someone with no email, an organizer lists another player and orders for them.
 - An organizer can link a listed player to an account, unless both have ordered. The listed name and old number are kept, and the organizer is first shown what the account will lose.

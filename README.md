@@ -26,6 +26,7 @@ For every change that the server can make (src/rules.stet):
 - A jersey goes in a new batch, which has the next number and records when it was sent and by whom. Looking up the sender's name is only tested. After that, only the batch's pickup note can change.
 - An order keeps its place in its team's line, or goes to the back. No two orders get the same place, so there's never a tie for who is served first.
 - A name that's put on an order passes the check that it fits on a jersey. That this means at most 16 capitals, none of them invisible, is only tested.
+- A name that's given to a player, a team or a style passes the check that it shows something. Which characters show is only tested.
 - An order's player, team and style exist, and aren't removed while it's waiting. Nor are a jersey's player, team and batch.
 - Only its player or an organizer can touch an order, and a player ranks below an organizer. Only an organizer can change teams, styles and last season's numbers, or send a batch.
 

@@ -1,5 +1,11 @@
 // Tells what people would see of a name.
+import calls
 import unicode
+
+// For a form's field called `name`, whose type has to allow the blank names that are already saved.
+pub fn check_shows(name: Str) {
+  if not shows_something(name) { fail calls.invalid("Enter a name that can be seen.", field: "name") }
+}
 
 pub fn shows_something(name: Str) -> Bool {
   for c in name.chars {

@@ -1,11 +1,12 @@
 // Ties accounts to players.
 import server/backend { Tx }
 import server/private_rows { Private }
-import ./state { Player, PlayerName, State }
+import ./account { UserName }
+import ./state { Player, State }
 
 // Gives an account its player. If an organizer has listed one with this address, that's who they
 // are, old number and all. Only the address's owner can get the account, since its code is mailed.
-pub fn enroll(edit db: State, edit tx: Tx, account_id: Str, name: PlayerName, email: Str) {
+pub fn enroll(edit db: State, edit tx: Tx, account_id: Str, name: UserName, email: Str) {
   if db.player_with_email(email) is some(id) {
     _ = db.players.update(id, player => { player.account_id = account_id })
     return

@@ -1,4 +1,5 @@
 import calls { Edit }
+import test_tabs { open_tab }
 import server/scenarios { anonymous }
 import ../share/kit { Colors, Style }
 import ./account { signed_in }
@@ -75,5 +76,28 @@ test "wherever a name is entered, it's accepted just when some of it shows" (
   name = pieces.map(piece => piece.sent).join("")
   play(() => {
     expect enter(entrance, name) == if pieces.any(piece => piece.shows) { 200 } else { 400 }
+  })
+}
+
+test "each form for a player says why it refuses a blank name" with test_tabs {
+  play(() => {
+    (visitor, tab) = (open_tab("/", browser: "phone"), signed_in("admin").open_tab("/people"))
+    visitor.click("Create an account")
+    visitor.type("Email", "jun@example.com")
+    visitor.type("Name", "\u{3164}")
+    visitor.type("Password", "a-password")
+    visitor.click("Join")
+    expect visitor.is_visible("Enter a name that can be seen.")
+
+    tab.type("Their name", "\u{3164}")
+    tab.type("Their email", "jun@example.com")
+    tab.click("Invite")
+    expect tab.is_visible("Enter a name that can be seen.")
+
+    tab.visit("/players")
+    tab.click("Add players")
+    tab.type("Full name", "\u{3164}")
+    tab.click("Add")
+    expect tab.is_visible("Enter a name that can be seen.")
   })
 }

@@ -3,6 +3,7 @@ import calls { Edit, Seen }
 import email { Email }
 import server/backend { Staff, Tx }
 import server/private_rows { Private }
+import ../share/names
 import ../share/numbers { Number }
 import ./access
 import ./standings { Standing }
@@ -39,6 +40,7 @@ fn listed(db: State, staff: Staff, id: Str) -> ListedPlayer {
 }
 
 export mutation add(_: Staff, edit db: State, edit tx: Tx, details: PlayerDetails) -> Text {
+  names.check_shows(details.name)
   id = tx.new_id()
   db.players.insert(id, Player { name: details.name, old_number: details.old_number })
   set_address(edit db, id, details.address())
@@ -53,6 +55,7 @@ export mutation update(
 ) -> PlayerDetails {
   saved = listed(db, staff, id)
   details = change.over(saved.details)
+  names.check_shows(details.name)
   if details.email != saved.details.email {
     if saved.has_account {
       fail calls.invalid("They sign in with their address, so it can't be changed.", field: "email")
@@ -102,6 +105,10 @@ export mutation link(staff: Staff, edit db: State, seen: Seen<Linking>) {
 
   if db.has_ordered(unlinked.id) and db.has_ordered(joined_id) {
     fail calls.invalid("Both of them have ordered. Cancel one of the orders first.")
+  }
+
+  if not names.shows_something(unlinked.details.name) {
+    fail calls.invalid("The listed name is the one that's kept, and it's blank. Correct it first.")
   }
 
   address = access.email_for_organizer(db, staff, joined_id)
