@@ -3,7 +3,14 @@ import server/scenarios
 import ./account { joined }  // so that stet eval has it
 
 // Starts the server and runs a scene.
-pub fn play(scene: fn()) {
+pub fn play(scene: fn()) { play_with(main, scene) }
+
+// The same, after `prepare` has had the data folder to itself.
+pub fn play_after(prepare: concurrent fn(), scene: fn()) {
+  play_with(() => { prepare(); main() }, scene)
+}
+
+fn play_with(program: concurrent fn() -> u8, scene: fn()) {
   settings: [Str] = [
     "ADMIN_EMAIL=admin@example.com",
     "ADMIN_PASSWORD=a-password",
@@ -12,5 +19,5 @@ pub fn play(scene: fn()) {
     "SITE_URL=https://app.example",
   ]
 
-  scenarios.run(main, settings: settings, scene)
+  scenarios.run(program, settings: settings, scene)
 }
