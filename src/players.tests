@@ -1,6 +1,6 @@
 import test_tabs { css, role }
 import server/scenarios { TestClient, becomes_true, wait }
-import ./account { joined, signed_in }
+import ./account { UserName, joined, signed_in }
 import ./helpers { cancel_order, new_league, numbers_of }
 import ./main { play }
 import ./ordering { fill_in }
@@ -102,6 +102,28 @@ test "a player whose invitation is withdrawn stays listed, and can still join" {
     organizer.send(Server.people.withdraw(invitee.id))
     expect not player_named(organizer, "Jun Reyes").has_account
     expect joined("jun").send(Server.account.my_name()) == "Jun Reyes"
+  })
+}
+
+pub fn invite(organizer: TestClient, name: UserName, mailbox: Str) {
+  organizer.send(Server.people.invite(name, "{mailbox}@example.com", :player))
+}
+
+pub fn withdraw_invitations(organizer: TestClient) {
+  for person in organizer.send(Server.people.list()) {
+    if person.is_invited { organizer.send(Server.people.withdraw(person.id)) }
+  }
+}
+
+test "an address is one player's, whatever the case of its ñ" {
+  play(() => {
+    organizer = signed_in("admin")
+    invite(organizer, "Peña", "PEÑA")
+    set_old_number(organizer, "Peña", 5)
+    withdraw_invitations(organizer)
+    invite(organizer, "Peña", "peña")
+    expect all_players(organizer)[1..].map(it => (it.details.old_number, it.has_account))
+      == [(5, true)]
   })
 }
 
