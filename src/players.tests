@@ -127,6 +127,42 @@ test "an address is one player's, whatever the case of its ñ" {
   })
 }
 
+// Each group has spellings that some way of comparing text would take for one.
+const look_alikes: List<List<Text>> = [
+  ["n", "N", "\u{f1}", "\u{d1}", "n\u{303}", "N\u{303}"],
+  ["s", "\u{17f}", "ss", "ß", "ẞ"],
+  ["k", "\u{212a}", "\u{212a}\u{301}", "\u{1e31}"],
+  ["i", "I", "ı", "İ", "I\u{307}", "i\u{307}"],
+  ["σ", "ς", "Σ"],
+  ["\u{e5}", "\u{212b}", "`", "\u{1fef}"],
+  ["\u{1f0}", "J\u{30c}"],
+  ["\u{1fb3}", "α\u{345}", "αι"],
+]
+
+// Sign-in itself is the judge: inviting an address that it already has makes no second account.
+test "two addresses are one player's just when sign-in takes them for one" {
+  spellings = each(look_alikes)
+  play(() => {
+    organizer = signed_in("admin")
+    for i, first in spellings {
+      for j, second in spellings[..i] {
+        (one, other) = (Text("{i}-{j}{first}"), Text("{i}-{j}{second}"))
+        count = all_players(organizer).size
+        invite(organizer, "One", one)
+        withdraw_invitations(organizer)
+        invite(organizer, "Other", other)
+        added = all_players(organizer).size - count
+
+        invite(organizer, "One", one)
+        accounts = organizer.send(Server.people.list()).count(person => person.is_invited)
+        expect (first, second, added) == (first, second, accounts)
+        withdraw_invitations(organizer)
+        wait(1h)
+      }
+    }
+  })
+}
+
 test "an address belongs to one player, and an account keeps its address and its player" {
   play(() => {
     (organizer, _) = (signed_in("admin"), joined("ana"))
