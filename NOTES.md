@@ -41,6 +41,7 @@ There are none.
 - A player's, a team's or a style's name has to show something. A blank one that's already saved still loads, and has to be corrected when that entry is next edited, or before that listed player is linked.
 - Two teams can't share a name, and nor can two styles. Capitals, extra spaces and invisible characters make no difference. A team or a player with an order or a jersey can't be removed, and nor can a style that a waiting order uses.
 - An account is one player. Whoever joins with a listed player's email address becomes that player, and a matching name isn't enough. For a child, a second jersey or someone with no email, an organizer lists another player and orders for them.
+- Addresses that sign-in treats as one, such as PEÑA@ and peña@, are one player's. A pair that's already saved stays listed twice, until an organizer links them or removes one. A new account gets the entry that's spelled as it is.
 - An organizer can link a listed player to an account, unless both have ordered. The listed name and old number are kept, and the organizer is first shown what the account will lose.
 - Disabling an account doesn't cancel its order. While that's waiting or held, People says so with a link to it, and the printing screen marks it. The printer's sheet has no such mark, players never see it, and it doesn't stop a batch.
 - Only players with an account get emails. One is sent two minutes after the last change to their number, their team or their pickup note, unless they made that change themselves. That includes an order that's canceled for them, or that a link gives them.

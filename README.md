@@ -41,7 +41,7 @@ The proofs take Stet's store and sign-in on trust, and say nothing of a call tha
 
 ## What's checked or tested
 The rules in src/rules.stet are also checked on every change, which isn't saved if it breaks one. These are only checked in that way, and not proved:
-- Nobody has two jerseys, no account has two players, and no two players have one address.
+- Nobody has two jerseys, no account has two players, and an address that one player has isn't given to another. That this compares addresses as sign-in does is only tested.
 - Someone who joins only becomes the player who has their address, and only an organizer can change any other player.
 
 The rest is only tested:

@@ -7,6 +7,7 @@ import ./state { Player, State }
 // Gives an account its player. If an organizer has listed one with this address, that's who they
 // are, old number and all. Only the address's owner can get the account, since its code is mailed.
 pub fn enroll(edit db: State, edit tx: Tx, account_id: Str, name: UserName, email: Str) {
+  if db.player_with_account(account_id) is not none { return }  // They've been invited again.
   if db.player_with_email(email) is some(id) {
     _ = db.players.update(id, player => { player.account_id = account_id })
     return

@@ -1,13 +1,13 @@
 // Scenes that start from rows which an older release could save, and this one's rules would refuse.
-import test_tabs { css }
+import test_tabs
 import server/private_rows { Private }
 import server/rules
 import server/saved_state
-import server/scenarios { kill, start }
+import server/scenarios { wait }
 import server/store
 import ./account { joined, signed_in }
 import ./main { play_after }
-import ./players { all_players, seen_linking }
+import ./players { add_player, all_players, invite, player_named, seen_linking }
 import ./state { Player }
 
 with scenarios
@@ -29,6 +29,12 @@ fn save_old_rows() {
   with saved_state.Store = database.open() {
     database.change(rules.no_caller(), (db, _) => {
       db.players.put("blank", Player { name: "\u{3164}", old_number: 9 })
+      for (id, old_number, address) in [
+        ("upper", 5, "PEÑA@example.com"), ("lower", 6, "peña@example.com"),
+      ] {
+        db.players.put(id, Player { name: id, old_number })
+        db.emails.put(id, Private(id, Text(address)))
+      }
     })
   }
 }
@@ -53,5 +59,24 @@ test "a blank name that's already saved loads, and has to be corrected before it
     tab.click("Save")
     organizer.send(Server.players.link(seen_linking(organizer, "Jun Reyes", "jun")))
     expect jun.send(Server.account.my_name()) == "Jun Reyes"
+  })
+}
+
+test "two players who were saved with one address load, and can be linked" {
+  (mailbox, own, other) =
+    each(("peña", "lower", "upper"), ("PEÑA", "upper", "lower"), ("pen\u{303}a", "lower", "upper"))
+  play(() => {
+    organizer = signed_in("admin")
+    invite(organizer, "Peña", mailbox)
+    expect player_named(organizer, own).has_account and all_players(organizer).size == 4
+
+    _ = add_player(organizer, "Jun Peña")
+    organizer.send(Server.players.link(seen_linking(organizer, "Jun Peña", own)))
+    wait(1h)
+    invite(organizer, "Peña", mailbox)
+    expect not player_named(organizer, other).has_account
+
+    organizer.send(Server.players.link(seen_linking(organizer, other, "Jun Peña")))
+    expect player_named(organizer, other).has_account and all_players(organizer).size == 3
   })
 }

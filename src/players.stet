@@ -132,7 +132,9 @@ export mutation link(staff: Staff, edit db: State, seen: Seen<Linking>) {
     account_id: joined.account_id,
   })
 
-  set_address(edit db, kept, address)
+  // The address only moves, so it doesn't matter if an older release gave it to a third player too.
+  db.emails.remove(kept)
+  if address is some(moved) { db.emails.insert(kept, Private(kept, moved)) }
 }
 
 fn set_address(edit db: State, id: Str, new_address: Text?) {

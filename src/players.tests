@@ -121,7 +121,7 @@ test "an address is one player's, whatever the case of its ñ" {
     invite(organizer, "Peña", "PEÑA")
     set_old_number(organizer, "Peña", 5)
     withdraw_invitations(organizer)
-    invite(organizer, "Peña", "peña")
+    if each(true, false) { invite(organizer, "Peña", "peña") } else { _ = joined("peña") }
     expect all_players(organizer)[1..].map(it => (it.details.old_number, it.has_account))
       == [(5, true)]
   })

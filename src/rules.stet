@@ -40,6 +40,14 @@ pub State is saved_state.Stored {
       is_organizer or is_joining,
     )
 
+    one_player_each = emails.all_changes(before.emails, (_, _, _) => false)
+      or emails.all_by(it => it.address).map(row => row.walk_key()).all(key => {
+        emails.count_by(it => it.address, key)
+          <= max(1, before.emails.count_by(it => it.address, key))
+      })
+
+    tx.guard_rule("an address that one player has isn't given to another", one_player_each)
+
     only_own_order = orders.all_changes(before.orders, (player_id, _, _) => {
       before.players.get(player_id)?.account_id == tx.user_id
     })

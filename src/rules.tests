@@ -120,6 +120,15 @@ test "someone who joins only becomes the player who has their address" {
   )
 }
 
+test "an address that one player has isn't given to another" {
+  broken = broken_rule("bo", organizer, current => {
+    current.emails.put("di", Private("di", Text("PEÑA@example.com")))
+    current.emails.put("ed", Private("ed", Text("peña@example.com")))
+  })
+
+  expect broken == "an address that one player has isn't given to another"
+}
+
 test "only its player or an organizer can touch an order" {
   expect is_allowed("ann", current => current.orders.remove("ann"))
   expect is_allowed("bo", organizer, current => current.orders.remove("ann"))

@@ -2,6 +2,7 @@
 part rules
 
 import sha256
+import unicode
 import server/members
 import server/private_rows { Private }
 import server/saved_state
@@ -35,16 +36,38 @@ pub PlayerIndexes is store.Indexes<Text, Player> {
   }
 }
 
-pub data EmailIndexes { address: store.Index<[u8; 32]> }
+// `address` can't be unique, since an older release could save two spellings of one address.
+pub data EmailIndexes { address: store.Index<[u8; 32]>, spelling: store.Index<[u8; 32]> }
 
 pub EmailIndexes is store.Indexes<Text, Private<Text>> {
   fn add_keys(edit self, _player_id: Text, email: Private<Text>) {
-    @address.add_unique(email_key(email.read_for_index(@address)))
+    @address.add(address_key(email.read_for_index(@address)))
+    @spelling.add_unique(spelling_key(email.read_for_index(@spelling)))
   }
 }
 
 // Any code can read an index's keys, so they're hashes.
-fn email_key(address: Str) -> [u8; 32] { sha256.sha256(address.lower_ascii()) }
+fn address_key(address: Str) -> [u8; 32] { sha256.sha256(as_signed_in(address)) }
+
+fn spelling_key(address: Str) -> [u8; 32] {
+  sha256.sha256("{as_signed_in(address)} {address.lower_ascii()}")
+}
+
+// Gives the same text for addresses that sign-in takes for one. It ignores case and how an accent
+// is written. But unlike Unicode, it tells the four characters below from s, K, ; and `. So must
+// this, or the owner of one such address would become the other's player.
+fn as_signed_in(address: Str) -> Text {
+  var escaped = ""
+  for c in address.chars {
+    if c is '\u{17f}' | '\u{212a}' | '\u{37e}' | '\u{1fef}' {
+      escaped.add("@{Int(c)}@")
+    } else {
+      escaped.push_char(c)
+    }
+  }
+
+  unicode.nfc(unicode.fold_simple(unicode.nfc(escaped)))
+}
 
 // An order that's waiting to be sent to print. A lower `place` signed up earlier.
 pub data Order {
@@ -127,8 +150,10 @@ pub fn State.player_with_account(self, account_id: Str) -> Text? {
   @players.find(it => it.account, account_id)?.0
 }
 
+// If two players were saved with this address, it's the one who spells it this way.
 pub fn State.player_with_email(self, address: Str) -> Text? {
-  @emails.find(it => it.address, email_key(address))?.0
+  if @emails.find(it => it.spelling, spelling_key(address)) is some((id, _)) { return id }
+  copy @emails.all_with_key(it => it.address, address_key(address)).keys().first()
 }
 
 // Takes the place at the back of the line.
