@@ -45,8 +45,9 @@ The rules in src/rules.stet are also checked on every change, which isn't saved 
 - Someone who joins only becomes the player who has their address, and only an organizer can change any other player.
 
 The rest is only tested:
-- **What people are shown:** the screens, the rosters, the sheet as a message, a spreadsheet or a printout, the emails and who gets them, and the order form's forecast.
+- **What people are shown:** the screens, the rosters, the sheet as a message, a spreadsheet or a printout, the emails and who gets them, the marks on disabled players' orders, and the order form's forecast.
 - **What organizers keep up:** what linking two players keeps, that a link is refused if either has changed since it was shown, and that teams and styles have names that read differently.
+- **That older data loads,** even with a blank name or two players at one address, and that an organizer can mend those (src/old_data.tests).
 - **That a player can't tell another's size or unused wishes.** Scenes are played twice, with a different secret, for an order that's waiting, held or printed, and every reply to a teammate is compared.
 
 The tests include people acting at once, lost replies and crashes. They also play generated seasons beside a list on paper (src/season.tests), in which players and organizers order, change teams, link accounts and send some or all of the teams. After each step, every roster and sheet, and each player's own order and mail, is compared with the paper, and a link from a screen that's now out of date has to be refused. So does a batch, but only if what the organizer had to know has changed.

@@ -4,7 +4,9 @@ import unicode
 
 // For a form's field called `name`, whose type has to allow the blank names that are already saved.
 pub fn check_shows(name: Str) {
-  if not shows_something(name) { fail calls.invalid("Enter a name that can be seen.", field: "name") }
+  if not shows_something(name) {
+    fail calls.invalid("Enter a name that can be seen.", field: "name")
+  }
 }
 
 pub fn shows_something(name: Str) -> Bool {
@@ -18,8 +20,12 @@ pub fn shows_something(name: Str) -> Bool {
 fn leaves_a_mark(c: Char) -> Bool {
   // Unicode counts these as visible, but they're drawn as blanks: an empty Braille cell, an
   // object's placeholder, two hieroglyphic blanks, a Khitan filler and a null notehead.
-  is_drawn_blank = c is '\u{2800}' | '\u{fffc}' | '\u{13441}' | '\u{13442}' | '\u{16fe4}' | '\u{1d159}'
-  unicode.is_printable(c) and c != ' ' and not unicode.is_default_ignorable(c) and not is_drawn_blank
+  is_drawn_blank =
+    c is '\u{2800}' | '\u{fffc}' | '\u{13441}' | '\u{13442}' | '\u{16fe4}' | '\u{1d159}'
+  unicode.is_printable(c)
+    and c != ' '
+    and not unicode.is_default_ignorable(c)
+    and not is_drawn_blank
 }
 
 pub fn read_alike(one: Str, other: Str) -> Bool { as_read(one) == as_read(other) }

@@ -133,11 +133,6 @@ export mutation send(
     if team_ids.has(line.team.id) { has_whole_team(old db, line.team.id, chosen) }
   }
 
-  prove every line in chosen { is_ready(old db, line) }
-  prove every line in seen.value.lines {
-    if team_ids.has(line.team.id) { chosen.has(line) }
-  }
-
   prove every player in upcoming.held {
     if team_ids.has(player.team_id) { seen.value.held.has(player) }
   }

@@ -7,7 +7,10 @@ pub fn play(scene: fn()) { play_with(main, scene) }
 
 // The same, after `prepare` has had the data folder to itself.
 pub fn play_after(prepare: concurrent fn(), scene: fn()) {
-  play_with(() => { prepare(); main() }, scene)
+  play_with(() => {
+    prepare()
+    main()
+  }, scene)
 }
 
 fn play_with(program: concurrent fn() -> u8, scene: fn()) {

@@ -55,7 +55,9 @@ view PrintingScreen() at "/printing" in Shell {
       }
     </div>
     <aside class="stack">
-      if not @next.held.is_empty() { <HeldPlayers players={@next.held} disabled_ids={@disabled}/> }
+      if not @next.held.is_empty() {
+        <HeldPlayers players={@next.held} disabled_ids={@disabled}/>
+      }
       if not @next.absent.is_empty() { <AbsentPlayers players={@next.absent}/> }
       <SentBatches batches={@sent}/>
     </aside>
@@ -109,7 +111,9 @@ fn warning(next: NextBatch) -> Text {
 view HeldPlayers(players: List<HeldPlayer>, disabled_ids: List<Text>) {
   <section class="held">
     <h2>"Held out"</h2>
-    <p class="muted">"Their three wishes are taken, so they wait until one comes free or they choose again."</p>
+    <p class="muted">
+      "Their three wishes are taken, so they wait until one comes free or they choose again."
+    </p>
     <ul class="list">
       for player in players {
         <li>

@@ -48,11 +48,20 @@ pub view Totals(lines: List<Line>) {
   </dl>
 }
 
-pub data SheetRow { number: Int, lettering: Text, size: ShirtSize, style: Text, player: Text, is_disabled: Bool }
+pub data SheetRow {
+  number: Int,
+  lettering: Text,
+  size: ShirtSize,
+  style: Text,
+  player: Text,
+  is_disabled: Bool,
+}
 
 pub SheetRow is fields.Fields
 
-pub view DisabledMark() { <span class="badge danger screen-only">"Account disabled"</span> }
+pub view DisabledMark() {
+  <span class="badge danger screen-only">"Account disabled"</span>
+}
 
 // `disabled_ids` has the players to mark, and `children` goes at the end of the heading.
 pub view TeamSheet(group: TeamLines, disabled_ids: List<Text> = [], children: view()) {
