@@ -1,6 +1,6 @@
 // Scenes of the order form.
 import test_tabs { BrowserTab, css, role }
-import server/scenarios { becomes_true, wait }
+import server/scenarios { TestClient, becomes_true, wait }
 import ../share/kit { Color }
 import ./account { joined }
 import ./helpers { new_league, numbers_of, waiting_order }
@@ -175,6 +175,23 @@ test "an order that's overtaken by a batch is refused, and keeps what was typed"
     expect tab.has_text(css("form"), "Number 7 has been sent to print.")
     expect ben.send(Server.progress.mine()).stage is :not_ordered
     expect tab.value("Name on the back") == "Ben"
+  })
+}
+
+// Dino's three wishes have been printed. Returns his form.
+fn held_after_printing() -> (TestClient, BrowserTab) {
+  league = new_league()
+  for name in ["ana", "ben", "cris"] { _ = league.sign_up(name, [7, 8, 9]) }
+  (dino, _) = (league.sign_up("dino", [7, 8, 9]), league.send_batch())
+  (copy dino, dino.open_tab("/order"))
+}
+
+test "a forecast doesn't hide that a printed wish has to be dropped" {
+  play(() => {
+    (_, tab) = held_after_printing()
+    pick(tab, [12])
+    expect tab.is_visible("As things stand, this gets number 12.")
+    expect tab.is_visible("New wishes can't be saved until you drop each printed number: 8, 9.")
   })
 }
 
