@@ -195,6 +195,18 @@ test "a forecast doesn't hide that a printed wish has to be dropped" {
   })
 }
 
+test "the form warns of just the new wishes that saving refuses, and the rest get their forecast" {
+  replaced = each(1..=3)
+  play(() => {
+    (dino, tab) = held_after_printing()
+    pick(tab, [12, 11, 10][..replaced])
+    is_warned = tab.has_text(css(".preview"), "can't be saved")
+    expect tab.is_visible("As things stand, this gets number 12.")
+    tab.click("Save changes")
+    expect numbers_of([dino]) == if is_warned { [none] } else { [12] }
+  })
+}
+
 test "an order is placed once, whatever the network does" {
   play(() => {
     (_, ana) = (new_league(), joined("ana"))
