@@ -25,7 +25,7 @@ There are none.
 
 ## Other rules
 - A number is provisional until it's sent to print. A player sees it at once, and it can change whenever a teammate's order or old number does.
-- A forecast skips wishes that are printed or kept by a returning teammate. For a player who is giving up their old number, it's unsure if the next wish is that number or is with an earlier signup. A wish that was printed after it was picked still has to be dropped before new wishes can be saved.
+- A forecast skips wishes that are printed or kept by a returning teammate. For a player who is giving up their old number, it's unsure if the next wish is that number or is with an earlier signup. A wish that was printed after it was picked still has to be dropped before new wishes can be saved, and the form says so.
 - Choosing again keeps your place in line, so an early signup can take a later teammate's number until it's printed. Moving to another team, or canceling and ordering again, goes to the back.
 - An old number follows its player to any team. It isn't saved for them until they order, so a batch can print it for a teammate.
 - Numbers run from 0 to 99, with no 00. Everyone ranks three that aren't printed, so nobody can order for a team that has 98 printed.

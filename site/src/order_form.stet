@@ -128,4 +128,12 @@ view Forecast(outlook: Outlook, picked: List<Number>) {
       "All three are taken, so this order would be held out of the batch, unless one comes free."
     </p>
   }
+
+  printed = picked.filter(wish => outlook.holder_of(wish)?.hold == some(:printed))
+
+  if not printed.is_empty() {
+    <p class="alert warning">
+      "New wishes can't be saved until you drop each printed number: {printed.map(wish => "{wish}").join(", ")}."
+    </p>
+  }
 }
