@@ -28,6 +28,9 @@ pub fn OrderDetails.new(order: Order) -> OrderDetails {
 }
 
 fn OrderDetails.tidied(self) -> OrderDetails {
+  // The claims below call this too, so only this one would notice if it changed more than the name.
+  claim identical(result, OrderDetails { ..self, printed_name: result.printed_name })
+
   OrderDetails { ..self, printed_name: in_single_letters(@printed_name) }
 }
 
