@@ -12,15 +12,23 @@ There are none.
 5. A player whose three wishes are taken is held out of the batch. Nobody else is held, so one whose wish comes free gets it without choosing again.
 6. Once a jersey is sent to print, it never changes, and nobody's later order can take its number.
 7. A player has one order or one jersey, and never both or two.
-8. A batch has just the jerseys that the organizer saw on the teams that they ticked. They had been shown who on those teams is held, and every returning player with no order. It has all of a team's ready orders, or none of them.
+8. A batch has just the jerseys that the organizer saw on the teams that they ticked. They had been shown who on those teams is held or unpaid, and every returning player with no order. It has all of a team's ready orders, or none of them. An order is ready if it has a number and its down payment.
 9. A jersey is printed with the team, style, size and name that were ordered, and the number that the order was given.
 10. Once a batch is sent, no jersey is added to it, and only its pickup note can change.
 11. The order form's forecast is what saving would give at that moment. It never uses a teammate's wishes, and so gives none away.
 
+### Money
+12. An entry in the book is a payment or a refund, and says who recorded it and when. It's never edited or deleted. Voiding it is for good, and leaves it listed with who voided it and when.
+13. A player's paid is their payments less their refunds, leaving out the void ones. It's never below zero.
+14. Only recording or voiding an entry changes the league's paid. That always equals the sum over players, and the sum over organizers.
+15. Money stays with its player through any change to their order. Linking keeps both players' entries, and a player with any entry can't be removed.
+16. No jersey is sent without its down payment. A later refund, void or new percentage never changes a sent jersey.
+17. Recording money or sending a batch never changes anyone's number.
+
 ### Who may see and do what
 - **A visitor** can only sign in, join or reset a password.
-- **A player** can place, change and cancel their own order until it's sent to print. They see the teams and the styles, and each team's players with their numbers, styles and printed names. They aren't shown anyone else's size, wishes or email address, though a wish can be guessed from the number that someone gets.
-- **An organizer** is a player too. Only an organizer can list teams, styles and players, record last season's numbers, order for someone else, and send a batch. They see every order and email address.
+- **A player** can place, change and cancel their own order until it's sent to print. They see the teams and the styles, and each team's players with their numbers, styles and printed names. They see their own entries, with the notes and who recorded them. They aren't shown anyone else's size, wishes, email address or money, though a wish can be guessed from the number that someone gets, and a missing down payment from a batch that leaves them out.
+- **An organizer** is a player too. Only an organizer can list teams, styles and players, record last season's numbers, order for someone else, record or void an entry, set the down payment, and send a batch. They see every order, email address and entry.
 - **An admin** is an organizer who can also give out roles.
 
 ## Other rules
@@ -30,19 +38,28 @@ There are none.
 - An old number follows its player to any team. It isn't saved for them until they order, so a batch can print it for a teammate.
 - Numbers run from 0 to 99, with no 00. Everyone ranks three that aren't printed, so nobody can order for a team that has 98 printed.
 - A player can wish for a number that a teammate has for now. A held player can still correct the rest of their order.
-- A held player's screen and email say that they'll get a wish that comes free, and tell them to cancel if they no longer want a jersey. No screen says otherwise.
+- A held player's screen and email say that they'll get a wish that comes free, and tell them to cancel if they no longer want a jersey. No screen says otherwise, and no screen or email promises printing that the down payment would stop.
 - Anyone with an email address may join, and any player can order for any team. An organizer can change or cancel an order that doesn't belong.
 - A batch has every jersey that's ready on the teams that the organizer ticks. It can't be undone, and the app doesn't contact the printer itself.
-- The teams that are ready when the printing screen opens start ticked. One that appears later doesn't.
-- A batch is refused only if a ticked team's jerseys or held players have changed since the organizer opened the screen or last changed a tick, or if a returning player with no order wasn't listed when they pressed Send. They can then look and send again.
+- The teams that are ready when the printing screen opens start ticked. One that appears later doesn't. A team with nothing ready can't be ticked, so no batch is for it.
+- A batch is refused only if a ticked team's jerseys, its held players or who is unpaid on it have changed since the organizer opened the screen or last changed a tick, or if a returning player with no order wasn't listed when they pressed Send. They can then look and send again. Money that moves nobody in or out doesn't stop it.
 - A name is printed in capitals. As printed, it has up to 16 letters, digits, spaces and the marks . , - and '. Invisible letters are refused. A letter and its accent that are pasted as two characters are counted, saved and printed as one, and refused if Unicode doesn't compose them.
 - The spreadsheet adds a ' to a name that could be taken for a number or a formula, such as 007 or -JUN-. The batch's screen warns of each, and the message and the printout have them exactly.
-- Editing a team or a style, price included, changes the orders that are waiting, but not the jerseys that have been sent. The app shows prices, and doesn't take or track payments.
+- Editing a team or a style, price included, changes the orders that are waiting, but not the jerseys that have been sent.
 - A player's, a team's or a style's name has to show something. A blank one that's already saved still loads, and has to be corrected when that entry is next edited, or before that listed player is linked.
 - Two teams can't share a name, and nor can two styles. Capitals, extra spaces and invisible characters make no difference. A team or a player with an order or a jersey can't be removed, and nor can a style that a waiting order uses.
 - An account is one player. Whoever joins with a listed player's email address becomes that player, and a matching name isn't enough. For a child, a second jersey or someone with no email, an organizer lists another player and orders for them.
 - Addresses that sign-in treats as one, such as PEÑA@ and peña@, are one player's. A pair that's already saved stays listed twice, until an organizer links them or removes one. A new account gets the entry that's spelled as it is.
 - An organizer can link a listed player to an account, unless both have ordered. The listed name and old number are kept, and the organizer is first shown what the account will lose.
-- Disabling an account doesn't cancel its order. While that's waiting or held, People says so with a link to it, and the printing screen marks it. The printer's sheet has no such mark, players never see it, and it doesn't stop a batch.
-- Only players with an account get emails. One is sent two minutes after the last change to their number, their team or their pickup note, unless they made that change themselves. That includes an order that's canceled for them, or that a link gives them.
+- Disabling an account doesn't cancel its order. While that's waiting, unpaid or held, People says so with a link to it, and the printing screen marks it. The printer's sheet has no such mark, players never see it, and it doesn't stop a batch.
+- Only players with an account get emails. One is sent two minutes after the last change to their number, their team, their pickup note or their paid, or after a batch for their team leaves them out as unpaid, unless they did that themselves. That includes an order that's canceled for them, and an order or money that a link gives them. A new price or percentage sends none.
+- A player's own change to their order drops an email that's waiting about that order, but not one about their paid, and the other way round.
+- The app keeps the book, and takes no money itself. An entry is whole pesos from 1 to 99,999, in cash or by GCash, with an optional note of up to 100 characters.
+- Recording or voiding an entry is refused if that player's entries have changed since the organizer was shown them, or if it would take their paid below zero.
+- A player's price is their order's current price, even if it's held, or their jersey's price when it was sent, or else zero. A shortfall is due, and an excess is credit. In a total, one player's credit never lowers another's due.
+- Settle team records a payment for each member who owes, whether they're waiting, held or printed, all with one method and note. It's refused if who owes or how much has changed since it was shown, or if nobody owes.
+- An organizer's cash and GCash are the payments that they recorded less their refunds, so either can be below zero. A void comes off the line of whoever recorded the entry. Someone who is no longer an organizer keeps their line.
+- The book's spreadsheet has a row for each entry, void ones included. Its Counts column adds up to the league's paid.
+- The down payment is one whole percentage for the league, from 0 to 100, and starts at 0. It's set under Setup. An order needs that share of its price, rounded up to a peso.
+- An order that has a number but has paid less is unpaid. A batch leaves it out, and prints the rest of its team. It isn't held: it keeps its place and its number like any waiting order, and rosters show it as waiting.
 - The data is for one season. A new season starts from an empty data folder.
