@@ -5,7 +5,7 @@ import server/backend { Staff, User }
 import server/private_rows
 import ../share/kit { Style }
 import ./roles { Role }
-import ./state { Batch, Order, Player, State, Team }
+import ./state { Batch, BookEntry, Order, Player, State, Team }
 
 // Everyone who is signed in may see the teams.
 pub fn team(db: State, id: Str) -> Team {
@@ -53,6 +53,11 @@ pub fn any_player(db: State, _: Staff, id: Str) -> Player {
 
 pub fn batch(db: State, _: Staff, number: Int) -> Batch {
   db.batches.get(number) else fail calls.not_found("There's no such batch.")
+}
+
+pub fn entry(db: State, _: Staff, player_id: Str, id: Str) -> BookEntry {
+  if db.book.get(id) is some(found) and found.player_id == player_id { return found }
+  fail calls.not_found("There's no such entry.")
 }
 
 pub fn email_for_organizer(db: State, _: Staff, player_id: Str) -> Text? {

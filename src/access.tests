@@ -4,6 +4,7 @@ import server/scenarios { TestClient, anonymous }
 import server/two_worlds
 import ../share/numbers { Number }
 import ./account { joined, signed_in }
+import ./book { pay, refund, void_entry }
 import ./helpers {
   League, cancel_order, change_order, new_league, numbers_of, place_order, player_id,
 }
@@ -143,9 +144,9 @@ fn try_ordering(league: League, player: TestClient) {
 }
 
 const only_for_organizers: List<Text> = [
-  "/_calls/batches/*", "/_calls/people/*", "/_calls/players/*", "/_calls/styles/add",
-  "/_calls/styles/update", "/_calls/styles/remove", "/_calls/teams/add", "/_calls/teams/update",
-  "/_calls/teams/remove",
+  "/_calls/batches/*", "/_calls/book/*", "/_calls/people/*", "/_calls/players/*",
+  "/_calls/styles/add", "/_calls/styles/update", "/_calls/styles/remove", "/_calls/teams/add",
+  "/_calls/teams/update", "/_calls/teams/remove",
 ]
 
 // List what a lower role may use after `except`, so that a route that's added later is refused too.
@@ -170,6 +171,9 @@ fn set_up_users(name: Str) -> Customer {
   }
 
   try_ordering(league, user)
+  pay(clerk, player_id(user), 450)
+  refund(clerk, player_id(user), 50)
+  void_entry(clerk, player_id(user), 1)
   Customer {
     people: [user],
     staff: [copy admin, copy clerk],  // They may see every user's data.

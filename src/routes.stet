@@ -4,6 +4,7 @@ import server/http
 import ./account
 import ./account_mail
 import ./batches
+import ./book
 import ./notices
 import ./orders
 import ./people
@@ -25,6 +26,7 @@ pub fn config() -> http.Config {
 pub fn add(edit router: backend.Router) {
   account.add_routes(edit router)
   batches.add_routes(edit router)
+  book.add_routes(edit router)
   orders.add_routes(edit router)
   people.add_routes(edit router)
   players.add_routes(edit router)

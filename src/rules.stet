@@ -12,7 +12,7 @@ pub State is saved_state.Stored {
   }
 
   fn rules(before: State, after: State, edit tx: saved_state.Tx) {
-    State { teams, styles, players, emails, orders, last_place, jerseys, batches } = after
+    State { teams, styles, players, emails, orders, last_place, jerseys, batches, book: _ } = after
     is_organizer = tx.role >= Role.organizer.rank()
 
     same_setup = teams.all_changes(before.teams, (_, _, _) => false)

@@ -8,6 +8,7 @@ import server/private_rows { Private }
 import server/saved_state
 import server/store
 import ../share/kit { Colors, PrintedName, ShirtSize, Style }
+import ../share/money { Amount, Kind, Method, Note }
 import ../share/names
 import ../share/numbers { Number, Wishes }
 import ./account
@@ -114,6 +115,31 @@ pub type PickupNote = Text where it.char_count() <= 200, "Keep the note to 200 c
 // `sent_by` is the organizer's name. `pickup_note` is blank until the jerseys are back.
 pub data Batch { sent_at: Moment, sent_by: Text, pickup_note: PickupNote = "" }
 
+// Which organizer did something, and when.
+pub data Signature { account_id: Text, at: Moment }
+
+pub data BookEntry {
+  player_id: Text,
+  kind: Kind,
+  amount: Amount,
+  method: Method,
+  note: Note,
+  recorded: Signature,
+  voided: Signature? = none,
+}
+
+// What it adds to its player's paid.
+pub fn BookEntry.value(self) -> Int {
+  if @voided is not none { return 0 }
+  if @kind is :payment { @amount } else { -@amount }
+}
+
+pub data BookIndexes { player: store.Index<Text> }
+
+pub BookIndexes is store.Indexes<Text, BookEntry> {
+  fn add_keys(edit self, _id: Text, entry: BookEntry) { @player.add(entry.player_id) }
+}
+
 pub type State {
   pub teams: store.Table<Text, Team> = store.Table(),                                     // by id
   pub styles: store.Table<Text, SavedStyle> = store.Table(),                              // by id
@@ -129,6 +155,9 @@ pub type State {
   // By team id and number, so that a team can't have two jerseys with the same number.
   pub jerseys: store.Table<(Text, Number), Jersey, store.InMemory, JerseyIndexes> = store.Table(),
   pub batches: store.Table<Int, Batch> = store.Table(),  // by number, from 1
+
+  // By id. A running number would tell a player when others have paid.
+  pub book: store.Table<Text, BookEntry, store.InMemory, BookIndexes> = store.Table(),
 }
 
 pub State is store.Tables

@@ -1,0 +1,21 @@
+// What goes in the league's book, and what a player owes.
+
+pub type Amount = Int where 1 <= it <= 99_999, "Enter whole pesos, from 1 to 99,999."
+pub type Note = Text where it.char_count() <= 100, "Keep the note to 100 characters."
+
+pub table Kind | label: Str {
+  payment      | "Payment"
+  refund       | "Refund"
+}
+
+pub table Method | label: Str {
+  cash           | "Cash"
+  gcash          | "GCash"
+}
+
+// One player's figures, or a group's.
+pub data Balance { price: Int = 0, paid: Int = 0, due: Int = 0, credit: Int = 0 }
+
+pub fn Balance.new(price: Int, paid: Int) -> Balance {
+  Balance { price, paid, due: max(0, price - paid), credit: max(0, paid - price) }
+}

@@ -1,0 +1,109 @@
+// The league's book, in which organizers record the money that they take and give back.
+import calls { Seen }
+import server/backend { Staff, Tx }
+import ../share/kit { pesos }
+import ../share/money { Amount, Balance, Kind, Method, Note }
+import ./access
+import ./account
+import ./balances
+import ./state { BookEntry, Signature, State }
+
+pub data EntryDetails { kind: Kind, amount: Amount, method: Method, note: Note = "" }
+
+// `by` is the organizer's name.
+pub data Signed { by: Text, at: Moment }
+
+pub data ListedEntry { key id: Text, details: EntryDetails, recorded: Signed, voided: Signed? }
+
+// Stands for a player's entries. `changes` counts each entry and each void, so it never goes back.
+pub data Revision { key player_id: Text, changes: Int }
+
+// The oldest entry comes first.
+pub data Statement { balance: Balance, entries: List<ListedEntry> }
+
+pub data PlayerBook { name: Text, revision: Revision, statement: Statement }
+
+export query of_player(staff: Staff, db: State, player_id: Text) -> PlayerBook {
+  PlayerBook {
+    name: access.any_player(db, staff, player_id).name,
+    revision: revision(db, player_id),
+    statement: statement(db, player_id),
+  }
+}
+
+export mutation record(
+  staff: Staff,
+  edit db: State,
+  edit tx: Tx,
+  seen: Seen<Revision>,
+  details: EntryDetails,
+) {
+  player_id = seen.value.player_id
+  check_seen(db, staff, seen)
+  entry = new_entry(tx, player_id, details)
+  check_covered(db, player_id, entry.value())
+  db.book.insert(tx.new_id(), entry)
+}
+
+// This goes by what was seen too, or two organizers could each void one of a pair of duplicates.
+export mutation void(
+  staff: Staff,
+  edit db: State,
+  edit tx: Tx,
+  seen: Seen<Revision>,
+  entry_id: Text,
+) {
+  check_seen(db, staff, seen)
+  entry = access.entry(db, staff, seen.value.player_id, entry_id)
+  if entry.voided is not none { fail calls.invalid("That entry is already void.") }
+  check_covered(db, entry.player_id, -entry.value())
+  db.book.put(entry_id, BookEntry { ..entry, voided: signature(tx) })
+}
+
+fn check_seen(db: State, staff: Staff, seen: Seen<Revision>) {
+  name = access.any_player(db, staff, seen.value.player_id).name
+  seen.check_unchanged(
+    revision(db, seen.value.player_id),
+    message: "{name}'s entries have changed since you looked. Check them, and try again.",
+  )
+}
+
+fn check_covered(db: State, player_id: Str, change: Int) {
+  paid = balances.paid(db, player_id)
+  if paid + change < 0 {
+    fail calls.invalid("They have paid {pesos(paid)}, and this would take that below zero.")
+  }
+}
+
+fn new_entry(tx: Tx, player_id: Str, details: EntryDetails) -> BookEntry {
+  EntryDetails { kind, amount, method, note } = details
+  BookEntry { player_id, kind, amount, method, note, recorded: signature(tx) }
+}
+
+fn signature(tx: Tx) -> Signature { Signature { account_id: tx.user_id, at: tx.now } }
+
+fn revision(db: State, player_id: Str) -> Revision {
+  rows = balances.entries(db, player_id)
+  Revision { player_id, changes: rows.size + rows.count(row => row.1.voided is not none) }
+}
+
+pub fn statement(db: State, player_id: Str) -> Statement {
+  Statement {
+    balance: balances.of_player(db, player_id),
+    entries: balances.entries(db, player_id).map(((id, entry)) => listed(db, id, entry)),
+  }
+}
+
+fn listed(db: State, id: Str, entry: BookEntry) -> ListedEntry {
+  BookEntry { kind, amount, method, note, recorded, voided, .. } = entry
+  ListedEntry {
+    id,
+    details: EntryDetails { kind, amount, method, note },
+    recorded: signed(db, recorded),
+    voided: voided.map(it => signed(db, it)),
+  }
+}
+
+fn signed(db: State, by: Signature) -> Signed {
+  Signed { by: account.name_of(db, by.account_id), at: by.at }
+}
