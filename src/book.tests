@@ -4,7 +4,9 @@ import ./account { joined }
 import ./helpers { League, cancel_order, change_order, new_league, player_id }
 import ./main { play }
 import ./people { invited }
+import ./players { add_player, player_named, seen_linking }
 import ./styles { add_style }
+import ./orders
 
 with scenarios
 
@@ -148,5 +150,37 @@ test "a player can't record, void or read entries here, even their own" {
       expect ben.send(Server.book.void(seen, entry.id)) fails e and e.kind is :forbidden
       expect book_of(ben, id) fails e and e.kind is :forbidden
     }
+  })
+}
+
+test "linking keeps both players' entries, whichever of the two has ordered" {
+  is_listed_order = each(true, false)
+  play(() => {
+    league = new_league()
+    organizer = league.organizer
+    (listed, own) = (add_player(organizer, "Jun Reyes"), player_id(joined("jun")))
+    kept = if is_listed_order { listed } else { own }
+    organizer.send(Server.orders.place(kept, league.order("Reyes", [1, 2, 3])))
+    pay(organizer, listed, 300)
+    pay(organizer, own, 150)
+    shown = [seen_book(organizer, listed), seen_book(organizer, own)]
+    organizer.send(Server.players.link(seen_linking(organizer, "Jun Reyes", "jun")))
+    expect book_of(organizer, kept).statement.entries.map(it => Int(it.details.amount))
+      == [300, 150]
+    expect figures(organizer, kept) == (450, 450, 0, 0)
+    for seen in shown {
+      expect organizer.send(Server.book.record(seen, in_cash(1))) fails _
+    }
+  })
+}
+
+test "a player whose only entry is void can't be removed" {
+  play(() => {
+    organizer = new_league().organizer
+    id = add_player(organizer, "Boyet")
+    pay(organizer, id, 100)
+    void_entry(organizer, id, 0)
+    expect organizer.send(Server.players.remove(Seen.of(player_named(organizer, "Boyet")))) fails e
+      and e.message == "Boyet has entries under Payments, and so can't be removed."
   })
 }

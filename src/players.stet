@@ -83,6 +83,10 @@ export mutation remove(staff: Staff, edit db: State, seen: Seen<ListedPlayer>) {
     fail calls.invalid("{saved.details.name} has ordered a jersey, and so can't be removed.")
   }
 
+  if db.has_entries(saved.id) {
+    fail calls.invalid("{saved.details.name} has entries under Payments, and so can't be removed.")
+  }
+
   db.players.remove(saved.id)
   db.emails.remove(saved.id)
 }
@@ -124,6 +128,7 @@ export mutation link(staff: Staff, edit db: State, seen: Seen<Linking>) {
     (joined_id, unlinked.id)
   }
 
+  move_entries(edit db, dropped, kept)
   db.players.remove(dropped)
   db.emails.remove(dropped)
   db.players.put(kept, Player {
@@ -135,6 +140,12 @@ export mutation link(staff: Staff, edit db: State, seen: Seen<Linking>) {
   // The address only moves, so it doesn't matter if an older release gave it to a third player too.
   db.emails.remove(kept)
   if address is some(moved) { db.emails.insert(kept, Private(kept, moved)) }
+}
+
+fn move_entries(edit db: State, from: Str, to: Str) {
+  for id in db.book.all_with_key(it => it.player, from).keys() {
+    _ = db.book.update(id, entry => { entry.player_id = to })
+  }
 }
 
 fn set_address(edit db: State, id: Str, new_address: Text?) {

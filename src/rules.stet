@@ -12,7 +12,7 @@ pub State is saved_state.Stored {
   }
 
   fn rules(before: State, after: State, edit tx: saved_state.Tx) {
-    State { teams, styles, players, emails, orders, last_place, jerseys, batches, book: _ } = after
+    State { teams, styles, players, emails, orders, last_place, jerseys, batches, book } = after
     is_organizer = tx.role >= Role.organizer.rank()
 
     same_setup = teams.all_changes(before.teams, (_, _, _) => false)
@@ -169,10 +169,44 @@ pub State is saved_state.Stored {
 
     kept_next = tx.keeps_rule("a new batch has the next number, and isn't empty", is_next)
     proved require kept_next
+
+    same_book = book.all_changes(before.book, (_, _, _) => false)
+    kept_book = tx.keeps_rule("only an organizer can change the book", is_organizer or same_book)
+    proved require kept_book
+
+    // So the league's paid only changes by a new entry or a void.
+    is_unedited = book.all_changes(before.book, (_, old_entry, new_entry) => {
+      was = old_entry else return true
+      new_entry is some(entry)
+        and entry == BookEntry { ..was, player_id: entry.player_id, voided: entry.voided }
+        and (was.voided is none or entry.voided == was.voided)
+    })
+
+    kept_unedited = tx.keeps_rule("an entry is never edited, deleted or unvoided", is_unedited)
+    proved require kept_unedited
+
+    stays_with_player = book.all_changes(before.book, (_, old_entry, new_entry) => {
+      (some(was), some(entry)) = (old_entry, new_entry) else return true
+      entry.player_id == was.player_id or is_linked(before, after, was.player_id, entry.player_id)
+    })
+
+    kept_with_player = tx.keeps_rule("only a link moves an entry", stays_with_player)
+    proved require kept_with_player
+
+    signature = Signature { account_id: tx.user_id, at: tx.now }
+    is_accounted = book.all_changes(before.book, (_, old_entry, new_entry) => {
+      entry = new_entry else return true
+      (old_entry is not none or entry.recorded == signature)
+        and (entry.voided == old_entry?.voided or entry.voided == signature)
+    })
+
+    kept_accounted =
+      tx.keeps_rule("an entry says who recorded or voided it, and when", is_accounted)
+    proved require kept_accounted
   }
 
   fn invariants(before: State, after: State, edit checks: saved_state.Checks) {
-    State { teams, styles, players, orders, jerseys, batches, .. } = after
+    State { teams, styles, players, orders, jerseys, batches, book, .. } = after
 
     refers_to_rows = orders.all_changes(before.orders, (player_id, _, new_order) => {
       order = new_order else return true
@@ -212,6 +246,22 @@ pub State is saved_state.Stored {
     kept_one_each = checks.keeps_rule("nobody has both an order and a jersey", one_each)
     proved require kept_one_each
 
+    has_payers = book.all_new_values(before.book, entry => entry.player_id, id => players.has(id))
+      and players.all_changes(
+        before.players,
+        (id, _, _) => players.has(id) or not after.has_entries(id),
+      )
+    kept_payers = checks.keeps_rule("an entry's player exists", has_payers)
+    proved require kept_payers
+
+    is_covered = book.all_changes(before.book, (_, old_entry, new_entry) => {
+      [old_entry?.player_id, new_entry?.player_id].all(
+        payer => balances.paid(after, payer else return true) >= 0
+      )
+    })
+
+    checks.guard_rule("nobody's paid is below zero", is_covered)
+
     same_line = after.last_place == before.last_place
       and orders.all_changes(before.orders, (_, _, _) => false)
     checks.guard_rule("no two orders share a place in line", same_line or after.has_own_places())
@@ -220,6 +270,16 @@ pub State is saved_state.Stored {
 
 fn has_own_address(db: State, tx: saved_state.Tx, player_id: Str) -> Bool {
   tx.members.get(tx.user_id) is some(member) and db.player_with_email(member.name) == player_id
+}
+
+// One of the two had no account, and only `kept` is left, with the other's account.
+fn is_linked(before: State, after: State, dropped: Str, kept: Str) -> Bool {
+  (some(one), some(other)) =
+    (before.players.get(dropped), before.players.get(kept)) else return false
+  account_id = after.players.get(kept)?.account_id else return false
+  not after.players.has(dropped)
+    and ((one.account_id is none and other.account_id == account_id)
+      or (other.account_id is none and one.account_id == account_id))
 }
 
 // This doesn't share the code that fills in a jersey, or a slip there would change the rule too.

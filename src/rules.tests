@@ -7,7 +7,7 @@ const sando = Style { name: "Sando", cut: :sleeveless, pattern: :plain, price: 4
 fn team_named(name: TeamName) -> Team { Team { name, colors: Colors { body: :red, trim: :white } } }
 
 // Cy's 7 has been printed. Ann and then Bo are waiting, and so will get 8 and 9, and Di is held.
-// The Owls have only Ed's jersey, and the Sharks have nobody.
+// The Owls have only Ed's jersey, and the Sharks have nobody. Flo has no order, and has paid 70.
 fn sample_state() -> State {
   var sample = State {}
   sample.teams.insert("tigers", team_named("Tigers"))
@@ -27,7 +27,17 @@ fn sample_state() -> State {
   sample.teams.insert("owls", team_named("Owls"))
   sample.players.insert("ed", Player { name: "Ed" })
   sample.jerseys.insert(("owls", 7), Jersey { ..jersey_for("ed"), batch: 1, team_name: "Owls" })
+  sample.players.insert("flo", Player { name: "Flo" })
+  sample.book.insert("paid", entry_for("flo", :payment, 100))
+  sample.book.insert("refunded", entry_for("flo", :refund, 30))
+  sample.book.insert("void", BookEntry { ..entry_for("flo", :payment, 5), voided: signed_by("bo") })
   sample
+}
+
+fn signed_by(account_id: Str) -> Signature { Signature { account_id, at: Moment.epoch() } }
+
+fn entry_for(player_id: Str, kind: Kind, amount: Amount) -> BookEntry {
+  BookEntry { player_id, kind, amount, method: :cash, note: "", recorded: signed_by("bo") }
 }
 
 fn sent_by(name: Text) -> Batch { Batch { sent_at: Moment.epoch(), sent_by: name } }
@@ -315,4 +325,74 @@ test "nobody has both an order and a jersey" {
   })
 
   expect ordering_again == rule
+}
+
+// Returns the first rule that's broken if Bo, as an organizer, saves this entry.
+fn broken_by_entry(id: Str, entry: BookEntry) -> Text? {
+  broken_rule("bo", organizer, current => current.book.put(id, entry))
+}
+
+test "only an organizer can change the book" {
+  entry = entry_for("bo", :payment, 1)
+  expect broken_by_entry("new", entry) is none
+  expect broken_rule("bo", current => current.book.put("new", entry))
+    == "only an organizer can change the book"
+}
+
+test "an entry is never edited, deleted or unvoided" {
+  rule: Text = "an entry is never edited, deleted or unvoided"
+  (paid, void) = (entry_for("flo", :payment, 100), entry_for("flo", :payment, 5))
+  for edited in [
+    BookEntry { ..paid, amount: 101 },
+    BookEntry { ..paid, kind: :refund },
+    BookEntry { ..paid, method: :gcash },
+    BookEntry { ..paid, note: "Later" },
+    BookEntry { ..paid, recorded: signed_by("ann") },
+  ] {
+    expect broken_by_entry("paid", edited) == rule
+  }
+
+  expect broken_by_entry("void", void) == rule
+  expect broken_by_entry("void", BookEntry { ..void, voided: signed_by("ann") }) == rule
+  expect broken_rule("bo", organizer, current => current.book.remove("void")) == rule
+}
+
+fn hand_over_entries(edit current: State, heir: Str) {
+  for id in current.book.all().keys() {
+    _ = current.book.update(id, entry => { entry.player_id = heir })
+  }
+}
+
+test "only a link moves an entry" {
+  rule: Text = "only a link moves an entry"
+  expect broken_rule("bo", organizer, current => hand_over_entries(edit current, "ann")) == rule
+  (heir, broken) = each<(Text, Text?)>(("ann", none), ("di", rule))
+  expect broken == broken_rule("bo", organizer, current => {
+    hand_over_entries(edit current, heir)
+    current.players.remove("flo")
+  })
+}
+
+test "an entry says who recorded or voided it, and when" {
+  rule: Text = "an entry says who recorded or voided it, and when"
+  forged = each(signed_by("ann"), Signature { account_id: "bo", at: Moment.epoch() + 1h })
+  entry = entry_for("flo", :refund, 30)
+  expect broken_by_entry("refunded", BookEntry { ..entry, voided: signed_by("bo") }) is none
+  expect broken_by_entry("refunded", BookEntry { ..entry, voided: forged }) == rule
+  expect broken_by_entry("new", BookEntry { ..entry, recorded: forged }) == rule
+}
+
+test "an entry's player exists" {
+  rule: Text = "an entry's player exists"
+  expect broken_by_entry("new", entry_for("gone", :payment, 1)) == rule
+  expect broken_rule("bo", organizer, current => current.players.remove("flo")) == rule
+}
+
+test "nobody's paid is below zero" {
+  rule: Text = "nobody's paid is below zero"
+  expect broken_by_entry("new", entry_for("flo", :refund, 70)) is none
+  expect broken_by_entry("new", entry_for("flo", :refund, 71)) == rule
+  expect broken_by_entry("new", entry_for("ann", :refund, 1)) == rule
+  void = BookEntry { ..entry_for("flo", :payment, 100), voided: signed_by("bo") }
+  expect broken_by_entry("paid", void) == rule
 }

@@ -12,6 +12,7 @@ import ../share/money { Amount, Kind, Method, Note }
 import ../share/names
 import ../share/numbers { Number, Wishes }
 import ./account
+import ./balances
 import ./lineup
 import ./notices
 import ./roles { Role }
@@ -208,7 +209,7 @@ pub fn State.name_of_player(self, id: Str) -> Text {
   @players.get(id)?.name else panic("a player who has ordered is never removed")
 }
 
-// The rules and the routes both call these four, so only their claims would notice a slip in one.
+// The rules and the routes both call these five, so only their claims would notice a slip in one.
 pub fn State.has_jersey(self, player_id: Str) -> Bool {
   claim result == any key: (Text, Number) { @jerseys.row(key)?.player_id == player_id }
 
@@ -233,6 +234,12 @@ pub fn State.is_on_order(self, style_id: Str) -> Bool {
   claim result == any id: Text { @orders.row(id)?.style_id == style_id }
 
   @orders.count_by(it => it.style, style_id) > 0
+}
+
+pub fn State.has_entries(self, player_id: Str) -> Bool {
+  claim result == any id: Text { @book.row(id)?.player_id == player_id }
+
+  @book.count_by(it => it.player, player_id) > 0
 }
 
 pub fn State.batch_of(self, jersey: Jersey) -> Batch {

@@ -55,7 +55,7 @@ view ConfirmLink(linking: Linking, on.close) {
   >
     <h2>"Link {@listed.name} to {label_for(linking.joined)}?"</h2>
     <p class="muted">
-      "This makes the two into one player, who keeps the old number and the order. It can't be undone."
+      "This makes the two into one player, who keeps the old number, the order and the payments of both. It can't be undone."
     </p>
     if @own.name != @listed.name {
       <p>"Their name changes from {@own.name} to {@listed.name}."</p>
