@@ -1,17 +1,24 @@
-// How far along a player's jersey is, and what became of each of their wishes.
+// How far along a player's jersey is, what became of each of their wishes, and what they've paid.
 import server/backend { User }
 import ../share/kit { Style }
 import ../share/numbers { Number }
 import ../share/outlook { Outlook }
 import ./access
 import ./batches { Line }
+import ./book { Statement }
 import ./lineup
 import ./orders { OrderDetails, PlacedOrder }
 import ./rosters
 import ./state { Order, State }
 import ./teams { ListedTeam }
 
-pub data PlayerProgress { player_id: Text, name: Text, old_number: Number?, stage: Stage }
+pub data PlayerProgress {
+  player_id: Text,
+  name: Text,
+  old_number: Number?,
+  stage: Stage,
+  statement: Statement,
+}
 
 pub type Stage = not_ordered | waiting(WaitingOrder) | sent(SentJersey)
 
@@ -38,7 +45,13 @@ export query of_player(user: User, db: State, player_id: Text) -> PlayerProgress
 fn describe(db: State, user: User, player_id: Str) -> PlayerProgress {
   player = access.player(db, user, player_id)
   stage = stage_of(db, player_id)
-  PlayerProgress { player_id, name: player.name, old_number: player.old_number, stage }
+  PlayerProgress {
+    player_id,
+    name: player.name,
+    old_number: player.old_number,
+    stage,
+    statement: book.statement(db, player_id),
+  }
 }
 
 fn stage_of(db: State, player_id: Str) -> Stage {

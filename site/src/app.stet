@@ -4,6 +4,7 @@ import site
 import ./layout { Layout }
 import ./account_screen
 import ./batch_screen
+import ./book_screen
 import ./home_screen
 import ./order_screen
 import ./people_screen

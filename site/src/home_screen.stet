@@ -1,11 +1,12 @@
 // A player's jersey, as they see it on their first screen, or as an organizer does.
 import ../../src/account
-import ../../src/progress
+import ../../src/progress { PlayerProgress }
 import ../../src/styles
 import ../../src/teams
 import ./jersey { Jersey, league_colors }
 import ./layout { Shell }
 import ./order_status { Sent, Waiting }
+import ./statement { BalanceStats, EntryRow }
 
 view HomeScreen() at "/" in Shell {
   live player = await Server.progress.mine()
@@ -27,6 +28,7 @@ view HomeScreen() at "/" in Shell {
       }
     </Invitation>
   }
+  <OwnPayments player={@player}/>
 }
 
 view PlayerScreen(id: Text) at "/players/{id}" in Shell {
@@ -41,6 +43,21 @@ view PlayerScreen(id: Text) at "/players/{id}" in Shell {
       <a class="button primary" href="/players/{id}/order">"Order for {@player.name}"</a>
     </Invitation>
   }
+  <OwnPayments player={@player}/>
+}
+
+view OwnPayments(player: PlayerProgress) {
+  if player.stage is :not_ordered and player.statement.entries.is_empty() { return }
+  <section>
+    <hgroup>
+      <h2>"Your payments"</h2>
+      <p>"Pay any organizer in cash or by GCash, and they'll record it here."</p>
+    </hgroup>
+    <BalanceStats balance={player.statement.balance}/>
+    <ul class="list">
+      for entry in player.statement.entries { <EntryRow entry={entry}/> }
+    </ul>
+  </section>
 }
 
 // `children` is the way to order.

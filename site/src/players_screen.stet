@@ -130,6 +130,7 @@ view PlayerMenu(player: ListedPlayer, status: Status, on.edit_player, on.link) {
         if status is :not_ordered { "Order for them" } else { "Change their order" }
       </menus.MenuLink>
     }
+    <menus.MenuLink href="/payments/{player.id}">"Their payments"</menus.MenuLink>
     if not player.has_account {
       <menus.MenuItem on.click={on.link()}>"Link to an account"</menus.MenuItem>
     }
