@@ -44,7 +44,9 @@ pub data Style { name: StyleName, cut: Cut, pattern: Pattern, price: Pesos }
 
 pub fn Style.description(self) -> Text { "{@cut.label}, {@pattern.label.lower_ascii()}" }
 
-pub fn pesos(amount: Int) -> Text { "₱{amount.with_commas()}" }
+pub fn pesos(amount: Int) -> Text {
+  if amount < 0 { "-₱{amount.abs().with_commas()}" } else { "₱{amount.with_commas()}" }
+}
 
 // Many leagues have a kids' division, which the Y sizes are for.
 pub table ShirtSize  | label: Str {

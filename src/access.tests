@@ -144,9 +144,9 @@ fn try_ordering(league: League, player: TestClient) {
 }
 
 const only_for_organizers: List<Text> = [
-  "/_calls/batches/*", "/_calls/book/*", "/_calls/people/*", "/_calls/players/*",
-  "/_calls/styles/add", "/_calls/styles/update", "/_calls/styles/remove", "/_calls/teams/add",
-  "/_calls/teams/update", "/_calls/teams/remove",
+  "/_calls/batches/*", "/_calls/book/*", "/_calls/payments/*", "/_calls/people/*",
+  "/_calls/players/*", "/_calls/styles/add", "/_calls/styles/update", "/_calls/styles/remove",
+  "/_calls/teams/add", "/_calls/teams/update", "/_calls/teams/remove",
 ]
 
 // List what a lower role may use after `except`, so that a route that's added later is refused too.

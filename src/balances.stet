@@ -12,8 +12,12 @@ pub fn entries(db: State, player_id: Str) -> List<(Text, BookEntry)> {
   db.book.all_with_key(it => it.player, player_id).to_list()
 }
 
-pub fn paid(db: State, player_id: Str) -> Int {
-  entries(db, player_id).sum(row => row.1.value())
+pub fn paid(db: State, player_id: Str) -> Int { entries(db, player_id).sum(row => row.1.value()) }
+
+// The team of their order or their jersey.
+pub fn team_id(db: State, player_id: Str) -> Text? {
+  if db.orders.get(player_id) is some(order) { return order.team_id }
+  db.jerseys.find(it => it.player, player_id)?.0.0
 }
 
 fn price(db: State, player_id: Str) -> Int {

@@ -32,6 +32,7 @@ test "an organizer records and voids a player's entries, and the player sees the
     expect tab.has_text(css("form"), "They have paid ₱500, and this would take that below zero.")
     record(tab, "70", kind: "Refund")
     tab.click("Void ₱200 Cash payment")
+    expect tab.has_text(css("dialog"), "from ₱430 to ₱230")
     tab.click("Void it")
     record(tab, "1")
 

@@ -7,6 +7,7 @@ import ./batches
 import ./book
 import ./notices
 import ./orders
+import ./payments
 import ./people
 import ./players
 import ./progress
@@ -28,6 +29,7 @@ pub fn add(edit router: backend.Router) {
   batches.add_routes(edit router)
   book.add_routes(edit router)
   orders.add_routes(edit router)
+  payments.add_routes(edit router)
   people.add_routes(edit router)
   players.add_routes(edit router)
   progress.add_routes(edit router)

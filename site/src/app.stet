@@ -7,6 +7,7 @@ import ./batch_screen
 import ./book_screen
 import ./home_screen
 import ./order_screen
+import ./payments_screen
 import ./people_screen
 import ./players_screen
 import ./printing_screen

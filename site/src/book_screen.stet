@@ -2,6 +2,7 @@
 import calls { Seen }
 import widgets/dialog
 import widgets/toasts
+import ../../share/kit { pesos }
 import ../../share/money { Kind, Method }
 import ../../src/book { EntryDetails, ListedEntry }
 import ./layout { Field, Shell }
@@ -16,12 +17,14 @@ view BookScreen(id: Text) at "/payments/{id}" in Shell {
     toasts.show("Recorded a {summary(details)}.", kind: :success)
   }
 
-  // Whoever picks an entry to void has just read the list, so only a later change stops them.
   fn void(entry: ListedEntry) {
+    // allow(unchecked-edit): The question gives the paid as it is now, so only a later change matters.
     seen = Seen.of(@player.revision)
+    (paid, amount) = (@player.statement.balance.paid, entry.details.amount)
+    left = if entry.details.kind is :payment { paid - amount } else { paid + amount }
     if await dialog.confirm(
       "Void this {summary(entry.details)}?",
-      "It stays listed, and no longer counts. This can't be undone.",
+      "That would take their paid from {pesos(paid)} to {pesos(left)}. The entry stays listed, and this can't be undone.",
       accept: "Void it",
       decline: "Keep it",
       is_destructive: true,
@@ -70,7 +73,13 @@ view BookScreen(id: Text) at "/payments/{id}" in Shell {
             for kind in Kind.all { <option value={kind}>{kind.label}</option> }
           </select>
         </label>
-        <Field label="Amount in pesos" name="amount" inputmode="numeric" autocomplete="off" required/>
+        <Field
+          label="Amount in pesos"
+          name="amount"
+          inputmode="numeric"
+          autocomplete="off"
+          required
+        />
         <MethodAndNote/>
         <button class="primary">"Record"</button>
       </form>
@@ -85,5 +94,10 @@ pub view MethodAndNote() {
       for method in Method.all { <option value={method}>{method.label}</option> }
     </select>
   </label>
-  <Field label="Note" hint="This is optional. Players can read their notes." name="note" autocomplete="off"/>
+  <Field
+    label="Note"
+    hint="This is optional. Players can read their notes."
+    name="note"
+    autocomplete="off"
+  />
 }

@@ -47,6 +47,7 @@ pub view Shell(children: view()) in Layout {
         <NavLink section="teams"><Icon name={icons.users}/>"Teams"</NavLink>
         if @is_organizer {
           <NavLink section="players"><Icon name={icons.clipboard_list}/>"Players"</NavLink>
+          <NavLink section="payments"><Icon name={icons.wallet}/>"Payments"</NavLink>
           <NavLink section="printing"><Icon name={icons.printer}/>"Printing"</NavLink>
           <NavLink section="setup"><Icon name={icons.settings}/>"Setup"</NavLink>
         }
