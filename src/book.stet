@@ -31,6 +31,20 @@ export query of_player(staff: Staff, db: State, player_id: Text) -> PlayerBook {
   }
 }
 
+// `team` is "" for a player with no order. `value` is what the entry adds to their paid.
+pub data BookLine { player: Text, team: Text, entry: ListedEntry, value: Int }
+
+// The oldest comes first.
+export query lines(_: Staff, db: State) -> List<BookLine> {
+  db.book.all().to_list().map(((id, entry)) => BookLine {
+    player: db.name_of_player(entry.player_id),
+    team: balances.team_id(db, entry.player_id).map(team_id => access.team(db, team_id).name)
+      else "",
+    entry: listed(db, id, entry),
+    value: entry.value(),
+  })
+}
+
 export mutation record(
   staff: Staff,
   edit db: State,

@@ -1,9 +1,10 @@
 import calls { Edit }
-import test_tabs { BrowserTab, css }
+import csv
+import test_tabs { BrowserTab, css, open_blank_tab }
 import server/scenarios { TestClient, wait }
 import ../share/kit { Style }
 import ./account { joined }
-import ./book { pay, refund, void_entry }
+import ./book { EntryDetails, in_cash, pay, refund, seen_book, void_entry }
 import ./helpers { League, change_order, new_league, place_order, player_id }
 import ./main { play }
 import ./orders { OrderDetails }
@@ -106,5 +107,53 @@ test "the screen fits a phone, and shows zeros for an empty league" {
     if is_empty {
       expect tab.texts(css(".balance dd")) == ["₱0", "₱0", "₱0", "₱0"]
     }
+  })
+}
+
+data SpreadsheetRow {
+  date: Text,
+  player: Text,
+  team: Text,
+  kind: Text,
+  method: Text,
+  amount: Int,
+  counts: Int,
+  note: Text,
+  by: Text,
+  date_voided: Text,
+  voided_by: Text,
+}
+
+SpreadsheetRow is csv.Csv {
+  date as "Date", player as "Player", team as "Team", kind as "Kind", method as "Method"
+  amount as "Amount", counts as "Counts", note as "Note", by as "Recorded by"
+  date_voided as "Date voided", voided_by as "Voided by"
+}
+
+test "the spreadsheet has every entry, with the reader's dates, and runs no formula" {
+  play(() => {
+    ((league, tigers), (mae, _)) = (owing_league(), invited("mae", :organizer))
+    (admin, ana, cy) = (league.organizer, player_id(tigers[0]), player_id(tigers[2]))
+    wait(8h)  // It's now past midnight in Manila.
+    details = EntryDetails { ..in_cash(50), kind: :refund, note: "=1+1 for Peña" }
+    mae.send(Server.book.record(seen_book(mae, cy), details))
+    void_entry(mae, ana, 0)
+    _ = admin.open_tab("/", browser: "manila")  // This signs that browser in.
+    tab = open_blank_tab(browser: "manila")
+    tab.set_time_zone("Asia/Manila")
+    tab.visit("/payments")
+    tab.click("Spreadsheet")
+    rows = csv.decode<SpreadsheetRow>(tab.downloads()[0].text(), ',')
+    expect rows.map(
+      it => "{it.date}|{it.player}|{it.team}|{it.kind}|{it.method}|{it.amount}|{it.counts}|{it.note}|{it.by}|{it.date_voided}|{it.voided_by}"
+    )
+      == [
+        "2027-03-01|ana|Tigers|Payment|Cash|200|0||Admin|2027-03-02|mae",
+        "2027-03-01|cy|Tigers|Payment|Cash|500|500||Admin||",
+        "2027-03-01|eli|Eagles|Payment|GCash|450|450||Admin||",
+        "2027-03-01|fe||Payment|Cash|20|20||Admin||",
+        "2027-03-02|cy|Tigers|Refund|Cash|50|-50|'=1+1 for Peña|mae||",
+      ]
+    expect tab.texts(css(".balance dd"))[1] == "₱{rows.sum(it => it.counts)}"
   })
 }

@@ -206,7 +206,7 @@ pub spec fn State.has_one_line(self) -> Bool {
 pub proof fn new_league_has_one_line() { claim State {}.has_one_line() }
 
 pub fn State.name_of_player(self, id: Str) -> Text {
-  @players.get(id)?.name else panic("a player who has ordered is never removed")
+  @players.get(id)?.name else panic("a player who has ordered or paid is never removed")
 }
 
 // The rules and the routes both call these five, so only their claims would notice a slip in one.

@@ -1,9 +1,13 @@
 // What everyone has paid and owes, and which organizer has the money.
+import browser { File }
 import fields
+import icons { Icon }
 import extra/data_table { DataTable, column }
 import ../../share/kit { pesos }
 import ../../share/money { Balance }
+import ../../src/book
 import ../../src/payments { Overview, Takings }
+import ./book_file
 import ./layout { Shell }
 import ./statement { BalanceStats }
 
@@ -46,12 +50,18 @@ fn balance_text(row: BalanceRow, field: Str) -> Text {
 view PaymentsScreen() at "/payments" in Shell {
   live overview = await Server.payments.overview()
 
+  fn download() {
+    lines = await Server.book.lines()
+    Files.download(File([book_file.as_csv(lines)], "payments.csv"))
+  }
+
   <title>"Payments"</title>
   <header>
     <hgroup>
       <h1>"Payments"</h1>
       <p>"Choose a player to record a payment or a refund."</p>
     </hgroup>
+    <button on.click={await download()}><Icon name={icons.download}/>"Spreadsheet"</button>
   </header>
   <BalanceStats balance={@overview.league}/>
   <PlayerBalances overview={@overview}/>
