@@ -74,6 +74,45 @@ export mutation void(
   db.book.put(entry_id, BookEntry { ..entry, voided: signature(tx) })
 }
 
+pub data Due { key player_id: Text, amount: Int }
+
+// `dues` has only the members who owe, in the order of their ids.
+pub data TeamDues { key team_id: Text, dues: List<Due> }
+
+// Records a payment for each member who owes, and returns their total.
+export mutation settle_team(
+  _: Staff,
+  edit db: State,
+  edit tx: Tx,
+  seen: Seen<TeamDues>,
+  method: Method,
+  note: Note,
+) -> Int {
+  team_id = seen.value.team_id
+  dues = dues_of(db, team_id)
+  seen.check_unchanged(
+    TeamDues { team_id, dues },
+    message: "The team's dues have changed since you looked. Check them, and try again.",
+  )
+
+  if dues.is_empty() { fail calls.invalid("Nobody on that team owes anything.") }
+
+  for due in dues {
+    amount = Amount.of(due.amount) else panic("nobody owes more than a style's price")
+    entry = new_entry(tx, due.player_id, EntryDetails { kind: :payment, amount, method, note })
+    db.book.insert(tx.new_id(), entry)
+  }
+
+  dues.sum(due => due.amount)
+}
+
+fn dues_of(db: State, team_id: Str) -> List<Due> {
+  members = db.players.all().keys().filter(id => balances.team_id(db, id) == team_id)
+  members
+    .map(id => Due { player_id: id, amount: balances.of_player(db, id).due })
+    .filter(due => due.amount > 0)
+}
+
 fn check_seen(db: State, staff: Staff, seen: Seen<Revision>) {
   name = access.any_player(db, staff, seen.value.player_id).name
   seen.check_unchanged(

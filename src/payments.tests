@@ -1,11 +1,12 @@
-import calls { Edit }
+import calls { Edit, Seen }
 import csv
+import tasks
 import test_tabs { BrowserTab, css, open_blank_tab }
 import server/scenarios { TestClient, wait }
 import ../share/kit { Style }
 import ./account { joined }
-import ./book { EntryDetails, in_cash, pay, refund, seen_book, void_entry }
-import ./helpers { League, change_order, new_league, place_order, player_id }
+import ./book { Due, EntryDetails, TeamDues, book_of, in_cash, pay, refund, seen_book, void_entry }
+import ./helpers { League, cancel_order, change_order, new_league, place_order, player_id }
 import ./main { play }
 import ./orders { OrderDetails }
 import ./people { invited }
@@ -31,7 +32,9 @@ fn owing_league() -> (League, List<TestClient>) {
 
 // Each row of a section's table, as one text.
 fn rows_in(tab: BrowserTab, section: Str, width: Int) -> List<Text> {
-  tab.texts(css(".{section} tbody :is(th, td)")).chunks(width).map(cells => cells.join(" "))
+  tab.texts(css(".{section} tbody :is(th, td)"))
+    .chunks(width)
+    .map(cells => Text(cells.join(" ").trim()))
 }
 
 test "the screen adds up each player, each team, those with no order and the league" {
@@ -48,8 +51,11 @@ test "the screen adds up each player, each team, those with no order and the lea
       "eli Eagles ₱450 ₱450 ₱0 ₱0",
       "fe No order ₱0 ₱20 ₱0 ₱20",
     ]
-    expect rows_in(tab, "teams", 5)
-      == ["Eagles ₱450 ₱450 ₱0 ₱0", "Tigers ₱2,050 ₱700 ₱1,400 ₱50", "No order ₱0 ₱20 ₱0 ₱20"]
+    expect rows_in(tab, "teams", 6) == [
+      "Eagles ₱450 ₱450 ₱0 ₱0",
+      "Tigers ₱2,050 ₱700 ₱1,400 ₱50 Settle team",
+      "No order ₱0 ₱20 ₱0 ₱20",
+    ]
 
     tab.click("Only those who owe")
     expect tab.texts(css(".players a")) == ["ana", "ben", "dan"]
@@ -155,5 +161,111 @@ test "the spreadsheet has every entry, with the reader's dates, and runs no form
         "2027-03-02|cy|Tigers|Refund|Cash|50|-50|'=1+1 for Peña|mae||",
       ]
     expect tab.texts(css(".balance dd"))[1] == "₱{rows.sum(it => it.counts)}"
+  })
+}
+
+// What each of these players' entries with this note are for.
+fn noted(league: League, players: [TestClient], note: Str) -> List<List<Text>> {
+  players.map(player => {
+    entries = book_of(league.organizer, player_id(player)).statement.entries
+    entries
+      .filter(it => it.details.note == note)
+      .map(it => Text("{it.details.amount} {it.details.method.name}"))
+  })
+}
+
+test "settling a team pays for each member who owes, whether waiting, held or printed" {
+  is_printed = each(false, true)
+  play(() => {
+    (league, tigers) = owing_league()
+    if is_printed { _ = league.send_batch() }
+    tab = league.organizer.open_tab("/payments")
+    tab.click("Settle team Tigers")
+    expect tab.texts(css(".dues div")) == ["ana", "ben", "cy", "dan", "Total"]
+    expect tab.texts(css(".dues .number")) == ["₱250", "₱700", "₱0", "₱450", "₱1,400"]
+    tab.type("Method", "GCash")
+    tab.type("Note", "Aling Nena")
+    tab.set_network(:lost_reply(1))
+    tab.click("Record payments")
+    wait(15s)
+    expect noted(league, tigers, "Aling Nena") == [["250 gcash"], ["700 gcash"], [], ["450 gcash"]]
+    expect tab.count(css("dialog")) == 0
+      and rows_in(tab, "teams", 6)[1] == "Tigers ₱2,050 ₱2,100 ₱0 ₱50"
+
+    nothing = Seen.of(TeamDues { team_id: league.tigers, dues: [] })
+    expect league.organizer.send(Server.book.settle_team(nothing, :cash, "")) fails e
+      and e.message == "Nobody on that team owes anything."
+  })
+}
+
+type Meanwhile = cheaper_style | part_payment | new_member | cancellation | more_credit | other_team
+
+test "a team isn't settled if its dues have changed, and is if only something else has" {
+  (meanwhile, has_page_heard) = (each(Meanwhile.all), each(true, false))
+  play(() => {
+    (league, tigers) = owing_league()
+    (organizer, tab) = (league.organizer, league.organizer.open_tab("/payments"))
+    tab.click("Settle team Tigers")
+    tab.type("Note", "Sponsor")
+    if not has_page_heard { tab.set_network(:offline) }
+    match meanwhile {
+      :cheaper_style => change_order(tigers[1], order => { order.style_id = league.sando })
+      :part_payment => pay(organizer, player_id(tigers[0]), 1)
+      :new_member => { _ = league.sign_up("gil", [1, 2, 3]) }
+      :cancellation => cancel_order(tigers[3])
+      :more_credit => pay(organizer, player_id(tigers[2]), 1)
+      :other_team => place_order(joined("gil"), OrderDetails {
+        ..league.order("gil", [1, 2, 3]),
+        team_id: league.eagles,
+      })
+    }
+
+    wait(15s)
+    tab.set_network(:ok)
+    tab.click("Record payments")
+    if meanwhile is :more_credit | :other_team {
+      expect noted(league, tigers, "Sponsor") == [["250 cash"], ["700 cash"], [], ["450 cash"]]
+    } else {
+      expect tab.has_text(css("body"), "changed since")
+      expect noted(league, tigers, "Sponsor") == [[], [], [], []]
+    }
+  })
+}
+
+fn seen_dues(league: League, tigers: [TestClient]) -> Seen<TeamDues> {
+  dues = [(0, 250), (1, 700), (3, 450)].map(((i, amount)) => Due {
+    player_id: player_id(tigers[i]),
+    amount,
+  })
+
+  Seen.of(TeamDues { team_id: league.tigers, dues })
+}
+
+test "when two organizers settle a team as a member pays, just one of the three is recorded" {
+  play(() => {
+    ((league, tigers), (mae, _)) = (owing_league(), invited("mae", :organizer))
+    admin = league.organizer
+    settling = Server.book.settle_team(seen_dues(league, tigers), :cash, "")
+    expect tigers[0].send(settling) fails e and e.kind is :forbidden
+    racing = [
+      admin.new_call(settling),
+      mae.new_call(settling),
+      mae.new_call(Server.book.record(seen_book(mae, player_id(tigers[0])), in_cash(250))),
+    ]
+
+    worked = simulate(only: [], () => tasks.map_index(3, i => racing[i].send().status() == 200))
+    expect worked.count(it => it) == 1
+    expect admin.send(Server.payments.overview()).league.due == if worked[2] { 1150 } else { 0 }
+  })
+}
+
+test "a team is settled whole or not at all, even if the server crashes or its disk fails" {
+  play(() => {
+    (league, tigers) = owing_league()
+    settling = Server.book.settle_team(seen_dues(league, tigers), :cash, "Sponsor")
+    same_call = league.organizer.with_header("idempotency-key", "sponsor")
+    _ = simulate(() => same_call.post_call(settling))
+    expect same_call.send(settling) == 1400
+    expect noted(league, tigers, "Sponsor") == [["250 cash"], ["700 cash"], [], ["450 cash"]]
   })
 }

@@ -9,6 +9,7 @@ import ../../src/book
 import ../../src/payments { Overview, Takings }
 import ./book_file
 import ./layout { Shell }
+import ./settle_dialog { SettleDialog }
 import ./statement { BalanceStats }
 
 // A player or a team. The tables sort and search by these fields.
@@ -102,8 +103,10 @@ view PlayerBalances(overview: Overview) {
 view TeamBalances(overview: Overview) {
   live rows = overview.teams.map(team => BalanceRow(team.id, team.name, team.balance))
     + [BalanceRow("", no_order, overview.no_order)]
-  live columns = [column("name", "Team")] + balance_columns()
+  live columns =
+    [column("name", "Team")] + balance_columns() + [data_table.actions_column("Actions")]
   live table = data_table.table(@rows, row => row.id, @columns, is_paged: false)
+  var settling_id: Text? = none
 
   <section class="teams">
     <h2>"Teams"</h2>
@@ -111,11 +114,27 @@ view TeamBalances(overview: Overview) {
       view cell(row, field) {
         match field {
           "name" => "{row.name}"
+          "actions" => if row.due > 0 {
+            <button
+              class="small"
+              aria-label="Settle team {row.name}"
+              on.click={@settling_id = row.id}
+            >
+              "Settle team"
+            </button>
+          }
           else => "{balance_text(row, field)}"
         }
       }
     </data_table.Table>
   </section>
+  if overview.teams.first_where(it => it.id == @settling_id) is some(team) {
+    <SettleDialog
+      team={team}
+      members={overview.players.filter(player => player.team_id == team.id)}
+      on.close={@settling_id = none}
+    />
+  }
 }
 
 pub data TakingsRow { id: Text, name: Text, cash: Int, gcash: Int }
