@@ -2,6 +2,7 @@
 
 pub type Amount = Int where 1 <= it <= 99_999, "Enter whole pesos, from 1 to 99,999."
 pub type Note = Text where it.char_count() <= 100, "Keep the note to 100 characters."
+pub type Percent = Int where 0 <= it <= 100, "Enter a whole percentage, from 0 to 100."
 
 pub table Kind | label: Str {
   payment      | "Payment"
@@ -19,3 +20,5 @@ pub data Balance { price: Int = 0, paid: Int = 0, due: Int = 0, credit: Int = 0 
 pub fn Balance.new(price: Int, paid: Int) -> Balance {
   Balance { price, paid, due: max(0, price - paid), credit: max(0, paid - price) }
 }
+
+pub fn down_payment(price: Int, percent: Percent) -> Int { (price * percent).ceil_div(100) }

@@ -46,7 +46,7 @@ test "only an organizer can tell what a player's email address is" with scenario
       () => admin.post_call(Server.people.invite("Ann", "amy@example.com", :player)),
     )
     try_ordering(league, bo)
-    nothing = Seen.of(NextBatch { lines: [], held: [], absent: [] })
+    nothing = Seen.of(NextBatch { lines: [], held: [], unpaid: [], absent: [] })
     expect bo.send(Server.batches.send(nothing, [league.tigers])) fails e and e.kind is :forbidden
   })
 }

@@ -20,6 +20,12 @@ pub fn team_id(db: State, player_id: Str) -> Text? {
   db.jerseys.find(it => it.player, player_id)?.0.0
 }
 
+// What they have to pay before their order can be printed. It's 0 if no order is waiting.
+pub fn still_needed(db: State, player_id: Str) -> Int {
+  if not db.orders.has(player_id) { return 0 }
+  max(0, money.down_payment(price(db, player_id), db.down_payment) - paid(db, player_id))
+}
+
 fn price(db: State, player_id: Str) -> Int {
   if db.orders.get(player_id) is some(order) {
     return db.styles.get(order.style_id)?.style.price else panic("a style on order isn't removed")

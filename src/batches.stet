@@ -6,6 +6,7 @@ import ../share/kit { ShirtSize, Style, lettering }
 import ../share/numbers { Number, Wishes }
 import ./access
 import ./account
+import ./balances
 import ./lineup { Entry }
 import ./state { Batch, Jersey, PickupNote, State }
 import ./teams { ListedTeam, TeamDetails }
@@ -23,10 +24,25 @@ pub data Line {
 
 pub data HeldPlayer { key id: Text, name: Text, team_id: Text, team: Text, wishes: Wishes }
 
+// A player who has a number, but not its down payment. Only `id` and `team_id` can stop a batch, so
+// a decision leaves out the rest.
+pub data UnpaidPlayer {
+  key id: Text,
+  team_id: Text,
+  name: Text = "",
+  team: Text = "",
+  still_needed: Int = 0,
+}
+
 // A returning player who hasn't ordered, and whose old number could go to someone else.
 pub data AbsentPlayer { key id: Text, name: Text, old_number: Number }
 
-pub data NextBatch { lines: List<Line>, held: List<HeldPlayer>, absent: List<AbsentPlayer> }
+pub data NextBatch {
+  lines: List<Line>,
+  held: List<HeldPlayer>,
+  unpaid: List<UnpaidPlayer>,
+  absent: List<AbsentPlayer>,
+}
 
 pub data ListedBatch {
   key number: Int,
@@ -46,7 +62,12 @@ fn next_batch(db: State) -> NextBatch {
     ready_lines(db) returns lines and identical(result.lines, lines)
   }
 
-  NextBatch { lines: ready_lines(db), held: held_players(db), absent: absent_players(db) }
+  NextBatch {
+    lines: ready_lines(db),
+    held: held_players(db),
+    unpaid: unpaid_players(db),
+    absent: absent_players(db),
+  }
 }
 
 // The newest comes first.
@@ -65,8 +86,8 @@ export query sheet(staff: Staff, db: State, number: Int) -> BatchSheet {
 }
 
 // Sends the chosen teams' jerseys, and returns the batch's number. Printing can't be undone, so
-// this refuses if those teams' lines or held players aren't as the organizer saw them, or if a
-// returning player who has no order wasn't shown.
+// this refuses if those teams' lines, held players or unpaid players aren't as the organizer saw
+// them, or if a returning player who has no order wasn't shown.
 export mutation send(
   _: Staff,
   edit db: State,
@@ -98,14 +119,19 @@ export mutation send(
     }
   }
 
-  // They were shown everyone who is held on those teams, and each returning player with no order.
+  // They were shown everyone who is held or unpaid on those teams, and each returning player with
+  // no order.
   claim if succeeds {
     every team_id in team_ids { has_all_held(old db, team_id, seen.value.held) }
   }
 
+  claim if succeeds {
+    every team_id in team_ids { has_all_unpaid(old db, team_id, seen.value.unpaid) }
+  }
+
   claim if succeeds { has_all_absent(old db, seen.value.absent) }
 
-  // On each team that it prints for, only the held orders are left out.
+  // On each team that it prints for, only the held and the unpaid orders are left out.
   claim if succeeds {
     every line in seen.value.lines {
       if team_ids.has(line.team.id) { state.prints_whole_team(old db, db, line.team.id) }
@@ -118,10 +144,12 @@ export mutation send(
   is_as_seen = seen.value.lines.filter(line => team_ids.has(line.team.id)) == chosen
     and seen.value.held.filter(player => team_ids.has(player.team_id))
       == upcoming.held.filter(player => team_ids.has(player.team_id))
+    and lists_all(seen.value.unpaid, upcoming.unpaid, team_ids)
+    and lists_all(upcoming.unpaid, seen.value.unpaid, team_ids)
     and upcoming.absent.all(player => seen.value.absent.has(player))
   if not is_as_seen {
     fail calls.invalid(
-      "The orders or the players have changed since you looked. Check them, and send again."
+      "The orders, the payments or the players have changed since you looked. Check them, and send again."
     ).with_code("changed_elsewhere")
   }
 
@@ -139,6 +167,12 @@ export mutation send(
 
   print(edit db, chosen, number)
   number
+}
+
+// Whether `list` has each of `players` who is on one of those teams.
+fn lists_all(list: [UnpaidPlayer], players: [UnpaidPlayer], team_ids: [Text]) -> Bool {
+  listed = Set.of(list.map(player => (player.id, player.team_id)))
+  players.all(player => listed.has((player.id, player.team_id)) or not team_ids.has(player.team_id))
 }
 
 // Replaces each line's order with its jersey.
@@ -211,6 +245,7 @@ fn ready_lines_of(db: State, team: ListedTeam) -> List<Line> {
   var lines = List<Line>()
   for entry in lineup.of_team(db, team.id) {
     number = entry.number else continue
+    if balances.still_needed(db, entry.player_id) > 0 { continue }
     lines.push(Line {
       player_id: entry.player_id,
       player: entry.name,
@@ -242,6 +277,24 @@ fn held_players(db: State) -> List<HeldPlayer> {
       team_id: team.id,
       team: team.details.name,
       wishes: entry.order.wishes,
+    })
+  })
+}
+
+fn unpaid_players(db: State) -> List<UnpaidPlayer> {
+  claim every team_id: Text { has_all_unpaid(db, team_id, result) }
+
+  teams.by_name(db).flat_map(team => {
+    unpaid = lineup.of_team(db, team.id).filter(entry => {
+      entry.number is not none and balances.still_needed(db, entry.player_id) > 0
+    })
+
+    unpaid.map(entry => UnpaidPlayer {
+      id: entry.player_id,
+      team_id: team.id,
+      name: entry.name,
+      team: team.details.name,
+      still_needed: balances.still_needed(db, entry.player_id),
     })
   })
 }
@@ -311,12 +364,19 @@ spec fn has_ordered_styles(db: State) -> Bool {
   }
 }
 
-// The chosen teams' jerseys and held players are as they were seen, and nobody is newly absent.
+// The chosen teams' jerseys and held players are as they were seen, the same people are unpaid on
+// them, and nobody is newly absent.
 spec fn knew_enough(seen: NextBatch, current: NextBatch, team_ids: [Text]) -> Bool {
   seen.lines.filter(line => team_ids.has(line.team.id))
       == current.lines.filter(line => team_ids.has(line.team.id))
     and seen.held.filter(player => team_ids.has(player.team_id))
       == current.held.filter(player => team_ids.has(player.team_id))
+    and (every player in current.unpaid {
+      if team_ids.has(player.team_id) { is_among(seen.unpaid, player.id, player.team_id) }
+    })
+    and (every player in seen.unpaid {
+      if team_ids.has(player.team_id) { is_among(current.unpaid, player.id, player.team_id) }
+    })
     and every player in current.absent { seen.absent.has(player) }
 }
 
@@ -326,6 +386,18 @@ spec fn has_all_held(db: State, team_id: Str, held: [HeldPlayer]) -> Bool {
       any player in held { player.id == entry.player_id and player.team_id == team_id }
     }
   }
+}
+
+spec fn has_all_unpaid(db: State, team_id: Str, unpaid: [UnpaidPlayer]) -> Bool {
+  db.teams.row(team_id) is none or every entry in lineup.of_team(db, team_id) {
+    if entry.number is not none and balances.still_needed(db, entry.player_id) > 0 {
+      is_among(unpaid, entry.player_id, team_id)
+    }
+  }
+}
+
+spec fn is_among(unpaid: [UnpaidPlayer], id: Str, team_id: Str) -> Bool {
+  any player in unpaid { player.id == id and player.team_id == team_id }
 }
 
 spec fn has_all_absent(db: State, absent: [AbsentPlayer]) -> Bool {
@@ -339,12 +411,14 @@ spec fn is_listed_if_absent(db: State, id: Text, absent: [AbsentPlayer]) -> Bool
     or any player in absent { player.id == id and player.old_number == worn }
 }
 
-// The line says just what its player ordered, with the number that they've been given.
+// The line says just what its player ordered, with the number that they've been given, and
+// they've made its down payment.
 spec fn is_ready(db: State, line: Line) -> Bool {
   db.orders.row(line.player_id) is some(order)
     and order.team_id == line.team.id
     and teams.is_as_saved(db, line.team)
     and db.styles.row(order.style_id)?.style == line.style
+    and state.has_down_payment(db, line.player_id, line.style.price)
     and order.size == line.size
     and lettering(order.printed_name) == line.lettering
     and any entry in lineup.of_team(db, line.team.id) {
@@ -352,10 +426,10 @@ spec fn is_ready(db: State, line: Line) -> Bool {
     }
 }
 
-// Only its held players are left out.
+// Only its held and unpaid players are left out.
 spec fn has_whole_team(db: State, team_id: Str, lines: [Line]) -> Bool {
   every entry in lineup.of_team(db, team_id) {
-    if entry.number is some(number) {
+    if entry.number is some(number) and balances.still_needed(db, entry.player_id) == 0 {
       any line in lines {
         line.team.id == team_id and line.player_id == entry.player_id and line.number == number
       }

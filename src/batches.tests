@@ -11,7 +11,7 @@ import ./styles
 
 with scenarios
 
-fn summary(sheet: BatchSheet) -> List<Text> {
+pub fn summary(sheet: BatchSheet) -> List<Text> {
   sheet.lines.map(line => "{line.team.details.name} {line.number} {line.lettering}")
 }
 

@@ -1,7 +1,8 @@
 // A small league for scenes to start from, and the calls that its people make.
 import calls { Edit, Seen }
 import server/scenarios { TestClient }
-import ../share/kit { PrintedName, ShirtSize }
+import ../share/kit { Pesos, PrintedName, ShirtSize, Style }
+import ../share/money { Percent }
 import ../share/numbers { Number, Wishes }
 import ./account { joined, signed_in }
 import ./batches { BatchSheet }
@@ -9,6 +10,7 @@ import ./orders { OrderDetails, PlacedOrder }
 import ./progress { WaitingOrder }
 import ./styles { add_style }
 import ./teams { add_team }
+import ./payments
 
 // The texts are ids.
 pub data League { organizer: TestClient, tigers: Text, eagles: Text, sando: Text }
@@ -50,6 +52,16 @@ pub fn League.send_batch(self) -> BatchSheet {
   next = @organizer.send(Server.batches.next())
   number = @organizer.send(Server.batches.send(Seen.of(next), next.lines.map(line => line.team.id)))
   @organizer.send(Server.batches.sheet(number))
+}
+
+pub fn League.set_down_payment(self, percent: Percent) {
+  saved = @organizer.send(Server.payments.down_payment())
+  _ = @organizer.send(Server.payments.set_down_payment(Edit.of(saved, percent)))
+}
+
+pub fn League.set_sando_price(self, price: Pesos) {
+  sando = copy @organizer.send(Server.styles.list())[0].style
+  _ = @organizer.send(Server.styles.update(@sando, Edit.of(sando, Style { ..sando, price })))
 }
 
 pub fn player_id(player: TestClient) -> Text { player.send(Server.progress.mine()).player_id }

@@ -1,8 +1,9 @@
 // The whole league's money, for the organizers' Payments screen.
+import calls { Edit }
 import unicode
 import server/backend { Staff }
 import server/http { Request }
-import ../share/money { Balance, Method }
+import ../share/money { Balance, Method, Percent }
 import ./account
 import ./balances
 import ./roles { Role }
@@ -28,6 +29,13 @@ export query overview(_: Staff, request: Request) -> Overview {
   organizers = database.members().list().items.filter(it => it.role >= Role.organizer.rank())
   organizer_ids = organizers.map(member => copy member.id)
   database.read(request, db => add_up(db, organizer_ids))
+}
+
+export query down_payment(_: Staff, db: State) -> Percent { db.down_payment }
+
+export mutation set_down_payment(_: Staff, edit db: State, change: Edit<Percent>) -> Percent {
+  db.down_payment = change.over(db.down_payment)
+  db.down_payment
 }
 
 fn add_up(db: State, organizer_ids: [Text]) -> Overview {

@@ -1,9 +1,8 @@
-import calls { Edit, Seen }
+import calls { Seen }
 import csv
 import tasks
 import test_tabs { BrowserTab, css, open_blank_tab }
 import server/scenarios { TestClient, wait }
-import ../share/kit { Style }
 import ./account { joined }
 import ./book { Due, EntryDetails, TeamDues, book_of, in_cash, pay, refund, seen_book, void_entry }
 import ./helpers { League, cancel_order, change_order, new_league, place_order, player_id }
@@ -91,12 +90,7 @@ test "a jersey keeps the price that it was sent at, and a held order follows its
   play(() => {
     (league, _) = owing_league()
     (organizer, _) = (league.organizer, league.send_batch())
-    sando = copy organizer.send(Server.styles.list())[0].style
-    _ = organizer.send(Server.styles.update(league.sando, Edit.of(sando, Style {
-      ..sando,
-      price: 500,
-    })))
-
+    league.set_sando_price(500)
     expect organizer.send(Server.payments.overview()).teams.map(team => team.balance) == [
       Balance { price: 450, paid: 450 },
       Balance { price: 2100, paid: 700, due: 1450, credit: 50 },

@@ -12,7 +12,19 @@ pub State is saved_state.Stored {
   }
 
   fn rules(before: State, after: State, edit tx: saved_state.Tx) {
-    State { teams, styles, players, emails, orders, last_place, jerseys, batches, book } = after
+    State {
+      teams,
+      styles,
+      players,
+      emails,
+      orders,
+      last_place,
+      jerseys,
+      batches,
+      book,
+      down_payment,
+    } = after
+
     is_organizer = tx.role >= Role.organizer.rank()
 
     same_setup = teams.all_changes(before.teams, (_, _, _) => false)
@@ -20,6 +32,12 @@ pub State is saved_state.Stored {
     kept_setup =
       tx.keeps_rule("only an organizer can change the teams and styles", is_organizer or same_setup)
     proved require kept_setup
+
+    kept_down_payment = tx.keeps_rule(
+      "only an organizer can set the down payment",
+      is_organizer or down_payment == before.down_payment,
+    )
+    proved require kept_down_payment
 
     same_old_numbers = players.all_changes(before.players, (_, old_player, new_player) => {
       old_player?.old_number == new_player?.old_number
@@ -123,6 +141,13 @@ pub State is saved_state.Stored {
     kept_as_ordered = tx.keeps_rule("a jersey is printed just as it was ordered", as_ordered)
     proved require kept_as_ordered
 
+    is_paid_for = jerseys.all_changes(before.jerseys, (_, _, new_jersey) => {
+      new_jersey is some(jersey) and has_down_payment(before, jersey.player_id, jersey.style.price)
+    })
+
+    kept_paid_for = tx.keeps_rule("no jersey is sent without its down payment", is_paid_for)
+    proved require kept_paid_for
+
     whole_teams = jerseys.all_changes(before.jerseys, ((team_id, _), _, _) => {
       prints_whole_team(before, after, team_id)
     })
@@ -137,6 +162,12 @@ pub State is saved_state.Stored {
     kept_the_rest =
       tx.keeps_rule("a batch leaves alone the orders that it doesn't print", spares_the_rest)
     proved require kept_the_rest
+
+    same_numbers = jerseys.all_changes(before.jerseys, ((team_id, _), _, _) => {
+      keeps_numbers(before, after, team_id)
+    })
+
+    tx.guard_rule("a batch changes nobody's number", same_numbers)
 
     in_new_batch = jerseys.all_new_values(
       before.jerseys,
@@ -294,6 +325,22 @@ fn is_as_ordered(db: State, team_id: Str, jersey: Jersey) -> Bool {
     and kit.lettering(order.printed_name) == lettering
 }
 
+// This doesn't share the code that rounds a down payment, for the same reason.
+pub fn has_down_payment(db: State, player_id: Str, price: Int) -> Bool {
+  balances.paid(db, player_id) * 100 >= price * db.down_payment
+}
+
+// Everyone on the team who is still without a jersey has the number that they had, or is still
+// held.
+fn keeps_numbers(before: State, after: State, team_id: Str) -> Bool {
+  left = lineup.of_team(after, team_id).filter(entry => not after.has_jersey(entry.player_id))
+  if left.is_empty() { return true }
+  line = lineup.of_team(before, team_id)
+  left.all(entry => {
+    line.any(earlier => earlier.player_id == entry.player_id and earlier.number == entry.number)
+  })
+}
+
 fn State.has_jersey_in(self, batch: Int) -> Bool {
   claim result == any key: (Text, Number) { @jerseys.row(key)?.batch == batch }
 
@@ -302,7 +349,7 @@ fn State.has_jersey_in(self, batch: Int) -> Bool {
 
 pub fn prints_whole_team(before: State, after: State, team_id: Str) -> Bool {
   claim result == every entry in lineup.of_team(before, team_id) {
-    if entry.number is some(number) {
+    if entry.number is some(number) and balances.still_needed(before, entry.player_id) == 0 {
       after.jerseys.row((team_id, number))?.player_id == entry.player_id
     }
   }
@@ -310,6 +357,7 @@ pub fn prints_whole_team(before: State, after: State, team_id: Str) -> Bool {
   lineup.of_team(before, team_id).all(entry => {
     number = entry.number else return true
     after.jerseys.get((team_id, number))?.player_id == entry.player_id
+      or balances.still_needed(before, entry.player_id) > 0
   })
 }
 

@@ -80,7 +80,10 @@ fn order_at(place: Int) -> Order {
 
 // Returns the first rule that's broken if `user_id` makes this edit to the sample.
 fn broken_rule(user_id: Str, role: Int = 0, make_edit: fn(edit State)) -> Text? {
-  before = sample_state()
+  broken_from(sample_state(), user_id, role, make_edit)
+}
+
+fn broken_from(before: State, user_id: Str, role: Int, make_edit: fn(edit State)) -> Text? {
   var after = copy before, tx = saved_state.fake_tx(user_id, Moment.epoch(), role)
   make_edit(edit after)
   saved_state.run_rules(before, after, edit tx)
@@ -260,6 +263,44 @@ test "a jersey is printed just as it was ordered" {
 
   expect broken_by_slip(current => current.jerseys.put(("tigers", 8), misprint))
     == "a jersey is printed just as it was ordered"
+}
+
+test "only an organizer can set the down payment" {
+  expect is_allowed("ann", organizer, current => { current.down_payment = 50 })
+  expect broken_rule("ann", current => { current.down_payment = 50 })
+    == "only an organizer can set the down payment"
+}
+
+// At 33%, a Sando needs 148.50. Bo has paid that, and sends a batch.
+fn broken_with_down_payment(paid_by_ann: Amount, prints_ann: Bool) -> Text? {
+  var before = State { ..sample_state(), down_payment: 33 }
+  before.book.insert("ann's", entry_for("ann", :payment, paid_by_ann))
+  before.book.insert("bo's", entry_for("bo", :payment, 149))
+  broken_from(before, "bo", organizer, current => {
+    current.batches.put(2, sent_by("Bo"))
+    print(edit current, "bo", 9)
+    if prints_ann { print(edit current, "ann", 8) }
+  })
+}
+
+test "no jersey is sent without its down payment, and only that excuses leaving one out" {
+  expect broken_with_down_payment(148, true) == "no jersey is sent without its down payment"
+  expect broken_with_down_payment(148, false) is none
+  expect broken_with_down_payment(149, true) is none
+  expect broken_with_down_payment(149, false) == "a team's ready orders are all printed together"
+}
+
+test "a batch changes nobody's number" {
+  var before = State { ..sample_state(), down_payment: 100 }
+  before.book.insert("ann's", entry_for("ann", :payment, 450))
+  before.orders.put("di", Order { ..order_at(3), wishes: [9, 1, 2] })
+  broken = broken_from(before, "bo", organizer, current => {
+    current.batches.put(2, sent_by("Bo"))
+    print(edit current, "ann", 8)
+    current.players.put("di", Player { name: "Di", old_number: 9 })
+  })
+
+  expect broken == "a batch changes nobody's number"
 }
 
 test "a team's ready orders are all printed together" {

@@ -8,7 +8,7 @@ import server/private_rows { Private }
 import server/saved_state
 import server/store
 import ../share/kit { Colors, PrintedName, ShirtSize, Style }
-import ../share/money { Amount, Kind, Method, Note }
+import ../share/money { Amount, Kind, Method, Note, Percent }
 import ../share/names
 import ../share/numbers { Number, Wishes }
 import ./account
@@ -159,6 +159,7 @@ pub type State {
 
   // By id. A running number would tell a player when others have paid.
   pub book: store.Table<Text, BookEntry, store.InMemory, BookIndexes> = store.Table(),
+  pub down_payment: Percent = 0,
 }
 
 pub State is store.Tables

@@ -75,6 +75,7 @@ view SendButton(next: NextBatch, chosen: List<Line>) {
   live decision = calls.deciding_on(NextBatch {
     lines: chosen,
     held: next.held.filter(player => @teams.has(player.team_id)),
+    unpaid: [],
     absent: @absent,
   })
 

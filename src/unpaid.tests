@@ -1,0 +1,113 @@
+// Scenes of the down payment, and of the orders that lack it.
+import calls { Edit, Seen }
+import tasks
+import server/scenarios
+import ../share/status { Status }
+import ./batches { summary }
+import ./book { EntryDetails, figures, in_cash, pay, refund, seen_book, void_entry }
+import ./helpers { League, new_league, numbers_of, player_id }
+import ./main { play }
+import ./payments
+import ./players { set_old_number }
+import ./rosters
+
+with scenarios
+
+fn unpaid(league: League) -> List<Text> {
+  league.organizer.send(Server.batches.next()).unpaid.map(it => "{it.name} {it.still_needed}")
+}
+
+test "an unpaid order is left out of a batch, and keeps its place and its number" {
+  play(() => {
+    league = new_league()
+    league.set_sando_price(455)
+    league.set_down_payment(50)
+    (organizer, ben, cy) =
+      (league.organizer, league.sign_up("ben", [7, 8, 9]), league.sign_up("cy", [7, 8, 9]))
+    pay(organizer, player_id(ben), 227)
+    pay(organizer, player_id(cy), 228)
+    expect unpaid(league) == ["ben 1"]
+    expect summary(league.send_batch()) == ["Tigers 8 CY"]
+    expect cy.send(Server.rosters.of_team(league.tigers)).members.map(it => it.status)
+      == [Status.waiting, :printed]
+
+    di = league.sign_up("di", [7, 9, 10])
+    pay(organizer, player_id(di), 455)
+    expect numbers_of([ben, di]) == [7, 9]
+    pay(organizer, player_id(ben), 1)
+    expect summary(league.send_batch()) == ["Tigers 7 BEN", "Tigers 9 DI"]
+  })
+}
+
+test "a new price, a refund, a void or a new percentage never changes a sent jersey" {
+  play(() => {
+    league = new_league()
+    league.set_down_payment(100)
+    (organizer, eli) = (league.organizer, player_id(league.sign_up("eli", [1, 2, 3])))
+    pay(organizer, eli, 450)
+    (sent, fe) = (league.send_batch(), player_id(league.sign_up("fe", [4, 5, 6])))
+    pay(organizer, fe, 450)
+    league.set_sando_price(500)
+    expect figures(organizer, eli) == (450, 450, 0, 0)
+      and figures(organizer, fe) == (500, 450, 50, 0)
+    expect unpaid(league) == ["fe 50"]
+    expect league.send_batch() fails e and e.message == "There are no jerseys to send."
+
+    refund(organizer, eli, 100)
+    expect figures(organizer, eli) == (450, 350, 100, 0)
+    expect organizer.send(Server.batches.sheet(1)) == sent
+    for position in [1, 0] { void_entry(organizer, eli, position) }
+    league.set_down_payment(90)
+    expect organizer.send(Server.batches.sheet(1)) == sent and unpaid(league) == []
+  })
+}
+
+test "a held player isn't unpaid, and an unpaid returning player still keeps their number" {
+  play(() => {
+    league = new_league()
+    league.set_down_payment(1)
+    players = ["ana", "ben", "cy", "jun"].map(name => league.sign_up(name, [7, 8, 9]))
+    set_old_number(league.organizer, "jun", 7)
+    pay(league.organizer, player_id(players[0]), 5)
+    expect unpaid(league) == ["ben 5", "jun 5"]
+    expect summary(league.send_batch()) == ["Tigers 8 ANA"]
+    expect numbers_of(players[1..]) == [9, none, 7]
+  })
+}
+
+test "a player can't set the down payment, and an organizer can't undo another's change" {
+  play(() => {
+    league = new_league()
+    setting = Server.payments.set_down_payment(Edit.of(0, 10))
+    expect league.sign_up("ben", [1, 2, 3]).send(setting) fails e and e.kind is :forbidden
+    league.set_down_payment(50)
+    expect league.organizer.send(setting) fails _
+    expect league.organizer.send(Server.payments.down_payment()) == 50
+  })
+}
+
+test "when a refund and a batch come at once, the jersey is only sent if the batch was first" {
+  play(() => {
+    league = new_league()
+    league.set_down_payment(50)
+    (organizer, ana) = (league.organizer, player_id(league.sign_up("ana", [1, 2, 3])))
+    pay(organizer, ana, 225)
+    pay(organizer, player_id(league.sign_up("ben", [1, 2, 3])), 225)
+    seen = Seen.of(organizer.send(Server.batches.next()))
+    racing = [
+      organizer.new_call(Server.batches.send(seen, [league.tigers])),
+      organizer.new_call(Server.book.record(seen_book(organizer, ana), EntryDetails {
+        ..in_cash(1),
+        kind: :refund,
+      })),
+    ]
+
+    worked = simulate(only: [], () => tasks.map_index(2, i => racing[i].send().status() == 200))
+    expect worked[1]
+    if worked[0] {
+      expect summary(organizer.send(Server.batches.sheet(1))) == ["Tigers 1 ANA", "Tigers 2 BEN"]
+    } else {
+      expect organizer.send(Server.batches.list()).is_empty() and unpaid(league) == ["ana 1"]
+    }
+  })
+}
