@@ -1,13 +1,19 @@
 // Scenes of the down payment, and of the orders that lack it.
 import calls { Edit, Seen }
 import tasks
-import server/scenarios
+import test_tabs { css }
+import server/scenarios { wait }
 import ../share/status { Status }
+import ./account { joined }
 import ./batches { summary }
 import ./book { EntryDetails, figures, in_cash, pay, refund, seen_book, void_entry }
-import ./helpers { League, new_league, numbers_of, player_id }
+import ./helpers {
+  League, cancel_order, change_order, new_league, numbers_of, place_order, player_id,
+}
 import ./main { play }
+import ./orders { OrderDetails }
 import ./payments
+import ./people { invited }
 import ./players { set_old_number }
 import ./rosters
 
@@ -108,6 +114,88 @@ test "when a refund and a batch come at once, the jersey is only sent if the bat
       expect summary(organizer.send(Server.batches.sheet(1))) == ["Tigers 1 ANA", "Tigers 2 BEN"]
     } else {
       expect organizer.send(Server.batches.list()).is_empty() and unpaid(league) == ["ana 1"]
+    }
+  })
+}
+
+test "an organizer sets the down payment, and sees who it leaves out" with test_tabs {
+  play(() => {
+    (league, (cy, account_id)) = (new_league(), invited("cy"))
+    (organizer, ana, _) =
+      (league.organizer, league.sign_up("ana", [1, 2, 3]), league.sign_up("ben", [1, 2, 3]))
+    place_order(cy, OrderDetails { ..league.order("cy", [1, 2, 3]), team_id: league.eagles })
+    organizer.send(Server.people.set_disabled(account_id, true))
+    pay(organizer, player_id(ana), 200)
+    tab = organizer.open_tab("/setup")
+    expect tab.value("Percentage of the price") == "0"
+    for percent in ["101", "50"] {
+      tab.type("Percentage of the price", percent)
+      tab.click("Set the down payment")
+      expect tab.is_visible("Enter a whole percentage, from 0 to 100.") == (percent == "101")
+    }
+
+    tab.click("Printing")
+    expect tab.is_disabled("Send to print") and tab.has_text(css(".empty"), "No jerseys are ready.")
+    expect tab.texts(css(".unpaid a")) == ["cy", "ana", "ben"]
+    expect tab.texts(css(".unpaid small"))
+      == ["Eagles · needs ₱225 more", "Tigers · needs ₱25 more", "Tigers · needs ₱225 more"]
+    expect tab.texts(css(".unpaid .badge")) == ["Account disabled"]
+
+    pay(organizer, player_id(ana), 25)
+    tab.reload()
+    tab.click("Send to print")
+    expect tab.has_text(
+      css("dialog"),
+      "Left out as unpaid: ben (Tigers). 1 player is unpaid on teams that this batch isn't for.",
+    )
+    tab.click("Send")
+    expect tab.texts(css(".named b")) == ["ANA"] and not tab.has_text(css("main"), "₱225")
+  })
+}
+
+type Meanwhile = nobody_moves | ben_reorders | ben_pays_up | ana_is_voided | new_tiger | ben_cancels
+
+test "a batch is refused just if who is unpaid on a ticked team has changed" with test_tabs {
+  (meanwhile, has_page_heard) = (each(Meanwhile.all), each(true, false))
+  play(() => {
+    league = new_league()
+    league.set_down_payment(50)
+    organizer = league.organizer
+    [ana, ben, _] = ["ana", "ben", "cy"].map(name => league.sign_up(name, [7, 8, 9])) else never
+    [eli, fe] = ["eli", "fe"].map(name => joined(name)) else never
+    for eagle in [eli, fe] {
+      place_order(eagle, OrderDetails { ..league.order("Cruz", [7, 8, 9]), team_id: league.eagles })
+    }
+
+    for player in [ana, fe] { pay(organizer, player_id(player), 225) }
+    tab = organizer.open_tab("/printing")
+    tab.click("Include Eagles")
+    tab.click("Send to print")
+    if not has_page_heard { tab.set_network(:offline) }
+    match meanwhile {
+      :nobody_moves => {
+        for (player, amount) in [(ana, 225), (ben, 100), (eli, 450)] {
+          pay(organizer, player_id(player), amount)
+        }
+      }
+      :ben_reorders => {
+        cancel_order(ben)
+        place_order(ben, league.order("ben", [1, 2, 3]))
+      }
+      :ben_pays_up => pay(organizer, player_id(ben), 225)
+      :ana_is_voided => void_entry(organizer, player_id(ana), 0)
+      :new_tiger => { _ = league.sign_up("di", [1, 2, 3]) }
+      :ben_cancels => cancel_order(ben)
+    }
+
+    wait(15s)
+    tab.set_network(:ok)
+    tab.click("Send")
+    if meanwhile is :nobody_moves | :ben_reorders {
+      expect tab.address() == "/printing/1" and tab.texts(css(".named b")) == ["ANA"]
+    } else {
+      expect tab.has_text(css("body"), "changed since")
+      expect organizer.send(Server.batches.list()).is_empty()
     }
   })
 }

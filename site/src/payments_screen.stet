@@ -50,6 +50,7 @@ fn balance_text(row: BalanceRow, field: Str) -> Text {
 
 view PaymentsScreen() at "/payments" in Shell {
   live overview = await Server.payments.overview()
+  live down_payment = await Server.payments.down_payment()
 
   fn download() {
     lines = await Server.book.lines()
@@ -60,7 +61,11 @@ view PaymentsScreen() at "/payments" in Shell {
   <header>
     <hgroup>
       <h1>"Payments"</h1>
-      <p>"Choose a player to record a payment or a refund."</p>
+      <p>
+        "Choose a player to record a payment or a refund. The "
+        <a href="/setup">"down payment"</a>
+        " is {@down_payment}%."
+      </p>
     </hgroup>
     <button on.click={await download()}><Icon name={icons.download}/>"Spreadsheet"</button>
   </header>

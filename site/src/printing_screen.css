@@ -2,7 +2,7 @@
 aside { --gap: 2rem }
 aside section { display: grid; gap: .25rem }
 aside section > * { margin: 0 }
-.held h2 { color: var(--destructive) }
+:is(.held, .unpaid) h2 { color: var(--destructive) }
 
 @media (max-width: 60rem) {
   .desk { grid-template-columns: minmax(0, 1fr) }

@@ -4,7 +4,8 @@ import icons { Icon }
 import locale
 import router
 import widgets/dialog
-import ../../src/batches { AbsentPlayer, HeldPlayer, Line, ListedBatch, NextBatch }
+import ../../share/kit { pesos }
+import ../../src/batches { AbsentPlayer, HeldPlayer, Line, ListedBatch, NextBatch, UnpaidPlayer }
 import ../../src/people
 import ./layout { Shell }
 import ./team_sheet { DisabledMark, TeamSheet, Totals, by_team, jersey_count }
@@ -35,7 +36,11 @@ view PrintingScreen() at "/printing" in Shell {
   </header>
   <div class="desk">
     <div class="stack">
-      if @next.lines.is_empty() {
+      if @next.lines.is_empty() and not @next.unpaid.is_empty() {
+        <p class="empty">
+          "No jerseys are ready. Each will appear here once it has its down payment."
+        </p>
+      } else if @next.lines.is_empty() {
         <p class="empty">"No jerseys are waiting. New orders will gather here."</p>
       } else {
         <Totals lines={@chosen}/>
@@ -55,6 +60,9 @@ view PrintingScreen() at "/printing" in Shell {
       }
     </div>
     <aside class="stack">
+      if not @next.unpaid.is_empty() {
+        <UnpaidPlayers players={@next.unpaid} disabled_ids={@disabled}/>
+      }
       if not @next.held.is_empty() {
         <HeldPlayers players={@next.held} disabled_ids={@disabled}/>
       }
@@ -68,6 +76,7 @@ fn team_ids(lines: [Line]) -> List<Text> { by_team(lines).map(group => group.tea
 
 view SendButton(next: NextBatch, chosen: List<Line>) {
   live teams = team_ids(chosen)
+  live unpaid = next.unpaid.filter(player => @teams.has(player.team_id))
 
   // Someone who leaves the list of absent players mustn't stop the batch, so the decision has that
   // list as it was when the button was pressed. The server refuses if anyone has been added since.
@@ -75,14 +84,16 @@ view SendButton(next: NextBatch, chosen: List<Line>) {
   live decision = calls.deciding_on(NextBatch {
     lines: chosen,
     held: next.held.filter(player => @teams.has(player.team_id)),
-    unpaid: [],
+    unpaid: @unpaid
+      .map(it => UnpaidPlayer { id: it.id, team_id: it.team_id })
+      .sorted_by(it => copy it.id),
     absent: @absent,
   })
 
   fn send() {
     @absent = next.absent
     question = "Send {jersey_count(chosen.size)} to print?"
-    if await dialog.confirm(question, warning(next), accept: "Send") {
+    if await dialog.confirm(question, warning(next, @unpaid), accept: "Send") {
       number = await Server.batches.send(@decision.seen, @teams)
       router.push("/printing/{number}")
     }
@@ -94,8 +105,20 @@ view SendButton(next: NextBatch, chosen: List<Line>) {
   </button>
 }
 
-fn warning(next: NextBatch) -> Text {
+// `unpaid` has those who are unpaid on the ticked teams.
+fn warning(next: NextBatch, unpaid: [UnpaidPlayer]) -> Text {
   var text = "This can't be undone: nobody can change these jerseys or take their numbers."
+  if not unpaid.is_empty() {
+    text.add(" Left out as unpaid: {unpaid.map(it => "{it.name} ({it.team})").join(", ")}.")
+  }
+
+  elsewhere = next.unpaid.size - unpaid.size
+  if elsewhere > 0 {
+    text.add(
+      " {elsewhere.with_noun("player is", "players are")} unpaid on teams that this batch isn't for."
+    )
+  }
+
   if not next.held.is_empty() {
     text.add(" {next.held.size.with_noun("held player is", "held players are")} left out.")
   }
@@ -107,6 +130,26 @@ fn warning(next: NextBatch) -> Text {
   }
 
   text
+}
+
+view UnpaidPlayers(players: List<UnpaidPlayer>, disabled_ids: List<Text>) {
+  <section class="unpaid">
+    <h2>"Left out as unpaid"</h2>
+    <p class="muted">
+      "They keep their place in line, and wait until they've made the down payment."
+    </p>
+    <ul class="list">
+      for player in players {
+        <li>
+          <div>
+            <a href="/payments/{player.id}">{player.name}</a>
+            <small>"{player.team} · needs {pesos(player.still_needed)} more"</small>
+            if disabled_ids.has(player.id) { <DisabledMark/> }
+          </div>
+        </li>
+      }
+    </ul>
+  </section>
 }
 
 view HeldPlayers(players: List<HeldPlayer>, disabled_ids: List<Text>) {
