@@ -4,7 +4,7 @@ import server/scenarios { TestClient, anonymous }
 import server/two_worlds
 import ../share/numbers { Number }
 import ./account { joined, signed_in }
-import ./book { pay, refund, void_entry }
+import ./book { TeamDues, in_cash, pay, refund, seen_book, void_entry }
 import ./helpers {
   League, cancel_order, change_order, new_league, numbers_of, place_order, player_id,
 }
@@ -15,6 +15,7 @@ import ./styles { add_style }
 import ./teams { add_team }
 import ./orders
 import ./batches { NextBatch }
+import ./progress
 
 // This fails if a user can see or change what's another's, or use what's only for staff. It finds
 // each export by itself, so only what's meant to be shared is listed.
@@ -46,8 +47,7 @@ test "only an organizer can tell what a player's email address is" with scenario
       () => admin.post_call(Server.people.invite("Ann", "amy@example.com", :player)),
     )
     try_ordering(league, bo)
-    nothing = Seen.of(NextBatch { lines: [], held: [], unpaid: [], absent: [] })
-    expect bo.send(Server.batches.send(nothing, [league.tigers])) fails e and e.kind is :forbidden
+    try_organizing(league, bo)
   })
 }
 
@@ -127,6 +127,21 @@ test "a returning player can't tell that a held teammate wants their number" wit
   )
 }
 
+test "until a batch is sent, a teammate can't tell whether a player has paid" with scenarios {
+  set_time_limit(5m)
+  two_worlds.run(play, worlds => {
+    (league, (bo, _)) = (new_league(), invited("bo"))
+    (admin, ann) = (league.organizer, player_id(league.sign_up("ann", [1, 2, 3])))
+    league.set_down_payment(50)
+    paying = Server.book.record(seen_book(admin, ann), in_cash(450))
+    _ = worlds.secretly(owner: admin, outsiders: [bo, anonymous()], () => admin.post_call(paying))
+    try_ordering(league, bo)
+    try_organizing(league, bo)
+    pay(admin, player_id(bo), 100)
+    expect bo.send(Server.progress.of_player(ann)) fails e and e.kind is :not_found
+  })
+}
+
 // Has a listed player order each of these numbers.
 fn take_numbers(league: League, numbers: [Number]) {
   for number in numbers {
@@ -141,6 +156,14 @@ fn try_ordering(league: League, player: TestClient) {
   cancel_order(player)
   place_order(player, league.order("Cruz", [4, 5, 6]))
   change_order(player, order => { order.wishes = [1, 8, 2] })
+}
+
+// Nor can they make up what these two calls have seen.
+fn try_organizing(league: League, player: TestClient) {
+  nothing = Seen.of(NextBatch { lines: [], held: [], unpaid: [], absent: [] })
+  expect player.send(Server.batches.send(nothing, [league.tigers])) fails e and e.kind is :forbidden
+  no_dues = Seen.of(TeamDues { team_id: league.tigers, dues: [] })
+  expect player.send(Server.book.settle_team(no_dues, :cash, "")) fails e and e.kind is :forbidden
 }
 
 const only_for_organizers: List<Text> = [

@@ -6,6 +6,7 @@ import server/jobs
 import server/mail
 import server/saved_state { Tx }
 import ../share/status { advice_when_held }
+import ./balances
 import ./mail_settings { Mailer }
 import ./standings { Standing }
 import ./state { State, database }
@@ -68,7 +69,8 @@ fn send(mailer: Mailer, site_url: Href, job: jobs.Job<Text>) {
   db = database.state()
   account_id = db.players.get(job.value)?.account_id else return
   member = database.members().get(account_id) else return
-  (subject, text) = wording(standings.all(db).get(job.value) else Standing {})
+  standing = standings.all(db).get(job.value) else Standing {}
+  (subject, text) = wording(standing, balances.still_needed(db, job.value))
   if member.disabled { return }
 
   address =
@@ -84,7 +86,7 @@ fn send(mailer: Mailer, site_url: Href, job: jobs.Job<Text>) {
 }
 
 // Gives a subject and a text. The text names the team, since an organizer may have changed it.
-fn wording(standing: Standing) -> (Text, Text) {
+fn wording(standing: Standing, still_needed: Int) -> (Text, Text) {
   if standing.status is :not_ordered {
     return (
       "Your order has been canceled",
@@ -96,7 +98,7 @@ fn wording(standing: Standing) -> (Text, Text) {
   number = standing.number
     else return (
       "Your jersey is held",
-      "Your three numbers for {team} are taken, so your jersey is held. {advice_when_held}",
+      "Your three numbers for {team} are taken, so your jersey is held. {advice_when_held(still_needed)}",
     )
 
   if not standing.pickup_note.is_blank() {

@@ -10,6 +10,7 @@ import server/password_reset
 import ./account
 import ./account { UserName }
 import ./account_mail
+import ./balances
 import ./enrolling
 import ./roles
 import ./roles { Role }
@@ -39,6 +40,7 @@ pub data Person {
   is_disabled: Bool,
   may_change: Bool,
   waiting_player_id: Text?,
+  lacks_down_payment: Bool,
 }
 
 export query list(staff: Staff) -> List<Person> {
@@ -52,12 +54,17 @@ export query list(staff: Staff) -> List<Person> {
     may_change: member.role < staff.role
       or (member.role == staff.role and staff.role >= Role.admin.rank() and member.id != staff.id),
     waiting_player_id: waiting_player_id(database.state(), member.id),
+    lacks_down_payment: lacks_down_payment(database.state(), member.id),
   })
 }
 
 fn waiting_player_id(db: State, account_id: Str) -> Text? {
   player_id = try db.player_with_account(account_id)
   if db.orders.has(player_id) { player_id } else { none }
+}
+
+fn lacks_down_payment(db: State, account_id: Str) -> Bool {
+  db.player_with_account(account_id) is some(id) and balances.still_needed(db, id) > 0
 }
 
 // Adds a member, and mails them a link. Until they've used it, inviting them again sends a new one.

@@ -1,10 +1,12 @@
 // How far along a player's jersey is, what became of each of their wishes, and what they've paid.
 import server/backend { User }
 import ../share/kit { Style }
+import ../share/money { Percent }
 import ../share/numbers { Number }
 import ../share/outlook { Outlook }
 import ./access
 import ./batches { Line }
+import ./balances
 import ./book { Statement }
 import ./lineup
 import ./orders { OrderDetails, PlacedOrder }
@@ -18,11 +20,13 @@ pub data PlayerProgress {
   old_number: Number?,
   stage: Stage,
   statement: Statement,
+  down_payment: Percent,
 }
 
 pub type Stage = not_ordered | waiting(WaitingOrder) | sent(SentJersey)
 
 // `number` is none if the order is held. `position` counts from 1, among the team's waiting orders.
+// `still_needed` is what its down payment lacks.
 pub data WaitingOrder {
   placed: PlacedOrder,
   team: ListedTeam,
@@ -30,6 +34,7 @@ pub data WaitingOrder {
   number: Number?,
   position: Int,
   outlook: Outlook,
+  still_needed: Int,
 }
 
 pub data SentJersey { line: Line, batch: Int, sent_at: Moment, pickup_note: Text }
@@ -51,6 +56,7 @@ fn describe(db: State, user: User, player_id: Str) -> PlayerProgress {
     old_number: player.old_number,
     stage,
     statement: book.statement(db, player_id),
+    down_payment: db.down_payment,
   }
 }
 
@@ -76,5 +82,6 @@ fn waiting(db: State, player_id: Str, order: Order) -> WaitingOrder {
     number: line[at].number,
     position: at + 1,
     outlook: rosters.outlook_of(db, order.team_id, player_id, line[at].request.old_number),
+    still_needed: balances.still_needed(db, player_id),
   }
 }

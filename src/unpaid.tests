@@ -16,6 +16,7 @@ import ./payments
 import ./people { invited }
 import ./players { set_old_number }
 import ./rosters
+import ./styles { add_style }
 
 with scenarios
 
@@ -197,5 +198,45 @@ test "a batch is refused just if who is unpaid on a ticked team has changed" wit
       expect tab.has_text(css("body"), "changed since")
       expect organizer.send(Server.batches.list()).is_empty()
     }
+  })
+}
+
+test "no screen promises printing until the down payment is there" with test_tabs {
+  is_held = each(false, true)
+  play(() => {
+    (league, (ben, account_id)) = (new_league(), invited("ben"))
+    league.set_sando_price(455)
+    league.set_down_payment(50)
+    _ = add_style(league.organizer, "Warmer", price: 700)
+    if is_held {
+      for name in ["ana", "cy", "di"] { _ = league.sign_up(name, [7, 8, 9]) }
+    }
+
+    place_order(ben, league.order("ben", [7, 8, 9]))
+    pay(league.organizer, player_id(ben), 227)
+    promise = if is_held { "your jersey will be printed" } else { "Waiting for the next batch" }
+    reminder = "Your down payment needs ₱1 more before your jersey can be printed."
+    tab = ben.open_tab("/")
+    expect tab.is_visible(reminder) and not tab.has_text(css("main"), promise)
+    expect tab.has_text(
+      css("main"),
+      if is_held { "you'll get it, unless" } else { "Number 7, for now" },
+    )
+
+    tab.visit("/order")
+    expect tab.is_visible(reminder)
+    tab.click("Warmer")
+    expect tab.has_text(css("main"), "needs ₱123 more")
+
+    pay(league.organizer, player_id(ben), 1)
+    tab.visit("/")
+    expect tab.has_text(css("main"), promise) and not tab.has_text(css("main"), "down payment")
+
+    league.organizer.send(Server.people.set_disabled(account_id, true))
+    expect league.organizer.open_tab("/people").has_text(css(".standing-order"), "can be printed")
+    league.set_down_payment(51)
+    expect league.organizer.open_tab("/people").texts(css(".standing-order span")) == [
+      "Their order still stands unless you cancel it, and is waiting for its down payment. See ben's order",
+    ]
   })
 }

@@ -1,8 +1,10 @@
 // The form for a new order or a change to one, beside a picture of the jersey.
 import editing { Draft }
 import ../../share/kit { ShirtSize, in_single_letters, lettering, pesos }
+import ../../share/money
 import ../../share/numbers { Number, wish_count }
 import ../../share/outlook { Outlook }
+import ../../share/status { reminder_to_pay }
 import ../../src/orders { OrderDetails }
 import ../../src/progress { PlayerProgress }
 import ../../src/rosters
@@ -25,6 +27,8 @@ pub view OrderFields(
   live colors = @team?.details.colors else league_colors
   live outlook = Server.rosters.outlook_for(player.player_id, @order.team_id.text())
   live picked = picked_numbers(@order.wishes)
+  live still_needed =
+    money.down_payment(@style?.price else 0, player.down_payment) - player.statement.balance.paid
   live number = @outlook?.number_for(@picked)
 
   <div class="fields">
@@ -108,6 +112,7 @@ pub view OrderFields(
       if @team is not none and @outlook is some(known) {
         <Forecast outlook={known} picked={@picked}/>
       }
+      if @still_needed > 0 { <p class="alert">{reminder_to_pay(@still_needed)}</p> }
     </div>
     <div class="buttons">children()</div>
   </aside>

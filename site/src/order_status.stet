@@ -3,7 +3,7 @@ import calls
 import locale
 import widgets/dialog
 import ../../share/kit { ShirtSize, Style, lettering, pesos }
-import ../../share/status { advice_when_held }
+import ../../share/status { advice_when_held, reminder_to_pay }
 import ../../src/orders
 import ../../src/progress { SentJersey, WaitingOrder }
 import ../../src/teams { ListedTeam }
@@ -36,7 +36,13 @@ pub view Waiting(order: WaitingOrder, edit_at: Href) {
     />
     <div class="stack">
       if order.number is some(number) {
-        <span class="badge warning">"Waiting for the next batch"</span>
+        <span class="badge warning">
+          if order.still_needed > 0 {
+            "Waiting for its down payment"
+          } else {
+            "Waiting for the next batch"
+          }
+        </span>
         <h1>"Number {number}, for now"</h1>
         <p class="muted">
           if order.outlook.own_number == number and @details.wishes[0] == number {
@@ -48,7 +54,10 @@ pub view Waiting(order: WaitingOrder, edit_at: Href) {
       } else {
         <span class="badge danger">"Held out of the batch"</span>
         <h1>"Your three numbers are taken"</h1>
-        <p class="muted">{advice_when_held}</p>
+        <p class="muted">{advice_when_held(order.still_needed)}</p>
+      }
+      if order.still_needed > 0 {
+        <p class="alert warning">{reminder_to_pay(order.still_needed)}</p>
       }
       <ol class="wishes">
         for wish in @details.wishes {

@@ -80,7 +80,11 @@ view PersonRow(person: Person, is_admin: Bool) {
       <div class="standing-order" role="alert">
         <p class="alert warning">
           <span>
-            "Their order still stands, and can be printed unless you cancel it. "
+            if person.lacks_down_payment {
+              "Their order still stands unless you cancel it, and is waiting for its down payment. "
+            } else {
+              "Their order still stands, and can be printed unless you cancel it. "
+            }
             <a href="/players/{player_id}">"See {person.name}'s order"</a>
           </span>
         </p>
