@@ -1,53 +1,124 @@
-// Emails a player when someone else's doing changes where they stand. Otherwise a player could be
-// held out of a batch and never know.
+// Emails a player when someone else's doing changes where they stand, or what they've paid.
+// Otherwise a player could be left out of a batch and never know.
 import error
+import json { Json }
 import smtp
 import server/jobs
 import server/mail
 import server/saved_state { Tx }
-import ../share/status { advice_when_held }
+import ../share/kit { pesos }
+import ../share/money { Balance }
+import ../share/status { advice_when_held, reminder_to_pay }
 import ./balances
 import ./mail_settings { Mailer }
 import ./standings { Standing }
 import ./state { State, database }
 
-// A job is a player's id. What to say is worked out as it's sent, so it's never stale.
+// What a player is to be told about. The words are worked out as it's sent, so they're never stale.
+data News {
+  player_id: Text,
+  has_moved: Bool = false,
+  was_left_out: Bool = false,
+  has_new_paid: Bool = false,
+}
+
+News is Json { is_saved = true }
+
+// Each player has one job at most, which they own.
 data Notices {}
 
-Notices is jobs.Queue { name = "notices" }
+Notices is jobs.Queue {
+  name = "notices"
+  Value = News
+
+  // An older release saved just the id of a player who had moved.
+  fn read(saved: jobs.SavedJson) -> News {
+    if saved.text().starts_with("\{") { return saved.read<News>() }
+    News { player_id: saved.text(), has_moved: true }
+  }
+}
 
 // A notice waits this long, so that a flurry of changes makes one email.
 const quiet_time = 2m
 
 // This is called for every change, so a mutation that's added later can't forget to.
 pub fn add_for_change(before: State, after: State, edit tx: Tx) {
-  for (account_id, player_id) in moved_accounts(before, after) {
-    // Someone who made the change has seen where it leaves them, so earlier news is dropped too.
-    Notices {}.remove_for(edit tx, player_id)
-    if account_id != tx.user_id { Notices {}.add(edit tx, player_id, player_id) }
+  for Change { account_id, earlier_id, news } in changes(before, after) {
+    // A job that can't be read is replaced, so that it doesn't stop the change.
+    job = Notices {}.first_for(tx, earlier_id) catch _ { none }
+    waiting = job?.value else News { player_id: earlier_id }
+    merged = if account_id == tx.user_id { waiting.without(news) } else { waiting.plus(news) }
+    Notices {}.remove_for(edit tx, earlier_id)
+    Notices {}.remove_for(edit tx, news.player_id)
+    if not merged.is_empty() { Notices {}.add(edit tx, news.player_id, merged) }
   }
 }
 
-// Gives each account's id and its player's. This goes by account, since a link can give one another
-// player, along with that player's order.
-fn moved_accounts(before: State, after: State) -> List<(Text, Text)> {
-  is_same = after.orders.all_changes(before.orders, (_, _, _) => false)
+fn News.is_empty(self) -> Bool { not (@has_moved or @was_left_out or @has_new_paid) }
+
+fn News.plus(self, later: News) -> News {
+  News {
+    player_id: later.player_id,
+    has_moved: @has_moved or later.has_moved,
+    was_left_out: @was_left_out or later.was_left_out,
+    has_new_paid: @has_new_paid or later.has_new_paid,
+  }
+}
+
+// Someone who made a change has seen where it leaves them, so earlier news of that kind is dropped.
+fn News.without(self, own: News) -> News {
+  News {
+    player_id: own.player_id,
+    has_moved: @has_moved and not own.has_moved,
+    was_left_out: @was_left_out and not own.has_moved,
+    has_new_paid: @has_new_paid and not own.has_new_paid,
+  }
+}
+
+// `earlier_id` is the player that the account had before.
+data Change { account_id: Text, earlier_id: Text, news: News }
+
+// This goes by account, since a link can give one another player, along with that player's order.
+fn changes(before: State, after: State) -> List<Change> {
+  same_standings = after.orders.all_changes(before.orders, (_, _, _) => false)
     and after.players.all_changes(before.players, (_, _, _) => false)
     and after.batches.all_changes(before.batches, (_, _, _) => false)
-  if is_same { return [] }
+  same_book = after.book.all_changes(before.book, (_, _, _) => false)
+  if same_standings and same_book { return [] }
 
   // This runs before the rules, which are about to refuse such a change by name.
   if lacks_a_row(after) { return [] }
 
-  var moved = List<(Text, Text)>()
-  (earlier, later) = (standings.all(before), standings.all(after))
-  for row in after.players.all() {
-    account_id = row.value().account_id else continue
-    earlier_id = before.player_with_account(account_id) else continue
-    if earlier.get(earlier_id) != later.get(row.key()) { moved.push((account_id, row.key())) }
+  var changed = List<Change>()
+  (earlier, later) = if same_standings {
+    (Map<Text, Standing>(), Map<Text, Standing>())
+  } else {
+    (standings.all(before), standings.all(after))
   }
 
-  moved
+  for row in after.players.all() {
+    (player_id, some(account_id)) = (row.key(), row.value().account_id) else continue
+    earlier_id = before.player_with_account(account_id) else continue
+    news = News {
+      player_id,
+      has_moved: earlier.get(earlier_id) != later.get(player_id),
+      was_left_out: later.get(player_id)?.status == some(:waiting)
+        and has_new_batch(before, after, player_id),
+      has_new_paid: (not same_book or earlier_id != player_id)
+        and balances.paid(before, earlier_id) != balances.paid(after, player_id),
+    }
+
+    if not news.is_empty() { changed.push(Change { account_id, earlier_id, news }) }
+  }
+
+  changed
+}
+
+// Whether this change sent jerseys for the team that the player is waiting on.
+fn has_new_batch(before: State, after: State, player_id: Str) -> Bool {
+  if after.batches.size() == before.batches.size() { return false }
+  team_id = after.orders.get(player_id)?.team_id else return false
+  after.jerseys.count_under(team_id) > before.jerseys.count_under(team_id)
 }
 
 fn lacks_a_row(db: State) -> Bool {
@@ -62,15 +133,14 @@ pub fn send_all() {
   Notices {}.run_calls(database, :one_peer, job => send(mailer, site_url, job))
 }
 
-fn send(mailer: Mailer, site_url: Href, job: jobs.Job<Text>) {
+fn send(mailer: Mailer, site_url: Href, job: jobs.Job<News>) {
   waited = Clock.now() - job.added_at
   if waited < quiet_time { fail jobs.again_in(quiet_time - waited) }
 
   db = database.state()
-  account_id = db.players.get(job.value)?.account_id else return
+  account_id = db.players.get(job.value.player_id)?.account_id else return
   member = database.members().get(account_id) else return
-  standing = standings.all(db).get(job.value) else Standing {}
-  (subject, text) = wording(standing, balances.still_needed(db, job.value))
+  (subject, text) = wording(db, job.value)
   if member.disabled { return }
 
   address =
@@ -85,8 +155,49 @@ fn send(mailer: Mailer, site_url: Href, job: jobs.Job<Text>) {
   with mail.Transport = mailer.relay { jobs.require_sent(mail.try_send("", message)) }
 }
 
-// Gives a subject and a text. The text names the team, since an organizer may have changed it.
-fn wording(standing: Standing, still_needed: Int) -> (Text, Text) {
+// Gives a subject and a text, as do the functions below. The first piece of news gives the subject.
+fn wording(db: State, news: News) -> (Text, Text) {
+  standing = standings.all(db).get(news.player_id) else Standing {}
+  still_needed = balances.still_needed(db, news.player_id)
+  var parts = List<(Text, Text)>()
+  if news.was_left_out and standing.status is :waiting | :held {
+    parts.push(
+      (
+        "Your jersey was left out of a batch",
+        "A batch for your team was sent to print without your jersey, which didn't have its down payment.",
+      )
+    )
+  }
+
+  if news.has_moved {
+    parts.push(about_standing(standing, still_needed))
+  } else if news.was_left_out and standing.number is some(number) {
+    parts.push(("", "You still have number {number} for {standing.team}, for now."))
+  }
+
+  if news.has_new_paid {
+    parts.push(about_balance(balances.of_player(db, news.player_id)))
+  }
+
+  if still_needed > 0 { parts.push(("", reminder_to_pay(still_needed))) }
+  (parts[0].0, parts.map(part => copy part.1).join(" "))
+}
+
+fn about_balance(balance: Balance) -> (Text, Text) {
+  left: Text = if balance.credit > 0 {
+    "you have {pesos(balance.credit)} credit"
+  } else {
+    "{pesos(balance.due)} is due"
+  }
+
+  (
+    "You've paid {pesos(balance.paid)}",
+    "Your payments have changed. You've now paid {pesos(balance.paid)} in all, and {left}.",
+  )
+}
+
+// The text names the team, since an organizer may have changed it.
+fn about_standing(standing: Standing, still_needed: Int) -> (Text, Text) {
   if standing.status is :not_ordered {
     return (
       "Your order has been canceled",

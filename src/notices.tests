@@ -2,7 +2,8 @@ import calls { Edit, Seen }
 import test_tabs
 import server/scenarios { Checkpoint, checkpoint, kill, start, wait }
 import ./account { joined }
-import ./helpers { cancel_order, change_order, new_league, place_order, waiting_order }
+import ./book { pay, refund, void_entry }
+import ./helpers { cancel_order, change_order, new_league, place_order, player_id, waiting_order }
 import ./main { play }
 import ./people { invited }
 import ./orders { OrderDetails }
@@ -128,5 +129,133 @@ test "someone whose account is disabled gets no email" {
     (since, _) = (checkpoint(), league.send_batch())
     wait(5m)
     expect mail_to("ana", since) == []
+  })
+}
+
+fn paid_mail(paid: Str, left: Str) -> Text {
+  "Your payments have changed. You've now paid {paid} in all, and {left}."
+}
+
+test "a player is told when their paid changes, with an order or without" {
+  play(() => {
+    league = new_league()
+    (organizer, ana, ben) =
+      (league.organizer, player_id(league.sign_up("ana", [1, 2, 3])), player_id(joined("ben")))
+    since = checkpoint()
+    pay(organizer, ana, 300)
+    refund(organizer, ana, 100)
+    pay(organizer, ben, 20)
+    kill()
+    start([])
+    wait(1m)
+    expect mail_to("ana", since) == []
+    wait(4m)
+    expect mail_to("ana", since) == [paid_mail("₱200", "₱250 is due")]
+    expect mail_to("ben", since) == [paid_mail("₱20", "you have ₱20 credit")]
+
+    voided = checkpoint()
+    void_entry(organizer, ana, 1)
+    wait(5m)
+    expect mail_to("ana", voided) == [paid_mail("₱300", "₱150 is due")]
+    expect mail_to("ben", voided) == []
+  })
+}
+
+test "someone's own change isn't mailed, and doesn't drop news of another kind" {
+  play(() => {
+    (league, (olga, _)) = (new_league(), invited("olga", :organizer))
+    (ana, since) = (league.sign_up("ana", [1, 2, 3]), checkpoint())
+    place_order(olga, league.order("olga", [4, 5, 6]))
+    pay(league.organizer, player_id(ana), 450)
+    change_order(ana, order => { order.wishes = [4, 2, 3] })
+    pay(olga, player_id(olga), 450)
+    wait(5m)
+    expect mail_to("ana", since) == [paid_mail("₱450", "₱0 is due")]
+    expect mail_to("olga", since)
+      == ["Your number for Tigers is now 5. It's final once it's sent to print."]
+  })
+}
+
+test "a player is told of money that a link gives them, or that came just before it" {
+  is_own = each(false, true)
+  play(() => {
+    league = new_league()
+    organizer = league.organizer
+    (listed, own, since) =
+      (add_player(organizer, "Jun Reyes"), player_id(joined("jun")), checkpoint())
+    organizer.send(Server.orders.place(listed, league.order("Reyes", [7, 8, 9])))
+    pay(organizer, if is_own { own } else { listed }, 300)
+    organizer.send(Server.players.link(seen_linking(organizer, "Jun Reyes", "jun")))
+    wait(5m)
+    expect mail_to("jun", since) == [
+      "Your number for Tigers is now 7. It's final once it's sent to print. {paid_mail("₱300", "₱150 is due")}",
+    ]
+  })
+}
+
+const left_out_mail = "A batch for your team was sent to print without your jersey, which didn't have its down payment. You still have number 7 for Tigers, for now. Your down payment needs ₱1 more before your jersey can be printed."
+
+test "each batch for a team tells those whom it leaves out as unpaid, and nobody else" {
+  play(() => {
+    league = new_league()
+    league.set_sando_price(455)
+    league.set_down_payment(50)
+    players = ["ben", "cy", "di", "held"].map(name => league.sign_up(name, [7, 8, 9]))
+    place_order(joined("eli"), OrderDetails {
+      ..league.order("eli", [1, 2, 3]),
+      team_id: league.eagles,
+    })
+
+    pay(league.organizer, player_id(players[0]), 227)
+    for payer in players[1..3] {
+      pay(league.organizer, player_id(payer), 228)
+      wait(5m)
+      (since, _) = (checkpoint(), league.send_batch())
+      wait(5m)
+      expect mail_to("ben", since) == [left_out_mail]
+      expect mail_to("held", since) == [] and mail_to("eli", since) == []
+    }
+  })
+}
+
+test "someone who is left out, and is printed or canceled before the email, is told just that" {
+  is_printed = each(true, false)
+  play(() => {
+    league = new_league()
+    league.set_down_payment(50)
+    (ben, cy) = (league.sign_up("ben", [7, 8, 9]), league.sign_up("cy", [7, 8, 9]))
+    pay(league.organizer, player_id(cy), 225)
+    (since, _) = (checkpoint(), league.send_batch())
+    if is_printed {
+      league.set_down_payment(0)
+      _ = league.send_batch()
+    } else {
+      league.organizer.send(Server.orders.cancel(Seen.of(waiting_order(ben).placed)))
+    }
+
+    wait(5m)
+    expect mail_to("ben", since) == [
+      if is_printed {
+        "Your jersey for Tigers has been sent to print, with number 7."
+      } else {
+        "Your order has been canceled, so no jersey will be printed for you. You can order again."
+      },
+    ]
+  })
+}
+
+test "an email about a number promises no printing that the down payment would stop" {
+  play(() => {
+    league = new_league()
+    league.set_down_payment(10)
+    for name in ["ana", "ben", "cris"] { _ = league.sign_up(name, [7, 8, 9]) }
+    (_, since) = (league.sign_up("jun", [8, 1, 2]), checkpoint())
+    set_old_number(league.organizer, "jun", 8)
+    wait(5m)
+    reminder = "Your down payment needs ₱45 more before your jersey can be printed."
+    expect mail_to("ben", since)
+      == ["Your number for Tigers is now 9. It's final once it's sent to print. {reminder}"]
+    expect mail_to("cris", since)
+      == ["{held_mail.replace(" and your jersey will be printed", "")} {reminder}"]
   })
 }

@@ -1,21 +1,30 @@
 // Scenes that start from rows which an older release could save, and this one's rules would refuse.
+import calls { Seen }
 import test_tabs
 import server/private_rows { Private }
 import server/rules
 import server/saved_state
 import server/scenarios { wait }
 import server/store
+import ../share/kit { Colors, Style }
+import ../share/money { Balance }
 import ./account { joined, signed_in }
+import ./batches
 import ./main { play_after }
+import ./payments
 import ./players { add_player, all_players, invite, player_named, seen_linking }
-import ./state { Player }
+import ./state { Order, Player, SavedStyle, Team }
 
 with scenarios
 
-// Two of State's tables, with no rules or indexes.
+// Some of State's tables, with no rules or indexes, as they were before it had a book.
 type Unchecked {
   players: store.Table<Text, Player> = store.Table(),
   emails: store.Table<Text, Private<Text>> = store.Table(),
+  teams: store.Table<Text, Team> = store.Table(),
+  styles: store.Table<Text, SavedStyle> = store.Table(),
+  orders: store.Table<Text, Order> = store.Table(),
+  last_place: Int = 0,
 }
 
 Unchecked is store.Tables
@@ -79,4 +88,39 @@ test "two players who were saved with one address load, and can be linked" {
     organizer.send(Server.players.link(seen_linking(organizer, other, "Jun Peña")))
     expect player_named(organizer, other).has_account and all_players(organizer).size == 3
   })
+}
+
+fn save_old_order() {
+  database = saved_state.Database<Unchecked>.new()
+  with saved_state.Store = database.open() {
+    database.change(rules.no_caller(), (db, _) => {
+      db.players.put("ben", Player { name: "Ben" })
+      db.teams.put("tigers", Team { name: "Tigers", colors: Colors { body: :red, trim: :white } })
+      style = Style { name: "Sando", cut: :sleeveless, pattern: :plain, price: 450 }
+      db.styles.put("sando", SavedStyle { style })
+      db.last_place = 1
+      db.orders.put("ben", Order {
+        team_id: "tigers",
+        style_id: "sando",
+        size: :medium,
+        printed_name: "Ben",
+        wishes: [7, 8, 9],
+        place: 1,
+      })
+    })
+  }
+}
+
+test "an order from before the book loads with nothing paid, and needs no down payment" {
+  play_after(
+    () => save_old_order() catch e { panic("{e}") },
+    () => {
+      organizer = signed_in("admin")
+      expect organizer.send(Server.payments.down_payment()) == 0
+      expect organizer.send(Server.payments.overview()).league == Balance { price: 450, due: 450 }
+      next = organizer.send(Server.batches.next())
+      expect next.lines.map(line => Int(line.number)) == [7] and next.unpaid.is_empty()
+      expect organizer.send(Server.batches.send(Seen.of(next), ["tigers"])) == 1
+    },
+  )
 }
