@@ -1,16 +1,18 @@
 // Scenes that start from rows which an older release could save, and this one's rules would refuse.
 import calls { Seen }
 import test_tabs
+import server/jobs
 import server/private_rows { Private }
 import server/rules
 import server/saved_state
-import server/scenarios { wait }
+import server/scenarios { checkpoint, wait }
 import server/store
 import ../share/kit { Colors, Style }
 import ../share/money { Balance }
 import ./account { joined, signed_in }
 import ./batches
 import ./main { play_after }
+import ./notices { mail_to }
 import ./payments
 import ./players { add_player, all_players, invite, player_named, seen_linking }
 import ./state { Order, Player, SavedStyle, Team }
@@ -30,6 +32,8 @@ type Unchecked {
 Unchecked is store.Tables
 
 Unchecked is saved_state.Stored {
+  keeps_jobs = true
+
   fn rules(_before: Unchecked, _after: Unchecked, edit _tx: saved_state.Tx) {}
 }
 
@@ -90,11 +94,18 @@ test "two players who were saved with one address load, and can be linked" {
   })
 }
 
+// A notice used to be just a player's id.
+data OldNotices {}
+
+OldNotices is jobs.Queue { name = "notices" }
+
 fn save_old_order() {
   database = saved_state.Database<Unchecked>.new()
   with saved_state.Store = database.open() {
-    database.change(rules.no_caller(), (db, _) => {
+    database.change(rules.no_caller(), (db, tx) => {
       db.players.put("ben", Player { name: "Ben" })
+      db.emails.put("ben", Private("ben", Text("ben@example.com")))
+      OldNotices {}.add(edit tx, "ben", "ben")
       db.teams.put("tigers", Team { name: "Tigers", colors: Colors { body: :red, trim: :white } })
       style = Style { name: "Sando", cut: :sleeveless, pattern: :plain, price: 450 }
       db.styles.put("sando", SavedStyle { style })
@@ -121,6 +132,18 @@ test "an order from before the book loads with nothing paid, and needs no down p
       next = organizer.send(Server.batches.next())
       expect next.lines.map(line => Int(line.number)) == [7] and next.unpaid.is_empty()
       expect organizer.send(Server.batches.send(Seen.of(next), ["tigers"])) == 1
+    },
+  )
+}
+
+test "an email that an older release left waiting is still sent" {
+  play_after(
+    () => save_old_order() catch e { panic("{e}") },
+    () => {
+      (_, since) = (joined("ben"), checkpoint())
+      wait(5m)
+      expect mail_to("ben", since)
+        == ["Your number for Tigers is now 7. It's final once it's sent to print."]
     },
   )
 }
