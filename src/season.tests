@@ -1,17 +1,20 @@
 // Plays seasons against the real server, beside the list that paper.tests keeps. After each step,
-// the rosters, the printer's sheets, and each player's own screen and mail have to agree with the
-// paper.
+// the rosters, the printer's sheets, the payments, and each player's own screen and mail have to
+// agree with the paper.
 import calls { Edit, Seen }
 import server/scenarios { Checkpoint, TestClient, checkpoint, kill, start, wait }
-import ../share/kit { ShirtSize, Style }
+import ../share/kit { ShirtSize, Style, pesos }
+import ../share/money { Amount, Balance, Kind, Method, Percent }
 import ../share/numbers { Number }
 import ./account { joined, signed_in }
 import ./batches { Line, NextBatch }
+import ./book { Due, EntryDetails, TeamDues, book_of, seen_book }
 import ./main { play }
 import ./notices { mail_to }
 import ./numbering { Popular, Signup, requests_of }
 import ./orders { OrderDetails, PlacedOrder }
-import ./paper { Back, Design, Paper, Person, Row, Side, Slip }
+import ./paper { Back, Design, Paper, Person, Receipt, Row, Side, Slip, net }
+import ./payments
 import ./people { invited }
 import ./players {
   Linking, ListedPlayer, PlayerDetails, add_player, all_players, player_named, seen_linking,
@@ -51,7 +54,27 @@ type Step =
   | send_late(Ticked)
   | rename(Side)
   | reprice(Design)
+  | enter(Who, Kind, Sum, Method, Caller)
+  | void(Who, position: Who, Caller)
+  | settle(Side, Method, Caller)
+  | require_share(Share)
   | restart
+
+// These fall on either side of a Sando's down payments.
+table Sum     | amount: Amount {
+  one         | 1
+  third       | 149
+  nearly_half | 224
+  half        | 225
+  whole       | 450
+}
+
+table Share | percent: Percent {
+  nothing   | 0
+  third     | 33
+  half      | 50
+  whole     | 100
+}
 
 type Ticked = both | only(Side)
 
@@ -109,10 +132,12 @@ fn Season.actor(self, step: Step) -> Text {
     :order(who, _, caller)
       | :cancel(who, caller)
       | :record(who, _, caller)
+      | :enter(who, _, _, _, caller)
+      | :void(who, _, caller)
       | :link(who, _, caller) => account_of(caller, @person(who))
     :move(who) => account_of(:owner, @person(who))
-    :send(_, caller) => sender_of(caller)
-    :send_late(_) | :rename(_) | :reprice(_) | :restart => "admin"
+    :send(_, caller) | :settle(_, _, caller) => sender_of(caller)
+    :send_late(_) | :rename(_) | :reprice(_) | :require_share(_) | :restart => "admin"
   }
 }
 
@@ -155,6 +180,11 @@ fn Season.take_step(edit self, step: Step, earlier: Look) {
     :send_late(ticked) => @send(ticked.sides(), :admin, earlier)
     :rename(side) => @rename(side)
     :reprice(design) => @reprice(design)
+    :enter(who, kind, sum, method, caller) =>
+      @enter(@person(who), EntryDetails { kind, amount: sum.amount, method }, caller)
+    :void(who, position, caller) => @void(@person(who), position, caller)
+    :settle(side, method, caller) => @settle(side, method, caller)
+    :require_share(share) => @require_share(share.percent)
     :restart => {
       kill()
       start([])
@@ -241,6 +271,53 @@ fn Season.reprice(edit self, design: Design) {
   @paper.prices[Int(design)] += 1
 }
 
+fn Season.enter(edit self, person: Person, details: EntryDetails, caller: Caller) {
+  (account, seen) = (account_of(caller, person), seen_book(@client("admin"), @id_of(person)))
+  status = @client(account).post_call(Server.book.record(seen, details)).status()
+  EntryDetails { kind, amount, method, .. } = details
+  receipt = Receipt { player: person.name, kind, amount, method, by: account }
+  expect status == if is_organizer(account) { status_of(@paper.write(receipt)) } else { 403 }
+}
+
+fn Season.void(edit self, person: Person, position: Int, caller: Caller) {
+  (account, shown) = (account_of(caller, person), book_of(@client("admin"), @id_of(person)))
+  entries = shown.statement.entries
+  if entries.is_empty() { return }
+  at = position % entries.size
+  status =
+    @client(account).post_call(Server.book.void(Seen.of(shown.revision), entries[at].id)).status()
+  expect status
+    == if is_organizer(account) { status_of(@paper.strike_out(person.name, at)) } else { 403 }
+}
+
+fn Season.settle(edit self, side: Side, method: Method, caller: Caller) {
+  account = sender_of(caller)
+  owing = @paper.people.filter(it => @paper.side_of(it.name) == side and @paper.due(it.name) > 0)
+  dues = owing
+    .map(it => Due { player_id: @id_of(it), amount: @paper.due(it.name) })
+    .sorted_by(due => copy due.player_id)
+  seen = Seen.of(TeamDues { team_id: @team_ids[Int(side)], dues })
+  status = @client(account).post_call(Server.book.settle_team(seen, method, "")).status()
+  expect status == if is_organizer(account) { status_of(not owing.is_empty()) } else { 403 }
+  if not is_organizer(account) { return }
+  for person in owing {
+    amount = @paper.due(person.name)
+    expect @paper.write(Receipt {
+      player: person.name,
+      kind: :payment,
+      amount,
+      method,
+      by: account,
+    })
+  }
+}
+
+fn Season.require_share(edit self, percent: Percent) {
+  change = Edit.of(Percent(@paper.percent), percent)
+  _ = @client("admin").send(Server.payments.set_down_payment(change))
+  @paper.percent = percent
+}
+
 // ## What has to agree
 
 fn row_of(line: Line) -> Row {
@@ -267,6 +344,11 @@ fn Season.check_sheets(self) {
   held = Side.all.flat_map(side => paper.settled(side)).filter(entry => entry.1 is none)
   expect next.held.map(player => copy player.name).sorted()
     == held.map(entry => copy entry.0.player).sorted()
+  expect next.unpaid.map(player => "{player.name} {player.still_needed}").sorted()
+    == Side.all
+      .flat_map(side => paper.unpaid_on(side))
+      .map(name => "{name} {paper.still_needed(name)}")
+      .sorted()
   expect next.absent.map(player => "{player.name} {player.old_number}").sorted()
     == paper.absent().map(person => "{person.name} {person.old_number else never}").sorted()
 
@@ -294,10 +376,58 @@ fn Season.check_rosters(self) {
   }
 }
 
+fn balance_of(paper: Paper, people: [Person]) -> Balance {
+  Balance {
+    price: people.sum(it => paper.price(it.name)),
+    paid: people.sum(it => paper.paid(it.name)),
+    due: people.sum(it => paper.due(it.name)),
+    credit: people.sum(it => max(0, paper.paid(it.name) - paper.price(it.name))),
+  }
+}
+
+fn Season.check_payments(self) {
+  (shown, paper) = (@client("admin").send(Server.payments.overview()), @paper)
+  for person in paper.people {
+    expect shown.players.first_where(it => it.name == person.name)?.balance
+      == balance_of(paper, [person])
+  }
+
+  for side in Side.all {
+    expect shown.teams.first_where(it => it.id == @team_ids[Int(side)])?.balance
+      == balance_of(paper, paper.people.filter(it => paper.side_of(it.name) == side))
+  }
+
+  expect shown.no_order
+    == balance_of(paper, paper.people.filter(it => paper.side_of(it.name) is none))
+  expect shown.league == balance_of(paper, paper.people)
+    and shown.league.paid == net(paper.notebook)
+  expect shown.organizers.size == 2
+  for line in shown.organizers {
+    account: Text = if line.name == "Admin" { "admin" } else { "olga" }
+    expect [line.cash, line.gcash][..] == Method.all.map(
+      method => net(paper.notebook.filter(it => it.by == account and it.method == method))
+    )
+  }
+}
+
+// Money or a batch leaves everyone with the number that they had.
+fn Season.check_numbers_stay(self, before: Paper) {
+  for side in Side.all {
+    for (slip, number) in before.settled(side) {
+      expect @paper.jersey_of(slip.player)?.row.number == number and number is not none
+        or @paper.settled(side).has((slip, number))
+    }
+  }
+}
+
 fn Season.check_own_screens(self) {
   for person in @paper.people {
     mine = @client(person.account else continue).send(Server.progress.mine())
     expect (mine.name, mine.old_number) == (person.name, person.old_number)
+    expect mine.statement.balance == balance_of(@paper, [person])
+    expect mine.statement.entries.map(
+      it => (it.details.kind, Int(it.details.amount), it.details.method, it.voided is not none)
+    ) == @paper.receipts_of(person.name).map(it => (it.kind, it.amount, it.method, it.is_void))
     if @paper.jersey_of(person.name) is some(jersey) {
       expect mine.stage is :sent(sent)
         and row_of(sent.line) == jersey.row
@@ -305,6 +435,7 @@ fn Season.check_own_screens(self) {
     } else if @paper.slip_of(person.name) is some(slip) {
       expect mine.stage is :waiting(order)
         and order.placed.details == @details(slip)
+        and order.still_needed == @paper.still_needed(person.name)
         and @paper.settled(slip.side)[order.position - 1] == (slip, order.number)
     } else {
       expect mine.stage is :not_ordered
@@ -334,13 +465,19 @@ fn Season.check_late_links(self, shown: [ListedPlayer]) {
   }
 }
 
-// Whoever now stands somewhere else by another's doing gets one email that says where, and nobody
-// else gets any.
+// Whoever now stands somewhere else by another's doing, has a new paid or was left out as unpaid
+// gets one email that says so, and nobody else gets any.
 fn Season.check_mail(self, before: Paper, actor: Str, since: Checkpoint) {
   wait(3m)
   for account in accounts {
     (mail, spot) = (mail_to(account, since), @paper.spot_of(account))
-    if account == actor or spot == before.spot_of(account) {
+    name = @paper.person_with(account).name
+    (paid, still_needed) = (@paper.paid(name), @paper.still_needed(name))
+    has_moved = spot != before.spot_of(account)
+    has_new_paid = paid != before.paid(before.person_with(account).name)
+    was_left_out =
+      @paper.printed[before.printed.size..].any(it => @paper.unpaid_on(it.side).has(name))
+    if account == actor or not (has_moved or has_new_paid or was_left_out) {
       expect mail == []
       continue
     }
@@ -353,7 +490,11 @@ fn Season.check_mail(self, before: Paper, actor: Str, since: Checkpoint) {
       :printed(side, number) => [teams[Int(side)], "sent to print, with number {number}."]
     }
 
-    expect mail.size == 1 and facts.all(fact => mail[0].contains(fact))
+    expect mail.size == 1 and facts.all(fact => mail[0].contains(fact)) == has_moved
+    expect mail[0].contains("paid {pesos(paid)} in all") == has_new_paid
+    expect mail[0].contains("without your jersey") == was_left_out
+    expect mail[0].contains("needs {pesos(still_needed)} more") == (still_needed > 0)
+    expect still_needed == 0 or not mail[0].contains("will be printed")
   }
 }
 
@@ -368,6 +509,15 @@ fn play_season(steps: [Step]) -> Paper {
     season.check_late_links(shown_players)
     season.check_sheets()
     season.check_rosters()
+    season.check_payments()
+    if step is :send(_, _)
+        | :send_late(_)
+        | :enter(_, _, _, _, _)
+        | :void(_, _, _)
+        | :settle(_, _, _) {
+      season.check_numbers_stay(look.paper)
+    }
+
     season.check_own_screens()
     season.check_mail(look.paper, actor, since)
     earlier = look
@@ -381,10 +531,11 @@ fn play_season(steps: [Step]) -> Paper {
 // Everyone may order at the start, so that the later steps have clashes to work on.
 test "through any season, the server agrees with the paper" (
   opening: [Choice?; 6],
+  share: Share,
   steps: List<Step>,
 ) {
   set_time_limit(5m)
-  var orders = List<Step>()
+  var orders: List<Step> = [:require_share(share)]
   for who, choice in opening {
     if choice is some(chosen) { orders.push(:order(who, chosen, :owner)) }
   }
@@ -459,5 +610,35 @@ test "a late batch is refused only for what the organizer had to know" {
     ])
 
     expect paper.printed.count(it => it.side is :tigers) == if is_sent { 3 } else { 0 }
+  })
+}
+
+test "a season with part payments, a sponsor and a link agrees with the paper" {
+  (olga, ana, ben, cris, dino) = (0, 1, 2, 3, 4)
+  wants = tigers((0, 1, 2), :small)
+  play(() => {
+    paper = play_season([
+      :require_share(:half),
+      :order(ana, wants, :owner),
+      :order(ben, wants, :owner),
+      :order(olga, wants, :owner),
+      :order(cris, wants, :admin),  // He's held.
+      :enter(ben, :payment, :half, :cash, :olga),
+      :enter(ana, :payment, :half, :cash, :ana),  // That's refused.
+      :enter(dino, :payment, :nearly_half, :gcash, :admin),
+      :link(dino, ana, :admin),  // Ana, who is now last on the paper, is Dino. She's a peso short.
+      :send_late(:both),
+      :enter(1, :refund, :third, :cash, :admin),
+      :void(1, 0, :olga),  // That's refused, since Ben has had a refund.
+      :void(1, 1, :olga),
+      :reprice(:sando),
+      :settle(:tigers, :gcash, :olga),
+      :restart,
+      :send(:both, :olga),
+    ])
+
+    expect paper.printed.map(it => "{it.batch} {it.row.number} {it.row.player}")
+      == ["1 1 ben", "2 0 Dino", "2 2 olga"]
+    expect net(paper.notebook) == 450 + 3 * 451
   })
 }
