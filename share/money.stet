@@ -18,7 +18,15 @@ pub table Method | label: Str {
 pub data Balance { price: Int = 0, paid: Int = 0, due: Int = 0, credit: Int = 0 }
 
 pub fn Balance.new(price: Int, paid: Int) -> Balance {
+  claim result.price == price and result.paid == paid
+  claim result.due - result.credit == price - paid and min(result.due, result.credit) == 0
+
   Balance { price, paid, due: max(0, price - paid), credit: max(0, paid - price) }
 }
 
-pub fn down_payment(price: Int, percent: Percent) -> Int { (price * percent).ceil_div(100) }
+pub fn down_payment(price: Int, percent: Percent) -> Int {
+  // It's the fewest whole pesos that make up that share.
+  claim (result - 1) * 100 < price * percent <= result * 100
+
+  (price * percent).ceil_div(100)
+}

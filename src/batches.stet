@@ -6,7 +6,7 @@ import ../share/kit { ShirtSize, Style, lettering }
 import ../share/numbers { Number, Wishes }
 import ./access
 import ./account
-import ./balances
+import ./balances { lacks_down_payment }
 import ./lineup { Entry }
 import ./state { Batch, Jersey, PickupNote, State }
 import ./teams { ListedTeam, TeamDetails }
@@ -134,9 +134,16 @@ export mutation send(
   // On each team that it prints for, only the held and the unpaid orders are left out.
   claim if succeeds {
     every line in seen.value.lines {
-      if team_ids.has(line.team.id) { state.prints_whole_team(old db, db, line.team.id) }
+      if team_ids.has(line.team.id) { state.has_printed_whole_team(old db, db, line.team.id) }
     }
   }
+
+  // Nobody who is left out gets another number by it, and the book isn't touched.
+  claim if succeeds and (old db).has_one_line() {
+    every team_id: Text { lineup.has_same_numbers(old db, db, team_id) }
+  }
+
+  claim identical(db.book, (old db).book)
 
   upcoming = next_batch(db)
   ready = upcoming.lines
@@ -166,11 +173,29 @@ export mutation send(
   }
 
   print(edit db, chosen, number)
+  prove every line in ready {
+    if team_ids.has(line.team.id) { state.has_printed_whole_team(old db, db, line.team.id) }
+  } by {
+    batch_has_whole_team(old db, db, chosen, number, line.team.id)
+  }
+
+  prove every line in seen.value.lines {
+    if team_ids.has(line.team.id) { ready.has(line) }
+  }
+
+  prove every team_id: Text {
+    if (old db).has_one_line() { lineup.has_same_numbers(old db, db, team_id) }
+  } by {
+    batch_keeps_numbers(old db, db, chosen, number, team_id)
+  }
+
   number
 }
 
 // Whether `list` has each of `players` who is on one of those teams.
 fn lists_all(list: [UnpaidPlayer], players: [UnpaidPlayer], team_ids: [Text]) -> Bool {
+  claim result == has_each(list, players, team_ids)
+
   listed = Set.of(list.map(player => (player.id, player.team_id)))
   players.all(player => listed.has((player.id, player.team_id)) or not team_ids.has(player.team_id))
 }
@@ -243,7 +268,11 @@ fn ready_lines_of(db: State, team: ListedTeam) -> List<Line> {
   claim if succeeds { has_whole_team(db, team.id, result) }
 
   var lines = List<Line>()
-  for entry in lineup.of_team(db, team.id) {
+  line_up = lineup.of_team(db, team.id)
+  for done, entry in line_up {
+    invariant every line in lines { is_ready(db, line) }
+    invariant every earlier in line_up[..done] { has_line_if_ready(db, team.id, earlier, lines) }
+
     number = entry.number else continue
     if balances.still_needed(db, entry.player_id) > 0 { continue }
     lines.push(Line {
@@ -284,19 +313,34 @@ fn held_players(db: State) -> List<HeldPlayer> {
 fn unpaid_players(db: State) -> List<UnpaidPlayer> {
   claim every team_id: Text { has_all_unpaid(db, team_id, result) }
 
-  teams.by_name(db).flat_map(team => {
-    unpaid = lineup.of_team(db, team.id).filter(entry => {
-      entry.number is not none and balances.still_needed(db, entry.player_id) > 0
-    })
+  var unpaid = List<UnpaidPlayer>()
+  listed_teams = teams.by_name(db)
+  for done, team in listed_teams {
+    invariant every earlier in listed_teams[..done] { has_all_unpaid(db, earlier.id, unpaid) }
 
-    unpaid.map(entry => UnpaidPlayer {
+    unpaid.append(unpaid_players_of(db, team))
+  }
+
+  unpaid
+}
+
+fn unpaid_players_of(db: State, team: ListedTeam) -> List<UnpaidPlayer> {
+  claim has_all_unpaid(db, team.id, result)
+
+  var unpaid = List<UnpaidPlayer>()
+  for entry in lineup.of_team(db, team.id) {
+    still_needed = balances.still_needed(db, entry.player_id)
+    if entry.number is none or still_needed == 0 { continue }
+    unpaid.push(UnpaidPlayer {
       id: entry.player_id,
       team_id: team.id,
       name: entry.name,
       team: team.details.name,
-      still_needed: balances.still_needed(db, entry.player_id),
+      still_needed,
     })
-  })
+  }
+
+  unpaid
 }
 
 fn absent_players(db: State) -> List<AbsentPlayer> {
@@ -355,6 +399,32 @@ pub fn sent_line(db: State, key: (Text, Number), jersey: Jersey) -> Line {
   }
 }
 
+proof fn batch_has_whole_team(
+  before: State,
+  after: State,
+  lines: [Line],
+  batch: Int,
+  team_id: Str,
+) {
+  require has_printed(before, after, lines, batch)
+  claim if has_whole_team(before, team_id, lines) {
+    state.has_printed_whole_team(before, after, team_id)
+  }
+}
+
+proof fn batch_keeps_numbers(before: State, after: State, lines: [Line], batch: Int, team_id: Str) {
+  require has_printed(before, after, lines, batch), every line in lines { is_ready(before, line) }
+  require identical(after.players, before.players), after.last_place == before.last_place
+  claim if before.has_one_line() { lineup.has_same_numbers(before, after, team_id) }
+
+  if before.has_one_line()
+      and lineup.of_team(before, team_id) returns line
+      and lineup.of_team(after, team_id) returns _ {
+    prove lineup.has_printed_some(before, after, team_id, line)
+    lineup.printing_keeps_numbers(before, after, team_id)
+  }
+}
+
 // ## What the claims mean
 
 // The invariants in rules.stet keep this true.
@@ -371,12 +441,8 @@ spec fn knew_enough(seen: NextBatch, current: NextBatch, team_ids: [Text]) -> Bo
       == current.lines.filter(line => team_ids.has(line.team.id))
     and seen.held.filter(player => team_ids.has(player.team_id))
       == current.held.filter(player => team_ids.has(player.team_id))
-    and (every player in current.unpaid {
-      if team_ids.has(player.team_id) { is_among(seen.unpaid, player.id, player.team_id) }
-    })
-    and (every player in seen.unpaid {
-      if team_ids.has(player.team_id) { is_among(current.unpaid, player.id, player.team_id) }
-    })
+    and has_each(seen.unpaid, current.unpaid, team_ids)
+    and has_each(current.unpaid, seen.unpaid, team_ids)
     and every player in current.absent { seen.absent.has(player) }
 }
 
@@ -390,9 +456,15 @@ spec fn has_all_held(db: State, team_id: Str, held: [HeldPlayer]) -> Bool {
 
 spec fn has_all_unpaid(db: State, team_id: Str, unpaid: [UnpaidPlayer]) -> Bool {
   db.teams.row(team_id) is none or every entry in lineup.of_team(db, team_id) {
-    if entry.number is not none and balances.still_needed(db, entry.player_id) > 0 {
+    if entry.number is not none and lacks_down_payment(db, entry.player_id) {
       is_among(unpaid, entry.player_id, team_id)
     }
+  }
+}
+
+spec fn has_each(list: [UnpaidPlayer], players: [UnpaidPlayer], team_ids: [Text]) -> Bool {
+  every player in players {
+    if team_ids.has(player.team_id) { is_among(list, player.id, player.team_id) }
   }
 }
 
@@ -418,7 +490,7 @@ spec fn is_ready(db: State, line: Line) -> Bool {
     and order.team_id == line.team.id
     and teams.is_as_saved(db, line.team)
     and db.styles.row(order.style_id)?.style == line.style
-    and state.has_down_payment(db, line.player_id, line.style.price)
+    and not lacks_down_payment(db, line.player_id)
     and order.size == line.size
     and lettering(order.printed_name) == line.lettering
     and any entry in lineup.of_team(db, line.team.id) {
@@ -428,11 +500,13 @@ spec fn is_ready(db: State, line: Line) -> Bool {
 
 // Only its held and unpaid players are left out.
 spec fn has_whole_team(db: State, team_id: Str, lines: [Line]) -> Bool {
-  every entry in lineup.of_team(db, team_id) {
-    if entry.number is some(number) and balances.still_needed(db, entry.player_id) == 0 {
-      any line in lines {
-        line.team.id == team_id and line.player_id == entry.player_id and line.number == number
-      }
+  every entry in lineup.of_team(db, team_id) { has_line_if_ready(db, team_id, entry, lines) }
+}
+
+spec fn has_line_if_ready(db: State, team_id: Str, entry: Entry, lines: [Line]) -> Bool {
+  if entry.number is some(number) and not lacks_down_payment(db, entry.player_id) {
+    any line in lines {
+      line.team.id == team_id and line.player_id == entry.player_id and line.number == number
     }
   }
 }

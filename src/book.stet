@@ -5,7 +5,8 @@ import ../share/kit { pesos }
 import ../share/money { Amount, Balance, Kind, Method, Note }
 import ./access
 import ./account
-import ./balances
+import ./balances { league_paid, paid_in_book }
+import ./lineup
 import ./state { BookEntry, Signature, State }
 
 pub data EntryDetails { kind: Kind, amount: Amount, method: Method, note: Note = "" }
@@ -52,6 +53,21 @@ export mutation record(
   seen: Seen<Revision>,
   details: EntryDetails,
 ) {
+  spec change = if details.kind is :payment { details.amount } else { -details.amount }
+  claim succeeds
+    == (is_current(old db, seen.value) and paid_in_book(old db, seen.value.player_id) + change >= 0)
+  claim if succeeds { has_changed_paid(old db, db, seen.value.player_id, change) }
+  claim if succeeds {
+    any id: Text {
+      (old db).book.row(id) is none
+        and db.book.differs_only_at((old db).book, id)
+        and db.book.row(id) is some(saved)
+        and says(saved, details)
+    }
+  }
+
+  claim changes_only_the_book(old db, db)
+
   player_id = seen.value.player_id
   check_seen(db, staff, seen)
   entry = new_entry(tx, player_id, details)
@@ -67,6 +83,21 @@ export mutation void(
   seen: Seen<Revision>,
   entry_id: Text,
 ) {
+  claim succeeds
+    == (is_current(old db, seen.value)
+      and (old db).book.row(entry_id) is some(wanted)
+      and wanted.player_id == seen.value.player_id
+      and wanted.voided is none
+      and paid_in_book(old db, wanted.player_id) - wanted.value() >= 0)
+  claim if succeeds {
+    (old db).book.row(entry_id) is some(was)
+      and db.book.row(entry_id)?.voided is not none
+      and db.book.differs_only_at((old db).book, entry_id)
+      and has_changed_paid(old db, db, was.player_id, -was.value())
+  }
+
+  claim changes_only_the_book(old db, db)
+
   check_seen(db, staff, seen)
   entry = access.entry(db, staff, seen.value.player_id, entry_id)
   if entry.voided is not none { fail calls.invalid("That entry is already void.") }
@@ -88,6 +119,19 @@ export mutation settle_team(
   method: Method,
   note: Note,
 ) -> Int {
+  claim succeeds
+    == (seen.value.dues == dues_of(old db, seen.value.team_id) and not seen.value.dues.is_empty())
+
+  // Each player is paid for just as it was shown.
+  claim if succeeds {
+    every id: Text {
+      paid_in_book(db, id) == paid_in_book(old db, id) + due_from(seen.value.dues, id)
+    }
+  }
+
+  claim if succeeds { league_paid(db) == league_paid(old db) + result }
+  claim changes_only_the_book(old db, db)
+
   team_id = seen.value.team_id
   dues = dues_of(db, team_id)
   seen.check_unchanged(
@@ -97,7 +141,15 @@ export mutation settle_team(
 
   if dues.is_empty() { fail calls.invalid("Nobody on that team owes anything.") }
 
-  for due in dues {
+  for done, due in dues {
+    invariant identical(db, State { ..old db, book: db.book })
+    invariant league_paid(db) == league_paid(old db) + dues[..done].sum(it => it.amount)
+    invariant every id: Text {
+      paid_in_book(db, id) == paid_in_book(old db, id) + due_from(dues[..done], id)
+    }
+
+    invariant every id: Text { paid_in_book(db, id) >= paid_in_book(old db, id) }
+
     amount = Amount.of(due.amount) else panic("nobody owes more than a style's price")
     entry = new_entry(tx, due.player_id, EntryDetails { kind: :payment, amount, method, note })
     db.book.insert(tx.new_id(), entry)
@@ -159,4 +211,36 @@ fn listed(db: State, id: Str, entry: BookEntry) -> ListedEntry {
 
 fn signed(db: State, by: Signature) -> Signed {
   Signed { by: account.name_of(db, by.account_id), at: by.at }
+}
+
+// ## What the claims mean
+
+// The player is listed, and has had no entry or void since this.
+spec fn is_current(db: State, seen: Revision) -> Bool {
+  own = db.book.entries().filter(row => row.1.player_id == seen.player_id)
+  db.players.row(seen.player_id) is not none
+    and seen.changes == own.size + own.count(row => row.1.voided is not none)
+}
+
+// This player's paid and the league's have moved by `change`, and nobody else's has.
+spec fn has_changed_paid(before: State, after: State, player_id: Str, change: Int) -> Bool {
+  league_paid(after) == league_paid(before) + change and every id: Text {
+    paid_in_book(after, id) == paid_in_book(before, id) + if id == player_id { change } else { 0 }
+  }
+}
+
+spec fn says(entry: BookEntry, details: EntryDetails) -> Bool {
+  (entry.kind, entry.amount, entry.method, entry.note)
+    == (details.kind, details.amount, details.method, details.note)
+}
+
+// So every team's line, and each number in it, is as it was.
+spec fn changes_only_the_book(before: State, after: State) -> Bool {
+  identical(after, State { ..before, book: after.book }) and every team_id: Text {
+    identical(lineup.of_team(after, team_id), lineup.of_team(before, team_id))
+  }
+}
+
+spec fn due_from(dues: [Due], player_id: Str) -> Int {
+  dues.sum(due => if due.player_id == player_id { due.amount } else { 0 })
 }

@@ -45,6 +45,7 @@ pub fn of_team(db: State, team_id: Str) -> List<Entry> {
   }
 
   // The numbers are the ones that `settle` gives.
+  claim printed_numbers(db, team_id) returns _
   claim result.map(entry => entry.number)
     == numbering.settle(printed_numbers(db, team_id), result.map(entry => entry.request))
 
@@ -128,4 +129,81 @@ pub fn Entry.keeps_old_number(self) -> Bool {
 
 pub fn Entry.status(self) -> Status {
   if @number is none { :held } else { :waiting }
+}
+
+// ## A batch changes nobody's number
+
+// Everyone who is still in the team's line has the number that they had, or is still held.
+pub spec fn has_same_numbers(before: State, after: State, team_id: Str) -> Bool {
+  if of_team(before, team_id) returns line and of_team(after, team_id) returns rest {
+    every entry in rest {
+      any earlier in line {
+        earlier.player_id == entry.player_id and earlier.number == entry.number
+      }
+    }
+  }
+}
+
+// Some of the orders in `line` have gone, and just their numbers have been printed.
+pub spec fn has_printed_some(before: State, after: State, team_id: Str, line: [Entry]) -> Bool {
+  identical(after.players, before.players)
+    and after.last_place == before.last_place
+    and (every id: Text {
+      after.orders.row(id) is none or identical(after.orders.row(id), before.orders.row(id))
+    })
+    and every number: Number {
+      (after.jerseys.row((team_id, number)) is not none)
+        == (before.jerseys.row((team_id, number)) is not none or any entry in line {
+          entry.number == number and after.orders.row(entry.player_id) is none
+        })
+    }
+}
+
+pub proof fn printing_keeps_numbers(before: State, after: State, team_id: Str) {
+  require before.has_one_line()
+  require if of_team(before, team_id) returns line {
+    has_printed_some(before, after, team_id, line)
+  }
+
+  claim has_same_numbers(before, after, team_id)
+
+  if of_team(before, team_id) returns line and of_team(after, team_id) returns rest {
+    at = rest.map(entry => line.find_where(earlier => earlier.player_id == entry.player_id) else 0)
+    prove every entry in rest {
+      any earlier in line { earlier.player_id == entry.player_id }
+    }
+
+    prove every k in 0..rest.size {
+      0 <= at[k] < line.size and line[at[k]].player_id == rest[k].player_id
+    }
+
+    prove every k in 0..rest.size {
+      line[at[k]].order == rest[k].order and line[at[k]].request == rest[k].request
+    }
+
+    prove after.has_one_line()
+    prove every k in 0..rest.size {
+      every j in 0..k { at[j] < at[k] }
+    }
+
+    prove every i in 0..line.size {
+      if after.orders.row(line[i].player_id) is not none {
+        any k in 0..rest.size { rest[k].player_id == line[i].player_id }
+      }
+    }
+
+    prove every i in 0..line.size {
+      at.has(i) == (after.orders.row(line[i].player_id) is not none)
+    }
+
+    (printed, now_printed) = (printed_numbers(before, team_id), printed_numbers(after, team_id))
+    (requests, requests_left) = (line.map(entry => entry.request), rest.map(entry => entry.request))
+    prove every i in 0..line.size { line[i].number == numbering.settle(printed, requests)[i] }
+    prove every k in 0..rest.size {
+      rest[k].number == numbering.settle(now_printed, requests_left)[k]
+    }
+
+    numbering.printing_moves_nobody(printed, requests, now_printed, requests_left, at)
+    prove every k in 0..rest.size { line[at[k]].number == rest[k].number }
+  }
 }

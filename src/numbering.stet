@@ -87,7 +87,103 @@ fn is_reserved(line: [Request], number: Number) -> Bool {
   line.any(request => request.asks_for_old_number() and request.wishes[0] == number)
 }
 
+// If some requests leave the line, and the numbers that they were given are printed, the rest get
+// the numbers that they had. `at` has the position in `line` of each one in `rest`.
+pub proof fn printing_moves_nobody(
+  printed: [Number],
+  line: [Request],
+  now_printed: [Number],
+  rest: [Request],
+  at: [Int],
+) {
+  require is_what_is_left(printed, line, now_printed, rest, at)
+  claim every k in 0..rest.size { settle(now_printed, rest)[k] == settle(printed, line)[at[k]] }
+
+  first_keep_numbers(printed, line, now_printed, rest, at, rest.size)
+}
+
+proof fn first_keep_numbers(
+  printed: [Number],
+  line: [Request],
+  now_printed: [Number],
+  rest: [Request],
+  at: [Int],
+  count: Int,
+) {
+  require is_what_is_left(printed, line, now_printed, rest, at), 0 <= count <= rest.size
+  claim every k in 0..count { settle(now_printed, rest)[k] == settle(printed, line)[at[k]] }
+
+  if count > 0 {
+    first_keep_numbers(printed, line, now_printed, rest, at, count - 1)
+    next_keeps_number(printed, line, now_printed, rest, at, count - 1)
+  }
+}
+
+proof fn next_keeps_number(
+  printed: [Number],
+  line: [Request],
+  now_printed: [Number],
+  rest: [Request],
+  at: [Int],
+  k: Int,
+) {
+  require is_what_is_left(printed, line, now_printed, rest, at), 0 <= k < rest.size
+  require every j in 0..k { settle(now_printed, rest)[j] == settle(printed, line)[at[j]] }
+  claim settle(now_printed, rest)[k] == settle(printed, line)[at[k]]
+
+  (was, now) = (settle(printed, line), settle(now_printed, rest))
+  wearers_get_it(printed, line, line.size)
+  wearers_get_it(now_printed, rest, rest.size)
+
+  // They can't have lost the number that they had, nor have gained one that they missed.
+  if was[at[k]] is some(had) {
+    prove not now_printed.has(had)
+    prove every j in 0..k { now[j] != some(had) }
+    prove now[k] == some(had) or not is_gone(now_printed, rest, now[..k], had)
+  }
+
+  if now[k] is some(has) {
+    prove not printed.has(has)
+    prove every i in 0..line.size {
+      if was[i] == some(has) { at.has(i) }
+    }
+
+    prove every i in 0..at[k] { was[i] != some(has) }
+    prove was[at[k]] == some(has) or not is_gone(printed, line, was[..at[k]], has)
+  }
+}
+
+// A number that someone wants back is printed, or goes to them or to someone ahead of them.
+proof fn wearers_get_it(printed: [Number], line: [Request], count: Int) {
+  require 0 <= count <= line.size
+  claim every i in 0..count {
+    if wants_back(line[i], line[i].wishes[0]) and not printed.has(line[i].wishes[0]) {
+      any j in 0..=i { settle(printed, line)[j] == some(line[i].wishes[0]) }
+    }
+  }
+
+  if count > 0 { wearers_get_it(printed, line, count - 1) }
+}
+
 // ## What the claims mean
+
+pub spec fn is_what_is_left(
+  printed: [Number],
+  line: [Request],
+  now_printed: [Number],
+  rest: [Request],
+  at: [Int],
+) -> Bool {
+  at.size == rest.size
+    and (every k in 0..rest.size {
+      0 <= at[k] < line.size and rest[k] == line[at[k]] and every j in 0..k { at[j] < at[k] }
+    })
+    and every number: Number {
+      now_printed.has(number)
+        == (printed.has(number)
+          or any i in 0..line.size { not at.has(i) and settle(printed, line)[i] == some(number) })
+    }
+}
 
 // If two teammates have the same right to a number, the one who signed up first keeps it.
 spec fn keeps_old_number(printed: [Number], line: [Request], i: Int) -> Bool {

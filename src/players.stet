@@ -6,8 +6,9 @@ import server/private_rows { Private }
 import ../share/names
 import ../share/numbers { Number }
 import ./access
+import ./balances { league_paid, paid_in_book }
 import ./standings { Standing }
-import ./state { Player, PlayerName, State }
+import ./state { BookEntry, Player, PlayerName, State }
 
 pub data PlayerDetails { name: PlayerName, old_number: Number? = none, email: Email? = none }
 
@@ -97,6 +98,19 @@ pub data Linking { unlinked: ListedPlayer, joined: ListedPlayer }
 // Makes one player of someone who was listed with no account, and has since joined by themselves.
 // The entry that has ordered is the one that stays, so its place in line and its jersey do too.
 export mutation link(staff: Staff, edit db: State, seen: Seen<Linking>) {
+  // Whichever of the two is left has all that both had paid.
+  claim if succeeds {
+    every id in [seen.value.unlinked.id, seen.value.joined.id] {
+      if db.players.row(id) is not none {
+        paid_in_book(db, id)
+          == paid_in_book(old db, seen.value.unlinked.id)
+            + paid_in_book(old db, seen.value.joined.id)
+      }
+    }
+  }
+
+  claim league_paid(db) == league_paid(old db)
+
   joined_id = seen.value.joined.id
   unlinked = listed(db, staff, seen.value.unlinked.id)
   seen.check_unchanged(Linking { unlinked, joined: listed(db, staff, joined_id) })
@@ -143,9 +157,53 @@ export mutation link(staff: Staff, edit db: State, seen: Seen<Linking>) {
 }
 
 fn move_entries(edit db: State, from: Str, to: Str) {
-  for id in db.book.all_with_key(it => it.player, from).keys() {
+  proved require from != to
+  claim identical(db, State { ..old db, book: db.book })
+  claim every id: Text {
+    identical(db.book.row(id), (old db).book.row(id).map(entry => moved(entry, from, to)))
+  }
+
+  claim league_paid(db) == league_paid(old db)
+  claim every id: Text {
+    paid_in_book(db, id)
+      == if id == to {
+        paid_in_book(old db, from) + paid_in_book(old db, to)
+      } else if id == from {
+        0
+      } else {
+        paid_in_book(old db, id)
+      }
+  }
+
+  ids = db.book.all_with_key(it => it.player, from).keys()
+  for done, id in ids {
+    invariant identical(db, State { ..old db, book: db.book })
+    invariant every key: Text {
+      identical(
+        db.book.row(key),
+        if ids[..done].has(key) {
+          (old db).book.row(key).map(entry => moved(entry, from, to))
+        } else {
+          (old db).book.row(key)
+        },
+      )
+    }
+
+    invariant league_paid(db) == league_paid(old db)
+    invariant paid_in_book(db, from) + paid_in_book(db, to)
+      == paid_in_book(old db, from) + paid_in_book(old db, to)
+    invariant every other: Text {
+      other == from or other == to or paid_in_book(db, other) == paid_in_book(old db, other)
+    }
+
     _ = db.book.update(id, entry => { entry.player_id = to })
   }
+
+  prove every row in db.book.entries() { row.1.player_id != from }
+}
+
+spec fn moved(entry: BookEntry, from: Str, to: Str) -> BookEntry {
+  if entry.player_id == from { BookEntry { ..entry, player_id: to } } else { entry }
 }
 
 fn set_address(edit db: State, id: Str, new_address: Text?) {

@@ -234,6 +234,13 @@ pub State is saved_state.Stored {
     kept_accounted =
       tx.keeps_rule("an entry says who recorded or voided it, and when", is_accounted)
     proved require kept_accounted
+
+    // An invariant guards this too, as it does the places in line.
+    if not tx.skips_proof {
+      proved require if balances.nobody_is_below_zero(before) {
+        balances.nobody_is_below_zero(after)
+      }
+    }
   }
 
   fn invariants(before: State, after: State, edit checks: saved_state.Checks) {
@@ -326,7 +333,7 @@ fn is_as_ordered(db: State, team_id: Str, jersey: Jersey) -> Bool {
 }
 
 // This doesn't share the code that rounds a down payment, for the same reason.
-pub fn has_down_payment(db: State, player_id: Str, price: Int) -> Bool {
+fn has_down_payment(db: State, player_id: Str, price: Int) -> Bool {
   balances.paid(db, player_id) * 100 >= price * db.down_payment
 }
 
@@ -347,12 +354,17 @@ fn State.has_jersey_in(self, batch: Int) -> Bool {
   @jerseys.count_by(it => it.batch, batch) > 0
 }
 
-pub fn prints_whole_team(before: State, after: State, team_id: Str) -> Bool {
-  claim result == every entry in lineup.of_team(before, team_id) {
-    if entry.number is some(number) and balances.still_needed(before, entry.player_id) == 0 {
+// Each order that had a number and its down payment is now a jersey.
+pub spec fn has_printed_whole_team(before: State, after: State, team_id: Str) -> Bool {
+  every entry in lineup.of_team(before, team_id) {
+    if entry.number is some(number) and not balances.lacks_down_payment(before, entry.player_id) {
       after.jerseys.row((team_id, number))?.player_id == entry.player_id
     }
   }
+}
+
+fn prints_whole_team(before: State, after: State, team_id: Str) -> Bool {
+  claim result == has_printed_whole_team(before, after, team_id)
 
   lineup.of_team(before, team_id).all(entry => {
     number = entry.number else return true

@@ -131,6 +131,10 @@ pub data BookEntry {
 
 // What it adds to its player's paid.
 pub fn BookEntry.value(self) -> Int {
+  // Every sum of money goes by this, in the claims too, so only this one would notice a slip.
+  claim result.abs() == if @voided is none { @amount } else { 0 }
+  claim (result < 0) == (@kind is :refund and @voided is none)
+
   if @voided is not none { return 0 }
   if @kind is :payment { @amount } else { -@amount }
 }
