@@ -1,6 +1,7 @@
 // What each player has paid and owes. None of it is saved, so it can't fall out of step with the
 // book or the orders.
 import ../share/money { Balance }
+import ../share/numbers { Number }
 import ./state { BookEntry, State }
 
 pub fn of_player(db: State, player_id: Str) -> Balance {
@@ -9,10 +10,10 @@ pub fn of_player(db: State, player_id: Str) -> Balance {
 
 // By id, so the oldest comes first.
 pub fn entries(db: State, player_id: Str) -> List<(Text, BookEntry)> {
-  claim identical(result, db.book.entries().filter(row => row.1.player_id == player_id))
+  claim identical(result, rows_of(db, player_id))
 
   rows = db.book.all_with_key(it => it.player, player_id).to_list()
-  spec own = db.book.entries().filter(row => row.1.player_id == player_id)
+  spec own = rows_of(db, player_id)
   prove every row in rows { db.book.entries().has(row) }
   prove every row in rows { own.has(row) }
   prove every row in own { rows.has(row) }
@@ -24,6 +25,7 @@ pub fn entries(db: State, player_id: Str) -> List<(Text, BookEntry)> {
 
 pub fn paid(db: State, player_id: Str) -> Int {
   claim result == paid_in_book(db, player_id)
+  claim result == rows_of(db, player_id).sum(row => row.1.value())
 
   entries(db, player_id).sum(row => row.1.value())
 }
@@ -43,6 +45,18 @@ pub fn still_needed(db: State, player_id: Str) -> Int {
 }
 
 fn price(db: State, player_id: Str) -> Int {
+  claim if db.orders.row(player_id) is some(order) {
+    db.styles.row(order.style_id)?.style.price == result
+  } else if db.has_jersey(player_id) {
+    any key: (Text, Number) {
+      db.jerseys.row(key) is some(jersey)
+        and jersey.player_id == player_id
+        and jersey.style.price == result
+    }
+  } else {
+    result == 0
+  }
+
   if db.orders.get(player_id) is some(order) {
     return db.styles.get(order.style_id)?.style.price else panic("a style on order isn't removed")
   }
@@ -51,6 +65,10 @@ fn price(db: State, player_id: Str) -> Int {
 }
 
 // ## What the claims mean
+
+pub spec fn rows_of(db: State, player_id: Str) -> [(Text, BookEntry)] {
+  db.book.entries().filter(row => row.1.player_id == player_id)
+}
 
 // A player's payments less their refunds, found without the index.
 pub spec fn paid_in_book(db: State, player_id: Str) -> Int {

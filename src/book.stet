@@ -19,8 +19,8 @@ pub data ListedEntry { key id: Text, details: EntryDetails, recorded: Signed, vo
 // Stands for a player's entries. `changes` counts each entry and each void, so it never goes back.
 pub data Revision { key player_id: Text, changes: Int }
 
-// The oldest entry comes first.
-pub data Statement { balance: Balance, entries: List<ListedEntry> }
+// `still_needed` is what their order's down payment lacks. The oldest entry comes first.
+pub data Statement { balance: Balance, still_needed: Int, entries: List<ListedEntry> }
 
 pub data PlayerBook { name: Text, revision: Revision, statement: Statement }
 
@@ -195,6 +195,7 @@ fn revision(db: State, player_id: Str) -> Revision {
 pub fn statement(db: State, player_id: Str) -> Statement {
   Statement {
     balance: balances.of_player(db, player_id),
+    still_needed: balances.still_needed(db, player_id),
     entries: balances.entries(db, player_id).map(((id, entry)) => listed(db, id, entry)),
   }
 }
@@ -217,7 +218,7 @@ fn signed(db: State, by: Signature) -> Signed {
 
 // The player is listed, and has had no entry or void since this.
 spec fn is_current(db: State, seen: Revision) -> Bool {
-  own = db.book.entries().filter(row => row.1.player_id == seen.player_id)
+  own = balances.rows_of(db, seen.player_id)
   db.players.row(seen.player_id) is not none
     and seen.changes == own.size + own.count(row => row.1.voided is not none)
 }

@@ -1,13 +1,16 @@
-// Proves that no query which a player may call depends on the players' email addresses. Nothing
-// calls this code. Sizes and wishes are in the orders that those queries walk, where a proof can't
-// follow a change, so access.tests and rosters.tests cover them.
+// Proves that no query which a player may call depends on the players' email addresses, or on
+// anyone else's money. Nothing calls this code. Sizes and wishes are in the orders that those
+// queries walk, where a proof can't follow a change, so access.tests and rosters.tests cover them.
 import server/backend { User }
 import server/private_rows { Private }
 import ../share/outlook { Outlook }
 import ./account
+import ./balances
+import ./book
 import ./progress { PlayerProgress }
+import ./roles { Role }
 import ./rosters { Roster }
-import ./state { State }
+import ./state { BookEntry, State }
 import ./styles { ListedStyle }
 import ./teams { ListedTeam }
 
@@ -64,6 +67,39 @@ pub fn address_changes_no_reply(
   match other_address {
     some(address) => db.emails.put(player_id, Private(player_id, address))
     none => db.emails.remove(player_id)
+  }
+
+  after = outcome(() => reply_to(db, user, asked))
+  proof_only(identical(before, after))
+}
+
+// Nor does recording or voiding someone else's entry, for anyone who isn't an organizer.
+pub fn others_entry_changes_no_reply(
+  edit db: State,
+  user: User,
+  asked: Query,
+  entry_id: Text,
+  entry: BookEntry,
+) -> ProofOnly<Bool> fails nothing {
+  proved require user.role < Role.organizer.rank()
+  proved require db.players.row(entry.player_id)?.account_id != user.id
+  proved require if db.book.row(entry_id) is some(was) { was.player_id == entry.player_id }
+  claim result
+
+  before = outcome(() => reply_to(db, user, asked))
+  db.book.put(entry_id, entry)
+  prove every id: Text {
+    if id != entry.player_id {
+      identical(balances.rows_of(db, id), balances.rows_of(old db, id))
+    }
+  }
+
+  prove every id: Text {
+    if id != entry.player_id
+        and book.statement(old db, id) returns one
+        and book.statement(db, id) returns other {
+      identical(one, other)
+    }
   }
 
   after = outcome(() => reply_to(db, user, asked))

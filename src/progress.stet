@@ -6,7 +6,6 @@ import ../share/numbers { Number }
 import ../share/outlook { Outlook }
 import ./access
 import ./batches { Line }
-import ./balances
 import ./book { Statement }
 import ./lineup
 import ./orders { OrderDetails, PlacedOrder }
@@ -26,7 +25,6 @@ pub data PlayerProgress {
 pub type Stage = not_ordered | waiting(WaitingOrder) | sent(SentJersey)
 
 // `number` is none if the order is held. `position` counts from 1, among the team's waiting orders.
-// `still_needed` is what its down payment lacks.
 pub data WaitingOrder {
   placed: PlacedOrder,
   team: ListedTeam,
@@ -34,7 +32,6 @@ pub data WaitingOrder {
   number: Number?,
   position: Int,
   outlook: Outlook,
-  still_needed: Int,
 }
 
 pub data SentJersey { line: Line, batch: Int, sent_at: Moment, pickup_note: Text }
@@ -82,6 +79,5 @@ fn waiting(db: State, player_id: Str, order: Order) -> WaitingOrder {
     number: line[at].number,
     position: at + 1,
     outlook: rosters.outlook_of(db, order.team_id, player_id, line[at].request.old_number),
-    still_needed: balances.still_needed(db, player_id),
   }
 }

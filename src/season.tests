@@ -425,6 +425,7 @@ fn Season.check_own_screens(self) {
     mine = @client(person.account else continue).send(Server.progress.mine())
     expect (mine.name, mine.old_number) == (person.name, person.old_number)
     expect mine.statement.balance == balance_of(@paper, [person])
+    expect mine.statement.still_needed == @paper.still_needed(person.name)
     expect mine.statement.entries.map(
       it => (it.details.kind, Int(it.details.amount), it.details.method, it.voided is not none)
     ) == @paper.receipts_of(person.name).map(it => (it.kind, it.amount, it.method, it.is_void))
@@ -435,7 +436,6 @@ fn Season.check_own_screens(self) {
     } else if @paper.slip_of(person.name) is some(slip) {
       expect mine.stage is :waiting(order)
         and order.placed.details == @details(slip)
-        and order.still_needed == @paper.still_needed(person.name)
         and @paper.settled(slip.side)[order.position - 1] == (slip, order.number)
     } else {
       expect mine.stage is :not_ordered

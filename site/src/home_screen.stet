@@ -16,7 +16,11 @@ view HomeScreen() at "/" in Shell {
 
   <title>"My jersey"</title>
   match @player.stage {
-    :waiting(order) => <Waiting order={order} edit_at="/order"/>
+    :waiting(order) => <Waiting
+      order={order}
+      still_needed={@player.statement.still_needed}
+      edit_at="/order"
+    />
     :sent(jersey) => <Sent jersey={jersey}/>
     :not_ordered => <Invitation old_number={@player.old_number}>
       if not @teams.is_empty() and not @styles.is_empty() {
@@ -37,7 +41,11 @@ view PlayerScreen(id: Text) at "/players/{id}" in Shell {
   <title>{@player.name}</title>
   <p class="alert">"This is what {@player.name} sees."</p>
   match @player.stage {
-    :waiting(order) => <Waiting order={order} edit_at="/players/{id}/order"/>
+    :waiting(order) => <Waiting
+      order={order}
+      still_needed={@player.statement.still_needed}
+      edit_at="/players/{id}/order"
+    />
     :sent(jersey) => <Sent jersey={jersey}/>
     :not_ordered => <Invitation old_number={@player.old_number}>
       <a class="button primary" href="/players/{id}/order">"Order for {@player.name}"</a>

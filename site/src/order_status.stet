@@ -10,7 +10,7 @@ import ../../src/teams { ListedTeam }
 import ./jersey { Jersey }
 import ./wish_picker { WishLine }
 
-pub view Waiting(order: WaitingOrder, edit_at: Href) {
+pub view Waiting(order: WaitingOrder, still_needed: Int, edit_at: Href) {
   live details = order.placed.details
   live decision = calls.deciding_on(order.placed)
 
@@ -37,7 +37,7 @@ pub view Waiting(order: WaitingOrder, edit_at: Href) {
     <div class="stack">
       if order.number is some(number) {
         <span class="badge warning">
-          if order.still_needed > 0 {
+          if still_needed > 0 {
             "Waiting for its down payment"
           } else {
             "Waiting for the next batch"
@@ -54,10 +54,10 @@ pub view Waiting(order: WaitingOrder, edit_at: Href) {
       } else {
         <span class="badge danger">"Held out of the batch"</span>
         <h1>"Your three numbers are taken"</h1>
-        <p class="muted">{advice_when_held(order.still_needed)}</p>
+        <p class="muted">{advice_when_held(still_needed)}</p>
       }
-      if order.still_needed > 0 {
-        <p class="alert warning">{reminder_to_pay(order.still_needed)}</p>
+      if still_needed > 0 {
+        <p class="alert warning">{reminder_to_pay(still_needed)}</p>
       }
       <ol class="wishes">
         for wish in @details.wishes {
