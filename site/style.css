@@ -40,6 +40,11 @@ dialog [role=combobox] { width: 100% }
   .showcase h1 { font-size: 2rem }
 }
 
+/* On a tablet, an organizer's six links leave no room in the top bar for names or icons. */
+@media (48rem < width <= 70rem) {
+  header:has(nav a:nth-child(6)) :is(.wide-only, .account-link > span:last-child, nav svg) { display: none }
+}
+
 @media print {
   .screen-only { display: none }
 }

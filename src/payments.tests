@@ -98,12 +98,17 @@ test "a jersey keeps the price that it was sent at, and a held order follows its
   })
 }
 
-test "the screen fits a phone, and shows zeros for an empty league" {
+test "the screen fits a phone or a tablet, and shows zeros for an empty league" {
   play(() => {
     is_empty = each(false, true)
     tab = (if is_empty { new_league() } else { owing_league().0 }).organizer.open_tab("/payments")
-    tab.resize(360, 740)
-    expect not tab.overflows_horizontally(css("html"))
+    for width in [360, 700, 768, 770, 1024, 1130] {
+      tab.resize(width, 740)
+      expect not tab.overflows_horizontally(css("html"))
+      expect tab.bounding_boxes(css("tbody :is(td, button)"))
+        .all(box => box.x + box.width <= F64(width))
+    }
+
     if is_empty {
       expect tab.texts(css(".balance dd")) == ["₱0", "₱0", "₱0", "₱0"]
     }

@@ -38,6 +38,10 @@ fn balance_columns() -> List<data_table.Column> {
   )
 }
 
+fn one_page(row_count: Int) -> data_table.Query {
+  data_table.Query { page_size: max(1, row_count) }
+}
+
 fn balance_text(row: BalanceRow, field: Str) -> Text {
   match field {
     "price" => pesos(row.price)
@@ -108,9 +112,10 @@ view PlayerBalances(overview: Overview) {
 view TeamBalances(overview: Overview) {
   live rows = overview.teams.map(team => BalanceRow(team.id, team.name, team.balance))
     + [BalanceRow("", no_order, overview.no_order)]
-  live columns =
-    [column("name", "Team")] + balance_columns() + [data_table.actions_column("Actions")]
-  live table = data_table.table(@rows, row => row.id, @columns, is_paged: false)
+  live columns = [column("name", "Team")]
+    + balance_columns()
+    + [data_table.actions_column("Actions", width: 130)]
+  live table = data_table.table(@rows, row => row.id, @columns, one_page(@rows.size))
   var settling_id: Text? = none
 
   <section class="teams">
@@ -155,11 +160,11 @@ view OrganizerTakings(organizers: List<Takings>) {
   })
 
   live columns = [
-    column("name", "Organizer"),
+    column("name", "Organizer", cell_class: "wrap"),
     column("cash", "Cash", numeric: true),
     column("gcash", "GCash", numeric: true),
   ]
-  live table = data_table.table(@rows, row => row.id, @columns, is_paged: false)
+  live table = data_table.table(@rows, row => row.id, @columns, one_page(@rows.size))
 
   <section class="organizers">
     <hgroup>
