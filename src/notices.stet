@@ -169,10 +169,11 @@ fn wording(db: State, news: News) -> (Text, Text) {
     )
   }
 
-  if news.has_moved {
-    parts.push(about_standing(standing, still_needed))
-  } else if news.was_left_out and standing.number is some(number) {
+  is_where_left = news.was_left_out and not news.has_moved and standing.status is :waiting
+  if is_where_left and standing.number is some(number) {
     parts.push(("", "You still have number {number} for {standing.team}, for now."))
+  } else if news.has_moved or news.was_left_out {
+    parts.push(about_standing(standing, still_needed))
   }
 
   if news.has_new_paid {
