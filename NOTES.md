@@ -61,5 +61,5 @@ There are none.
 - An organizer's cash and GCash are the payments that they recorded less their refunds, so either can be below zero. A void comes off the line of whoever recorded the entry. Someone who is no longer an organizer keeps their line.
 - The book's spreadsheet has a row for each entry, void ones included. Its Counts column adds up to the league's paid.
 - The down payment is one whole percentage for the league, from 0 to 100, and starts at 0. It's set under Setup. An order needs that share of its price, rounded up to a peso.
-- An order that has a number but has paid less is unpaid. A batch leaves it out, and prints the rest of its team. It isn't held: it keeps its place and its number like any waiting order, and rosters show it as waiting.
+- An order that has a number but has paid less is unpaid. A batch leaves it out, and prints the rest of its team. It isn't held: it keeps its place and its number like any waiting order, and rosters show it as waiting. Until any order has its down payment, held or not, its player's screen, order form and emails say how much more it needs.
 - The data is for one season. A new season starts from an empty data folder.
