@@ -18,7 +18,7 @@ view BookScreen(id: Text) at "/payments/{id}" in Shell {
   }
 
   fn void(entry: ListedEntry) {
-    // allow(unchecked-edit): The question gives the paid as it is now, so only a later change matters.
+    // allow(unchecked-edit): The question gives their paid, so only a later change matters.
     seen = Seen.of(@player.revision)
     (paid, amount) = (@player.statement.balance.paid, entry.details.amount)
     left = if entry.details.kind is :payment { paid - amount } else { paid + amount }
