@@ -1,7 +1,7 @@
 # Notes
 
 ## Open questions
-There are none.
+- **Should a swap ever beat a third teammate's claim?** Say that Ana has 7, Cy signed up next and ranked 7 first, and Ben signed up last. Once Ana lets go of 7, rule 4 gives it to Cy and not to Ben. Rules 3 and 4 are kept, so such a swap is refused, and the organizer is told who would get the number. It can be made once Cy changes his wishes, or is sent to print.
 
 ## Rules that always hold
 ### Numbers
@@ -25,19 +25,27 @@ There are none.
 16. No jersey is sent without its down payment. A later refund, void or new percentage never changes a sent jersey.
 17. Recording money or sending a batch never changes anyone's number.
 
+### Swaps
+18. A swap happens for both players or for neither.
+19. Right after a swap, each of the two has the number that the confirmation showed, and nobody else's has changed.
+
 ### Who may see and do what
 - **A visitor** can only sign in, join or reset a password.
 - **A player** can place, change and cancel their own order until it's sent to print. They see the teams and the styles, and each team's players with their numbers, styles and printed names. They see their own entries, with the notes and who recorded them. They aren't shown anyone else's size, wishes, email address or money, though a wish can be guessed from the number that someone gets, and a missing down payment from a batch that leaves them out.
-- **An organizer** is a player too. Only an organizer can list teams, styles and players, record last season's numbers, order for someone else, record or void an entry, set the down payment, and send a batch. They see every order, email address and entry.
+- **An organizer** is a player too. Only an organizer can list teams, styles and players, record last season's numbers, order for someone else, swap two teammates' numbers, record or void an entry, set the down payment, and send a batch. They see every order, email address and entry.
 - **An admin** is an organizer who can also give out roles.
 
 ## Other rules
 - A number is provisional until it's sent to print. A player sees it at once, and it can change whenever a teammate's order or old number does.
-- A forecast skips wishes that are printed or kept by a returning teammate. For a player who is giving up their old number, it's unsure if the next wish is that number or is with an earlier signup. A wish that was printed after it was picked still has to be dropped before new wishes can be saved, and the form says so.
+- A forecast skips wishes that are printed or kept by a returning teammate. For a player who is giving up their old number, it's unsure if the next wish is that number or is with an earlier signup. A wish that was printed after it was picked still has to be dropped before the form can save new wishes, and it says so.
 - Choosing again keeps your place in line, so an early signup can take a later teammate's number until it's printed. Moving to another team, or canceling and ordering again, goes to the back.
 - An old number follows its player to any team. It isn't saved for them until they order, so a batch can print it for a teammate.
-- Numbers run from 0 to 99, with no 00. Everyone ranks three that aren't printed, so nobody can order for a team that has 98 printed.
+- Numbers run from 0 to 99, with no 00. Everyone picks three that aren't printed, so nobody can order for a team that has 98 printed.
 - A player can wish for a number that a teammate has for now. A held player can still correct the rest of their order.
+- An organizer can swap the numbers of two teammates who each have one that hasn't been sent to print, whatever they've paid. **Swap number** is on the screen that shows such an order, the organizer's own included.
+- A swap makes each one's new number their first wish, followed by their earlier wishes in order, without repeats, up to three in all. A backup that has been printed stays among them. Only the wishes change, so both keep their places in line, and the new numbers are provisional like any other.
+- A swap is refused if a third teammate would get either number by rule 3 or 4. The organizer is told who, and why.
+- A swap's confirmation keeps the numbers that it opened with. The swap is refused if either player's team, wishes or number is no longer what it was then, and the organizer can go back and pick again. Any other change, such as a size, a name or a payment, doesn't stop it and is kept.
 - A held player's screen and email say that they'll get a wish that comes free, and tell them to cancel if they no longer want a jersey. No screen says otherwise, and no screen or email promises printing that the down payment would stop.
 - Anyone with an email address may join, and any player can order for any team. An organizer can change or cancel an order that doesn't belong.
 - A batch has every jersey that's ready on the teams that the organizer ticks. It can't be undone, and the app doesn't contact the printer itself.
@@ -57,6 +65,7 @@ There are none.
 - The app keeps the book, and takes no money itself. An entry is whole pesos from 1 to 99,999, in cash or by GCash, with an optional note of up to 100 characters.
 - Recording or voiding an entry is refused if that player's entries have changed since the organizer was shown them, or if it would take their paid below zero.
 - A player's price is their order's current price, even if it's held, or their jersey's price when it was sent, or else zero. A shortfall is due, and an excess is credit. In a total, one player's credit never lowers another's due.
+- On Payments, a player's name looks like a link. On a phone, a player takes two or three lines, with their team and all four figures.
 - Settle team records a payment for each member who owes, whether they're waiting, held or printed, all with one method and note. It's refused if who owes or how much has changed since it was shown, or if nobody owes.
 - An organizer's cash and GCash are the payments that they recorded less their refunds, so either can be below zero. A void comes off the line of whoever recorded the entry. Someone who is no longer an organizer keeps their line.
 - The book's spreadsheet has a row for each entry, void ones included. Its Counts column adds up to the league's paid.
