@@ -12,6 +12,7 @@ import ./main { play }
 import ./people { invited }
 import ./players { add_player, set_old_number }
 import ./styles { add_style }
+import ./swaps { Swap, Trader }
 import ./teams { add_team }
 import ./orders
 import ./batches { NextBatch }
@@ -158,18 +159,27 @@ fn try_ordering(league: League, player: TestClient) {
   change_order(player, order => { order.wishes = [1, 8, 2] })
 }
 
-// Nor can they make up what these two calls have seen.
+// Nor can they make up what these three calls have seen.
 fn try_organizing(league: League, player: TestClient) {
   nothing = Seen.of(NextBatch { lines: [], held: [], unpaid: [], absent: [] })
   expect player.send(Server.batches.send(nothing, [league.tigers])) fails e and e.kind is :forbidden
   no_dues = Seen.of(TeamDues { team_id: league.tigers, dues: [] })
   expect player.send(Server.book.settle_team(no_dues, :cash, "")) fails e and e.kind is :forbidden
+  own = Trader {
+    player_id: player_id(player),
+    team_id: league.tigers,
+    wishes: [1, 8, 2],
+    number: 1,
+  }
+
+  swap = Seen.of(Swap { player: own, teammate: Trader { ..own, player_id: "other" } })
+  expect player.send(Server.swaps.make(swap)) fails e and e.kind is :forbidden
 }
 
 const only_for_organizers: List<Text> = [
   "/_calls/batches/*", "/_calls/book/*", "/_calls/payments/*", "/_calls/people/*",
   "/_calls/players/*", "/_calls/styles/add", "/_calls/styles/update", "/_calls/styles/remove",
-  "/_calls/teams/add", "/_calls/teams/update", "/_calls/teams/remove",
+  "/_calls/swaps/*", "/_calls/teams/add", "/_calls/teams/update", "/_calls/teams/remove",
 ]
 
 // List what a lower role may use after `except`, so that a route that's added later is refused too.

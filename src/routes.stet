@@ -15,6 +15,7 @@ import ./reset
 import ./rosters
 import ./state { database }
 import ./styles
+import ./swaps
 import ./teams
 
 pub fn config() -> http.Config {
@@ -36,6 +37,7 @@ pub fn add(edit router: backend.Router) {
   reset.add_routes(edit router)
   rosters.add_routes(edit router)
   styles.add_routes(edit router)
+  swaps.add_routes(edit router)
   teams.add_routes(edit router)
   backend.add_sign_out(edit router, database)
   router.background(() => account_mail.send_codes(database))
