@@ -7,6 +7,7 @@ import ./jersey { Jersey, league_colors }
 import ./layout { Shell }
 import ./order_status { Sent, Waiting }
 import ./statement { BalanceStats, EntryRow }
+import ./swap_dialog { SwapDialog }
 
 view HomeScreen() at "/" in Shell {
   live player = await Server.progress.mine()
@@ -15,14 +16,7 @@ view HomeScreen() at "/" in Shell {
   live is_organizer = await Server.account.is_organizer()
 
   <title>"My jersey"</title>
-  match @player.stage {
-    :waiting(order) => <Waiting
-      order={order}
-      still_needed={@player.statement.still_needed}
-      edit_at="/order"
-    />
-    :sent(jersey) => <Sent jersey={jersey}/>
-    :not_ordered => <Invitation old_number={@player.old_number}>
+  <Progress player={@player} edit_at="/order" is_organizer={@is_organizer}>
       if not @teams.is_empty() and not @styles.is_empty() {
         <a class="button primary" href="/order">"Order your jersey"</a>
       } else if @is_organizer {
@@ -30,28 +24,40 @@ view HomeScreen() at "/" in Shell {
       } else {
         <p class="alert">"Orders open once the organizer has listed the teams and styles."</p>
       }
-    </Invitation>
-  }
-  <OwnPayments player={@player}/>
+  </Progress>
 }
 
 view PlayerScreen(id: Text) at "/players/{id}" in Shell {
   live player = await Server.progress.of_player(id)
+  live is_organizer = await Server.account.is_organizer()
 
   <title>{@player.name}</title>
   <p class="alert">"This is what {@player.name} sees."</p>
-  match @player.stage {
+  <Progress player={@player} edit_at="/players/{id}/order" is_organizer={@is_organizer}>
+    <a class="button primary" href="/players/{id}/order">"Order for {@player.name}"</a>
+  </Progress>
+}
+
+// `children` is the way to order.
+view Progress(player: PlayerProgress, edit_at: Href, is_organizer: Bool, children: view()) {
+  // The dialog is drawn here, so that it can still say why if the order is printed or canceled.
+  var is_swapping = false
+
+  match player.stage {
     :waiting(order) => <Waiting
       order={order}
-      still_needed={@player.statement.still_needed}
-      edit_at="/players/{id}/order"
+      still_needed={player.statement.still_needed}
+      edit_at={edit_at}
+      may_swap={is_organizer}
+      on.swap={@is_swapping = true}
     />
     :sent(jersey) => <Sent jersey={jersey}/>
-    :not_ordered => <Invitation old_number={@player.old_number}>
-      <a class="button primary" href="/players/{id}/order">"Order for {@player.name}"</a>
-    </Invitation>
+    :not_ordered => <Invitation old_number={player.old_number}>children()</Invitation>
   }
-  <OwnPayments player={@player}/>
+  <OwnPayments player={player}/>
+  if @is_swapping {
+    <SwapDialog player_id={player.player_id} name={player.name} on.close={@is_swapping = false}/>
+  }
 }
 
 view OwnPayments(player: PlayerProgress) {

@@ -10,7 +10,7 @@ import ../../src/teams { ListedTeam }
 import ./jersey { Jersey }
 import ./wish_picker { WishLine }
 
-pub view Waiting(order: WaitingOrder, still_needed: Int, edit_at: Href) {
+pub view Waiting(order: WaitingOrder, still_needed: Int, edit_at: Href, may_swap: Bool, on.swap) {
   live details = order.placed.details
   live decision = calls.deciding_on(order.placed)
 
@@ -68,6 +68,9 @@ pub view Waiting(order: WaitingOrder, still_needed: Int, edit_at: Href) {
         <a class="button primary" href={edit_at}>
           if order.number is none { "Choose again" } else { "Change order" }
         </a>
+        if may_swap and order.number is not none {
+          <button on.click={on.swap()}>"Swap number"</button>
+        }
         <button class="ghost" on.click={await cancel()}>"Cancel order"</button>
       </div>
       <Facts team={order.team} style={order.style} size={@details.size}>

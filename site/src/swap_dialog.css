@@ -1,0 +1,2 @@
+h2, li > div { overflow-wrap: anywhere }
+li > span { white-space: nowrap }
