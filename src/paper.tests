@@ -86,6 +86,19 @@ pub fn Paper.settled(self, side: Side) -> List<(Slip, Number?)> {
   List.filled_by(slips.size, i => (copy slips[i], given[i]))
 }
 
+pub fn Paper.waiting_number(self, player: Str) -> Number? {
+  slip = try @slip_of(player)
+  try @settled(slip.side).first_where(it => it.0 == slip)?.1
+}
+
+pub fn Paper.swap_partners(self, player: Str) -> List<Text> {
+  if @waiting_number(player) is none { return [] }
+  @line
+    .filter(slip => slip.side == @side_of(player) and slip.player != player)
+    .map(slip => copy slip.player)
+    .filter(teammate => @waiting_number(teammate) is not none)
+}
+
 pub type Spot = nowhere | held(Side) | waiting(Side, Number) | printed(Side, Number)
 
 pub fn Paper.person_with(self, account: Str) -> Person {
@@ -178,7 +191,7 @@ pub fn Paper.is_known_from(self, earlier: Paper, sides: [Side]) -> Bool {
     and @absent().all(person => earlier.absent().has(person))
 }
 
-// Each of these six returns false if it has to be refused.
+// Each of these seven returns false if it has to be refused.
 
 pub fn Paper.order(edit self, slip: Slip) -> Bool {
   was = @slip_of(slip.player)
@@ -203,6 +216,26 @@ pub fn Paper.cancel(edit self, player: Str) -> Bool {
   had_slip = @slip_of(player) is not none
   @line.retain(slip => slip.player != player)
   had_slip
+}
+
+// Tries it in pencil, and rubs it out unless each then has the other's number.
+pub fn Paper.swap(edit self, one: Str, other: Str) -> Bool {
+  if not @swap_partners(one).has(other) { return false }
+  (some(had), some(other_had)) = (@waiting_number(one), @waiting_number(other)) else never
+  in_ink = copy @line
+  for edit slip in @line {
+    if slip.player != one and slip.player != other { continue }
+    var ranked: List<Number> = [if slip.player == one { other_had } else { had }]
+    for wish in slip.wishes {
+      if ranked.size < 3 and not ranked.has(wish) { ranked.push(wish) }
+    }
+
+    slip.wishes = ranked
+  }
+
+  if @waiting_number(one) == other_had and @waiting_number(other) == had { return true }
+  @line = in_ink
+  false
 }
 
 pub fn Paper.send(edit self, sides: [Side], sender: Text) -> Bool {

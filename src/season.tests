@@ -22,6 +22,7 @@ import ./players {
 import ./progress
 import ./rosters
 import ./styles { add_style }
+import ./swaps { Offer, Swap, Trader }
 import ./teams { TeamDetails, add_team }
 
 with scenarios
@@ -48,6 +49,7 @@ type Step =
   | order(Who, Choice, Caller)
   | move(Who)
   | cancel(Who, Caller)
+  | swap(Who, teammate: Who, Caller)
   | record(Who, Popular?, Caller)
   | link(listed: Who, joined: Who, Caller)
   | send(Ticked, Caller)
@@ -136,7 +138,7 @@ fn Season.actor(self, step: Step) -> Text {
       | :void(who, _, caller)
       | :link(who, _, caller) => account_of(caller, @person(who))
     :move(who) => account_of(:owner, @person(who))
-    :send(_, caller) | :settle(_, _, caller) => sender_of(caller)
+    :send(_, caller) | :settle(_, _, caller) | :swap(_, _, caller) => sender_of(caller)
     :send_late(_) | :rename(_) | :reprice(_) | :require_share(_) | :restart => "admin"
   }
 }
@@ -174,6 +176,7 @@ fn Season.take_step(edit self, step: Step, earlier: Look) {
       @order(@person(who), Slip { ..slip, side }, :owner)
     }
     :cancel(who, caller) => @cancel(@person(who), caller)
+    :swap(who, teammate, caller) => @swap(@person(who), @person(teammate), caller)
     :record(who, worn, caller) => @record(@person(who), worn, caller)
     :link(one, other, caller) => @link(@person(one), @person(other), caller)
     :send(ticked, caller) => @send(ticked.sides(), caller, @look())
@@ -211,6 +214,29 @@ fn Season.cancel(edit self, person: Person, caller: Caller) {
   status = @client(account).post_call(Server.orders.cancel(seen)).status()
   is_allowed = is_organizer(account) or person.account == account
   expect status == if is_allowed { status_of(@paper.cancel(person.name)) } else { 404 }
+}
+
+// Someone with no waiting number gets a made-up one, as in a forged request.
+fn Season.trader(self, person: Person) -> Trader {
+  slip = @paper.slip_of(person.name)
+  Trader {
+    player_id: @id_of(person),
+    team_id: @team_ids[Int(@paper.side_of(person.name) else :tigers)],
+    wishes: slip?.wishes else [0, 1, 2],
+    number: @paper.waiting_number(person.name) else 0,
+  }
+}
+
+fn Season.swap(edit self, person: Person, teammate: Person, caller: Caller) {
+  @check_swap_offers(person)
+  (account, before) = (sender_of(caller), copy @paper)
+  seen = Seen.of(Swap { player: @trader(person), teammate: @trader(teammate) })
+  status = @client(account).post_call(Server.swaps.make(seen)).status()
+  expect status
+    == if is_organizer(account) { status_of(@paper.swap(person.name, teammate.name)) } else { 403 }
+  for other in @paper.people.filter(it => it != person and it != teammate) {
+    expect @paper.waiting_number(other.name) == before.waiting_number(other.name)
+  }
 }
 
 fn Season.record(edit self, person: Person, old_number: Number?, caller: Caller) {
@@ -374,6 +400,18 @@ fn Season.check_rosters(self) {
       .map(((slip, number)) => (copy slip.player, number, Text(slip.back.printed), false))
     expect shown == (printed + waiting).sorted_by(member => member.1 else 100)
   }
+}
+
+fn Season.check_swap_offers(self, person: Person) {
+  partners = @paper.swap_partners(person.name)
+  teammates = @paper.people
+    .filter(it => partners.has(it.name))
+    .sorted_by(it => @paper.waiting_number(it.name) else never)
+  expect @client("admin").send(Server.swaps.offers(@id_of(person))) == teammates.map(it => Offer {
+    player_name: person.name,
+    teammate_name: it.name,
+    swap: Swap { player: @trader(person), teammate: @trader(it) },
+  })
 }
 
 fn balance_of(paper: Paper, people: [Person]) -> Balance {
@@ -641,4 +679,20 @@ test "a season with part payments, a sponsor and a link agrees with the paper" {
       == ["1 1 ben", "2 0 Dino", "2 2 olga"]
     expect net(paper.notebook) == 450 + 3 * 451
   })
+}
+
+// A whole season seldom has a swap with a clash, so here everyone is a Tiger.
+test "on a crowded team, every swap agrees with the paper" (
+  signups: [Signup; 5],
+  swaps: [(Who, Who); 4],
+) {
+  set_time_limit(5m)
+  var steps = List<Step>()
+  for who, signup in signups {
+    steps.push(:order(who, tigers(signup.wishes, :medium), :admin))
+    if signup.old_number is not none { steps.push(:record(who, signup.old_number, :admin)) }
+  }
+
+  for (who, teammate) in swaps { steps.push(:swap(who, teammate, :olga)) }
+  play(() => { _ = play_season(steps) })
 }
