@@ -17,13 +17,13 @@ view HomeScreen() at "/" in Shell {
 
   <title>"My jersey"</title>
   <Progress player={@player} edit_at="/order" is_organizer={@is_organizer}>
-      if not @teams.is_empty() and not @styles.is_empty() {
-        <a class="button primary" href="/order">"Order your jersey"</a>
-      } else if @is_organizer {
-        <a class="button primary" href="/setup">"List the teams and styles"</a>
-      } else {
-        <p class="alert">"Orders open once the organizer has listed the teams and styles."</p>
-      }
+    if not @teams.is_empty() and not @styles.is_empty() {
+      <a class="button primary" href="/order">"Order your jersey"</a>
+    } else if @is_organizer {
+      <a class="button primary" href="/setup">"List the teams and styles"</a>
+    } else {
+      <p class="alert">"Orders open once the organizer has listed the teams and styles."</p>
+    }
   </Progress>
 }
 

@@ -54,6 +54,7 @@ view ConfirmSwap(offer: Offer, on.back, on.close) {
   live teammate = offer.swap.teammate
 
   fn swap() {
+    // allow(unchecked-edit): No refresh changes the chosen offer, so it's what they read.
     await Server.swaps.make(Seen.of(offer.swap))
     toasts.show(
       "{offer.player_name} now has {@teammate.number}, and {offer.teammate_name} has {@player.number}.",
