@@ -65,7 +65,7 @@
 - The app keeps the book, and takes no money itself. An entry is whole pesos from 1 to 99,999, in cash or by GCash, with an optional note of up to 100 characters.
 - Recording or voiding an entry is refused if that player's entries have changed since the organizer was shown them, or if it would take their paid below zero.
 - A player's price is their order's current price, even if it's held, or their jersey's price when it was sent, or else zero. A shortfall is due, and an excess is credit. In a total, one player's credit never lowers another's due.
-- On Payments, a player's name looks like a link. On a phone, a player takes two or three lines, with their team and all four figures.
+- On Payments, a player's name looks like a link. On a phone, a player takes two or three lines, with their team and all four figures. A name is never cut short, so a very long one takes more.
 - Settle team records a payment for each member who owes, whether they're waiting, held or printed, all with one method and note. It's refused if who owes or how much has changed since it was shown, or if nobody owes.
 - An organizer's cash and GCash are the payments that they recorded less their refunds, so either can be below zero. A void comes off the line of whoever recorded the entry. Someone who is no longer an organizer keeps their line.
 - The book's spreadsheet has a row for each entry, void ones included. Its Counts column adds up to the league's paid.

@@ -9,7 +9,9 @@ import ./helpers { League, cancel_order, change_order, new_league, place_order, 
 import ./main { play }
 import ./orders { OrderDetails }
 import ./people { invited }
+import ./players { add_player }
 import ./styles { add_style }
+import ./teams { add_team }
 
 with scenarios, test_tabs
 
@@ -111,6 +113,32 @@ test "the screen fits a phone or a tablet, and shows zeros for an empty league" 
 
     if is_empty {
       expect tab.texts(css(".balance dd")) == ["₱0", "₱0", "₱0", "₱0"]
+    }
+  })
+}
+
+test "on a phone, a player takes two lines, or three with long names, and has every figure" {
+  play(() => {
+    (league, _) = owing_league()
+    id = add_player(league.organizer, "Juan Miguel dela Cruz Santos-Villanueva Jr.")
+    team_id = add_team(league.organizer, "Barangay San Roque Warriors")
+    order = OrderDetails { ..league.order("Juan", [1, 2, 3]), team_id }
+    league.organizer.send(Server.orders.place(id, order))
+    tab = league.organizer.open_tab("/payments")
+    wide = rows_in(tab, "players", 6)
+    for width in [320, 360, 412, 768] {
+      tab.resize(width, 740)
+      expect rows_in(tab, "players", 6) == wide and not tab.overflows_horizontally(css("html"))
+      boxes = tab.bounding_boxes(css(".players tbody :is(th, td)"))
+      rows = boxes.chunks(6).list()
+      expect rows.size == 8
+      for i, cells in rows {
+        line_height = cells[5].height
+        height = cells[5].y + line_height - cells[0].y
+        expect line_height < 25.0
+          and (height / line_height).round() <= if i == 7 { 3.0 } else { 2.0 }
+        expect cells.all(cell => cell.width > 0.0 and cells.count(it => it.overlaps(cell)) == 1)
+      }
     }
   })
 }

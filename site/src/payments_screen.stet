@@ -34,7 +34,7 @@ const no_order = "No order"
 
 fn balance_columns() -> List<data_table.Column> {
   [("price", "Price"), ("paid", "Paid"), ("due", "Due"), ("credit", "Credit")].map(
-    ((field, label)) => column(field, label, numeric: true, searchable: false)
+    ((field, label)) => column(field, label, numeric: true, cell_class: "figure", searchable: false)
   )
 }
 
@@ -88,8 +88,10 @@ view PlayerBalances(overview: Overview) {
       BalanceRow(player.id, player.name, player.balance, team: team)
     })
 
-  live columns =
-    [column("name", "Player"), column("team", "Team", filter: true)] + balance_columns()
+  live columns = [
+    column("name", "Player"),
+    column("team", "Team", filter: true, cell_class: "card-top"),
+  ] + balance_columns()
   live table = data_table.table(@rows, row => row.id, @columns, default_sort: "name")
 
   <section class="players">
