@@ -207,3 +207,28 @@ pub proof fn printing_keeps_numbers(before: State, after: State, team_id: Str) {
     prove every k in 0..rest.size { line[at[k]].number == rest[k].number }
   }
 }
+
+// ## New wishes move nobody in the line
+
+// Both lines are in order of signup, and have the same players at the same places.
+pub spec fn has_same_signups(line: [Entry], other: [Entry]) -> Bool {
+  is_among(line, other) and is_among(other, line)
+}
+
+spec fn is_among(line: [Entry], other: [Entry]) -> Bool {
+  every i in 0..line.size {
+    (every j in 0..i { line[j].order.place < line[i].order.place }) and any entry in other {
+      entry.player_id == line[i].player_id and entry.order.place == line[i].order.place
+    }
+  }
+}
+
+pub proof fn signups_line_up(line: [Entry], other: [Entry], count: Int) {
+  require has_same_signups(line, other), 0 <= count <= line.size
+  claim count <= other.size
+  claim every k in 0..count {
+    other[k].player_id == line[k].player_id and other[k].order.place == line[k].order.place
+  }
+
+  if count > 0 { signups_line_up(line, other, count - 1) }
+}

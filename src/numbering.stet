@@ -153,6 +153,60 @@ proof fn next_keeps_number(
   }
 }
 
+// If two requests each rank the other's number first, they get those numbers and the rest keep
+// theirs, unless one of the rest cuts in.
+pub proof fn swapping_moves_just_two(
+  printed: [Number],
+  line: [Request],
+  swapped: [Request],
+  one: Int,
+  other: Int,
+  count: Int,
+) {
+  require is_clean_swap(printed, line, swapped, one, other), 0 <= count <= line.size
+  claim every k in 0..count {
+    settle(printed, swapped)[k] == settle(printed, line)[partner(k, one, other)]
+  }
+
+  if count > 0 {
+    swapping_moves_just_two(printed, line, swapped, one, other, count - 1)
+    next_gets_partners_number(printed, line, swapped, one, other, count - 1)
+  }
+}
+
+proof fn next_gets_partners_number(
+  printed: [Number],
+  line: [Request],
+  swapped: [Request],
+  one: Int,
+  other: Int,
+  k: Int,
+) {
+  require is_clean_swap(printed, line, swapped, one, other), 0 <= k < line.size
+  require every j in 0..k {
+    settle(printed, swapped)[j] == settle(printed, line)[partner(j, one, other)]
+  }
+
+  claim settle(printed, swapped)[k] == settle(printed, line)[partner(k, one, other)]
+
+  (was, now) = (settle(printed, line), settle(printed, swapped))
+  wearers_get_it(printed, line, line.size)
+  wearers_get_it(printed, swapped, swapped.size)
+
+  // The number that they should get is still there for them, and no better one has come free.
+  if was[partner(k, one, other)] is some(due) {
+    prove not printed.has(due)
+    prove every j in 0..k { now[j] != some(due) }
+    prove now[k] == some(due) or not is_gone(printed, swapped, now[..k], due)
+  }
+
+  if k != one and k != other and now[k] is some(has) and was[one] != has and was[other] != has {
+    prove not printed.has(has)
+    prove every j in 0..k { was[j] != some(has) }
+    prove was[k] == some(has) or not is_gone(printed, line, was[..k], has)
+  }
+}
+
 // A number that someone wants back is printed, or goes to them or to someone ahead of them.
 proof fn wearers_get_it(printed: [Number], line: [Request], count: Int) {
   require 0 <= count <= line.size
@@ -183,6 +237,43 @@ pub spec fn is_what_is_left(
         == (printed.has(number)
           or any i in 0..line.size { not at.has(i) and settle(printed, line)[i] == some(number) })
     }
+}
+
+// Just two requests have changed, and each now ranks the other's number first. Nobody else is given
+// either number in place of a worse one.
+pub spec fn is_clean_swap(
+  printed: [Number],
+  line: [Request],
+  swapped: [Request],
+  one: Int,
+  other: Int,
+) -> Bool {
+  swapped.size == line.size
+    and 0 <= one < line.size
+    and 0 <= other < line.size
+    and one != other
+    and settle(printed, line)[one] == some(swapped[other].wishes[0])
+    and settle(printed, line)[other] == some(swapped[one].wishes[0])
+    and every k in 0..line.size {
+      if k != one and k != other {
+        swapped[k] == line[k]
+          and if settle(printed, swapped)[k] is some(number)
+              and (number == swapped[one].wishes[0] or number == swapped[other].wishes[0]) {
+                not line[k].would_rather_have(number, settle(printed, line)[k])
+              }
+      }
+    }
+}
+
+pub spec fn partner(k: Int, one: Int, other: Int) -> Int {
+  if k == one { other } else if k == other { one } else { k }
+}
+
+// They ranked `number` above the one that they were given, or else they ranked it and are held.
+pub spec fn Request.would_rather_have(self, number: Number, given: Number?) -> Bool {
+  any rank in 0..3 {
+    @wishes[rank] == number and every better in 0..=rank { given != @wishes[better] }
+  }
 }
 
 // If two teammates have the same right to a number, the one who signed up first keeps it.
