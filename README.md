@@ -1,6 +1,6 @@
 # Liga Jerseys
 
-A neighborhood basketball league's uniform order. Players choose a team, a style, a size and a name, and rank three numbers on a board that shows what's taken. Returning players keep their old number if they rank it first, and everyone else is served in order of signup. The organizer sends a batch to the printer, and latecomers choose from what remains. Organizers keep a book of payments and refunds, and a batch leaves out any order that lacks its down payment. The app takes no money itself. Players get an email when they're moved, held, canceled, left out as unpaid or sent to print, and when their paid changes.
+A neighborhood basketball league's uniform order. Players choose a team, a style, a size and a name, and rank three numbers on a board that shows what's taken. Returning players keep their old number if they rank it first, and everyone else is served in order of signup. An organizer can swap two teammates' numbers until they're printed. The organizer sends a batch to the printer, and latecomers choose from what remains. Organizers keep a book of payments and refunds, and a batch leaves out any order that lacks its down payment. The app takes no money itself. Players get an email when they're moved, held, canceled, left out as unpaid or sent to print, and when their paid changes.
 
 [SPEC.md](SPEC.md) is the brief. [NOTES.md](NOTES.md) has the rules, and what was decided where the brief is silent.
 
@@ -8,7 +8,7 @@ A neighborhood basketball league's uniform order. Players choose a team, a style
 
     ADMIN_EMAIL=you@example.com ADMIN_PASSWORD=a-long-password stet run --watch
 
-Open http://127.0.0.1:8081 and sign in with those. List the teams and styles and set the down payment under **Setup**, and list last season's numbers under **Players**. Anyone can then join, with a code that's mailed to them. `stet run` prints the mail instead of sending it. Under **Payments**, record what each player pays, or settle a whole team. Under **Printing**, send a batch and pass its sheet to the printer as a chat message, a spreadsheet or a printout.
+Open http://127.0.0.1:8081 and sign in with those. List the teams and styles and set the down payment under **Setup**, and list last season's numbers under **Players**. Anyone can then join, with a code that's mailed to them. `stet run` prints the mail instead of sending it. To trade two numbers, open a player under **Players** and press **Swap number**. Under **Payments**, record what each player pays, or settle a whole team. Under **Printing**, send a batch and pass its sheet to the printer as a chat message, a spreadsheet or a printout.
 
 Admins make other people organizers, and can demote or disable each other. `stet prove` and `stet test` check the app, and need Node 22.15 or later, and Chromium.
 
@@ -33,8 +33,9 @@ For every change that the server can make (src/rules.stet):
 - An entry's player exists, and only a link moves it to another. No player's paid goes below zero.
 - Only its player or an organizer can touch an order, and a player ranks below an organizer. Only an organizer can change teams, styles and last season's numbers, the book and the down payment, or send a batch.
 
-For particular calls (src/orders.stet, src/batches.stet, src/book.stet, src/balances.stet, src/payments.stet, src/players.stet, src/rosters.stet and src/privacy.stet):
+For particular calls (src/orders.stet, src/swaps.stet, src/batches.stet, src/book.stet, src/balances.stet, src/payments.stet, src/players.stet, src/rosters.stet and src/privacy.stet):
 - Placing, changing or canceling an order is accepted exactly when it's allowed. It saves what was asked for, and touches nobody else's order. Joining a printed name's accents to their letters is only tested.
+- A swap is only made between two teammates who both have a waiting number, and whose team, wishes and number are the ones in the request. It gives both their new wishes, and changes nothing else in the tables. Each then has the other's number, and the rest of the team have their own. That relies on a check, on every call, that no third teammate has taken either number, and on the store saving nothing of a call that's refused. An up-to-date swap is always made if nobody else on the team would rather have one of the two numbers. Which of the others are made, the reason for a refusal, who is offered, and that the page sends the numbers which it showed, are only tested.
 - A batch is sent exactly when the list that comes with the request has a jersey on a chosen team, is up to date on the chosen teams' jerseys, their held players and who is unpaid on them, and lacks none of the returning players with no order. It prints that list's jerseys for those teams, and no others. The list then named everyone who is held or unpaid on those teams, and every returning player with no order. That the warnings name nobody else, and that the page sends the list and the ticks which it showed, is only tested.
 - Sending a batch, recording or voiding an entry and settling a team change nobody's number, and a batch doesn't touch the book.
 - A player's paid is their payments less their refunds, without the void ones. Their price is their order's, or their jersey's as it was sent, or zero. A down payment is rounded up to a peso.
@@ -59,12 +60,12 @@ The rest is only tested:
 - **That older data loads,** even with a blank name or two players at one address, and that an organizer can mend those. It has nothing paid and no down payment, and an email that was waiting is still sent (src/old_data.tests).
 - **That a player can't tell another's size or unused wishes.** Scenes are played twice, with a different secret, for an order that's waiting, held or printed, and every reply to a teammate is compared.
 
-The tests include people acting at once, lost replies and crashes. They also play generated seasons beside a list on paper (src/season.tests), in which players and organizers order, change teams, link accounts, pay, refund, void, settle, change the down payment and send some or all of the teams. After each step, every roster, sheet and total, and each player's own order, entries and mail, is compared with the paper, and a link from a screen that's now out of date has to be refused. So does a batch, but only if what the organizer had to know has changed.
+The tests include people acting at once, lost replies and crashes. They also play generated seasons beside a list on paper (src/season.tests), in which players and organizers order, change teams, swap numbers, link accounts, pay, refund, void, settle, change the down payment and send some or all of the teams. After each step, every roster, sheet and total, and each player's own order, entries and mail, is compared with the paper, and a link from a screen that's now out of date has to be refused. So does a batch, but only if what the organizer had to know has changed.
 
 ## Reading it
 Start with src/numbering.stet, and then src/state.stet, src/rules.stet and src/access.stet. The other files in src/ export what the screens in site/src/ call, and share/ has what both sides use.
 
-The page uses Stet's data table, sortable list, dialogs, menus, toasts, tooltips and combobox. It leaves out tabs, since each section has an address of its own. A player's entries and a team's dues are plain lists, since they're short and are read in one order. The board of numbers is a grid of buttons and not a data table, since it has no rows to sort or search.
+The page uses Stet's data table, sortable list, dialogs, menus, toasts, tooltips and combobox. It leaves out tabs, since each section has an address of its own. A player's entries, a team's dues and a swap's two players are plain lists, since they're short and are read in one order. The teammate for a swap is picked from a plain select and not a combobox, since a team is short enough to scroll through. The board of numbers is a grid of buttons and not a data table, since it has no rows to sort or search.
 
 ## Putting it online
 Stet's pages are experimental, and `stet doc KNOWN.pages` lists their known bugs.
