@@ -13,41 +13,53 @@ Open http://127.0.0.1:8081 and sign in with those. List the teams and styles and
 Admins make other people organizers, and can demote or disable each other. `stet prove` and `stet test` check the app, and need Node 22.15 or later, and Chromium.
 
 ## What's proved
-For any orders at all (src/numbering.stet and src/lineup.stet):
-- A team's line has each of its orders once, earliest first.
-- No two teammates are given the same number, and nobody is given one that's been sent to print, or that they didn't rank.
-- A returning player who ranks their old number first is given it, unless it's printed or an earlier teammate has the same right.
-- A player only misses a wish, or is held, for numbers that are printed, kept by a returning player or given to someone who signed up earlier. Nobody loses a number to a later signup, unless that player wore it and ranked it first.
+These proofs are about the server: what it works out, accepts and saves. What the screens and emails show, and that the page sends just what it showed, are only tested.
 
-For every change that the server can make (src/rules.stet):
-- A jersey is printed with the number that its order was given, and with that order's team, style, size and name. Putting the name in capitals is only tested.
-- No jersey is sent unless its player has paid the league's percentage of its price.
-- A team's orders that have a number and their down payment are printed all together, and its held and unpaid ones are left as they were.
-- A jersey that's been sent to print is never changed or removed. Nobody gets both an order and a jersey.
-- A jersey goes in a new batch, which has the next number and records when it was sent and by whom. Looking up the sender's name is only tested. After that, only the batch's pickup note can change.
-- An order keeps its place in its team's line, or goes to the back. No two orders get the same place, so there's never a tie for who is served first.
-- A name that's put on an order passes the check that it fits on a jersey. That this means at most 16 capitals, none of them invisible, is only tested.
-- A name that's given to a player, a team or a style passes the check that it shows something. Which characters show is only tested.
-- An order's player, team and style exist, and aren't removed while it's waiting. Nor are a jersey's player, team and batch.
-- An entry in the book is never edited or deleted, and a void is for good. Each records the organizer's account and the time. So only recording or voiding an entry changes the league's paid.
-- An entry's player exists, and only a link moves it to another. No player's paid goes below zero.
-- Only its player or an organizer can touch an order, and a player ranks below an organizer. Only an organizer can change teams, styles and last season's numbers, the book and the down payment, or send a batch.
+**Numbers** (src/numbering.stet, src/lineup.stet and src/rosters.stet)
+- No two teammates are given the same number. Nobody is given one that's been sent to print, or that they didn't rank.
+- A returning player who ranks their old number first gets it, unless it's printed or an earlier teammate has the same right.
+- Everyone else is served in order of signup. A player only misses a wish if it's printed, kept by a returning player, or given to someone who signed up earlier. They're only held if they miss all three.
+- An order keeps its place in line, or goes to the back. No two orders share a place.
+- Sending a batch, recording or voiding an entry, and settling a team change nobody's number.
+- The board of numbers has every number that's printed or that a teammate has, and names the right player beside each.
 
-For particular calls (src/orders.stet, src/swaps.stet, src/batches.stet, src/book.stet, src/balances.stet, src/payments.stet, src/players.stet, src/rosters.stet and src/privacy.stet):
-- Placing, changing or canceling an order is accepted exactly when it's allowed. It saves what was asked for, and touches nobody else's order. Joining a printed name's accents to their letters is only tested.
-- A swap is only made between two teammates who both have a waiting number, and whose team, wishes and number are the ones in the request. It gives both their new wishes, and changes nothing else in the tables. Each then has the other's number, and the rest of the team have their own. That relies on a check, on every call, that no third teammate has taken either number, and on the store saving nothing of a call that's refused. An up-to-date swap is always made if nobody else on the team would rather have one of the two numbers. Which of the others are made, the reason for a refusal, who is offered, and that the page sends the numbers which it showed, are only tested.
-- A batch is sent exactly when the list that comes with the request has a jersey on a chosen team, is up to date on the chosen teams' jerseys, their held players and who is unpaid on them, and lacks none of the returning players with no order. It prints that list's jerseys for those teams, and no others. The list then named everyone who is held or unpaid on those teams, and every returning player with no order. That the warnings name nobody else, and that the page sends the list and the ticks which it showed, is only tested.
-- Sending a batch, recording or voiding an entry and settling a team change nobody's number, and a batch doesn't touch the book.
-- A player's paid is their payments less their refunds, without the void ones. Their price is their order's, or their jersey's as it was sent, or zero. A down payment is rounded up to a peso.
-- An entry is recorded exactly when its player's count of entries and voids is the one in the request, and their paid stays at zero or more. A void needs the same, and an entry of theirs that isn't void yet. Either moves that player's paid and the league's by its amount, and nobody else's. That the page sends the count which it showed is only tested.
-- A team is settled exactly when the dues in the request are the ones that the server finds, and there are some. It pays for each of those players by that much, and for nobody else. Finding who on the team owes what is only tested.
-- After a link, the player who is left has all that both had paid.
-- In what the server sends for Payments, the league's paid is the book's total, the sum over players and the sum over organizers, and the league's due is each player's shortfall added up. The teams' totals, and which organizer and method get each peso, are only tested.
-- The server's sheet for a batch has each of its jerseys once, as it was saved, and no others.
-- What the server sends for the board of numbers has every number that's printed or that a teammate has, and never names anyone beside a number that they don't have.
-- No reply to a player's queries, nor any refusal, depends on the addresses in the list of players, or changes when someone else's entry is recorded or voided. That covers the queries that src/privacy.stet lists, which today is all that read the tables, but not mutations or mail.
+**Orders** (src/orders.stet and src/rules.stet)
+- Placing, changing or canceling an order is accepted whenever it's allowed, and only then. It saves what was asked for, and touches nobody else's order.
+- Nobody has both an order and a jersey.
+- An order's player, team and style can't be removed. Nor can a jersey's player, team and batch.
+- A new printed name has to pass the check that it fits on a jersey. A new name for a player, a team or a style has to pass the check that it isn't blank. The checks themselves are only tested, as are joining accents to their letters and putting a name in capitals.
 
-The proofs take Stet's store and sign-in on trust, and say nothing of a call that panics, which saves nothing. Those about changes don't cover rows that an older release saved. A new release checks those before it starts, for a shared place, a player with both an order and a jersey, an order whose player, team or style is missing, a jersey whose batch is, an entry whose player is, or a paid that's below zero.
+**Swaps** (src/swaps.stet)
+- A swap is only made between two teammates who both have a waiting number. Each must still have the team, wishes and number that were confirmed.
+- Each gets the other's number as their first wish, followed by their earlier wishes. The rest of their orders, their old numbers and their money stay as they were.
+- Each then has the other's number, and no other teammate's changes. This relies on a check on every call, which refuses the swap if a third teammate would get either number.
+- A swap that's up to date is always made if no other teammate would rather have one of the two numbers. Whether it's made when one would is only tested, as are who is offered and the reason for a refusal.
+
+**Printing** (src/batches.stet and src/rules.stet)
+- A jersey is printed with its order's number, team, style, size and name. After that, it's never changed or removed.
+- No jersey is sent without its down payment, which is the league's percentage of its price, rounded up to a peso.
+- A batch prints just the jerseys that the organizer confirmed. Those are all of a chosen team's orders that have a number and their down payment. Held and unpaid orders are left as they were.
+- The list that they confirmed named everyone who is held or unpaid on those teams, and every returning player with no order. That it names nobody else is only tested.
+- A batch is only refused if it's empty, if a chosen team's jerseys, held players or unpaid players have changed, or if the list missed a returning player with no order.
+- Each batch has the next number, and records when it was sent and by whom. Looking up the sender's name is only tested. After that, only its pickup note can change.
+- A batch's sheet has each of its jerseys once, as it was saved, and no others.
+
+**Money** (src/balances.stet, src/book.stet, src/payments.stet, src/players.stet and src/rules.stet)
+- A player's paid is their payments less their refunds, without the void ones. It never goes below zero.
+- An entry in the book is never edited or deleted, and a void is for good. Each records which organizer made it, and when.
+- Recording or voiding an entry moves that player's paid and the league's by its amount, and nobody else's. Nothing else changes the league's paid.
+- Recording is refused if the player's entries have changed since the organizer looked, or if their paid would go below zero, and otherwise it's accepted. So is a void, if the entry is theirs and isn't void yet.
+- A player with an entry can't be removed, and it stays with them unless two players are linked. The one who is left then has all that both had paid.
+- The league's paid on Payments is the book's total, the sum over players and the sum over organizers. In the league's due, one player's credit never lowers another's shortfall. The teams' totals, and which organizer and method get each peso, are only tested.
+- Settle team pays the amount that was confirmed for each player, and pays for nobody else. It's only refused if those dues have changed, or there are none. Finding who owes, and saving the chosen method and note, are only tested.
+- **What a player owes is only tested.** The price is proved where it decides the down payment, but not in the price, due and credit that people are shown, or that Settle team goes by.
+
+**Who can do and see what** (src/rules.stet and src/privacy.stet)
+- Only its player or an organizer can touch an order.
+- Only an organizer can send a batch, or change the teams, the styles, last season's numbers, the book or the down payment.
+- Nothing that a player can look up depends on the players' email addresses, or changes when someone else's entry is recorded or voided. That covers the queries listed in src/privacy.stet, which today are all of a player's that read the league's data. It doesn't cover mail, or the reply to a change.
+
+The proofs trust Stet's sign-in and its store, including that a call which is refused or panics saves nothing. They don't cover data that an older release saved. A new release checks that data before it starts, for a shared place in line, a player with both an order and a jersey, a paid that's below zero, an order with no player, team or style, a jersey with no batch, and an entry with no player.
 
 ## What's checked or tested
 The rules in src/rules.stet are also checked on every change, which isn't saved if it breaks one. These are only checked in that way, and not proved:
