@@ -26,3 +26,40 @@ Each of these follows NOTES.md, and I saw each happen.
 - **Printing:** a ticked team that empties during the confirmation, and the printout of a team of 100.
 - **Random steps** from eleven starting screens, about 300 each, in a copy with bug 1 worked around. Nothing else panicked.
 - **The proofs:** in a copy, I halved the price that players are shown and that Settle team goes by, made Settle team always record cash, showed each player a teammate's number, and had a link keep the wrong old number. Every claim was still proved, so README.md now says that all of those are only tested.
+
+## 2027-01-09, at be172de
+The code hasn't changed since the review above, so its two bugs stand. This one looked elsewhere. None of the bugs below loses data or gives anyone a wrong number.
+
+### Bugs, worst first
+1. **The printer's spreadsheet adds a ' to a team's or a style's name, with no warning.**
+   - Input: list the teams +63 Ballers and 3-1, and the style 2027-1. Send a batch with a jersey for each team in that style, and press **Spreadsheet**.
+   - Right answer: the batch's screen names each of the three. NOTES.md says that it warns of each name that the spreadsheet marks. The printer can't tell the mark from part of the name.
+   - What it did: the cells were `'+63 Ballers`, `'3-1` and `'2027-1`, and the screen had no warning. Seen in a scene, and the first on the built server too.
+2. **After Back, Printing can go by the screen as it was left.**
+   - Input: the down payment is 50%. Ana (Tigers) and Eli (Eagles) have paid, and Ben (Tigers) hasn't. Open Printing, and follow the link to Ben. Record his ₱450 from another session, and ten seconds later press Back. Wait until Ben is among the jerseys, and press **Send to print** and **Send**.
+   - Right answer: the batch is sent. NOTES.md refuses one only for a change since the screen was opened, and nothing changed after Back.
+   - What it did: "That wasn't saved, because this has changed since you opened it." Likewise, if it's Eli who pays while the organizer is away, five seconds before Back, the Eagles are ready but don't start ticked, and the batch goes without them. It depends on timing: the refusal came with 1 or 10 seconds between the payment and Back, and not with 5 or 30. Seen in scenes only.
+3. **A name of 16 letters is refused if a space follows it.**
+   - Input: on the order form, type `Dela Cruz Santos` and a space, which a phone's keyboard adds after a suggested word. Press **Place order**.
+   - Right answer: it's accepted. NOTES.md's limit of 16 is on the name "as printed", and that space isn't printed.
+   - What it did: "Use up to 16 letters, such as DELA CRUZ JR.", while the preview showed DELA CRUZ SANTOS. Without the space, it's accepted.
+4. **Two teams can have names that differ only by an invisible character.**
+   - Input: with Tigers listed, add `Tigers` followed by U+2800 (a blank Braille cell), or by U+0001.
+   - Right answer: "Another team has that name.", as for a zero-width space. NOTES.md says that invisible characters make no difference.
+   - What it did: both were added. Seen by calling the built server. An organizer would have to paste such a name.
+
+### For the owner to decide
+I saw each of these happen, and NOTES.md allows it or is silent. The first matters most, since it can't be undone.
+- **A team that was unticked is ticked again, and gets printed.** On Printing, untick the Eagles, follow the link to an unpaid player, record their payment, and press Back. The Eagles are ticked again, with no notice. The confirmation asks "Send 3 jerseys to print?" and doesn't name the teams, and Send printed the Eagles' jersey. A reload ticks them again too.
+- **An organizer's change to an order can leave its player unpaid without an email.** At 100%, Ana has paid ₱450 for a Sando. An organizer changes her style to a ₱700 Warmer, along with her size and printed name. She gets no email about any of it, and is now ₱250 short of the next batch.
+- **An organizer can change who the book says recorded an entry.** Mae records ₱450, and then renames her own player to Admin. The entry and the book's spreadsheet now say that Admin recorded it, and Payments has two lines called Admin.
+- **An old number of 00 is saved as 0, with no message.** Jun, who wore 00, is then told "Rank 0 first to keep it". He did, and took 0 from Ana, who had ordered before him.
+- **Inviting someone again can demote them.** Mae is invited as an organizer. The form goes back to the role of player, so sending her a new link makes her a player, with no notice. A corrected name in that second invitation is ignored.
+- **Spaces and marks in a printed name.** `DELA  CRUZ`, with two spaces, shows one on the screen and the printout, but has two in the spreadsheet. `‘Tol`, with the opening quote that a phone types, is refused as if it were too long, and so is a name with a no-break space.
+
+### What I tried, and found right
+- **Accounts, on the built server:** joining with capitals, a space, a wrong code, a reload halfway, a listed address or an open invitation. A stale invitation link, Back after signing out, and two admins demoting each other at once, 30 times. Restarts with ADMIN_EMAIL set to a demoted admin, a player and a new address.
+- **Screens, in Chromium:** each at a width of 360, with names that have emoji, right-to-left text, HTML, a newline or 100 characters. Sorting, searching and filtering Players, dragging wishes by touch, addresses that lead nowhere, a printout in dark mode, and Manila's times on the sheet and in the book's spreadsheet.
+- **Changes under an open screen:** a style or a team removed, or the player linked, while their order form is open. A batch that overtakes a cancel. An unticked team through an outage, a restart and signing in again.
+- **Mail, in scenes:** with the relay down for three days after a batch, and a restart meanwhile, each player still got one email. Renaming a team after printing sent none, and its jerseys kept the old name.
+- **Not tried:** a relay that refuses just some addresses, and the release, Docker and backup steps in README.md.
