@@ -1,7 +1,7 @@
 # Notes
 
 ## Open questions
-- **Should a swap ever beat a third teammate's claim?** Say that Ana has 7, Cy signed up next and ranked 7 first, and Ben signed up last. Once Ana lets go of 7, rule 4 gives it to Cy and not to Ben. Rules 3 and 4 are kept, so such a swap is refused, and the organizer is told who would get the number. It can be made once Cy changes his wishes, or is sent to print.
+There are none.
 
 ## Rules that always hold
 ### Numbers
@@ -44,7 +44,7 @@
 - A player can wish for a number that a teammate has for now. A held player can still correct the rest of their order.
 - An organizer can swap the numbers of two teammates who each have one that hasn't been sent to print, whatever they've paid. **Swap number** is on the screen that shows such an order, the organizer's own included.
 - A swap makes each one's new number their first wish, followed by their earlier wishes in order, without repeats, up to three in all. A backup that has been printed stays among them. Only the wishes change, so both keep their places in line, and the new numbers are provisional like any other.
-- A swap is refused if a third teammate would get either number by rule 3 or 4. The organizer is told who, and why.
+- A swap is refused if a third teammate would get either number by rule 3 or 4, since it never beats their claim. The organizer is told who, and why.
 - A swap's confirmation keeps the numbers that it opened with. The swap is refused if either player's team, wishes or number is no longer what it was then, and the organizer can go back and pick again. Any other change, such as a size, a name or a payment, doesn't stop it and is kept.
 - A held player's screen and email say that they'll get a wish that comes free, and tell them to cancel if they no longer want a jersey. No screen says otherwise, and no screen or email promises printing that the down payment would stop.
 - Anyone with an email address may join, and any player can order for any team. An organizer can change or cancel an order that doesn't belong.
