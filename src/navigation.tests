@@ -40,7 +40,7 @@ test "from each other tab's screen, a tab opens its own and is marked as the cur
         for section in [from, to] {
           tab.click(css("nav a", text: section.label))
           expect tab.address() == section.address and tab.title() == section.label
-          expect tab.texts(css("nav [aria-current=page]")) == [section.label]
+          expect tab.texts(css("header nav [aria-current=page]")) == [section.label]
         }
       }
     }

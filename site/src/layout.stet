@@ -43,13 +43,13 @@ pub view Shell(children: view()) in Layout {
         <Ball/><span class="wide-only">"Liga Jerseys"</span>
       </a>
       <nav>
-        <NavLink section=""><Icon name={icons.shirt}/>"My jersey"</NavLink>
-        <NavLink section="teams"><Icon name={icons.users}/>"Teams"</NavLink>
+        <NavLink href="/"><Icon name={icons.shirt}/>"My jersey"</NavLink>
+        <NavLink href="/teams"><Icon name={icons.users}/>"Teams"</NavLink>
         if @is_organizer {
-          <NavLink section="players"><Icon name={icons.clipboard_list}/>"Players"</NavLink>
-          <NavLink section="payments"><Icon name={icons.wallet}/>"Payments"</NavLink>
-          <NavLink section="printing"><Icon name={icons.printer}/>"Printing"</NavLink>
-          <NavLink section="setup"><Icon name={icons.settings}/>"Setup"</NavLink>
+          <NavLink href="/players"><Icon name={icons.clipboard_list}/>"Players"</NavLink>
+          <NavLink href="/payments"><Icon name={icons.wallet}/>"Payments"</NavLink>
+          <NavLink href="/printing"><Icon name={icons.printer}/>"Printing"</NavLink>
+          <NavLink href="/setup"><Icon name={icons.settings}/>"Setup"</NavLink>
         }
       </nav>
       <div class="row screen-only">
@@ -65,10 +65,10 @@ pub view Shell(children: view()) in Layout {
   </div>
 }
 
-view NavLink(section: Str, children: view()) {
-  live is_current = (router.segments().first() else "") == section
+view NavLink(href: Href, children: view()) {
+  live is_current = "/{router.segments().first() else ""}" == "{href}"
 
-  <a href="/{section}" aria-current={if @is_current { "page" }}>
+  <a href={href} aria-current={if @is_current { "page" }}>
     children()
   </a>
 }
