@@ -1,12 +1,15 @@
 // Scenes of choosing the teams that a batch is for.
-import test_tabs { css }
-import server/scenarios
+import calls { Seen }
+import test_tabs { BrowserTab, css }
+import server/scenarios { wait }
 import ./account { joined }
 import ./batches { summary }
 import ./book { pay }
-import ./helpers { new_league, place_order, player_id }
+import ./helpers { League, new_league, place_order, player_id }
 import ./main { play }
-import ./orders { OrderDetails }
+import ./orders { OrderDetails, PlacedOrder }
+import ./players { add_player }
+import ./teams { add_team }
 
 with scenarios, test_tabs
 
@@ -39,4 +42,148 @@ test "a team that's unticked stays so through Back and a reload, and isn't print
     tab.click("Printing")
     expect tab.is_checked("Include Eagles")
   })
+}
+
+// These are in order of name, as on the screen.
+table Club | label: Str {
+  eagles   | "Eagles"
+  sharks   | "Sharks"
+  tigers   | "Tigers"
+}
+
+type Return = by_back | by_link | by_address | by_reload
+
+// Orders, cancellations and `sent_elsewhere` are someone else's doing, while the screen is open.
+type Step =
+  | toggle(Club)
+  | reopen(Return)
+  | order(Club)
+  | cancel_all(Club)
+  | sent_elsewhere(Club)
+  | confirm(is_accepted: Bool)
+
+// `unticked` has the teams that the organizer unticked, and `ticked` is what the screen should
+// show.
+data Desk {
+  league: League,
+  tab: BrowserTab,
+  team_ids: List<Text>,
+  waiting: List<(Club, PlacedOrder)> = [],
+  order_count: Int = 0,
+  ticked: List<Club> = [],
+  unticked: List<Club> = [],
+}
+
+fn Desk.jerseys_of(self, club: Club) -> Int { @waiting.count(it => it.0 == club) }
+
+fn Desk.ready(self) -> List<Club> { Club.all.filter(club => @jerseys_of(club) > 0) }
+
+fn Desk.listed(self, clubs: [Club]) -> Text {
+  clubs.map(club => "{club.label} ({@jerseys_of(club).with_noun("jersey", "jerseys")})").join(", ")
+}
+
+fn Desk.take_step(edit self, step: Step) {
+  organizer = copy @league.organizer
+  match step {
+    :toggle(club) => if @ready().has(club) {
+      @tab.click("Include {club.label}")
+      was_ticked = @ticked.has(club)
+      @ticked.retain(it => it != club)
+      @unticked.retain(it => it != club)
+      if was_ticked { @unticked.push(club) } else { @ticked.push(club) }
+    }
+    :reopen(way) => @reopen(way)
+    :order(club) => {
+      wanted = @league.order("Cruz", [@order_count, 98, 99])
+      details = OrderDetails { ..wanted, team_id: @team_ids[Int(club)] }
+      id = add_player(organizer, "Cruz")
+      organizer.send(Server.orders.place(id, details))
+      @waiting.push((club, PlacedOrder { player_id: id, details }))
+      @order_count += 1
+    }
+    :cancel_all(club) => {
+      for (_, placed) in @waiting.filter(it => it.0 == club) {
+        organizer.send(Server.orders.cancel(Seen.of(placed)))
+      }
+
+      @waiting.retain(it => it.0 != club)
+    }
+    :sent_elsewhere(club) => if @ready().has(club) {
+      seen = Seen.of(organizer.send(Server.batches.next()))
+      _ = organizer.send(Server.batches.send(seen, [@team_ids[Int(club)]]))
+      @waiting.retain(it => it.0 != club)
+    }
+    :confirm(is_accepted) => @confirm(is_accepted)
+  }
+}
+
+fn Desk.reopen(edit self, way: Return) {
+  if way is not :by_reload { @tab.click("Setup") }
+  match way {
+    :by_back => @tab.back()
+    :by_link => @tab.click("Printing")
+    :by_address => @tab.visit("/printing")
+    :by_reload => @tab.reload()
+  }
+
+  @ticked = @ready().filter(club => not @unticked.has(club))
+}
+
+fn Desk.confirm(edit self, is_accepted: Bool) {
+  (sent, left) =
+    (@ready().filter(it => @ticked.has(it)), @ready().filter(it => not @ticked.has(it)))
+  expect @tab.is_disabled("Send to print") == sent.is_empty()
+  if sent.is_empty() { return }
+
+  @tab.click("Send to print")
+  later: Text = if left.is_empty() { "" } else { " Left for later: {@listed(left)}." }
+  expect @tab.has_text(css("dialog"), "This batch is for {@listed(sent)}.{later} This can't")
+  @tab.click(if is_accepted { "Send" } else { "Cancel" })
+
+  // Someone else's change stops a batch once, and that leaves the ticks as they were.
+  if not is_accepted or @tab.has_text(css("body"), "changed since") { return }
+
+  expect @tab.texts(css(".team-sheet h3")) == sent.map(club => Text(club.label))
+  expect @tab.count(css(".named")) == sent.sum(club => @jerseys_of(club))
+  @waiting.retain(it => not sent.has(it.0))
+  @unticked = []
+  @reopen(:by_link)
+}
+
+fn play_desk(steps: [Step]) {
+  league = new_league()
+  team_ids = [league.eagles, add_team(league.organizer, "Sharks"), league.tigers].map(id => copy id)
+  var desk = Desk { tab: league.organizer.open_tab("/printing"), league, team_ids }
+  for club in [Club.eagles, :sharks, :tigers, :tigers] { desk.take_step(:order(club)) }
+  desk.reopen(:by_reload)
+  for step in steps {
+    desk.take_step(step)
+    wait(15s)
+    expect desk.tab.count(css(".team-sheet")) == desk.ready().size
+    for club in desk.ready() {
+      expect desk.tab.is_checked("Include {club.label}") == desk.ticked.has(club)
+    }
+  }
+}
+
+test "the ticks are as the organizer left them, and a batch is for the teams that it names" (
+  first: Club,
+  steps: [Step; 10],
+) {
+  set_time_limit(5m)
+  play(() => play_desk([Step.toggle(first)] + steps + [Step.reopen(:by_link), :confirm(true)]))
+}
+
+test "an unticked team stays so while it's empty, and through someone else's batch" {
+  way = each(Return.all)
+  play(() => play_desk([
+    :toggle(:eagles),
+    :cancel_all(:eagles),
+    :reopen(way),
+    :order(:eagles),
+    :sent_elsewhere(:sharks),
+    :confirm(false),
+    :reopen(way),
+    :confirm(true),
+  ]))
 }
