@@ -12,7 +12,7 @@ There are none.
 5. A player whose three wishes are taken is held out of the batch. Nobody else is held, so one whose wish comes free gets it without choosing again.
 6. Once a jersey is sent to print, it never changes, and nobody's later order can take its number.
 7. A player has one order or one jersey, and never both or two.
-8. A batch has just the jerseys that the organizer saw on the teams that they ticked. They had been shown who on those teams is held or unpaid, and every returning player with no order. It has all of a team's ready orders, or none of them. An order is ready if it has a number and its down payment.
+8. A batch is only for the teams that its confirmation named, and has just the jerseys that the organizer saw on them. They had been shown who on those teams is held or unpaid, and every returning player with no order. It has all of a team's ready orders, or none of them. An order is ready if it has a number and its down payment.
 9. A jersey is printed with the team, style, size and name that were ordered, and the number that the order was given.
 10. Once a batch is sent, no jersey is added to it, and only its pickup note can change.
 11. The order form's forecast is what saving would give at that moment. It never uses a teammate's wishes, and so gives none away.
@@ -48,8 +48,9 @@ There are none.
 - A swap's confirmation keeps the numbers that it opened with. The swap is refused if either player's team, wishes or number is no longer what it was then, and the organizer can go back and pick again. Any other change, such as a size, a name or a payment, doesn't stop it and is kept.
 - A held player's screen and email say that they'll get a wish that comes free, and tell them to cancel if they no longer want a jersey. No screen says otherwise, and no screen or email promises printing that the down payment would stop.
 - Anyone with an email address may join, and any player can order for any team. An organizer can change or cancel an order that doesn't belong.
-- A batch has every jersey that's ready on the teams that the organizer ticks. It can't be undone, and the app doesn't contact the printer itself.
-- The teams that are ready when the printing screen opens start ticked. One that appears later doesn't. A team with nothing ready can't be ticked, so no batch is for it.
+- A batch has every jersey that's ready on the teams that the organizer ticks. Its confirmation names each of those, and each ready team that's left for later, with their counts of jerseys. It can't be undone, and the app doesn't contact the printer itself.
+- A team that an organizer unticks stays unticked in that browser tab, through other screens, Back, a reload and signing in again, until they tick it or send a batch. A batch that's refused, or that's sent from another tab, leaves it so.
+- The other teams that are ready when the printing screen opens start ticked. One that appears later doesn't, until the screen is next opened. A team with nothing ready can't be ticked, so no batch is for it.
 - A batch is refused only if a ticked team's jerseys, its held players or who is unpaid on it have changed since the organizer opened the screen or last changed a tick, or if a returning player with no order wasn't listed when they pressed Send. They can then look and send again. Money that moves nobody in or out doesn't stop it.
 - A name is printed in capitals. As printed, it has up to 16 letters, digits, spaces and the marks . , - and '. Invisible letters are refused. A letter and its accent that are pasted as two characters are counted, saved and printed as one, and refused if Unicode doesn't compose them.
 - The spreadsheet adds a ' to a name that could be taken for a number or a formula, such as 007 or -JUN-. The batch's screen warns of each, and the message and the printout have them exactly.

@@ -2,10 +2,10 @@
 import calls { Seen }
 import test_tabs { BrowserTab, css }
 import server/scenarios { wait }
-import ./account { joined }
+import ./account { joined, sign_in_by_form }
 import ./batches { summary }
 import ./book { pay }
-import ./helpers { League, new_league, place_order, player_id }
+import ./helpers { League, cancel_order, new_league, place_order, player_id }
 import ./main { play }
 import ./orders { OrderDetails, PlacedOrder }
 import ./players { add_player }
@@ -186,4 +186,62 @@ test "an unticked team stays so while it's empty, and through someone else's bat
     :reopen(way),
     :confirm(true),
   ]))
+}
+
+test "a team can be unticked even if the browser can't save that" {
+  play(() => {
+    tab = two_ready_teams().organizer.open_tab("/printing")
+    tab.set_storage_full(true)
+    tab.click("Include Eagles")
+    tab.click("Setup")
+    tab.back()
+    tab.click("Send to print")
+    tab.click("Send")
+    expect tab.texts(css(".team-sheet h3")) == ["Tigers"]
+  })
+}
+
+test "an untick is its own browser tab's, and outlasts signing in again" {
+  play(() => {
+    organizer = two_ready_teams().organizer
+    tab = organizer.open_tab("/printing")
+    tab.click("Include Eagles")
+    expect organizer.open_tab("/printing").is_checked("Include Eagles")
+    tab.click("Sign out")
+    sign_in_by_form(tab, "admin", "a-password")
+    tab.click("Printing")
+    expect tab.is_checked("Include Tigers") and not tab.is_checked("Include Eagles")
+  })
+}
+
+test "a ticked team that's empty when the confirmation opens isn't printed if it fills again" {
+  (has_page_heard, delay) = (each(true, false), each(15s, 20m))
+  play(() => {
+    (league, eli) = (new_league(), joined("eli"))
+    _ = league.sign_up("ana", [7, 8, 9])
+    order = OrderDetails { ..league.order("eli", [7, 8, 9]), team_id: league.eagles }
+    place_order(eli, order)
+    tab = league.organizer.open_tab("/printing")
+    cancel_order(eli)
+    wait(15s)
+    tab.click("Send to print")
+    expect tab.has_text(css("dialog"), "This batch is for Tigers (1 jersey). This can't")
+    if not has_page_heard { tab.set_network(:offline) }
+    place_order(eli, order)
+    wait(delay)
+    tab.set_network(:ok)
+    tab.click("Send")
+    expect league.organizer.send(Server.batches.next()).lines.any(line => line.lettering == "ELI")
+  })
+}
+
+fn two_ready_teams() -> League {
+  league = new_league()
+  _ = league.sign_up("ana", [7, 8, 9])
+  place_order(joined("eli"), OrderDetails {
+    ..league.order("eli", [7, 8, 9]),
+    team_id: league.eagles,
+  })
+
+  league
 }

@@ -1,14 +1,23 @@
 // Where an organizer checks the next batch and sends it.
 import calls
 import icons { Icon }
+import json { Json }
 import locale
 import router
+import storage
 import widgets/dialog
 import ../../share/kit { pesos }
 import ../../src/batches { AbsentPlayer, HeldPlayer, Line, ListedBatch, NextBatch, UnpaidPlayer }
 import ../../src/people
 import ./layout { Shell }
-import ./team_sheet { DisabledMark, TeamSheet, Totals, by_team, jersey_count }
+import ./team_sheet { DisabledMark, TeamLines, TeamSheet, Totals, by_team, jersey_count }
+
+data Unticked { team_ids: List<Text> = [] }
+
+Unticked is Json
+
+// The teams that have been unticked in this browser tab since it last sent a batch.
+live unticked = storage.slot("unticked-teams", Unticked {}, area: :tab)
 
 view PrintingScreen() at "/printing" in Shell {
   live next = await Server.batches.next()
@@ -17,12 +26,23 @@ view PrintingScreen() at "/printing" in Shell {
   live disabled = @people.filter(it => it.is_disabled).filter_map(it => it.waiting_player_id)
 
   // A team that appears later isn't ticked, since the organizer may not have noticed it.
-  var ticked = team_ids(@next.lines)
+  var noticed = team_ids(@next.lines)
+  live ticked = @noticed.filter(id => not @unticked.value.team_ids.has(id))
   live chosen = @next.lines.filter(line => @ticked.has(line.team.id))
 
   fn include(team_id: Text, is_included: Bool) {
-    @ticked.retain(id => id != team_id)
-    if is_included { @ticked.push(team_id) }
+    if not @noticed.has(team_id) { @noticed.push(team_id) }
+    @unticked.change(it => {
+      it.team_ids.retain(id => id != team_id)
+      if not is_included { it.team_ids.push(team_id) }
+    })
+  }
+
+  fn finish(batch_number: Int) {
+    // This screen shows until the batch's has come, so its own ticks stay as they are.
+    @noticed = @ticked
+    @unticked.set(Unticked {})
+    router.push("/printing/{batch_number}")
   }
 
   <title>"Printing"</title>
@@ -32,7 +52,7 @@ view PrintingScreen() at "/printing" in Shell {
       <p>"Sending makes these numbers final, and gives you the sheet for the printer."</p>
     </hgroup>
     // With this key, a change on a team is forgotten once that team is unticked.
-    <SendButton key={@ticked.join(" ")} next={@next} chosen={@chosen}/>
+    <SendButton key={@ticked.join(" ")} next={@next} chosen={@chosen} on.sent={finish(value)}/>
   </header>
   <div class="desk">
     <div class="stack">
@@ -74,7 +94,7 @@ view PrintingScreen() at "/printing" in Shell {
 
 fn team_ids(lines: [Line]) -> List<Text> { by_team(lines).map(group => group.team.id) }
 
-view SendButton(next: NextBatch, chosen: List<Line>) {
+view SendButton(next: NextBatch, chosen: List<Line>, on.sent: Int) {
   live teams = team_ids(chosen)
   live unpaid = next.unpaid.filter(player => @teams.has(player.team_id))
 
@@ -92,10 +112,10 @@ view SendButton(next: NextBatch, chosen: List<Line>) {
 
   fn send() {
     @absent = next.absent
-    question = "Send {jersey_count(chosen.size)} to print?"
-    if await dialog.confirm(question, warning(next, @unpaid), accept: "Send") {
-      number = await Server.batches.send(@decision.seen, @teams)
-      router.push("/printing/{number}")
+    named = @teams  // The ticked teams that are ready may change while the question is open.
+    if await confirm_batch(next, named) {
+      number = await Server.batches.send(@decision.seen, named)
+      await on.sent(number)
     }
   }
 
@@ -105,8 +125,25 @@ view SendButton(next: NextBatch, chosen: List<Line>) {
   </button>
 }
 
-// `unpaid` has those who are unpaid on the ticked teams.
-fn warning(next: NextBatch, unpaid: [UnpaidPlayer]) -> Text {
+fn confirm_batch(next: NextBatch, teams: List<Text>) -> Bool {
+  groups = by_team(next.lines)
+  sending = groups.filter(group => teams.has(group.team.id))
+  later = groups.filter(group => not teams.has(group.team.id))
+  var detail = "This batch is for {with_counts(sending)}."
+  if not later.is_empty() { detail.add(" Left for later: {with_counts(later)}.") }
+  await dialog.confirm(
+    "Send {jersey_count(sending.sum(group => group.lines.size))} to print?",
+    "{detail} {warning(next, teams)}",
+    accept: "Send",
+  )
+}
+
+fn with_counts(groups: [TeamLines]) -> Text {
+  groups.map(group => "{group.team.details.name} ({jersey_count(group.lines.size)})").join(", ")
+}
+
+fn warning(next: NextBatch, teams: [Text]) -> Text {
+  unpaid = next.unpaid.filter(player => teams.has(player.team_id))
   var text = "This can't be undone: nobody can change these jerseys or take their numbers."
   if not unpaid.is_empty() {
     text.add(" Left out as unpaid: {unpaid.map(it => "{it.name} ({it.team})").join(", ")}.")
