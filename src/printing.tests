@@ -1,6 +1,6 @@
 // Scenes of the organizer's screens for batches.
 import csv
-import test_tabs { css }
+import test_tabs { BrowserTab, css }
 import server/scenarios { TestClient, becomes_true, wait }
 import ../share/kit { PrintedName }
 import ./account { joined }
@@ -10,6 +10,7 @@ import ./main { play }
 import ./orders { OrderDetails }
 import ./players { add_player }
 import ./styles { add_style }
+import ./teams { add_team }
 
 with scenarios, test_tabs
 
@@ -284,6 +285,55 @@ test "the organizer is warned if the spreadsheet adds a mark to a name" {
     expect csv.decode<SpreadsheetRow>(tab.downloads()[0].text(), ',')[0].name == "'-JUN-"
     expect tab.texts(css(".marked b")) == ["-JUN-"]
     expect league.organizer.open_tab("/printing/1").count(css(".marked")) == 0
+  })
+}
+
+fn download_rows(tab: BrowserTab) -> List<SpreadsheetRow> {
+  tab.click("Spreadsheet")
+  csv.decode<SpreadsheetRow>(tab.downloads()[0].text(), ',')
+}
+
+fn order_for_cruz(league: League, order: OrderDetails) {
+  league.organizer.send(Server.orders.place(add_player(league.organizer, "Cruz"), order))
+}
+
+test "a name that could be taken for a date is marked and warned of, in the spreadsheet alone" {
+  names: List<PrintedName> = ["Jun23", "Jan 7", "Mar-1", "Kobe 24", "007", "23", "April"]
+  printed: List<Text> = ["JUN23", "JAN 7", "MAR-1", "KOBE 24", "007", "23", "APRIL"]
+  play(() => {
+    league = new_league()
+    for number, name in names { order_for_cruz(league, league.order(name, [number, 98, 99])) }
+    _ = league.send_batch()
+    tab = league.organizer.open_tab("/printing/1")
+    expect download_rows(tab).map(row => copy row.name)
+      == ["'JUN23", "'JAN 7", "'MAR-1", "'KOBE 24", "'007", "23", "APRIL"]
+    expect tab.texts(css(".marked b")) == printed[..5]
+
+    tab.click("Copy as a message")
+    message = tab.copied() else never
+    for number, name in printed { expect message.contains("#{number} {name} /") }
+    tab.set_printing(true)
+    expect tab.texts(css(".named b")) == printed and not tab.is_visible(css(".marked"))
+  })
+}
+
+test "the warning lists a marked team or style once, and says which it is" {
+  play(() => {
+    league = new_league()
+    [ballers, zone] = [
+      add_team(league.organizer, "+63 Ballers"),
+      add_team(league.organizer, "Zone 5"),
+    ]
+    style_id = add_style(league.organizer, "2027-1")
+    for team_id in [ballers, ballers, zone] {
+      order_for_cruz(league, OrderDetails { ..league.order("Cruz", [7, 8, 9]), team_id, style_id })
+    }
+
+    _ = league.send_batch()
+    tab = league.organizer.open_tab("/printing/1")
+    expect download_rows(tab).map(row => "{row.team}|{row.style}")
+      == ["'+63 Ballers|'2027-1", "'+63 Ballers|'2027-1", "Zone 5|'2027-1"]
+    expect tab.texts(css(".marked li")) == ["+63 Ballers (team)", "2027-1 (style)"]
   })
 }
 
