@@ -1,6 +1,7 @@
 // Scenes of the organizer's screens for batches.
 import csv
 import test_tabs { BrowserTab, css }
+import unicode
 import server/scenarios { TestClient, becomes_true, wait }
 import ../share/kit { PrintedName }
 import ./account { joined }
@@ -337,23 +338,99 @@ test "the warning lists a marked team or style once, and says which it is" {
   })
 }
 
+// The cell that the library makes of a name by itself.
+fn as_words(name: Text) -> Text {
+  var writer = csv.Writer.for_people(',', [:words])
+  writer.write_row([name])
+  copy csv.rows(writer.take_text(), ',')[0][0]
+}
+
 test "each name is in the spreadsheet just as it's to be printed, or else in the warning" {
   pieces: List<Text> = ["", "A", "TRUE", "E5", "0", "7", "-", ",-", "'", "."]
-  names = pieces.flat_map(start => pieces.filter_map(end => PrintedName.of("{start}{end}")))
+  middle: Text = each("", " ", "'", "Ñ")
+  names = pieces.flat_map(
+    start => pieces.filter_map(end => PrintedName.of("{start}{middle}{end}".trim()))
+  )
   play(() => {
     league = new_league()
     for number, name in names {
-      order = league.order(name, [number, 98, 99])
-      league.organizer.send(Server.orders.place(add_player(league.organizer, "Cruz"), order))
+      order_for_cruz(league, league.order(name, [number, (number + 1) % 100, (number + 2) % 100]))
     }
 
     _ = league.send_batch()
     tab = league.organizer.open_tab("/printing/1")
-    tab.click("Spreadsheet")
-    rows = csv.decode<SpreadsheetRow>(tab.downloads()[0].text(), ',')
+    rows = download_rows(tab)
     expect rows.size == names.size
     changed = rows.filter(row => row.name != names[row.number])
     expect tab.texts(css(".marked b")) == changed.map(row => Text(names[row.number]))
+
+    for row in rows {
+      name = Text(names[row.number])
+      if 0 < name.bytes.count(byte => byte.is_digit()) < name.size {
+        // A sign that follows a comma gets a mark too.
+        expect row.name.replace(",'", ",") == "'{name.replace(",'", ",")}"
+      } else {
+        expect row.name == as_words(name)
+      }
+    }
+  })
+}
+
+table Part | text: Str {
+  nothing  | ""
+  word     | "Zone"
+  month    | "Mar"
+  space    | " "
+  zero     | "0"
+  digit    | "5"
+  plus     | "+"
+  minus    | "-"
+  equals   | "="
+  at_sign  | "@"
+  comma    | ","
+  stop     | ";"
+  mark     | "'"
+  quote    | "\""
+}
+
+// Each name ends in a digit of its own, so that no two read alike.
+fn numbered_names(drawn: [[Part; 3]]) -> List<Text> {
+  List.filled_by(drawn.size, i => "{drawn[i].map(part => part.text).join("")}{i}".trim())
+}
+
+test "each team and style is in the spreadsheet as in the message, or else once in the warning" (
+  drawn_teams: [[Part; 3]; 3],
+  drawn_styles: [[Part; 3]; 3],
+) {
+  set_time_limit(2m)
+  (teams, styles) = (numbered_names(drawn_teams), numbered_names(drawn_styles))
+  play(() => {
+    league = new_league()
+    style_ids = styles.map(name => add_style(league.organizer, name))
+    for team_id in teams.map(name => add_team(league.organizer, name)) {
+      for style_id in style_ids {
+        order_for_cruz(league, OrderDetails {
+          ..league.order("Cruz", [7, 8, 9]),
+          team_id,
+          style_id,
+        })
+      }
+    }
+
+    lines = league.send_batch().lines
+    tab = league.organizer.open_tab("/printing/1")
+    tab.click("Copy as a message")
+    (message, rows) = (tab.copied() else never, download_rows(tab))
+    var warnings = Set<Text>()
+    for i, line in lines {
+      (team, style) = (Text(line.team.details.name), Text(line.style.name))
+      expect message.contains("\n{team} (") and message.contains(" / {style}\n")
+      expect rows[i].team == as_words(team) and rows[i].style == as_words(style)
+      if rows[i].team != team { warnings.add("{unicode.words(team).join(" ")} (team)") }
+      if rows[i].style != style { warnings.add("{unicode.words(style).join(" ")} (style)") }
+    }
+
+    expect tab.texts(css(".marked li")).sorted() == warnings.map(it => copy it).sorted()
   })
 }
 
