@@ -15,19 +15,20 @@ There are none.
 8. A batch is only for the teams that its confirmation named, and has just the jerseys that the organizer saw on them. They had been shown who on those teams is held or unpaid, and every returning player with no order. It has all of a team's ready orders, or none of them. An order is ready if it has a number and its down payment.
 9. A jersey is printed with the team, style, size and name that were ordered, and the number that the order was given.
 10. Once a batch is sent, no jersey is added to it, and only its pickup note can change.
-11. The order form's forecast is what saving would give at that moment. It never uses a teammate's wishes, and so gives none away.
+11. Each name in the printer's spreadsheet, whether on the back, a team's or a style's, is just as the printer's message has it, or else is in the warning.
+12. The order form's forecast is what saving would give at that moment. It never uses a teammate's wishes, and so gives none away.
 
 ### Money
-12. An entry in the book is a payment or a refund, and says who recorded it and when. It's never edited or deleted. Voiding it is for good, and leaves it listed with who voided it and when.
-13. A player's paid is their payments less their refunds, leaving out the void ones. It's never below zero.
-14. Only recording or voiding an entry changes the league's paid. That always equals the sum over players, and the sum over organizers.
-15. Money stays with its player through any change to their order. Linking keeps both players' entries, and a player with any entry can't be removed.
-16. No jersey is sent without its down payment. A later refund, void or new percentage never changes a sent jersey.
-17. Recording money or sending a batch never changes anyone's number.
+13. An entry in the book is a payment or a refund, and says who recorded it and when. It's never edited or deleted. Voiding it is for good, and leaves it listed with who voided it and when.
+14. A player's paid is their payments less their refunds, leaving out the void ones. It's never below zero.
+15. Only recording or voiding an entry changes the league's paid. That always equals the sum over players, and the sum over organizers.
+16. Money stays with its player through any change to their order. Linking keeps both players' entries, and a player with any entry can't be removed.
+17. No jersey is sent without its down payment. A later refund, void or new percentage never changes a sent jersey.
+18. Recording money or sending a batch never changes anyone's number.
 
 ### Swaps
-18. A swap happens for both players or for neither.
-19. Right after a swap, each of the two has the number that the confirmation showed, and nobody else's has changed.
+19. A swap happens for both players or for neither.
+20. Right after a swap, each of the two has the number that the confirmation showed, and nobody else's has changed.
 
 ### Who may see and do what
 - **A visitor** can only sign in, join or reset a password.
@@ -53,7 +54,7 @@ There are none.
 - The other teams that are ready when the printing screen opens start ticked. One that appears later doesn't, until the screen is next opened. A team with nothing ready can't be ticked, so no batch is for it.
 - A batch is refused only if a ticked team's jerseys, its held players or who is unpaid on it have changed since the organizer opened the screen or last changed a tick, or if a returning player with no order wasn't listed when they pressed Send. They can then look and send again. Money that moves nobody in or out doesn't stop it.
 - A name is printed in capitals. As printed, it has up to 16 letters, digits, spaces and the marks . , - and '. Invisible letters are refused. A letter and its accent that are pasted as two characters are counted, saved and printed as one, and refused if Unicode doesn't compose them.
-- The spreadsheet adds a ' to a name that could be taken for a number or a formula, such as 007 or -JUN-. The batch's screen warns of each, and the message and the printout have them exactly.
+- The spreadsheet adds a ' to a name that could be taken for a number or a formula, such as 007, -JUN- or the team +63 Ballers. A name on the back also gets one if it has both a digit and any other character, as JUN23 and '23 do. The batch's screen warns of each, and says whether it's a name on the back, a team or a style. It lists a team or a style once. The message and the printout have no added marks.
 - Editing a team or a style, price included, changes the orders that are waiting, but not the jerseys that have been sent.
 - A player's, a team's or a style's name has to show something. A blank one that's already saved still loads, and has to be corrected when that entry is next edited, or before that listed player is linked.
 - Two teams can't share a name, and nor can two styles. Capitals, extra spaces and invisible characters make no difference. A team or a player with an order or a jersey can't be removed, and nor can a style that a waiting order uses.

@@ -10,6 +10,8 @@ A neighborhood basketball league's uniform order. Players choose a team, a style
 
 Open http://127.0.0.1:8081 and sign in with those. List the teams and styles and set the down payment under **Setup**, and list last season's numbers under **Players**. Anyone can then join, with a code that's mailed to them. `stet run` prints the mail instead of sending it. To trade two numbers, open a player under **Players** and press **Swap number**. Under **Payments**, record what each player pays, or settle a whole team. Under **Printing**, send a batch and pass its sheet to the printer as a chat message, a spreadsheet or a printout.
 
+The spreadsheet puts a ' before a name that could be misread, and the batch's screen lists each one. A team or a style only gets that if it looks like a number or a formula. One that looks like a date with a word in it, such as Mar 1 or JUN23, isn't marked or listed, and a spreadsheet may show it as a date. The message and the printout have every name exactly.
+
 Admins make other people organizers, and can demote or disable each other. `stet prove` and `stet test` check the app, and need Node 22.15 or later, and Chromium.
 
 ## What's proved
