@@ -73,6 +73,32 @@ test "an organizer lists players one after another, and edits and removes one" w
   })
 }
 
+const no_double_zero = "The league has no 00. Choose a number from 0 to 99."
+
+test "an old number of 00 is refused, and not saved as 0" with test_tabs {
+  (zeros, (typed, saved)) = (each("00", "000"), each(("0", 0), ("07", 7)))
+  play(() => {
+    organizer = signed_in("admin")
+    tab = organizer.open_tab("/players")
+    tab.click("Add players")
+    tab.type("Full name", "Jun")
+    tab.type("Last season's number", zeros)
+    tab.click("Add")
+    expect all_players(organizer).size == 1 and tab.is_visible(no_double_zero)
+    tab.type("Last season's number", typed)
+    tab.click("Add")
+    tab.click("Done")
+    expect player_named(organizer, "Jun").details.old_number == Number.of(saved)
+
+    tab.click("Actions for Jun")
+    tab.click("Edit player")
+    tab.type("Last season's number", zeros)
+    tab.click("Save")
+    expect tab.is_visible(no_double_zero)
+    expect player_named(organizer, "Jun").details.old_number == Number.of(saved)
+  })
+}
+
 test "someone who joins or is invited with a listed address becomes that player" {
   play(() => {
     organizer = signed_in("admin")
