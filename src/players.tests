@@ -99,6 +99,52 @@ test "an old number of 00 is refused, and not saved as 0" with test_tabs {
   })
 }
 
+// What may be typed or pasted around a number.
+table Margin | typed: Str {
+  nothing    | ""
+  space      | " "
+  no_break   | "\u{a0}"
+  direction  | "\u{200e}"
+}
+
+table Keyboard | zero: Int {
+  latin        | 0x30
+  full_width   | 0xff10
+  arabic       | 0x660
+}
+
+type ZeroCount = Int where 0 <= it <= 40
+
+test "however an old number is typed, it's saved as the number that was worn, or else refused" (
+  margin: Margin,
+  keyboard: Keyboard,
+  leading_zeros: ZeroCount,
+  other: Number,
+  is_editing: Bool,
+) with test_tabs {
+  worn: Number = each(0, other)
+  var typed = Text(margin.typed)
+  for digit in "{"0".repeat(leading_zeros)}{worn}".bytes {
+    typed.push_char(Char.of(keyboard.zero + Int(digit - '0')) else never)
+  }
+
+  play(() => {
+    organizer = signed_in("admin")
+    if is_editing { _ = add_player(organizer, "Jun", 7) }
+    (before, tab) = (all_players(organizer), organizer.open_tab("/players"))
+    if is_editing { tab.click("Actions for Jun") }
+    tab.click(if is_editing { "Edit player" } else { "Add players" })
+    tab.type("Full name", "Jun")
+    tab.type("Last season's number", "{typed}{margin.typed}")
+    tab.click(if is_editing { "Save" } else { "Add" })
+    if worn == 0 and leading_zeros > 0 {
+      expect all_players(organizer) == before and tab.is_visible(no_double_zero)
+    } else {
+      expect player_named(organizer, "Jun").details.old_number == worn
+    }
+  })
+}
+
 test "someone who joins or is invited with a listed address becomes that player" {
   play(() => {
     organizer = signed_in("admin")
