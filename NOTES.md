@@ -41,7 +41,7 @@ There are none.
 - A forecast skips wishes that are printed or kept by a returning teammate. For a player who is giving up their old number, it's unsure if the next wish is that number or is with an earlier signup. A wish that was printed after it was picked still has to be dropped before the form can save new wishes, and it says so.
 - Choosing again keeps your place in line, so an early signup can take a later teammate's number until it's printed. Moving to another team, or canceling and ordering again, goes to the back.
 - An old number follows its player to any team. It isn't saved for them until they order, so a batch can print it for a teammate.
-- Numbers run from 0 to 99, with no 00. Everyone picks three that aren't printed, so nobody can order for a team that has 98 printed.
+- Numbers run from 0 to 99, with no 00. An old number that's typed as two or more zeros alone is refused, and 07 is 7. Everyone picks three that aren't printed, so nobody can order for a team that has 98 printed.
 - A player can wish for a number that a teammate has for now. A held player can still correct the rest of their order.
 - An organizer can swap the numbers of two teammates who each have one that hasn't been sent to print, whatever they've paid. **Swap number** is on the screen that shows such an order, the organizer's own included.
 - A swap makes each one's new number their first wish, followed by their earlier wishes in order, without repeats, up to three in all. A backup that has been printed stays among them. Only the wishes change, so both keep their places in line, and the new numbers are provisional like any other.

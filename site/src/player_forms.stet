@@ -1,7 +1,9 @@
 // The forms in which an organizer lists a player, or edits one.
 import editing { Draft }
+import unicode
 import widgets/dialog
 import widgets/toasts
+import ../../share/numbers { Number }
 import ../../src/players { ListedPlayer, PlayerDetails }
 import ./layout { Field }
 
@@ -60,6 +62,11 @@ view PlayerFields(edit player: Draft<PlayerDetails>, has_account: Bool) {
     hint="Leave this blank for a new player."
     inputmode="numeric"
     value={edit @player.old_number}
+    form-problem={
+      if is_double_zero(@player.old_number) {
+        "The league has no 00. Choose a number from 0 to 99."
+      }
+    }
   />
   if not has_account {
     <Field
@@ -69,4 +76,9 @@ view PlayerFields(edit player: Draft<PlayerDetails>, has_account: Bool) {
       value={edit @player.email}
     />
   }
+}
+
+// The field reads 00 as 0, which is another jersey's number, so only the page can tell them apart.
+fn is_double_zero(field: Draft<Number?>) -> Bool {
+  field.value() == some(0) and field.text().chars.list().count(unicode.is_digit) > 1
 }
