@@ -56,6 +56,24 @@ test "a pasted ñ in two parts is counted and printed as one letter" {
   })
 }
 
+test "a space at either end of a name doesn't count toward its 16 letters" {
+  (name, is_change) = (each("Dela Cruz Santos ", " Dela Cruz Santos"), each(false, true))
+  play(() => {
+    league = new_league()
+    tab = (if is_change { league.sign_up("ana", [1, 2, 3]) } else { joined("ana") }).open_tab(
+      "/order"
+    )
+    if not is_change { fill_in(tab, "Ana", [1, 2, 3]) }
+    for typed in ["Dela Cruz Santosa", "   ", name] {
+      tab.type("Name on the back", typed)
+      tab.click(if is_change { "Save changes" } else { "Place order" })
+      expect tab.is_visible("Use up to 16 letters, such as DELA CRUZ JR.") == (typed != name)
+    }
+
+    expect league.send_batch().lines.map(line => copy line.lettering) == ["DELA CRUZ SANTOS"]
+  })
+}
+
 test "the board shows a latecomer what's printed, what's taken and what they'd get" {
   play(() => {
     league = new_league()
