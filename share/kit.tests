@@ -25,3 +25,11 @@ test "every letter can be entered as it is, and in parts if they make a letter a
 }
 
 expect EnteredName.of(each("\u{303}", "q\u{303}", "n\u{303}\u{303}")) is none
+
+test "a name can be entered just when 1 to 16 letters of it would be printed" {
+  (before, size, after) = (each(0, 1, 20), each(0..=18), each(0, 1, 20))
+  typed = "{" ".repeat(before)}{"ñ".repeat(size)}{" ".repeat(after)}"
+  expect (EnteredName.of(typed) is not none) == (1 <= size <= 16)
+}
+
+expect EnteredName.of(each("Cruz\n", "\tCruz")) is none

@@ -131,10 +131,13 @@ table Letter | single: Str | in_parts: Str {
 }
 
 type NameSize = Int where 1 <= it <= 18
+type SpaceCount = Int where 0 <= it <= 20
 
-test "however a name's accents are sent, it's counted and saved in single letters" (
+test "however a name's accents and outer spaces are sent, it's counted and saved as it's printed" (
   letters: [Letter; 18],
   size: NameSize,
+  before: SpaceCount,
+  after: SpaceCount,
 ) {
   single = letters[..size].map(letter => letter.single).join("")
   in_parts = letters[..size].map(letter => letter.in_parts).join("")
@@ -146,7 +149,8 @@ test "however a name's accents are sent, it's counted and saved in single letter
     changing = ben.new_call(Server.orders.change(was.player_id, Edit.of(was.details, order)))
     for (player, call) in [(ana, placing), (ben, changing)] {
       var pasted = copy call
-      pasted.body = call.body.replace("Stand-in", in_parts)
+      pasted.body =
+        call.body.replace("Stand-in", "{" ".repeat(before)}{in_parts}{" ".repeat(after)}")
       expect pasted.send().status() == if size <= 16 { 200 } else { 400 }
       if size <= 16 {
         expect waiting_order(player).placed.details.printed_name == single
