@@ -53,7 +53,7 @@ There are none.
 - A team that an organizer unticks stays unticked in that browser tab, through other screens, Back, a reload and signing in again, until they tick it or send a batch. A batch that's refused, or that's sent from another tab, leaves it so.
 - The other teams that are ready when the printing screen opens start ticked. One that appears later doesn't, until the screen is next opened. A team with nothing ready can't be ticked, so no batch is for it.
 - A batch is refused only if a ticked team's jerseys, its held players or who is unpaid on it have changed since the organizer opened the screen or last changed a tick, or if a returning player with no order wasn't listed when they pressed Send. They can then look and send again. Money that moves nobody in or out doesn't stop it.
-- A name is printed in capitals. As printed, it has up to 16 letters, digits, spaces and the marks . , - and '. Invisible letters are refused. A letter and its accent that are pasted as two characters are counted, saved and printed as one, and refused if Unicode doesn't compose them.
+- A name is printed in capitals. As printed, it has up to 16 letters, digits, spaces and the marks . , - and '. Spaces at either end aren't counted, saved or printed. Invisible letters are refused. A letter and its accent that are pasted as two characters are counted, saved and printed as one, and refused if Unicode doesn't compose them.
 - The spreadsheet adds a ' to a name that could be taken for a number or a formula, such as 007, -JUN- or the team +63 Ballers. A name on the back also gets one if it has both a digit and any other character, as JUN23 and '23 do. The batch's screen warns of each, and says whether it's a name on the back, a team or a style. It lists a team or a style once. The message and the printout have no added marks.
 - Editing a team or a style, price included, changes the orders that are waiting, but not the jerseys that have been sent.
 - A player's, a team's or a style's name has to show something. A blank one that's already saved still loads, and has to be corrected when that entry is next edited, or before that listed player is linked.

@@ -78,14 +78,17 @@ pub fn is_printable(name: Str) -> Bool {
   has_letter
 }
 
-// A name as it's entered, in which an accent may follow its letter as a character of its own.
+// A name as it's entered, which may have spaces at either end, and in which an accent may follow
+// its letter as a character of its own.
 pub type EnteredName = Text
-  where PrintedName.of(in_single_letters(it)) is not none,
-    "Use up to 16 letters, such as DELA CRUZ JR."
+  where PrintedName.of(tidy_name(it)) is not none, "Use up to 16 letters, such as DELA CRUZ JR."
+
+// An entered name as it's counted and saved.
+pub fn tidy_name(name: Str) -> Text { in_single_letters(unicode.trim_where(name, c => c == ' ')) }
 
 // A name with no loose accent is left alone, since NFC would take a few letters apart, such as
 // U+0958.
-pub fn in_single_letters(name: Str) -> Text {
+fn in_single_letters(name: Str) -> Text {
   if is_printable(name) { name } else { unicode.nfc(name) }
 }
 

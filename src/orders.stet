@@ -2,7 +2,7 @@
 // can for anyone.
 import calls { Edit, Seen }
 import server/backend { Tx, User }
-import ../share/kit { EnteredName, ShirtSize, fits_on_jersey, in_single_letters }
+import ../share/kit { EnteredName, ShirtSize, fits_on_jersey, tidy_name }
 import ../share/numbers { Wishes }
 import ./access
 import ./roles { Role }
@@ -31,7 +31,7 @@ fn OrderDetails.tidied(self) -> OrderDetails {
   // The claims below call this too, so only this one would notice if it changed more than the name.
   claim identical(result, OrderDetails { ..self, printed_name: result.printed_name })
 
-  OrderDetails { ..self, printed_name: in_single_letters(@printed_name) }
+  OrderDetails { ..self, printed_name: tidy_name(@printed_name) }
 }
 
 export mutation place(user: User, edit db: State, player_id: Text, details: OrderDetails) {

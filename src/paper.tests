@@ -8,10 +8,11 @@ import ./numbering { Request, settle_on_paper }
 pub type Side = tigers | eagles
 pub type Design = sando | warmer
 
-pub table Back | typed: Str   | printed: Str {
-  cruz         | "Cruz"       | "CRUZ"
-  pena         | " peña jr. " | "PEÑA JR."
-  oneal        | "O'Neal"     | "O'NEAL"
+pub table Back | typed: Str          | saved: Str         | printed: Str {
+  cruz         | "Cruz"              | "Cruz"             | "CRUZ"
+  pena         | " peña jr. "        | "peña jr."         | "PEÑA JR."
+  oneal        | "O'Neal"            | "O'Neal"           | "O'NEAL"
+  santos       | "Dela Cruz Santos " | "Dela Cruz Santos" | "DELA CRUZ SANTOS"
 }
 
 // `account` is the name that they joined with.

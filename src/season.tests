@@ -149,12 +149,13 @@ fn status_of(is_accepted: Bool) -> Int {
   if is_accepted { 200 } else { 400 }
 }
 
+// The order as it's saved.
 fn Season.details(self, slip: Slip) -> OrderDetails {
   OrderDetails {
     team_id: @team_ids[Int(slip.side)],
     style_id: @style_ids[Int(slip.design)],
     size: slip.size,
-    printed_name: slip.back.typed,
+    printed_name: slip.back.saved,
     wishes: slip.wishes,
   }
 }
@@ -197,10 +198,10 @@ fn Season.take_step(edit self, step: Step, earlier: Look) {
 
 fn Season.order(edit self, person: Person, slip: Slip, caller: Caller) {
   (account, id) = (account_of(caller, person), @id_of(person))
+  typed = OrderDetails { ..@details(slip), printed_name: slip.back.typed }
   reply = match @paper.slip_of(person.name) {
-    some(was) =>
-      @client(account).post_call(Server.orders.change(id, Edit.of(@details(was), @details(slip))))
-    none => @client(account).post_call(Server.orders.place(id, @details(slip)))
+    some(was) => @client(account).post_call(Server.orders.change(id, Edit.of(@details(was), typed)))
+    none => @client(account).post_call(Server.orders.place(id, typed))
   }
 
   is_allowed = is_organizer(account) or person.account == account

@@ -1,6 +1,6 @@
 // The form for a new order or a change to one, beside a picture of the jersey.
 import editing { Draft }
-import ../../share/kit { ShirtSize, in_single_letters, lettering, pesos }
+import ../../share/kit { ShirtSize, lettering, pesos, tidy_name }
 import ../../share/money
 import ../../share/numbers { Number, wish_count }
 import ../../share/outlook { Outlook }
@@ -103,7 +103,7 @@ pub view OrderFields(
         colors={@colors}
         cut={@style?.cut else :sleeveless}
         pattern={@style?.pattern else :plain}
-        lettering={lettering(in_single_letters(@order.printed_name.text()))}
+        lettering={lettering(tidy_name(@order.printed_name.text()))}
         number={@number}
         unknown="?"
       />
