@@ -259,3 +259,26 @@ test "an email about a number promises no printing that the down payment would s
       == ["{held_mail.replace(" and your jersey will be printed", "")} {reminder}"]
   })
 }
+
+test "a held player's payment emails say that they're held, and nobody else's do" {
+  play(() => {
+    league = new_league()
+    league.set_down_payment(50)
+    [ana, _, _, di] =
+      ["ana", "ben", "cy", "di"].map(name => player_id(league.sign_up(name, [7, 8, 9]))) else never
+    since = checkpoint()
+    pay(league.organizer, di, 100)
+    pay(league.organizer, ana, 450)
+    wait(5m)
+    pay(league.organizer, di, 350)
+    wait(5m)
+    held_unpaid = held_mail.replace(" and your jersey will be printed", "")
+    reminder = "Your down payment needs ₱125 more before your jersey can be printed."
+    expect mail_to("di", since) == [
+      "{paid_mail("₱100", "₱350 is due")} {held_unpaid} {reminder}",
+      "{paid_mail("₱450", "₱0 is due")} {held_mail}",
+    ]
+
+    expect mail_to("ana", since) == [paid_mail("₱450", "₱0 is due")]
+  })
+}
