@@ -1,6 +1,7 @@
 import calls { Edit, Seen }
 import test_tabs
 import server/scenarios { Checkpoint, checkpoint, kill, start, wait }
+import ../share/status { advice_when_held }
 import ./account { joined }
 import ./book { pay, refund, void_entry }
 import ./helpers { cancel_order, change_order, new_league, place_order, player_id, waiting_order }
@@ -280,5 +281,57 @@ test "a held player's payment emails say that they're held, and nobody else's do
     ]
 
     expect mail_to("ana", since) == [paid_mail("₱450", "₱0 is due")]
+  })
+}
+
+// Di is behind Ana, Ben and Cy, and has 9 for as long as Cy doesn't wish for it.
+type Event = di_pays | di_is_refunded | cy_switches | batch
+
+test "whatever news an email gathers, it says once that its player is held, or not at all" (
+  bursts: [[Event; 3]; 3],
+) {
+  set_time_limit(2m)
+  starts_held = each(false, true)
+  play(() => {
+    league = new_league()
+    league.set_down_payment(50)
+    organizer = league.organizer
+    [ana, ben] = ["ana", "ben"].map(name => league.sign_up(name, [7, 8, 9])) else never
+    cy = league.sign_up("cy", if starts_held { [9, 1, 2] } else { [3, 1, 2] })
+    di = player_id(league.sign_up("di", [7, 8, 9]))
+    var is_held = starts_held, paid = 0, payers = [ana, ben].map(player_id)
+    for burst in bursts {
+      since = checkpoint()
+      for event in burst {
+        match event {
+          :di_pays => {
+            pay(organizer, di, 20)
+            paid += 20
+          }
+          :di_is_refunded => if paid > 0 {
+            refund(organizer, di, 10)
+            paid -= 10
+          }
+          :cy_switches => {
+            change_order(cy, order => {
+              order.wishes = [if is_held { 3 } else { 9 }, 1, 2]
+            })
+
+            is_held = not is_held
+          }
+          :batch => if payers.pop() is some(payer) {
+            pay(organizer, payer, 450)
+            _ = league.send_batch()
+          }
+        }
+      }
+
+      wait(5m)
+      for mail in mail_to("di", since) {
+        for words in ["is held", advice_when_held(225 - paid)] {
+          expect mail.split_text(words).size - 1 == if is_held { 1 } else { 0 }
+        }
+      }
+    }
   })
 }

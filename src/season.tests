@@ -505,7 +505,7 @@ fn Season.check_late_links(self, shown: [ListedPlayer]) {
 }
 
 // Whoever now stands somewhere else by another's doing, has a new paid or was left out as unpaid
-// gets one email that says so, and nobody else gets any.
+// gets one email that says so, and says if they're held. Nobody else gets any.
 fn Season.check_mail(self, before: Paper, actor: Str, since: Checkpoint) {
   wait(3m)
   for account in accounts {
@@ -529,7 +529,9 @@ fn Season.check_mail(self, before: Paper, actor: Str, since: Checkpoint) {
       :printed(side, number) => [teams[Int(side)], "sent to print, with number {number}."]
     }
 
-    expect mail.size == 1 and facts.all(fact => mail[0].contains(fact)) == has_moved
+    is_held = spot is :held(_)
+    expect mail.size == 1 and facts.all(fact => mail[0].contains(fact)) == (has_moved or is_held)
+    expect mail[0].split_text("is held").size - 1 == if is_held { 1 } else { 0 }
     expect mail[0].contains("paid {pesos(paid)} in all") == has_new_paid
     expect mail[0].contains("without your jersey") == was_left_out
     expect mail[0].contains("needs {pesos(still_needed)} more") == (still_needed > 0)
