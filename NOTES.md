@@ -47,7 +47,7 @@ There are none.
 - A swap makes each one's new number their first wish, followed by their earlier wishes in order, without repeats, up to three in all. A backup that has been printed stays among them. Only the wishes change, so both keep their places in line, and the new numbers are provisional like any other.
 - A swap is refused if a third teammate would get either number by rule 3 or 4, since it never beats their claim. The organizer is told who, and why.
 - A swap's confirmation keeps the numbers that it opened with. The swap is refused if either player's team, wishes or number is no longer what it was then, and the organizer can go back and pick again. Any other change, such as a size, a name or a payment, doesn't stop it and is kept.
-- A held player's screen and email say that they'll get a wish that comes free, and tell them to cancel if they no longer want a jersey. No screen says otherwise, and no screen or email promises printing that the down payment would stop.
+- A held player's screen, and each email about their order or their money, say once that they're held, that they'll get a wish that comes free, and that they can choose again or cancel. No screen says otherwise, and no screen or email promises printing that the down payment would stop.
 - Anyone with an email address may join, and any player can order for any team. An organizer can change or cancel an order that doesn't belong.
 - A batch has every jersey that's ready on the teams that the organizer ticks. Its confirmation names each of those, and each ready team that's left for later, with their counts of jerseys. It can't be undone, and the app doesn't contact the printer itself.
 - A team that an organizer unticks stays unticked in that browser tab, through other screens, Back, a reload and signing in again, until they tick it or send a batch. A batch that's refused, or that's sent from another tab, leaves it so.

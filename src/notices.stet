@@ -169,15 +169,21 @@ fn wording(db: State, news: News) -> (Text, Text) {
     )
   }
 
+  is_about_order = news.has_moved or news.was_left_out
   is_where_left = news.was_left_out and not news.has_moved and standing.status is :waiting
   if is_where_left and standing.number is some(number) {
     parts.push(("", "You still have number {number} for {standing.team}, for now."))
-  } else if news.has_moved or news.was_left_out {
+  } else if is_about_order {
     parts.push(about_standing(standing, still_needed))
   }
 
   if news.has_new_paid {
     parts.push(about_balance(balances.of_player(db, news.player_id)))
+  }
+
+  // Otherwise a held player who has paid would expect a jersey.
+  if standing.status is :held and not is_about_order {
+    parts.push(about_standing(standing, still_needed))
   }
 
   if still_needed > 0 { parts.push(("", reminder_to_pay(still_needed))) }
