@@ -53,6 +53,12 @@ test "a name is refused if it shows nothing" {
   play(() => { expect enter(entrance, name) == status })
 }
 
+test "a team's or a style's name is refused if it has a line break or a control character" {
+  entrance = each(Entrance.new_team, :new_style)
+  (name, status) = each((`Blue\nKings`, 400), (`Tigers\u0001`, 400), ("Blue Kings", 200))
+  play(() => { expect enter(entrance, name) == status })
+}
+
 // `sent` is how the character is written in JSON.
 table Piece   | sent: Str   | shows: Bool {
   space       | " "         | false
