@@ -28,6 +28,15 @@ fn leaves_a_mark(c: Char) -> Bool {
     and not is_drawn_blank
 }
 
+// Whether it has no line break, and no other control character.
+pub fn is_plain_line(name: Str) -> Bool {
+  for c in name.chars {
+    if unicode.category(c) is :control | :line_separator | :paragraph_separator { return false }
+  }
+
+  true
+}
+
 pub fn read_alike(one: Str, other: Str) -> Bool { as_read(one) == as_read(other) }
 
 // A page shows any run of spaces as one, and some characters not at all.

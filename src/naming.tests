@@ -5,13 +5,21 @@ import ../share/kit { Colors, Style }
 import ./account { signed_in }
 import ./main { play }
 import ./players { PlayerDetails, add_player, player_named }
-import ./styles
-import ./teams { TeamDetails }
+import ./styles { add_style }
+import ./teams { TeamDetails, add_team }
 import ./people
 
 with scenarios
 
-type Entrance = joining | inviting | listing | editing | new_team | new_style
+type Entrance =
+  | joining
+  | inviting
+  | listing
+  | editing
+  | new_team
+  | new_style
+  | renaming_team
+  | renaming_style
 
 // Returns the server's status. The name is put straight in the request, since a page might not
 // send it.
@@ -32,6 +40,22 @@ fn enter(entrance: Entrance, name: Str) -> Int {
       pattern: :plain,
       price: 450,
     }))
+    :renaming_team => {
+      id = add_team(organizer, "Tigers")
+      saved = copy organizer.send(Server.teams.list())[0].details
+      organizer.new_call(Server.teams.update(id, Edit.of(saved, TeamDetails {
+        ..saved,
+        name: stand_in,
+      })))
+    }
+    :renaming_style => {
+      id = add_style(organizer, "Sando")
+      saved = copy organizer.send(Server.styles.list())[0].style
+      organizer.new_call(Server.styles.update(id, Edit.of(saved, Style {
+        ..saved,
+        name: stand_in,
+      })))
+    }
     :editing => {
       id = add_player(organizer, "Jun")
       organizer.new_call(
@@ -80,8 +104,39 @@ test "wherever a name is entered, it's accepted just when some of it shows" (
   pieces: [Piece; 3],
 ) {
   name = pieces.map(piece => piece.sent).join("")
+  is_for_printer = entrance is :new_team | :new_style | :renaming_team | :renaming_style
+  is_accepted = pieces.any(piece => piece.shows) and not (is_for_printer and pieces.has(:control))
   play(() => {
-    expect enter(entrance, name) == if pieces.any(piece => piece.shows) { 200 } else { 400 }
+    expect enter(entrance, name) == if is_accepted { 200 } else { 400 }
+  })
+}
+
+test "a team's or a style's name is refused for each control character, wherever it is" {
+  set_time_limit(2m)
+  play(() => {
+    organizer = signed_in("admin")
+    (team_id, style_id) = (add_team(organizer, "Tigers"), add_style(organizer, "Sando"))
+    team = copy organizer.send(Server.teams.list())[0].details
+    style = copy organizer.send(Server.styles.list())[0].style
+    for code in 0..=0x2029 {
+      if not (code < 0x20 or 0x7f <= code < 0xa0 or code >= 0x2028) { continue }
+      control = Char.of(code) else never
+      name: Text = match code % 3 {
+        0 => "{control}Blue Kings"
+        1 => "Blue{control}Kings"
+        else => "Blue Kings{control}"
+      }
+
+      (new_team, new_style) = (TeamDetails { ..team, name }, Style { ..style, name })
+      for reply in [
+        organizer.post_call(Server.teams.add(new_team)),
+        organizer.post_call(Server.teams.update(team_id, Edit.of(team, new_team))),
+        organizer.post_call(Server.styles.add(new_style)),
+        organizer.post_call(Server.styles.update(style_id, Edit.of(style, new_style))),
+      ] {
+        expect reply.status() == 400 and reply.contains("control character")
+      }
+    }
   })
 }
 

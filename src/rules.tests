@@ -169,6 +169,14 @@ test "a new name shows something" {
   expect broken_rule("bo", organizer, current => current.styles.put("sando", style)) == rule
 }
 
+test "a team's or a style's new name has no control character" {
+  (rule, id) = (Text("a team's or a style's new name has no control character"), each("sharks", "sando"))
+  split = Text("Blue\nKings")
+  expect broken_rule("bo", organizer, current => current.teams.put(id, team_named(split))) == rule
+  style = SavedStyle { style: Style { ..sando, name: split } }
+  expect broken_rule("bo", organizer, current => current.styles.put(id, style)) == rule
+}
+
 test "nobody can move up the line" {
   expect is_allowed("bo", current => current.orders.put("bo", Order {
     ..order_at(2),

@@ -73,7 +73,7 @@ table Gap     | typed: Str   | shows: Bool {
   space       | " "          | true
   two_spaces  | "  "         | true
   no_break    | "\u{a0}"     | true
-  tab         | "\t"         | true
+  wide_space  | "\u{3000}"   | true
   mixed       | " \u{200b} " | true
 }
 
