@@ -57,6 +57,7 @@ There are none.
 - The spreadsheet adds a ' to a name that could be taken for a number or a formula, such as 007, -JUN- or the team +63 Ballers. A name on the back also gets one if it has both a digit and any other character, as JUN23 and '23 do. The batch's screen warns of each, and says whether it's a name on the back, a team or a style. It lists a team or a style once. The message and the printout have no added marks.
 - Editing a team or a style, price included, changes the orders that are waiting, but not the jerseys that have been sent.
 - A player's, a team's or a style's name has to show something. A blank one that's already saved still loads, and has to be corrected when that entry is next edited, or before that listed player is linked.
+- A new or edited name for a team or a style can't have a line break or another control character, a tab included. One that's already saved still loads, and can stay while that team's colors or that style's price is edited.
 - Two teams can't share a name, and nor can two styles. Capitals, extra spaces and invisible characters make no difference. A team or a player with an order or a jersey can't be removed, and nor can a style that a waiting order uses.
 - An account is one player. Whoever joins with a listed player's email address becomes that player, and a matching name isn't enough. For a child, a second jersey or someone with no email, an organizer lists another player and orders for them.
 - Addresses that sign-in treats as one, such as PEÑA@ and peña@, are one player's. A pair that's already saved stays listed twice, until an organizer links them or removes one. A new account gets the entry that's spelled as it is.

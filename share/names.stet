@@ -28,6 +28,13 @@ fn leaves_a_mark(c: Char) -> Bool {
     and not is_drawn_blank
 }
 
+// For a team's or a style's name. One that's already saved may stay while the rest is edited.
+pub fn check_plain_line(name: Str, saved: Text?) {
+  if saved != name and not is_plain_line(name) {
+    fail calls.invalid("Enter a name with no line break or other control character.", field: "name")
+  }
+}
+
 // Whether it has no line break, and no other control character.
 pub fn is_plain_line(name: Str) -> Bool {
   for c in name.chars {

@@ -99,7 +99,7 @@ table Piece   | sent: Str   | shows: Bool {
   emoji       | "🏀"        | true
 }
 
-test "wherever a name is entered, it's accepted just when some of it shows" (
+test "wherever a name is entered, it's accepted just when it shows, and suits the printer" (
   entrance: Entrance,
   pieces: [Piece; 3],
 ) {

@@ -1,6 +1,6 @@
 // Scenes that start from rows which an older release could save, and this one's rules would refuse.
-import calls { Seen }
-import test_tabs
+import calls { Edit, Seen }
+import test_tabs { css }
 import server/jobs
 import server/private_rows { Private }
 import server/rules
@@ -16,6 +16,8 @@ import ./notices { mail_to }
 import ./payments
 import ./players { add_player, all_players, invite, player_named, seen_linking }
 import ./state { Order, Player, SavedStyle, Team }
+import ./styles
+import ./teams { TeamDetails }
 
 with scenarios
 
@@ -99,22 +101,22 @@ data OldNotices {}
 
 OldNotices is jobs.Queue { name = "notices" }
 
-fn save_old_order() {
+fn save_old_order(team_name: Text = "Tigers", style_name: Text = "Sando") {
   database = saved_state.Database<Unchecked>.new()
   with saved_state.Store = database.open() {
     database.change(rules.no_caller(), (db, tx) => {
       db.players.put("ben", Player { name: "Ben" })
       db.emails.put("ben", Private("ben", Text("ben@example.com")))
       OldNotices {}.add(edit tx, "ben", "ben")
-      db.teams.put("tigers", Team { name: "Tigers", colors: Colors { body: :red, trim: :white } })
-      style = Style { name: "Sando", cut: :sleeveless, pattern: :plain, price: 450 }
+      db.teams.put("tigers", Team { name: team_name, colors: Colors { body: :red, trim: :white } })
+      style = Style { name: style_name, cut: :sleeveless, pattern: :plain, price: 450 }
       db.styles.put("sando", SavedStyle { style })
       db.last_place = 1
       db.orders.put("ben", Order {
         team_id: "tigers",
         style_id: "sando",
         size: :medium,
-        printed_name: "Ben",
+        printed_name: " Ben ",
         wishes: [7, 8, 9],
         place: 1,
       })
@@ -144,6 +146,31 @@ test "an email that an older release left waiting is still sent" {
       wait(5m)
       expect mail_to("ben", since)
         == ["Your number for Tigers is now 7. It's final once it's sent to print."]
+    },
+  )
+}
+
+test "a saved name with a line break loads, and is only refused once it's edited" with test_tabs {
+  play_after(
+    () => save_old_order(team_name: "Blue\r\nKings", style_name: "Sando\n\u{1}") catch e {
+      panic("{e}")
+    },
+    () => {
+      organizer = signed_in("admin")
+      team = copy organizer.send(Server.teams.list())[0].details
+      style = copy organizer.send(Server.styles.list())[0].style
+      renaming = Edit.of(team, TeamDetails { ..team, name: "Red\nKings" })
+      expect organizer.send(Server.teams.update("tigers", renaming)) fails e and e.field == "name"
+      recoloring =
+        Edit.of(team, TeamDetails { ..team, colors: Colors { body: :navy, trim: :gold } })
+      expect organizer.send(Server.teams.update("tigers", recoloring)).name == "Blue\r\nKings"
+      repricing = Edit.of(style, Style { ..style, price: 500 })
+      expect organizer.send(Server.styles.update("sando", repricing)).price == 500
+
+      tab = organizer.open_tab("/printing")
+      tab.click("Send to print")
+      tab.click("Send")
+      expect tab.texts(css(".named b")) == ["BEN"] and tab.count(css(".marked")) == 0
     },
   )
 }

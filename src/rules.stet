@@ -100,13 +100,16 @@ pub State is saved_state.Stored {
     proved require kept_names_show
 
     // The printer's message gives each of these names within one line.
-    names_are_plain =
-      teams.all_new_values(before.teams, team => team.name, name => names.is_plain_line(name))
-        and styles.all_new_values(
-          before.styles,
-          saved => saved.style.name,
-          name => names.is_plain_line(name),
-        )
+    names_are_plain = teams.all_new_values(
+      before.teams,
+      team => team.name,
+      name => names.is_plain_line(name),
+    )
+      and styles.all_new_values(
+        before.styles,
+        saved => saved.style.name,
+        name => names.is_plain_line(name),
+      )
     kept_names_plain =
       tx.keeps_rule("a team's or a style's new name has no control character", names_are_plain)
     proved require kept_names_plain

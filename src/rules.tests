@@ -170,7 +170,8 @@ test "a new name shows something" {
 }
 
 test "a team's or a style's new name has no control character" {
-  (rule, id) = (Text("a team's or a style's new name has no control character"), each("sharks", "sando"))
+  (rule, id) =
+    (Text("a team's or a style's new name has no control character"), each("sharks", "sando"))
   split = Text("Blue\nKings")
   expect broken_rule("bo", organizer, current => current.teams.put(id, team_named(split))) == rule
   style = SavedStyle { style: Style { ..sando, name: split } }
