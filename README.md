@@ -29,7 +29,7 @@ These proofs are about the server: what it works out, accepts and saves. What th
 - Placing, changing or canceling an order is accepted whenever it's allowed, and only then. It saves what was asked for, and touches nobody else's order.
 - Nobody has both an order and a jersey.
 - An order's player, team and style can't be removed. Nor can a jersey's player, team and batch.
-- A new printed name has to pass the check that it fits on a jersey. A new name for a player, a team or a style has to pass the check that it isn't blank. The checks themselves are only tested, as are joining accents to their letters and putting a name in capitals.
+- A new printed name has to pass the check that it fits on a jersey. A new name for a player, a team or a style has to pass the check that it isn't blank, and a team's or a style's the check that it has no line break or other control character. The checks themselves are only tested, as are dropping the spaces at a printed name's ends, joining accents to their letters and putting a name in capitals.
 
 **Swaps** (src/swaps.stet)
 - A swap is only made between two teammates who both have a waiting number. Each must still have the team, wishes and number that were confirmed.
@@ -70,8 +70,10 @@ The rules in src/rules.stet are also checked on every change, which isn't saved 
 
 The rest is only tested:
 - **What people are shown:** the screens, the rosters, the sheet as a message, a spreadsheet or a printout, the book's spreadsheet, the amount that a down payment still needs, the emails and who gets them, the marks on disabled players' orders, and the order form's forecast.
-- **What organizers keep up:** what else linking two players keeps, that a link is refused if either has changed since it was shown, and that teams and styles have names that read differently.
-- **That older data loads,** even with a blank name or two players at one address, and that an organizer can mend those. It has nothing paid and no down payment, and an email that was waiting is still sent (src/old_data.tests).
+- **That a batch is only for the teams that its confirmation named,** and that an unticked team stays unticked. Generated visits to Printing are compared with a plain list of ticks (src/ticking.tests). The server's half is proved above: it prints only for the teams that it's given.
+- **That each name in the printer's spreadsheet is as the message has it, or else is in the warning.** The warning is made by reading the spreadsheet back. No test opens it in a spreadsheet program.
+- **What organizers keep up:** that an old number of 00 is refused, what else linking two players keeps, that a link is refused if either has changed since it was shown, and that teams and styles have names that read differently.
+- **That older data loads,** even with a blank name or two players at one address, and that an organizer can mend those. A team's or a style's name with a line break loads too. It has nothing paid and no down payment, and an email that was waiting is still sent (src/old_data.tests).
 - **That a player can't tell another's size or unused wishes.** Scenes are played twice, with a different secret, for an order that's waiting, held or printed, and every reply to a teammate is compared.
 
 The tests include people acting at once, lost replies and crashes. They also play generated seasons beside a list on paper (src/season.tests), in which players and organizers order, change teams, swap numbers, link accounts, pay, refund, void, settle, change the down payment and send some or all of the teams. After each step, every roster, sheet and total, and each player's own order, entries and mail, is compared with the paper, and a link from a screen that's now out of date has to be refused. So does a batch, but only if what the organizer had to know has changed.
