@@ -3,17 +3,15 @@ import server/access_test { Customer }
 import server/scenarios { TestClient, anonymous }
 import server/two_worlds
 import ../share/numbers { Number }
-import ./account { joined, signed_in }
-import ./book { TeamDues, in_cash, pay, refund, seen_book, void_entry }
+import ./book { TeamDues }
 import ./helpers {
-  League, cancel_order, change_order, new_league, numbers_of, place_order, player_id,
+  League, add_player, add_style, add_team, cancel_order, change_order, in_cash, invited, joined,
+  new_league, numbers_of, pay, place_order, player_id, refund, seen_book, set_old_number, signed_in,
+  void_entry,
 }
 import ./main { play }
-import ./people { invited }
-import ./players { add_player, set_old_number }
-import ./styles { add_style }
+import ./people
 import ./swaps { Swap, Trader }
-import ./teams { add_team }
 import ./orders
 import ./batches { NextBatch }
 import ./progress

@@ -1,19 +1,15 @@
 import calls { Edit }
 import tasks
 import server/scenarios { kill, start }
-import ./account { joined }
-import ./helpers { change_order, new_league, numbers_of, place_order, player_id, waiting_order }
+import ./helpers {
+  add_player, change_order, invited, joined, new_league, numbers_of, place_order, set_old_number,
+  summary, waiting_order,
+}
 import ./main { play }
 import ./orders { OrderDetails }
-import ./people { invited }
-import ./players { add_player, set_old_number }
 import ./styles
 
 with scenarios
-
-pub fn summary(sheet: BatchSheet) -> List<Text> {
-  sheet.lines.map(line => "{line.team.details.name} {line.number} {line.lettering}")
-}
 
 test "a held player is left out of the batch, and is in the next once they choose again" {
   play(() => {

@@ -1,48 +1,14 @@
 import tasks
 import server/scenarios { TestClient, kill, start, wait }
-import ./account { joined }
-import ./helpers { League, cancel_order, change_order, new_league, player_id }
+import ./helpers {
+  add_player, add_style, book_of, cancel_order, change_order, figures, in_cash, invited, joined,
+  new_league, pay, player_id, player_named, refund, seen_book, seen_linking, void_entry,
+}
 import ./main { play }
-import ./people { invited }
-import ./players { add_player, player_named, seen_linking }
-import ./styles { add_style }
+import ./players
 import ./orders
 
 with scenarios
-
-pub fn book_of(organizer: TestClient, id: Text) -> PlayerBook {
-  organizer.send(Server.book.of_player(id))
-}
-
-pub fn seen_book(organizer: TestClient, id: Text) -> Seen<Revision> {
-  Seen.of(book_of(organizer, id).revision)
-}
-
-pub fn in_cash(amount: Amount) -> EntryDetails {
-  EntryDetails { kind: :payment, amount, method: :cash }
-}
-
-pub fn pay(organizer: TestClient, id: Text, amount: Amount, method: Method = :cash) {
-  details = EntryDetails { kind: :payment, amount, method }
-  organizer.send(Server.book.record(seen_book(organizer, id), details))
-}
-
-pub fn refund(organizer: TestClient, id: Text, amount: Amount) {
-  details = EntryDetails { kind: :refund, amount, method: :cash }
-  organizer.send(Server.book.record(seen_book(organizer, id), details))
-}
-
-// `position` counts from 0, among that player's entries.
-pub fn void_entry(organizer: TestClient, id: Text, position: Int) {
-  shown = book_of(organizer, id)
-  organizer.send(Server.book.void(Seen.of(shown.revision), shown.statement.entries[position].id))
-}
-
-// Gives the price, the paid, the due and the credit.
-pub fn figures(organizer: TestClient, id: Text) -> (Int, Int, Int, Int) {
-  Balance { price, paid, due, credit } = book_of(organizer, id).statement.balance
-  (price, paid, due, credit)
-}
 
 test "money stays with its player, whose paid never goes below zero" {
   play(() => {

@@ -1,16 +1,33 @@
-// A small league for scenes to start from, and the calls that its people make.
+// What the scenes share: a small league to start from, and the calls that its people make. A helper
+// that only one file uses stays in that file.
+//
+// `Server.FILE.NAME(…)` makes the call that the page would. A client's `send` sends it and returns
+// the result, or fails as it would on the page. `post_call` returns the whole reply.
 import calls { Edit, Seen }
-import server/scenarios { TestClient }
-import ../share/kit { Pesos, PrintedName, ShirtSize, Style }
-import ../share/money { Percent }
+import email { Email }
+import test_tabs { BrowserTab }
+import server/scenarios {
+  Checkpoint, Reply, TestClient, anonymous, as_user, becomes_true, checkpoint, last_as_reply,
+}
+import ../share/joining { anyone_may_join }
+import ../share/kit { Colors, Pesos, PrintedName, ShirtSize, Style, StyleName }
+import ../share/money { Amount, Balance, Method, Percent }
 import ../share/numbers { Number, Wishes }
-import ./account { joined, signed_in }
+import ./account { UserName }
 import ./batches { BatchSheet }
+import ./book { EntryDetails, PlayerBook, Revision }
 import ./orders { OrderDetails, PlacedOrder }
-import ./progress { WaitingOrder }
-import ./styles { add_style }
-import ./teams { add_team }
 import ./payments
+import ./people
+import ./players { Linking, ListedPlayer, PlayerDetails }
+import ./progress { WaitingOrder }
+import ./reset
+import ./roles { Role }
+import ./state { PlayerName, TeamName }
+import ./styles
+import ./teams { TeamDetails }
+
+// ## A league
 
 // The texts are ids.
 pub data League { organizer: TestClient, tigers: Text, eagles: Text, sando: Text }
@@ -64,6 +81,102 @@ pub fn League.set_sando_price(self, price: Pesos) {
   _ = @organizer.send(Server.styles.update(@sando, Edit.of(sando, Style { ..sando, price })))
 }
 
+// Ana has 7, and Ben has 10.
+pub fn ana_and_ben() -> (League, TestClient, TestClient) {
+  league = new_league()
+  ana = league.sign_up("ana", [7, 8, 9], size: :small)
+  ben = league.sign_up("ben", [10, 11, 12], size: :large)
+  (league, ana, ben)
+}
+
+pub fn add_team(organizer: TestClient, name: TeamName) -> Text {
+  organizer.send(Server.teams.add(TeamDetails {
+    name,
+    colors: Colors { body: :red, trim: :white },
+  }))
+}
+
+pub fn add_style(organizer: TestClient, name: StyleName, price: Pesos = 450) -> Text {
+  organizer.send(Server.styles.add(Style { name, cut: :sleeveless, pattern: :plain, price }))
+}
+
+// ## Accounts
+
+pub fn joined(name: Str) -> TestClient {
+  if not anyone_may_join { return invited(name).0 }
+  since = checkpoint()
+  _ = post_join(name, none)
+  as_user(name).with_login(post_join(name, mailed_code(name, since)))
+}
+
+pub fn post_join(name: Str, code: Text?) -> Reply {
+  anonymous().post_call(Server.account.join(name, "{name}@example.com", "a-password", code))
+}
+
+// The settings in `play` add an admin, who is `signed_in("admin")`.
+pub fn signed_in(name: Str) -> TestClient {
+  signing_in = Server.account.sign_in("{name}@example.com", "a-password")
+  as_user(name).with_login(anonymous().post_call(signing_in))
+}
+
+// Returns someone whom the admin has invited, and their account's id.
+pub fn invited(name: Str, role: Role = :player) -> (TestClient, Text) {
+  (admin, since) = (signed_in("admin"), checkpoint())
+  admin.send(Server.people.invite(name, "{name}@example.com", role))
+  anonymous().send(Server.reset.set_password(mailed_code(name, since), "a-password"))
+  (signed_in(name), id_of(admin, name))
+}
+
+pub fn id_of(staff: TestClient, name: Str) -> Text {
+  everyone = staff.send(Server.people.list())
+  copy (everyone.first_where(it => it.email == "{name}@example.com") else panic("not listed")).id
+}
+
+pub fn invite(organizer: TestClient, name: UserName, mailbox: Str) {
+  organizer.send(Server.people.invite(name, "{mailbox}@example.com", :player))
+}
+
+pub fn sign_in_by_form(tab: BrowserTab, name: Str, password: Str) {
+  tab.type("Email", "{name}@example.com")
+  tab.type("Password", password)
+  tab.click("Sign in")
+}
+
+// ## Players
+
+pub fn add_player(
+  organizer: TestClient,
+  name: PlayerName,
+  old_number: Number? = none,
+  email: Str = "",
+) -> Text {
+  organizer.send(Server.players.add(PlayerDetails { name, old_number, email: Email.read(email) }))
+}
+
+pub fn all_players(organizer: TestClient) -> List<ListedPlayer> {
+  organizer.send(Server.players.list()).map(entry => entry.player)
+}
+
+pub fn player_named(organizer: TestClient, name: Str) -> ListedPlayer {
+  everyone = all_players(organizer)
+  copy (everyone.first_where(player => player.details.name == name) else panic("not listed"))
+}
+
+pub fn seen_linking(organizer: TestClient, unlinked: Str, with_account: Str) -> Seen<Linking> {
+  Seen.of(Linking {
+    unlinked: player_named(organizer, unlinked),
+    joined: player_named(organizer, with_account),
+  })
+}
+
+pub fn set_old_number(organizer: TestClient, name: Str, old_number: Number?) {
+  player = player_named(organizer, name)
+  change = Edit.of(player.details, PlayerDetails { ..player.details, old_number })
+  _ = organizer.send(Server.players.update(player.id, change))
+}
+
+// ## Orders
+
 pub fn player_id(player: TestClient) -> Text { player.send(Server.progress.mine()).player_id }
 
 pub fn place_order(player: TestClient, details: OrderDetails) {
@@ -89,4 +202,80 @@ pub fn cancel_order(player: TestClient) {
 // The number that each player is told is theirs, or none if they're held.
 pub fn numbers_of(players: [TestClient]) -> List<Number?> {
   players.map(player => waiting_order(player).number)
+}
+
+// Each player's number and wishes.
+pub fn standing_of(players: [TestClient]) -> List<(Number?, List<Number>)> {
+  players.map(waiting_order).map(order => (order.number, copy order.placed.details.wishes))
+}
+
+pub fn pick(tab: BrowserTab, numbers: [Int]) {
+  for number in numbers { tab.click("Number {number}") }
+}
+
+pub fn fill_in(tab: BrowserTab, name: Str, wishes: [Int]) {
+  tab.click("Tigers")
+  tab.click("XL")
+  tab.type("Name on the back", name)
+  pick(tab, wishes)
+}
+
+// ## Batches
+
+pub fn summary(sheet: BatchSheet) -> List<Text> {
+  sheet.lines.map(line => "{line.team.details.name} {line.number} {line.lettering}")
+}
+
+// ## Money
+
+pub fn book_of(organizer: TestClient, id: Text) -> PlayerBook {
+  organizer.send(Server.book.of_player(id))
+}
+
+pub fn seen_book(organizer: TestClient, id: Text) -> Seen<Revision> {
+  Seen.of(book_of(organizer, id).revision)
+}
+
+pub fn in_cash(amount: Amount) -> EntryDetails {
+  EntryDetails { kind: :payment, amount, method: :cash }
+}
+
+pub fn pay(organizer: TestClient, id: Text, amount: Amount, method: Method = :cash) {
+  details = EntryDetails { kind: :payment, amount, method }
+  organizer.send(Server.book.record(seen_book(organizer, id), details))
+}
+
+pub fn refund(organizer: TestClient, id: Text, amount: Amount) {
+  details = EntryDetails { kind: :refund, amount, method: :cash }
+  organizer.send(Server.book.record(seen_book(organizer, id), details))
+}
+
+// `position` counts from 0, among that player's entries.
+pub fn void_entry(organizer: TestClient, id: Text, position: Int) {
+  shown = book_of(organizer, id)
+  organizer.send(Server.book.void(Seen.of(shown.revision), shown.statement.entries[position].id))
+}
+
+// Gives the price, the paid, the due and the credit.
+pub fn figures(organizer: TestClient, id: Text) -> (Int, Int, Int, Int) {
+  Balance { price, paid, due, credit } = book_of(organizer, id).statement.balance
+  (price, paid, due, credit)
+}
+
+// ## Mail
+
+// Returns the code in the newest mail to them, which starts with that or with a link that ends in
+// it.
+pub fn mailed_code(name: Str, since: Checkpoint) -> Text {
+  // SMTP quotes a name that has two dots in a row.
+  mailbox: Text = if name.contains("..") { "\"{name}\"" } else { name }
+  to_them: Text = "MAIL {mailbox.lower_ascii()}@example.com"
+  expect becomes_true(20s, () => not since.outgoing_calls(to_them).is_empty())
+  line = copy last_as_reply(since.outgoing_calls(to_them)).body.lines()[0]
+  Text(line.cut('#').1 else line)
+}
+
+// The first line of each email that they've been sent.
+pub fn mail_to(name: Str, since: Checkpoint) -> List<Text> {
+  since.outgoing_calls("MAIL {name}@example.com").map(call => Text(call.body.lines()[0]))
 }

@@ -2,11 +2,12 @@ import calls { Edit }
 import test_tabs { open_tab }
 import server/scenarios { anonymous }
 import ../share/kit { Colors, Style }
-import ./account { signed_in }
+import ./account
+import ./helpers { add_player, add_style, add_team, signed_in }
 import ./main { play }
-import ./players { PlayerDetails, add_player, player_named }
-import ./styles { add_style }
-import ./teams { TeamDetails, add_team }
+import ./players { PlayerDetails }
+import ./styles
+import ./teams { TeamDetails }
 import ./people
 
 with scenarios

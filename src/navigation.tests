@@ -1,10 +1,8 @@
 // Scenes of moving between screens.
 import test_tabs { css }
 import server/scenarios
-import ./account { joined }
-import ./helpers { new_league, player_id }
+import ./helpers { add_player, joined, new_league, player_id }
 import ./main { play }
-import ./players { add_player }
 
 with scenarios, test_tabs
 

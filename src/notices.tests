@@ -2,20 +2,16 @@ import calls { Edit, Seen }
 import test_tabs
 import server/scenarios { Checkpoint, checkpoint, kill, start, wait }
 import ../share/status { advice_when_held }
-import ./account { joined }
-import ./book { pay, refund, void_entry }
-import ./helpers { cancel_order, change_order, new_league, place_order, player_id, waiting_order }
+import ./helpers {
+  add_player, cancel_order, change_order, invited, joined, mail_to, new_league, pay, place_order,
+  player_id, refund, seen_linking, set_old_number, void_entry, waiting_order,
+}
 import ./main { play }
-import ./people { invited }
+import ./people
 import ./orders { OrderDetails }
-import ./players { add_player, seen_linking, set_old_number }
+import ./players
 
 with scenarios
-
-// The first line of each email that they've been sent.
-pub fn mail_to(name: Str, since: Checkpoint) -> List<Text> {
-  since.outgoing_calls("MAIL {name}@example.com").map(call => Text(call.body.lines()[0]))
-}
 
 const held_mail = "Your three numbers for Tigers are taken, so your jersey is held. If one of them comes free, you'll get it and your jersey will be printed, unless a teammate ahead of you takes it. You can also choose again, and keep your place in line. If you no longer want a jersey, cancel your order."
 

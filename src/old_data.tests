@@ -9,12 +9,14 @@ import server/scenarios { checkpoint, wait }
 import server/store
 import ../share/kit { Colors, Style }
 import ../share/money { Balance }
-import ./account { joined, signed_in }
+import ./account
 import ./batches
+import ./helpers {
+  add_player, all_players, invite, joined, mail_to, player_named, seen_linking, signed_in,
+}
 import ./main { play_after }
-import ./notices { mail_to }
 import ./payments
-import ./players { add_player, all_players, invite, player_named, seen_linking }
+import ./players
 import ./state { Order, Player, SavedStyle, Team }
 import ./styles
 import ./teams { TeamDetails }

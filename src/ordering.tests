@@ -2,24 +2,11 @@
 import test_tabs { BrowserTab, css, role }
 import server/scenarios { TestClient, becomes_true, wait }
 import ../share/kit { Color }
-import ./account { joined }
-import ./helpers { new_league, numbers_of, waiting_order }
+import ./helpers { add_player, fill_in, joined, new_league, numbers_of, pick, waiting_order }
 import ./main { play }
-import ./players { add_player }
 import ./progress
 
 with scenarios, test_tabs
-
-pub fn pick(tab: BrowserTab, numbers: [Int]) {
-  for number in numbers { tab.click("Number {number}") }
-}
-
-pub fn fill_in(tab: BrowserTab, name: Str, wishes: [Int]) {
-  tab.click("Tigers")
-  tab.click("XL")
-  tab.type("Name on the back", name)
-  pick(tab, wishes)
-}
 
 test "a player orders, and sees their jersey as they fill in the form" {
   play(() => {

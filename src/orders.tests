@@ -1,12 +1,12 @@
 import tasks
 import server/scenarios
 import ../share/kit { PrintedName }
-import ./account { joined }
 import ./helpers {
-  cancel_order, change_order, new_league, numbers_of, place_order, player_id, waiting_order,
+  add_player, cancel_order, change_order, joined, new_league, numbers_of, place_order, player_id,
+  player_named, set_old_number, waiting_order,
 }
 import ./main { play }
-import ./players { add_player, player_named, set_old_number }
+import ./players
 import ./progress
 import ./teams
 import ./styles

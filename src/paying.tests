@@ -1,11 +1,10 @@
 // Scenes of the screens that show money.
 import test_tabs { BrowserTab, css }
 import server/scenarios { wait }
-import ./account { joined }
-import ./book { book_of, figures, pay, void_entry }
-import ./helpers { cancel_order, new_league, player_id }
+import ./helpers {
+  book_of, cancel_order, figures, invited, joined, new_league, pay, player_id, void_entry,
+}
 import ./main { play }
-import ./people { invited }
 
 with scenarios, test_tabs
 

@@ -3,15 +3,14 @@ import csv
 import tasks
 import test_tabs { BrowserTab, css, open_blank_tab }
 import server/scenarios { TestClient, wait }
-import ./account { joined }
-import ./book { Due, EntryDetails, TeamDues, book_of, in_cash, pay, refund, seen_book, void_entry }
-import ./helpers { League, cancel_order, change_order, new_league, place_order, player_id }
+import ./book { Due, EntryDetails, TeamDues }
+import ./helpers {
+  League, add_player, add_style, add_team, book_of, cancel_order, change_order, in_cash, invited,
+  joined, new_league, pay, place_order, player_id, refund, seen_book, void_entry,
+}
 import ./main { play }
 import ./orders { OrderDetails }
-import ./people { invited }
-import ./players { add_player }
-import ./styles { add_style }
-import ./teams { add_team }
+import ./people
 
 with scenarios, test_tabs
 

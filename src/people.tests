@@ -1,27 +1,15 @@
 import test_tabs { css, open_tab }
 import server/scenarios { TestClient, anonymous, becomes_true, checkpoint }
-import ./account { joined, mailed_code, signed_in }
-import ./helpers { League, cancel_order, new_league, player_id }
+import ./helpers {
+  League, add_player, cancel_order, id_of, invited, joined, mailed_code, new_league, player_id,
+  seen_linking, signed_in,
+}
 import ./main { play }
 import ./people
-import ./players { add_player, seen_linking }
+import ./players
 import ./reset
-import ./roles { Role }
 import ./orders
 import ./rosters
-
-// Returns someone whom the admin has invited, and their account's id.
-pub fn invited(name: Str, role: Role = :player) -> (TestClient, Text) {
-  (admin, since) = (signed_in("admin"), checkpoint())
-  admin.send(Server.people.invite(name, "{name}@example.com", role))
-  anonymous().send(Server.reset.set_password(mailed_code(name, since), "a-password"))
-  (signed_in(name), id_of(admin, name))
-}
-
-fn id_of(staff: TestClient, name: Str) -> Text {
-  everyone = staff.send(Server.people.list())
-  copy (everyone.first_where(it => it.email == "{name}@example.com") else panic("not listed")).id
-}
 
 test "an admin invites someone as staff, demotes them, and disables them"
     with scenarios, test_tabs {

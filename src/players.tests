@@ -1,45 +1,16 @@
 import test_tabs { css, role }
 import server/scenarios { TestClient, becomes_true, wait }
-import ./account { UserName, joined, signed_in }
-import ./helpers { cancel_order, new_league, numbers_of }
+import ./account { UserName }
+import ./helpers {
+  add_player, all_players, cancel_order, fill_in, invite, invited, joined, new_league, numbers_of,
+  player_named, seen_linking, set_old_number, signed_in,
+}
 import ./main { play }
-import ./ordering { fill_in }
-import ./people { invited }
+import ./people
 import ./orders { PlacedOrder }
 import ./progress
 
 with scenarios
-
-pub fn all_players(organizer: TestClient) -> List<ListedPlayer> {
-  organizer.send(Server.players.list()).map(entry => entry.player)
-}
-
-pub fn player_named(organizer: TestClient, name: Str) -> ListedPlayer {
-  everyone = all_players(organizer)
-  copy (everyone.first_where(player => player.details.name == name) else panic("not listed"))
-}
-
-pub fn add_player(
-  organizer: TestClient,
-  name: PlayerName,
-  old_number: Number? = none,
-  email: Str = "",
-) -> Text {
-  organizer.send(Server.players.add(PlayerDetails { name, old_number, email: Email.read(email) }))
-}
-
-pub fn seen_linking(organizer: TestClient, unlinked: Str, with_account: Str) -> Seen<Linking> {
-  Seen.of(Linking {
-    unlinked: player_named(organizer, unlinked),
-    joined: player_named(organizer, with_account),
-  })
-}
-
-pub fn set_old_number(organizer: TestClient, name: Str, old_number: Number?) {
-  player = player_named(organizer, name)
-  change = Edit.of(player.details, PlayerDetails { ..player.details, old_number })
-  _ = organizer.send(Server.players.update(player.id, change))
-}
 
 test "an organizer lists players one after another, and edits and removes one" with test_tabs {
   play(() => {
@@ -177,11 +148,7 @@ test "a player whose invitation is withdrawn stays listed, and can still join" {
   })
 }
 
-pub fn invite(organizer: TestClient, name: UserName, mailbox: Str) {
-  organizer.send(Server.people.invite(name, "{mailbox}@example.com", :player))
-}
-
-pub fn withdraw_invitations(organizer: TestClient) {
+fn withdraw_invitations(organizer: TestClient) {
   for person in organizer.send(Server.people.list()) {
     if person.is_invited { organizer.send(Server.people.withdraw(person.id)) }
   }

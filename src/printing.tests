@@ -4,14 +4,12 @@ import test_tabs { BrowserTab, css }
 import unicode
 import server/scenarios { TestClient, becomes_true, wait }
 import ../share/kit { PrintedName }
-import ./account { joined }
 import ./batches
-import ./helpers { League, change_order, new_league, place_order }
+import ./helpers {
+  League, add_player, add_style, add_team, change_order, joined, new_league, place_order,
+}
 import ./main { play }
 import ./orders { OrderDetails }
-import ./players { add_player }
-import ./styles { add_style }
-import ./teams { add_team }
 
 with scenarios, test_tabs
 

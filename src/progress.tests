@@ -1,11 +1,9 @@
 import test_tabs { css, role }
 import server/scenarios { becomes_true, checkpoint, wait }
-import ./account { joined, signed_in }
-import ./helpers { cancel_order, new_league, player_id }
+import ./helpers {
+  add_player, cancel_order, joined, mail_to, new_league, pick, player_id, signed_in,
+}
 import ./main { play }
-import ./notices { mail_to }
-import ./ordering { pick }
-import ./players { add_player }
 
 with scenarios, test_tabs
 

@@ -1,8 +1,7 @@
 import test_tabs { css, role }
 import server/scenarios
 import ../share/numbers { Wishes }
-import ./account { joined }
-import ./helpers { new_league }
+import ./helpers { joined, new_league }
 import ./main { play }
 import ./numbering { Popular, Request, Signup, requests_of }
 import ./state { Jersey, Order, Player, SavedStyle, Team }

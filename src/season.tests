@@ -6,24 +6,23 @@ import server/scenarios { Checkpoint, TestClient, checkpoint, kill, start, wait 
 import ../share/kit { ShirtSize, Style, pesos }
 import ../share/money { Amount, Balance, Kind, Method, Percent }
 import ../share/numbers { Number }
-import ./account { joined, signed_in }
 import ./batches { Line, NextBatch }
-import ./book { Due, EntryDetails, TeamDues, book_of, seen_book }
+import ./book { Due, EntryDetails, TeamDues }
+import ./helpers {
+  add_player, add_style, add_team, all_players, book_of, invited, joined, mail_to, player_named,
+  seen_book, seen_linking, signed_in,
+}
 import ./main { play }
-import ./notices { mail_to }
 import ./numbering { Popular, Signup, requests_of }
 import ./orders { OrderDetails, PlacedOrder }
 import ./paper { Back, Design, Paper, Person, Receipt, Row, Side, Slip, net }
 import ./payments
-import ./people { invited }
-import ./players {
-  Linking, ListedPlayer, PlayerDetails, add_player, all_players, player_named, seen_linking,
-}
+import ./players { Linking, ListedPlayer, PlayerDetails }
 import ./progress
 import ./rosters
-import ./styles { add_style }
+import ./styles
 import ./swaps { Offer, Swap, Trader }
-import ./teams { TeamDetails, add_team }
+import ./teams { TeamDetails }
 
 with scenarios
 

@@ -1,14 +1,9 @@
 import test_tabs { css }
 import server/scenarios { TestClient }
-import ../share/kit { Pesos, StyleName }
-import ./account { joined, signed_in }
+import ./helpers { add_style, joined, signed_in }
 import ./main { play }
 
 with scenarios
-
-pub fn add_style(organizer: TestClient, name: StyleName, price: Pesos = 450) -> Text {
-  organizer.send(Server.styles.add(Style { name, cut: :sleeveless, pattern: :plain, price }))
-}
 
 test "an organizer adds, edits and removes a style" with test_tabs {
   play(() => {

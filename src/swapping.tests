@@ -2,16 +2,13 @@
 import calls { Edit }
 import test_tabs { BrowserTab, becomes_true, css }
 import server/scenarios { TestClient, checkpoint, wait }
-import ./book { pay }
 import ./helpers {
-  League, cancel_order, change_order, new_league, numbers_of, place_order, player_id, waiting_order,
+  League, add_player, ana_and_ben, cancel_order, change_order, invited, mail_to, new_league,
+  numbers_of, pay, place_order, player_id, player_named, set_old_number, standing_of, waiting_order,
 }
 import ./main { play }
-import ./notices { mail_to }
-import ./people { invited }
-import ./players { PlayerDetails, add_player, player_named, set_old_number }
+import ./players { PlayerDetails }
 import ./rosters
-import ./swaps { ana_and_ben, standing_of }
 import ./orders
 
 with scenarios, test_tabs

@@ -1,31 +1,15 @@
 import calls { Edit }
 import tasks
 import server/scenarios { TestClient, checkpoint, wait }
-import ./account { joined }
-import ./batches { summary }
-import ./book { figures, pay }
-import ./helpers { League, new_league, numbers_of, place_order, player_id, waiting_order }
+import ./helpers {
+  League, ana_and_ben, figures, invited, joined, mail_to, new_league, numbers_of, pay, place_order,
+  player_id, player_named, set_old_number, standing_of, summary, waiting_order,
+}
 import ./main { play }
-import ./notices { mail_to }
 import ./orders { OrderDetails }
-import ./people { invited }
-import ./players { player_named, set_old_number }
 import ./progress
 
 with scenarios
-
-// Ana has 7, and Ben has 10.
-pub fn ana_and_ben() -> (League, TestClient, TestClient) {
-  league = new_league()
-  ana = league.sign_up("ana", [7, 8, 9], size: :small)
-  ben = league.sign_up("ben", [10, 11, 12], size: :large)
-  (league, ana, ben)
-}
-
-// Each player's number and wishes.
-pub fn standing_of(players: [TestClient]) -> List<(Number?, List<Number>)> {
-  players.map(waiting_order).map(order => (order.number, copy order.placed.details.wishes))
-}
 
 fn offers_for(league: League, player: TestClient) -> List<Offer> {
   league.organizer.send(Server.swaps.offers(player_id(player)))

@@ -1,17 +1,9 @@
 import test_tabs { css }
 import server/scenarios { TestClient }
-import ./account { joined, signed_in }
+import ./helpers { add_style, add_team, joined, signed_in }
 import ./main { play }
-import ./styles { add_style }
 
 with scenarios
-
-pub fn add_team(organizer: TestClient, name: TeamName) -> Text {
-  organizer.send(Server.teams.add(TeamDetails {
-    name,
-    colors: Colors { body: :red, trim: :white },
-  }))
-}
 
 test "an organizer adds, edits and removes a team" with test_tabs {
   play(() => {

@@ -2,14 +2,13 @@
 import calls { Seen }
 import test_tabs { BrowserTab, css }
 import server/scenarios { wait }
-import ./account { joined, sign_in_by_form }
-import ./batches { summary }
-import ./book { pay }
-import ./helpers { League, cancel_order, new_league, place_order, player_id }
+import ./batches
+import ./helpers {
+  League, add_player, add_team, cancel_order, joined, new_league, pay, place_order, player_id,
+  sign_in_by_form, summary,
+}
 import ./main { play }
 import ./orders { OrderDetails, PlacedOrder }
-import ./players { add_player }
-import ./teams { add_team }
 
 with scenarios, test_tabs
 

@@ -4,19 +4,17 @@ import tasks
 import test_tabs { css }
 import server/scenarios { wait }
 import ../share/status { Status }
-import ./account { joined }
-import ./batches { summary }
-import ./book { EntryDetails, figures, in_cash, pay, refund, seen_book, void_entry }
+import ./batches
+import ./book { EntryDetails }
 import ./helpers {
-  League, cancel_order, change_order, new_league, numbers_of, place_order, player_id,
+  League, add_style, cancel_order, figures, in_cash, invited, joined, new_league, numbers_of, pay,
+  place_order, player_id, refund, seen_book, set_old_number, summary, void_entry,
 }
 import ./main { play }
 import ./orders { OrderDetails }
 import ./payments
-import ./people { invited }
-import ./players { set_old_number }
+import ./people
 import ./rosters
-import ./styles { add_style }
 
 with scenarios
 
