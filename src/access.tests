@@ -2,12 +2,10 @@ import calls { Seen }
 import server/access_test { Customer }
 import server/scenarios { TestClient, anonymous }
 import server/two_worlds
-import ../share/numbers { Number }
 import ./book { TeamDues }
 import ./helpers {
-  League, add_player, add_style, add_team, cancel_order, change_order, in_cash, invited, joined,
-  new_league, numbers_of, pay, place_order, player_id, refund, seen_book, set_old_number, signed_in,
-  void_entry,
+  League, add_style, add_team, cancel_order, change_order, in_cash, invited, joined, new_league,
+  numbers_of, pay, place_order, player_id, refund, seen_book, set_old_number, signed_in, void_entry,
 }
 import ./main { play }
 import ./people
@@ -89,7 +87,10 @@ test "a teammate can't tell a held player's size or wishes" with scenarios {
   two_worlds.run(play, worlds => {
     (league, ann, (bo, _)) = (new_league(), joined("ann"), invited("bo"))
     id = player_id(ann)
-    take_numbers(league, [11, 12, 13, 14])
+    for number in [11, 12, 13, 14] {
+      _ = league.list_and_order("Cruz", league.order("Cruz", [number, 98, 99]))
+    }
+
     _ = worlds.secretly_either(
       owner: ann,
       outsiders: [bo, anonymous()],
@@ -110,7 +111,10 @@ test "a returning player can't tell that a held teammate wants their number" wit
     worlds => {
       (league, ann, (bo, _)) = (new_league(), joined("ann"), invited("bo"))
       id = player_id(ann)
-      take_numbers(league, [12, 13, 14])
+      for number in [12, 13, 14] {
+        _ = league.list_and_order("Cruz", league.order("Cruz", [number, 98, 99]))
+      }
+
       _ = worlds.secretly_either(
         owner: ann,
         outsiders: [bo, anonymous()],
@@ -139,14 +143,6 @@ test "until a batch is sent, a teammate can't tell whether a player has paid" wi
     pay(admin, player_id(bo), 100)
     expect bo.send(Server.progress.of_player(ann)) fails e and e.kind is :not_found
   })
-}
-
-// Has a listed player order each of these numbers.
-fn take_numbers(league: League, numbers: [Number]) {
-  for number in numbers {
-    id = add_player(league.organizer, "Player {number}")
-    league.organizer.send(Server.orders.place(id, league.order("Cruz", [number, 98, 99])))
-  }
 }
 
 // The tests can't make up three valid wishes, so the scenes send these calls themselves.

@@ -3,7 +3,7 @@ import tasks
 import server/scenarios { kill, start }
 import ./helpers {
   add_player, change_order, invited, joined, new_league, numbers_of, place_order, set_old_number,
-  summary, waiting_order,
+  summary, two_teams, waiting_order,
 }
 import ./main { play }
 import ./orders { OrderDetails }
@@ -36,7 +36,7 @@ test "a printed number is kept from a latecomer, even one who wore it last seaso
     jun = joined("jun")
     expect place_order(jun, league.order("Reyes", [23, 24, 8])) fails e
       and e.message == "Number 23 has been sent to print. Choose from the numbers that are left."
-    place_order(jun, OrderDetails { ..league.order("Reyes", [23, 24, 8]), team_id: league.eagles })
+    place_order(jun, league.order("Reyes", [23, 24, 8], team: league.eagles))
     expect change_order(jun, order => { order.team_id = league.tigers }) fails e
       and e.message.contains("Number 23")
     expect numbers_of([jun]) == [23]
@@ -95,9 +95,7 @@ test "a sheet stays as it was sent when its team and style are edited" {
 
 test "a batch has only the teams that were chosen" {
   play(() => {
-    (league, ben) = (new_league(), joined("ben"))
-    ana = league.sign_up("ana", [7, 8, 9])
-    place_order(ben, OrderDetails { ..league.order("ben", [7, 8, 9]), team_id: league.eagles })
+    (league, ana, _) = two_teams()
     seen = Seen.of(league.organizer.send(Server.batches.next()))
     expect ana.send(Server.batches.send(seen, [league.eagles])) fails e and e.kind is :forbidden
     number = league.organizer.send(Server.batches.send(seen, [league.eagles]))

@@ -6,7 +6,6 @@ import ./helpers {
 }
 import ./main { play }
 import ./players
-import ./orders
 
 with scenarios
 
@@ -126,7 +125,7 @@ test "linking keeps both players' entries, whichever of the two has ordered" {
     organizer = league.organizer
     (listed, own) = (add_player(organizer, "Jun Reyes"), player_id(joined("jun")))
     kept = if is_listed_order { listed } else { own }
-    organizer.send(Server.orders.place(kept, league.order("Reyes", [1, 2, 3])))
+    league.order_for(kept, league.order("Reyes", [1, 2, 3]))
     pay(organizer, listed, 300)
     pay(organizer, own, 150)
     shown = [seen_book(organizer, listed), seen_book(organizer, own)]

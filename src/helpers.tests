@@ -42,26 +42,48 @@ pub fn new_league() -> League {
   }
 }
 
-// An order for the Tigers.
+// It's for the Tigers and a Sando, unless another team or style is given.
 pub fn League.order(
   self,
   printed_name: PrintedName,
   wishes: Wishes,
   size: ShirtSize = :medium,
+  team: Text? = none,
+  style: Text? = none,
 ) -> OrderDetails {
-  OrderDetails { team_id: @tigers, style_id: @sando, size, printed_name, wishes }
+  OrderDetails {
+    team_id: team else @tigers,
+    style_id: style else @sando,
+    size,
+    printed_name,
+    wishes,
+  }
 }
 
-// Has someone join and order for the Tigers.
+// Has someone join and order.
 pub fn League.sign_up(
   self,
   name: PrintedName,
   wishes: Wishes,
   size: ShirtSize = :medium,
+  team: Text? = none,
+  style: Text? = none,
 ) -> TestClient {
   player = joined(name)
-  place_order(player, @order(name, wishes, size: size))
+  place_order(player, @order(name, wishes, size: size, team: team, style: style))
   player
+}
+
+// Has the organizer order for a player.
+pub fn League.order_for(self, id: Text, details: OrderDetails) {
+  @organizer.send(Server.orders.place(id, details))
+}
+
+// Has the organizer list a player who has no account, and order for them. Returns their id.
+pub fn League.list_and_order(self, name: PlayerName, details: OrderDetails) -> Text {
+  id = add_player(@organizer, name)
+  @order_for(id, details)
+  id
 }
 
 // Sends all that's ready.
@@ -86,6 +108,14 @@ pub fn ana_and_ben() -> (League, TestClient, TestClient) {
   league = new_league()
   ana = league.sign_up("ana", [7, 8, 9], size: :small)
   ben = league.sign_up("ben", [10, 11, 12], size: :large)
+  (league, ana, ben)
+}
+
+// Ana is waiting on the Tigers and Ben on the Eagles, and each has 7.
+pub fn two_teams() -> (League, TestClient, TestClient) {
+  league = new_league()
+  ana = league.sign_up("ana", [7, 8, 9])
+  ben = league.sign_up("ben", [7, 8, 9], team: league.eagles)
   (league, ana, ben)
 }
 

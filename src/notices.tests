@@ -88,9 +88,7 @@ test "a player is told when linking gives them an order that's held" {
     league = new_league()
     organizer = league.organizer
     for name in ["Ana", "Ben", "Cris", "Boyet"] {
-      organizer.send(
-        Server.orders.place(add_player(organizer, name), league.order("Cruz", [7, 8, 9]))
-      )
+      _ = league.list_and_order(name, league.order("Cruz", [7, 8, 9]))
     }
 
     (_, since) = (joined("boy"), checkpoint())
@@ -180,7 +178,7 @@ test "a player is told of money that a link gives them, or that came just before
     organizer = league.organizer
     (listed, own, since) =
       (add_player(organizer, "Jun Reyes"), player_id(joined("jun")), checkpoint())
-    organizer.send(Server.orders.place(listed, league.order("Reyes", [7, 8, 9])))
+    league.order_for(listed, league.order("Reyes", [7, 8, 9]))
     pay(organizer, if is_own { own } else { listed }, 300)
     organizer.send(Server.players.link(seen_linking(organizer, "Jun Reyes", "jun")))
     wait(5m)
@@ -198,11 +196,7 @@ test "each batch for a team tells those whom it leaves out as unpaid, and nobody
     league.set_sando_price(455)
     league.set_down_payment(50)
     players = ["ben", "cy", "di", "held"].map(name => league.sign_up(name, [7, 8, 9]))
-    place_order(joined("eli"), OrderDetails {
-      ..league.order("eli", [1, 2, 3]),
-      team_id: league.eagles,
-    })
-
+    _ = league.sign_up("eli", [1, 2, 3], team: league.eagles)
     pay(league.organizer, player_id(players[0]), 227)
     for payer in players[1..3] {
       pay(league.organizer, player_id(payer), 228)

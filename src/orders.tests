@@ -168,7 +168,7 @@ test "an order needs a team and a style that exist, and they stay while it does"
     expect place_order(ana, OrderDetails { ..order, style_id: "gone" }) fails e
       and e.message.contains("That style")
 
-    organizer.send(Server.orders.place(add_player(organizer, "Boyet"), order))
+    _ = league.list_and_order("Boyet", order)
     tigers = copy organizer.send(Server.teams.list())[1]
     sando = copy organizer.send(Server.styles.list())[0]
     expect organizer.send(Server.teams.remove(Seen.of(tigers))) fails e

@@ -5,11 +5,10 @@ import test_tabs { BrowserTab, css, open_blank_tab }
 import server/scenarios { TestClient, wait }
 import ./book { Due, EntryDetails, TeamDues }
 import ./helpers {
-  League, add_player, add_style, add_team, book_of, cancel_order, change_order, in_cash, invited,
-  joined, new_league, pay, place_order, player_id, refund, seen_book, void_entry,
+  League, add_style, add_team, book_of, cancel_order, change_order, in_cash, invited, joined,
+  new_league, pay, player_id, refund, seen_book, void_entry,
 }
 import ./main { play }
-import ./orders { OrderDetails }
 import ./people
 
 with scenarios, test_tabs
@@ -18,11 +17,11 @@ with scenarios, test_tabs
 // and are returned. Eli is an Eagle who has paid in full, and Fe has paid 20 and has no order.
 fn owing_league() -> (League, List<TestClient>) {
   league = new_league()
-  (organizer, eli) = (league.organizer, joined("eli"))
+  organizer = league.organizer
   tigers = ["ana", "ben", "cy", "dan"].map(name => league.sign_up(name, [7, 8, 9]))
   warmer = add_style(organizer, "Warmer", price: 700)
   change_order(tigers[1], order => { order.style_id = warmer })
-  place_order(eli, OrderDetails { ..league.order("eli", [1, 2, 3]), team_id: league.eagles })
+  eli = league.sign_up("eli", [1, 2, 3], team: league.eagles)
   pay(organizer, player_id(tigers[0]), 200)
   pay(organizer, player_id(tigers[2]), 500)
   pay(organizer, player_id(eli), 450, method: :gcash)
@@ -119,10 +118,9 @@ test "the screen fits a phone or a tablet, and shows zeros for an empty league" 
 test "on a phone, a player takes two lines, or three with long names, and has every figure" {
   play(() => {
     (league, _) = owing_league()
-    id = add_player(league.organizer, "Juan Miguel dela Cruz Santos-Villanueva Jr.")
-    team_id = add_team(league.organizer, "Barangay San Roque Warriors")
-    order = OrderDetails { ..league.order("Juan", [1, 2, 3]), team_id }
-    league.organizer.send(Server.orders.place(id, order))
+    warriors = add_team(league.organizer, "Barangay San Roque Warriors")
+    order = league.order("Juan", [1, 2, 3], team: warriors)
+    _ = league.list_and_order("Juan Miguel dela Cruz Santos-Villanueva Jr.", order)
     tab = league.organizer.open_tab("/payments")
     wide = rows_in(tab, "players", 6)
     for width in [320, 360, 412, 768] {
@@ -240,10 +238,7 @@ test "a team isn't settled if its dues have changed, and is if only something el
       :new_member => { _ = league.sign_up("gil", [1, 2, 3]) }
       :cancellation => cancel_order(tigers[3])
       :more_credit => pay(organizer, player_id(tigers[2]), 1)
-      :other_team => place_order(joined("gil"), OrderDetails {
-        ..league.order("gil", [1, 2, 3]),
-        team_id: league.eagles,
-      })
+      :other_team => { _ = league.sign_up("gil", [1, 2, 3], team: league.eagles) }
     }
 
     wait(15s)

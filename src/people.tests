@@ -1,14 +1,13 @@
 import test_tabs { css, open_tab }
 import server/scenarios { TestClient, anonymous, becomes_true, checkpoint }
 import ./helpers {
-  League, add_player, cancel_order, id_of, invited, joined, mailed_code, new_league, player_id,
-  seen_linking, signed_in,
+  League, cancel_order, id_of, invited, joined, mailed_code, new_league, player_id, seen_linking,
+  signed_in,
 }
 import ./main { play }
 import ./people
 import ./players
 import ./reset
-import ./orders
 import ./rosters
 
 test "an admin invites someone as staff, demotes them, and disables them"
@@ -92,7 +91,7 @@ fn league_at_every_stage() -> League {
   cancel_order(league.sign_up("canceled", [7, 8, 9]))
   _ = league.sign_up("waiting", [7, 8, 9])
   for name in ["Linked", "Walk-in"] {
-    organizer.send(Server.orders.place(add_player(organizer, name), league.order(name, [7, 8, 9])))
+    _ = league.list_and_order(name, league.order(name, [7, 8, 9]))
   }
 
   _ = (league.sign_up("held", [7, 8, 9]), joined("linked"), joined("no_order"))

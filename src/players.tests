@@ -282,7 +282,7 @@ test "the dialog closes once a link is made, whichever of the two entries stays"
     league = new_league()
     (listed_id, _) = (add_player(league.organizer, "Jun Reyes"), joined("jun"))
     if each(true, false) {
-      league.organizer.send(Server.orders.place(listed_id, league.order("Reyes", [1, 2, 3])))
+      league.order_for(listed_id, league.order("Reyes", [1, 2, 3]))
     }
 
     tab = league.organizer.open_tab("/players")
@@ -321,9 +321,7 @@ test "linking gives an account the jersey that was ordered for its owner, but ne
   play(() => {
     league = new_league()
     organizer = league.organizer
-    organizer.send(
-      Server.orders.place(add_player(organizer, "Boyet"), league.order("Cruz", [7, 8, 9]))
-    )
+    _ = league.list_and_order("Boyet", league.order("Cruz", [7, 8, 9]))
     (_, boy) = (league.send_batch(), league.sign_up("boy", [1, 2, 3]))
     linking = Server.players.link(seen_linking(organizer, "Boyet", "boy"))
     expect organizer.send(linking) fails e and e.message.contains("Both of them have ordered")
@@ -411,8 +409,8 @@ test "each of a player's dialogs keeps its typing, however their row leaves the 
     league = new_league()
     organizer = league.organizer
     for number in 10..33 { _ = add_player(organizer, "Player {number}") }
-    (zed, order) = (add_player(organizer, "Zed"), league.order("Zed", [1, 2, 3]))
-    organizer.send(Server.orders.place(zed, order))
+    order = league.order("Zed", [1, 2, 3])
+    zed = league.list_and_order("Zed", order)
     tab = organizer.open_tab("/players")
     if is_searching { tab.type(css("input[type=search]"), "Tigers") }
     wait(1s)

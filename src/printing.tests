@@ -6,10 +6,9 @@ import server/scenarios { TestClient, becomes_true, wait }
 import ../share/kit { PrintedName }
 import ./batches
 import ./helpers {
-  League, add_player, add_style, add_team, change_order, joined, new_league, place_order,
+  League, add_player, add_style, add_team, change_order, joined, new_league, place_order, two_teams,
 }
 import ./main { play }
-import ./orders { OrderDetails }
 
 with scenarios, test_tabs
 
@@ -21,12 +20,10 @@ fn busy_league() -> League {
   _ = league.sign_up("cris", [7, 10, 9], size: :large)
   _ = league.sign_up("dino", [9, 7, 10])
   warmer = add_style(league.organizer, "Warmer", price: 700)
-  place_order(joined("eli"), OrderDetails {
-    ..league.order("Peña, Jr.", [7, 8, 9]),
-    team_id: league.eagles,
-    style_id: warmer,
-  })
-
+  place_order(
+    joined("eli"),
+    league.order("Peña, Jr.", [7, 8, 9], team: league.eagles, style: warmer),
+  )
   _ = add_player(league.organizer, "Jun Reyes", 23)
   league
 }
@@ -104,35 +101,19 @@ test "a batch isn't sent if there's a new warning while the organizer is confirm
   })
 }
 
-// Ana is waiting on the Tigers and Ben on the Eagles, and Rey has an old number and no order.
-fn two_teams() -> (League, TestClient, TestClient) {
-  (league, ben) = (new_league(), joined("ben"))
-  ana = league.sign_up("ana", [7, 8, 9])
-  place_order(ben, OrderDetails { ..league.order("ben", [7, 8, 9]), team_id: league.eagles })
-  _ = add_player(league.organizer, "Rey", 23, "rey@example.com")
-  (league, ana, ben)
-}
-
-// Has three more players order for a team, of whom the last is held.
-fn crowd(league: League, team_id: Text) {
-  for name in ["Cris", "Dino", "Eli"] {
-    order = OrderDetails { ..league.order("Cruz", [7, 8, 9]), team_id }
-    league.organizer.send(Server.orders.place(add_player(league.organizer, name), order))
-  }
-}
-
 test "a batch is sent whatever happens on a team that isn't ticked" {
   has_page_heard = each(true, false)
   play(() => {
     (league, _, ben) = two_teams()
+    _ = add_player(league.organizer, "Rey", 23, "rey@example.com")
     tab = league.organizer.open_tab("/printing")
     tab.click("Include Eagles")
     tab.click("Send to print")
     if not has_page_heard { tab.set_network(:offline) }
     change_order(ben, order => { order.size = :large })
-    crowd(league, league.eagles)
-    rey = joined("rey")
-    place_order(rey, OrderDetails { ..league.order("Rey", [23, 1, 2]), team_id: league.eagles })
+    eagle = league.order("Cruz", [7, 8, 9], team: league.eagles)
+    for name in ["Cris", "Dino", "Eli"] { _ = league.list_and_order(name, eagle) }  // Eli is held.
+    _ = league.sign_up("rey", [23, 1, 2], team: league.eagles)
     wait(15s)
     expect tab.count(css(".held")) == if has_page_heard { 1 } else { 0 }
 
@@ -148,7 +129,8 @@ test "a team that first orders while the organizer is confirming isn't printed" 
     _ = league.sign_up("ana", [7, 8, 9])
     tab = league.organizer.open_tab("/printing")
     tab.click("Send to print")
-    crowd(league, league.eagles)
+    eagle = league.order("Cruz", [7, 8, 9], team: league.eagles)
+    for name in ["Cris", "Dino", "Eli"] { _ = league.list_and_order(name, eagle) }
     expect becomes_true(15s, () => tab.count(css(".team-sheet")) == 2)
     tab.click("Send")
     expect tab.address() == "/printing/1" and tab.texts(css(".named b")) == ["ANA"]
@@ -161,7 +143,8 @@ test "a team that appears on an open screen is only printed if the organizer tic
     league = new_league()
     _ = league.sign_up("ana", [7, 8, 9])
     tab = league.organizer.open_tab("/printing")
-    crowd(league, league.eagles)
+    eagle = league.order("Cruz", [7, 8, 9], team: league.eagles)
+    for name in ["Cris", "Dino", "Eli"] { _ = league.list_and_order(name, eagle) }
     expect becomes_true(15s, () => tab.count(css(".named")) == 4)
     if is_ticked { tab.click("Include Eagles") }
     tab.click("Send to print")
@@ -175,6 +158,7 @@ test "a change before Send is pressed stops the batch once, unless its team is t
   is_on_ticked_team = each(true, false)
   play(() => {
     (league, ana, ben) = two_teams()
+    _ = add_player(league.organizer, "Rey", 23, "rey@example.com")
     tab = league.organizer.open_tab("/printing")
     if is_on_ticked_team { tab.click("Include Eagles") }
     change_order(if is_on_ticked_team { ana } else { ben }, order => { order.size = :large })
@@ -198,6 +182,7 @@ test "a batch for one team is refused for a change on it, or for a newly absent 
   (surprise, has_page_heard) = (each(Surprise.all), each(true, false))
   play(() => {
     (league, ana, _) = two_teams()
+    _ = add_player(league.organizer, "Rey", 23, "rey@example.com")
     for name in ["cy", "di"] { _ = league.sign_up(name, [7, 8, 9]) }
     tab = league.organizer.open_tab("/printing")
     tab.click("Include Eagles")
@@ -292,16 +277,15 @@ fn download_rows(tab: BrowserTab) -> List<SpreadsheetRow> {
   csv.decode<SpreadsheetRow>(tab.downloads()[0].text(), ',')
 }
 
-fn order_for_cruz(league: League, order: OrderDetails) {
-  league.organizer.send(Server.orders.place(add_player(league.organizer, "Cruz"), order))
-}
-
 test "a name that could be taken for a date is marked and warned of, in the spreadsheet alone" {
   names: List<PrintedName> = ["Jun23", "Jan 7", "Mar-1", "Kobe 24", "007", "23", "April"]
   printed: List<Text> = ["JUN23", "JAN 7", "MAR-1", "KOBE 24", "007", "23", "APRIL"]
   play(() => {
     league = new_league()
-    for number, name in names { order_for_cruz(league, league.order(name, [number, 98, 99])) }
+    for number, name in names {
+      _ = league.list_and_order("Cruz", league.order(name, [number, 98, 99]))
+    }
+
     _ = league.send_batch()
     tab = league.organizer.open_tab("/printing/1")
     expect download_rows(tab).map(row => copy row.name)
@@ -325,7 +309,8 @@ test "the warning lists a marked team or style once, and says which it is" {
     ]
     style_id = add_style(league.organizer, "2027-1")
     for team_id in [ballers, ballers, zone] {
-      order_for_cruz(league, OrderDetails { ..league.order("Cruz", [7, 8, 9]), team_id, style_id })
+      order = league.order("Cruz", [7, 8, 9], team: team_id, style: style_id)
+      _ = league.list_and_order("Cruz", order)
     }
 
     _ = league.send_batch()
@@ -352,7 +337,8 @@ test "each name is in the spreadsheet just as it's to be printed, or else in the
   play(() => {
     league = new_league()
     for number, name in names {
-      order_for_cruz(league, league.order(name, [number, (number + 1) % 100, (number + 2) % 100]))
+      order = league.order(name, [number, (number + 1) % 100, (number + 2) % 100])
+      _ = league.list_and_order("Cruz", order)
     }
 
     _ = league.send_batch()
@@ -407,11 +393,8 @@ test "each team and style is in the spreadsheet as in the message, or else once 
     style_ids = styles.map(name => add_style(league.organizer, name))
     for team_id in teams.map(name => add_team(league.organizer, name)) {
       for style_id in style_ids {
-        order_for_cruz(league, OrderDetails {
-          ..league.order("Cruz", [7, 8, 9]),
-          team_id,
-          style_id,
-        })
+        order = league.order("Cruz", [7, 8, 9], team: team_id, style: style_id)
+        _ = league.list_and_order("Cruz", order)
       }
     }
 
@@ -436,8 +419,7 @@ test "a sheet leaves out no jersey, however large its team" {
   play(() => {
     league = new_league()
     for number in 0..30 {
-      order = league.order("Cruz", [number, 98, 99])
-      league.organizer.send(Server.orders.place(add_player(league.organizer, "Cruz"), order))
+      _ = league.list_and_order("Cruz", league.order("Cruz", [number, 98, 99]))
     }
 
     expect league.organizer.open_tab("/printing").count(css("td .digits")) == 30
@@ -450,7 +432,7 @@ test "a team's styles are counted apart, and a returning player who has ordered 
     warmer = add_style(league.organizer, "Warmer")
     _ = add_player(league.organizer, "Ana", 7, "ana@example.com")
     _ = league.sign_up("ana", [7, 8, 9], size: :large)
-    place_order(joined("ben"), OrderDetails { ..league.order("ben", [7, 8, 9]), style_id: warmer })
+    _ = league.sign_up("ben", [7, 8, 9], style: warmer)
     tab = league.organizer.open_tab("/printing")
     expect tab.texts(css(".cutting li"))
       == ["Sando (sleeveless, plain): 1 × L", "Warmer (sleeveless, plain): 1 × M"]

@@ -3,13 +3,12 @@ import calls { Edit }
 import test_tabs { BrowserTab, becomes_true, css }
 import server/scenarios { TestClient, checkpoint, wait }
 import ./helpers {
-  League, add_player, ana_and_ben, cancel_order, change_order, invited, mail_to, new_league,
-  numbers_of, pay, place_order, player_id, player_named, set_old_number, standing_of, waiting_order,
+  League, ana_and_ben, cancel_order, change_order, invited, mail_to, new_league, numbers_of, pay,
+  place_order, player_id, player_named, set_old_number, standing_of, waiting_order,
 }
 import ./main { play }
 import ./players { PlayerDetails }
 import ./rosters
-import ./orders
 
 with scenarios, test_tabs
 
@@ -172,8 +171,7 @@ test "the dialog fits a phone, even with the longest name" {
   play(() => {
     (league, ana, _) = ana_and_ben()
     name = "W".repeat(100)
-    id = add_player(league.organizer, name)
-    league.organizer.send(Server.orders.place(id, league.order("W", [1, 2, 3])))
+    id = league.list_and_order(name, league.order("W", [1, 2, 3]))
     (tab, other) = (league.organizer.open_tab("/players/{id}"), open_order(league, ana))
     for (screen, teammate) in [(tab, Text("ana (7)")), (other, Text("{name} (1)"))] {
       screen.resize(360, 740)

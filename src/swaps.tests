@@ -2,8 +2,8 @@ import calls { Edit }
 import tasks
 import server/scenarios { TestClient, checkpoint, wait }
 import ./helpers {
-  League, ana_and_ben, figures, invited, joined, mail_to, new_league, numbers_of, pay, place_order,
-  player_id, player_named, set_old_number, standing_of, summary, waiting_order,
+  League, ana_and_ben, figures, invited, mail_to, new_league, numbers_of, pay, player_id,
+  player_named, set_old_number, standing_of, summary, waiting_order,
 }
 import ./main { play }
 import ./orders { OrderDetails }
@@ -89,8 +89,7 @@ test "only a teammate with a waiting number is offered or accepted, and only for
     (cy, _) = (league.sign_up("cy", [1, 2, 3]), league.send_batch())
     [ana, ben, _, held] =
       ["ana", "ben", "di", "eli"].map(name => league.sign_up(name, [9, 8, 7])) else never
-    eagle = joined("fe")
-    place_order(eagle, OrderDetails { ..league.order("fe", [4, 5, 6]), team_id: league.eagles })
+    eagle = league.sign_up("fe", [4, 5, 6], team: league.eagles)
     expect offers_for(league, ana).map(it => copy it.teammate_name) == ["di", "ben"]
     expect [cy, held, eagle, league.organizer].all(it => offers_for(league, it).is_empty())
 

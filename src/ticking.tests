@@ -4,8 +4,8 @@ import test_tabs { BrowserTab, css }
 import server/scenarios { wait }
 import ./batches
 import ./helpers {
-  League, add_player, add_team, cancel_order, joined, new_league, pay, place_order, player_id,
-  sign_in_by_form, summary,
+  League, add_team, cancel_order, joined, new_league, pay, place_order, player_id, sign_in_by_form,
+  summary, two_teams,
 }
 import ./main { play }
 import ./orders { OrderDetails, PlacedOrder }
@@ -16,8 +16,8 @@ test "a team that's unticked stays so through Back and a reload, and isn't print
   play(() => {
     league = new_league()
     league.set_down_payment(50)
-    (organizer, ana, eli) = (league.organizer, league.sign_up("ana", [7, 8, 9]), joined("eli"))
-    place_order(eli, OrderDetails { ..league.order("eli", [7, 8, 9]), team_id: league.eagles })
+    (organizer, ana) = (league.organizer, league.sign_up("ana", [7, 8, 9]))
+    eli = league.sign_up("eli", [7, 8, 9], team: league.eagles)
     _ = league.sign_up("ben", [10, 11, 12])
     for player in [ana, eli] { pay(organizer, player_id(player), 450) }
 
@@ -93,10 +93,8 @@ fn Desk.take_step(edit self, step: Step) {
     }
     :reopen(way) => @reopen(way)
     :order(club) => {
-      wanted = @league.order("Cruz", [@order_count, 98, 99])
-      details = OrderDetails { ..wanted, team_id: @team_ids[Int(club)] }
-      id = add_player(organizer, "Cruz")
-      organizer.send(Server.orders.place(id, details))
+      details = @league.order("Cruz", [@order_count, 98, 99], team: @team_ids[Int(club)])
+      id = @league.list_and_order("Cruz", details)
       @waiting.push((club, PlacedOrder { player_id: id, details }))
       @order_count += 1
     }
@@ -189,7 +187,7 @@ test "an unticked team stays so while it's empty, and through someone else's bat
 
 test "a team can be unticked even if the browser can't save that" {
   play(() => {
-    tab = two_ready_teams().organizer.open_tab("/printing")
+    tab = two_teams().0.organizer.open_tab("/printing")
     tab.set_storage_full(true)
     tab.click("Include Eagles")
     tab.click("Setup")
@@ -202,7 +200,7 @@ test "a team can be unticked even if the browser can't save that" {
 
 test "an untick is its own browser tab's, and outlasts signing in again" {
   play(() => {
-    organizer = two_ready_teams().organizer
+    organizer = two_teams().0.organizer
     tab = organizer.open_tab("/printing")
     tab.click("Include Eagles")
     expect organizer.open_tab("/printing").is_checked("Include Eagles")
@@ -218,7 +216,7 @@ test "a ticked team that's empty when the confirmation opens isn't printed if it
   play(() => {
     (league, eli) = (new_league(), joined("eli"))
     _ = league.sign_up("ana", [7, 8, 9])
-    order = OrderDetails { ..league.order("eli", [7, 8, 9]), team_id: league.eagles }
+    order = league.order("eli", [7, 8, 9], team: league.eagles)
     place_order(eli, order)
     tab = league.organizer.open_tab("/printing")
     cancel_order(eli)
@@ -232,15 +230,4 @@ test "a ticked team that's empty when the confirmation opens isn't printed if it
     tab.click("Send")
     expect league.organizer.send(Server.batches.next()).lines.any(line => line.lettering == "ELI")
   })
-}
-
-fn two_ready_teams() -> League {
-  league = new_league()
-  _ = league.sign_up("ana", [7, 8, 9])
-  place_order(joined("eli"), OrderDetails {
-    ..league.order("eli", [7, 8, 9]),
-    team_id: league.eagles,
-  })
-
-  league
 }

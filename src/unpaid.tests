@@ -7,11 +7,10 @@ import ../share/status { Status }
 import ./batches
 import ./book { EntryDetails }
 import ./helpers {
-  League, add_style, cancel_order, figures, in_cash, invited, joined, new_league, numbers_of, pay,
+  League, add_style, cancel_order, figures, in_cash, invited, new_league, numbers_of, pay,
   place_order, player_id, refund, seen_book, set_old_number, summary, void_entry,
 }
 import ./main { play }
-import ./orders { OrderDetails }
 import ./payments
 import ./people
 import ./rosters
@@ -122,7 +121,7 @@ test "an organizer sets the down payment, and sees who it leaves out" with test_
     (league, (cy, account_id)) = (new_league(), invited("cy"))
     (organizer, ana, _) =
       (league.organizer, league.sign_up("ana", [1, 2, 3]), league.sign_up("ben", [1, 2, 3]))
-    place_order(cy, OrderDetails { ..league.order("cy", [1, 2, 3]), team_id: league.eagles })
+    place_order(cy, league.order("cy", [1, 2, 3], team: league.eagles))
     organizer.send(Server.people.set_disabled(account_id, true))
     pay(organizer, player_id(ana), 200)
     tab = organizer.open_tab("/setup")
@@ -161,11 +160,8 @@ test "a batch is refused just if who is unpaid on a ticked team has changed" wit
     league.set_down_payment(50)
     organizer = league.organizer
     [ana, ben, _] = ["ana", "ben", "cy"].map(name => league.sign_up(name, [7, 8, 9])) else never
-    [eli, fe] = ["eli", "fe"].map(name => joined(name)) else never
-    for eagle in [eli, fe] {
-      place_order(eagle, OrderDetails { ..league.order("Cruz", [7, 8, 9]), team_id: league.eagles })
-    }
-
+    [eli, fe] =
+      ["eli", "fe"].map(name => league.sign_up(name, [7, 8, 9], team: league.eagles)) else never
     for player in [ana, fe] { pay(organizer, player_id(player), 225) }
     tab = organizer.open_tab("/printing")
     tab.click("Include Eagles")
