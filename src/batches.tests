@@ -6,7 +6,7 @@ import ./helpers {
   summary, two_teams, waiting_order,
 }
 import ./main { play }
-import ./orders { OrderDetails }
+import ./orders
 import ./styles
 
 with scenarios

@@ -1,5 +1,5 @@
 import tasks
-import server/scenarios { TestClient, kill, start, wait }
+import server/scenarios { kill, start, wait }
 import ./helpers {
   add_player, add_style, book_of, cancel_order, change_order, figures, in_cash, invited, joined,
   new_league, pay, player_id, player_named, refund, seen_book, seen_linking, void_entry,

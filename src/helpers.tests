@@ -16,7 +16,7 @@ import ../share/numbers { Number, Wishes }
 import ./account { UserName }
 import ./batches { BatchSheet }
 import ./book { EntryDetails, PlayerBook, Revision }
-import ./orders { OrderDetails, PlacedOrder }
+import ./orders { OrderDetails }
 import ./payments
 import ./people
 import ./players { Linking, ListedPlayer, PlayerDetails }
@@ -117,6 +117,22 @@ pub fn two_teams() -> (League, TestClient, TestClient) {
   ana = league.sign_up("ana", [7, 8, 9])
   ben = league.sign_up("ben", [7, 8, 9], team: league.eagles)
   (league, ana, ben)
+}
+
+// The Tigers have 7, 10 and 9 waiting, and Dino is held. The Eagles have Eli's 7, in a Warmer.
+pub fn busy_league() -> League {
+  league = new_league()
+  _ = league.sign_up("ana", [7, 10, 9], size: :large)
+  _ = league.sign_up("ben", [7, 10, 9], size: :small)
+  _ = league.sign_up("cris", [7, 10, 9], size: :large)
+  _ = league.sign_up("dino", [9, 7, 10])
+  warmer = add_style(league.organizer, "Warmer", price: 700)
+  place_order(
+    joined("eli"),
+    league.order("Peña, Jr.", [7, 8, 9], team: league.eagles, style: warmer),
+  )
+  _ = add_player(league.organizer, "Jun Reyes", 23)
+  league
 }
 
 pub fn add_team(organizer: TestClient, name: TeamName) -> Text {

@@ -1,6 +1,6 @@
 import calls { Edit, Seen }
 import test_tabs
-import server/scenarios { Checkpoint, checkpoint, kill, start, wait }
+import server/scenarios { checkpoint, kill, start, wait }
 import ../share/status { advice_when_held }
 import ./helpers {
   add_player, cancel_order, change_order, invited, joined, mail_to, new_league, pay, place_order,

@@ -1,5 +1,5 @@
 import test_tabs { css, open_tab }
-import server/scenarios { TestClient, anonymous, becomes_true, checkpoint }
+import server/scenarios { anonymous, becomes_true, checkpoint }
 import ./helpers {
   League, cancel_order, id_of, invited, joined, mailed_code, new_league, player_id, seen_linking,
   signed_in,

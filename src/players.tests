@@ -1,6 +1,6 @@
 import test_tabs { css, role }
 import server/scenarios { TestClient, becomes_true, wait }
-import ./account { UserName }
+import ./account
 import ./helpers {
   add_player, all_players, cancel_order, fill_in, invite, invited, joined, new_league, numbers_of,
   player_named, seen_linking, set_old_number, signed_in,

@@ -8,7 +8,7 @@ import ./helpers {
   summary, two_teams,
 }
 import ./main { play }
-import ./orders { OrderDetails, PlacedOrder }
+import ./orders { PlacedOrder }
 
 with scenarios, test_tabs
 
