@@ -2,8 +2,8 @@ import calls { Edit }
 import tasks
 import server/scenarios { kill, start }
 import ./helpers {
-  add_player, change_order, invited, joined, new_league, numbers_of, place_order, set_old_number,
-  summary, two_teams, waiting_order,
+  add_player, change_order, invited, joined, new_league, numbers_of, pay, place_order, player_id,
+  set_old_number, summary, two_teams, waiting_order,
 }
 import ./main { play }
 import ./orders
@@ -101,6 +101,25 @@ test "a batch has only the teams that were chosen" {
     number = league.organizer.send(Server.batches.send(seen, [league.eagles]))
     expect summary(league.organizer.send(Server.batches.sheet(number))) == ["Eagles 7 BEN"]
     expect numbers_of([ana]) == [7]
+  })
+}
+
+test "a batch with no jerseys is refused as empty, and one that's sent again as out of date" {
+  play(() => {
+    league = new_league()
+    league.set_down_payment(50)
+    organizer = league.organizer
+    pay(organizer, player_id(league.sign_up("ana", [7, 8, 9])), 450)
+    seen = Seen.of(organizer.send(Server.batches.next()))
+    for team_ids in [List<Text>(), [league.eagles]] {
+      expect organizer.send(Server.batches.send(seen, team_ids)) fails e
+        and e.message == "There are no jerseys to send."
+    }
+
+    expect organizer.send(Server.batches.send(seen, [league.tigers])) == 1
+    expect organizer.send(Server.batches.send(seen, [league.tigers])) fails e
+      and e.message
+        == "The orders, the payments or the players have changed since you looked. Check them, and send again."
   })
 }
 

@@ -3,7 +3,7 @@ import test_tabs { open_tab }
 import server/scenarios { anonymous }
 import ../share/kit { Colors, Style }
 import ./account
-import ./helpers { add_player, add_style, add_team, signed_in }
+import ./helpers { add_player, add_style, add_team, new_league, signed_in }
 import ./main { play }
 import ./players { PlayerDetails }
 import ./styles
@@ -82,6 +82,19 @@ test "a team's or a style's name is refused if it has a line break or a control 
   entrance = each(Entrance.new_team, :new_style)
   (name, status) = each((`Blue\nKings`, 400), (`Tigers\u0001`, 400), ("Blue Kings", 200))
   play(() => { expect enter(entrance, name) == status })
+}
+
+test "a name with several faults is refused as blank, then for a control character, then as taken" {
+  play(() => {
+    organizer = new_league().organizer
+    unseen = "Enter a name that can be seen."
+    expect add_team(organizer, "\u{3164}\u{1}") fails e and e.message == unseen
+    expect add_style(organizer, "\u{3164}\u{1}") fails e and e.message == unseen
+
+    split = "Enter a name with no line break or other control character."
+    expect add_team(organizer, "TIGERS\n") fails e and e.message == split
+    expect add_style(organizer, "SANDO\n") fails e and e.message == split
+  })
 }
 
 // `sent` is how the character is written in JSON.

@@ -1,10 +1,11 @@
 import calls { Edit, Seen }
 import test_tabs
-import server/scenarios { checkpoint, kill, start, wait }
+import server/scenarios { Checkpoint, checkpoint, kill, start, wait }
 import ../share/status { advice_when_held }
 import ./helpers {
-  add_player, cancel_order, change_order, invited, joined, mail_to, new_league, pay, place_order,
-  player_id, refund, seen_linking, set_old_number, void_entry, waiting_order,
+  add_player, add_team, cancel_order, change_order, invited, joined, mail_to, new_league,
+  numbers_of, pay, place_order, player_id, refund, seen_linking, set_old_number, void_entry,
+  waiting_order,
 }
 import ./main { play }
 import ./people
@@ -12,6 +13,10 @@ import ./orders { OrderDetails }
 import ./players
 
 with scenarios
+
+fn subjects_to(name: Str, since: Checkpoint) -> List<Text> {
+  since.outgoing_calls("MAIL {name}@example.com").map(call => call.header("subject"))
+}
 
 const held_mail = "Your three numbers for Tigers are taken, so your jersey is held. If one of them comes free, you'll get it and your jersey will be printed, unless a teammate ahead of you takes it. You can also choose again, and keep your place in line. If you no longer want a jersey, cancel your order."
 
@@ -29,6 +34,7 @@ test "players are told when a teammate moves them, and when their jersey is sent
     expect mail_to("ben", bumped)
       == ["Your number for Tigers is now 9. It's final once it's sent to print."]
     expect mail_to("cris", bumped) == [held_mail]
+    expect subjects_to("cris", bumped) == ["Your jersey is held"]
 
     sent = checkpoint()
     _ = league.send_batch()
@@ -68,6 +74,8 @@ test "a player is told when an organizer cancels their order" {
     expect mail_to("ana", since) == [
       "Your order has been canceled, so no jersey will be printed for you. You can order again.",
     ]
+
+    expect subjects_to("ana", since) == ["Your order has been canceled"]
   })
 }
 
@@ -110,6 +118,7 @@ test "only a batch's own players are told where to pick it up" with test_tabs {
     wait(5m)
     expect mail_to("ana", since)
       == ["Your number 1 jersey for Tigers is ready. Covered court, Saturday."]
+    expect subjects_to("ana", since) == ["Your jersey is ready"]
     expect ana.open_tab("/").is_visible("Ready for pickup: Covered court, Saturday.")
     expect mail_to("ben", since) == [] and not ben.open_tab("/").screen().contains("pickup")
   })
@@ -271,6 +280,61 @@ test "a held player's payment emails say that they're held, and nobody else's do
     ]
 
     expect mail_to("ana", since) == [paid_mail("₱450", "₱0 is due")]
+  })
+}
+
+test "news of a batch comes before news of a payment, and gives the subject" {
+  play(() => {
+    league = new_league()
+    league.set_down_payment(50)
+    (ana, ben) = (league.sign_up("ana", [7, 8, 9]), league.sign_up("ben", [7, 8, 9]))
+    since = checkpoint()
+    pay(league.organizer, player_id(ana), 450)
+    pay(league.organizer, player_id(ben), 100)
+    _ = league.send_batch()
+    wait(5m)
+    expect subjects_to("ana", since) == ["Number 7 is yours"]
+    expect mail_to("ana", since) == [
+      "Your jersey for Tigers has been sent to print, with number 7. Your payments have changed. You've now paid ₱450 in all, and ₱0 is due.",
+    ]
+
+    expect subjects_to("ben", since) == ["Your jersey was left out of a batch"]
+    expect mail_to("ben", since) == [
+      "A batch for your team was sent to print without your jersey, which didn't have its down payment. You still have number 8 for Tigers, for now. Your payments have changed. You've now paid ₱100 in all, and ₱350 is due. Your down payment needs ₱125 more before your jersey can be printed.",
+    ]
+  })
+}
+
+test "someone who is left out and then held is told both, and not that they still have a number" {
+  play(() => {
+    league = new_league()
+    league.set_down_payment(50)
+    eagles = ["fe", "gil", "hal"].map(name => league.sign_up(name, [7, 8, 9], team: league.eagles))
+    for payer in eagles[..2] { pay(league.organizer, player_id(payer), 450) }
+    (since, _) = (checkpoint(), league.send_batch())
+    _ = league.sign_up("jun", [9, 1, 2], team: league.eagles)
+    joined_at = checkpoint()  // This leaves out the mail with his code.
+    set_old_number(league.organizer, "jun", 9)
+    wait(5m)
+    expect subjects_to("hal", since) == ["Your jersey was left out of a batch"]
+    expect mail_to("hal", since) == [
+      "A batch for your team was sent to print without your jersey, which didn't have its down payment. Your three numbers for Eagles are taken, so your jersey is held. If one of them comes free, you'll get it, unless a teammate ahead of you takes it. You can also choose again, and keep your place in line. If you no longer want a jersey, cancel your order. Your down payment needs ₱225 more before your jersey can be printed.",
+    ]
+
+    expect subjects_to("jun", joined_at) == ["Your number is now 9"]
+  })
+}
+
+test "a held player's payment gives the subject of their email" {
+  play(() => {
+    league = new_league()
+    league.set_down_payment(50)
+    sharks = add_team(league.organizer, "Sharks")
+    players = ["ana", "ben", "cy", "di"].map(name => league.sign_up(name, [7, 8, 9], team: sharks))
+    since = checkpoint()
+    pay(league.organizer, player_id(players[3]), 100)
+    wait(5m)
+    expect numbers_of(players[3..]) == [none] and subjects_to("di", since) == ["You've paid ₱100"]
   })
 }
 

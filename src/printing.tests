@@ -2,7 +2,10 @@
 import test_tabs { css }
 import server/scenarios { becomes_true, wait }
 import ./batches
-import ./helpers { add_player, add_style, busy_league, change_order, joined, new_league, two_teams }
+import ./helpers {
+  add_player, add_style, add_team, busy_league, change_order, joined, new_league, pay, player_id,
+  two_teams,
+}
 import ./main { play }
 
 with scenarios, test_tabs
@@ -36,6 +39,28 @@ test "an organizer checks a batch, leaves a team for later, and sends the rest" 
     tab.click("Printing")
     expect tab.texts(css("h1")) == ["Batch 2"] and tab.texts(css(".stats dd")) == ["1", "1", "₱700"]
     expect tab.texts(css(".sent small")) == ["3 jerseys · Mar 1, 2027"]
+  })
+}
+
+test "the confirmation says what's sent, what's left for later and who is left out" {
+  play(() => {
+    league = new_league()
+    league.set_down_payment(50)
+    (organizer, sharks) = (league.organizer, add_team(league.organizer, "Sharks"))
+    tigers = ["Ana", "Ben", "Cy", "Di"].map(name => league.sign_up(name, [7, 8, 9]))
+    eagles =
+      ["Eli", "Fe", "Gil", "Hal"].map(name => league.sign_up(name, [7, 8, 9], team: league.eagles))
+    ivy = league.sign_up("Ivy", [7, 8, 9], team: sharks)
+    for payer in [tigers[0], tigers[1], eagles[0], ivy] { pay(organizer, player_id(payer), 450) }
+    _ = (add_player(organizer, "Jun", 23), add_player(organizer, "Rey", 24))
+
+    tab = organizer.open_tab("/printing")
+    tab.click("Include Eagles")
+    tab.click("Send to print")
+    expect tab.is_visible("Send 3 jerseys to print?")
+    expect tab.is_visible(
+      "This batch is for Sharks (1 jersey), Tigers (2 jerseys). Left for later: Eagles (1 jersey). This can't be undone: nobody can change these jerseys or take their numbers. Left out as unpaid: Cy (Tigers). 2 players are unpaid on teams that this batch isn't for. 2 held players are left out. 2 returning players haven't ordered yet."
+    )
   })
 }
 

@@ -108,6 +108,37 @@ test "the warning lists a marked team or style once, and says which it is" {
   })
 }
 
+test "the warning has each marked name on the back, and then the teams, and then the styles" {
+  play(() => {
+    league = new_league()
+    organizer = league.organizer
+    (ballers, march) = (add_team(organizer, "+63 Ballers"), add_team(organizer, "Mar 1"))
+    dated = add_style(organizer, "2027-1")
+    for _ in 0..2 {
+      _ = league.list_and_order("Cruz", league.order("007", [7, 8, 9], team: ballers, style: dated))
+    }
+
+    for name in ["'23", "Jun23", "23"] {
+      _ = league.list_and_order("Cruz", league.order(name, [7, 8, 9], team: march))
+    }
+
+    _ = league.send_batch()
+    tab = organizer.open_tab("/printing/1")
+    expect tab.texts(css(".marked li")) == [
+      "007 (name on back)",
+      "007 (name on back)",
+      "'23 (name on back)",
+      "JUN23 (name on back)",
+      "+63 Ballers (team)",
+      "2027-1 (style)",
+    ]
+
+    rows = download_rows(tab)
+    expect rows.map(row => copy row.name) == ["'007", "'007", "''23", "'JUN23", "23"]
+    expect rows[2..].all(row => row.team == "Mar 1")
+  })
+}
+
 // The cell that the library makes of a name by itself.
 fn as_words(name: Text) -> Text {
   var writer = csv.Writer.for_people(',', [:words])

@@ -43,6 +43,23 @@ test "a team that's unticked stays so through Back and a reload, and isn't print
   })
 }
 
+test "with no team ticked there's nothing to send, and sending forgets what was unticked" {
+  play(() => {
+    tab = two_teams().0.organizer.open_tab("/printing")
+    tab.click("Include Eagles")
+    tab.click("Include Tigers")
+    expect tab.is_disabled("Send to print") and tab.texts(css(".stats dd")) == ["0", "0", "₱0"]
+    tab.reload()
+    expect tab.is_disabled("Send to print") and tab.texts(css(".stats dd")) == ["0", "0", "₱0"]
+
+    tab.click("Include Tigers")
+    tab.click("Send to print")
+    tab.click("Send")
+    tab.back()
+    expect tab.texts(css("h1")) == ["Batch 2"] and tab.is_checked("Include Eagles")
+  })
+}
+
 // These are in order of name, as on the screen.
 table Club | label: Str {
   eagles   | "Eagles"
