@@ -12,7 +12,7 @@ import ../share/status { advice_when_held, reminder_to_pay }
 import ./balances
 import ./mail_settings { Mailer }
 import ./standings { Standing }
-import ./state { State, database }
+import ./state { State, database, is_unchanged }
 
 // What a player is to be told about. The words are worked out as it's sent, so they're never stale.
 data News {
@@ -80,10 +80,10 @@ data Change { account_id: Text, earlier_id: Text, news: News }
 
 // This goes by account, since a link can give one another player, along with that player's order.
 fn changes(before: State, after: State) -> List<Change> {
-  same_standings = after.orders.all_changes(before.orders, (_, _, _) => false)
-    and after.players.all_changes(before.players, (_, _, _) => false)
-    and after.batches.all_changes(before.batches, (_, _, _) => false)
-  same_book = after.book.all_changes(before.book, (_, _, _) => false)
+  same_standings = is_unchanged(before.orders, after.orders)
+    and is_unchanged(before.players, after.players)
+    and is_unchanged(before.batches, after.batches)
+  same_book = is_unchanged(before.book, after.book)
   if same_standings and same_book { return [] }
 
   // This runs before the rules, which are about to refuse such a change by name.
