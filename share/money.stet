@@ -1,8 +1,13 @@
-// What goes in the league's book, and what a player owes.
+// Prices, what goes in the league's book, and what a player owes.
 
+pub type Pesos = Int where 0 <= it <= 99_999, "Enter whole pesos, from 0 to 99,999."
 pub type Amount = Int where 1 <= it <= 99_999, "Enter whole pesos, from 1 to 99,999."
 pub type Note = Text where it.char_count() <= 100, "Keep the note to 100 characters."
 pub type Percent = Int where 0 <= it <= 100, "Enter a whole percentage, from 0 to 100."
+
+pub fn pesos(amount: Int) -> Text {
+  if amount < 0 { "-₱{amount.abs().with_commas()}" } else { "₱{amount.with_commas()}" }
+}
 
 pub table Kind | label: Str {
   payment      | "Payment"

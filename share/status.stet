@@ -1,4 +1,4 @@
-import ./kit { pesos }
+import ./money { pesos }
 
 // How far along a player's jersey is. `tone` is the class that colors its badge.
 pub table Status | label: Str      | tone: Literal {

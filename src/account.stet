@@ -2,15 +2,14 @@
 import calls
 import server/backend { Password, Session, User }
 import ../share/joining { anyone_may_join }
-import ../share/names
+import ../share/names { PlayerName }
 import ./access
 import ./account_mail
 import ./enrolling
 import ./roles { Role }
 import ./state { database, State }
 
-pub type UserName = state.PlayerName
-  where names.shows_something(it), "Enter a name that can be seen."
+pub type UserName = PlayerName where names.shows_something(it), "Enter a name that can be seen."
 
 pub fn name_of(db: State, user_id: Str) -> Text {
   player_id = db.player_with_account(user_id) else return ""

@@ -2,7 +2,8 @@
 import calls { Edit, Seen }
 import unicode
 import server/backend { Staff, Tx }
-import ../share/kit { ShirtSize, Style, lettering }
+import ../share/kit { ShirtSize, Style }
+import ../share/names { lettering }
 import ../share/numbers { Number, Wishes }
 import ./access
 import ./account

@@ -1,8 +1,7 @@
 // The league's book, in which organizers record the money that they take and give back.
 import calls { Seen }
 import server/backend { Staff, Tx }
-import ../share/kit { pesos }
-import ../share/money { Amount, Balance, Kind, Method, Note }
+import ../share/money { Amount, Balance, Kind, Method, Note, pesos }
 import ./access
 import ./account
 import ./balances { league_paid, paid_in_book }

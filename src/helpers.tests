@@ -10,8 +10,9 @@ import server/scenarios {
   Checkpoint, Reply, TestClient, anonymous, as_user, becomes_true, checkpoint, last_as_reply,
 }
 import ../share/joining { anyone_may_join }
-import ../share/kit { Colors, Pesos, PrintedName, ShirtSize, Style, StyleName }
-import ../share/money { Amount, Balance, Method, Percent }
+import ../share/kit { Colors, ShirtSize, Style }
+import ../share/money { Amount, Balance, Method, Percent, Pesos }
+import ../share/names { PlayerName, PrintedName, TeamOrStyleName }
 import ../share/numbers { Number, Wishes }
 import ./account { UserName }
 import ./batches { BatchSheet }
@@ -23,7 +24,6 @@ import ./players { Linking, ListedPlayer, PlayerDetails }
 import ./progress { WaitingOrder }
 import ./reset
 import ./roles { Role }
-import ./state { PlayerName, TeamName }
 import ./styles
 import ./teams { TeamDetails }
 
@@ -135,14 +135,14 @@ pub fn busy_league() -> League {
   league
 }
 
-pub fn add_team(organizer: TestClient, name: TeamName) -> Text {
+pub fn add_team(organizer: TestClient, name: TeamOrStyleName) -> Text {
   organizer.send(Server.teams.add(TeamDetails {
     name,
     colors: Colors { body: :red, trim: :white },
   }))
 }
 
-pub fn add_style(organizer: TestClient, name: StyleName, price: Pesos = 450) -> Text {
+pub fn add_style(organizer: TestClient, name: TeamOrStyleName, price: Pesos = 450) -> Text {
   organizer.send(Server.styles.add(Style { name, cut: :sleeveless, pattern: :plain, price }))
 }
 

@@ -6,8 +6,7 @@ import smtp
 import server/jobs
 import server/mail
 import server/saved_state { Tx }
-import ../share/kit { pesos }
-import ../share/money { Balance }
+import ../share/money { Balance, pesos }
 import ../share/status { advice_when_held, reminder_to_pay }
 import ./balances
 import ./mail_settings { Mailer }

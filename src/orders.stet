@@ -2,7 +2,8 @@
 // can for anyone.
 import calls { Edit, Seen }
 import server/backend { Tx, User }
-import ../share/kit { EnteredName, ShirtSize, fits_on_jersey, tidy_name }
+import ../share/kit { ShirtSize }
+import ../share/names { EnteredName, fits_on_jersey, tidy_name }
 import ../share/numbers { Wishes }
 import ./access
 import ./roles { Role }

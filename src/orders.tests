@@ -1,6 +1,6 @@
 import tasks
 import server/scenarios
-import ../share/kit { PrintedName }
+import ../share/names { PrintedName }
 import ./helpers {
   add_player, cancel_order, change_order, joined, new_league, numbers_of, place_order, player_id,
   player_named, set_old_number, waiting_order,

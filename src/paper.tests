@@ -1,6 +1,6 @@
 // A season as an organizer would keep it on paper, written from NOTES.md. It shares no logic with
 // the server. Each player is known by their name.
-import ../share/kit { PrintedName, ShirtSize }
+import ../share/kit { ShirtSize }
 import ../share/money { Kind, Method }
 import ../share/numbers { Number, Wishes }
 import ./numbering { Request, settle_on_paper }

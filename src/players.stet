@@ -3,12 +3,12 @@ import calls { Edit, Seen }
 import email { Email }
 import server/backend { Staff, Tx }
 import server/private_rows { Private }
-import ../share/names
+import ../share/names { PlayerName }
 import ../share/numbers { Number }
 import ./access
 import ./balances { league_paid, paid_in_book }
 import ./standings { Standing }
-import ./state { BookEntry, Player, PlayerName, State }
+import ./state { BookEntry, Player, State }
 
 pub data PlayerDetails { name: PlayerName, old_number: Number? = none, email: Email? = none }
 

@@ -1,7 +1,8 @@
 // Who has which number on a team. Everyone in the league may see this, so it leaves out sizes and
 // wishes.
 import server/backend { User }
-import ../share/kit { Colors, Style, lettering }
+import ../share/kit { Colors, Style }
+import ../share/names { lettering }
 import ../share/numbers { Number, highest_number }
 import ../share/outlook { Hold, Holder, Outlook }
 import ../share/status { Status }

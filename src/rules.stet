@@ -192,7 +192,7 @@ fn name_rules(before: State, after: State, edit tx: saved_state.Tx) {
   names_fit = orders.all_new_values(
     before.orders,
     order => order.printed_name,
-    name => kit.fits_on_jersey(name),
+    name => names.fits_on_jersey(name),
   )
   kept_names_fit = tx.keeps_rule("an order's name fits on a jersey", names_fit)
   proved require kept_names_fit
@@ -310,7 +310,7 @@ fn is_as_ordered(db: State, team_id: Str, jersey: Jersey) -> Bool {
     and db.teams.get(team_id) == Team { name: team_name, colors }
     and db.styles.get(order.style_id)?.style == style
     and order.size == size
-    and kit.lettering(order.printed_name) == lettering
+    and names.lettering(order.printed_name) == lettering
 }
 
 // This doesn't share the code that rounds a down payment, for the same reason.

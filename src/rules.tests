@@ -4,7 +4,9 @@
 const organizer = Role.organizer.rank()
 const sando = Style { name: "Sando", cut: :sleeveless, pattern: :plain, price: 450 }
 
-fn team_named(name: TeamName) -> Team { Team { name, colors: Colors { body: :red, trim: :white } } }
+fn team_named(name: TeamOrStyleName) -> Team {
+  Team { name, colors: Colors { body: :red, trim: :white } }
+}
 
 // Cy's 7 has been printed. Ann and then Bo are waiting, and so will get 8 and 9, and Di is held.
 // The Owls have only Ed's jersey, and the Sharks have nobody. Flo has no order, and has paid 70.

@@ -3,8 +3,8 @@
 // agree with the paper.
 import calls { Edit, Seen }
 import server/scenarios { Checkpoint, TestClient, checkpoint, kill, start, wait }
-import ../share/kit { ShirtSize, Style, pesos }
-import ../share/money { Amount, Balance, Kind, Method, Percent }
+import ../share/kit { ShirtSize, Style }
+import ../share/money { Amount, Balance, Kind, Method, Percent, pesos }
 import ../share/numbers { Number }
 import ./batches { Line, NextBatch }
 import ./book { Due, EntryDetails, TeamDues }

@@ -3,7 +3,7 @@ import csv
 import test_tabs { BrowserTab, css }
 import unicode
 import server/scenarios
-import ../share/kit { PrintedName }
+import ../share/names { PrintedName }
 import ./helpers { add_style, add_team, busy_league, joined, new_league, place_order }
 import ./main { play }
 

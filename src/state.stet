@@ -7,9 +7,9 @@ import server/members
 import server/private_rows { Private }
 import server/saved_state
 import server/store
-import ../share/kit { Colors, PrintedName, ShirtSize, Style }
+import ../share/kit { Colors, ShirtSize, Style }
 import ../share/money { Amount, Kind, Method, Note, Percent }
-import ../share/names
+import ../share/names { PlayerName, PrintedName, TeamOrStyleName }
 import ../share/numbers { Number, Wishes }
 import ./account
 import ./balances
@@ -17,14 +17,7 @@ import ./lineup
 import ./notices
 import ./roles { Role }
 
-// A form shows the message that follows each `where`.
-pub type PlayerName = Text
-  where not it.is_blank() and it.char_count() <= 100, "Enter a name of up to 100 characters."
-
-pub type TeamName = Text
-  where not it.is_blank() and it.char_count() <= 30, "Enter a name of up to 30 characters."
-
-pub data Team { name: TeamName, colors: Colors }
+pub data Team { name: TeamOrStyleName, colors: Colors }
 pub data SavedStyle { style: Style }
 
 // Every account has a player. An organizer can also list someone who hasn't joined.
@@ -95,7 +88,7 @@ pub OrderIndexes is store.Indexes<Text, Order> {
 pub data Jersey {
   player_id: Text,
   batch: Int,
-  team_name: TeamName,
+  team_name: TeamOrStyleName,
   colors: Colors,
   style: Style,
   size: ShirtSize,

@@ -3,11 +3,11 @@ import calls { Edit, Seen }
 import unicode
 import server/backend { Staff, Tx, User }
 import ../share/kit { Colors }
-import ../share/names
+import ../share/names { TeamOrStyleName }
 import ./access
-import ./state { State, Team, TeamName }
+import ./state { State, Team }
 
-pub data TeamDetails { name: TeamName, colors: Colors }
+pub data TeamDetails { name: TeamOrStyleName, colors: Colors }
 pub data ListedTeam { key id: Text, details: TeamDetails }
 
 pub fn ListedTeam.new(id: Str, team: Team) -> ListedTeam {

@@ -2,8 +2,7 @@
 import calls { Seen }
 import widgets/dialog
 import widgets/toasts
-import ../../share/kit { pesos }
-import ../../share/money { Kind, Method }
+import ../../share/money { Kind, Method, pesos }
 import ../../src/book { EntryDetails, ListedEntry }
 import ./layout { Field, Shell }
 import ./statement { BalanceStats, EntryRow, summary }

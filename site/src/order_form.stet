@@ -1,7 +1,8 @@
 // The form for a new order or a change to one, beside a picture of the jersey.
 import editing { Draft }
-import ../../share/kit { ShirtSize, lettering, pesos, tidy_name }
-import ../../share/money
+import ../../share/kit { ShirtSize }
+import ../../share/money { pesos }
+import ../../share/names { lettering, tidy_name }
 import ../../share/numbers { Number, wish_count }
 import ../../share/outlook { Outlook }
 import ../../share/status { reminder_to_pay }

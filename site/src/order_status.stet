@@ -2,7 +2,9 @@
 import calls
 import locale
 import widgets/dialog
-import ../../share/kit { ShirtSize, Style, lettering, pesos }
+import ../../share/kit { ShirtSize, Style }
+import ../../share/money { pesos }
+import ../../share/names { lettering }
 import ../../share/status { advice_when_held, reminder_to_pay }
 import ../../src/orders
 import ../../src/progress { SentJersey, WaitingOrder }

@@ -3,8 +3,7 @@ import browser { File }
 import fields
 import icons { Icon }
 import extra/data_table { DataTable, column }
-import ../../share/kit { pesos }
-import ../../share/money { Balance }
+import ../../share/money { Balance, pesos }
 import ../../src/book
 import ../../src/payments { Overview, Takings }
 import ./book_file

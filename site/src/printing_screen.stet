@@ -6,7 +6,7 @@ import locale
 import router
 import storage
 import widgets/dialog
-import ../../share/kit { pesos }
+import ../../share/money { pesos }
 import ../../src/batches { AbsentPlayer, HeldPlayer, Line, ListedBatch, NextBatch, UnpaidPlayer }
 import ../../src/people
 import ./layout { Shell }

@@ -2,7 +2,7 @@
 import calls
 import widgets/dialog
 import widgets/toasts
-import ../../share/kit { pesos }
+import ../../share/money { pesos }
 import ../../src/book { Due, TeamDues }
 import ../../src/payments { PlayerBalance, TeamBalance }
 import ./book_screen { MethodAndNote }

@@ -1,7 +1,6 @@
 // A player's money, as they and the organizers see it.
 import locale
-import ../../share/kit { pesos }
-import ../../share/money { Balance }
+import ../../share/money { Balance, pesos }
 import ../../src/book { EntryDetails, ListedEntry, Signed }
 
 pub view BalanceStats(balance: Balance) {

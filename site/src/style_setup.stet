@@ -3,7 +3,8 @@ import calls
 import editing { Draft }
 import icons { Icon }
 import widgets/dialog
-import ../../share/kit { Cut, Pattern, Style, pesos }
+import ../../share/kit { Cut, Pattern, Style }
+import ../../share/money { pesos }
 import ../../src/styles { ListedStyle }
 import ./jersey { Jersey, league_colors }
 import ./layout { Field }

@@ -1,5 +1,5 @@
 // The teams, and who wears what on each.
-import ../../share/kit { lettering }
+import ../../share/names { lettering }
 import ../../share/status { Status }
 import ../../src/rosters { Member, Roster }
 import ./jersey { Jersey }

@@ -1,7 +1,8 @@
 // One team's part of a batch, whether that has been sent or not.
 import fields
 import extra/data_table { column }
-import ../../share/kit { ShirtSize, pesos }
+import ../../share/kit { ShirtSize }
+import ../../share/money { pesos }
 import ../../share/numbers { highest_number }
 import ../../src/batches { Line }
 import ../../src/teams { ListedTeam }
