@@ -3,7 +3,7 @@
 import calls
 import unicode
 
-// ## Players
+// ## Players, and any name that has to show
 
 pub type PlayerName = Text
   where not it.is_blank() and it.char_count() <= 100, "Enter a name of up to 100 characters."
@@ -39,10 +39,19 @@ fn leaves_a_mark(c: Char) -> Bool {
 pub type TeamOrStyleName = Text
   where not it.is_blank() and it.char_count() <= 30, "Enter a name of up to 30 characters."
 
-// For a team's or a style's name. One that's already saved may stay while the rest is edited.
-pub fn check_plain_line(name: Str, saved: Text?) {
+// For a form's field called `name`. `saved` is the name that's being edited, if any, and `others`
+// has those of the rest of its kind. `noun` is "team" or "style".
+pub fn check_team_or_style(name: Str, saved: Text?, others: [Text], noun: Str) {
+  check_shows(name)
+
+  // One that's already saved may stay while the colors or the price are edited.
   if saved != name and not is_plain_line(name) {
     fail calls.invalid("Enter a name with no line break or other control character.", field: "name")
+  }
+
+  reading = as_read(name)
+  if others.any(other => as_read(other) == reading) {
+    fail calls.invalid("Another {noun} has that name.", field: "name")
   }
 }
 
@@ -54,8 +63,6 @@ pub fn is_plain_line(name: Str) -> Bool {
 
   true
 }
-
-pub fn read_alike(one: Str, other: Str) -> Bool { as_read(one) == as_read(other) }
 
 // A page shows any run of spaces as one, and some characters not at all.
 fn as_read(name: Str) -> Text {

@@ -39,11 +39,7 @@ export mutation remove(_: Staff, edit db: State, seen: Seen<ListedStyle>) {
 
 // The printer's sheet knows a style by its name.
 fn save(edit db: State, id: Str, style: Style) {
-  names.check_shows(style.name)
-  names.check_plain_line(style.name, db.styles.get(id)?.style.name)
-  if all(db).any(other => other.id != id and names.read_alike(other.style.name, style.name)) {
-    fail calls.invalid("Another style has that name.", field: "name")
-  }
-
+  others = all(db).filter(listed => listed.id != id).map(listed => Text(listed.style.name))
+  names.check_team_or_style(style.name, db.styles.get(id)?.style.name, others, "style")
   db.styles.put(id, SavedStyle { style })
 }

@@ -63,12 +63,7 @@ export mutation remove(_: Staff, edit db: State, seen: Seen<ListedTeam>) {
 
 // Two teams with one name could hand out the same number, and nobody could tell them apart.
 fn save(edit db: State, id: Str, details: TeamDetails) {
-  names.check_shows(details.name)
-  names.check_plain_line(details.name, db.teams.get(id)?.name)
-  if by_name(db)
-      .any(other => other.id != id and names.read_alike(other.details.name, details.name)) {
-    fail calls.invalid("Another team has that name.", field: "name")
-  }
-
+  others = by_name(db).filter(team => team.id != id).map(team => Text(team.details.name))
+  names.check_team_or_style(details.name, db.teams.get(id)?.name, others, "team")
   db.teams.put(id, Team { name: details.name, colors: details.colors })
 }
