@@ -1,5 +1,8 @@
 // Emails a player when someone else's doing changes where they stand, or what they've paid.
-// Otherwise a player could be left out of a batch and never know.
+// Otherwise a player could be left out of a batch and never know. notice_wording.stet has the
+// words.
+part notice_wording
+
 import error
 import json { Json }
 import smtp
@@ -7,7 +10,7 @@ import server/jobs
 import server/mail
 import server/saved_state { Tx }
 import ../share/money { Balance, pesos }
-import ../share/status { advice_when_held, reminder_to_pay }
+import ../share/status { Status, advice_when_held, reminder_to_pay }
 import ./balances
 import ./mail_settings { Mailer }
 import ./standings { Standing }
@@ -139,7 +142,7 @@ fn send(mailer: Mailer, site_url: Href, job: jobs.Job<News>) {
   db = database.state()
   account_id = db.players.get(job.value.player_id)?.account_id else return
   member = database.members().get(account_id) else return
-  (subject, text) = wording(db, job.value)
+  Wording { subject, text } = wording(db, job.value)
   if member.disabled { return }
 
   address =
@@ -152,86 +155,4 @@ fn send(mailer: Mailer, site_url: Href, job: jobs.Job<News>) {
   }
 
   with mail.Transport = mailer.relay { jobs.require_sent(mail.try_send("", message)) }
-}
-
-// Gives a subject and a text, as do the functions below. The first piece of news gives the subject.
-fn wording(db: State, news: News) -> (Text, Text) {
-  standing = standings.all(db).get(news.player_id) else Standing {}
-  still_needed = balances.still_needed(db, news.player_id)
-  var parts = List<(Text, Text)>()
-  if news.was_left_out and standing.status is :waiting | :held {
-    parts.push(
-      (
-        "Your jersey was left out of a batch",
-        "A batch for your team was sent to print without your jersey, which didn't have its down payment.",
-      )
-    )
-  }
-
-  is_about_order = news.has_moved or news.was_left_out
-  is_where_left = news.was_left_out and not news.has_moved and standing.status is :waiting
-  if is_where_left and standing.number is some(number) {
-    parts.push(("", "You still have number {number} for {standing.team}, for now."))
-  } else if is_about_order {
-    parts.push(about_standing(standing, still_needed))
-  }
-
-  if news.has_new_paid {
-    parts.push(about_balance(balances.of_player(db, news.player_id)))
-  }
-
-  // Otherwise a held player who has paid would expect a jersey.
-  if standing.status is :held and not is_about_order {
-    parts.push(about_standing(standing, still_needed))
-  }
-
-  if still_needed > 0 { parts.push(("", reminder_to_pay(still_needed))) }
-  (parts[0].0, parts.map(part => copy part.1).join(" "))
-}
-
-fn about_balance(balance: Balance) -> (Text, Text) {
-  left: Text = if balance.credit > 0 {
-    "you have {pesos(balance.credit)} credit"
-  } else {
-    "{pesos(balance.due)} is due"
-  }
-
-  (
-    "You've paid {pesos(balance.paid)}",
-    "Your payments have changed. You've now paid {pesos(balance.paid)} in all, and {left}.",
-  )
-}
-
-// The text names the team, since an organizer may have changed it.
-fn about_standing(standing: Standing, still_needed: Int) -> (Text, Text) {
-  if standing.status is :not_ordered {
-    return (
-      "Your order has been canceled",
-      "Your order has been canceled, so no jersey will be printed for you. You can order again.",
-    )
-  }
-
-  team = standing.team
-  number = standing.number
-    else return (
-      "Your jersey is held",
-      "Your three numbers for {team} are taken, so your jersey is held. {advice_when_held(still_needed)}",
-    )
-
-  if not standing.pickup_note.is_blank() {
-    (
-      "Your jersey is ready",
-      "Your number {number} jersey for {team} is ready. {standing.pickup_note}",
-    )
-  } else if standing.status is :printed {
-    (
-      "Number {number} is yours",
-      "Your jersey for {team} has been sent to print, with number {number}.",
-    )
-  } else {
-    (
-      "Your number is now {number}",
-      "Your number for {team} is now {number}. It's final once it's sent to print.",
-    )
-  }
 }
