@@ -49,7 +49,7 @@ view BatchScreen(number: Int) at "/printing/{number}" in Shell {
           "The spreadsheet adds a ' to these names, which mustn't be printed. Tell your printer, or give them the message or a printout instead."
         </p>
         <ul>
-          for i, marked in @marked key i { <li><b>{marked.name}</b>" ({marked.kind.label})"</li> }
+          for i, marked in @marked key i { <li><b>{marked.name}</b>" ({marked.kind})"</li> }
         </ul>
       </div>
     </div>
