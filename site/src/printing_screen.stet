@@ -1,23 +1,15 @@
 // Where an organizer checks the next batch and sends it.
 import calls
 import icons { Icon }
-import json { Json }
 import locale
 import router
-import storage
 import widgets/dialog
 import ../../share/money { pesos }
 import ../../src/batches { AbsentPlayer, HeldPlayer, Line, ListedBatch, NextBatch, UnpaidPlayer }
 import ../../src/people
 import ./layout { Shell }
 import ./team_sheet { DisabledMark, TeamLines, TeamSheet, Totals, by_team, jersey_count }
-
-data Unticked { team_ids: List<Text> = [] }
-
-Unticked is Json
-
-// The teams that have been unticked in this browser tab since it last sent a batch.
-live unticked = storage.slot("unticked-teams", Unticked {}, area: :tab)
+import ./ticks { team_ticks }
 
 view PrintingScreen() at "/printing" in Shell {
   live next = await Server.batches.next()
@@ -25,24 +17,12 @@ view PrintingScreen() at "/printing" in Shell {
   live people = await Server.people.list()
   live disabled = @people.filter(it => it.is_disabled).filter_map(it => it.waiting_player_id)
 
-  // A team that appears later isn't ticked, since the organizer may not have noticed it.
-  var noticed = team_ids(@next.lines)
-  live ticked = @noticed.filter(id => not @unticked.value.team_ids.has(id))
-  live chosen = @next.lines.filter(line => @ticked.has(line.team.id))
+  live ticks = team_ticks(team_ids(@next.lines))
+  live chosen = @next.lines.filter(line => @ticks.team_ids.has(line.team.id))
 
-  fn include(team_id: Text, is_included: Bool) {
-    if not @noticed.has(team_id) { @noticed.push(team_id) }
-    @unticked.change(it => {
-      it.team_ids.retain(id => id != team_id)
-      if not is_included { it.team_ids.push(team_id) }
-    })
-  }
-
-  fn finish(batch_number: Int) {
-    // This screen shows until the batch's has come, so its own ticks stay as they are.
-    @noticed = @ticked
-    @unticked.set(Unticked {})
-    router.push("/printing/{batch_number}")
+  fn open_sent_batch(number: Int) {
+    @ticks.forget_unticked()
+    router.push("/printing/{number}")
   }
 
   <title>"Printing"</title>
@@ -52,7 +32,12 @@ view PrintingScreen() at "/printing" in Shell {
       <p>"Sending makes these numbers final, and gives you the sheet for the printer."</p>
     </hgroup>
     // With this key, a change on a team is forgotten once that team is unticked.
-    <SendButton key={@ticked.join(" ")} next={@next} chosen={@chosen} on.sent={finish(value)}/>
+    <SendButton
+      key={@ticks.team_ids.join(" ")}
+      next={@next}
+      chosen={@chosen}
+      on.sent={open_sent_batch(value)}
+    />
   </header>
   <div class="desk">
     <div class="stack">
@@ -71,8 +56,8 @@ view PrintingScreen() at "/printing" in Shell {
             <input
               type="checkbox"
               aria-label="Include {group.team.details.name}"
-              checked={@ticked.has(group.team.id)}
-              on.change={include(group.team.id, checked)}
+              checked={@ticks.team_ids.has(group.team.id)}
+              on.change={@ticks.set(group.team.id, checked)}
             />
             "Include"
           </label>
