@@ -1,14 +1,12 @@
 // Where an organizer checks the next batch and sends it.
-import calls
-import icons { Icon }
 import locale
 import router
-import widgets/dialog
 import ../../share/money { pesos }
-import ../../src/batches { AbsentPlayer, HeldPlayer, Line, ListedBatch, NextBatch, UnpaidPlayer }
+import ../../src/batches { AbsentPlayer, HeldPlayer, ListedBatch, UnpaidPlayer }
 import ../../src/people
 import ./layout { Shell }
-import ./team_sheet { DisabledMark, TeamLines, TeamSheet, Totals, by_team, jersey_count }
+import ./send_button { SendButton }
+import ./team_sheet { DisabledMark, TeamSheet, Totals, by_team, jersey_count, team_ids }
 import ./ticks { team_ticks }
 
 view PrintingScreen() at "/printing" in Shell {
@@ -75,83 +73,6 @@ view PrintingScreen() at "/printing" in Shell {
       <SentBatches batches={@sent}/>
     </aside>
   </div>
-}
-
-fn team_ids(lines: [Line]) -> List<Text> { by_team(lines).map(group => group.team.id) }
-
-view SendButton(next: NextBatch, chosen: List<Line>, on.sent: Int) {
-  live teams = team_ids(chosen)
-  live unpaid = next.unpaid.filter(player => @teams.has(player.team_id))
-
-  // Someone who leaves the list of absent players mustn't stop the batch, so the decision has that
-  // list as it was when the button was pressed. The server refuses if anyone has been added since.
-  var absent: List<AbsentPlayer> = []
-  live decision = calls.deciding_on(NextBatch {
-    lines: chosen,
-    held: next.held.filter(player => @teams.has(player.team_id)),
-    unpaid: @unpaid
-      .map(it => UnpaidPlayer { id: it.id, team_id: it.team_id })
-      .sorted_by(it => copy it.id),
-    absent: @absent,
-  })
-
-  fn send() {
-    @absent = next.absent
-    named = @teams  // The ticked teams that are ready may change while the question is open.
-    if await confirm_batch(next, named) {
-      number = await Server.batches.send(@decision.seen, named)
-      await on.sent(number)
-    }
-  }
-
-  <button class="primary" disabled={chosen.is_empty()} on.click={await send()}>
-    <Icon name={icons.printer}/>
-    "Send to print"
-  </button>
-}
-
-fn confirm_batch(next: NextBatch, teams: List<Text>) -> Bool {
-  groups = by_team(next.lines)
-  sending = groups.filter(group => teams.has(group.team.id))
-  later = groups.filter(group => not teams.has(group.team.id))
-  var detail = "This batch is for {with_counts(sending)}."
-  if not later.is_empty() { detail.add(" Left for later: {with_counts(later)}.") }
-  await dialog.confirm(
-    "Send {jersey_count(sending.sum(group => group.lines.size))} to print?",
-    "{detail} {warning(next, teams)}",
-    accept: "Send",
-  )
-}
-
-fn with_counts(groups: [TeamLines]) -> Text {
-  groups.map(group => "{group.team.details.name} ({jersey_count(group.lines.size)})").join(", ")
-}
-
-fn warning(next: NextBatch, teams: [Text]) -> Text {
-  unpaid = next.unpaid.filter(player => teams.has(player.team_id))
-  var text = "This can't be undone: nobody can change these jerseys or take their numbers."
-  if not unpaid.is_empty() {
-    text.add(" Left out as unpaid: {unpaid.map(it => "{it.name} ({it.team})").join(", ")}.")
-  }
-
-  elsewhere = next.unpaid.size - unpaid.size
-  if elsewhere > 0 {
-    text.add(
-      " {elsewhere.with_noun("player is", "players are")} unpaid on teams that this batch isn't for."
-    )
-  }
-
-  if not next.held.is_empty() {
-    text.add(" {next.held.size.with_noun("held player is", "held players are")} left out.")
-  }
-
-  if not next.absent.is_empty() {
-    text.add(
-      " {next.absent.size.with_noun("returning player hasn't", "returning players haven't")} ordered yet."
-    )
-  }
-
-  text
 }
 
 view UnpaidPlayers(players: List<UnpaidPlayer>, disabled_ids: List<Text>) {

@@ -24,6 +24,8 @@ pub fn by_team(lines: [Line]) -> List<TeamLines> {
   groups
 }
 
+pub fn team_ids(lines: [Line]) -> List<Text> { by_team(lines).map(group => group.team.id) }
+
 // What the printer has to cut, with a text for each style, such as "Sando: 2 × M, 1 × XL".
 pub fn cutting_list(lines: [Line]) -> List<Text> {
   var counted = List<Text>()
