@@ -5,7 +5,8 @@ import server/two_worlds
 import ./book { TeamDues }
 import ./helpers {
   League, add_style, add_team, cancel_order, change_order, in_cash, invited, joined, new_league,
-  numbers_of, pay, place_order, player_id, refund, seen_book, set_old_number, signed_in, void_entry,
+  numbers_of, pay, place_order, player_id, refund, seen_batch, seen_book, set_old_number, signed_in,
+  void_entry,
 }
 import ./main { play }
 import ./people
@@ -155,7 +156,7 @@ fn try_ordering(league: League, player: TestClient) {
 
 // Nor can they make up what these three calls have seen.
 fn try_organizing(league: League, player: TestClient) {
-  nothing = Seen.of(NextBatch { lines: [], held: [], unpaid: [], absent: [] })
+  nothing = seen_batch(NextBatch { lines: [], held: [], unpaid: [], absent: [] })
   expect player.send(Server.batches.send(nothing, [league.tigers])) fails e and e.kind is :forbidden
   no_dues = Seen.of(TeamDues { team_id: league.tigers, dues: [] })
   expect player.send(Server.book.settle_team(no_dues, :cash, "")) fails e and e.kind is :forbidden

@@ -3,7 +3,7 @@ import tasks
 import server/scenarios { kill, start }
 import ./helpers {
   add_player, change_order, invited, joined, new_league, numbers_of, pay, place_order, player_id,
-  set_old_number, summary, two_teams, waiting_order,
+  seen_batch, set_old_number, summary, two_teams, waiting_order,
 }
 import ./main { play }
 import ./orders
@@ -96,7 +96,7 @@ test "a sheet stays as it was sent when its team and style are edited" {
 test "a batch has only the teams that were chosen" {
   play(() => {
     (league, ana, _) = two_teams()
-    seen = Seen.of(league.organizer.send(Server.batches.next()))
+    seen = seen_batch(league.organizer.send(Server.batches.next()))
     expect ana.send(Server.batches.send(seen, [league.eagles])) fails e and e.kind is :forbidden
     number = league.organizer.send(Server.batches.send(seen, [league.eagles]))
     expect summary(league.organizer.send(Server.batches.sheet(number))) == ["Eagles 7 BEN"]
@@ -110,7 +110,7 @@ test "a batch with no jerseys is refused as empty, and one that's sent again as 
     league.set_down_payment(50)
     organizer = league.organizer
     pay(organizer, player_id(league.sign_up("ana", [7, 8, 9])), 450)
-    seen = Seen.of(organizer.send(Server.batches.next()))
+    seen = seen_batch(organizer.send(Server.batches.next()))
     for team_ids in [List<Text>(), [league.eagles]] {
       expect organizer.send(Server.batches.send(seen, team_ids)) fails e
         and e.message == "There are no jerseys to send."
@@ -129,7 +129,7 @@ test "when a player edits as the batch is sent, one is refused and nothing unsee
       league = new_league()
       ana = league.sign_up("ana", [1, 2, 3])
       (organizer, placed) = (league.organizer, waiting_order(ana).placed)
-      seen = Seen.of(organizer.send(Server.batches.next()))
+      seen = seen_batch(organizer.send(Server.batches.next()))
       racing = [
         organizer.new_call(Server.batches.send(seen, [league.tigers])),
         ana.new_call(
@@ -155,7 +155,7 @@ test "when a returning player orders as two organizers send, the number is print
     (league, (olga, _)) = (new_league(), invited("olga", :organizer))
     (admin, ana) = (league.organizer, league.sign_up("ana", [23, 1, 2]))
     jun = add_player(admin, "Jun", 23)
-    sending = Server.batches.send(Seen.of(admin.send(Server.batches.next())), [league.tigers])
+    sending = Server.batches.send(seen_batch(admin.send(Server.batches.next())), [league.tigers])
     racing = [
       admin.new_call(sending),
       olga.new_call(sending),
@@ -180,7 +180,7 @@ test "a batch is sent once and whole, even if the server crashes or its disk fai
     league = new_league()
     _ = (league.sign_up("ana", [1, 2, 3]), league.sign_up("ben", [1, 2, 3]))
     sending =
-      Server.batches.send(Seen.of(league.organizer.send(Server.batches.next())), [league.tigers])
+      Server.batches.send(seen_batch(league.organizer.send(Server.batches.next())), [league.tigers])
     same_call = league.organizer.with_header("idempotency-key", "first-batch")
     _ = simulate(() => same_call.post_call(sending))
     expect same_call.send(sending) == 1

@@ -15,7 +15,7 @@ import ../share/money { Amount, Balance, Method, Percent, Pesos }
 import ../share/names { PlayerName, PrintedName, TeamOrStyleName }
 import ../share/numbers { Number, Wishes }
 import ./account { UserName }
-import ./batches { BatchSheet }
+import ./batches { BatchSheet, CheckedBatch, NextBatch, UnpaidKey }
 import ./book { EntryDetails, PlayerBook, Revision }
 import ./orders { OrderDetails }
 import ./payments
@@ -89,7 +89,8 @@ pub fn League.list_and_order(self, name: PlayerName, details: OrderDetails) -> T
 // Sends all that's ready.
 pub fn League.send_batch(self) -> BatchSheet {
   next = @organizer.send(Server.batches.next())
-  number = @organizer.send(Server.batches.send(Seen.of(next), next.lines.map(line => line.team.id)))
+  number =
+    @organizer.send(Server.batches.send(seen_batch(next), next.lines.map(line => line.team.id)))
   @organizer.send(Server.batches.sheet(number))
 }
 
@@ -267,6 +268,13 @@ pub fn fill_in(tab: BrowserTab, name: Str, wishes: [Int]) {
 }
 
 // ## Batches
+
+// What an organizer sends with a batch, once they've checked all of `next`.
+pub fn seen_batch(next: NextBatch) -> Seen<CheckedBatch> {
+  NextBatch { lines, held, unpaid, absent } = next
+  keys = unpaid.map(player => UnpaidKey { id: player.id, team_id: player.team_id })
+  Seen.of(CheckedBatch { lines, held, unpaid: keys, absent })
+}
 
 pub fn summary(sheet: BatchSheet) -> List<Text> {
   sheet.lines.map(line => "{line.team.details.name} {line.number} {line.lettering}")

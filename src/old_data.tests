@@ -1,5 +1,5 @@
 // Scenes that start from rows which an older release could save, and this one's rules would refuse.
-import calls { Edit, Seen }
+import calls { Edit }
 import test_tabs { css }
 import server/jobs
 import server/private_rows { Private }
@@ -12,7 +12,8 @@ import ../share/money { Balance }
 import ./account
 import ./batches
 import ./helpers {
-  add_player, all_players, invite, joined, mail_to, player_named, seen_linking, signed_in,
+  add_player, all_players, invite, joined, mail_to, player_named, seen_batch, seen_linking,
+  signed_in,
 }
 import ./main { play_after }
 import ./payments
@@ -135,7 +136,7 @@ test "an order from before the book loads with nothing paid, and needs no down p
       expect organizer.send(Server.payments.overview()).league == Balance { price: 450, due: 450 }
       next = organizer.send(Server.batches.next())
       expect next.lines.map(line => Int(line.number)) == [7] and next.unpaid.is_empty()
-      expect organizer.send(Server.batches.send(Seen.of(next), ["tigers"])) == 1
+      expect organizer.send(Server.batches.send(seen_batch(next), ["tigers"])) == 1
     },
   )
 }

@@ -10,7 +10,7 @@ import ./batches { Line, NextBatch }
 import ./book { Due, EntryDetails, TeamDues }
 import ./helpers {
   add_player, add_style, add_team, all_players, book_of, invited, joined, mail_to, player_named,
-  seen_book, seen_linking, signed_in,
+  seen_batch, seen_book, seen_linking, signed_in,
 }
 import ./main { play }
 import ./numbering { Popular, Signup, requests_of }
@@ -265,7 +265,7 @@ fn Season.send(edit self, sides: [Side], caller: Caller, look: Look) {
   account = sender_of(caller)
   sender = @paper.people.first_where(person => person.account == account)?.name else "Admin"
   ticked = sides.map(side => copy @team_ids[Int(side)])
-  sending = Server.batches.send(Seen.of(look.screen), ticked)
+  sending = Server.batches.send(seen_batch(look.screen), ticked)
   if not is_organizer(account) {
     expect @client(account).post_call(sending).status() == 403
   } else if @paper.is_known_from(look.paper, sides) {

@@ -4,8 +4,8 @@ import test_tabs { BrowserTab, css }
 import server/scenarios { wait }
 import ./batches
 import ./helpers {
-  League, add_team, cancel_order, joined, new_league, pay, place_order, player_id, sign_in_by_form,
-  summary, two_teams,
+  League, add_team, cancel_order, joined, new_league, pay, place_order, player_id, seen_batch,
+  sign_in_by_form, summary, two_teams,
 }
 import ./main { play }
 import ./orders { PlacedOrder }
@@ -123,7 +123,7 @@ fn Desk.take_step(edit self, step: Step) {
       @waiting.retain(it => it.0 != club)
     }
     :sent_elsewhere(club) => if @ready().has(club) {
-      seen = Seen.of(organizer.send(Server.batches.next()))
+      seen = seen_batch(organizer.send(Server.batches.next()))
       _ = organizer.send(Server.batches.send(seen, [@team_ids[Int(club)]]))
       @waiting.retain(it => it.0 != club)
     }

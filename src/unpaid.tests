@@ -1,5 +1,5 @@
 // Scenes of the down payment, and of the orders that lack it.
-import calls { Edit, Seen }
+import calls { Edit }
 import tasks
 import test_tabs { css }
 import server/scenarios { wait }
@@ -8,7 +8,7 @@ import ./batches
 import ./book { EntryDetails }
 import ./helpers {
   League, add_style, cancel_order, figures, in_cash, invited, new_league, numbers_of, pay,
-  place_order, player_id, refund, seen_book, set_old_number, summary, void_entry,
+  place_order, player_id, refund, seen_batch, seen_book, set_old_number, summary, void_entry,
 }
 import ./main { play }
 import ./payments
@@ -97,7 +97,7 @@ test "when a refund and a batch come at once, the jersey is only sent if the bat
     (organizer, ana) = (league.organizer, player_id(league.sign_up("ana", [1, 2, 3])))
     pay(organizer, ana, 225)
     pay(organizer, player_id(league.sign_up("ben", [1, 2, 3])), 225)
-    seen = Seen.of(organizer.send(Server.batches.next()))
+    seen = seen_batch(organizer.send(Server.batches.next()))
     racing = [
       organizer.new_call(Server.batches.send(seen, [league.tigers])),
       organizer.new_call(Server.book.record(seen_book(organizer, ana), EntryDetails {

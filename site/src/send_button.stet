@@ -2,7 +2,7 @@
 import calls
 import icons { Icon }
 import widgets/dialog
-import ../../src/batches { AbsentPlayer, Line, NextBatch, UnpaidPlayer }
+import ../../src/batches { AbsentPlayer, CheckedBatch, Line, NextBatch, UnpaidKey }
 import ./team_sheet { TeamLines, by_team, jersey_count, team_ids }
 
 // `chosen` has the lines of the teams that are ticked.
@@ -13,11 +13,11 @@ pub view SendButton(next: NextBatch, chosen: List<Line>, on.sent: Int) {
   // Someone who leaves the list of absent players mustn't stop the batch, so the decision has that
   // list as it was when the button was pressed. The server refuses if anyone has been added since.
   var absent: List<AbsentPlayer> = []
-  live decision = calls.deciding_on(NextBatch {
+  live decision = calls.deciding_on(CheckedBatch {
     lines: chosen,
     held: next.held.filter(player => @teams.has(player.team_id)),
     unpaid: @unpaid
-      .map(it => UnpaidPlayer { id: it.id, team_id: it.team_id })
+      .map(it => UnpaidKey { id: it.id, team_id: it.team_id })
       .sorted_by(it => copy it.id),
     absent: @absent,
   })

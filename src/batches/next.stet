@@ -3,15 +3,12 @@ part of batches
 
 pub data HeldPlayer { key id: Text, name: Text, team_id: Text, team: Text, wishes: Wishes }
 
-// A player who has a number, but not its down payment. Only `id` and `team_id` can stop a batch, so
-// a decision leaves out the rest.
-pub data UnpaidPlayer {
-  key id: Text,
-  team_id: Text,
-  name: Text = "",
-  team: Text = "",
-  still_needed: Int = 0,
-}
+// A player who has a number, but not its down payment.
+pub data UnpaidPlayer { key id: Text, team_id: Text, name: Text, team: Text, still_needed: Int }
+
+// Who is unpaid, and on which team. It leaves out what they still need, since a part payment
+// mustn't stop a batch.
+pub data UnpaidKey { id: Text, team_id: Text }
 
 // A returning player who hasn't ordered, and whose old number could go to someone else.
 pub data AbsentPlayer { key id: Text, name: Text, old_number: Number }
@@ -110,12 +107,14 @@ fn held_players(db: State) -> List<HeldPlayer> {
 }
 
 fn unpaid_players(db: State) -> List<UnpaidPlayer> {
-  claim every team_id: Text { has_all_unpaid(db, team_id, result) }
+  claim every team_id: Text { has_all_unpaid(db, team_id, keys_of(result)) }
 
   var unpaid = List<UnpaidPlayer>()
   listed_teams = teams.by_name(db)
   for done, team in listed_teams {
-    invariant every earlier in listed_teams[..done] { has_all_unpaid(db, earlier.id, unpaid) }
+    invariant every earlier in listed_teams[..done] {
+      has_all_unpaid(db, earlier.id, keys_of(unpaid))
+    }
 
     unpaid.append(unpaid_players_of(db, team))
   }
@@ -124,7 +123,7 @@ fn unpaid_players(db: State) -> List<UnpaidPlayer> {
 }
 
 fn unpaid_players_of(db: State, team: ListedTeam) -> List<UnpaidPlayer> {
-  claim has_all_unpaid(db, team.id, result)
+  claim has_all_unpaid(db, team.id, keys_of(result))
 
   var unpaid = List<UnpaidPlayer>()
   for entry in lineup.of_team(db, team.id) {
@@ -204,7 +203,7 @@ spec fn has_all_held(db: State, team_id: Str, held: [HeldPlayer]) -> Bool {
   }
 }
 
-spec fn has_all_unpaid(db: State, team_id: Str, unpaid: [UnpaidPlayer]) -> Bool {
+spec fn has_all_unpaid(db: State, team_id: Str, unpaid: [UnpaidKey]) -> Bool {
   db.teams.row(team_id) is none or every entry in lineup.of_team(db, team_id) {
     if entry.number is not none and lacks_down_payment(db, entry.player_id) {
       is_among(unpaid, entry.player_id, team_id)
@@ -212,8 +211,12 @@ spec fn has_all_unpaid(db: State, team_id: Str, unpaid: [UnpaidPlayer]) -> Bool 
   }
 }
 
-spec fn is_among(unpaid: [UnpaidPlayer], id: Str, team_id: Str) -> Bool {
+spec fn is_among(unpaid: [UnpaidKey], id: Str, team_id: Str) -> Bool {
   any player in unpaid { player.id == id and player.team_id == team_id }
+}
+
+spec fn keys_of(unpaid: [UnpaidPlayer]) -> [UnpaidKey] {
+  unpaid.map(player => UnpaidKey { id: player.id, team_id: player.team_id })
 }
 
 spec fn has_all_absent(db: State, absent: [AbsentPlayer]) -> Bool {

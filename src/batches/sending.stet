@@ -1,6 +1,14 @@
 // Sending a batch to print.
 part of batches
 
+// What the organizer went by in deciding to send a batch. If this changes, they have to look again.
+pub data CheckedBatch {
+  lines: List<Line>,
+  held: List<HeldPlayer>,
+  unpaid: List<UnpaidKey>,
+  absent: List<AbsentPlayer>,
+}
+
 // Sends the chosen teams' jerseys, and returns the batch's number. Printing can't be undone, so
 // this refuses if those teams' lines, held players or unpaid players aren't as the organizer saw
 // them, or if a returning player who has no order wasn't shown.
@@ -8,7 +16,7 @@ export mutation send(
   _: Staff,
   edit db: State,
   edit tx: Tx,
-  seen: Seen<NextBatch>,
+  seen: Seen<CheckedBatch>,
   team_ids: List<Text>,
 ) -> Int {
   // It's only refused if the organizer missed something that they had to know, or chose nothing
@@ -62,25 +70,21 @@ export mutation send(
   claim identical(db.book, (old db).book)
 
   upcoming = next_batch(db)
-  ready = upcoming.lines
-  chosen = ready.filter(line => team_ids.has(line.team.id))
-  is_as_seen = seen.value.lines.filter(line => team_ids.has(line.team.id)) == chosen
-    and seen.value.held.filter(player => team_ids.has(player.team_id))
-      == upcoming.held.filter(player => team_ids.has(player.team_id))
-    and lists_all(seen.value.unpaid, upcoming.unpaid, team_ids)
-    and lists_all(upcoming.unpaid, seen.value.unpaid, team_ids)
-    and upcoming.absent.all(player => seen.value.absent.has(player))
-  if not is_as_seen {
+  if not is_up_to_date(seen.value, upcoming, team_ids) {
     fail calls.invalid(
       "The orders, the payments or the players have changed since you looked. Check them, and send again."
     ).with_code("changed_elsewhere")
   }
 
+  chosen = upcoming.lines.filter(line => team_ids.has(line.team.id))
   if chosen.is_empty() { fail calls.invalid("There are no jerseys to send.") }
 
   number = db.batches.size() + 1
   db.batches.insert(number, Batch { sent_at: tx.now, sent_by: account.name_of(db, tx.user_id) })
-  prove every line in ready {
+  print(edit db, chosen, number)
+
+  // The rest is proof.
+  prove every line in upcoming.lines {
     if team_ids.has(line.team.id) { has_whole_team(old db, line.team.id, chosen) }
   }
 
@@ -88,15 +92,14 @@ export mutation send(
     if team_ids.has(player.team_id) { seen.value.held.has(player) }
   }
 
-  print(edit db, chosen, number)
-  prove every line in ready {
+  prove every line in upcoming.lines {
     if team_ids.has(line.team.id) { state.has_printed_whole_team(old db, db, line.team.id) }
   } by {
     batch_has_whole_team(old db, db, chosen, number, line.team.id)
   }
 
   prove every line in seen.value.lines {
-    if team_ids.has(line.team.id) { ready.has(line) }
+    if team_ids.has(line.team.id) { upcoming.lines.has(line) }
   }
 
   prove every team_id: Text {
@@ -108,12 +111,18 @@ export mutation send(
   number
 }
 
-// Whether `list` has each of `players` who is on one of those teams.
-fn lists_all(list: [UnpaidPlayer], players: [UnpaidPlayer], team_ids: [Text]) -> Bool {
-  claim result == has_each(list, players, team_ids)
+// Whether the organizer's screen showed all that they have to know to send these teams.
+fn is_up_to_date(checked: CheckedBatch, current: NextBatch, team_ids: [Text]) -> Bool {
+  claim result == knew_enough(checked, current, team_ids)
 
-  listed = Set.of(list.map(player => (player.id, player.team_id)))
-  players.all(player => listed.has((player.id, player.team_id)) or not team_ids.has(player.team_id))
+  unpaid = current.unpaid.map(player => UnpaidKey { id: player.id, team_id: player.team_id })
+  checked.lines.filter(line => team_ids.has(line.team.id))
+      == current.lines.filter(line => team_ids.has(line.team.id))
+    and checked.held.filter(player => team_ids.has(player.team_id))
+      == current.held.filter(player => team_ids.has(player.team_id))
+    and Set.of(checked.unpaid.filter(player => team_ids.has(player.team_id)))
+      == Set.of(unpaid.filter(player => team_ids.has(player.team_id)))
+    and current.absent.all(player => checked.absent.has(player))
 }
 
 // Replaces each line's order with its jersey.
@@ -170,17 +179,17 @@ proof fn batch_keeps_numbers(before: State, after: State, lines: [Line], batch: 
 
 // The chosen teams' jerseys and held players are as they were seen, the same people are unpaid on
 // them, and nobody is newly absent.
-spec fn knew_enough(seen: NextBatch, current: NextBatch, team_ids: [Text]) -> Bool {
+spec fn knew_enough(seen: CheckedBatch, current: NextBatch, team_ids: [Text]) -> Bool {
   seen.lines.filter(line => team_ids.has(line.team.id))
       == current.lines.filter(line => team_ids.has(line.team.id))
     and seen.held.filter(player => team_ids.has(player.team_id))
       == current.held.filter(player => team_ids.has(player.team_id))
-    and has_each(seen.unpaid, current.unpaid, team_ids)
-    and has_each(current.unpaid, seen.unpaid, team_ids)
+    and has_each(seen.unpaid, keys_of(current.unpaid), team_ids)
+    and has_each(keys_of(current.unpaid), seen.unpaid, team_ids)
     and every player in current.absent { seen.absent.has(player) }
 }
 
-spec fn has_each(list: [UnpaidPlayer], players: [UnpaidPlayer], team_ids: [Text]) -> Bool {
+spec fn has_each(list: [UnpaidKey], players: [UnpaidKey], team_ids: [Text]) -> Bool {
   every player in players {
     if team_ids.has(player.team_id) { is_among(list, player.id, player.team_id) }
   }
