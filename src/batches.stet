@@ -1,5 +1,6 @@
 // The batches that an organizer sends to the printer. This file has what its three parts share.
-part batches/next, batches/sending, batches/sent
+// access.tests tries the routes in this order, and can't test a sheet if sending comes before it.
+part batches/next, batches/sent, batches/sending
 
 import calls { Edit, Seen }
 import unicode
