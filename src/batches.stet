@@ -3,6 +3,7 @@
 part batches/next, batches/sent, batches/sending
 
 import calls { Edit, Seen }
+import json { Json }
 import unicode
 import server/backend { Staff, Tx }
 import ../share/kit { ShirtSize, Style }

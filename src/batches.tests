@@ -123,6 +123,24 @@ test "a batch with no jerseys is refused as empty, and one that's sent again as 
   })
 }
 
+test "a request to send a batch may give the next batch just as the server gave it" {
+  play(() => {
+    league = new_league()
+    league.set_down_payment(50)
+    organizer = league.organizer
+    pay(organizer, player_id(league.sign_up("ana", [7, 8, 9])), 450)
+    _ = league.sign_up("ben", [7, 8, 9])
+    shown = organizer.post_call(Server.batches.next()).body
+    expect shown.contains("still_needed")
+
+    seen = seen_batch(organizer.send(Server.batches.next()))
+    var call = organizer.new_call(Server.batches.send(seen, [league.tigers]))
+    call.body = "\{\"seen\":{shown},\"team_ids\":[\"{league.tigers}\"]}"
+    expect call.send().status() == 200
+    expect summary(organizer.send(Server.batches.sheet(1))) == ["Tigers 7 ANA"]
+  })
+}
+
 test "when a player edits as the batch is sent, one is refused and nothing unseen is printed" {
   play(() => {
     simulate(only: [], () => {

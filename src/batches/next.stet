@@ -10,6 +10,9 @@ pub data UnpaidPlayer { key id: Text, team_id: Text, name: Text, team: Text, sti
 // mustn't stop a batch.
 pub data UnpaidKey { id: Text, team_id: Text }
 
+// A request may give a whole UnpaidPlayer in its place, and the rest of that is ignored.
+pub UnpaidKey is Json { removed = ["name", "team", "still_needed"] }
+
 // A returning player who hasn't ordered, and whose old number could go to someone else.
 pub data AbsentPlayer { key id: Text, name: Text, old_number: Number }
 
