@@ -1,18 +1,61 @@
 # Liga Jerseys
 
-A neighborhood basketball league's uniform order. Players choose a team, a style, a size and a name, and rank three numbers on a board that shows what's taken. Returning players keep their old number if they rank it first, and everyone else is served in order of signup. An organizer can swap two teammates' numbers until they're printed. The organizer sends a batch to the printer, and latecomers choose from what remains. Organizers keep a book of payments and refunds, and a batch leaves out any order that lacks its down payment. The app takes no money itself. Players get an email when they're moved, held, canceled, left out as unpaid or sent to print, and when their paid changes.
+Liga Jerseys is a web app that takes a neighborhood basketball league's uniform order, and settles who wears which number.
 
-[SPEC.md](SPEC.md) is the brief. [NOTES.md](NOTES.md) has the rules, and what was decided where the brief is silent.
+Each player chooses a team, a style, a size and a name for the back, and ranks three numbers. A returning player keeps their old number if they rank it first, and everyone else is served in order of signup. A player whose three numbers are all taken is *held* until one comes free or they choose again. An organizer sends the orders to print in batches, which makes their numbers final, and latecomers choose from what remains.
 
-## Starting it
+The app also keeps a book of who has paid, and emails players when someone else changes their number or their payments. It takes no money, and it doesn't contact the printer.
+
+[SPEC.md](SPEC.md) is the brief. [NOTES.md](NOTES.md) has the rules, including those on which the brief is silent.
+
+## An example
+Two teammates both want number 7. Ana orders first, but Jun wore it last season.
+
+Start the app from this folder. It begins with no data, and adds you as its admin.
 
     ADMIN_EMAIL=you@example.com ADMIN_PASSWORD=a-long-password stet run --watch
 
-Open http://127.0.0.1:8081 and sign in with those. List the teams and styles and set the down payment under **Setup**, and list last season's numbers under **Players**. Anyone can then join, with a code that's mailed to them. `stet run` prints the mail instead of sending it. To trade two numbers, open a player under **Players** and press **Swap number**. Under **Payments**, record what each player pays, or settle a whole team. Under **Printing**, send a batch and pass its sheet to the printer as a chat message, a spreadsheet or a printout.
+1. Open http://127.0.0.1:8081, and sign in with that address and password.
+2. Open **Setup**. Press **Add a team**, name it Tigers, and press **Save**. Then press **Add a style**, name it Sando, give it a price of 450, and press **Save**.
+3. Open the same address in a private window, where you'll be Ana. Press **Create an account**, enter ana@example.com, the name Ana and a long password, and press **Join**. `stet run` prints mail instead of sending it, so copy the code from your terminal, and press **Join** again.
+4. As Ana, press **Order your jersey**. Choose the Tigers and size M, and type Ana as the name on the back. Pick 7, 8 and 9, in that order, and press **Place order**. Her screen says "Number 7, for now".
+5. Back in your own window, open **Players** and press **Add players**. Enter the name Jun, with 7 as last season's number. Press **Add**, and then **Done**.
+6. Jun has no account, so order for him. Press his name, and then **Order for Jun**. Choose the Tigers and size L, type Jun, pick 7, 10 and 11, and press **Place order**. He gets 7, and Ana's screen changes to "Number 8, for now".
+7. Open **Printing**, press **Send to print**, and confirm with **Send**. That can't be undone.
+8. Press **Copy as a message**. This is the sheet that you would paste into a chat with the printer:
 
-The spreadsheet puts a ' before a name that could be misread, and the batch's screen lists each one. A team or a style only gets that if it looks like a number or a formula. One that looks like a date with a word in it, such as Mar 1 or JUN23, isn't marked or listed, and a spreadsheet may show it as a date. The message and the printout have every name exactly.
+```
+Batch 1: 2 jerseys
 
-Admins make other people organizers, and can demote or disable each other. `stet prove` and `stet test` check the app, and need Node 22.15 or later, and Chromium.
+Tigers (Royal blue with gold trim)
+#7 JUN / L / Sando
+#8 ANA / M / Sando
+Sando (sleeveless, plain): 1 × M, 1 × L
+```
+
+The same screen gives the sheet as a spreadsheet or a printout. The message and the printout have every name exactly. The spreadsheet puts a ' before a name that could be misread, such as 007, and the screen warns you of each one.
+
+## What else an organizer can do
+- **Take a down payment.** Set a percentage under **Setup**, and a batch then leaves out any order that has paid less.
+- **Keep the book.** Under **Payments**, record each player's payments and refunds, or settle a whole team at once.
+- **Leave a team for later.** Untick it under **Printing** before you send the batch.
+- **Swap two teammates' numbers** before they're printed. Open one of them under **Players**, and press **Swap number**.
+- **Say where to pick the jerseys up.** Enter that on the batch's screen, and its players are told.
+
+Anyone with an email address can join as a player. An admin makes other people organizers, under **People**.
+
+## Known limits
+- Just after you press Back to return to Printing, it can go by the screen as you left it. A team that became ready meanwhile may start unticked, or the batch may be refused once. Reloading the page avoids that.
+- Inviting someone a second time gives them the role that the form shows, which starts as player, so it can demote an invited organizer. A corrected name in that invitation is ignored.
+- No email tells a player that a new price or percentage has left them short of the down payment. Nor is one sent when an organizer changes their style, size or printed name.
+- A swap is refused if a third teammate has a better claim to either number, even when the two players agree.
+- One player can undo a swap alone, by ranking their earlier number first if they have the better claim to it. The order form even suggests that to a returning player, and the organizer isn't told.
+- A change that has been undone doesn't stop a swap. A player who left the team and came back while you were confirming is still swapped.
+- The book shows each organizer's current name, so one who renames themselves changes the name on their old entries.
+- The spreadsheet doesn't mark a team or a style that looks like a date with a word in it, such as Mar 1, so it may be shown as a date.
+- Two teams or styles can have names that look the same, if one has a pasted blank such as the empty Braille cell (U+2800).
+- Two spaces in a row in a printed name show as one on the screen and the printout, but the spreadsheet has both.
+- A printed name with an opening quote, as in ‘Tol, or with a no-break space is refused as if it were too long.
 
 ## What's proved
 These proofs are about the server: what it works out, accepts and saves. What the screens and emails show, and that the page sends just what it showed, are only tested.
