@@ -42,7 +42,7 @@ The same screen gives the sheet as a spreadsheet or a printout. The message and 
 - **Swap two teammates' numbers** before they're printed. Open one of them under **Players**, and press **Swap number**.
 - **Say where to pick the jerseys up.** Enter that on the batch's screen, and its players are told.
 
-Anyone with an email address can join as a player. An admin makes other people organizers, under **People**.
+Anyone with an email address can join as a player. An admin makes other people organizers, with **People and roles** under **Players**.
 
 ## Known limits
 - Just after you press Back to return to Printing, it can go by the screen as you left it. A team that became ready meanwhile may start unticked, or the batch may be refused once. Reloading the page avoids that.
@@ -57,72 +57,85 @@ Anyone with an email address can join as a player. An admin makes other people o
 - Two spaces in a row in a printed name show as one on the screen and the printout, but the spreadsheet has both.
 - A printed name with an opening quote, as in ‘Tol, or with a no-break space is refused as if it were too long.
 
-## What's proved
-These proofs are about the server: what it works out, accepts and saves. What the screens and emails show, and that the page sends just what it showed, are only tested.
+## What's proved, and what's only tested
+`stet prove` checks the proofs, and `stet test` runs the tests. They need Node 22.15 or later, and Chromium.
 
-**Numbers** (src/numbering.stet, src/lineup.stet and src/rosters.stet)
-- No two teammates are given the same number. Nobody is given one that's been sent to print, or that they didn't rank.
+The proofs are about the server: what it works out, accepts and saves. **Everything that people are shown is only tested.** That includes the screens, the order form's forecast, the printer's sheet in each of its forms, the book's spreadsheet, and the emails and who gets them.
+
+### Numbers
+These are proved:
+- No two teammates are given the same number. Nobody is given one that's been sent to print, or one that they didn't rank.
 - A returning player who ranks their old number first gets it, unless it's printed or an earlier teammate has the same right.
-- Everyone else is served in order of signup. A player only misses a wish if it's printed, kept by a returning player, or given to someone who signed up earlier. They're only held if they miss all three.
-- An order keeps its place in line, or goes to the back. No two orders share a place.
-- Sending a batch, recording or voiding an entry, and settling a team change nobody's number.
-- The board of numbers has every number that's printed or that a teammate has, and names the right player beside each.
+- Everyone else only misses a wish if it's printed, kept by a returning player, or given to someone who signed up earlier. They're only held if they miss all three.
+- An order keeps its place in line or goes to the back, and no two orders share a place.
+- Sending a batch or recording money changes nobody's number.
+- The server's list for the board of numbers has each one that's printed or that a teammate has, with the right player's name.
 
-**Orders** (src/orders.stet and src/rules.stet)
-- Placing, changing or canceling an order is accepted whenever it's allowed, and only then. It saves what was asked for, and touches nobody else's order.
+### Orders and names
+These are proved:
+- Placing, changing or canceling an order is accepted just when it's allowed. It saves what was asked for, and touches nobody else's order.
 - Nobody has both an order and a jersey.
-- An order's player, team and style can't be removed. Nor can a jersey's player, team and batch.
-- A new printed name has to pass the check that it fits on a jersey. A new name for a player, a team or a style has to pass the check that it isn't blank, and a team's or a style's the check that it has no line break or other control character. The checks themselves are only tested, as are dropping the spaces at a printed name's ends, joining accents to their letters and putting a name in capitals.
+- An order's player, team and style can't be removed, and nor can a jersey's player, team and batch.
+- No new name is saved without passing its checks. A printed name has to fit on a jersey, and any other has to show something. A team's or a style's also has to be free of control characters.
 
-**Swaps** (src/swaps.stet)
-- A swap is only made between two teammates who both have a waiting number. Each must still have the team, wishes and number that were confirmed.
+The checks on names are themselves only tested. So are tidying a printed name, putting it in capitals, and refusing two teams or styles that read alike.
+
+### Swaps
+These are proved:
+- A swap is only made between two waiting teammates who still have the team, wishes and numbers that were confirmed.
 - Each gets the other's number as their first wish, followed by their earlier wishes. The rest of their orders, their old numbers and their money stay as they were.
-- Each then has the other's number, and no other teammate's changes. This relies on a check on every call, which refuses the swap if a third teammate would get either number.
-- A swap that's up to date is always made if no other teammate would rather have one of the two numbers. Whether it's made when one would is only tested, as are who is offered and the reason for a refusal.
+- A swap that's up to date is always made if no other teammate would rather have one of the two numbers.
 
-**Printing** (src/batches.stet and src/rules.stet)
+Each then has the other's number, and no other teammate's changes. That relies on a check on every call, which refuses the swap if a third teammate would get either number.
+
+Who is offered for a swap is only tested. So are the reason for a refusal, and whether a swap is made when another teammate would rather have one of the numbers.
+
+### Printing
+These are proved:
 - A jersey is printed with its order's number, team, style, size and name. After that, it's never changed or removed.
-- No jersey is sent without its down payment, which is the league's percentage of its price, rounded up to a peso.
-- A batch prints just the jerseys that the organizer confirmed. Those are all of a chosen team's orders that have a number and their down payment. Held and unpaid orders are left as they were.
-- The list that they confirmed named everyone who is held or unpaid on those teams, and every returning player with no order. That it names nobody else is only tested.
-- A batch is only refused if it's empty, if a chosen team's jerseys, held players or unpaid players have changed, or if the list missed a returning player with no order.
-- Each batch has the next number, and records when it was sent and by whom. Looking up the sender's name is only tested. After that, only its pickup note can change.
-- A batch's sheet has each of its jerseys once, as it was saved, and no others.
+- No jersey is sent without its down payment.
+- A batch prints just the jerseys that the organizer's request confirms. Those are all of the chosen teams' orders that have a number and their down payment, and every other order is left as it was.
+- That request has to list everyone who is held or unpaid on those teams, and every returning player with no order.
+- A batch is only refused if it's empty, if a chosen team's jerseys, held players or unpaid players have changed, or if the request misses such a returning player.
+- Each batch has the next number, and records when it was sent and by whom. After that, only its pickup note can change.
+- The server's sheet for a batch has each of its jerseys once, as it was saved, and no others.
 
-**Money** (src/balances.stet, src/book.stet, src/payments.stet, src/players.stet and src/rules.stet)
+It's only tested that the page's request is for what it showed, and that an unticked team stays unticked. So are looking up the sender's name, and that nobody is wrongly listed as held, unpaid or returning. Tests also check that each name in the spreadsheet is either exact or in the warning, but none opens it in a spreadsheet program.
+
+### Money
+These are proved:
 - A player's paid is their payments less their refunds, without the void ones. It never goes below zero.
 - An entry in the book is never edited or deleted, and a void is for good. Each records which organizer made it, and when.
 - Recording or voiding an entry moves that player's paid and the league's by its amount, and nobody else's. Nothing else changes the league's paid.
-- Recording is refused if the player's entries have changed since the organizer looked, or if their paid would go below zero, and otherwise it's accepted. So is a void, if the entry is theirs and isn't void yet.
-- A player with an entry can't be removed, and it stays with them unless two players are linked. The one who is left then has all that both had paid.
-- The league's paid on Payments is the book's total, the sum over players and the sum over organizers. In the league's due, one player's credit never lowers another's shortfall. The teams' totals, and which organizer and method get each peso, are only tested.
-- Settle team pays the amount that was confirmed for each player, and pays for nobody else. It's only refused if those dues have changed, or there are none. Finding who owes, and saving the chosen method and note, are only tested.
-- **What a player owes is only tested.** The price is proved where it decides the down payment, but not in the price, due and credit that people are shown, or that Settle team goes by.
+- An entry is accepted unless the player's entries have changed since the organizer looked, or their paid would go below zero. So is a void, if the entry is theirs and isn't void yet.
+- A player with an entry can't be removed. An entry only moves when two players are linked, and the one who is left has all that both had paid.
+- The league's paid is the book's total, the sum over players and the sum over organizers. In the league's due, one player's credit never lowers another's shortfall.
+- Settle team pays the amount that was confirmed for each player, and pays for nobody else. It's only refused if those dues have changed, or there are none.
 
-**Who can do and see what** (src/rules.stet and src/privacy.stet)
+**What a player owes is only tested,** and that includes the dues that Settle team goes by and the amount that a down payment still needs. So are the teams' totals, which organizer and method get each peso, and that Settle team saves the chosen method and note.
+
+### Who can do and see what
+These are proved:
 - Only its player or an organizer can touch an order.
 - Only an organizer can send a batch, or change the teams, the styles, last season's numbers, the book or the down payment.
-- Nothing that a player can look up depends on the players' email addresses, or changes when someone else's entry is recorded or voided. That covers the queries listed in src/privacy.stet, which today are all of a player's that read the league's data. It doesn't cover mail, or the reply to a change.
+- Nothing that a player can look up depends on anyone's email address, or changes when someone else's entry is recorded or voided. That covers the queries listed in src/privacy.stet, and not mail or the reply to a change.
 
-The proofs trust Stet's sign-in and its store, including that a call which is refused or panics saves nothing. They don't cover data that an older release saved. A new release checks that data before it starts, for a shared place in line, a player with both an order and a jersey, a paid that's below zero, an order with no player, team or style, a jersey with no batch, and an entry with no player.
-
-## What's checked or tested
-The rules in src/rules.stet are also checked on every change, which isn't saved if it breaks one. These are only checked in that way, and not proved:
-- Nobody has two jerseys, no account has two players, and an address that one player has isn't given to another. That this compares addresses as sign-in does is only tested.
+These aren't proved, but are checked on every change, which isn't saved if it breaks one:
+- Nobody has two jerseys, no account has two players, and an address that one player has isn't given to another.
 - Someone who joins only becomes the player who has their address, and only an organizer can change any other player.
 
-The rest is only tested:
-- **What people are shown:** the screens, the rosters, the sheet as a message, a spreadsheet or a printout, the book's spreadsheet, the amount that a down payment still needs, the emails and who gets them, the marks on disabled players' orders, and the order form's forecast.
-- **That a batch is only for the teams that its confirmation named,** and that an unticked team stays unticked. Generated visits to Printing are compared with a plain list of ticks (src/ticking.tests). The server's half is proved above: it prints only for the teams that it's given.
-- **That each name in the printer's spreadsheet is as the message has it, or else is in the warning.** The warning is made by reading the spreadsheet back. No test opens it in a spreadsheet program.
-- **What organizers keep up:** that an old number of 00 is refused, what else linking two players keeps, that a link is refused if either has changed since it was shown, and that teams and styles have names that read differently.
-- **That older data loads,** even with a blank name or two players at one address, and that an organizer can mend those. A team's or a style's name with a line break loads too. It has nothing paid and no down payment, and an email that was waiting is still sent (src/old_data.tests).
-- **That a player can't tell another's size or unused wishes.** Scenes are played twice, with a different secret, for an order that's waiting, held or printed, and every reply to a teammate is compared.
+It's only tested that a player can't tell another's size or unused wishes, and that addresses are compared as sign-in compares them. So is the rest of keeping the list of players, such as what else a link keeps, and refusing an old number of 00.
 
-The tests include people acting at once, lost replies and crashes. They also play generated seasons beside a list on paper (src/season.tests), in which players and organizers order, change teams, swap numbers, link accounts, pay, refund, void, settle, change the down payment and send some or all of the teams. After each step, every roster, sheet and total, and each player's own order, entries and mail, is compared with the paper, and a link from a screen that's now out of date has to be refused. So does a batch, but only if what the organizer had to know has changed.
+### What the proofs rest on
+They trust Stet's sign-in and its store, including that a call which is refused or panics saves nothing.
 
-## Reading it
-Start with src/numbering.stet, and then src/state.stet, src/rules.stet and src/access.stet. The other files in src/ export what the screens in site/src/ call, and share/ has what both sides use.
+They don't cover data that an older release saved, and it's only tested that such data loads. A new release does refuse to start on some faults in it, such as two orders that share a place in line. `invariants` in src/rules.stet lists those.
+
+### How it's tested
+Most tests are scenes, which run the real server and page on a simulated network, disk and clock. They include people acting at once, lost replies and crashes. src/season.tests also plays generated seasons, and after each step compares the rosters, sheets, totals and mail with a plain model, which is in src/paper.tests.
+
+## Reading the code
+The server is in src/, the page is in site/src/, and share/ has what both use. Start with src/numbering.stet, which settles the numbers. Then read src/state.stet for what's saved, src/rules.stet for how that may change, and src/access.stet for who may see it. [AGENTS.md](AGENTS.md) says what to keep in mind when you change it.
 
 The page uses Stet's data table, sortable list, dialogs, menus, toasts, tooltips and combobox. It leaves out tabs, since each section has an address of its own. A player's entries, a team's dues and a swap's two players are plain lists, since they're short and are read in one order. The teammate for a swap is picked from a plain select and not a combobox, since a team is short enough to scroll through. The board of numbers is a grid of buttons and not a data table, since it has no rows to sort or search.
 
