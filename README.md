@@ -17,7 +17,7 @@ Start the app from this folder. It begins with no data, and adds you as its admi
 
 1. Open http://127.0.0.1:8081, and sign in with that address and password.
 2. Open **Setup**. Press **Add a team**, name it Tigers, and press **Save**. Then press **Add a style**, name it Sando, give it a price of 450, and press **Save**.
-3. Open the same address in a private window, where you'll be Ana. Press **Create an account**, enter ana@example.com, the name Ana and a long password, and press **Join**. `stet run` prints mail instead of sending it, so copy the code from your terminal, and press **Join** again.
+3. Open the same address in a private window, where you'll be Ana. Press **Create an account**, enter ana@example.com, the name Ana and a long password, and press **Join**. `stet run` prints mail instead of sending it, so look in your terminal for the line after "Your code to join". Enter that code, and press **Join** again.
 4. As Ana, press **Order your jersey**. Choose the Tigers and size M, and type Ana as the name on the back. Pick 7, 8 and 9, in that order, and press **Place order**. Her screen says "Number 7, for now".
 5. Back in your own window, open **Players** and press **Add players**. Enter the name Jun, with 7 as last season's number. Press **Add**, and then **Done**.
 6. Jun has no account, so order for him. Press his name, and then **Order for Jun**. Choose the Tigers and size L, type Jun, pick 7, 10 and 11, and press **Place order**. He gets 7, and Ana's screen changes to "Number 8, for now".
