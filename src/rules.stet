@@ -35,9 +35,11 @@ pub State is saved_state.Stored {
     money_rules(before, after, edit tx)
 
     // The invariants guard these two, and here it's proved that no route runs into those guards.
-    // Only a test that breaks a rule on purpose skips the proof, since package.stet lets no route.
-    // Keep them in this function: without a `proved require` of its own, it couldn't leave those in
-    // the groups above for each route to prove.
+    // `skips_proof` excuses rules.tests, which breaks them on purpose. package.stet stops any route
+    // from setting it.
+    //
+    // These have to stay in this function. Without a `proved require` of its own, it couldn't leave
+    // the ones in the groups above for each route to prove.
     if not tx.skips_proof {
       proved require if before.has_one_line() { after.has_one_line() }
       proved require if balances.nobody_is_below_zero(before) {

@@ -83,7 +83,7 @@ export mutation send(
   db.batches.insert(number, Batch { sent_at: tx.now, sent_by: account.name_of(db, tx.user_id) })
   print(edit db, chosen, number)
 
-  // The rest is proof.
+  // These steps never run. They only lead the prover to the claims above.
   prove every line in upcoming.lines {
     if team_ids.has(line.team.id) { has_whole_team(old db, line.team.id, chosen) }
   }
