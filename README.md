@@ -33,7 +33,7 @@ Tigers (Royal blue with gold trim)
 Sando (sleeveless, plain): 1 × M, 1 × L
 ```
 
-The same screen gives the sheet as a spreadsheet or a printout. The message and the printout have every name exactly. The spreadsheet puts a ' before a name that could be misread, such as 007, and the screen warns you of each one.
+The same screen gives the sheet as a spreadsheet or a printout. Only the spreadsheet adds anything to a name: it puts a ' before one that could be misread, such as 007, and the screen warns you of each one.
 
 ## What else an organizer can do
 - **Take a down payment.** Set a percentage under **Setup**, and a batch then leaves out any order that has paid less.
